@@ -1,0 +1,49 @@
+# Notes
+
+## Open questions
+The brief leaves these open. Each has the answer that the app gives today.
+
+- **What is "promised"?** A time that the planner enters with the picture, by which they've told
+  their customer it will be on the ground. It isn't the arrival that the app first worked out.
+- **May a planner make a colleague late?** Yes, since the brief only refuses an overfill. They have
+  to accept each late picture first, and the activity log says that they did.
+- **What if a contact is lost, and the plan no longer fits?** A station can fail whatever the plan
+  says, so the coordinator isn't refused. Each picture that would find no room at its time is
+  *bumped*: it leaves the plan, and waits for its desk to plan it again. No desk has priority.
+- **What if a past contact failed?** The app has no telemetry, and takes the past to have gone as
+  planned. There's no way to say otherwise yet.
+
+## Rules that always hold
+
+| Who | Sees | Changes |
+|-|-|-|
+| A visitor, or someone who has joined and is waiting | Nothing of the plan | Nothing |
+| An observer | The whole plan and its activity | Nothing |
+| A farming, mapping or flood planner | The same | Their own desk's pictures |
+| The ground coordinator | The same | Contacts, and the recorder's capacity |
+| The mission lead | The same, and everyone's email address | All of those, and people's roles |
+
+1. The plan never overfills the recorder, now or at any later time. A picture that would overfill it
+   is refused, even when two planners save together. One that fills it exactly is accepted.
+2. Data goes down oldest first, and only during a contact.
+3. A picture is delivered only when all of it has been sent.
+4. Nobody makes another picture miss its promise, or bumps one, without having been shown that
+   picture and what would happen to it.
+5. Only its own desk or the mission lead adds, changes or withdraws a picture. All that the
+   coordinator can do to one is bump it.
+6. Only the coordinator or the mission lead changes the contacts or the capacity.
+7. The past stays as it was. Nobody adds, changes or removes a picture that has been taken, or a
+   contact that has begun.
+8. The satellite talks to one station at a time, so contacts never overlap.
+9. Every change to the plan is logged under the name of whoever made it, and the log is never
+   rewritten.
+
+## Other rules
+- All times are UTC, in whole minutes. The current minute counts as past.
+- Sizes are in gigabytes, to one decimal place.
+- A picture takes up all of its room in the minute that it's taken. If a contact is under way, it can
+  start down at once.
+- Pictures in the same minute go down in the order that they were first added.
+- A contact frees room steadily as it sends, even for a picture that it doesn't finish.
+- A picture that arrives in the very minute that it was promised for is on time.
+- A picture that no contact finishes is accepted if it fits, and is shown as having no contact yet.
