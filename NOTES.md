@@ -47,3 +47,4 @@ The brief leaves these open. Each has the answer that the app gives today.
 - A contact frees room steadily as it sends, even for a picture that it doesn't finish.
 - A picture that arrives in the very minute that it was promised for is on time.
 - A picture that no contact finishes is accepted if it fits, and is shown as having no contact yet.
+- Nothing is planned or promised more than 90 days ahead, and a contact lasts at most 180 minutes.

@@ -1,0 +1,53 @@
+// The contacts that the ground coordinator enters.
+import calls
+import fields
+import server/backend { Now, Tx, User }
+import ../share/sizes { Gigabytes }
+import ../share/utc { Minute, UtcTime }
+import ./horizon
+import ./rows { Contact, ContactMinutes, Rate, Station }
+import ./state { State, Viewer }
+
+// A contact as it's typed.
+pub data ContactEntry { station: Station, starts: UtcTime, minutes: ContactMinutes, rate: Rate }
+
+pub data ListedContact {
+  key id: Text,
+  station: Text,
+  starts: Minute,
+  minutes: Int,
+  can_send: Gigabytes,
+}
+
+pub ListedContact is fields.Fields
+
+pub data Schedule { contacts: List<ListedContact>, may_change: Bool }
+
+export query coming(user: User, db: State, now: Now) -> Schedule {
+  viewer = Viewer(user, now)
+  contacts = db.coming_contacts(viewer).map(contact => {
+    Contact { id, station, starts, minutes, rate } = contact
+    ListedContact { id, station, starts, minutes, can_send: rate * minutes }
+  })
+
+  Schedule { contacts, may_change: viewer.runs_the_ground() }
+}
+
+export mutation add(user: User, edit db: State, edit tx: Tx, entry: ContactEntry) {
+  db.put_contact(checked(db, Viewer(user, tx.now), tx.new_id(), entry))
+}
+
+// Returns the contact that this entry describes, if the viewer may put it in the plan.
+fn checked(db: State, viewer: Viewer, id: Str, entry: ContactEntry) -> Contact {
+  viewer.check_runs_the_ground()
+  ContactEntry { station, starts, minutes, rate } = entry
+  horizon.check_within(starts.minute, viewer.now, "starts")
+
+  contact = Contact { id, station, starts: starts.minute, minutes, rate }
+  if db.clashing_contact(viewer, contact) is some(other) {
+    times = "{utc.day_and_clock(other.starts)} to {utc.clock(other.ends())}"
+    fail calls.invalid("That overlaps the {other.station} contact, {times}.", field: "starts")
+  }
+
+  contact
+}

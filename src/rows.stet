@@ -1,0 +1,23 @@
+// The rows that the server saves. A form shows the message that follows each `where`.
+import ../share/sizes { Gigabytes }
+import ../share/utc { Minute }
+
+pub type UserName = Text
+  where not it.is_blank() and it.char_count() <= 100, "Enter a name of up to 100 characters."
+
+pub type Station = Text
+  where not it.is_blank() and it.char_count() <= 40, "Name the station in up to 40 characters."
+
+pub type ContactMinutes = Int where 1 <= it <= 180, "Enter from 1 to 180 minutes."
+
+// What a contact can send in each minute.
+pub type Rate = Gigabytes where 0 < it <= 1000, "Enter from 0.1 to 1,000 GB a minute."
+
+// A pass over a ground station, during which the recorder sends what it holds.
+pub data Contact { id: Text, station: Station, starts: Minute, minutes: ContactMinutes, rate: Rate }
+
+pub fn Contact.ends(self) -> Minute { @starts + @minutes }
+
+pub fn Contact.overlaps(self, other: Contact) -> Bool {
+  @starts < other.ends() and other.starts < @ends()
+}
