@@ -26,8 +26,8 @@ pub data Schedule { contacts: List<ListedContact>, may_change: Bool }
 export query coming(user: User, db: State, now: Now) -> Schedule {
   viewer = Viewer(user, now)
   contacts = db.coming_contacts(viewer).map(contact => {
-    Contact { id, station, starts, minutes, rate } = contact
-    ListedContact { id, station, starts, minutes, can_send: rate * minutes }
+    Contact { id, station, starts, minutes, .. } = contact
+    ListedContact { id, station, starts, minutes, can_send: contact.can_send() }
   })
 
   Schedule { contacts, may_change: viewer.runs_the_ground() }

@@ -1,4 +1,5 @@
 // The rows that the server saves. A form shows the message that follows each `where`.
+import ../share/desks { Desk }
 import ../share/sizes { Gigabytes }
 import ../share/utc { Minute }
 
@@ -18,6 +19,24 @@ pub data Contact { id: Text, station: Station, starts: Minute, minutes: ContactM
 
 pub fn Contact.ends(self) -> Minute { @starts + @minutes }
 
+pub fn Contact.can_send(self) -> Gigabytes { @rate * @minutes }
+
 pub fn Contact.overlaps(self, other: Contact) -> Bool {
   @starts < other.ends() and other.starts < @ends()
+}
+
+pub type Title = Text
+  where not it.is_blank() and it.char_count() <= 60, "Name the picture in up to 60 characters."
+
+// The size of a picture, or of the recorder.
+pub type Volume = Gigabytes where 0 < it <= 100_000, "Enter from 0.1 to 100,000 GB."
+
+pub data Picture {
+  id: Text,
+  title: Title,
+  desk: Desk,
+  planner_id: Text,
+  taken: Minute,
+  size: Volume,
+  promised: Minute,
 }

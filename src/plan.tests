@@ -1,0 +1,112 @@
+import ./rows { ContactMinutes, Rate, Title, Volume }
+
+pub fn picture(id: Title, taken: Minute, size: Volume, promised: Minute = 1000) -> Picture {
+  Picture { id, title: id, desk: :farming, planner_id: "ann", taken, size, promised }
+}
+
+// By default, a contact that can send 100 GB.
+pub fn contact(id: Str, starts: Minute, minutes: ContactMinutes = 10, rate: Rate = 10) -> Contact {
+  Contact { id, station: "Kiruna", starts, minutes, rate }
+}
+
+fn arrivals(pictures: [Picture], contacts: [Contact]) -> List<Text> {
+  Plan(pictures, contacts, 500).queue().map(turn => match turn.arrival {
+    some(arrival) => "{turn.picture.id} at {arrival.minute} by {arrival.contact.id}"
+    none => "{turn.picture.id} stays"
+  })
+}
+
+test "the oldest picture goes first, whichever was added first" {
+  pictures = [picture("a", 20, 10), picture("b", 10, 30)]
+  expect arrivals(pictures, [contact("x", 100)]) == ["b at 103 by x", "a at 104 by x"]
+}
+
+test "pictures in the same minute go in the order that they were added" {
+  pictures = [picture("b", 10, 10), picture("a", 10, 30)]
+  expect arrivals(pictures, [contact("x", 100)]) == ["a at 103 by x", "b at 104 by x"]
+}
+
+test "a picture isn't delivered until the last of it has been sent" {
+  contacts = [contact("y", 200), contact("x", 100)]
+  expect arrivals([picture("a", 10, 100)], contacts) == ["a at 110 by x"]
+  expect arrivals([picture("a", 10, 100.1)], contacts) == ["a at 201 by y"]
+  expect arrivals([picture("a", 10, 200.1)], contacts) == ["a stays"]
+}
+
+test "a picture that's taken during a contact gets only the rest of it" {
+  contacts = [contact("x", 100), contact("y", 200)]
+  expect arrivals([picture("a", 107, 30)], contacts) == ["a at 110 by x"]
+  expect arrivals([picture("a", 108, 30)], contacts) == ["a at 201 by y"]
+  expect arrivals([picture("a", 110, 0.1)], contacts) == ["a at 201 by y"]
+}
+
+test "a plan fits if it fills the recorder exactly" {
+  pictures = [picture("a", 10, 80), picture("b", 105, 70)]
+  expect Plan(pictures, [contact("x", 100)], 100).fits_from(0)
+  expect not Plan(pictures, [contact("x", 100)], 99.9).fits_from(0)
+  expect Plan([], [], 100).fits_from(0)
+}
+
+// ## Against a recorder that's played minute by minute
+
+pub type Gap = Int where 0 <= it <= 12
+pub type SmallSize = Gigabytes where 0 < it <= 9
+pub type SmallRate = Gigabytes where 0 < it <= 3
+pub type FewMinutes = Int where 1 <= it <= 6
+
+// Each picture or contact comes this long after the one before it.
+pub fn small_plan(
+  shots: [(Gap, SmallSize)],
+  passes: [(Gap, FewMinutes, SmallRate)],
+  capacity: Gigabytes = 20,
+) -> Plan {
+  var pictures = List<Picture>(), contacts = List<Contact>()
+  for i, (gap, size) in shots {
+    pictures.push(picture(i.zero_pad(4), (pictures.last()?.taken else 0) + gap, size))
+  }
+
+  for i, (gap, minutes, rate) in passes {
+    contacts.push(
+      contact("{i}", (contacts.last()?.ends() else 0) + gap, minutes: minutes, rate: rate)
+    )
+  }
+
+  Plan(pictures, contacts, capacity)
+}
+
+// Returns what's on board in each minute, and each picture's arrival. The recorder is a queue with
+// an entry for each tenth of a gigabyte, which says whose it is.
+fn play_out(plan: Plan) -> (List<Gigabytes>, Map<Text, Arrival>) {
+  var recorder = Deque<Text>(), levels = List<Gigabytes>(), arrived = Map<Text, Arrival>()
+  var unsent = Map.of(plan.pictures, it => (it.id, it.size.units))
+  for minute in 0..=max(plan.pictures.last()?.taken else 0, plan.contacts.last()?.ends() else 0) {
+    for shot in plan.pictures.filter(it => it.taken == minute) {
+      for _ in 0..shot.size.units { recorder.push_back(shot.id) }
+    }
+
+    levels.push(Gigabytes.units(recorder.size))
+    link =
+      plan.contacts.first_where(it => it.starts <= minute < it.starts + it.minutes) else continue
+    for _ in 0..link.rate.units {
+      id = recorder.pop_front() else break
+      unsent[id] -= 1
+      if unsent[id] == 0 { arrived[id] = Arrival { minute: minute + 1, contact: link } }
+    }
+  }
+
+  (levels, arrived)
+}
+
+test "the plan agrees with the recorder" (
+  shots: List<(Gap, SmallSize)>,
+  passes: List<(Gap, FewMinutes, SmallRate)>,
+) {
+  plan = small_plan(shots, passes)
+  (levels, arrived) = play_out(plan)
+  for turn in plan.queue() { expect turn.arrival == arrived.get(turn.picture.id) }
+  for minute, level in levels {
+    expect plan.on_board(minute) == level
+    peak = plan.peak_from(minute)
+    expect peak.on_board == levels[minute..].max() and levels[peak.minute] == peak.on_board
+  }
+}
