@@ -2,6 +2,7 @@
 // there's anything to put on it. A *mark* is a place on that tape, in gigabytes from its start.
 import ../share/sizes { Gigabytes }
 import ../share/utc { Minute }
+import ./recorder_model { tape }
 import ./rows { Contact }
 
 // When the last of a picture reaches the ground, and the contact that brings it.
@@ -9,6 +10,8 @@ pub data Arrival { minute: Minute, contact: Contact }
 
 // How far the tape has run by the start of this minute.
 pub fn mark_at(contacts: [Contact], minute: Minute) -> Gigabytes {
+  claim result.units == tape(contacts, minute)
+
   contacts.sum(contact => contact.rate * (minute - contact.starts).clamp(0, contact.minutes))
 }
 

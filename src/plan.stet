@@ -2,6 +2,7 @@
 import ../share/sizes { Gigabytes }
 import ../share/utc { Minute }
 import ./downlink { Arrival, mark_at }
+import ./recorder_model { end_mark, is_oldest_first, level, next_picture }
 import ./rows { Contact, Picture }
 
 // The recorder is empty before the first of these pictures. Both lists are in order of time.
@@ -10,6 +11,7 @@ pub type Plan {
   pub readonly contacts: List<Contact>,
   pub readonly capacity: Gigabytes,
 }
+  claim is_oldest_first(@pictures)
 
 // Ids sort in the order that they were made, so they settle a tie between two pictures.
 pub fn Plan.new(pictures: [Picture], contacts: [Contact], capacity: Gigabytes) -> Plan {
@@ -47,8 +49,18 @@ fn Plan.last_mark_of(self, picture: Picture, mark_ahead: Gigabytes) -> Gigabytes
 
 // What the recorder holds in this minute, including any picture that's taken in it.
 pub fn Plan.on_board(self, minute: Minute) -> Gigabytes {
+  claim result.units == level(@pictures, @contacts, minute)
+
   var last_mark: Gigabytes = 0
-  for picture in @pictures {
+  for i, picture in @pictures {
+    invariant level(@pictures[..i], @contacts, minute)
+      == max(0, last_mark.units - recorder_model.tape(@contacts, minute))
+    invariant if i == 0 or @pictures[i - 1].taken <= minute {
+      last_mark.units == end_mark(@pictures[..i], @contacts)
+    }
+
+    proof next_picture(@pictures, @contacts, i)
+
     if picture.taken <= minute { last_mark = @last_mark_of(picture, last_mark) }
   }
 
@@ -59,8 +71,25 @@ pub data Peak { minute: Minute, on_board: Gigabytes }
 
 // The fullest that the recorder gets, in this minute or any later one.
 pub fn Plan.peak_from(self, since: Minute) -> Peak {
+  claim result.minute >= since
+    and result.on_board.units == level(@pictures, @contacts, result.minute)
+  claim every later: Int {
+    if later >= since { level(@pictures, @contacts, later) <= result.on_board.units }
+  }
+
   var peak = Peak { minute: since, on_board: 0 }, last_mark: Gigabytes = 0
-  for picture in @pictures {
+  for i, picture in @pictures {
+    invariant last_mark.units == end_mark(@pictures[..i], @contacts)
+    invariant peak.minute >= since and peak.on_board >= 0
+    invariant peak.on_board.units == level(@pictures[..i], @contacts, peak.minute)
+    invariant every later: Int {
+      if later >= since {
+        level(@pictures[..i], @contacts, later) <= peak.on_board.units
+      }
+    }
+
+    proof next_picture(@pictures, @contacts, i)
+
     last_mark = @last_mark_of(picture, last_mark)
     minute = max(picture.taken, since)
     on_board = last_mark - mark_at(@contacts, minute)
@@ -70,4 +99,10 @@ pub fn Plan.peak_from(self, since: Minute) -> Peak {
   peak
 }
 
-pub fn Plan.fits_from(self, since: Minute) -> Bool { @peak_from(since).on_board <= @capacity }
+pub fn Plan.fits_from(self, since: Minute) -> Bool {
+  claim result == every later: Int {
+    if later >= since { level(@pictures, @contacts, later) <= @capacity.units }
+  }
+
+  @peak_from(since).on_board <= @capacity
+}

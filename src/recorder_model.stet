@@ -1,0 +1,97 @@
+// The recorder as the brief describes it, one minute at a time. None of this runs. plan.stet gets
+// its answers in one pass over the pictures, and is proved to agree with it.
+import ../share/utc { Minute }
+import ./rows { Contact, Picture }
+
+// ## The model
+// Amounts are in tenths of a gigabyte.
+
+// What's on board is what the last minute couldn't send, and whatever is taken in this one.
+pub spec fn level(pictures: [Picture], contacts: [Contact], minute: Minute) -> Int {
+  decreases if pictures.is_empty() { 0 } else { minute + 1 - pictures[0].taken }
+
+  if pictures.is_empty() or minute < pictures[0].taken { return 0 }
+  unsent = max(0, level(pictures, contacts, minute - 1) - rate_during(contacts, minute - 1))
+  unsent + taken_in(pictures, minute)
+}
+
+pub spec fn rate_during(contacts: [Contact], minute: Minute) -> Int {
+  contacts.sum(it => if it.starts <= minute < it.starts + it.minutes { it.rate.units } else { 0 })
+}
+
+pub spec fn taken_in(pictures: [Picture], minute: Minute) -> Int {
+  pictures.sum(it => if it.taken == minute { it.size.units } else { 0 })
+}
+
+pub spec fn is_oldest_first(pictures: [Picture]) -> Bool {
+  every j in 0..pictures.size { every i in 0..j { pictures[i].taken <= pictures[j].taken } }
+}
+
+// ## From minutes to the marks of downlink.stet
+
+pub spec fn tape(contacts: [Contact], minute: Minute) -> Int {
+  contacts.sum(it => it.rate.units * max(0, min(minute - it.starts, it.minutes)))
+}
+
+// The mark at which all of these pictures have gone.
+pub spec fn end_mark(pictures: [Picture], contacts: [Contact]) -> Int {
+  newest = pictures.last() else return 0
+  ahead = end_mark(pictures[..pictures.size - 1], contacts)
+  max(ahead, tape(contacts, newest.taken)) + newest.size.units
+}
+
+proof fn tape_runs_at_the_rate(contacts: [Contact], minute: Minute) {
+  claim tape(contacts, minute) == tape(contacts, minute - 1) + rate_during(contacts, minute - 1)
+  claim rate_during(contacts, minute - 1) >= 0 and tape(contacts, minute) >= 0
+
+  if contacts.size > 0 { tape_runs_at_the_rate(contacts[..contacts.size - 1], minute) }
+}
+
+// A picture changes nothing before it's taken, and then adds its size.
+pub proof fn newest_adds_its_size(pictures: [Picture], contacts: [Contact], minute: Minute) {
+  require is_oldest_first(pictures) and pictures.size > 0
+  require minute <= pictures[pictures.size - 1].taken
+  spec newest = pictures[pictures.size - 1]
+  spec added = if minute == newest.taken { newest.size.units } else { 0 }
+  claim level(pictures, contacts, minute) == level(pictures[..pictures.size - 1], contacts, minute) + added
+  decreases minute + 1 - pictures[0].taken
+
+  tape_runs_at_the_rate(contacts, minute)
+  if minute >= pictures[0].taken { newest_adds_its_size(pictures, contacts, minute - 1) }
+}
+
+// Once every picture has been taken, what's on board is the tape that's left to run.
+pub proof fn level_is_tape_left(pictures: [Picture], contacts: [Contact], minute: Minute) {
+  require is_oldest_first(pictures) and every picture in pictures { picture.taken <= minute }
+  claim level(pictures, contacts, minute) == max(0, end_mark(pictures, contacts) - tape(contacts, minute))
+  decreases if pictures.is_empty() { 0 } else { pictures.size + minute - pictures[0].taken }
+
+  tape_runs_at_the_rate(contacts, minute)
+  newest = pictures.last() else return
+  if newest.taken == minute {
+    newest_adds_its_size(pictures, contacts, minute)
+    level_is_tape_left(pictures[..pictures.size - 1], contacts, minute)
+  } else {
+    level_is_tape_left(pictures, contacts, minute - 1)
+  }
+}
+
+// How the level in every minute changes when a pass over the pictures comes to the one at `i`.
+pub proof fn next_picture(pictures: [Picture], contacts: [Contact], i: Int) {
+  require is_oldest_first(pictures) and 0 <= i < pictures.size
+  claim every minute: Int {
+    if minute < pictures[i].taken {
+      level(pictures[..i + 1], contacts, minute) == level(pictures[..i], contacts, minute)
+    } else {
+      level(pictures[..i], contacts, minute) == max(0, end_mark(pictures[..i], contacts) - tape(contacts, minute))
+        and level(pictures[..i + 1], contacts, minute) == max(0, end_mark(pictures[..i + 1], contacts) - tape(contacts, minute))
+    }
+  } by {
+    if minute < pictures[i].taken {
+      newest_adds_its_size(pictures[..i + 1], contacts, minute)
+    } else {
+      level_is_tape_left(pictures[..i], contacts, minute)
+      level_is_tape_left(pictures[..i + 1], contacts, minute)
+    }
+  }
+}
