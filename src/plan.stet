@@ -2,7 +2,7 @@
 import ../share/sizes { Gigabytes }
 import ../share/utc { Minute }
 import ./downlink { Arrival, mark_at }
-import ./recorder_model { end_mark, is_oldest_first, level, next_picture }
+import ./recorder_model { are_one_at_a_time, end_mark, is_oldest_first, level, next_picture }
 import ./rows { Contact, Picture }
 
 // The recorder is empty before the first of these pictures. Both lists are in order of time.
@@ -32,14 +32,46 @@ pub fn Turn.unsent_at(self, mark: Gigabytes) -> Gigabytes {
 
 // Every picture's turn, oldest first.
 pub fn Plan.queue(self) -> List<Turn> {
+  claim result.size == @pictures.size
+  claim every i in 0..result.size { @is_turn_of(i, result[i]) }
+
   var turns = List<Turn>(), last_mark: Gigabytes = 0
-  for picture in @pictures {
+  for i, picture in @pictures {
+    invariant turns.size == i and last_mark >= 0
+    invariant last_mark.units == end_mark(@pictures[..i], @contacts)
+    invariant every done in 0..i { @is_turn_of(done, turns[done]) }
+
+    proof next_picture(@pictures, @contacts, i)
+
     last_mark = @last_mark_of(picture, last_mark)
     arrival = downlink.arrival_at(@contacts, last_mark)
     turns.push(Turn { picture, first_mark: last_mark - picture.size, last_mark, arrival })
   }
 
   turns
+}
+
+// A picture has arrived just when nothing is left of it or of any older one, whatever newer ones
+// are waiting. The contact that's named was sending in the minute before.
+pub spec fn Plan.is_turn_of(self, i: Int, turn: Turn) -> Bool {
+  require 0 <= i < @pictures.size
+
+  is_timed_right = every minute: Int {
+    if minute >= @pictures[i].taken {
+      (turn.arrival is some(arrival) and arrival.minute <= minute)
+        == (level(@pictures[..i + 1], @contacts, minute) == 0)
+    }
+  }
+
+  is_by_a_contact = if turn.arrival is some(last) {
+    @contacts.has(last.contact) and 0 < last.minute - last.contact.starts <= last.contact.minutes
+  } else {
+    true
+  }
+
+  turn.picture == @pictures[i]
+    and is_by_a_contact
+    and (is_timed_right or not are_one_at_a_time(@contacts))
 }
 
 // A picture starts down once it has been taken, and the one ahead of it has all gone.

@@ -24,7 +24,17 @@ pub spec fn taken_in(pictures: [Picture], minute: Minute) -> Int {
 }
 
 pub spec fn is_oldest_first(pictures: [Picture]) -> Bool {
-  every j in 0..pictures.size { every i in 0..j { pictures[i].taken <= pictures[j].taken } }
+  every j in 0..pictures.size {
+    every i in 0..j { pictures[i].taken <= pictures[j].taken }
+  }
+}
+
+pub spec fn are_one_at_a_time(contacts: [Contact]) -> Bool {
+  every j in 0..contacts.size {
+    every i in 0..j {
+      contacts[i].starts + contacts[i].minutes <= contacts[j].starts
+    }
+  }
 }
 
 // ## From minutes to the marks of downlink.stet
@@ -51,9 +61,12 @@ proof fn tape_runs_at_the_rate(contacts: [Contact], minute: Minute) {
 pub proof fn newest_adds_its_size(pictures: [Picture], contacts: [Contact], minute: Minute) {
   require is_oldest_first(pictures) and pictures.size > 0
   require minute <= pictures[pictures.size - 1].taken
+
   spec newest = pictures[pictures.size - 1]
   spec added = if minute == newest.taken { newest.size.units } else { 0 }
-  claim level(pictures, contacts, minute) == level(pictures[..pictures.size - 1], contacts, minute) + added
+  claim level(pictures, contacts, minute)
+    == level(pictures[..pictures.size - 1], contacts, minute) + added
+
   decreases minute + 1 - pictures[0].taken
 
   tape_runs_at_the_rate(contacts, minute)
@@ -63,7 +76,8 @@ pub proof fn newest_adds_its_size(pictures: [Picture], contacts: [Contact], minu
 // Once every picture has been taken, what's on board is the tape that's left to run.
 pub proof fn level_is_tape_left(pictures: [Picture], contacts: [Contact], minute: Minute) {
   require is_oldest_first(pictures) and every picture in pictures { picture.taken <= minute }
-  claim level(pictures, contacts, minute) == max(0, end_mark(pictures, contacts) - tape(contacts, minute))
+  claim level(pictures, contacts, minute)
+    == max(0, end_mark(pictures, contacts) - tape(contacts, minute))
   decreases if pictures.is_empty() { 0 } else { pictures.size + minute - pictures[0].taken }
 
   tape_runs_at_the_rate(contacts, minute)
@@ -83,8 +97,10 @@ pub proof fn next_picture(pictures: [Picture], contacts: [Contact], i: Int) {
     if minute < pictures[i].taken {
       level(pictures[..i + 1], contacts, minute) == level(pictures[..i], contacts, minute)
     } else {
-      level(pictures[..i], contacts, minute) == max(0, end_mark(pictures[..i], contacts) - tape(contacts, minute))
-        and level(pictures[..i + 1], contacts, minute) == max(0, end_mark(pictures[..i + 1], contacts) - tape(contacts, minute))
+      level(pictures[..i], contacts, minute)
+          == max(0, end_mark(pictures[..i], contacts) - tape(contacts, minute))
+        and level(pictures[..i + 1], contacts, minute)
+          == max(0, end_mark(pictures[..i + 1], contacts) - tape(contacts, minute))
     }
   } by {
     if minute < pictures[i].taken {
@@ -94,4 +110,30 @@ pub proof fn next_picture(pictures: [Picture], contacts: [Contact], i: Int) {
       level_is_tape_left(pictures[..i + 1], contacts, minute)
     }
   }
+}
+
+pub spec fn whole_tape(contacts: [Contact]) -> Int {
+  contacts.sum(it => it.rate.units * it.minutes)
+}
+
+pub proof fn tape_has_ends(contacts: [Contact], minute: Minute) {
+  claim 0 <= tape(contacts, minute) <= whole_tape(contacts)
+  claim if contacts.all(it => minute <= it.starts) { tape(contacts, minute) == 0 }
+  claim if contacts.all(it => it.starts + it.minutes <= minute) {
+    tape(contacts, minute) == whole_tape(contacts)
+  }
+
+  if contacts.size > 0 { tape_has_ends(contacts[..contacts.size - 1], minute) }
+}
+
+// The tape passes a mark in the contact at `i` just when that contact has sent as much.
+pub proof fn tape_within_a_contact(contacts: [Contact], i: Int, amount: Int, minute: Minute) {
+  require are_one_at_a_time(contacts) and 0 <= i < contacts.size
+  require 0 < amount <= contacts[i].rate.units * contacts[i].minutes
+  claim (tape(contacts, minute) >= whole_tape(contacts[..i]) + amount)
+    == (contacts[i].rate.units * (minute - contacts[i].starts) >= amount)
+
+  tape_has_ends(contacts[..i], minute)
+  tape_has_ends(contacts[i + 1..], minute)
+  prove tape(contacts, minute) == tape(contacts[..i + 1], minute) + tape(contacts[i + 1..], minute)
 }
