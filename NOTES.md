@@ -48,3 +48,5 @@ The brief leaves these open. Each has the answer that the app gives today.
 - A picture that arrives in the very minute that it was promised for is on time.
 - A picture that no contact finishes is accepted if it fits, and is shown as having no contact yet.
 - Nothing is planned or promised more than 90 days ahead, and a contact lasts at most 180 minutes.
+- The recorder holds 300 GB until the coordinator says otherwise.
+- A picture has to be promised for later than it's taken.

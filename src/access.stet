@@ -15,6 +15,18 @@ pub fn Viewer.new(user: User, now: Now) -> Viewer {
   Viewer { id: user.id, role, now: utc.minute_of(now) }
 }
 
+pub fn State.plan(self, _viewer: Viewer) -> Plan { @whole_plan() }
+
+// ## Pictures
+
+pub fn Viewer.check_plans_for(self, desk: Desk) {
+  if not @role.plans_for(desk) {
+    fail calls.forbidden("Only the {desk.name} desk can plan {desk.name} pictures.")
+  }
+}
+
+pub fn State.put_picture(edit self, picture: Picture) { @pictures.put(picture.id, picture) }
+
 // ## Contacts
 
 pub fn Viewer.runs_the_ground(self) -> Bool { @role.runs_the_ground() }

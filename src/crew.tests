@@ -1,10 +1,12 @@
 // What the scenes share. A scene starts on Monday 2027-03-01, just after 09:00 UTC.
 import server/scenarios { TestClient }
+import ../share/desks { Desk }
 import ../share/utc { UtcTime }
 import ./contacts { ContactEntry }
 import ./people { invited }
+import ./pictures { PictureEntry }
 import ./roles { Role }
-import ./rows { ContactMinutes, Rate, Station }
+import ./rows { ContactMinutes, Rate, Station, Title, Volume }
 
 pub fn member(name: Str, role: Role) -> TestClient { invited(name, role).0 }
 
@@ -22,4 +24,14 @@ pub fn pass(
   day: Int = 1,
 ) -> ContactEntry {
   ContactEntry { station, starts: at(clock, day: day), minutes, rate }
+}
+
+pub fn shot(
+  title: Title,
+  desk: Desk,
+  clock: Str,
+  size: Volume,
+  promised: Str = "23:00",
+) -> PictureEntry {
+  PictureEntry { title, desk, taken: at(clock), size, promised: at(promised) }
 }

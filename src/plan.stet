@@ -22,6 +22,11 @@ pub fn Plan.new(pictures: [Picture], contacts: [Contact], capacity: Gigabytes) -
   }
 }
 
+// The plan with this picture added, or in place of the one that has its id.
+pub fn Plan.with_picture(self, picture: Picture) -> Plan {
+  Plan(@pictures.filter(other => other.id != picture.id) + [picture], @contacts, @capacity)
+}
+
 // A picture's turn on the downlink, which is the stretch of tape between two marks.
 pub data Turn { picture: Picture, first_mark: Gigabytes, last_mark: Gigabytes, arrival: Arrival? }
 

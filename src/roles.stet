@@ -1,6 +1,8 @@
 // Each account has one role, which is saved as its rank (`user.role`). A higher rank doesn't
 // include a lower one: the coordinator plans no pictures, and no desk plans for another.
 
+import ../share/desks { Desk }
+
 // Everyone who joins starts at rank 0. The gaps are for roles that are added later, since a saved
 // rank can't change its meaning.
 pub table Role | rank: Int | label: Str {
@@ -18,3 +20,11 @@ pub fn with_rank(rank: Int) -> Role {
 }
 
 pub fn Role.runs_the_ground(self) -> Bool { self is :coordinator | :lead }
+
+pub table Role.plans_for(self, desk: Desk) -> Bool {
+  :farming | :farming => true
+  :mapping | :mapping => true
+  :flood   | :flood   => true
+  :lead    | _        => true
+  _        | _        => false
+}

@@ -31,4 +31,32 @@ fn contact_rules(before: State, after: State, edit tx: Tx) {
   tx.guard_rule("contacts never overlap", are_apart)
 }
 
+fn picture_rules(before: State, after: State, edit tx: Tx) {
+  State { pictures, .. } = after
+  role = roles.with_rank(tx.role)
+
+  only_own_desk = pictures.all_old_rows(before.pictures, picture => role.plans_for(picture.desk))
+    and pictures.all_new_values(before.pictures, it => it.desk, desk => role.plans_for(desk))
+  tx.guard_rule("only its desk or a lead changes a picture", only_own_desk)
+
+  only_future = pictures.all_old_rows(before.pictures, picture => is_ahead(picture.taken, tx.now))
+    and pictures.all_new_values(before.pictures, it => it.taken, taken => is_ahead(taken, tx.now))
+  tx.guard_rule("a picture that has been taken stays as it was", only_future)
+}
+
+fn recorder_rules(before: State, after: State, edit tx: Tx) {
+  is_same_size = after.capacity == before.capacity
+  may_resize = roles.with_rank(tx.role).runs_the_ground()
+  tx.guard_rule("only the coordinator or a lead changes the capacity", is_same_size or may_resize)
+
+  is_same_plan = is_same_size
+    and after.pictures.all_changes(before.pictures, (_, _, _) => false)
+    and after.contacts.all_changes(before.contacts, (_, _, _) => false)
+  now = utc.minute_of(tx.now)
+  tx.guard_rule(
+    "the recorder is never overfilled",
+    is_same_plan or after.whole_plan().fits_from(now),
+  )
+}
+
 fn is_ahead(minute: Minute, now: Moment) -> Bool { minute > utc.minute_of(now) }

@@ -8,15 +8,19 @@ import server/backend { Now, User }
 import server/members
 import server/saved_state { Tx }
 import server/store
+import ../share/desks { Desk }
 import ../share/utc { Minute }
+import ./plan { Plan }
 import ./roles { Role }
-import ./rows { Contact, UserName }
+import ./rows { Contact, Picture, UserName, Volume }
 
 // The plan's tables are private, so other modules can only reach them through access.stet.
 pub type State {
   // By user id. Show these to others, and not email addresses.
   pub names: store.Table<Text, UserName> = store.Table(),
   contacts: store.Table<Text, Contact, store.InMemory, ContactIndexes> = store.Table(),
+  pictures: store.Table<Text, Picture, store.InMemory, PictureIndexes> = store.Table(),
+  capacity: Volume = 300,
 }
 
 pub State is store.Tables
@@ -25,6 +29,12 @@ pub data ContactIndexes { ends: store.Index<Minute> }
 
 pub ContactIndexes is store.Indexes<Text, Contact> {
   fn add_keys(edit self, _id: Text, contact: Contact) { @ends.add(contact.ends()) }
+}
+
+pub data PictureIndexes { taken: store.Index<Minute> }
+
+pub PictureIndexes is store.Indexes<Text, Picture> {
+  fn add_keys(edit self, _id: Text, picture: Picture) { @taken.add(picture.taken) }
 }
 
 pub const database = saved_state.Database<State>.new()
@@ -47,10 +57,12 @@ pub State is saved_state.Stored {
   // saved.
   fn rules(before: State, after: State, edit tx: Tx) {
     // A new table won't compile until it's listed here, which is a reminder to give it rules.
-    State { names: _, contacts: _ } = after
+    State { names: _, contacts: _, pictures: _, capacity: _ } = after
 
     name_rules(before, after, edit tx)
     contact_rules(before, after, edit tx)
+    picture_rules(before, after, edit tx)
+    recorder_rules(before, after, edit tx)
   }
 }
 
@@ -62,4 +74,8 @@ fn State.contacts_ending_after(self, minute: Minute) -> List<Contact> {
 fn State.clash_with(self, contact: Contact) -> Contact? {
   others = @contacts_ending_after(contact.starts)
   others.first_where(other => other.id != contact.id and other.overlaps(contact))
+}
+
+fn State.whole_plan(self) -> Plan {
+  Plan(@pictures.all().values(), @contacts.all().values(), @capacity)
 }

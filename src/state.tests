@@ -1,16 +1,17 @@
 // These tests break each rule on purpose. The mutations never do, so nothing else would notice if
 // one were weakened.
 
-// It's minute 100. One contact is under way, and one is to come.
+import ./plan { contact, picture }
+
+// It's minute 100. One contact is under way, and one is to come. The farming desk has taken one
+// picture, and its next will bring the recorder to 250 of its 300 GB.
 fn sample_state() -> State {
   var sample = State {}
   sample.put_contact(contact("begun", 100))
   sample.put_contact(contact("coming", 200))
+  sample.put_picture(picture("taken", 100, 250))
+  sample.put_picture(picture("planned", 150, 100))
   sample
-}
-
-fn contact(id: Str, starts: Minute) -> Contact {
-  Contact { id, station: "Kiruna", starts, minutes: 10, rate: 10 }
 }
 
 // Returns whether the rules let Ann make this edit, if she has this role.
@@ -44,4 +45,38 @@ test "a contact that has begun stays as it was" {
 
 test "contacts never overlap" {
   expect not is_allowed(:lead, db => db.put_contact(contact("new", each(109, 191, 200, 209))))
+}
+
+test "only its desk or a lead changes a picture" (role: Role) {
+  may = role is :farming | :lead
+  expect is_allowed(role, db => db.put_picture(picture("new", 300, 1))) == may
+  expect is_allowed(role, db => db.put_picture(picture("planned", 150, 1))) == may
+  expect is_allowed(role, db => db.pictures.remove("planned")) == may
+
+  moved = Picture { ..picture("planned", 150, 100), desk: :flood }
+  expect is_allowed(role, db => db.put_picture(moved)) == (role is :lead)
+}
+
+test "a picture that has been taken stays as it was" {
+  expect not is_allowed(
+    :lead,
+    db => db.put_picture(picture(each("new", "planned", "taken"), 100, 1)),
+  )
+  expect not is_allowed(:lead, db => db.put_picture(picture("taken", 300, 1)))
+  expect not is_allowed(:lead, db => db.pictures.remove("taken"))
+}
+
+test "only the coordinator or a lead changes the capacity" (role: Role) {
+  expect is_allowed(role, db => { db.capacity = 250 }) == (role is :coordinator | :lead)
+}
+
+test "the recorder is never overfilled" {
+  expect is_allowed(:lead, db => db.put_picture(picture("new", 120, 50)))
+  expect not is_allowed(:lead, db => db.put_picture(picture("new", 120, 50.1)))
+  expect not is_allowed(:lead, db => { db.capacity = 249.9 })
+  expect is_allowed(:lead, db => db.put_picture(picture("new", 300, 100)))
+  expect not is_allowed(:lead, db => {
+    db.put_picture(picture("new", 300, 100))
+    db.contacts.remove("coming")
+  })
 }

@@ -1,0 +1,30 @@
+// Whether the recorder has room for a picture.
+import calls
+import ../share/sizes { gb }
+import ../share/utc { Minute }
+import ./plan { Plan }
+import ./recorder_model { level }
+import ./rows { Picture }
+
+// `plan` already has the picture in it.
+pub fn check_room(plan: Plan, picture: Picture, now: Minute) {
+  claim succeeds == every later: Int {
+    if later >= now {
+      level(plan.pictures, plan.contacts, later) <= plan.capacity.units
+    }
+  }
+
+  if why_no_room(plan, picture, now) is some(reason) { fail calls.invalid(reason) }
+}
+
+pub fn why_no_room(plan: Plan, picture: Picture, now: Minute) -> Text? {
+  peak = plan.peak_from(now)
+  excess = peak.on_board - plan.capacity
+  if excess <= 0 { return none }
+
+  // The plan fitted without the picture, so whatever comes off its size comes off the excess.
+  room = picture.size - excess
+  advice = if room > 0 { "Up to {gb(room)} would fit" } else { "Nothing more fits" }
+  problem = "That would overfill the recorder by {gb(excess)} on {utc.day_and_clock(peak.minute)}"
+  "{problem}. {advice} at {utc.clock(picture.taken)}."
+}
