@@ -50,3 +50,5 @@ The brief leaves these open. Each has the answer that the app gives today.
 - Nothing is planned or promised more than 90 days ahead, and a contact lasts at most 180 minutes.
 - The recorder holds 300 GB until the coordinator says otherwise.
 - A picture has to be promised for later than it's taken.
+- The warning covers the planner's own desk too, a late picture that would get later, and one that
+  would be pushed past the last contact.

@@ -2,9 +2,10 @@ import server/access_test { Customer }
 import server/scenarios { anonymous }
 import server/two_worlds
 import ./account { joined, signed_in }
-import ./crew { pass }
+import ./crew { pass, shot }
 import ./main { play }
 import ./people { invited }
+import ./pictures { adding }
 import ./contacts
 
 // This finds each export by itself, and fails if someone with no role can see or change anything.
@@ -39,6 +40,7 @@ fn set_up_users(name: Str) -> Customer {
   (coordinator, _) = invited("ground-{name}", :coordinator)
   (leaver, leaver_id) = invited("left-{name}", :lead)
   lead.send(Server.contacts.add(pass("Kiruna", if name == "avocet" { "12:00" } else { "13:00" })))
+  _ = lead.send(adding(shot("Wheat", :farming, "10:00", 1)))
   Customer {
     people: [user],
     staff: [copy lead],

@@ -5,7 +5,9 @@ import ../share/desks { Desk }
 import ../share/utc { UtcTime }
 import ./admission
 import ./horizon
+import ./impact { Delay, Impact }
 import ./rows { Picture, Title, Volume }
+import ./slips
 import ./state { State, Viewer }
 
 // A picture as it's typed.
@@ -13,10 +15,19 @@ pub data PictureEntry { title: Title, desk: Desk, taken: UtcTime, size: Volume, 
 
 // Mutations take effect one at a time, so the second of two planners is checked against a plan that
 // has the first one's picture in it.
-export mutation add(user: User, edit db: State, edit tx: Tx, entry: PictureEntry) -> Text {
+export mutation add(
+  user: User,
+  edit db: State,
+  edit tx: Tx,
+  accepted: List<Delay>,
+  entry: PictureEntry,
+) -> Text {
   viewer = Viewer(user, tx.now)
   picture = checked(viewer, tx.new_id(), entry)
-  admission.check_room(db.plan(viewer).with_picture(picture), picture, viewer.now)
+  current = db.plan(viewer)
+  proposed = current.with_picture(picture)
+  admission.check_room(proposed, picture, viewer.now)
+  Impact(db, slips.between(current.queue(), proposed.queue())).check_accepted(accepted)
   db.put_picture(picture)
   picture.id
 }

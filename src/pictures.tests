@@ -2,12 +2,12 @@ import calls { ExportCall }
 import tasks
 import server/scenarios { anonymous, kill, start }
 import ./contacts
-import ./crew { member, pass, shot }
+import ./crew { at, member, pass, shot }
 import ./main { play }
 
 with scenarios
 
-pub fn adding(entry: PictureEntry) -> ExportCall<Text> { Server.pictures.add(entry) }
+pub fn adding(entry: PictureEntry) -> ExportCall<Text> { Server.pictures.add([], entry) }
 
 test "only its desk or a lead adds a picture" {
   play(() => {
@@ -68,5 +68,30 @@ test "a picture takes its room once, even if it's sent again after a crash and a
     _ = same_call.send(add_wheat)
     expect ann.send(adding(shot("Rice", :farming, "21:00", 300))) fails e
       and e.message.contains("Up to 200 GB would fit")
+  })
+}
+
+test "a colleague's picture is only made late by someone who has accepted just how late" {
+  play(() => {
+    (ann, bo) = (member("ann", :farming), member("bo", :flood))
+    member("gus", :coordinator).send(Server.contacts.add(pass("Kiruna", "11:00")))
+    id = ann.send(adding(shot("Wheat", :farming, "10:30", 50, promised: "11:06")))
+
+    delta = shot("Delta", :flood, "10:00", 20)
+    expect bo.send(adding(delta)) fails e
+      and e.message.starts_with("“Wheat” would miss its promise")
+    delay = Delay {
+      id,
+      title: "Wheat",
+      desk: :farming,
+      planner: "ann",
+      promised: at("11:06").minute,
+      was: :arrives(at("11:05").minute),
+      becomes: :arrives(at("11:07").minute),
+    }
+
+    expect bo.send(Server.pictures.add([delay], PictureEntry { ..delta, size: 30 })) fails e
+      and e.kind is :invalid
+    _ = bo.send(Server.pictures.add([delay], delta))
   })
 }

@@ -1,0 +1,52 @@
+// A change's slips as the page shows them, and the check that someone has seen them before it's
+// saved.
+import calls
+import ../share/desks { Desk }
+import ../share/utc { Minute }
+import ./account
+import ./slips { Fate, Slip }
+import ./state { State }
+
+pub data Delay {
+  key id: Text,
+  title: Text,
+  desk: Desk,
+  planner: Text,
+  promised: Minute,
+  was: Fate,
+  becomes: Fate,
+}
+
+// Those in `still_on_time` would come later than they do now, but by when they were promised.
+pub data Impact { broken: List<Delay>, still_on_time: List<Delay> }
+
+pub fn Impact.new(db: State, all_slips: [Slip]) -> Impact {
+  var impact = Impact { broken: [], still_on_time: [] }
+  for slip in all_slips {
+    edit delays = if slip.breaks_promise() { impact.broken } else { impact.still_on_time }
+    delays.push(describe(db, slip))
+  }
+
+  impact
+}
+
+fn describe(db: State, slip: Slip) -> Delay {
+  Slip { picture, was, becomes } = slip
+  Delay {
+    id: picture.id,
+    title: picture.title,
+    desk: picture.desk,
+    planner: account.name_of(db, picture.planner_id),
+    promised: picture.promised,
+    was,
+    becomes,
+  }
+}
+
+// `accepted` is what the person was shown and agreed to. The plan may have changed since then.
+pub fn Impact.check_accepted(self, accepted: [Delay]) {
+  unseen = @broken.first_where(delay => not accepted.has(delay)) else return
+  fail calls.invalid(
+    "“{unseen.title}” would miss its promise, in a way that you haven't accepted. Look at the forecast again."
+  )
+}
