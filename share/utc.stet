@@ -38,3 +38,22 @@ pub fn day_and_clock(minute: Minute) -> Text {
   day = day_of(minute)
   "{day.day} {time.month_names[day.month - 1].first_bytes(3)} {clock(minute)}"
 }
+
+// Leaves out the date if it's the day that the reader is looking at.
+pub fn seen_from(day: time.Date?, minute: Minute) -> Text {
+  if day == day_of(minute) { clock(minute) } else { day_and_clock(minute) }
+}
+
+// A length of time, as in "45 min", "2 h 5 min" or "3 d 4 h".
+pub fn span(minutes: Int) -> Text {
+  (days, hours, rest) = (minutes / minutes_per_day, minutes / 60 % 24, minutes % 60)
+  if days > 0 {
+    return if hours == 0 { "{days} d" } else { "{days} d {hours} h" }
+  }
+
+  if hours > 0 {
+    return if rest == 0 { "{hours} h" } else { "{hours} h {rest} min" }
+  }
+
+  "{rest} min"
+}

@@ -8,6 +8,16 @@
 .account small { display: block; font-weight: 400 }
 .empty h1 { font-size: 1.25rem }
 
+.aside { color: var(--muted-foreground); font-size: 0.85em; font-weight: 400 }
+.day-picker { --gap: 0.25rem; flex-wrap: nowrap }
+.day-picker input { width: auto }
+
+/* Each desk has one color, everywhere. They differ in lightness too, for readers who can't tell hues apart. */
+.desk-farming { --desk: light-dark(#4aa367, #55b878) }
+.desk-mapping { --desk: light-dark(#eab146, #e9b552) }
+.desk-flood { --desk: light-dark(#3573d4, #5590ee) }
+.desk::before { content: ""; display: inline-block; width: 0.7em; height: 0.7em; margin-inline-end: 0.5em; border-radius: 2px; background: var(--desk) }
+
 /* Signing in */
 .sign-in hgroup svg { width: 2.5rem; height: 2.5rem; margin-bottom: 0.75rem; color: var(--primary-text) }
 .sign-in { width: 100%; max-width: 24rem; margin: 12vh auto 0 }

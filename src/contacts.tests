@@ -44,7 +44,7 @@ test "the coordinator enters a contact, and it's listed in order of time" with t
   play(() => {
     gus = member("gus", :coordinator)
     gus.send(Server.contacts.add(pass("Troll", "12:00")))
-    tab = gus.open_tab("/")
+    tab = gus.open_tab("/contacts")
     tab.type("Ground station", "Kiruna")
     tab.type("Starts (UTC)", "2027-03-01T10:00")
     tab.type("Minutes", "8")

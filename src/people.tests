@@ -58,7 +58,7 @@ test "a newcomer sees the plan once the lead gives them a role" with scenarios, 
     join_by_form(newcomer, "ann")
     expect newcomer.is_visible("You've joined. The mission lead now has to give you a role.")
     lead.send(Server.people.set_role(id_of(lead, "ann"), :observer))
-    expect becomes_true(15s, () => newcomer.is_visible("No contacts are planned."))
+    expect becomes_true(15s, () => newcomer.is_visible("No pictures are planned for this day."))
   })
 }
 

@@ -27,12 +27,21 @@ pub fn Plan.with_picture(self, picture: Picture) -> Plan {
   Plan(@pictures.filter(other => other.id != picture.id) + [picture], @contacts, @capacity)
 }
 
+// A newer picture never holds up an older one, so this changes nothing before `minute`.
+pub fn Plan.taken_before(self, minute: Minute) -> Plan {
+  Plan(@pictures.filter(picture => picture.taken < minute), @contacts, @capacity)
+}
+
 // A picture's turn on the downlink, which is the stretch of tape between two marks.
 pub data Turn { picture: Picture, first_mark: Gigabytes, last_mark: Gigabytes, arrival: Arrival? }
 
 // How much of the picture is still on board when the tape is at this mark.
 pub fn Turn.unsent_at(self, mark: Gigabytes) -> Gigabytes {
   (@last_mark - mark).clamp(0, @picture.size)
+}
+
+pub fn Turn.sent_between(self, from_mark: Gigabytes, to_mark: Gigabytes) -> Gigabytes {
+  @unsent_at(from_mark) - @unsent_at(to_mark)
 }
 
 // Every picture's turn, oldest first.

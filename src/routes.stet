@@ -4,6 +4,7 @@ import server/http
 import ./account
 import ./account_mail
 import ./contacts
+import ./days
 import ./people
 import ./pictures
 import ./reset
@@ -20,6 +21,7 @@ pub fn config() -> http.Config {
 pub fn add(edit router: backend.Router) {
   account.add_routes(edit router)
   contacts.add_routes(edit router)
+  days.add_routes(edit router)
   people.add_routes(edit router)
   pictures.add_routes(edit router)
   reset.add_routes(edit router)

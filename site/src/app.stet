@@ -7,6 +7,7 @@ import site
 import ./layout { Layout }
 import ./account_screen
 import ./contacts_screen
+import ./day_screen
 import ./people_screen
 import ./reset_screens
 import ./sign_in { SignInForm }

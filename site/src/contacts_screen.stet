@@ -4,7 +4,7 @@ import ../../share/utc
 import ../../src/contacts
 import ./layout { Field, Shell }
 
-view ContactsScreen() at "/" in Shell {
+view ContactsScreen() at "/contacts" in Shell {
   live schedule = await Server.contacts.coming()
   live columns = [
     data_table.column("station", "Station"),

@@ -36,7 +36,8 @@ pub view Shell(children: view()) in Layout {
       <a class="brand" href="/"><Icon name={icons.satellite}/>"Room on the Recorder"</a>
       <nav>
         if @me.role is not :waiting {
-          <a href="/" aria-current={current_if("")}>
+          <a href="/" aria-current={current_if("")}><Icon name={icons.chart_area}/>"Plan"</a>
+          <a href="/contacts" aria-current={current_if("contacts")}>
             <Icon name={icons.satellite_dish}/>"Contacts"
           </a>
         }

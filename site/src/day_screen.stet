@@ -1,0 +1,78 @@
+// The first screen: one day's plan.
+import icons { Icon }
+import locale
+import router
+import time
+import ../../share/sizes { gb }
+import ../../share/utc
+import ../../src/days { Day }
+import ./layout { Shell }
+import ./picture_table { PictureTable }
+
+view DayScreen(date: time.Date? = none) at "/" in Shell {
+  live day = await Server.days.one(date)
+
+  <title>"Plan for {locale.date(@day.date)}"</title>
+  <header>
+    <hgroup>
+      <h1>{locale.date(@day.date, :full)}</h1>
+      <p>"All times are UTC. It's now {utc.seen_from(@day.date, @day.now)}."</p>
+    </hgroup>
+    <DayPicker date={@day.date}/>
+  </header>
+  <DayTotals day={@day}/>
+  <section>
+    <h2>"Pictures, in the order that they go down"</h2>
+    <PictureTable
+      pictures={@day.pictures}
+      day={@day.date}
+      empty="No pictures are planned for this day."
+    />
+  </section>
+}
+
+view DayPicker(date: time.Date) {
+  <div class="row day-picker">
+    if date.plus_days(-1) is some(previous) {
+      <a class="button icon ghost" href="/?date={previous}" aria-label="Previous day">
+        <Icon name={icons.chevron_left}/>
+      </a>
+    }
+    <input type="date" aria-label="Day" value={date} on.change={router.replace("/?date={value}")}/>
+    if date.plus_days(1) is some(next) {
+      <a class="button icon ghost" href="/?date={next}" aria-label="Next day">
+        <Icon name={icons.chevron_right}/>
+      </a>
+    }
+    <a class="button ghost" href="/">"Today"</a>
+  </div>
+}
+
+view DayTotals(day: Day) {
+  live carried_over = day.pictures.count(picture => picture.taken < utc.start_of(day.date))
+  live late = day.pictures.count(picture => picture.standing is :late)
+  live stranded = day.pictures.count(picture => picture.standing is :no_contact)
+
+  <dl class="stats">
+    <div>
+      <dt>"Fullest"</dt>
+      <dd>{gb(day.peak.on_board)}</dd>
+      <dd>"{gb(max(day.capacity - day.peak.on_board, 0))} free at {utc.clock(day.peak.minute)}"</dd>
+    </div>
+    <div>
+      <dt>"Recorded"</dt>
+      <dd>{gb(day.taken)}</dd>
+      <dd>{(day.pictures.size - @carried_over).with_noun("new picture", "new pictures")}</dd>
+    </div>
+    <div>
+      <dt>"Sent down"</dt>
+      <dd>{gb(day.sent)}</dd>
+      <dd>"{gb(day.left_at_midnight)} left at midnight"</dd>
+    </div>
+    <div>
+      <dt>"On time"</dt>
+      <dd>"{day.pictures.size - @late - @stranded} of {day.pictures.size}"</dd>
+      <dd class.danger={@late > 0}>"{@late} late, {@stranded} with no contact"</dd>
+    </div>
+  </dl>
+}

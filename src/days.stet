@@ -1,0 +1,42 @@
+// One day of the plan, from midnight to midnight in UTC.
+import time
+import server/backend { Now, User }
+import ../share/sizes { Gigabytes }
+import ../share/utc { Minute, minutes_per_day }
+import ./deliveries { Delivery }
+import ./downlink { is_down_by, mark_at }
+import ./plan { Peak }
+import ./state { State, Viewer }
+
+pub data Day {
+  date: time.Date,
+  now: Minute,
+  capacity: Gigabytes,
+  peak: Peak,
+  taken: Gigabytes,
+  sent: Gigabytes,
+  left_at_midnight: Gigabytes,
+  pictures: List<Delivery>,  // This includes those that are still on board from an earlier day.
+}
+
+// With no date, this gives today.
+export query one(user: User, db: State, now: Now, chosen: time.Date?) -> Day {
+  viewer = Viewer(user, now)
+  date = chosen else utc.day_of(viewer.now)
+  start = utc.start_of(date)
+  end = start + minutes_per_day
+
+  current = db.plan(viewer).taken_before(end)
+  turns = current.queue().filter(turn => not is_down_by(turn.arrival, start))
+  (start_mark, end_mark) = (mark_at(current.contacts, start), mark_at(current.contacts, end))
+  Day {
+    date,
+    now: viewer.now,
+    capacity: current.capacity,
+    peak: current.peak_from(start),
+    taken: current.pictures.filter(picture => picture.taken >= start).sum(picture => picture.size),
+    sent: turns.sum(turn => turn.sent_between(start_mark, end_mark)),
+    left_at_midnight: current.on_board(end),
+    pictures: turns.map(turn => Delivery(db, viewer, turn.picture, turn.arrival)),
+  }
+}

@@ -1,0 +1,64 @@
+import test_tabs { css }
+import server/scenarios { becomes_true, wait }
+import ./crew { member, rows_of, shot, small_day }
+import ./main { play }
+import ./pictures { adding }
+
+with scenarios, test_tabs
+
+test "a day shows its totals, and which contact finishes each picture" {
+  play(() => {
+    tab = small_day().ann.open_tab("/")
+    expect tab.texts(css(".stats dd")) == [
+      "170.5 GB", "129.5 GB free at 22:00", "310.5 GB", "3 new pictures",
+      "190 GB", "120.5 GB left at midnight", "1 of 3", "1 late, 1 with no contact",
+    ]
+
+    expect rows_of(tab, ".pictures") == [
+      "Wheat ann Farming 10:00 Planned 60 GB 11:06 via Kiruna 12:00 54 min to spare",
+      "Delta bo Flood 10:30 Planned 80 GB 13:04 via Troll 11:30 1 h 34 min late",
+      "Rice ann Farming 22:00 Planned 170.5 GB – 23:00 No contact yet",
+    ]
+  })
+}
+
+test "what's still on board at midnight carries over to the next day" {
+  play(() => {
+    tab = small_day().ann.open_tab("/")
+    tab.click("Next day")
+    expect tab.texts(css(".stats dd")) == [
+      "120.5 GB", "179.5 GB free at 00:00", "0 GB", "0 new pictures",
+      "50 GB", "70.5 GB left at midnight", "0 of 1", "0 late, 1 with no contact",
+    ]
+
+    expect rows_of(tab, ".pictures")
+      == ["Rice ann Farming 1 Mar 22:00 Planned 170.5 GB – 1 Mar 23:00 No contact yet"]
+  })
+}
+
+test "a picture that's partly sent isn't shown as delivered" {
+  play(() => {
+    ann = small_day().ann
+    wait(3h)
+    shown = rows_of(ann.open_tab("/"), ".pictures")
+    expect shown[0].contains("Delivered")
+      and shown[1].contains("On board")
+      and shown[2].contains("Planned")
+  })
+}
+
+test "a day with no pictures says so, however far off it is" {
+  play(() => {
+    tab = member("ann", :observer).open_tab("/")
+    tab.type("Day", each("2027-03-09", "0001-01-01", "9999-12-31"))
+    expect tab.is_visible("No pictures are planned for this day.") and tab.is_visible("0 of 0")
+  })
+}
+
+test "a colleague's picture appears without a reload" {
+  play(() => {
+    tab = member("ann", :observer).open_tab("/")
+    _ = member("bo", :flood).send(adding(shot("Delta", :flood, "10:00", 10)))
+    expect becomes_true(5s, () => tab.is_visible("Delta"))
+  })
+}

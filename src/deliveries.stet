@@ -1,0 +1,65 @@
+// Each picture's way to the ground, as the page shows it.
+import fields
+import ../share/desks { Desk }
+import ../share/sizes { Gigabytes }
+import ../share/utc { Minute }
+import ./account
+import ./downlink { Arrival }
+import ./rows { Picture }
+import ./state { State, Viewer }
+
+pub table Stage | label: Str {
+  planned       | "Planned"
+  on_board      | "On board"
+  delivered     | "Delivered"
+}
+
+// The worst comes first, so that sorting by this brings trouble to the top.
+pub table Standing | label: Str {
+  late             | "Late"
+  no_contact       | "No contact yet"
+  on_time          | "On time"
+}
+
+pub data Delivery {
+  key id: Text,
+  title: Text,
+  desk: Desk,
+  planner: Text,
+  taken: Minute,
+  size: Gigabytes,
+  promised: Minute,
+  arrives: Minute?,
+  station: Text?,
+  stage: Stage,
+  standing: Standing,
+}
+
+pub Delivery is fields.Fields
+
+pub fn Delivery.new(db: State, viewer: Viewer, picture: Picture, arrival: Arrival?) -> Delivery {
+  Picture { id, title, desk, planner_id, taken, size, promised } = picture
+  Delivery {
+    id,
+    title,
+    desk,
+    planner: account.name_of(db, planner_id),
+    taken,
+    size,
+    promised,
+    arrives: arrival?.minute,
+    station: arrival.map(it => Text(it.contact.station)),
+    stage: stage_of(picture, arrival, viewer.now),
+    standing: standing_of(picture, arrival),
+  }
+}
+
+fn stage_of(picture: Picture, arrival: Arrival?, now: Minute) -> Stage {
+  if now < picture.taken { return :planned }
+  if downlink.is_down_by(arrival, now) { :delivered } else { :on_board }
+}
+
+fn standing_of(picture: Picture, arrival: Arrival?) -> Standing {
+  arrives = arrival?.minute else return :no_contact
+  if arrives <= picture.promised { :on_time } else { :late }
+}
