@@ -33,11 +33,13 @@ pub fn clock(minute: Minute) -> Text {
   "{(of_day / 60).zero_pad(2)}:{(of_day % 60).zero_pad(2)}"
 }
 
-// As in "1 Mar 09:05".
-pub fn day_and_clock(minute: Minute) -> Text {
+// As in "1 Mar".
+pub fn day_name(minute: Minute) -> Text {
   day = day_of(minute)
-  "{day.day} {time.month_names[day.month - 1].first_bytes(3)} {clock(minute)}"
+  "{day.day} {time.month_names[day.month - 1].first_bytes(3)}"
 }
+
+pub fn day_and_clock(minute: Minute) -> Text { "{day_name(minute)} {clock(minute)}" }
 
 // Leaves out the date if it's the day that the reader is looking at.
 pub fn seen_from(day: time.Date?, minute: Minute) -> Text {

@@ -3,6 +3,7 @@ import time
 import server/backend { Now, User }
 import ../share/sizes { Gigabytes }
 import ../share/utc { Minute, minutes_per_day }
+import ./charts { Chart }
 import ./deliveries { Delivery }
 import ./downlink { is_down_by, mark_at }
 import ./plan { Peak }
@@ -17,6 +18,7 @@ pub data Day {
   sent: Gigabytes,
   left_at_midnight: Gigabytes,
   pictures: List<Delivery>,  // This includes those that are still on board from an earlier day.
+  chart: Chart,
 }
 
 // With no date, this gives today.
@@ -38,5 +40,6 @@ export query one(user: User, db: State, now: Now, chosen: time.Date?) -> Day {
     sent: turns.sum(turn => turn.sent_between(start_mark, end_mark)),
     left_at_midnight: current.on_board(end),
     pictures: turns.map(turn => Delivery(db, viewer, turn.picture, turn.arrival)),
+    chart: Chart(current, start, end, viewer.now),
   }
 }

@@ -8,6 +8,7 @@ import ../../share/utc
 import ../../src/days { Day }
 import ./layout { Shell }
 import ./picture_table { PictureTable }
+import ./recorder_chart { RecorderChart }
 
 view DayScreen(date: time.Date? = none) at "/" in Shell {
   live day = await Server.days.one(date)
@@ -21,6 +22,7 @@ view DayScreen(date: time.Date? = none) at "/" in Shell {
     <DayPicker date={@day.date}/>
   </header>
   <DayTotals day={@day}/>
+  <RecorderChart chart={@day.chart}/>
   <section>
     <h2>"Pictures, in the order that they go down"</h2>
     <PictureTable

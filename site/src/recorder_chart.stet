@@ -1,0 +1,93 @@
+// The chart of how full the recorder gets. The bands are SVG, drawn in minutes and gigabytes and
+// stretched to fit. The labels are HTML, so that they keep their size on any screen.
+import ../../share/desks { Desk }
+import ../../share/sizes { Gigabytes, gb }
+import ../../share/utc { Minute, minutes_per_day }
+import ../../src/charts { Band, Chart }
+import ./picture_table { DeskName }
+
+// `featured` is the id of a picture to pick out from the rest.
+pub view RecorderChart(chart: Chart, featured: Str? = none) {
+  live highest = chart.bands.flat_map(band => band.edges.map(it => it.top)).max() else 0
+  live ceiling = max(chart.capacity, @highest)
+
+  <figure class="chart">
+    <div class="plot">
+      <Passes chart={chart}/>
+      <Bands chart={chart} ceiling={@ceiling} featured={featured}/>
+      <Levels capacity={chart.capacity} ceiling={@ceiling}/>
+      <Ticks chart={chart}/>
+      if chart.start <= chart.now < chart.end {
+        <div class="now" style.left="{across(chart, chart.now)}%"><span>"Now"</span></div>
+      }
+    </div>
+    <figcaption class="row">
+      for desk in Desk.all key desk { <DeskName desk={desk}/> }
+      <span class="desk contact-key">"Contact"</span>
+      <span class="end wide-only">"Each band is a picture, with the oldest at the bottom."</span>
+    </figcaption>
+  </figure>
+}
+
+view Bands(chart: Chart, ceiling: Gigabytes, featured: Str?) {
+  <svg
+    viewBox="0 0 {chart.end - chart.start} {ceiling}"
+    preserveAspectRatio="none"
+    role="img"
+    aria-label="How full the recorder gets"
+  >
+    for band in chart.bands {
+      <polygon
+        class="desk-{band.desk.name}"
+        class.faded={featured is some(id) and id != band.id}
+        points={outline(band, chart.start)}
+        data-tip="{band.title}, {gb(band.size)}"
+      />
+    }
+  </svg>
+}
+
+fn outline(band: Band, start: Minute) -> Text {
+  top = band.edges.map(it => "{it.minute - start},{it.top}")
+  bottom = band.edges.reversed().map(it => "{it.minute - start},{it.bottom}")
+  (top + bottom).join(" ")
+}
+
+view Passes(chart: Chart) {
+  for i, pass in chart.passes {
+    (left, right) = (across(chart, pass.starts), across(chart, pass.ends))
+    <div class="pass" class.raised={i % 2 == 1} style.left="{left}%" style.width="{right - left}%">
+      <span class="station" data-tip="{utc.clock(pass.starts)} to {utc.clock(pass.ends)}">
+        {pass.station}
+      </span>
+    </div>
+  }
+}
+
+view Levels(capacity: Gigabytes, ceiling: Gigabytes) {
+  full = 100.0 * F64(capacity.units) / F64(ceiling.units)
+
+  if ceiling > capacity { <div class="overfull" style.bottom="{full}%"></div> }
+  for quarter in 0..=4 {
+    <div class="level" class.full={quarter == 4} style.bottom="{full * F64(quarter) / 4.0}%">
+      <span>
+        if quarter == 4 { "Full " <br/> }
+        {gb(Gigabytes.units(capacity.units * quarter / 4))}
+      </span>
+    </div>
+  }
+}
+
+view Ticks(chart: Chart) {
+  for eighth in 0..=8 {
+    minute = chart.start + (chart.end - chart.start) * eighth / 8
+    <span class="tick" class.minor={eighth % 2 == 1} style.left="{across(chart, minute)}%">
+      if minute % minutes_per_day == 0 { "{utc.day_name(minute)}" } else { "{utc.clock(minute)}" }
+    </span>
+  }
+}
+
+// How far across the chart a minute is, as a percentage.
+fn across(chart: Chart, minute: Minute) -> F64 {
+  100.0 * F64(minute.clamp(chart.start, chart.end) - chart.start) / F64(chart.end - chart.start)
+}

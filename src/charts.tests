@@ -1,0 +1,41 @@
+import test_tabs { css }
+import server/scenarios
+import ./crew { small_day }
+import ./main { play }
+import ./plan { FewMinutes, Gap, SmallRate, SmallSize, small_plan }
+
+// How thick a band is drawn in this minute, in tenths of a gigabyte.
+fn thickness(band: Band, minute: Minute) -> Int {
+  left = band.edges.last_where(it => it.minute <= minute) else return 0
+  right = band.edges.first_where(it => it.minute >= minute) else return 0
+  (was, will_be) = ((left.top - left.bottom).units, (right.top - right.bottom).units)
+  if left == right { return was }
+  was + (will_be - was) * (minute - left.minute) / (right.minute - left.minute)
+}
+
+test "the bands add up to what's on board in every minute" (
+  shots: List<(Gap, SmallSize)>,
+  passes: List<(Gap, FewMinutes, SmallRate)>,
+  start: Gap,
+) {
+  current = small_plan(shots, passes)
+  chart = Chart(current, start, start + 60, 0)
+  for minute in start..start + 60 {
+    expect chart.bands.sum(band => thickness(band, minute)) == current.on_board(minute).units
+  }
+}
+
+test "the chart draws each picture, each contact and the capacity" with scenarios, test_tabs {
+  play(() => {
+    tab = small_day().ann.open_tab("/")
+    expect tab.count(css(".chart polygon")) == 3
+
+    // Each point is a minute of the day and a number of gigabytes: along Delta's top, and back.
+    expect tab.attribute(css("polygon.desk-flood"), "points")
+      == "630,140.0 660,140.0 665,90.0 666,80.0 670,40.0 780,40.0 783,10.0 784,0.0 "
+        + "784,0.0 783,0.0 780,0.0 670,0.0 666,0.0 665,10.0 660,60.0 630,60.0"
+    expect tab.texts(css(".chart .station")) == ["Kiruna", "Troll", "Inuvik"]
+    expect tab.texts(css(".chart .level")) == ["0 GB", "75 GB", "150 GB", "225 GB", "Full 300 GB"]
+    expect tab.texts(css(".chart .tick"))[..3] == ["1 Mar", "03:00", "06:00"]
+  })
+}
