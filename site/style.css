@@ -18,6 +18,19 @@
 .desk-flood { --desk: light-dark(#3573d4, #5590ee) }
 .desk::before { content: ""; display: inline-block; width: 0.7em; height: 0.7em; margin-inline-end: 0.5em; border-radius: 2px; background: var(--desk) }
 
+/* A form with its forecast beside it */
+.planner { display: grid; max-width: none; grid-template-columns: 20rem minmax(0, 1fr); gap: 1.5rem 2.5rem; align-items: start }
+.planner > .form-error { grid-column: -2 }
+.forecast[aria-busy=true] { opacity: 0.6; transition: opacity 0.2s 0.3s }
+.forecast .empty { min-height: 16rem; align-content: center; border: 1px dashed var(--border); border-radius: var(--radius) }
+.verdict h2 { margin-bottom: 0.25rem; font-size: 1.25rem }
+.broken { --gap: 0.5rem; padding: 1rem 1.25rem; border: 1px solid color-mix(in oklab, var(--destructive) 35%, transparent); border-radius: var(--radius); background: color-mix(in oklab, var(--destructive) 4%, transparent) }
+.delays .change { text-align: end; font-variant-numeric: tabular-nums }
+
+@media (width < 56rem) {
+  .planner { grid-template-columns: minmax(0, 1fr) }
+}
+
 /* Signing in */
 .sign-in hgroup svg { width: 2.5rem; height: 2.5rem; margin-bottom: 0.75rem; color: var(--primary-text) }
 .sign-in { width: 100%; max-width: 24rem; margin: 12vh auto 0 }

@@ -19,6 +19,8 @@ pub fn State.plan(self, _viewer: Viewer) -> Plan { @whole_plan() }
 
 // ## Pictures
 
+pub fn Viewer.desks(self) -> List<Desk> { Desk.all.filter(desk => @role.plans_for(desk)) }
+
 pub fn Viewer.check_plans_for(self, desk: Desk) {
   if not @role.plans_for(desk) {
     fail calls.forbidden("Only the {desk.name} desk can plan {desk.name} pictures.")

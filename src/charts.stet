@@ -2,7 +2,7 @@
 // and sinks as the older ones under it are sent.
 import ../share/desks { Desk }
 import ../share/sizes { Gigabytes }
-import ../share/utc { Minute }
+import ../share/utc { Minute, minutes_per_day }
 import ./downlink { is_down_by, mark_at }
 import ./plan { Plan, Turn }
 import ./rows { Contact }
@@ -37,6 +37,13 @@ pub fn Chart.new(plan: Plan, start: Minute, end: Minute, now: Minute) -> Chart {
     .filter(contact => contact.starts < end and contact.ends() > start)
     .map(it => Pass { id: it.id, station: it.station, starts: it.starts, ends: it.ends() })
   Chart { start, end, now, capacity: plan.capacity, bands, passes }
+}
+
+// The 24 hours from a little before `first`, or 48 if that isn't enough to reach `last`.
+pub fn Chart.around(plan: Plan, first: Minute, last: Minute?, now: Minute) -> Chart {
+  start = first - first % (minutes_per_day / 4)
+  days = if (last else first) > start + minutes_per_day { 2 } else { 1 }
+  Chart(plan, start, start + days * minutes_per_day, now)
 }
 
 fn edges_at(turn: Turn, contacts: [Contact], minute: Minute) -> Edges {

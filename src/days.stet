@@ -19,6 +19,7 @@ pub data Day {
   left_at_midnight: Gigabytes,
   pictures: List<Delivery>,  // This includes those that are still on board from an earlier day.
   chart: Chart,
+  may_add: Bool,
 }
 
 // With no date, this gives today.
@@ -41,5 +42,6 @@ export query one(user: User, db: State, now: Now, chosen: time.Date?) -> Day {
     left_at_midnight: current.on_board(end),
     pictures: turns.map(turn => Delivery(db, viewer, turn.picture, turn.arrival)),
     chart: Chart(current, start, end, viewer.now),
+    may_add: not viewer.desks().is_empty() and viewer.now < end,
   }
 }

@@ -1,9 +1,12 @@
 // The pictures that the desks plan.
 import calls
-import server/backend { Tx, User }
+import time
+import server/backend { Now, Tx, User }
 import ../share/desks { Desk }
-import ../share/utc { UtcTime }
+import ../share/sizes { Gigabytes }
+import ../share/utc { Minute, UtcTime }
 import ./admission
+import ./charts { Chart }
 import ./horizon
 import ./impact { Delay, Impact }
 import ./rows { Picture, Title, Volume }
@@ -12,6 +15,71 @@ import ./state { State, Viewer }
 
 // A picture as it's typed.
 pub data PictureEntry { title: Title, desk: Desk, taken: UtcTime, size: Volume, promised: UtcTime }
+
+// What the form for a picture starts from. There's always at least one desk.
+pub data Choices { desks: List<Desk>, suggested_time: UtcTime }
+
+export query choices(user: User, now: Now, day: time.Date?) -> Choices {
+  viewer = Viewer(user, now)
+  if viewer.desks().is_empty() {
+    fail calls.forbidden("Only a desk's planners can plan pictures.")
+  }
+
+  Choices { desks: viewer.desks(), suggested_time: horizon.suggestion(day, viewer.now) }
+}
+
+// As much of a picture as a forecast needs, so that a planner can see it before they promise
+// anything.
+pub data Sketch { desk: Desk, taken: UtcTime, size: Volume }
+
+pub data Forecast {
+  id: Text,  // the picture's, in the chart
+  chart: Chart,
+  no_room: Text?,  // why it would be refused
+  least_free: Gigabytes,
+  arrives: Minute?,
+  station: Text?,
+  impact: Impact,
+}
+
+// This sorts after every saved id, as the picture's own will when it's added.
+const unsaved_id = "~"
+
+export query forecast(user: User, db: State, now: Now, sketch: Sketch?) -> Forecast? {
+  viewer = Viewer(user, now)
+  Sketch { desk, taken, size } = try sketch
+  viewer.check_plans_for(desk)
+  horizon.check_within(taken.minute, viewer.now, "taken")
+
+  (id, title, minute) = (unsaved_id, "This picture", taken.minute)
+  picture = Picture {
+    id,
+    title,
+    desk,
+    planner_id: viewer.id,
+    taken: minute,
+    size,
+    promised: minute,
+  }
+
+  Forecast(db, viewer, picture)
+}
+
+fn Forecast.new(db: State, viewer: Viewer, picture: Picture) -> Forecast {
+  current = db.plan(viewer)
+  proposed = current.with_picture(picture)
+  queue = proposed.queue()
+  arrival = queue.first_where(turn => turn.picture.id == picture.id)?.arrival
+  Forecast {
+    id: picture.id,
+    chart: Chart.around(proposed, picture.taken, arrival?.minute, viewer.now),
+    no_room: admission.why_no_room(proposed, picture, viewer.now),
+    least_free: proposed.capacity - proposed.peak_from(picture.taken).on_board,
+    arrives: arrival?.minute,
+    station: arrival.map(it => Text(it.contact.station)),
+    impact: Impact(db, slips.between(current.queue(), queue, changed_id: picture.id)),
+  }
+}
 
 // Mutations take effect one at a time, so the second of two planners is checked against a plan that
 // has the first one's picture in it.

@@ -9,6 +9,7 @@ import ./account_screen
 import ./contacts_screen
 import ./day_screen
 import ./people_screen
+import ./picture_editors
 import ./reset_screens
 import ./sign_in { SignInForm }
 

@@ -20,6 +20,11 @@ view DayScreen(date: time.Date? = none) at "/" in Shell {
       <p>"All times are UTC. It's now {utc.seen_from(@day.date, @day.now)}."</p>
     </hgroup>
     <DayPicker date={@day.date}/>
+    if @day.may_add {
+      <a class="button primary" href="/pictures/new?date={@day.date}">
+        <Icon name={icons.plus}/>"Add a picture"
+      </a>
+    }
   </header>
   <DayTotals day={@day}/>
   <RecorderChart chart={@day.chart}/>

@@ -1,0 +1,109 @@
+// A picture's fields, beside a forecast that follows them as they're typed.
+import calls
+import editing { Draft }
+import icons { Icon }
+import ../../share/desks { Desk }
+import ../../share/sizes { gb }
+import ../../share/utc { Minute, UtcTime }
+import ../../src/impact { Delay }
+import ../../src/pictures { Forecast, PictureEntry, Sketch }
+import ./impact_view { ImpactView }
+import ./layout { Field }
+import ./recorder_chart { RecorderChart }
+
+// This goes inside a form. `children` are its buttons.
+pub view PicturePlanner(
+  desks: [Desk],
+  edit draft: Draft<PictureEntry>,
+  edit accepted: List<Delay>,
+  children: view(),
+) {
+  live latest = Server.pictures.forecast(sketch_of(@draft))
+  live kept = calls.keep_previous(@latest)
+  live forecast = if @latest.failure is none { @kept.value else none } else { none }
+
+  <PictureFields desks={desks} draft={edit @draft} arrives={@forecast?.arrives}/>
+  <div class="forecast stack" aria-busy={@kept.is_stale and @latest.failure is none}>
+    if @forecast is some(forecast) {
+      <ForecastView
+        forecast={forecast}
+        promised={@draft.promised.value()}
+        accepted={edit @accepted}
+      />
+    } else if @latest.failure is some(refusal) {
+      <p class="alert warning">{refusal.message}</p>
+    } else {
+      <div class="empty">
+        <Icon name={icons.chart_area}/>
+        <p>
+          "Enter a time and a size to see whether it fits, when it arrives, and whom it would hold up."
+        </p>
+      </div>
+    }
+    <footer class="row">children()</footer>
+  </div>
+}
+
+fn sketch_of(draft: Draft<PictureEntry>) -> Sketch? {
+  Sketch {
+    desk: try draft.desk.value(),
+    taken: try draft.taken.value(),
+    size: try draft.size.value(),
+  }
+}
+
+view PictureFields(desks: [Desk], edit draft: Draft<PictureEntry>, arrives: Minute?) {
+  <div class="card stack">
+    <Field label="Name" value={edit @draft.title} required autofocus autocomplete="off"/>
+    if desks.size > 1 {
+      <label>
+        "Desk"
+        <select value={edit @draft.desk}>
+          for desk in desks key desk { <option value={desk.name}>{desk.label}</option> }
+        </select>
+      </label>
+    }
+    <Field label="Taken at (UTC)" type="datetime-local" value={edit @draft.taken} required/>
+    <Field label="Size (GB)" inputmode="decimal" value={edit @draft.size} required/>
+    <Field label="Promised by (UTC)" type="datetime-local" value={edit @draft.promised} required/>
+    if arrives is some(minute) {
+      <button
+        type="button"
+        class="small"
+        on.click={@draft.promised.set(UtcTime { minute: minute + 60 })}
+      >
+        "Promise an hour after it arrives"
+      </button>
+    }
+  </div>
+}
+
+view ForecastView(forecast: Forecast, promised: UtcTime?, edit accepted: List<Delay>) {
+  <RecorderChart chart={forecast.chart} featured={forecast.id}/>
+  if forecast.no_room is some(reason) {
+    <p class="alert danger" role="status"><Icon name={icons.ban}/>{reason}</p>
+  } else {
+    <Verdict forecast={forecast} promised={promised}/>
+    <ImpactView
+      impact={forecast.impact}
+      day={utc.day_of(forecast.chart.start)}
+      accepted={edit @accepted}
+    />
+  }
+}
+
+view Verdict(forecast: Forecast, promised: UtcTime?) {
+  <div class="verdict" role="status">
+    if forecast.arrives is some(minute) and forecast.station is some(station) {
+      <h2>"On the ground {utc.day_and_clock(minute)}, via {station}"</h2>
+      if promised is some(due) and due.minute < minute {
+        <p class="danger">"That's {utc.span(minute - due.minute)} later than you're promising."</p>
+      }
+    } else {
+      <h2 class="warning">"No contact finishes sending it yet"</h2>
+    }
+    <p class="muted">
+      "It fits. From then on, the recorder always has at least {gb(forecast.least_free)} free."
+    </p>
+  </div>
+}

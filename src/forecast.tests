@@ -1,0 +1,110 @@
+// A planner at the form for a new picture. crew.tests describes the day that they're adding to.
+import test_tabs { BrowserTab, css }
+import server/scenarios { TestClient, becomes_true, wait }
+import ./crew { member, rows_of, shot, small_day }
+import ./days
+import ./main { play }
+import ./pictures { adding }
+
+with scenarios, test_tabs
+
+fn filled_in(planner: TestClient, clock: Str, size: Str) -> BrowserTab {
+  tab = planner.open_tab("/")
+  tab.click("Add a picture")
+  tab.type("Name", "Levee")
+  tab.type("Taken at (UTC)", "2027-03-01T{clock}")
+  tab.type("Size (GB)", size)
+  tab.type("Promised by (UTC)", "2027-03-01T11:01")
+  tab
+}
+
+test "a planner sees whose pictures would be late, and has to accept that" {
+  play(() => {
+    tab = filled_in(small_day().bo, "09:30", "45")
+    expect tab.texts(css(".verdict > *")) == [
+      "On the ground 1 Mar 11:05, via Kiruna",
+      "That's 4 min later than you're promising.",
+      "It fits. From then on, the recorder always has at least 115 GB free.",
+    ]
+
+    expect tab.texts(css(".broken li")) == [
+      "Wheat Farming · ann 11:06 → 13:01 1 h 1 min late for 12:00",
+      "Delta Flood · bo 13:04 → 13:09 1 h 39 min late for 11:30",
+    ]
+
+    tab.click("Add to the plan")
+    expect tab.address().starts_with("/pictures/new")
+    tab.click("Promise an hour after it arrives")
+    tab.click("I accept this, in my name")
+    tab.click("Add to the plan")
+    expect rows_of(tab, ".pictures")[..2] == [
+      "Levee bo Flood 09:30 Planned 45 GB 11:05 via Kiruna 12:05 1 h to spare",
+      "Wheat ann Farming 10:00 Planned 60 GB 13:01 via Troll 12:00 1 h 1 min late",
+    ]
+  })
+}
+
+test "a delay that keeps its promise is listed apart" {
+  play(() => {
+    tab = filled_in(small_day().bo, "09:30", "40")
+    tab.click("1 picture would come later, but still on time")
+    expect tab.texts(css(".harmless li")) == ["Wheat Farming · ann 11:06 → 11:10 Promised by 12:00"]
+  })
+}
+
+test "a colleague's save takes the tick away" {
+  play(() => {
+    day = small_day()
+    tab = filled_in(day.bo, "09:30", "45")
+    tab.click("I accept this, in my name")
+    _ = day.ann.send(adding(shot("Oats", :farming, "12:00", 10, promised: "13:06")))
+    expect becomes_true(5s, () => tab.is_visible("3 pictures would miss their promises"))
+    expect not tab.is_checked("I accept this, in my name")
+  })
+}
+
+test "of two planners who both see room, the second is told why there's none" {
+  play(() => {
+    first = filled_in(member("ann", :farming), "10:00", "200")
+    second = filled_in(member("bo", :flood), "09:30", "150")
+    second.set_network(:late_request(2s))
+    second.click("Add to the plan")
+    first.click("Add to the plan")
+
+    reason =
+      "That would overfill the recorder by 50 GB on 1 Mar 10:00. Up to 100 GB would fit at 09:30."
+    expect becomes_true(10s, () => second.texts(css(".form-error")) == [reason])
+    expect becomes_true(10s, () => second.texts(css(".forecast .alert")) == [reason])
+    expect second.value("Size (GB)") == "150"
+  })
+}
+
+test "a picture is added once, whatever the network does" {
+  play(() => {
+    bo = member("bo", :flood)
+    tab = filled_in(bo, "09:30", "10")
+    tab.set_network(each(:lost_request(1), :lost_reply(1), :repeat(5s)))
+    tab.click("Add to the plan")
+    wait(45s)
+    expect bo.send(Server.days.one(none)).pictures.size == 1
+      and tab.address() == "/?date=2027-03-01"
+  })
+}
+
+test "a time that passes while the form is open is refused" {
+  play(() => {
+    tab = filled_in(member("bo", :flood), "09:01", "10")
+    wait(1m)
+    tab.click("Add to the plan")
+    expect tab.texts(css(".field-error")) == ["That time has passed. It's now 1 Mar 09:01 UTC."]
+  })
+}
+
+test "someone with no desk isn't offered the form" {
+  play(() => {
+    tab = member("gus", each(:observer, :coordinator)).open_tab("/")
+    expect not tab.is_visible("Add a picture")
+    tab.visit("/pictures/new")
+    expect tab.is_visible("Only a desk's planners can plan pictures.")
+  })
+}
