@@ -27,6 +27,28 @@ pub fn Viewer.check_plans_for(self, desk: Desk) {
   }
 }
 
+pub fn State.picture(self, _viewer: Viewer, id: Str) -> Picture {
+  @pictures.get(id)
+    else fail calls.not_found("That picture isn't in the plan. It may have been withdrawn.")
+}
+
+// The page asks this too, so that it offers only what the server would allow.
+pub fn Viewer.why_not_change(self, picture: Picture) -> Text? {
+  if not @role.plans_for(picture.desk) {
+    return "Only the {picture.desk.name} desk can change that picture."
+  }
+
+  if picture.taken <= @now { return "That picture has already been taken." }
+  none
+}
+
+pub fn State.picture_to_change(self, viewer: Viewer, id: Str) -> Picture {
+  picture = @picture(viewer, id)
+  if viewer.why_not_change(picture) is some(reason) { fail calls.forbidden(reason) }
+  picture
+}
+
+pub fn State.remove_picture(edit self, id: Str) { @pictures.remove(id) }
 pub fn State.put_picture(edit self, picture: Picture) { @pictures.put(picture.id, picture) }
 
 // ## Contacts

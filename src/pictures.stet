@@ -1,5 +1,5 @@
 // The pictures that the desks plan.
-import calls
+import calls { Edit, Seen }
 import time
 import server/backend { Now, Tx, User }
 import ../share/desks { Desk }
@@ -15,6 +15,17 @@ import ./state { State, Viewer }
 
 // A picture as it's typed.
 pub data PictureEntry { title: Title, desk: Desk, taken: UtcTime, size: Volume, promised: UtcTime }
+
+pub fn PictureEntry.new(picture: Picture) -> PictureEntry {
+  Picture { title, desk, taken, size, promised, .. } = picture
+  PictureEntry {
+    title,
+    desk,
+    taken: UtcTime { minute: taken },
+    size,
+    promised: UtcTime { minute: promised },
+  }
+}
 
 // What the form for a picture starts from. There's always at least one desk.
 pub data Choices { desks: List<Desk>, suggested_time: UtcTime }
@@ -45,13 +56,20 @@ pub data Forecast {
 // This sorts after every saved id, as the picture's own will when it's added.
 const unsaved_id = "~"
 
-export query forecast(user: User, db: State, now: Now, sketch: Sketch?) -> Forecast? {
+// `saved_id` is that of the picture that the sketch would replace, if any.
+export query forecast(
+  user: User,
+  db: State,
+  now: Now,
+  saved_id: Text?,
+  sketch: Sketch?,
+) -> Forecast? {
   viewer = Viewer(user, now)
   Sketch { desk, taken, size } = try sketch
   viewer.check_plans_for(desk)
   horizon.check_within(taken.minute, viewer.now, "taken")
 
-  (id, title, minute) = (unsaved_id, "This picture", taken.minute)
+  (id, title, minute) = (saved_id else unsaved_id, "This picture", taken.minute)
   picture = Picture {
     id,
     title,
@@ -81,8 +99,6 @@ fn Forecast.new(db: State, viewer: Viewer, picture: Picture) -> Forecast {
   }
 }
 
-// Mutations take effect one at a time, so the second of two planners is checked against a plan that
-// has the first one's picture in it.
 export mutation add(
   user: User,
   edit db: State,
@@ -92,12 +108,47 @@ export mutation add(
 ) -> Text {
   viewer = Viewer(user, tx.now)
   picture = checked(viewer, tx.new_id(), entry)
+  admit(edit db, viewer, picture, accepted)
+  picture.id
+}
+
+export mutation change(
+  user: User,
+  edit db: State,
+  edit tx: Tx,
+  id: Text,
+  accepted: List<Delay>,
+  typed: Edit<PictureEntry>,
+) -> PictureEntry {
+  viewer = Viewer(user, tx.now)
+  saved = db.picture_to_change(viewer, id)
+  entry = typed.over(PictureEntry(saved))
+  picture = Picture { ..checked(viewer, id, entry), planner_id: saved.planner_id }
+  admit(edit db, viewer, picture, accepted)
+  entry
+}
+
+export mutation withdraw(
+  user: User,
+  edit db: State,
+  edit tx: Tx,
+  id: Text,
+  seen: Seen<PictureEntry>,
+) {
+  saved = db.picture_to_change(Viewer(user, tx.now), id)
+  seen.check_unchanged(PictureEntry(saved))
+  db.remove_picture(id)
+}
+
+// Mutations take effect one at a time, so the second of two planners is checked against a plan that
+// has the first one's picture in it.
+fn admit(edit db: State, viewer: Viewer, picture: Picture, accepted: [Delay]) {
   current = db.plan(viewer)
   proposed = current.with_picture(picture)
   admission.check_room(proposed, picture, viewer.now)
-  Impact(db, slips.between(current.queue(), proposed.queue())).check_accepted(accepted)
+  found = slips.between(current.queue(), proposed.queue(), changed_id: picture.id)
+  Impact(db, found).check_accepted(accepted)
   db.put_picture(picture)
-  picture.id
 }
 
 // Returns the picture that this entry describes, if the viewer may plan it.

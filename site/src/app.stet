@@ -10,6 +10,7 @@ import ./contacts_screen
 import ./day_screen
 import ./people_screen
 import ./picture_editors
+import ./picture_screen
 import ./reset_screens
 import ./sign_in { SignInForm }
 

@@ -1,10 +1,11 @@
-// The screen on which a planner adds a picture.
+// The screens on which a planner adds a picture, or changes one.
 import editing { Draft }
 import router
 import time
 import widgets/toasts
 import ../../share/utc
 import ../../src/impact { Delay }
+import ../../src/journeys
 import ../../src/pictures { PictureEntry }
 import ./layout { Shell }
 import ./picture_form { PicturePlanner }
@@ -26,9 +27,43 @@ view NewPicture(date: time.Date? = none) at "/pictures/new" in Shell {
   <title>"Add a picture"</title>
   <h1>"Add a picture"</h1>
   <form class="planner" edits={edit @draft} key={1} on.submit={await add(form)}>
-    <PicturePlanner desks={@choices.desks} draft={edit @draft} accepted={edit @accepted}>
+    <PicturePlanner
+      saved_id={none}
+      desks={@choices.desks}
+      draft={edit @draft}
+      accepted={edit @accepted}
+    >
       <button class="primary">"Add to the plan"</button>
       <button type="button" class="ghost" on.click={router.push("/")}>"Cancel"</button>
+    </PicturePlanner>
+  </form>
+}
+
+view ChangePicture(id: Text) at "/pictures/{id}/change" in Shell {
+  live choices = await Server.pictures.choices(none)
+  live journey = await Server.journeys.one(id)
+  var accepted = List<Delay>()
+  var draft = Draft.of(@journey.entry)
+
+  <title>"Change a picture"</title>
+  <h1>"Change “{@journey.picture.title}”"</h1>
+  <form
+    class="planner"
+    edits={edit @draft}
+    key={id}
+    on.submit={
+      await Server.pictures.change(id, @accepted, form)
+      router.push("/pictures/{id}")
+    }
+  >
+    <PicturePlanner
+      saved_id={id}
+      desks={@choices.desks}
+      draft={edit @draft}
+      accepted={edit @accepted}
+    >
+      <button class="primary">"Save"</button>
+      <button type="button" class="ghost" on.click={router.push("/pictures/{id}")}>"Cancel"</button>
     </PicturePlanner>
   </form>
 }

@@ -13,12 +13,13 @@ import ./recorder_chart { RecorderChart }
 
 // This goes inside a form. `children` are its buttons.
 pub view PicturePlanner(
+  saved_id: Text?,
   desks: [Desk],
   edit draft: Draft<PictureEntry>,
   edit accepted: List<Delay>,
   children: view(),
 ) {
-  live latest = Server.pictures.forecast(sketch_of(@draft))
+  live latest = Server.pictures.forecast(saved_id, sketch_of(@draft))
   live kept = calls.keep_previous(@latest)
   live forecast = if @latest.failure is none { @kept.value else none } else { none }
 

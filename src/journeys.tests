@@ -1,0 +1,99 @@
+import calls { Edit, Seen }
+import test_tabs { css }
+import server/scenarios { wait }
+import ./crew { at, rows_of, small_day }
+import ./main { play }
+
+with scenarios, test_tabs
+
+test "a picture's page shows each contact that carries part of it" {
+  play(() => {
+    day = small_day()
+    tab = day.ann.open_tab("/")
+    tab.click("Delta")
+    expect tab.texts(css(".stats dd")) == [
+      "80 GB", "1 Mar 10:30", "Planned", "1 Mar 13:04", "via Troll", "1 Mar 11:30",
+      "1 h 34 min late",
+    ]
+    expect tab.texts(css(".steps li")) == [
+      "Taken, behind 60 GB of older pictures 1 Mar 10:30",
+      "Kiruna receives 40 GB 1 Mar 11:00 to 11:10",
+      "Troll receives 40 GB 1 Mar 13:00 to 13:10",
+      "All of it is down 1 Mar 13:04",
+    ]
+
+    tab.visit("/pictures/{day.rice}")
+    expect tab.has_text(css(".steps"), "70.5 GB waits on board")
+  })
+}
+
+test "a planner changes a picture, which doesn't compete with its own old self" {
+  play(() => {
+    day = small_day()
+    tab = day.ann.open_tab("/pictures/{day.rice}")
+    tab.click("Change")
+    expect tab.value("Taken at (UTC)") == "2027-03-01T22:00"
+    tab.type("Size (GB)", "300")
+    expect tab.has_text(css(".verdict"), "at least 0 GB free")
+    tab.click("Save")
+    expect tab.texts(css(".stats dd"))[0] == "300 GB"
+  })
+}
+
+test "a change is held to the same limits as a new picture" {
+  play(() => {
+    day = small_day()
+    saved = day.ann.send(Server.journeys.one(day.wheat)).entry
+    (huge, larger) = (PictureEntry { ..saved, size: 220.1 }, PictureEntry { ..saved, size: 61 })
+    expect day.ann.send(Server.pictures.change(day.wheat, [], Edit.of(saved, huge))) fails e
+      and e.message.contains("overfill the recorder by 0.1 GB")
+    expect day.ann.send(Server.pictures.change(day.wheat, [], Edit.of(saved, larger))) fails e
+      and e.message.starts_with("“Delta” would miss its promise")
+  })
+}
+
+test "withdrawing a picture brings the ones behind it down sooner" {
+  play(() => {
+    day = small_day()
+    tab = day.ann.open_tab("/pictures/{day.wheat}")
+    tab.click("Withdraw")
+    tab.click("Withdraw it")
+    expect rows_of(tab, ".pictures")[0]
+      == "Delta bo Flood 10:30 Planned 80 GB 11:08 via Kiruna 11:30 22 min to spare"
+  })
+}
+
+test "a picture can't be changed by another desk, or once it has been taken" {
+  play(() => {
+    (day, is_taken) = (small_day(), each(true, false))
+    if is_taken { wait(1h) }
+    (planner, reason) = if is_taken {
+      (day.ann, "already been taken")
+    } else {
+      (day.bo, "Only the farming desk")
+    }
+
+    tab = planner.open_tab("/pictures/{day.wheat}")
+    expect not tab.is_visible("Change") and not tab.is_visible("Withdraw")
+    saved = planner.send(Server.journeys.one(day.wheat)).entry
+    moved = Edit.of(saved, PictureEntry { ..saved, desk: :flood, taken: at("11:45") })
+    expect planner.send(Server.pictures.change(day.wheat, [], moved)) fails e
+      and e.message.contains(reason)
+    expect planner.send(Server.pictures.withdraw(day.wheat, Seen.of(saved))) fails e
+      and e.message.contains(reason)
+  })
+}
+
+test "a screen that's out of date can't undo a change, or withdraw what it hasn't seen" {
+  play(() => {
+    day = small_day()
+    seen = day.ann.send(Server.journeys.one(day.wheat)).entry
+    (barley, oats) =
+      (PictureEntry { ..seen, title: "Barley" }, PictureEntry { ..seen, title: "Oats" })
+    _ = day.ann.send(Server.pictures.change(day.wheat, [], Edit.of(seen, barley)))
+    expect day.ann.send(Server.pictures.change(day.wheat, [], Edit.of(seen, oats))) fails e
+      and e.code == "changed_elsewhere"
+    expect day.ann.send(Server.pictures.withdraw(day.wheat, Seen.of(seen))) fails e
+      and e.code == "changed_elsewhere"
+  })
+}
