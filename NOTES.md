@@ -48,7 +48,8 @@ The brief leaves these open. Each has the answer that the app gives today.
 - A picture that arrives in the very minute that it was promised for is on time.
 - A picture that no contact finishes is accepted if it fits, and is shown as having no contact yet.
 - Nothing is planned or promised more than 90 days ahead, and a contact lasts at most 180 minutes.
-- The recorder holds 300 GB until the coordinator says otherwise.
+- The recorder holds 300 GB until the coordinator says otherwise. It can't be set below what's on
+  board at that moment. Past days are charted against today's capacity.
 - A picture has to be promised for later than it's taken.
 - The warning covers the planner's own desk too, a late picture that would get later, and one that
   would be pushed past the last contact.

@@ -38,7 +38,10 @@ pub fn Viewer.why_not_change(self, picture: Picture) -> Text? {
     return "Only the {picture.desk.name} desk can change that picture."
   }
 
-  if picture.taken <= @now { return "That picture has already been taken." }
+  if picture.taken <= @now and not picture.is_bumped {
+    return "That picture has already been taken."
+  }
+
   none
 }
 
@@ -51,7 +54,13 @@ pub fn State.picture_to_change(self, viewer: Viewer, id: Str) -> Picture {
 pub fn State.remove_picture(edit self, id: Str) { @pictures.remove(id) }
 pub fn State.put_picture(edit self, picture: Picture) { @pictures.put(picture.id, picture) }
 
-// ## Contacts
+pub fn State.bump(edit self, viewer: Viewer, id: Str) {
+  picture = @picture(viewer, id)
+  if picture.taken <= viewer.now { panic("only a picture that's still to be taken is bumped") }
+  @pictures.put(id, Picture { ..picture, is_bumped: true })
+}
+
+// ## Contacts and the recorder
 
 pub fn Viewer.runs_the_ground(self) -> Bool { @role.runs_the_ground() }
 
@@ -69,4 +78,18 @@ pub fn State.clashing_contact(self, _viewer: Viewer, contact: Contact) -> Contac
   @clash_with(contact)
 }
 
+pub fn State.contact_to_change(self, viewer: Viewer, id: Str) -> Contact {
+  viewer.check_runs_the_ground()
+  contact = @contacts.get(id) else fail calls.not_found("That contact has been canceled.")
+  if contact.starts <= viewer.now { fail calls.forbidden("That contact has already begun.") }
+  contact
+}
+
+pub fn State.capacity_to_change(self, viewer: Viewer) -> Volume {
+  viewer.check_runs_the_ground()
+  @capacity
+}
+
+pub fn State.set_capacity(edit self, capacity: Volume) { @capacity = capacity }
+pub fn State.remove_contact(edit self, id: Str) { @contacts.remove(id) }
 pub fn State.put_contact(edit self, contact: Contact) { @contacts.put(contact.id, contact) }

@@ -11,6 +11,11 @@ import ./state { State, Viewer }
 // A contact as it's typed.
 pub data ContactEntry { station: Station, starts: UtcTime, minutes: ContactMinutes, rate: Rate }
 
+pub fn ContactEntry.new(contact: Contact) -> ContactEntry {
+  Contact { station, starts, minutes, rate, .. } = contact
+  ContactEntry { station, starts: UtcTime { minute: starts }, minutes, rate }
+}
+
 pub data ListedContact {
   key id: Text,
   station: Text,
@@ -38,7 +43,7 @@ export mutation add(user: User, edit db: State, edit tx: Tx, entry: ContactEntry
 }
 
 // Returns the contact that this entry describes, if the viewer may put it in the plan.
-fn checked(db: State, viewer: Viewer, id: Str, entry: ContactEntry) -> Contact {
+pub fn checked(db: State, viewer: Viewer, id: Str, entry: ContactEntry) -> Contact {
   viewer.check_runs_the_ground()
   ContactEntry { station, starts, minutes, rate } = entry
   horizon.check_within(starts.minute, viewer.now, "starts")

@@ -9,6 +9,7 @@ import ./rows { Picture }
 import ./state { State, Viewer }
 
 pub table Stage | label: Str {
+  unplanned     | "Out of the plan"
   planned       | "Planned"
   on_board      | "On board"
   delivered     | "Delivered"
@@ -16,6 +17,7 @@ pub table Stage | label: Str {
 
 // The worst comes first, so that sorting by this brings trouble to the top.
 pub table Standing | label: Str {
+  bumped           | "Bumped"
   late             | "Late"
   no_contact       | "No contact yet"
   on_time          | "On time"
@@ -38,7 +40,7 @@ pub data Delivery {
 pub Delivery is fields.Fields
 
 pub fn Delivery.new(db: State, viewer: Viewer, picture: Picture, arrival: Arrival?) -> Delivery {
-  Picture { id, title, desk, planner_id, taken, size, promised } = picture
+  Picture { id, title, desk, planner_id, taken, size, promised, .. } = picture
   Delivery {
     id,
     title,
@@ -55,11 +57,13 @@ pub fn Delivery.new(db: State, viewer: Viewer, picture: Picture, arrival: Arriva
 }
 
 fn stage_of(picture: Picture, arrival: Arrival?, now: Minute) -> Stage {
+  if picture.is_bumped { return :unplanned }
   if now < picture.taken { return :planned }
   if downlink.is_down_by(arrival, now) { :delivered } else { :on_board }
 }
 
 fn standing_of(picture: Picture, arrival: Arrival?) -> Standing {
+  if picture.is_bumped { return :bumped }
   arrives = arrival?.minute else return :no_contact
   if arrives <= picture.promised { :on_time } else { :late }
 }

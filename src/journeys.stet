@@ -25,14 +25,16 @@ export query one(user: User, db: State, now: Now, id: Text) -> Journey {
   viewer = Viewer(user, now)
   picture = db.picture(viewer, id)
   current = db.plan(viewer)
-  turn = current.queue().first_where(it => it.picture.id == id) else panic("it's in the plan")
+
+  // A bumped picture has no turn.
+  turn = current.queue().first_where(it => it.picture.id == id)
   Journey {
-    picture: Delivery(db, viewer, picture, turn.arrival),
+    picture: Delivery(db, viewer, picture, turn?.arrival),
     entry: PictureEntry(picture),
     may_change: viewer.why_not_change(picture) is none,
-    queued_behind: turn.first_mark - mark_at(current.contacts, picture.taken),
-    legs: legs_of(turn, current),
-    chart: Chart.around(current, picture.taken, turn.arrival?.minute, viewer.now),
+    queued_behind: turn.map(it => it.first_mark - mark_at(current.contacts, picture.taken)) else 0,
+    legs: turn.map(it => legs_of(it, current)) else [],
+    chart: Chart.around(current, picture.taken, turn?.arrival?.minute, viewer.now),
   }
 }
 

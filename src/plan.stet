@@ -27,6 +27,16 @@ pub fn Plan.with_picture(self, picture: Picture) -> Plan {
   Plan(@pictures.filter(other => other.id != picture.id) + [picture], @contacts, @capacity)
 }
 
+pub fn Plan.with_contact(self, contact: Contact) -> Plan {
+  Plan(@pictures, @contacts.filter(other => other.id != contact.id) + [contact], @capacity)
+}
+
+pub fn Plan.without_contact(self, id: Str) -> Plan {
+  Plan(@pictures, @contacts.filter(contact => contact.id != id), @capacity)
+}
+
+pub fn Plan.with_capacity(self, capacity: Gigabytes) -> Plan { Plan { ..self, capacity } }
+
 // A newer picture never holds up an older one, so this changes nothing before `minute`.
 pub fn Plan.taken_before(self, minute: Minute) -> Plan {
   Plan(@pictures.filter(picture => picture.taken < minute), @contacts, @capacity)
@@ -151,4 +161,17 @@ pub fn Plan.fits_from(self, since: Minute) -> Bool {
   }
 
   @peak_from(since).on_board <= @capacity
+}
+
+// Leaves out each picture still to be taken that would find no room when its time came.
+pub fn Plan.without_overflow(self, now: Minute) -> Plan {
+  var kept = List<Picture>(), last_mark: Gigabytes = 0
+  for picture in @pictures {
+    mark = @last_mark_of(picture, last_mark)
+    if picture.taken > now and mark - mark_at(@contacts, picture.taken) > @capacity { continue }
+    kept.push(picture)
+    last_mark = mark
+  }
+
+  Plan(kept, @contacts, @capacity)
 }

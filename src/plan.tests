@@ -110,3 +110,15 @@ test "the plan agrees with the recorder" (
     expect peak.on_board == levels[minute..].max() and levels[peak.minute] == peak.on_board
   }
 }
+
+test "bumping makes a plan fit, and takes out only what has to go" (
+  shots: List<(Gap, SmallSize)>,
+  passes: List<(Gap, FewMinutes, SmallRate)>,
+) {
+  plan = small_plan(shots, passes, capacity: 10)
+  fitted = plan.without_overflow(-1)
+  expect play_out(fitted).0.all(level => level <= 10)
+  for bumped in plan.pictures.filter(it => not fitted.pictures.has(it)) {
+    expect not fitted.with_picture(bumped).fits_from(0)
+  }
+}

@@ -5,6 +5,7 @@ import ./account
 import ./account_mail
 import ./contacts
 import ./days
+import ./ground
 import ./journeys
 import ./people
 import ./pictures
@@ -23,6 +24,7 @@ pub fn add(edit router: backend.Router) {
   account.add_routes(edit router)
   contacts.add_routes(edit router)
   days.add_routes(edit router)
+  ground.add_routes(edit router)
   journeys.add_routes(edit router)
   people.add_routes(edit router)
   pictures.add_routes(edit router)

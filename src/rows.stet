@@ -39,4 +39,6 @@ pub data Picture {
   taken: Minute,
   size: Volume,
   promised: Minute,
+  // It lost its room, and is out of the plan until its desk plans it again.
+  is_bumped: Bool = false,
 }

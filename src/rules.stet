@@ -35,13 +35,28 @@ fn picture_rules(before: State, after: State, edit tx: Tx) {
   State { pictures, .. } = after
   role = roles.with_rank(tx.role)
 
-  only_own_desk = pictures.all_old_rows(before.pictures, picture => role.plans_for(picture.desk))
-    and pictures.all_new_values(before.pictures, it => it.desk, desk => role.plans_for(desk))
+  only_own_desk = pictures.all_changes(before.pictures, (_, old_row, new_row) => {
+    is_bump = old_row is some(picture) and new_row == Picture { ..picture, is_bumped: true }
+    (is_bump and role.runs_the_ground()) or (is_theirs(old_row, role) and is_theirs(new_row, role))
+  })
+
   tx.guard_rule("only its desk or a lead changes a picture", only_own_desk)
 
-  only_future = pictures.all_old_rows(before.pictures, picture => is_ahead(picture.taken, tx.now))
-    and pictures.all_new_values(before.pictures, it => it.taken, taken => is_ahead(taken, tx.now))
+  only_future = pictures.all_old_rows(
+    before.pictures,
+    it => it.is_bumped or is_ahead(it.taken, tx.now),
+  )
+    and pictures.all_changes(before.pictures, (_, _, new_row) => {
+      picture = new_row else return true
+      is_ahead(picture.taken, tx.now)
+    })
+
   tx.guard_rule("a picture that has been taken stays as it was", only_future)
+}
+
+fn is_theirs(row: Picture?, role: Role) -> Bool {
+  picture = row else return true
+  role.plans_for(picture.desk)
 }
 
 fn recorder_rules(before: State, after: State, edit tx: Tx) {

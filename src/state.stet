@@ -34,7 +34,9 @@ pub ContactIndexes is store.Indexes<Text, Contact> {
 pub data PictureIndexes { taken: store.Index<Minute> }
 
 pub PictureIndexes is store.Indexes<Text, Picture> {
-  fn add_keys(edit self, _id: Text, picture: Picture) { @taken.add(picture.taken) }
+  fn add_keys(edit self, _id: Text, picture: Picture) {
+    if not picture.is_bumped { @taken.add(picture.taken) }
+  }
 }
 
 pub const database = saved_state.Database<State>.new()
@@ -77,5 +79,5 @@ fn State.clash_with(self, contact: Contact) -> Contact? {
 }
 
 fn State.whole_plan(self) -> Plan {
-  Plan(@pictures.all().values(), @contacts.all().values(), @capacity)
+  Plan(@pictures.all_by(it => it.taken).values(), @contacts.all().values(), @capacity)
 }

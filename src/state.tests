@@ -57,6 +57,16 @@ test "only its desk or a lead changes a picture" (role: Role) {
   expect is_allowed(role, db => db.put_picture(moved)) == (role is :lead)
 }
 
+test "the coordinator can bump a picture that's still to be taken, and no more" {
+  bumped = Picture { ..picture("planned", 150, 100), is_bumped: true }
+  expect is_allowed(:coordinator, db => db.put_picture(bumped))
+  expect not is_allowed(:flood, db => db.put_picture(bumped))
+  expect not is_allowed(:coordinator, db => db.put_picture(Picture { ..bumped, size: 1 }))
+
+  too_late = Picture { ..picture("taken", 100, 250), is_bumped: true }
+  expect not is_allowed(:coordinator, db => db.put_picture(too_late))
+}
+
 test "a picture that has been taken stays as it was" {
   expect not is_allowed(
     :lead,

@@ -48,9 +48,15 @@ view PictureScreen(id: Text) at "/pictures/{id}" in Shell {
       <a class="button primary" href="/pictures/{id}/change"><Icon name={icons.pencil}/>"Change"</a>
     }
   </header>
+  if @picture.standing is :bumped {
+    <p class="alert danger">
+      <Icon name={icons.ban}/>
+      "This picture lost its room when a contact or the recorder changed. It won't be taken unless its desk plans it again."
+    </p>
+  }
   <Facts picture={@picture}/>
   <RecorderChart chart={@journey.chart} featured={id}/>
-  <Steps journey={@journey}/>
+  if @picture.standing is not :bumped { <Steps journey={@journey}/> }
 }
 
 view Facts(picture: Delivery) {

@@ -1,0 +1,81 @@
+import server/scenarios { TestClient, wait }
+import ./crew { at, pass, small_day }
+import ./journeys
+import ./main { play }
+import ./pictures { PictureEntry }
+
+with scenarios
+
+pub fn contact_id(coordinator: TestClient, station: Str) -> Text {
+  listed = coordinator.send(Server.contacts.coming()).contacts
+  copy (listed.first_where(it => it.station == station) else panic("it isn't listed")).id
+}
+
+pub fn broken_by(coordinator: TestClient, proposal: Proposal) -> List<Delay> {
+  copy (coordinator.send(Server.ground.forecast(proposal))
+    else panic("one was asked for")).impact.broken
+}
+
+// Without Kiruna and Troll, 140 GB is still on board at 22:00, so Rice doesn't fit.
+pub fn lose_two_stations(coordinator: TestClient) {
+  for station in ["Troll", "Kiruna"] {
+    id = contact_id(coordinator, station)
+    seen = Seen.of(coordinator.send(Server.ground.contact(id)))
+    expect coordinator.send(Server.ground.cancel_contact(id, [], seen)) fails e
+      and e.message.contains("haven't accepted")
+    coordinator.send(Server.ground.cancel_contact(id, broken_by(coordinator, :cancel(id)), seen))
+  }
+}
+
+test "losing contacts bumps a picture, which its desk can plan again even after its time" {
+  play(() => {
+    day = small_day()
+    lose_two_stations(day.gus)
+    standings = [day.wheat[..], day.delta[..], day.rice[..]].map(
+      id => day.ann.send(Server.journeys.one(id)).picture.standing
+    )
+    expect standings == [:late, :no_contact, :bumped]
+
+    wait(14h)
+    saved = day.ann.send(Server.journeys.one(day.rice)).entry
+    expect day.ann.send(Server.pictures.change(day.rice, [], Edit.of(saved, saved))) fails e
+      and e.message.starts_with("That time has passed.")
+    moved = PictureEntry { ..saved, taken: at("01:00", day: 2), promised: at("09:00", day: 2) }
+    _ = day.ann.send(Server.pictures.change(day.rice, [], Edit.of(saved, moved)))
+    expect day.ann.send(Server.journeys.one(day.rice)).picture.standing is :no_contact
+  })
+}
+
+test "a contact can't be changed by a planner, or once it has begun" {
+  play(() => {
+    (day, has_begun) = (small_day(), each(true, false))
+    (id, saved) = (contact_id(day.gus, "Kiruna"), pass("Kiruna", "11:00"))
+    if has_begun { wait(2h) }
+    (caller, reason) = if has_begun {
+      (day.gus, "already begun")
+    } else {
+      (day.ann, "Only the ground coordinator")
+    }
+
+    moved = Edit.of(saved, pass("Kiruna", "11:30"))
+    expect caller.send(Server.ground.change_contact(id, [], moved)) fails e
+      and e.message.contains(reason)
+    expect caller.send(Server.ground.cancel_contact(id, [], Seen.of(saved))) fails e
+      and e.message.contains(reason)
+  })
+}
+
+test "the recorder can shrink to what it holds now, though it held more earlier" {
+  play(() => {
+    day = small_day()
+    expect day.ann.send(Server.ground.resize([], Edit.of(300, 400))) fails e
+      and e.kind is :forbidden
+
+    wait(3h)
+    expect day.gus.send(Server.ground.resize([], Edit.of(300, 39.9))) fails e
+      and e.message == "The recorder holds 40 GB now, so it can't be smaller than that."
+    broken = broken_by(day.gus, :resize(40))
+    expect broken.map(delay => (delay.id[..], delay.becomes)) == [(day.rice, :bumped)]
+    expect day.gus.send(Server.ground.resize(broken, Edit.of(300, 40))) == 40
+  })
+}
