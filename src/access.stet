@@ -70,10 +70,6 @@ pub fn Viewer.check_runs_the_ground(self) {
   }
 }
 
-pub fn State.coming_contacts(self, viewer: Viewer) -> List<Contact> {
-  @contacts_ending_after(viewer.now)
-}
-
 pub fn State.clashing_contact(self, _viewer: Viewer, contact: Contact) -> Contact? {
   @clash_with(contact)
 }

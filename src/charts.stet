@@ -33,8 +33,7 @@ pub fn Chart.new(plan: Plan, start: Minute, end: Minute, now: Minute) -> Chart {
       .map(minute => edges_at(turn, plan.contacts, minute)),
   })
 
-  passes = plan.contacts
-    .filter(contact => contact.starts < end and contact.ends() > start)
+  passes = plan.contacts_during(start, end)
     .map(it => Pass { id: it.id, station: it.station, starts: it.starts, ends: it.ends() })
   Chart { start, end, now, capacity: plan.capacity, bands, passes }
 }

@@ -1,10 +1,10 @@
 // The contacts that the ground coordinator enters.
 import calls
-import fields
 import server/backend { Now, Tx, User }
 import ../share/sizes { Gigabytes }
 import ../share/utc { Minute, UtcTime }
 import ./horizon
+import ./loads { Load }
 import ./rows { Contact, ContactMinutes, Rate, Station }
 import ./state { State, Viewer }
 
@@ -16,26 +16,23 @@ pub fn ContactEntry.new(contact: Contact) -> ContactEntry {
   ContactEntry { station, starts: UtcTime { minute: starts }, minutes, rate }
 }
 
-pub data ListedContact {
-  key id: Text,
-  station: Text,
-  starts: Minute,
-  minutes: Int,
-  can_send: Gigabytes,
+pub data Schedule {
+  contacts: List<Load>,
+  capacity: Gigabytes,
+  on_board: Gigabytes,
+  may_change: Bool,
 }
 
-pub ListedContact is fields.Fields
-
-pub data Schedule { contacts: List<ListedContact>, may_change: Bool }
-
+// This includes a contact that's under way.
 export query coming(user: User, db: State, now: Now) -> Schedule {
   viewer = Viewer(user, now)
-  contacts = db.coming_contacts(viewer).map(contact => {
-    Contact { id, station, starts, minutes, .. } = contact
-    ListedContact { id, station, starts, minutes, can_send: contact.can_send() }
-  })
-
-  Schedule { contacts, may_change: viewer.runs_the_ground() }
+  current = db.plan(viewer)
+  Schedule {
+    contacts: loads.of(current.contacts.filter(it => it.ends() > viewer.now), current, viewer),
+    capacity: current.capacity,
+    on_board: current.on_board(viewer.now),
+    may_change: viewer.runs_the_ground(),
+  }
 }
 
 export mutation add(user: User, edit db: State, edit tx: Tx, entry: ContactEntry) {

@@ -1,6 +1,6 @@
 import test_tabs { css }
-import server/scenarios { anonymous }
-import ./crew { at, member, pass }
+import server/scenarios { anonymous, wait }
+import ./crew { at, member, pass, rows_of, small_day }
 import ./main { play }
 
 with scenarios
@@ -50,7 +50,32 @@ test "the coordinator enters a contact, and it's listed in order of time" with t
     tab.type("Minutes", "8")
     tab.type("GB a minute", "4.5")
     tab.click("Add contact")
-    expect tab.texts(css("tbody td"))
-      == ["Kiruna", "1 Mar 10:00", "36.0", "Troll", "1 Mar 12:00", "100.0"]
+    expect rows_of(tab, ".contacts") == [
+      "Kiruna 1 Mar 10:00 to 10:08 8 min at 4.5 GB/min 0 GB of 36 GB None",
+      "Troll 1 Mar 12:00 to 12:10 10 min at 10 GB/min 0 GB of 100 GB None",
+    ]
+  })
+}
+
+test "each contact shows what it sends, and only the pictures that it finishes" with test_tabs {
+  play(() => {
+    tab = small_day().ann.open_tab("/")
+    expect rows_of(tab, ".contacts") == [
+      "Kiruna 11:00 to 11:10 10 min at 10 GB/min 100 GB of 100 GB Wheat",
+      "Troll 13:00 to 13:10 10 min at 10 GB/min 40 GB of 100 GB Delta",
+      "Inuvik 23:55 to 00:05 10 min at 10 GB/min 100 GB of 100 GB None",
+    ]
+
+    expect tab.attribute(css("[data-tip='60 GB of Wheat']"), "style") == "width: 60%;"
+  })
+}
+
+test "a contact is listed as coming until it has ended" with test_tabs {
+  play(() => {
+    ann = small_day().ann
+    wait(242m)
+    tab = ann.open_tab("/contacts")
+    expect rows_of(tab, ".contacts").map(row => Text(row.cut(' ').0)) == ["Troll", "Inuvik"]
+    expect tab.has_text(css("hgroup"), "now holds 20 GB of its 300 GB")
   })
 }

@@ -6,6 +6,7 @@ import ../share/utc { Minute, minutes_per_day }
 import ./charts { Chart }
 import ./deliveries { Delivery }
 import ./downlink { is_down_by, mark_at }
+import ./loads { Load }
 import ./plan { Peak }
 import ./state { State, Viewer }
 
@@ -18,6 +19,7 @@ pub data Day {
   sent: Gigabytes,
   left_at_midnight: Gigabytes,
   pictures: List<Delivery>,  // This includes those that are still on board from an earlier day.
+  contacts: List<Load>,
   chart: Chart,
   may_add: Bool,
 }
@@ -29,7 +31,8 @@ export query one(user: User, db: State, now: Now, chosen: time.Date?) -> Day {
   start = utc.start_of(date)
   end = start + minutes_per_day
 
-  current = db.plan(viewer).taken_before(end)
+  whole = db.plan(viewer)
+  current = whole.taken_before(end)
   turns = current.queue().filter(turn => not is_down_by(turn.arrival, start))
   (start_mark, end_mark) = (mark_at(current.contacts, start), mark_at(current.contacts, end))
   Day {
@@ -41,6 +44,7 @@ export query one(user: User, db: State, now: Now, chosen: time.Date?) -> Day {
     sent: turns.sum(turn => turn.sent_between(start_mark, end_mark)),
     left_at_midnight: current.on_board(end),
     pictures: turns.map(turn => Delivery(db, viewer, turn.picture, turn.arrival)),
+    contacts: loads.of(whole.contacts_during(start, end), whole, viewer),
     chart: Chart(current, start, end, viewer.now),
     may_add: not viewer.desks().is_empty() and viewer.now < end,
   }

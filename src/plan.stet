@@ -42,6 +42,10 @@ pub fn Plan.taken_before(self, minute: Minute) -> Plan {
   Plan(@pictures.filter(picture => picture.taken < minute), @contacts, @capacity)
 }
 
+pub fn Plan.contacts_during(self, start: Minute, end: Minute) -> List<Contact> {
+  @contacts.filter(contact => contact.starts < end and contact.ends() > start)
+}
+
 // A picture's turn on the downlink, which is the stretch of tape between two marks.
 pub data Turn { picture: Picture, first_mark: Gigabytes, last_mark: Gigabytes, arrival: Arrival? }
 

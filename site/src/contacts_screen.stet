@@ -1,28 +1,26 @@
 // The contacts that are still to come.
-import extra/data_table
-import ../../share/utc
+import ../../share/sizes { gb }
 import ../../src/contacts
+import ./contact_table { ContactTable }
 import ./layout { Field, Shell }
 
 view ContactsScreen() at "/contacts" in Shell {
   live schedule = await Server.contacts.coming()
-  live columns = [
-    data_table.column("station", "Station"),
-    data_table.column("starts", "Starts"),
-    data_table.column("can_send", "Can send (GB)"),
-  ]
-  live table = data_table.table(@schedule.contacts, contact => contact.id, @columns)
 
   <title>"Contacts"</title>
-  <h1>"Contacts"</h1>
-  <data_table.Table table={@table} label="Contacts" empty="No contacts are planned.">
-    view cell(contact, field) {
-      match field {
-        "starts" => "{utc.day_and_clock(contact.starts)}"
-        else => "{@table.cell_text(contact, field)}"
-      }
-    }
-  </data_table.Table>
+  <header>
+    <hgroup>
+      <h1>"Contacts to come"</h1>
+      <p>
+        "The recorder now holds {gb(@schedule.on_board)} of its {gb(@schedule.capacity)}. All times are UTC."
+      </p>
+    </hgroup>
+  </header>
+  <ContactTable
+    contacts={@schedule.contacts}
+    day={none}
+    empty="No contacts are planned, so nothing can reach the ground."
+  />
   if @schedule.may_change {
     <form
       class="card"

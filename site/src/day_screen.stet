@@ -6,6 +6,7 @@ import time
 import ../../share/sizes { gb }
 import ../../share/utc
 import ../../src/days { Day }
+import ./contact_table { ContactTable }
 import ./layout { Shell }
 import ./picture_table { PictureTable }
 import ./recorder_chart { RecorderChart }
@@ -34,6 +35,14 @@ view DayScreen(date: time.Date? = none) at "/" in Shell {
       pictures={@day.pictures}
       day={@day.date}
       empty="No pictures are planned for this day."
+    />
+  </section>
+  <section>
+    <h2>"What each contact carries"</h2>
+    <ContactTable
+      contacts={@day.contacts}
+      day={@day.date}
+      empty="The coordinator has entered no contacts for this day."
     />
   </section>
 }

@@ -1,0 +1,58 @@
+// A table of contacts, with how full each is and which pictures it finishes.
+import time
+import extra/data_table
+import ../../share/sizes { gb }
+import ../../share/utc
+import ../../src/loads { Load }
+
+// Times on `day` are shown without their date.
+pub view ContactTable(contacts: List<Load>, day: time.Date?, empty: Str) {
+  live columns = [
+    data_table.column("station", "Station"),
+    data_table.column("starts", "When"),
+    data_table.column("sends", "Sends"),
+    data_table.column("load", "Load", has_data: false),
+    data_table.column("finishes", "Finishes", cell_class: "wrap", has_data: false),
+  ]
+  live table = data_table.table(contacts, contact => contact.id, @columns)
+
+  <data_table.Table table={@table} label="Contacts" empty={empty} class="contacts">
+    view cell(contact, field) {
+      <ContactCell contact={contact} field={field} day={day}/>
+    }
+  </data_table.Table>
+  if @table.page_count > 1 or contacts.size > 25 {
+    <data_table.Footer table={@table} label="Pages of contacts"/>
+  }
+}
+
+view ContactCell(contact: Load, field: Str, day: time.Date?) {
+  match field {
+    "station" => "{contact.station}"
+    "starts" => {
+      "{utc.seen_from(day, contact.starts)} to {utc.clock(contact.starts + contact.minutes)}"
+      <div class="aside">"{contact.minutes} min at {gb(contact.rate)}/min"</div>
+    }
+    "sends" => {
+      {gb(contact.sends)}
+      <div class="aside">"of {gb(contact.can_send)}"</div>
+    }
+    "load" => <LoadBar contact={contact}/>
+    else => {
+      finished = contact.shares.filter(share => share.is_last).map(share => share.title)
+      if finished.is_empty() { <span class="muted">"None"</span> } else { "{finished.join(", ")}" }
+    }
+  }
+}
+
+view LoadBar(contact: Load) {
+  <div class="load-bar">
+    for share in contact.shares {
+      <span
+        class="desk-{share.desk.name}"
+        style.width="{100.0 * F64(share.amount.units) / F64(contact.can_send.units)}%"
+        data-tip="{gb(share.amount)} of {share.title}"
+      ></span>
+    }
+  </div>
+}
