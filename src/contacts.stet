@@ -35,6 +35,12 @@ export query coming(user: User, db: State, now: Now) -> Schedule {
   }
 }
 
+export query suggested_time(user: User, now: Now) -> UtcTime {
+  viewer = Viewer(user, now)
+  viewer.check_runs_the_ground()
+  horizon.suggestion(none, viewer.now)
+}
+
 export mutation add(user: User, edit db: State, edit tx: Tx, entry: ContactEntry) {
   db.put_contact(checked(db, Viewer(user, tx.now), tx.new_id(), entry))
 }

@@ -45,11 +45,12 @@ test "the coordinator enters a contact, and it's listed in order of time" with t
     gus = member("gus", :coordinator)
     gus.send(Server.contacts.add(pass("Troll", "12:00")))
     tab = gus.open_tab("/contacts")
+    tab.click("Add a contact")
     tab.type("Ground station", "Kiruna")
     tab.type("Starts (UTC)", "2027-03-01T10:00")
     tab.type("Minutes", "8")
     tab.type("GB a minute", "4.5")
-    tab.click("Add contact")
+    tab.click("Add to the plan")
     expect rows_of(tab, ".contacts") == [
       "Kiruna 1 Mar 10:00 to 10:08 8 min at 4.5 GB/min 0 GB of 36 GB None",
       "Troll 1 Mar 12:00 to 12:10 10 min at 10 GB/min 0 GB of 100 GB None",

@@ -1,5 +1,6 @@
+import test_tabs { css }
 import server/scenarios { TestClient, wait }
-import ./crew { at, pass, small_day }
+import ./crew { at, pass, rows_of, small_day }
 import ./journeys
 import ./main { play }
 import ./pictures { PictureEntry }
@@ -77,5 +78,56 @@ test "the recorder can shrink to what it holds now, though it held more earlier"
     broken = broken_by(day.gus, :resize(40))
     expect broken.map(delay => (delay.id[..], delay.becomes)) == [(day.rice, :bumped)]
     expect day.gus.send(Server.ground.resize(broken, Edit.of(300, 40))) == 40
+  })
+}
+
+// ## Through the page
+
+test "the coordinator shortens a contact, having seen whom that makes late" with test_tabs {
+  play(() => {
+    tab = small_day().gus.open_tab("/contacts")
+    tab.click("Change Kiruna, 1 Mar 11:00")
+    tab.type("Minutes", "5")
+    expect tab.texts(css(".broken li")) == [
+      "Wheat Farming · ann 11:06 → 13:01 1 h 1 min late for 12:00",
+      "Delta Flood · bo 13:04 → 13:09 1 h 39 min late for 11:30",
+    ]
+
+    tab.click("I accept this, in my name")
+    tab.click("Save")
+    expect rows_of(tab, ".contacts")[1].ends_with("90 GB of 100 GB Wheat, Delta")
+  })
+}
+
+test "the coordinator cancels a contact" with test_tabs {
+  play(() => {
+    tab = small_day().gus.open_tab("/contacts")
+    tab.click("Cancel Troll, 1 Mar 13:00")
+    expect tab.texts(css(".broken li"))
+      == ["Delta Flood · bo 13:04 → 23:59 12 h 29 min late for 11:30"]
+    tab.click("I accept this, in my name")
+    tab.click("Cancel the contact")
+    expect rows_of(tab, ".contacts").map(row => Text(row.cut(' ').0)) == ["Kiruna", "Inuvik"]
+  })
+}
+
+test "the coordinator shrinks the recorder, having seen what that bumps" with test_tabs {
+  play(() => {
+    tab = small_day().gus.open_tab("/contacts")
+    tab.click("Set capacity")
+    tab.type("Capacity (GB)", "140")
+    expect tab.texts(css(".broken li")) == ["Rice Farming · ann Bumped Promised by 23:00"]
+    tab.click("I accept this, in my name")
+    tab.click("Save")
+    expect tab.has_text(css("hgroup"), "0 GB of its 140 GB")
+  })
+}
+
+test "a planner is offered none of the coordinator's forms" with test_tabs {
+  play(() => {
+    tab = small_day().ann.open_tab("/contacts")
+    expect tab.count(css("main a")) == 0
+    tab.visit(each("/contacts/new", "/contacts/capacity"))
+    expect tab.is_visible("Only the ground coordinator can change the contacts or the recorder.")
   })
 }

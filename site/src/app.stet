@@ -8,6 +8,7 @@ import ./layout { Layout }
 import ./account_screen
 import ./contacts_screen
 import ./day_screen
+import ./ground_editors
 import ./people_screen
 import ./picture_editors
 import ./picture_screen

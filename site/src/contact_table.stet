@@ -1,4 +1,5 @@
 // A table of contacts, with how full each is and which pictures it finishes.
+import icons { Icon }
 import time
 import extra/data_table
 import ../../share/sizes { gb }
@@ -7,14 +8,16 @@ import ../../src/loads { Load }
 
 // Times on `day` are shown without their date.
 pub view ContactTable(contacts: List<Load>, day: time.Date?, empty: Str) {
-  live columns = [
+  live columns: List<data_table.Column> = [
     data_table.column("station", "Station"),
     data_table.column("starts", "When"),
     data_table.column("sends", "Sends"),
     data_table.column("load", "Load", has_data: false),
     data_table.column("finishes", "Finishes", cell_class: "wrap", has_data: false),
   ]
-  live table = data_table.table(contacts, contact => contact.id, @columns)
+  live actions =
+    [data_table.actions_column("Actions", width: 96)].filter(_ => contacts.any(it => it.may_change))
+  live table = data_table.table(contacts, contact => contact.id, @columns + @actions)
 
   <data_table.Table table={@table} label="Contacts" empty={empty} class="contacts">
     view cell(contact, field) {
@@ -38,6 +41,7 @@ view ContactCell(contact: Load, field: Str, day: time.Date?) {
       <div class="aside">"of {gb(contact.can_send)}"</div>
     }
     "load" => <LoadBar contact={contact}/>
+    "actions" => if contact.may_change { <ContactActions contact={contact}/> }
     else => {
       finished = contact.shares.filter(share => share.is_last).map(share => share.title)
       if finished.is_empty() { <span class="muted">"None"</span> } else { "{finished.join(", ")}" }
@@ -55,4 +59,25 @@ view LoadBar(contact: Load) {
       ></span>
     }
   </div>
+}
+
+view ContactActions(contact: Load) {
+  name = "{contact.station}, {utc.day_and_clock(contact.starts)}"
+
+  <a
+    class="button icon ghost"
+    href="/contacts/{contact.id}/change"
+    aria-label="Change {name}"
+    data-tip="Change"
+  >
+    <Icon name={icons.pencil}/>
+  </a>
+  <a
+    class="button icon ghost"
+    href="/contacts/{contact.id}/cancel"
+    aria-label="Cancel {name}"
+    data-tip="Cancel"
+  >
+    <Icon name={icons.x}/>
+  </a>
 }

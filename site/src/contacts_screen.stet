@@ -1,8 +1,9 @@
 // The contacts that are still to come.
+import icons { Icon }
 import ../../share/sizes { gb }
 import ../../src/contacts
 import ./contact_table { ContactTable }
-import ./layout { Field, Shell }
+import ./layout { Shell }
 
 view ContactsScreen() at "/contacts" in Shell {
   live schedule = await Server.contacts.coming()
@@ -15,25 +16,16 @@ view ContactsScreen() at "/contacts" in Shell {
         "The recorder now holds {gb(@schedule.on_board)} of its {gb(@schedule.capacity)}. All times are UTC."
       </p>
     </hgroup>
+    if @schedule.may_change {
+      <a class="button ghost" href="/contacts/capacity">
+        <Icon name={icons.hard_drive}/>"Set capacity"
+      </a>
+      <a class="button primary" href="/contacts/new"><Icon name={icons.plus}/>"Add a contact"</a>
+    }
   </header>
   <ContactTable
     contacts={@schedule.contacts}
     day={none}
     empty="No contacts are planned, so nothing can reach the ground."
   />
-  if @schedule.may_change {
-    <form
-      class="card"
-      on.submit={
-        await Server.contacts.add(form)
-        form.reset()
-      }
-    >
-      <Field label="Ground station" name="station" required/>
-      <Field label="Starts (UTC)" name="starts" type="datetime-local" required/>
-      <Field label="Minutes" name="minutes" inputmode="numeric" required/>
-      <Field label="GB a minute" name="rate" inputmode="decimal" required/>
-      <button class="primary">"Add contact"</button>
-    </form>
-  }
 }

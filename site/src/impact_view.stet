@@ -10,7 +10,7 @@ import ./picture_table { DeskName }
 pub view ImpactView(impact: Impact, day: time.Date, edit accepted: List<Delay>) {
   if impact.broken.is_empty() {
     <p class="alert success">
-      <Icon name={icons.circle_check}/>"This makes no other picture late."
+      <Icon name={icons.circle_check}/>"Nothing else in the plan would be made late."
     </p>
   } else {
     count = impact.broken.size
