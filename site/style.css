@@ -18,6 +18,12 @@
 .desk-flood { --desk: light-dark(#3573d4, #5590ee) }
 .desk::before { content: ""; display: inline-block; width: 0.7em; height: 0.7em; margin-inline-end: 0.5em; border-radius: 2px; background: var(--desk) }
 
+.load-bar { display: flex; width: 13rem; max-width: 100%; height: 0.9rem; overflow: hidden; border-radius: 3px; background: color-mix(in oklab, var(--foreground) 8%, transparent) }
+.load-bar span { background: var(--desk) }
+.load-bar span + span { border-inline-start: 1px solid var(--background) }
+.activity li { align-items: start }
+.activity p { max-width: none }
+
 /* A form with its forecast beside it */
 .planner { display: grid; max-width: none; grid-template-columns: 20rem minmax(0, 1fr); gap: 1.5rem 2.5rem; align-items: start }
 .planner > .form-error { grid-column: -2 }

@@ -89,3 +89,16 @@ pub fn State.capacity_to_change(self, viewer: Viewer) -> Volume {
 pub fn State.set_capacity(edit self, capacity: Volume) { @capacity = capacity }
 pub fn State.remove_contact(edit self, id: Str) { @contacts.remove(id) }
 pub fn State.put_contact(edit self, contact: Contact) { @contacts.put(contact.id, contact) }
+
+// ## The log
+
+pub fn State.newest_log_entries(
+  self,
+  _viewer: Viewer,
+  cursor: Str,
+  count: Int,
+) -> store.Page<LogEntry> {
+  @log.all().reversed().page(cursor, count, (_, entry) => some(copy entry))
+}
+
+pub fn State.add_to_log(edit self, entry: LogEntry) { @log.insert(entry.id, entry) }

@@ -3,6 +3,7 @@ import calls
 import server/backend { Now, Tx, User }
 import ../share/sizes { Gigabytes }
 import ../share/utc { Minute, UtcTime }
+import ./activity { contact_text }
 import ./horizon
 import ./loads { Load }
 import ./rows { Contact, ContactMinutes, Rate, Station }
@@ -42,7 +43,9 @@ export query suggested_time(user: User, now: Now) -> UtcTime {
 }
 
 export mutation add(user: User, edit db: State, edit tx: Tx, entry: ContactEntry) {
-  db.put_contact(checked(db, Viewer(user, tx.now), tx.new_id(), entry))
+  contact = checked(db, Viewer(user, tx.now), tx.new_id(), entry)
+  db.put_contact(contact)
+  activity.record(edit db, edit tx, "added {contact_text(contact)}")
 }
 
 // Returns the contact that this entry describes, if the viewer may put it in the plan.

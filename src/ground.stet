@@ -3,6 +3,7 @@
 import calls { Edit, Seen }
 import server/backend { Now, Tx, User }
 import ../share/sizes { gb }
+import ./activity { contact_text }
 import ./charts { Chart }
 import ./contacts { ContactEntry }
 import ./impact { Delay, Impact }
@@ -57,8 +58,12 @@ export mutation change_contact(
   saved = db.contact_to_change(viewer, id)
   entry = typed.over(ContactEntry(saved))
   changed = contacts.checked(db, viewer, id, entry)
-  make_way(edit db, viewer, db.plan(viewer).with_contact(changed), accepted)
+  if changed == saved { return entry }
+
+  broken = make_way(edit db, viewer, db.plan(viewer).with_contact(changed), accepted)
   db.put_contact(changed)
+  summary = "changed {contact_text(saved)} to {contact_text(changed)}"
+  activity.record(edit db, edit tx, summary, broken: broken)
   entry
 }
 
@@ -73,8 +78,9 @@ export mutation cancel_contact(
   viewer = Viewer(user, tx.now)
   saved = db.contact_to_change(viewer, id)
   seen.check_unchanged(ContactEntry(saved))
-  make_way(edit db, viewer, db.plan(viewer).without_contact(id), accepted)
+  broken = make_way(edit db, viewer, db.plan(viewer).without_contact(id), accepted)
   db.remove_contact(id)
+  activity.record(edit db, edit tx, "canceled {contact_text(saved)}", broken: broken)
 }
 
 export mutation resize(
@@ -86,17 +92,20 @@ export mutation resize(
 ) -> Volume {
   viewer = Viewer(user, tx.now)
   size = typed.over(db.capacity_to_change(viewer))
-  make_way(edit db, viewer, db.plan(viewer).with_capacity(size), accepted)
+  broken = make_way(edit db, viewer, db.plan(viewer).with_capacity(size), accepted)
   db.set_capacity(size)
+  activity.record(edit db, edit tx, "set the recorder's capacity to {gb(size)}", broken: broken)
   size
 }
 
 // Bumps the pictures that `proposed` has no room for, if the viewer has accepted all that it would
-// do.
-fn make_way(edit db: State, viewer: Viewer, proposed: Plan, accepted: [Delay]) {
+// do. Returns the promises that it breaks.
+fn make_way(edit db: State, viewer: Viewer, proposed: Plan, accepted: [Delay]) -> List<Delay> {
   found = slips.between(db.plan(viewer).queue(), made_to_fit(proposed, viewer).queue())
-  Impact(db, found).check_accepted(accepted)
+  cost = Impact(db, found)
+  cost.check_accepted(accepted)
   for slip in found.filter(it => it.becomes is :bumped) { db.bump(viewer, slip.picture.id) }
+  cost.broken
 }
 
 fn made_to_fit(proposed: Plan, viewer: Viewer) -> Plan {

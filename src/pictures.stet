@@ -5,6 +5,7 @@ import server/backend { Now, Tx, User }
 import ../share/desks { Desk }
 import ../share/sizes { Gigabytes }
 import ../share/utc { Minute, UtcTime }
+import ./activity { picture_text }
 import ./admission
 import ./charts { Chart }
 import ./horizon
@@ -108,7 +109,8 @@ export mutation add(
 ) -> Text {
   viewer = Viewer(user, tx.now)
   picture = checked(viewer, tx.new_id(), entry)
-  admit(edit db, viewer, picture, accepted)
+  broken = admit(edit db, viewer, picture, accepted)
+  activity.record(edit db, edit tx, "added {picture_text(picture)}", broken: broken)
   picture.id
 }
 
@@ -124,7 +126,11 @@ export mutation change(
   saved = db.picture_to_change(viewer, id)
   entry = typed.over(PictureEntry(saved))
   picture = Picture { ..checked(viewer, id, entry), planner_id: saved.planner_id }
-  admit(edit db, viewer, picture, accepted)
+  if picture == saved { return entry }
+
+  broken = admit(edit db, viewer, picture, accepted)
+  summary = "changed {picture_text(saved)} to {picture_text(picture)}"
+  activity.record(edit db, edit tx, summary, broken: broken)
   entry
 }
 
@@ -138,17 +144,20 @@ export mutation withdraw(
   saved = db.picture_to_change(Viewer(user, tx.now), id)
   seen.check_unchanged(PictureEntry(saved))
   db.remove_picture(id)
+  activity.record(edit db, edit tx, "withdrew {picture_text(saved)}")
 }
 
-// Mutations take effect one at a time, so the second of two planners is checked against a plan that
-// has the first one's picture in it.
-fn admit(edit db: State, viewer: Viewer, picture: Picture, accepted: [Delay]) {
+// Saves a picture, and returns the promises that this breaks. Mutations take effect one at a time,
+// so the second of two planners is checked against a plan that has the first one's picture in it.
+fn admit(edit db: State, viewer: Viewer, picture: Picture, accepted: [Delay]) -> List<Delay> {
   current = db.plan(viewer)
   proposed = current.with_picture(picture)
   admission.check_room(proposed, picture, viewer.now)
   found = slips.between(current.queue(), proposed.queue(), changed_id: picture.id)
-  Impact(db, found).check_accepted(accepted)
+  cost = Impact(db, found)
+  cost.check_accepted(accepted)
   db.put_picture(picture)
+  cost.broken
 }
 
 // Returns the picture that this entry describes, if the viewer may plan it.

@@ -42,3 +42,9 @@ pub data Picture {
   // It lost its room, and is out of the plan until its desk plans it again.
   is_bumped: Bool = false,
 }
+
+// One change to the plan. It's kept in words, so that it still reads true when its picture or its
+// contact has changed again, or gone.
+pub data LogEntry { id: Text, minute: Minute, actor_id: Text, summary: Text, harms: List<Harm> }
+
+pub data Harm { desk: Desk, text: Text }

@@ -64,14 +64,25 @@ fn recorder_rules(before: State, after: State, edit tx: Tx) {
   may_resize = roles.with_rank(tx.role).runs_the_ground()
   tx.guard_rule("only the coordinator or a lead changes the capacity", is_same_size or may_resize)
 
-  is_same_plan = is_same_size
+  has_room = is_same_plan(before, after) or after.whole_plan().fits_from(utc.minute_of(tx.now))
+  tx.guard_rule("the recorder is never overfilled", has_room)
+}
+
+fn log_rules(before: State, after: State, edit tx: Tx) {
+  State { log, .. } = after
+
+  is_logged = is_same_plan(before, after) or log.size() > before.log.size()
+  tx.guard_rule("every change to the plan is logged", is_logged)
+
+  is_honest = log.all_old_rows(before.log, _ => false)
+    and log.all_new_values(before.log, entry => entry.actor_id, id => id == tx.user_id)
+  tx.guard_rule("the log only grows, in the name of whoever acted", is_honest)
+}
+
+fn is_same_plan(before: State, after: State) -> Bool {
+  after.capacity == before.capacity
     and after.pictures.all_changes(before.pictures, (_, _, _) => false)
     and after.contacts.all_changes(before.contacts, (_, _, _) => false)
-  now = utc.minute_of(tx.now)
-  tx.guard_rule(
-    "the recorder is never overfilled",
-    is_same_plan or after.whole_plan().fits_from(now),
-  )
 }
 
 fn is_ahead(minute: Minute, now: Moment) -> Bool { minute > utc.minute_of(now) }

@@ -12,7 +12,7 @@ import ../share/desks { Desk }
 import ../share/utc { Minute }
 import ./plan { Plan }
 import ./roles { Role }
-import ./rows { Contact, Picture, UserName, Volume }
+import ./rows { Contact, LogEntry, Picture, UserName, Volume }
 
 // The plan's tables are private, so other modules can only reach them through access.stet.
 pub type State {
@@ -21,6 +21,7 @@ pub type State {
   contacts: store.Table<Text, Contact, store.InMemory, ContactIndexes> = store.Table(),
   pictures: store.Table<Text, Picture, store.InMemory, PictureIndexes> = store.Table(),
   capacity: Volume = 300,
+  log: store.Table<Text, LogEntry> = store.Table(),
 }
 
 pub State is store.Tables
@@ -59,12 +60,13 @@ pub State is saved_state.Stored {
   // saved.
   fn rules(before: State, after: State, edit tx: Tx) {
     // A new table won't compile until it's listed here, which is a reminder to give it rules.
-    State { names: _, contacts: _, pictures: _, capacity: _ } = after
+    State { names: _, contacts: _, pictures: _, capacity: _, log: _ } = after
 
     name_rules(before, after, edit tx)
     contact_rules(before, after, edit tx)
     picture_rules(before, after, edit tx)
     recorder_rules(before, after, edit tx)
+    log_rules(before, after, edit tx)
   }
 }
 

@@ -11,11 +11,23 @@ fn sample_state() -> State {
   sample.put_contact(contact("coming", 200))
   sample.put_picture(picture("taken", 100, 250))
   sample.put_picture(picture("planned", 150, 100))
+  sample.add_to_log(entry("old", "bo"))
   sample
 }
 
-// Returns whether the rules let Ann make this edit, if she has this role.
+fn entry(id: Str, actor_id: Str) -> LogEntry {
+  LogEntry { id, minute: 100, actor_id, summary: "did something", harms: [] }
+}
+
+// Returns whether the rules let Ann make this edit and log it, if she has this role.
 fn is_allowed(role: Role, make_edit: fn(edit State)) -> Bool {
+  is_allowed_as_it_is(role, db => {
+    make_edit(edit db)
+    db.add_to_log(entry("new", "ann"))
+  })
+}
+
+fn is_allowed_as_it_is(role: Role, make_edit: fn(edit State)) -> Bool {
   before = sample_state()
   var after = copy before, tx = saved_state.fake_tx("ann", Moment.epoch() + 100m, role.rank)
   make_edit(edit after)
@@ -89,4 +101,16 @@ test "the recorder is never overfilled" {
     db.put_picture(picture("new", 300, 100))
     db.contacts.remove("coming")
   })
+}
+
+test "every change to the plan is logged" {
+  expect not is_allowed_as_it_is(:lead, db => db.pictures.remove("planned"))
+  expect not is_allowed_as_it_is(:lead, db => db.contacts.remove("coming"))
+  expect not is_allowed_as_it_is(:lead, db => db.set_capacity(400))
+}
+
+test "the log only grows, in the name of whoever acted" {
+  expect not is_allowed(:lead, db => db.add_to_log(entry("forged", "bo")))
+  expect not is_allowed(:lead, db => db.log.put("old", entry("old", "ann")))
+  expect not is_allowed(:lead, db => db.log.remove("old"))
 }

@@ -6,6 +6,7 @@ import router
 import site
 import ./layout { Layout }
 import ./account_screen
+import ./activity_screen
 import ./contacts_screen
 import ./day_screen
 import ./ground_editors

@@ -44,6 +44,9 @@ pub view Shell(children: view()) in Layout {
           <a href="/contacts" aria-current={current_if("contacts")}>
             <Icon name={icons.satellite_dish}/>"Contacts"
           </a>
+          <a href="/activity" aria-current={current_if("activity")}>
+            <Icon name={icons.history}/>"Activity"
+          </a>
         }
         if @me.role is :lead {
           <a href="/people" aria-current={current_if("people")}>
