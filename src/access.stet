@@ -32,6 +32,10 @@ pub fn State.picture(self, _viewer: Viewer, id: Str) -> Picture {
     else fail calls.not_found("That picture isn't in the plan. It may have been withdrawn.")
 }
 
+pub fn State.bumped_pictures(self, _viewer: Viewer) -> List<Picture> {
+  @pictures.all_by(it => it.bumped).values()
+}
+
 // The page asks this too, so that it offers only what the server would allow.
 pub fn Viewer.why_not_change(self, picture: Picture) -> Text? {
   if not @role.plans_for(picture.desk) {

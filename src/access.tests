@@ -46,7 +46,7 @@ fn set_up_users(name: Str) -> Customer {
     staff: [copy lead],
     staff_only: [
       "/_calls/people/*", "/_calls/contacts/*", "/_calls/activity/*", "/_calls/days/*",
-      "/_calls/ground/*", "/_calls/journeys/*", "/_calls/pictures/*",
+      "/_calls/deliveries/*", "/_calls/ground/*", "/_calls/journeys/*", "/_calls/pictures/*",
     ],
     refused: [(signed_out, "/_calls/account/me"), (coordinator, "/_calls/people/*")],
     leavers: [(leaver, lead.new_call(Server.people.set_disabled(leaver_id, true)))],

@@ -1,5 +1,6 @@
 // Each picture's way to the ground, as the page shows it.
 import fields
+import server/backend { Now, User }
 import ../share/desks { Desk }
 import ../share/sizes { Gigabytes }
 import ../share/utc { Minute }
@@ -66,4 +67,21 @@ fn standing_of(picture: Picture, arrival: Arrival?) -> Standing {
   if picture.is_bumped { return :bumped }
   arrives = arrival?.minute else return :no_contact
   if arrives <= picture.promised { :on_time } else { :late }
+}
+
+export query at_risk(user: User, db: State, now: Now) -> List<Delivery> {
+  find_at_risk(db, Viewer(user, now))
+}
+
+// A planner's count is of their own desk's pictures, and anyone else's is of them all.
+export query at_risk_count(user: User, db: State, now: Now) -> Int {
+  viewer = Viewer(user, now)
+  own_desks = viewer.desks()
+  find_at_risk(db, viewer).count(picture => own_desks.is_empty() or own_desks.has(picture.desk))
+}
+
+fn find_at_risk(db: State, viewer: Viewer) -> List<Delivery> {
+  bumped = db.bumped_pictures(viewer).map(picture => Delivery(db, viewer, picture, none))
+  queued = db.plan(viewer).queue().map(turn => Delivery(db, viewer, turn.picture, turn.arrival))
+  bumped + queued.filter(it => it.standing is not :on_time and it.stage is not :delivered)
 }

@@ -6,6 +6,7 @@ import ./account_mail
 import ./activity
 import ./contacts
 import ./days
+import ./deliveries
 import ./ground
 import ./journeys
 import ./people
@@ -26,6 +27,7 @@ pub fn add(edit router: backend.Router) {
   activity.add_routes(edit router)
   contacts.add_routes(edit router)
   days.add_routes(edit router)
+  deliveries.add_routes(edit router)
   ground.add_routes(edit router)
   journeys.add_routes(edit router)
   people.add_routes(edit router)

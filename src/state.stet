@@ -32,11 +32,11 @@ pub ContactIndexes is store.Indexes<Text, Contact> {
   fn add_keys(edit self, _id: Text, contact: Contact) { @ends.add(contact.ends()) }
 }
 
-pub data PictureIndexes { taken: store.Index<Minute> }
+pub data PictureIndexes { taken: store.Index<Minute>, bumped: store.Index<Minute> }
 
 pub PictureIndexes is store.Indexes<Text, Picture> {
   fn add_keys(edit self, _id: Text, picture: Picture) {
-    if not picture.is_bumped { @taken.add(picture.taken) }
+    if picture.is_bumped { @bumped.add(picture.taken) } else { @taken.add(picture.taken) }
   }
 }
 

@@ -14,6 +14,7 @@ import ./people_screen
 import ./picture_editors
 import ./picture_screen
 import ./reset_screens
+import ./risk_screen
 import ./sign_in { SignInForm }
 
 // The page's settings, which an ordinary app leaves as they are.

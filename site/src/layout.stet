@@ -7,6 +7,7 @@ import widgets/menus
 import widgets/toasts
 import widgets/tooltips
 import ../../src/account { Me }
+import ../../src/deliveries
 import ./sign_in { SignInAgain }
 
 // Goes around every screen.
@@ -38,30 +39,40 @@ pub view Shell(children: view()) in Layout {
   <div class="shell">
     <header>
       <a class="brand" href="/"><Icon name={icons.satellite}/>"Room on the Recorder"</a>
-      <nav>
-        if @me.role is not :waiting {
-          <a href="/" aria-current={current_if("")}><Icon name={icons.chart_area}/>"Plan"</a>
-          <a href="/contacts" aria-current={current_if("contacts")}>
-            <Icon name={icons.satellite_dish}/>"Contacts"
-          </a>
-          <a href="/activity" aria-current={current_if("activity")}>
-            <Icon name={icons.history}/>"Activity"
-          </a>
-        }
-        if @me.role is :lead {
-          <a href="/people" aria-current={current_if("people")}>
-            <Icon name={icons.users}/>"People"
-          </a>
-        }
-      </nav>
+      if @me.role is not :waiting { <MainNav is_lead={@me.role is :lead}/> }
       <AccountMenu me={@me}/>
     </header>
     <main class="flow">children()</main>
   </div>
 }
 
-fn current_if(section: Str) -> Literal? {
-  if (router.segments().first() else "") == section { "page" } else { none }
+view MainNav(is_lead: Bool) {
+  live at_risk = Server.deliveries.at_risk_count()
+  live section = router.segments().first() else ""
+
+  <nav>
+    <a href="/" aria-current={if @section is "" | "pictures" { "page" }}>
+      <Icon name={icons.chart_area}/>"Plan"
+    </a>
+    <a href="/at-risk" aria-current={if @section == "at-risk" { "page" }}>
+      <Icon name={icons.clock_alert}/>
+      <span>
+        "At risk "
+        if @at_risk is some(count) and count > 0 { <span class="badge danger">"{count}"</span> }
+      </span>
+    </a>
+    <a href="/contacts" aria-current={if @section == "contacts" { "page" }}>
+      <Icon name={icons.satellite_dish}/>"Contacts"
+    </a>
+    <a href="/activity" aria-current={if @section == "activity" { "page" }}>
+      <Icon name={icons.history}/>"Activity"
+    </a>
+    if is_lead {
+      <a href="/people" aria-current={if @section == "people" { "page" }}>
+        <Icon name={icons.users}/>"People"
+      </a>
+    }
+  </nav>
 }
 
 view AccountMenu(me: Me) {

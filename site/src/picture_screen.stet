@@ -45,7 +45,13 @@ view PictureScreen(id: Text) at "/pictures/{id}" in Shell {
       <button class="ghost" on.click={await withdraw()}>
         <Icon name={icons.trash_2}/>"Withdraw"
       </button>
-      <a class="button primary" href="/pictures/{id}/change"><Icon name={icons.pencil}/>"Change"</a>
+      <a class="button primary" href="/pictures/{id}/change">
+        <Icon name={icons.pencil}/> if @picture.standing is :bumped {
+          "Plan it again"
+        } else {
+          "Change"
+        }
+      </a>
     }
   </header>
   if @picture.standing is :bumped {
