@@ -15,7 +15,14 @@ pub fn Viewer.new(user: User, now: Now) -> Viewer {
   Viewer { id: user.id, role, now: utc.minute_of(now) }
 }
 
-pub fn State.plan(self, _viewer: Viewer) -> Plan { @whole_plan() }
+// All of the future, and enough of the past for a chart that starts earlier today.
+pub fn State.plan(self, viewer: Viewer) -> Plan {
+  @plan_covering(utc.start_of(utc.day_of(viewer.now)), none)
+}
+
+pub fn State.plan_between(self, _viewer: Viewer, first: Minute, last: Minute) -> Plan {
+  @plan_covering(first, last)
+}
 
 // ## Pictures
 

@@ -31,7 +31,7 @@ export query one(user: User, db: State, now: Now, chosen: time.Date?) -> Day {
   start = utc.start_of(date)
   end = start + minutes_per_day
 
-  whole = db.plan(viewer)
+  whole = db.plan_between(viewer, start, end)
   current = whole.taken_before(end)
   turns = current.queue().filter(turn => not is_down_by(turn.arrival, start))
   (start_mark, end_mark) = (mark_at(current.contacts, start), mark_at(current.contacts, end))

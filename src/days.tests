@@ -1,8 +1,9 @@
 import test_tabs { css }
 import server/scenarios { becomes_true, wait }
-import ./crew { member, rows_of, shot, small_day }
+import ./crew { member, pass, rows_of, shot, small_day }
 import ./main { play }
 import ./pictures { adding }
+import ./contacts
 
 with scenarios, test_tabs
 
@@ -60,5 +61,16 @@ test "a colleague's picture appears without a reload" {
     tab = member("ann", :observer).open_tab("/")
     _ = member("bo", :flood).send(adding(shot("Delta", :flood, "10:00", 10)))
     expect becomes_true(5s, () => tab.is_visible("Delta"))
+  })
+}
+
+test "a past day still reads the same after later changes" {
+  play(() => {
+    day = small_day()
+    before = day.ann.send(Server.days.one(none))
+    wait(16h)
+    day.gus.send(Server.contacts.add(pass("Troll", "03:00", day: 2)))
+    after = day.ann.send(Server.days.one(before.date))
+    expect after.chart.bands == before.chart.bands and after.sent == 190
   })
 }

@@ -1,7 +1,7 @@
 // One picture's way to the ground, contact by contact.
 import server/backend { Now, User }
 import ../share/sizes { Gigabytes }
-import ../share/utc { Minute }
+import ../share/utc { Minute, minutes_per_day }
 import ./charts { Chart }
 import ./deliveries { Delivery }
 import ./downlink { mark_at }
@@ -24,7 +24,8 @@ pub data Journey {
 export query one(user: User, db: State, now: Now, id: Text) -> Journey {
   viewer = Viewer(user, now)
   picture = db.picture(viewer, id)
-  current = db.plan(viewer)
+  current =
+    db.plan_between(viewer, picture.taken - minutes_per_day, picture.taken + 2 * minutes_per_day)
 
   // A bumped picture has no turn.
   turn = current.queue().first_where(it => it.picture.id == id)

@@ -179,3 +179,9 @@ pub fn Plan.without_overflow(self, now: Minute) -> Plan {
 
   Plan(kept, @contacts, @capacity)
 }
+
+// The minutes in which a picture is taken with nothing on board.
+pub fn Plan.empty_minutes(self) -> List<Minute> {
+  unhindered = @queue().filter(turn => turn.first_mark == mark_at(@contacts, turn.picture.taken))
+  unhindered.map(turn => turn.picture.taken)
+}

@@ -9,6 +9,8 @@ pub type UserName = Text
 pub type Station = Text
   where not it.is_blank() and it.char_count() <= 40, "Name the station in up to 40 characters."
 
+pub const max_contact_minutes = 180
+
 pub type ContactMinutes = Int where 1 <= it <= 180, "Enter from 1 to 180 minutes."
 
 // What a contact can send in each minute.

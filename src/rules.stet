@@ -64,7 +64,8 @@ fn recorder_rules(before: State, after: State, edit tx: Tx) {
   may_resize = roles.with_rank(tx.role).runs_the_ground()
   tx.guard_rule("only the coordinator or a lead changes the capacity", is_same_size or may_resize)
 
-  has_room = is_same_plan(before, after) or after.whole_plan().fits_from(utc.minute_of(tx.now))
+  now = utc.minute_of(tx.now)
+  has_room = is_same_plan(before, after) or after.plan_covering(now, none).fits_from(now)
   tx.guard_rule("the recorder is never overfilled", has_room)
 }
 

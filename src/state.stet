@@ -1,6 +1,7 @@
 // What the server saves. rules.stet says what every change has to keep true, and access.stet says
 // who may see and do what.
 part access
+part history
 part rules
 
 import calls
@@ -12,7 +13,7 @@ import ../share/desks { Desk }
 import ../share/utc { Minute }
 import ./plan { Plan }
 import ./roles { Role }
-import ./rows { Contact, LogEntry, Picture, UserName, Volume }
+import ./rows { Contact, LogEntry, Picture, UserName, Volume, max_contact_minutes }
 
 // The plan's tables are private, so other modules can only reach them through access.stet.
 pub type State {
@@ -22,6 +23,7 @@ pub type State {
   pictures: store.Table<Text, Picture, store.InMemory, PictureIndexes> = store.Table(),
   capacity: Volume = 300,
   log: store.Table<Text, LogEntry> = store.Table(),
+  empty_minutes: store.Table<Minute, Bool> = store.Table(),  // See history.stet.
 }
 
 pub State is store.Tables
@@ -56,11 +58,15 @@ pub State is saved_state.Stored {
   keeps_jobs = true
   staff_role = Role.lead.rank  // The lowest rank for an export that takes `Staff`.
 
+  fn add_to_change(before: State, edit after: State, edit tx: Tx) {
+    if not is_same_plan(before, after) { after.note_empty_minutes(utc.minute_of(tx.now)) }
+  }
+
   // This runs after every change, whichever mutation made it. If a rule is broken, nothing is
   // saved.
   fn rules(before: State, after: State, edit tx: Tx) {
     // A new table won't compile until it's listed here, which is a reminder to give it rules.
-    State { names: _, contacts: _, pictures: _, capacity: _, log: _ } = after
+    State { names: _, contacts: _, pictures: _, capacity: _, log: _, empty_minutes: _ } = after
 
     name_rules(before, after, edit tx)
     contact_rules(before, after, edit tx)
@@ -78,8 +84,4 @@ fn State.contacts_ending_after(self, minute: Minute) -> List<Contact> {
 fn State.clash_with(self, contact: Contact) -> Contact? {
   others = @contacts_ending_after(contact.starts)
   others.first_where(other => other.id != contact.id and other.overlaps(contact))
-}
-
-fn State.whole_plan(self) -> Plan {
-  Plan(@pictures.all_by(it => it.taken).values(), @contacts.all().values(), @capacity)
 }

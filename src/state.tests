@@ -1,7 +1,7 @@
 // These tests break each rule on purpose. The mutations never do, so nothing else would notice if
 // one were weakened.
 
-import ./plan { contact, picture }
+import ./plan { FewMinutes, Gap, SmallRate, SmallSize, contact, picture, small_plan }
 
 // It's minute 100. One contact is under way, and one is to come. The farming desk has taken one
 // picture, and its next will bring the recorder to 250 of its 300 GB.
@@ -113,4 +113,57 @@ test "the log only grows, in the name of whoever acted" {
   expect not is_allowed(:lead, db => db.add_to_log(entry("forged", "bo")))
   expect not is_allowed(:lead, db => db.log.put("old", entry("old", "ann")))
   expect not is_allowed(:lead, db => db.log.remove("old"))
+}
+
+// ## Reading part of the history
+
+// Stretches a small plan out over days, and notes its empty minutes as a save after each picture
+// would.
+fn lived_through(small: Plan) -> State {
+  var db = State {}
+  for it in small.contacts {
+    db.put_contact(Contact { ..it, starts: it.starts * 30, minutes: it.minutes * 30 })
+  }
+
+  for it in small.pictures {
+    db.put_picture(Picture { ..it, taken: it.taken * 30, size: it.size * 20 })
+    db.note_empty_minutes(it.taken * 30)
+  }
+
+  db
+}
+
+test "part of the history gives the same answers as all of it" (
+  shots: List<(Gap, SmallSize)>,
+  passes: List<(Gap, FewMinutes, SmallRate)>,
+) {
+  db = lived_through(small_plan(shots, passes))
+  whole = Plan(db.pictures.all().values(), db.contacts.all().values(), db.capacity)
+  for turn in whole.queue() {
+    taken = turn.picture.taken
+
+    // The last of these is the end of the contact that finishes it, which has to list it too.
+    for minute in [
+      taken,
+      turn.arrival?.minute else taken,
+      turn.arrival?.contact.ends() else taken,
+    ] {
+      window = db.plan_covering(minute, minute)
+      expect window.on_board(minute) == whole.on_board(minute)
+      expect window.queue().any(it => it.picture == turn.picture and it.arrival == turn.arrival)
+      expect db.plan_covering(minute, none).peak_from(minute) == whole.peak_from(minute)
+    }
+  }
+}
+
+test "a plan leaves out pictures that are long gone, unless the clock is put back" {
+  var db = State {}
+  db.put_contact(contact("x", 200))
+  for it in [picture("old", 100, 100), picture("new", 1000, 1)] { db.put_picture(it) }
+  db.note_empty_minutes(2000)
+  expect db.plan_covering(2000, none).pictures.size == 1
+
+  db.put_picture(picture("between", 500, 7))
+  db.note_empty_minutes(400)
+  expect db.plan_covering(2000, none).on_board(2000) == 8
 }
