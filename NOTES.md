@@ -39,7 +39,7 @@ The brief leaves these open. Each has the answer that the app gives today.
    rewritten.
 
 ## Other rules
-- All times are UTC, in whole minutes. The current minute counts as past.
+- All times are UTC, in whole minutes, and any seconds are dropped. The current minute counts as past.
 - Sizes are in gigabytes, to one decimal place.
 - A picture takes up all of its room in the minute that it's taken. If a contact is under way, it can
   start down at once.

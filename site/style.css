@@ -24,6 +24,9 @@
 .activity li { align-items: start }
 .activity p { max-width: none }
 
+.pass-list { max-width: 44rem }
+.pass-list textarea { min-height: 14rem; font-family: ui-monospace, monospace }
+
 /* A form with its forecast beside it */
 .planner { display: grid; max-width: none; grid-template-columns: 20rem minmax(0, 1fr); gap: 1.5rem 2.5rem; align-items: start }
 .planner > .form-error { grid-column: -2 }

@@ -3,10 +3,12 @@ import server/scenarios { anonymous }
 import server/two_worlds
 import ./account { joined, signed_in }
 import ./crew { pass, shot }
+import ./ground { Proposal }
 import ./main { play }
 import ./people { invited }
 import ./pictures { adding }
 import ./contacts
+import ./pass_lists
 
 // This finds each export by itself, and fails if someone with no role can see or change anything.
 test "each route keeps users apart" with scenarios {
@@ -39,14 +41,20 @@ fn set_up_users(name: Str) -> Customer {
   expect signed_out.post("/_calls/sign_out", "").status() == 204
   (coordinator, _) = invited("ground-{name}", :coordinator)
   (leaver, leaver_id) = invited("left-{name}", :lead)
-  lead.send(Server.contacts.add(pass("Kiruna", if name == "avocet" { "12:00" } else { "13:00" })))
+
+  // These calls show the test what each export accepts.
+  clock = if name == "avocet" { "12:00" } else { "13:00" }
+  lead.send(Server.contacts.add(pass("Kiruna", clock)))
+  _ = lead.send(Server.pass_lists.add("Troll, 2027-03-02 {clock}, 8, 4"))
+  _ = lead.send(Server.ground.forecast(Proposal.resize(200)))
   _ = lead.send(adding(shot("Wheat", :farming, "10:00", 1)))
   Customer {
     people: [user],
     staff: [copy lead],
     staff_only: [
       "/_calls/people/*", "/_calls/contacts/*", "/_calls/activity/*", "/_calls/days/*",
-      "/_calls/deliveries/*", "/_calls/ground/*", "/_calls/journeys/*", "/_calls/pictures/*",
+      "/_calls/pass_lists/*", "/_calls/deliveries/*", "/_calls/ground/*", "/_calls/journeys/*",
+      "/_calls/pictures/*",
     ],
     refused: [(signed_out, "/_calls/account/me"), (coordinator, "/_calls/people/*")],
     leavers: [(leaver, lead.new_call(Server.people.set_disabled(leaver_id, true)))],

@@ -9,6 +9,7 @@ import ./days
 import ./deliveries
 import ./ground
 import ./journeys
+import ./pass_lists
 import ./people
 import ./pictures
 import ./reset
@@ -30,6 +31,7 @@ pub fn add(edit router: backend.Router) {
   deliveries.add_routes(edit router)
   ground.add_routes(edit router)
   journeys.add_routes(edit router)
+  pass_lists.add_routes(edit router)
   people.add_routes(edit router)
   pictures.add_routes(edit router)
   reset.add_routes(edit router)

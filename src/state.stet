@@ -76,12 +76,10 @@ pub State is saved_state.Stored {
   }
 }
 
-// These are in order of time, since contacts never overlap.
-fn State.contacts_ending_after(self, minute: Minute) -> List<Contact> {
-  @contacts.all_by(it => it.ends).from(minute + 1).values()
-}
-
 fn State.clash_with(self, contact: Contact) -> Contact? {
-  others = @contacts_ending_after(contact.starts)
-  others.first_where(other => other.id != contact.id and other.overlaps(contact))
+  nearby = @contacts
+    .all_by(it => it.ends)
+    .from(contact.starts)
+    .through(contact.ends() + max_contact_minutes)
+  nearby.values().first_where(other => other.id != contact.id and other.overlaps(contact))
 }

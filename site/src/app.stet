@@ -10,6 +10,7 @@ import ./activity_screen
 import ./contacts_screen
 import ./day_screen
 import ./ground_editors
+import ./paste_screen
 import ./people_screen
 import ./picture_editors
 import ./picture_screen

@@ -20,6 +20,9 @@ view ContactsScreen() at "/contacts" in Shell {
       <a class="button ghost" href="/contacts/capacity">
         <Icon name={icons.hard_drive}/>"Set capacity"
       </a>
+      <a class="button ghost" href="/contacts/paste">
+        <Icon name={icons.clipboard_list}/>"Paste a list"
+      </a>
       <a class="button primary" href="/contacts/new"><Icon name={icons.plus}/>"Add a contact"</a>
     }
   </header>
