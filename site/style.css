@@ -6,9 +6,12 @@
 .small-form { max-width: 28rem }
 .account { height: auto; text-align: start; line-height: 1.2 }
 .account small { display: block; font-weight: 400 }
+.badge.count { padding: 0 0.4em; border-radius: 1em; background: var(--destructive); color: var(--background); font-weight: 600 }
+.people li { gap: 0.75rem; align-items: center }
 .empty h1 { font-size: 1.25rem }
 
 .aside { color: var(--muted-foreground); font-size: 0.85em; font-weight: 400 }
+@media (width >= 44rem) { .pictures td, .contacts td { padding-block: 0.5rem } }
 .day-picker { --gap: 0.25rem; flex-wrap: nowrap }
 .day-picker input { width: auto }
 
@@ -28,7 +31,7 @@
 .pass-list textarea { min-height: 14rem; font-family: ui-monospace, monospace }
 
 /* A form with its forecast beside it */
-.planner { display: grid; max-width: none; grid-template-columns: 20rem minmax(0, 1fr); gap: 1.5rem 2.5rem; align-items: start }
+.planner { --plot-height: 12rem; display: grid; max-width: none; grid-template-columns: 20rem minmax(0, 1fr); gap: 1.5rem 2.5rem; align-items: start }
 .planner > .form-error { grid-column: -2 }
 .forecast[aria-busy=true] { opacity: 0.6; transition: opacity 0.2s 0.3s }
 .forecast .empty { min-height: 16rem; align-content: center; border: 1px dashed var(--border); border-radius: var(--radius) }

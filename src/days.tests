@@ -16,9 +16,9 @@ test "a day shows its totals, and which contact finishes each picture" {
     ]
 
     expect rows_of(tab, ".pictures") == [
-      "Wheat ann Farming 10:00 Planned 60 GB 11:06 via Kiruna 12:00 54 min to spare",
-      "Delta bo Flood 10:30 Planned 80 GB 13:04 via Troll 11:30 1 h 34 min late",
-      "Rice ann Farming 22:00 Planned 170.5 GB – 23:00 No contact yet",
+      "Wheat ann · Planned Farming 10:00 60 GB 11:06 via Kiruna 12:00 54 min to spare",
+      "Delta bo · Planned Flood 10:30 80 GB 13:04 via Troll 11:30 1 h 34 min late",
+      "Rice ann · Planned Farming 22:00 170.5 GB – 23:00 No contact yet",
     ]
   })
 }
@@ -33,7 +33,7 @@ test "what's still on board at midnight carries over to the next day" {
     ]
 
     expect rows_of(tab, ".pictures")
-      == ["Rice ann Farming 1 Mar 22:00 Planned 170.5 GB – 1 Mar 23:00 No contact yet"]
+      == ["Rice ann · Planned Farming 1 Mar 22:00 170.5 GB – 1 Mar 23:00 No contact yet"]
   })
 }
 

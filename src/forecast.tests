@@ -38,8 +38,8 @@ test "a planner sees whose pictures would be late, and has to accept that" {
     tab.click("I accept this, in my name")
     tab.click("Add to the plan")
     expect rows_of(tab, ".pictures")[..2] == [
-      "Levee bo Flood 09:30 Planned 45 GB 11:05 via Kiruna 12:05 1 h to spare",
-      "Wheat ann Farming 10:00 Planned 60 GB 13:01 via Troll 12:00 1 h 1 min late",
+      "Levee bo · Planned Flood 09:30 45 GB 11:05 via Kiruna 12:05 1 h to spare",
+      "Wheat ann · Planned Farming 10:00 60 GB 13:01 via Troll 12:00 1 h 1 min late",
     ]
   })
 }

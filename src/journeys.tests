@@ -59,7 +59,7 @@ test "withdrawing a picture brings the ones behind it down sooner" {
     tab.click("Withdraw")
     tab.click("Withdraw it")
     expect rows_of(tab, ".pictures")[0]
-      == "Delta bo Flood 10:30 Planned 80 GB 11:08 via Kiruna 11:30 22 min to spare"
+      == "Delta bo · Planned Flood 10:30 80 GB 11:08 via Kiruna 11:30 22 min to spare"
   })
 }
 

@@ -24,7 +24,7 @@ pub view ContactTable(contacts: List<Load>, day: time.Date?, empty: Str) {
       <ContactCell contact={contact} field={field} day={day}/>
     }
   </data_table.Table>
-  if @table.page_count > 1 or contacts.size > 25 {
+  if contacts.size > 25 {
     <data_table.Footer table={@table} label="Pages of contacts"/>
   }
 }

@@ -56,10 +56,8 @@ view MainNav(is_lead: Bool) {
     </a>
     <a href="/at-risk" aria-current={if @section == "at-risk" { "page" }}>
       <Icon name={icons.clock_alert}/>
-      <span>
-        "At risk "
-        if @at_risk is some(count) and count > 0 { <span class="badge danger">"{count}"</span> }
-      </span>
+      "At risk"
+      if @at_risk is some(count) and count > 0 { <span class="badge count">"{count}"</span> }
     </a>
     <a href="/contacts" aria-current={if @section == "contacts" { "page" }}>
       <Icon name={icons.satellite_dish}/>"Contacts"

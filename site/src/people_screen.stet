@@ -16,7 +16,7 @@ view PeopleScreen() at "/people" in Shell {
     <p>"Anyone can join, but sees nothing of the plan until you give them a role."</p>
   </hgroup>
   <div class="columns top">
-    <ul class="list wide">
+    <ul class="list wide people">
       for person in @everyone { <PersonRow person={person}/> }
     </ul>
     <InviteForm/>

@@ -32,13 +32,10 @@ view PictureCell(picture: Delivery, field: Str, day: time.Date?) {
   match field {
     "title" => {
       <a class="row-link" href="/pictures/{picture.id}">{picture.title}</a>
-      <div class="aside">{picture.planner}</div>
+      <div class="aside">"{picture.planner} · {picture.stage.label}"</div>
     }
     "desk" => <DeskName desk={picture.desk}/>
-    "taken" => {
-      {utc.seen_from(day, picture.taken)}
-      <div class="aside">{picture.stage.label}</div>
-    }
+    "taken" => "{utc.seen_from(day, picture.taken)}"
     "size" => "{gb(picture.size)}"
     "arrives" => {
       if picture.arrives is some(minute) { "{utc.seen_from(day, minute)}" } else { "–" }

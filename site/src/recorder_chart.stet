@@ -6,13 +6,16 @@ import ../../share/utc { Minute, minutes_per_day }
 import ../../src/charts { Band, Chart }
 import ./picture_table { DeskName }
 
+// With more than this, their names would run together.
+const most_named_passes = 20
+
 // `featured` is the id of a picture to pick out from the rest.
 pub view RecorderChart(chart: Chart, featured: Str? = none) {
   live highest = chart.bands.flat_map(band => band.edges.map(it => it.top)).max() else 0
   live ceiling = max(chart.capacity, @highest)
 
   <figure class="chart">
-    <div class="plot">
+    <div class="plot" class.crowded={chart.passes.size > most_named_passes}>
       <Passes chart={chart}/>
       <Bands chart={chart} ceiling={@ceiling} featured={featured}/>
       <Levels capacity={chart.capacity} ceiling={@ceiling}/>
@@ -70,10 +73,8 @@ view Levels(capacity: Gigabytes, ceiling: Gigabytes) {
   if ceiling > capacity { <div class="overfull" style.bottom="{full}%"></div> }
   for quarter in 0..=4 {
     <div class="level" class.full={quarter == 4} style.bottom="{full * F64(quarter) / 4.0}%">
-      <span>
-        if quarter == 4 { "Full " <br/> }
-        {gb(Gigabytes.units(capacity.units * quarter / 4))}
-      </span>
+      <span>{gb(Gigabytes.units(capacity.units * quarter / 4))}</span>
+      if quarter == 4 { <div>"Full"</div> }
     </div>
   }
 }
