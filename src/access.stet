@@ -62,6 +62,7 @@ pub fn State.picture_to_change(self, viewer: Viewer, id: Str) -> Picture {
   picture
 }
 
+pub fn State.add_picture(edit self, picture: Picture) { @pictures.insert(picture.id, picture) }
 pub fn State.remove_picture(edit self, id: Str) { @pictures.remove(id) }
 pub fn State.put_picture(edit self, picture: Picture) { @pictures.put(picture.id, picture) }
 
@@ -98,6 +99,7 @@ pub fn State.capacity_to_change(self, viewer: Viewer) -> Volume {
 }
 
 pub fn State.set_capacity(edit self, capacity: Volume) { @capacity = capacity }
+pub fn State.add_contact(edit self, contact: Contact) { @contacts.insert(contact.id, contact) }
 pub fn State.remove_contact(edit self, id: Str) { @contacts.remove(id) }
 pub fn State.put_contact(edit self, contact: Contact) { @contacts.put(contact.id, contact) }
 

@@ -44,7 +44,7 @@ export query suggested_time(user: User, now: Now) -> UtcTime {
 
 export mutation add(user: User, edit db: State, edit tx: Tx, entry: ContactEntry) {
   contact = checked(db, Viewer(user, tx.now), tx.new_id(), entry)
-  db.put_contact(contact)
+  db.add_contact(contact)
   activity.record(edit db, edit tx, "added {contact_text(contact)}")
 }
 

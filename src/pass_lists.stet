@@ -19,7 +19,7 @@ export mutation add(user: User, edit db: State, edit tx: Tx, pasted: Text) -> In
       fail calls.invalid("Row {i + 1}: {refusal.message}", field: "pasted")
     }
 
-    db.put_contact(contact)
+    db.add_contact(contact)
   }
 
   activity.record(

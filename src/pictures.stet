@@ -109,7 +109,8 @@ export mutation add(
 ) -> Text {
   viewer = Viewer(user, tx.now)
   picture = checked(viewer, tx.new_id(), entry)
-  broken = admit(edit db, viewer, picture, accepted)
+  broken = admit(db, viewer, picture, accepted)
+  db.add_picture(picture)
   activity.record(edit db, edit tx, "added {picture_text(picture)}", broken: broken)
   picture.id
 }
@@ -128,7 +129,8 @@ export mutation change(
   picture = Picture { ..checked(viewer, id, entry), planner_id: saved.planner_id }
   if picture == saved { return entry }
 
-  broken = admit(edit db, viewer, picture, accepted)
+  broken = admit(db, viewer, picture, accepted)
+  db.put_picture(picture)
   summary = "changed {picture_text(saved)} to {picture_text(picture)}"
   activity.record(edit db, edit tx, summary, broken: broken)
   entry
@@ -147,16 +149,16 @@ export mutation withdraw(
   activity.record(edit db, edit tx, "withdrew {picture_text(saved)}")
 }
 
-// Saves a picture, and returns the promises that this breaks. Mutations take effect one at a time,
-// so the second of two planners is checked against a plan that has the first one's picture in it.
-fn admit(edit db: State, viewer: Viewer, picture: Picture, accepted: [Delay]) -> List<Delay> {
+// Fails unless the picture fits, and its planner has accepted each promise that it breaks. Returns
+// those. Mutations take effect one at a time, so the second of two planners is checked against a
+// plan that has the first one's picture in it.
+fn admit(db: State, viewer: Viewer, picture: Picture, accepted: [Delay]) -> List<Delay> {
   current = db.plan(viewer)
   proposed = current.with_picture(picture)
   admission.check_room(proposed, picture, viewer.now)
   found = slips.between(current.queue(), proposed.queue(), changed_id: picture.id)
   cost = Impact(db, found)
   cost.check_accepted(accepted)
-  db.put_picture(picture)
   cost.broken
 }
 

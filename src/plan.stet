@@ -15,6 +15,8 @@ pub type Plan {
 
 // Ids sort in the order that they were made, so they settle a tie between two pictures.
 pub fn Plan.new(pictures: [Picture], contacts: [Contact], capacity: Gigabytes) -> Plan {
+  claim is_permutation(result.pictures, pictures) and is_permutation(result.contacts, contacts)
+
   Plan {
     pictures: pictures.sorted_by(picture => (picture.taken, picture.id[..])),
     contacts: contacts.sorted_by(contact => contact.starts),

@@ -28,3 +28,11 @@ pub table Role.plans_for(self, desk: Desk) -> Bool {
   :lead    | _        => true
   _        | _        => false
 }
+
+// The store's rules and the mutations both ask this table, so only a claim would notice a slip in
+// it.
+claim every role: Role {
+  every desk: Desk {
+    role.plans_for(desk) == (role is :lead or role.name == desk.name)
+  }
+}

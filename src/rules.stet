@@ -2,88 +2,89 @@
 // words, so these are for the day that one of them has a bug.
 part of state
 
-fn name_rules(before: State, after: State, edit tx: Tx) {
-  only_own_name = after.names.all_changes(before.names, (id, _, _) => id == tx.user_id)
-  is_lead = tx.role >= Role.lead.rank
-  tx.guard_rule("only a lead can set someone else's name", only_own_name or is_lead)
-}
+pub State is saved_state.Stored {
+  keeps_members = true
+  keeps_jobs = true
+  staff_role = Role.lead.rank  // The lowest rank for an export that takes `Staff`.
 
-fn contact_rules(before: State, after: State, edit tx: Tx) {
-  State { contacts, .. } = after
+  fn add_to_change(before: State, edit after: State, edit tx: Tx) {
+    if not is_same_plan(before, after) { after.note_empty_minutes(utc.minute_of(tx.now)) }
+  }
 
-  may_change = roles.with_rank(tx.role).runs_the_ground()
-  only_ground = contacts.all_changes(before.contacts, (_, _, _) => may_change)
-  tx.guard_rule("only the coordinator or a lead changes a contact", only_ground)
+  // This runs after every change, and if a rule is broken, nothing is saved. A `proved require`
+  // also has `stet prove` show that no mutation can break its rule.
+  fn rules(before: State, after: State, edit tx: Tx) {
+    // A new table won't compile until it's listed here, which is a reminder to give it rules.
+    State { names, log, contacts: _, pictures: _, capacity: _, empty_minutes: _ } = after
+    (role, now) = (roles.with_rank(tx.role), utc.minute_of(tx.now))
+    is_unchanged = is_same_plan(before, after)
 
-  only_future = contacts.all_old_rows(before.contacts, contact => is_ahead(contact.starts, tx.now))
-    and contacts.all_new_values(
-      before.contacts,
-      it => it.starts,
-      starts => is_ahead(starts, tx.now),
-    )
-  tx.guard_rule("a contact that has begun stays as it was", only_future)
+    has_room = is_unchanged or after.plan_covering(now, none).fits_from(now)
+    tx.guard_rule("the recorder is never overfilled", has_room)
+    tx.guard_rule("contacts never overlap", keeps_contacts_apart(before, after))
 
-  are_apart = contacts.all_changes(before.contacts, (_, _, saved) => {
-    contact = saved else return true
-    after.clash_with(contact) is none
-  })
+    is_own_name = names.all_changes(before.names, (id, _, _) => id == tx.user_id)
+    tx.guard_rule("only a lead can set someone else's name", is_own_name or role is :lead)
 
-  tx.guard_rule("contacts never overlap", are_apart)
-}
+    is_own_desk = keeps_to_own_desk(before, after, role)
+    kept_desks = tx.keeps_rule("only its desk or a lead changes a picture", is_own_desk)
+    proved require kept_desks
 
-fn picture_rules(before: State, after: State, edit tx: Tx) {
-  State { pictures, .. } = after
-  role = roles.with_rank(tx.role)
+    may_change = role.runs_the_ground() or is_same_ground(before, after)
+    kept_ground = tx.keeps_rule("only the coordinator or a lead runs the ground", may_change)
+    proved require kept_ground
 
-  only_own_desk = pictures.all_changes(before.pictures, (_, old_row, new_row) => {
-    is_bump = old_row is some(picture) and new_row == Picture { ..picture, is_bumped: true }
-    (is_bump and role.runs_the_ground()) or (is_theirs(old_row, role) and is_theirs(new_row, role))
-  })
+    kept_past = tx.keeps_rule("the past stays as it was", keeps_the_past(before, after, now))
+    proved require kept_past
 
-  tx.guard_rule("only its desk or a lead changes a picture", only_own_desk)
+    is_logged = is_unchanged or not log.all_changes(before.log, (_, _, _) => false)
+    kept_logging = tx.keeps_rule("every change to the plan is logged", is_logged)
+    proved require kept_logging
 
-  only_future = pictures.all_old_rows(
-    before.pictures,
-    it => it.is_bumped or is_ahead(it.taken, tx.now),
-  )
-    and pictures.all_changes(before.pictures, (_, _, new_row) => {
-      picture = new_row else return true
-      is_ahead(picture.taken, tx.now)
-    })
-
-  tx.guard_rule("a picture that has been taken stays as it was", only_future)
-}
-
-fn is_theirs(row: Picture?, role: Role) -> Bool {
-  picture = row else return true
-  role.plans_for(picture.desk)
-}
-
-fn recorder_rules(before: State, after: State, edit tx: Tx) {
-  is_same_size = after.capacity == before.capacity
-  may_resize = roles.with_rank(tx.role).runs_the_ground()
-  tx.guard_rule("only the coordinator or a lead changes the capacity", is_same_size or may_resize)
-
-  now = utc.minute_of(tx.now)
-  has_room = is_same_plan(before, after) or after.plan_covering(now, none).fits_from(now)
-  tx.guard_rule("the recorder is never overfilled", has_room)
-}
-
-fn log_rules(before: State, after: State, edit tx: Tx) {
-  State { log, .. } = after
-
-  is_logged = is_same_plan(before, after) or log.size() > before.log.size()
-  tx.guard_rule("every change to the plan is logged", is_logged)
-
-  is_honest = log.all_old_rows(before.log, _ => false)
-    and log.all_new_values(before.log, entry => entry.actor_id, id => id == tx.user_id)
-  tx.guard_rule("the log only grows, in the name of whoever acted", is_honest)
+    is_honest = log.all_old_rows(before.log, _ => false)
+      and log.all_new_values(before.log, entry => entry.actor_id, id => id == tx.user_id)
+    kept_log = tx.keeps_rule("the log only grows, in the name of whoever acted", is_honest)
+    proved require kept_log
+  }
 }
 
 fn is_same_plan(before: State, after: State) -> Bool {
+  is_same_ground(before, after) and after.pictures.all_changes(before.pictures, (_, _, _) => false)
+}
+
+fn is_same_ground(before: State, after: State) -> Bool {
   after.capacity == before.capacity
-    and after.pictures.all_changes(before.pictures, (_, _, _) => false)
     and after.contacts.all_changes(before.contacts, (_, _, _) => false)
 }
 
-fn is_ahead(minute: Minute, now: Moment) -> Bool { minute > utc.minute_of(now) }
+fn keeps_contacts_apart(before: State, after: State) -> Bool {
+  after.contacts.all_changes(before.contacts, (_, _, new_row) => {
+    contact = new_row else return true
+    after.clash_with(contact) is none
+  })
+}
+
+// All that the coordinator may do to a picture is bump it.
+fn keeps_to_own_desk(before: State, after: State, role: Role) -> Bool {
+  after.pictures.all_changes(before.pictures, (_, old_row, new_row) => {
+    is_bump = old_row is some(picture) and new_row == Picture { ..picture, is_bumped: true }
+    (is_bump and role.runs_the_ground())
+      or both_pass(old_row, new_row, it => role.plans_for(it.desk))
+  })
+}
+
+// A bumped picture was never taken, so it can be planned again after its time.
+fn keeps_the_past(before: State, after: State, now: Minute) -> Bool {
+  after.contacts.all_changes(before.contacts, (_, old_row, new_row) => {
+    both_pass(old_row, new_row, contact => contact.starts > now)
+  })
+    and after.pictures.all_changes(before.pictures, (_, old_row, new_row) => {
+      both_pass(old_row, new_row, picture => picture.is_bumped or picture.taken > now)
+    })
+}
+
+// Tests a row as it was and as it is. It's none before it's added, and after it's removed.
+fn both_pass<Row>(old_row: Row?, new_row: Row?, passes: fn(Row) -> Bool) -> Bool {
+  if old_row is some(row) and not passes(row) { return false }
+  if new_row is some(row) { passes(row) } else { true }
+}

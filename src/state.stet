@@ -53,29 +53,6 @@ pub const store_options: saved_state.Options = saved_state.Options {
   },
 }
 
-pub State is saved_state.Stored {
-  keeps_members = true
-  keeps_jobs = true
-  staff_role = Role.lead.rank  // The lowest rank for an export that takes `Staff`.
-
-  fn add_to_change(before: State, edit after: State, edit tx: Tx) {
-    if not is_same_plan(before, after) { after.note_empty_minutes(utc.minute_of(tx.now)) }
-  }
-
-  // This runs after every change, whichever mutation made it. If a rule is broken, nothing is
-  // saved.
-  fn rules(before: State, after: State, edit tx: Tx) {
-    // A new table won't compile until it's listed here, which is a reminder to give it rules.
-    State { names: _, contacts: _, pictures: _, capacity: _, log: _, empty_minutes: _ } = after
-
-    name_rules(before, after, edit tx)
-    contact_rules(before, after, edit tx)
-    picture_rules(before, after, edit tx)
-    recorder_rules(before, after, edit tx)
-    log_rules(before, after, edit tx)
-  }
-}
-
 fn State.clash_with(self, contact: Contact) -> Contact? {
   nearby = @contacts
     .all_by(it => it.ends)
