@@ -34,12 +34,33 @@ test "only a lead can tell what a member's email address is" with scenarios {
   })
 }
 
+test "someone with no role can't tell what's planned" with scenarios {
+  set_time_limit(5m)
+  two_worlds.run(play, worlds => {
+    (ann, _) = invited("ann", :flood)
+    _ = worlds.secretly_either(
+      owner: ann,
+      outsiders: [joined("mal"), anonymous()],
+      () => ann.post_call(adding(shot("Delta", :flood, "10:00", 10))),
+      () => ann.post_call(adding(shot("Levee", :flood, "11:00", 300))),
+    )
+  })
+}
+
+// What an observer may use comes after `except`, so that an export that's added later is refused
+// too.
+const not_for_observers = """
+  /_calls/contacts/* /_calls/ground/* /_calls/pass_lists/* /_calls/people/* /_calls/pictures/*
+  except /_calls/contacts/coming /_calls/pictures/forecast
+  """
+
 // This is called for each of two users, on one server. They have joined and have no role, so they
 // should get nothing but their own account.
 fn set_up_users(name: Str) -> Customer {
   (user, signed_out, lead) = (joined(name), joined("old-{name}"), signed_in("admin"))
   expect signed_out.post("/_calls/sign_out", "").status() == 204
   (coordinator, _) = invited("ground-{name}", :coordinator)
+  (observer, _) = invited("watching-{name}", :observer)
   (leaver, leaver_id) = invited("left-{name}", :lead)
 
   // These calls show the test what each export accepts.
@@ -56,7 +77,11 @@ fn set_up_users(name: Str) -> Customer {
       "/_calls/pass_lists/*", "/_calls/deliveries/*", "/_calls/ground/*", "/_calls/journeys/*",
       "/_calls/pictures/*",
     ],
-    refused: [(signed_out, "/_calls/account/me"), (coordinator, "/_calls/people/*")],
+    refused: [
+      (signed_out, "/_calls/account/me"),
+      (coordinator, "/_calls/people/*"),
+      (observer, not_for_observers),
+    ],
     leavers: [(leaver, lead.new_call(Server.people.set_disabled(leaver_id, true)))],
   }
 }
