@@ -37,13 +37,16 @@ test "only a lead can tell what a member's email address is" with scenarios {
 test "someone with no role can't tell what's planned" with scenarios {
   set_time_limit(5m)
   two_worlds.run(play, worlds => {
-    (ann, _) = invited("ann", :flood)
+    ((ann, _), mal) = (invited("ann", :flood), joined("mal"))
     _ = worlds.secretly_either(
       owner: ann,
-      outsiders: [joined("mal"), anonymous()],
+      outsiders: [copy mal, anonymous()],
       () => ann.post_call(adding(shot("Delta", :flood, "10:00", 10))),
       () => ann.post_call(adding(shot("Levee", :flood, "11:00", 300))),
     )
+
+    _ = mal.post_call(adding(shot("Probe", :flood, "12:00", 10)))
+    _ = mal.post_call(Server.ground.forecast(Proposal.resize(20)))
   })
 }
 

@@ -35,6 +35,8 @@ test "the chart draws each picture, each contact and the capacity" with scenario
       == "630,140.0 660,140.0 665,90.0 666,80.0 670,40.0 780,40.0 783,10.0 784,0.0 "
         + "784,0.0 783,0.0 780,0.0 670,0.0 666,0.0 665,10.0 660,60.0 630,60.0"
     expect tab.texts(css(".chart .station")) == ["Kiruna", "Troll", "Inuvik"]
+    expect tab.attribute(css(".pass", text: "Kiruna"), "style")?.contains("left: 45.83") == true
+    expect tab.attribute(css(".now"), "style") == "left: 37.5%;"
     expect tab.texts(css(".chart .level")) == ["0 GB", "75 GB", "150 GB", "225 GB", "300 GB Full"]
     expect tab.texts(css(".chart .tick"))[..3] == ["1 Mar", "03:00", "06:00"]
   })

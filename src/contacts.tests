@@ -71,12 +71,14 @@ test "each contact shows what it sends, and only the pictures that it finishes" 
   })
 }
 
-test "a contact is listed as coming until it has ended" with test_tabs {
+test "a contact that's under way is listed, but has no buttons" with test_tabs {
   play(() => {
-    ann = small_day().ann
+    gus = small_day().gus
     wait(242m)
-    tab = ann.open_tab("/contacts")
+    tab = gus.open_tab("/contacts")
     expect rows_of(tab, ".contacts").map(row => Text(row.cut(' ').0)) == ["Troll", "Inuvik"]
     expect tab.has_text(css("hgroup"), "now holds 20 GB of its 300 GB")
+    expect tab.is_visible("Change Inuvik, 1 Mar 23:55")
+      and not tab.is_visible("Change Troll, 1 Mar 13:00")
   })
 }

@@ -1,8 +1,8 @@
 import test_tabs { css }
 import server/scenarios { becomes_true, wait }
-import ./crew { member, pass, rows_of, shot, small_day }
+import ./crew { at, member, pass, rows_of, shot, small_day }
 import ./main { play }
-import ./pictures { adding }
+import ./pictures { PictureEntry, adding }
 import ./contacts
 
 with scenarios, test_tabs
@@ -72,5 +72,15 @@ test "a past day still reads the same after later changes" {
     day.gus.send(Server.contacts.add(pass("Troll", "03:00", day: 2)))
     after = day.ann.send(Server.days.one(before.date))
     expect after.chart.bands == before.chart.bands and after.sent == 190
+  })
+}
+
+test "a picture at midnight belongs to the day that's starting" {
+  play(() => {
+    ann = member("ann", :farming)
+    (taken, promised) = (at("00:00", day: 2), at("09:00", day: 2))
+    _ = ann.send(adding(PictureEntry { title: "Wheat", desk: :farming, taken, size: 7, promised }))
+    expect ann.send(Server.days.one(none)).pictures.is_empty()
+    expect ann.send(Server.days.one(utc.day_of(taken.minute))).taken == 7
   })
 }

@@ -3,6 +3,7 @@ import server/scenarios { wait }
 import ./crew { small_day }
 import ./ground { lose_two_stations }
 import ./main { play }
+import ./plan { contact, picture }
 
 with scenarios, test_tabs
 
@@ -35,4 +36,12 @@ test "a desk finds its bumped picture, and plans it again at a size that fits" {
     tab.click("Save")
     expect tab.is_visible("No contact yet") and not tab.is_visible("Bumped")
   })
+}
+
+test "a picture's stage and standing turn at the very minute" {
+  (wheat, link) = (picture("wheat", 10, 1, promised: 101), contact("x", 100))
+  (prompt, slow) = (Arrival { minute: 101, contact: link }, Arrival { minute: 102, contact: link })
+  expect [9, 10, 100, 101].map(now => stage_of(wheat, prompt, now))
+    == [:planned, :on_board, :on_board, :delivered]
+  expect standing_of(wheat, prompt) is :on_time and standing_of(wheat, slow) is :late
 }

@@ -41,6 +41,10 @@ test "a planner sees whose pictures would be late, and has to accept that" {
       "Levee bo · Planned Flood 09:30 45 GB 11:05 via Kiruna 12:05 1 h to spare",
       "Wheat ann · Planned Farming 10:00 60 GB 13:01 via Troll 12:00 1 h 1 min late",
     ]
+
+    tab.click("Activity")
+    expect tab.texts(css(".activity .danger"))
+      == ["“Wheat” became 1 h 1 min late", "“Delta” became 1 h 39 min late"]
   })
 }
 
