@@ -79,7 +79,7 @@ test "of two planners who both see room, the second is told why there's none" {
       "That would overfill the recorder by 50 GB on 1 Mar 10:00. Up to 100 GB would fit at 09:30."
     expect becomes_true(10s, () => second.texts(css(".form-error")) == [reason])
     expect becomes_true(10s, () => second.texts(css(".forecast .alert")) == [reason])
-    expect second.value("Size (GB)") == "150"
+    expect second.value("Size (GB)") == "150" and second.is_disabled("Add to the plan")
   })
 }
 
@@ -92,6 +92,15 @@ test "a picture is added once, whatever the network does" {
     wait(45s)
     expect bo.send(Server.days.one(none)).pictures.size == 1
       and tab.address() == "/?date=2027-03-01"
+  })
+}
+
+test "the form starts empty for the next picture" {
+  play(() => {
+    tab = filled_in(member("bo", :flood), "09:30", "10")
+    tab.click("Add to the plan")
+    tab.click("Add a picture")
+    expect tab.value("Name") == "" and tab.value("Size (GB)") == ""
   })
 }
 

@@ -32,10 +32,9 @@ view NewPicture(date: time.Date? = none) at "/pictures/new" in Shell {
       desks={@choices.desks}
       draft={edit @draft}
       accepted={edit @accepted}
-    >
-      <button class="primary">"Add to the plan"</button>
-      <button type="button" class="ghost" on.click={router.push("/")}>"Cancel"</button>
-    </PicturePlanner>
+      save_label="Add to the plan"
+      on.cancel={router.push("/")}
+    />
   </form>
 }
 
@@ -61,9 +60,8 @@ view ChangePicture(id: Text) at "/pictures/{id}/change" in Shell {
       desks={@choices.desks}
       draft={edit @draft}
       accepted={edit @accepted}
-    >
-      <button class="primary">"Save"</button>
-      <button type="button" class="ghost" on.click={router.push("/pictures/{id}")}>"Cancel"</button>
-    </PicturePlanner>
+      save_label="Save"
+      on.cancel={router.push("/pictures/{id}")}
+    />
   </form>
 }

@@ -11,13 +11,14 @@ import ./impact_view { ImpactView }
 import ./layout { Field }
 import ./recorder_chart { RecorderChart }
 
-// This goes inside a form. `children` are its buttons.
+// This goes inside a form.
 pub view PicturePlanner(
   saved_id: Text?,
   desks: [Desk],
   edit draft: Draft<PictureEntry>,
   edit accepted: List<Delay>,
-  children: view(),
+  save_label: Str,
+  on.cancel,
 ) {
   live latest = Server.pictures.forecast(saved_id, sketch_of(@draft))
   live kept = calls.keep_previous(@latest)
@@ -41,7 +42,10 @@ pub view PicturePlanner(
         </p>
       </div>
     }
-    <footer class="row">children()</footer>
+    <footer class="row">
+      <button class="primary" disabled={@forecast?.no_room is not none}>{save_label}</button>
+      <button type="button" class="ghost" on.click={on.cancel()}>"Cancel"</button>
+    </footer>
   </div>
 }
 

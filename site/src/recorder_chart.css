@@ -8,32 +8,78 @@
 }
 
 /* The margins hold the labels. */
-.plot { position: relative; height: clamp(11rem, 20vw, var(--plot-height, 17rem)); margin: 2.75rem 1.25rem 2.5rem 3.75rem }
+.plot {
+  position: relative;
+  height: clamp(11rem, 20vw, var(--plot-height, 17rem));
+  margin: 2.75rem 1.25rem 2.5rem 3.75rem;
+}
 .plot > * { position: absolute }
 figcaption { --gap: 1rem; font-size: 0.8rem }
 .contact-key { --desk: var(--contact) }
 
 /* SVG counts down from the top, and gigabytes count up from the floor. */
 svg { inset: 0; width: 100%; height: 100%; transform: scaleY(-1) }
-polygon { fill: var(--desk); stroke: var(--background); stroke-width: 1; vector-effect: non-scaling-stroke }
+polygon {
+  fill: var(--desk);
+  stroke: var(--background);
+  stroke-width: 1;
+  vector-effect: non-scaling-stroke;
+}
 polygon.faded { opacity: 0.35 }
 polygon:hover { opacity: 1; filter: brightness(1.12) }
 
 .pass { top: -0.3rem; bottom: 0; min-width: 2px; background: var(--contact) }
 .pass.raised { top: -1.3rem }
-.station { position: absolute; bottom: 100%; left: 50%; translate: -50%; max-width: 5.5rem; overflow: hidden; text-overflow: ellipsis; white-space: nowrap; color: var(--primary-text) }
+.station {
+  position: absolute;
+  bottom: 100%;
+  left: 50%;
+  translate: -50%;
+  max-width: 5.5rem;
+  overflow: hidden;
+  text-overflow: ellipsis;
+  white-space: nowrap;
+  color: var(--primary-text);
+}
 .crowded .station { display: none }
 
 .level, .overfull, .now { pointer-events: none }
-.level { inset-inline: 0; border-top: 1px solid color-mix(in oklab, var(--foreground) 9%, transparent) }
-.level span { position: absolute; right: 100%; bottom: -0.6em; padding-right: 0.5rem; white-space: nowrap; line-height: 1.2 }
-.level.full { border-top: 1.5px dashed var(--destructive); color: var(--destructive); font-weight: 600 }
+.level {
+  inset-inline: 0;
+  border-top: 1px solid color-mix(in oklab, var(--foreground) 9%, transparent);
+}
+.level span {
+  position: absolute;
+  right: 100%;
+  bottom: -0.6em;
+  padding-right: 0.5rem;
+  white-space: nowrap;
+  line-height: 1.2;
+}
+.level.full {
+  border-top: 1.5px dashed var(--destructive);
+  color: var(--destructive);
+  font-weight: 600;
+}
 .level.full div { position: absolute; top: 0.2rem; right: 0 }
-.overfull { top: 0; inset-inline: 0; background: repeating-linear-gradient(135deg, transparent 0 5px, color-mix(in oklab, var(--destructive) 28%, transparent) 5px 7px) }
+.overfull {
+  top: 0;
+  inset-inline: 0;
+  background: repeating-linear-gradient(135deg, transparent 0 5px, color-mix(in oklab, var(--destructive) 28%, transparent) 5px 7px);
+}
 
 .tick { top: 100%; translate: -50% 0.4rem; white-space: nowrap }
 .now { inset-block: 0; border-left: 1.5px solid var(--foreground) }
-.now span { position: absolute; top: 0.4rem; translate: -50%; padding: 0 0.4rem; border-radius: 1rem; background: var(--foreground); color: var(--background); white-space: nowrap }
+.now span {
+  position: absolute;
+  top: 0.4rem;
+  translate: -50%;
+  padding: 0 0.4rem;
+  border-radius: 1rem;
+  background: var(--foreground);
+  color: var(--background);
+  white-space: nowrap;
+}
 
 @media (width < 44rem) {
   .station, .minor { display: none }

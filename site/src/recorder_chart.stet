@@ -71,7 +71,11 @@ view Levels(capacity: Gigabytes, ceiling: Gigabytes) {
   full = 100.0 * F64(capacity.units) / F64(ceiling.units)
 
   if ceiling > capacity { <div class="overfull" style.bottom="{full}%"></div> }
-  for quarter in 0..=4 {
+
+  // Under a far too large picture, there's only room to label the capacity itself.
+  lowest = if ceiling > capacity * 2 { 4 } else { 0 }
+
+  for quarter in lowest..=4 {
     <div class="level" class.full={quarter == 4} style.bottom="{full * F64(quarter) / 4.0}%">
       <span>{gb(Gigabytes.units(capacity.units * quarter / 4))}</span>
       if quarter == 4 { <div>"Full"</div> }
