@@ -1,5 +1,5 @@
 .chart {
-  --contact: color-mix(in oklab, var(--primary) 18%, transparent);
+  --contact: color-mix(in oklab, var(--primary-text) 22%, transparent);
   display: flow-root;
   margin-inline: 0;
   color: var(--muted-foreground);
