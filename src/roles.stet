@@ -29,10 +29,12 @@ pub table Role.plans_for(self, desk: Desk) -> Bool {
   _        | _        => false
 }
 
-// The store's rules and the mutations both ask this table, so only a claim would notice a slip in
-// it.
+// The store's rules and the mutations both ask these functions, so only a claim would notice a slip
+// in them.
 claim every role: Role {
   every desk: Desk {
     role.plans_for(desk) == (role is :lead or role.name == desk.name)
   }
 }
+
+claim Role.all.filter(role => role.runs_the_ground()) == [:coordinator, :lead]
