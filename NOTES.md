@@ -53,3 +53,6 @@ The brief leaves these open. Each has the answer that the app gives today.
 - A picture has to be promised for later than it's taken.
 - The warning covers the planner's own desk too, a late picture that would get later, and one that
   would be pushed past the last contact.
+- A planner may add a picture that will itself be late. The form says so first.
+- The count beside "At risk" is of a planner's own desk, and for anyone else of every desk.
+- A pasted list of contacts is added whole, or not at all.
