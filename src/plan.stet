@@ -2,18 +2,25 @@
 import ../share/sizes { Gigabytes }
 import ../share/utc { Minute }
 import ./downlink { Arrival, mark_at }
-import ./recorder_model { are_one_at_a_time, end_mark, is_oldest_first, level, next_picture }
+import ./recorder_model {
+  are_apart, are_one_at_a_time, end_mark, is_earliest_first, is_oldest_first, level, next_picture,
+}
 import ./rows { Contact, Picture }
 
-// The recorder is empty before the first of these pictures. Both lists are in order of time.
+// The recorder is empty before the first of these pictures.
 pub type Plan {
   pub readonly pictures: List<Picture>,
   pub readonly contacts: List<Contact>,
   pub readonly capacity: Gigabytes,
 }
-  claim is_oldest_first(@pictures)
+  claim is_oldest_first(@pictures) and is_earliest_first(@contacts)
+  // Ids sort in the order that they were made, so they settle a tie between two pictures.
+  claim every j in 0..@pictures.size {
+    every i in 0..j {
+      if @pictures[i].taken == @pictures[j].taken { @pictures[i].id <= @pictures[j].id }
+    }
+  }
 
-// Ids sort in the order that they were made, so they settle a tie between two pictures.
 pub fn Plan.new(pictures: [Picture], contacts: [Contact], capacity: Gigabytes) -> Plan {
   claim is_permutation(result.pictures, pictures) and is_permutation(result.contacts, contacts)
 
@@ -65,6 +72,8 @@ pub fn Plan.queue(self) -> List<Turn> {
   claim result.size == @pictures.size
   claim every i in 0..result.size { @is_turn_of(i, result[i]) }
 
+  prove if are_apart(@contacts) { are_one_at_a_time(@contacts) }
+
   var turns = List<Turn>(), last_mark: Gigabytes = 0
   for i, picture in @pictures {
     invariant turns.size == i and last_mark >= 0
@@ -99,9 +108,7 @@ pub spec fn Plan.is_turn_of(self, i: Int, turn: Turn) -> Bool {
     true
   }
 
-  turn.picture == @pictures[i]
-    and is_by_a_contact
-    and (is_timed_right or not are_one_at_a_time(@contacts))
+  turn.picture == @pictures[i] and is_by_a_contact and (is_timed_right or not are_apart(@contacts))
 }
 
 // A picture starts down once it has been taken, and the one ahead of it has all gone.

@@ -29,6 +29,24 @@ pub spec fn is_oldest_first(pictures: [Picture]) -> Bool {
   }
 }
 
+pub spec fn is_earliest_first(contacts: [Contact]) -> Bool {
+  every j in 0..contacts.size {
+    every i in 0..j { contacts[i].starts <= contacts[j].starts }
+  }
+}
+
+pub spec fn share_no_minute(a: Contact, b: Contact) -> Bool {
+  a.starts + a.minutes <= b.starts or b.starts + b.minutes <= a.starts
+}
+
+// No two of them overlap, whatever their order.
+pub spec fn are_apart(contacts: [Contact]) -> Bool {
+  every j in 0..contacts.size {
+    every i in 0..j { share_no_minute(contacts[i], contacts[j]) }
+  }
+}
+
+// They're both in order and apart.
 pub spec fn are_one_at_a_time(contacts: [Contact]) -> Bool {
   every j in 0..contacts.size {
     every i in 0..j {
