@@ -4,6 +4,7 @@ import ../share/utc { Minute }
 import ./downlink { Arrival, mark_at }
 import ./recorder_model {
   are_apart, are_one_at_a_time, end_mark, is_earliest_first, is_oldest_first, level, next_picture,
+  share_no_minute,
 }
 import ./rows { Contact, Picture }
 
@@ -21,8 +22,25 @@ pub type Plan {
     }
   }
 
+// What a plan needs for its arrival times to mean anything.
+pub spec fn Plan.is_sound(self) -> Bool {
+  are_apart(@contacts) and have_own_ids(@pictures, @contacts)
+}
+
+pub spec fn have_own_ids(pictures: [Picture], contacts: [Contact]) -> Bool {
+  pictures.all_distinct(it => it.id) and contacts.all_distinct(it => it.id)
+}
+
 pub fn Plan.new(pictures: [Picture], contacts: [Contact], capacity: Gigabytes) -> Plan {
   claim is_permutation(result.pictures, pictures) and is_permutation(result.contacts, contacts)
+  claim result.capacity == capacity
+  claim if are_apart(contacts) and have_own_ids(pictures, contacts) { result.is_sound() }
+
+  proof permutation_all_pairs(
+    contacts.sorted_by(contact => contact.starts),
+    contacts,
+    share_no_minute,
+  )
 
   Plan {
     pictures: pictures.sorted_by(picture => (picture.taken, picture.id[..])),
@@ -33,21 +51,60 @@ pub fn Plan.new(pictures: [Picture], contacts: [Contact], capacity: Gigabytes) -
 
 // The plan with this picture added, or in place of the one that has its id.
 pub fn Plan.with_picture(self, picture: Picture) -> Plan {
+  claim result.pictures.has(picture) and result.pictures.count(it => it.id == picture.id) == 1
+  claim is_permutation(
+    result.pictures.filter(it => it.id != picture.id),
+    @pictures.filter(it => it.id != picture.id),
+  )
+  claim result.contacts == @contacts and result.capacity == @capacity
+  claim if @is_sound() { result.is_sound() }
+
   Plan(@pictures.filter(other => other.id != picture.id) + [picture], @contacts, @capacity)
 }
 
 pub fn Plan.with_contact(self, contact: Contact) -> Plan {
-  Plan(@pictures, @contacts.filter(other => other.id != contact.id) + [contact], @capacity)
+  claim result.contacts.has(contact) and result.contacts.count(it => it.id == contact.id) == 1
+  claim is_permutation(
+    result.contacts.filter(it => it.id != contact.id),
+    @contacts.filter(it => it.id != contact.id),
+  )
+  claim result.pictures == @pictures and result.capacity == @capacity
+  claim if @is_sound()
+      and @contacts.all(it => it.id == contact.id or share_no_minute(it, contact)) {
+    result.is_sound()
+  }
+
+  others = @contacts.filter(other => other.id != contact.id)
+  prove if @is_sound() { are_apart(others) }
+  prove if are_apart(others) and others.all(it => share_no_minute(it, contact)) {
+    are_apart(others + [contact])
+  }
+
+  Plan(@pictures, others + [contact], @capacity)
 }
 
 pub fn Plan.without_contact(self, id: Str) -> Plan {
-  Plan(@pictures, @contacts.filter(contact => contact.id != id), @capacity)
+  claim result.contacts == @contacts.filter(it => it.id != id)
+  claim result.pictures == @pictures and result.capacity == @capacity
+  claim if @is_sound() { result.is_sound() }
+
+  Plan { ..self, contacts: @contacts.filter(contact => contact.id != id) }
 }
 
-pub fn Plan.with_capacity(self, capacity: Gigabytes) -> Plan { Plan { ..self, capacity } }
+pub fn Plan.with_capacity(self, capacity: Gigabytes) -> Plan {
+  claim result.pictures == @pictures
+    and result.contacts == @contacts
+    and result.capacity == capacity
+
+  Plan { ..self, capacity }
+}
 
 // A newer picture never holds up an older one, so this changes nothing before `minute`.
 pub fn Plan.taken_before(self, minute: Minute) -> Plan {
+  claim result.pictures == @pictures.filter(it => it.taken < minute)
+  claim result.contacts == @contacts and result.capacity == @capacity
+  claim if @is_sound() { result.is_sound() }
+
   Plan(@pictures.filter(picture => picture.taken < minute), @contacts, @capacity)
 }
 
