@@ -1,10 +1,12 @@
 // The recorder's arithmetic: how full it gets, and when each picture reaches the ground.
+part bumping
+
 import ../share/sizes { Gigabytes }
 import ../share/utc { Minute }
 import ./downlink { Arrival, mark_at }
 import ./recorder_model {
-  are_apart, are_one_at_a_time, end_mark, is_earliest_first, is_oldest_first, level, next_picture,
-  share_no_minute,
+  are_apart, are_one_at_a_time, end_mark, is_earliest_first, is_oldest_first, level,
+  newest_fits_from_then_on, next_picture, share_no_minute, stays_within,
 }
 import ./rows { Contact, Picture }
 
@@ -14,13 +16,16 @@ pub type Plan {
   pub readonly contacts: List<Contact>,
   pub readonly capacity: Gigabytes,
 }
-  claim is_oldest_first(@pictures) and is_earliest_first(@contacts)
-  // Ids sort in the order that they were made, so they settle a tie between two pictures.
-  claim every j in 0..@pictures.size {
+  claim is_in_turn(@pictures) and is_earliest_first(@contacts)
+
+// Ids sort in the order that they were made, so they settle a tie between two pictures.
+pub spec fn is_in_turn(pictures: [Picture]) -> Bool {
+  is_oldest_first(pictures) and every j in 0..pictures.size {
     every i in 0..j {
-      if @pictures[i].taken == @pictures[j].taken { @pictures[i].id <= @pictures[j].id }
+      if pictures[i].taken == pictures[j].taken { pictures[i].id <= pictures[j].id }
     }
   }
+}
 
 // What a plan needs for its arrival times to mean anything.
 pub spec fn Plan.is_sound(self) -> Bool {
@@ -231,19 +236,6 @@ pub fn Plan.fits_from(self, since: Minute) -> Bool {
   }
 
   @peak_from(since).on_board <= @capacity
-}
-
-// Leaves out each picture still to be taken that would find no room when its time came.
-pub fn Plan.without_overflow(self, now: Minute) -> Plan {
-  var kept = List<Picture>(), last_mark: Gigabytes = 0
-  for picture in @pictures {
-    mark = @last_mark_of(picture, last_mark)
-    if picture.taken > now and mark - mark_at(@contacts, picture.taken) > @capacity { continue }
-    kept.push(picture)
-    last_mark = mark
-  }
-
-  Plan(kept, @contacts, @capacity)
 }
 
 // The minutes in which a picture is taken with nothing on board.

@@ -47,6 +47,24 @@ test "a plan fits if it fills the recorder exactly" {
   expect Plan([], [], 100).fits_from(0)
 }
 
+// What a recorder of 100 GB with no contacts keeps, in minute 10.
+fn kept_of(pictures: [Picture]) -> List<Text> {
+  Plan(pictures, [], 100).without_overflow(10).pictures.map(it => it.id)
+}
+
+test "of two pictures in the same minute, the one that was added later is bumped" {
+  expect kept_of([picture("b", 20, 60), picture("a", 20, 70)]) == ["a"]
+}
+
+test "a bumped picture leaves its room to a newer one" {
+  expect kept_of([picture("a", 20, 60), picture("b", 30, 40.1), picture("c", 40, 40)]) == ["a", "c"]
+}
+
+test "a picture isn't bumped from the minute that it's taken" {
+  expect kept_of([picture("a", 10, 101)]) == ["a"]
+  expect kept_of([picture("a", 11, 101)]).is_empty()
+}
+
 // ## Against a recorder that's played minute by minute
 
 pub type Gap = Int where 0 <= it <= 12

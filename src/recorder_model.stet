@@ -23,6 +23,12 @@ pub spec fn taken_in(pictures: [Picture], minute: Minute) -> Int {
   pictures.sum(it => if it.taken == minute { it.size.units } else { 0 })
 }
 
+pub spec fn stays_within(pictures: [Picture], contacts: [Contact], since: Minute, most: Int) -> Bool {
+  every later: Int {
+    if later >= since { level(pictures, contacts, later) <= most }
+  }
+}
+
 pub spec fn is_oldest_first(pictures: [Picture]) -> Bool {
   every j in 0..pictures.size {
     every i in 0..j { pictures[i].taken <= pictures[j].taken }
@@ -127,6 +133,26 @@ pub proof fn next_picture(pictures: [Picture], contacts: [Contact], i: Int) {
       level_is_tape_left(pictures[..i], contacts, minute)
       level_is_tape_left(pictures[..i + 1], contacts, minute)
     }
+  }
+}
+
+pub proof fn tape_runs_forward(contacts: [Contact], earlier: Minute, later: Minute) {
+  require earlier <= later
+  claim tape(contacts, earlier) <= tape(contacts, later)
+}
+
+// Once the newest picture has been taken, the recorder can only empty.
+pub proof fn newest_fits_from_then_on(older: [Picture], newest: Picture, contacts: [Contact], since: Minute, most: Int) {
+  spec pictures = older + [newest]
+  require is_oldest_first(pictures)
+  claim if stays_within(older, contacts, since, most) and level(pictures, contacts, max(newest.taken, since)) <= most {
+    stays_within(pictures, contacts, since, most)
+  }
+
+  next_picture(pictures, contacts, older.size)
+  first = max(newest.taken, since)
+  prove every later: Int { if later >= first { tape(contacts, first) <= tape(contacts, later) } } by {
+    tape_runs_forward(contacts, first, later)
   }
 }
 
