@@ -3,9 +3,10 @@
 import ../share/desks { Desk }
 import ../share/sizes { Gigabytes }
 import ../share/utc { Minute, minutes_per_day }
-import ./downlink { is_down_by, mark_at }
+import ./downlink { mark_at }
 import ./plan { Plan, Turn }
-import ./rows { Contact }
+import ./recorder_model { level, marks_give_levels }
+import ./rows { Contact, Picture }
 
 // Where a band's edges are in one minute. They're straight from one such minute to the next.
 pub data Edges { minute: Minute, bottom: Gigabytes, top: Gigabytes }
@@ -23,16 +24,18 @@ pub data Chart {
 }
 
 pub fn Chart.new(plan: Plan, start: Minute, end: Minute, now: Minute) -> Chart {
-  turns = plan.taken_before(end).queue().filter(turn => not is_down_by(turn.arrival, start))
-  bands = turns.map(turn => Band {
-    id: turn.picture.id,
-    title: turn.picture.title,
-    desk: turn.picture.desk,
-    size: turn.picture.size,
-    edges: bends(turn, plan.contacts, start, end)
-      .map(minute => edges_at(turn, plan.contacts, minute)),
-  })
+  claim every band in result.bands {
+    any i in 0..plan.pictures.size { is_band_of(plan, i, band) }
+  }
 
+  // No picture that's on board during the chart is left off it.
+  claim every i, picture in plan.pictures {
+    if plan.is_sound() and plan.is_on_board_during(i, start, end) {
+      result.bands.any(band => band.id == picture.id)
+    }
+  }
+
+  bands = plan.turns_during(start, end).map(turn => band_of(turn, plan, start, end))
   passes = plan.contacts_during(start, end)
     .map(it => Pass { id: it.id, station: it.station, starts: it.starts, ends: it.ends() })
   Chart { start, end, now, capacity: plan.capacity, bands, passes }
@@ -45,13 +48,45 @@ pub fn Chart.around(plan: Plan, first: Minute, last: Minute?, now: Minute) -> Ch
   Chart(plan, start, start + days * minutes_per_day, now)
 }
 
-fn edges_at(turn: Turn, contacts: [Contact], minute: Minute) -> Edges {
-  mark = mark_at(contacts, minute)
+spec fn is_band_of(plan: Plan, i: Int, band: Band) -> Bool {
+  require 0 <= i < plan.pictures.size
+
+  band.id == plan.pictures[i].id and every edges in band.edges { are_edges_of(plan, i, edges) }
+}
+
+// A band sits on what's on board of the older pictures, and reaches to what's on board with it.
+spec fn are_edges_of(plan: Plan, i: Int, edges: Edges) -> Bool {
+  require 0 <= i < plan.pictures.size
+
+  edges.bottom.units == level(plan.pictures[..i], plan.contacts, edges.minute)
+    and edges.top.units == level(plan.pictures[..i + 1], plan.contacts, edges.minute)
+}
+
+fn band_of(turn: Turn, plan: Plan, start: Minute, end: Minute) -> Band {
+  claim every i in 0..plan.pictures.size {
+    if plan.has_marks_of(i, turn) { is_band_of(plan, i, result) }
+  }
+
+  Picture { id, title, desk, size, .. } = turn.picture
+  edges = bends(turn, plan.contacts, start, end).map(minute => edges_at(turn, plan, minute))
+  Band { id, title, desk, size, edges }
+}
+
+fn edges_at(turn: Turn, plan: Plan, minute: Minute) -> Edges {
+  claim every i in 0..plan.pictures.size {
+    if plan.has_marks_of(i, turn) and minute >= turn.picture.taken { are_edges_of(plan, i, result) }
+  } by {
+    marks_give_levels(plan.pictures, plan.contacts, i, minute)
+  }
+
+  mark = mark_at(plan.contacts, minute)
   Edges { minute, bottom: max(turn.first_mark - mark, 0), top: max(turn.last_mark - mark, 0) }
 }
 
 // The minutes at which a band begins, bends or ends, in order.
 fn bends(turn: Turn, contacts: [Contact], start: Minute, end: Minute) -> List<Minute> {
+  claim every minute in result { minute >= turn.picture.taken and start <= minute <= end }
+
   (first, last) = (max(turn.picture.taken, start), min(turn.arrival?.minute else end, end))
   var minutes = Set.of([first, last])
   for contact in contacts.filter(it => it.starts < last and it.ends() > first) {

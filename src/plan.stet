@@ -6,7 +6,8 @@ import ../share/utc { Minute }
 import ./downlink { Arrival, mark_at }
 import ./recorder_model {
   are_apart, are_one_at_a_time, end_mark, is_earliest_first, is_oldest_first, level,
-  newest_fits_from_then_on, next_picture, share_no_minute, stays_within,
+  marks_give_levels, newest_fits_from_then_on, next_picture, share_no_minute, start_mark,
+  stays_within,
 }
 import ./rows { Contact, Picture }
 
@@ -107,10 +108,11 @@ pub fn Plan.with_capacity(self, capacity: Gigabytes) -> Plan {
 // A newer picture never holds up an older one, so this changes nothing before `minute`.
 pub fn Plan.taken_before(self, minute: Minute) -> Plan {
   claim result.pictures == @pictures.filter(it => it.taken < minute)
+  claim result.pictures.is_prefix_of(@pictures)
   claim result.contacts == @contacts and result.capacity == @capacity
   claim if @is_sound() { result.is_sound() }
 
-  Plan(@pictures.filter(picture => picture.taken < minute), @contacts, @capacity)
+  Plan { ..self, pictures: @pictures.filter(picture => picture.taken < minute) }
 }
 
 pub fn Plan.contacts_during(self, start: Minute, end: Minute) -> List<Contact> {
@@ -132,7 +134,12 @@ pub fn Turn.sent_between(self, from_mark: Gigabytes, to_mark: Gigabytes) -> Giga
 // Every picture's turn, oldest first.
 pub fn Plan.queue(self) -> List<Turn> {
   claim result.size == @pictures.size
-  claim every i in 0..result.size { @is_turn_of(i, result[i]) }
+  claim every i in 0..result.size { @is_turn_of(i, result[i]) and @has_marks_of(i, result[i]) }
+
+  // No part of a picture goes down until all of every older one has.
+  claim every j in 0..result.size {
+    every i in 0..j { result[i].last_mark <= result[j].first_mark }
+  }
 
   prove if are_apart(@contacts) { are_one_at_a_time(@contacts) }
 
@@ -141,6 +148,11 @@ pub fn Plan.queue(self) -> List<Turn> {
     invariant turns.size == i and last_mark >= 0
     invariant last_mark.units == end_mark(@pictures[..i], @contacts)
     invariant every done in 0..i { @is_turn_of(done, turns[done]) }
+    invariant every done in 0..i { @has_marks_of(done, turns[done]) }
+    invariant every j in 0..i {
+      turns[j].last_mark <= last_mark
+        and every k in 0..j { turns[k].last_mark <= turns[j].first_mark }
+    }
 
     proof next_picture(@pictures, @contacts, i)
 
@@ -171,6 +183,51 @@ pub spec fn Plan.is_turn_of(self, i: Int, turn: Turn) -> Bool {
   }
 
   turn.picture == @pictures[i] and is_by_a_contact and (is_timed_right or not are_apart(@contacts))
+}
+
+pub spec fn Plan.has_marks_of(self, i: Int, turn: Turn) -> Bool {
+  require 0 <= i < @pictures.size
+
+  turn.picture == @pictures[i]
+    and turn.first_mark.units == start_mark(@pictures, @contacts, i)
+    and turn.last_mark.units == turn.first_mark.units + turn.picture.size.units
+}
+
+// The turns of the pictures that are on board at some time from `start` until `end`.
+pub fn Plan.turns_during(self, start: Minute, end: Minute) -> List<Turn> {
+  claim every turn in result {
+    any i in 0..@pictures.size { @is_turn_of(i, turn) and @has_marks_of(i, turn) }
+  }
+
+  claim every i, picture in @pictures {
+    if @is_sound() and @is_on_board_during(i, start, end) {
+      result.any(turn => turn.picture == picture)
+    }
+  }
+
+  earlier = @taken_before(end)
+  turns = earlier.queue()
+  prove every i, turn in turns { @is_turn_of(i, turn) and @has_marks_of(i, turn) } by {
+    prove earlier.pictures[..i] == @pictures[..i]
+      and earlier.pictures[..i + 1] == @pictures[..i + 1]
+  }
+
+  prove every i, picture in @pictures {
+    if @is_sound() and @is_on_board_during(i, start, end) {
+      i < turns.size and not downlink.is_down_by(turns[i].arrival, start)
+    }
+  } by {
+    marks_give_levels(@pictures, @contacts, i, picture.taken)
+  }
+
+  turns.filter(turn => not downlink.is_down_by(turn.arrival, start))
+}
+
+pub spec fn Plan.is_on_board_during(self, i: Int, start: Minute, end: Minute) -> Bool {
+  require 0 <= i < @pictures.size
+
+  taken = @pictures[i].taken
+  taken < end and (taken >= start or level(@pictures[..i + 1], @contacts, start) > 0)
 }
 
 // A picture starts down once it has been taken, and the one ahead of it has all gone.

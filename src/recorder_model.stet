@@ -23,7 +23,12 @@ pub spec fn taken_in(pictures: [Picture], minute: Minute) -> Int {
   pictures.sum(it => if it.taken == minute { it.size.units } else { 0 })
 }
 
-pub spec fn stays_within(pictures: [Picture], contacts: [Contact], since: Minute, most: Int) -> Bool {
+pub spec fn stays_within(
+  pictures: [Picture],
+  contacts: [Contact],
+  since: Minute,
+  most: Int,
+) -> Bool {
   every later: Int {
     if later >= since { level(pictures, contacts, later) <= most }
   }
@@ -65,6 +70,13 @@ pub spec fn are_one_at_a_time(contacts: [Contact]) -> Bool {
 
 pub spec fn tape(contacts: [Contact], minute: Minute) -> Int {
   contacts.sum(it => it.rate.units * max(0, min(minute - it.starts, it.minutes)))
+}
+
+// The picture at `i` waits, from when it's taken, for just what's on board of the older ones.
+pub spec fn start_mark(pictures: [Picture], contacts: [Contact], i: Int) -> Int {
+  require 0 <= i < pictures.size
+
+  tape(contacts, pictures[i].taken) + level(pictures[..i], contacts, pictures[i].taken)
 }
 
 // The mark at which all of these pictures have gone.
@@ -141,17 +153,51 @@ pub proof fn tape_runs_forward(contacts: [Contact], earlier: Minute, later: Minu
   claim tape(contacts, earlier) <= tape(contacts, later)
 }
 
+// Once a picture is taken, the tape left before its two marks is what's on board without it and
+// with it. Until then, the tape hasn't passed either.
+pub proof fn marks_give_levels(pictures: [Picture], contacts: [Contact], i: Int, minute: Minute) {
+  require is_oldest_first(pictures) and 0 <= i < pictures.size
+
+  spec ahead = start_mark(pictures, contacts, i) - tape(contacts, minute)
+  claim if minute < pictures[i].taken {
+    ahead >= 0
+  } else {
+    level(pictures[..i], contacts, minute) == max(0, ahead)
+      and level(pictures[..i + 1], contacts, minute) == max(0, ahead + pictures[i].size.units)
+  }
+
+  level_is_tape_left(pictures[..i], contacts, pictures[i].taken)
+  if minute < pictures[i].taken {
+    tape_runs_forward(contacts, minute, pictures[i].taken)
+  } else {
+    tape_runs_forward(contacts, pictures[i].taken, minute)
+    level_is_tape_left(pictures[..i], contacts, minute)
+    level_is_tape_left(pictures[..i + 1], contacts, minute)
+  }
+}
+
 // Once the newest picture has been taken, the recorder can only empty.
-pub proof fn newest_fits_from_then_on(older: [Picture], newest: Picture, contacts: [Contact], since: Minute, most: Int) {
+pub proof fn newest_fits_from_then_on(
+  older: [Picture],
+  newest: Picture,
+  contacts: [Contact],
+  since: Minute,
+  most: Int,
+) {
   spec pictures = older + [newest]
+
   require is_oldest_first(pictures)
-  claim if stays_within(older, contacts, since, most) and level(pictures, contacts, max(newest.taken, since)) <= most {
+
+  claim if stays_within(older, contacts, since, most)
+      and level(pictures, contacts, max(newest.taken, since)) <= most {
     stays_within(pictures, contacts, since, most)
   }
 
   next_picture(pictures, contacts, older.size)
   first = max(newest.taken, since)
-  prove every later: Int { if later >= first { tape(contacts, first) <= tape(contacts, later) } } by {
+  prove every later: Int {
+    if later >= first { tape(contacts, first) <= tape(contacts, later) }
+  } by {
     tape_runs_forward(contacts, first, later)
   }
 }
