@@ -7,6 +7,8 @@ import ./deliveries { Delivery }
 import ./downlink { mark_at }
 import ./pictures { PictureEntry }
 import ./plan { Plan, Turn }
+import ./recorder_model { sent_in }
+import ./rows { Contact }
 import ./state { State, Viewer }
 
 // The part of a picture that one contact sends.
@@ -40,9 +42,12 @@ export query one(user: User, db: State, now: Now, id: Text) -> Journey {
 }
 
 fn legs_of(turn: Turn, current: Plan) -> List<Leg> {
+  claim every i in 0..current.pictures.size {
+    if current.is_sound() and current.has_marks_of(i, turn) { are_legs_of(current, i, result) }
+  }
+
   legs = current.contacts.map(contact => {
-    first_mark = mark_at(current.contacts, contact.starts)
-    amount = turn.sent_between(first_mark, first_mark + contact.can_send())
+    amount = current.amount_sent(turn, contact, mark_at(current.contacts, contact.starts))
     Leg {
       id: contact.id,
       station: contact.station,
@@ -53,4 +58,31 @@ fn legs_of(turn: Turn, current: Plan) -> List<Leg> {
   })
 
   legs.filter(leg => leg.amount > 0)
+}
+
+// There's one leg for each contact that sends some of the picture, and it says how much.
+spec fn are_legs_of(plan: Plan, i: Int, legs: [Leg]) -> Bool {
+  require 0 <= i < plan.pictures.size
+
+  has_no_other = every leg in legs {
+    leg.amount > 0 and any contact in plan.contacts { is_leg_of(plan, i, contact, leg) }
+  }
+
+  misses_none = every contact in plan.contacts {
+    if sent_in(plan.pictures, plan.contacts, i, contact) > 0 {
+      legs.any(leg => leg.id == contact.id)
+    }
+  }
+
+  has_no_other and misses_none and legs.all_distinct(leg => leg.id)
+}
+
+spec fn is_leg_of(plan: Plan, i: Int, contact: Contact, leg: Leg) -> Bool {
+  require 0 <= i < plan.pictures.size
+
+  leg.id == contact.id
+    and leg.station == contact.station
+    and leg.starts == contact.starts
+    and leg.ends == contact.starts + contact.minutes
+    and leg.amount.units == sent_in(plan.pictures, plan.contacts, i, contact)
 }

@@ -3,6 +3,7 @@ import test_tabs { css }
 import server/scenarios { wait }
 import ./crew { at, rows_of, small_day }
 import ./main { play }
+import ./plan { FewMinutes, Gap, SmallRate, SmallSize, play_out, small_plan }
 
 with scenarios, test_tabs
 
@@ -96,4 +97,15 @@ test "a screen that's out of date can't undo a change, or withdraw what it hasn'
     expect day.ann.send(Server.pictures.withdraw(day.wheat, Seen.of(seen))) fails e
       and e.code == "changed_elsewhere"
   })
+}
+
+test "a picture's legs are what the recorder sends of it, in order" (
+  shots: List<(Gap, SmallSize)>,
+  passes: List<(Gap, FewMinutes, SmallRate)>,
+) {
+  current = small_plan(shots, passes)
+  sent = play_out(current).sent
+  legs = current.queue()
+    .flat_map(turn => legs_of(turn, current).map(leg => ((turn.picture.id, leg.id), leg.amount)))
+  expect legs == sent.keys().map(ids => (ids, sent[ids]))
 }

@@ -5,6 +5,7 @@ import ../share/sizes { Gigabytes }
 import ../share/utc { Minute }
 import ./downlink { mark_at }
 import ./plan { Plan, Turn }
+import ./recorder_model { marks_give_levels, sent_in, unsent }
 import ./rows { Contact }
 import ./state { Viewer }
 
@@ -27,10 +28,15 @@ pub Load is fields.Fields
 
 // The loads of some of a plan's contacts.
 pub fn of(contacts: [Contact], plan: Plan, viewer: Viewer) -> List<Load> {
+  claim result.size == contacts.size
+  claim every i, contact in contacts {
+    if plan.is_sound() and plan.contacts.has(contact) { is_load_of(plan, contact, result[i]) }
+  }
+
   queue = plan.queue()
   contacts.map(contact => {
     Contact { id, station, starts, minutes, rate } = contact
-    shares = shares_of(contact, mark_at(plan.contacts, starts), queue)
+    shares = shares_of(contact, plan, queue)
     sends = shares.sum(share => share.amount)
     may_change = viewer.runs_the_ground() and starts > viewer.now
     Load {
@@ -47,12 +53,78 @@ pub fn of(contacts: [Contact], plan: Plan, viewer: Viewer) -> List<Load> {
   })
 }
 
-fn shares_of(contact: Contact, first_mark: Gigabytes, queue: [Turn]) -> List<Share> {
-  queue.filter_map(turn => {
-    amount = turn.sent_between(first_mark, first_mark + contact.can_send())
-    if amount == 0 { return none }
+fn shares_of(contact: Contact, plan: Plan, queue: [Turn]) -> List<Share> {
+  require contact.starts <= Int.max_value() - contact.minutes  // Its end is a Minute too.
+  proved require queue.size == plan.pictures.size
+  proved require every i, turn in queue { plan.is_turn_of(i, turn) and plan.has_marks_of(i, turn) }
+  claim if plan.is_sound() and plan.contacts.has(contact) {
+    are_shares_of(plan, plan.pictures.size, contact, result)
+  }
+
+  mark = mark_at(plan.contacts, contact.starts)
+  var shares = List<Share>()
+  for at, turn in queue {
+    invariant if plan.is_sound() and plan.contacts.has(contact) {
+      are_shares_of(plan, at, contact, shares)
+    }
+
+    amount = plan.amount_sent(turn, contact, mark)
+    if amount == 0 { continue }
     picture = turn.picture
     is_last = turn.arrival?.contact.id == contact.id
-    some(Share { id: picture.id, title: picture.title, desk: picture.desk, amount, is_last })
-  })
+    proof finishes_in_its_own_contact(plan, at, turn, contact)
+    shares.push(Share { id: picture.id, title: picture.title, desk: picture.desk, amount, is_last })
+  }
+
+  shares
+}
+
+spec fn is_load_of(plan: Plan, contact: Contact, load: Load) -> Bool {
+  load.id == contact.id
+    and are_shares_of(plan, plan.pictures.size, contact, load.shares)
+    and load.sends.units == load.shares.sum(share => share.amount.units)
+}
+
+// Of the first `count` pictures, there's one share for each that the contact sends some of.
+spec fn are_shares_of(plan: Plan, count: Int, contact: Contact, shares: [Share]) -> Bool {
+  require 0 <= count <= plan.pictures.size
+
+  has_no_other = every share in shares {
+    any i in 0..count { is_share_of(plan, i, contact, share) }
+  }
+
+  misses_none = every i in 0..count {
+    if sent_in(plan.pictures, plan.contacts, i, contact) > 0 {
+      shares.any(share => share.id == plan.pictures[i].id)
+    }
+  }
+
+  has_no_other and misses_none and shares.all_distinct(share => share.id)
+}
+
+spec fn is_share_of(plan: Plan, i: Int, contact: Contact, share: Share) -> Bool {
+  require 0 <= i < plan.pictures.size
+
+  left = unsent(plan.pictures, plan.contacts, i, contact.starts + contact.minutes)
+  share.id == plan.pictures[i].id
+    and share.amount > 0
+    and share.amount.units == sent_in(plan.pictures, plan.contacts, i, contact)
+    and share.is_last == (left == 0)
+}
+
+// Of the contacts that send some of a picture, its arrival names the one that leaves none.
+proof fn finishes_in_its_own_contact(plan: Plan, i: Int, turn: Turn, contact: Contact) {
+  require 0 <= i < plan.pictures.size and plan.is_turn_of(i, turn)
+  require contact.starts <= Int.max_value() - contact.minutes
+
+  spec ends = contact.starts + contact.minutes
+  claim if plan.is_sound()
+      and plan.contacts.has(contact)
+      and sent_in(plan.pictures, plan.contacts, i, contact) > 0 {
+    (turn.arrival?.contact.id == contact.id) == (unsent(plan.pictures, plan.contacts, i, ends) == 0)
+  }
+
+  marks_give_levels(plan.pictures, plan.contacts, i, turn.picture.taken)
+  marks_give_levels(plan.pictures, plan.contacts, i, contact.starts)
+  marks_give_levels(plan.pictures, plan.contacts, i, ends)
 }

@@ -6,8 +6,8 @@ import ../share/utc { Minute }
 import ./downlink { Arrival, mark_at }
 import ./recorder_model {
   are_apart, are_one_at_a_time, end_mark, is_earliest_first, is_oldest_first, level,
-  marks_give_levels, newest_fits_from_then_on, next_picture, share_no_minute, start_mark,
-  stays_within,
+  marks_give_levels, newest_fits_from_then_on, next_picture, sent_in, share_no_minute, start_mark,
+  stays_within, tape, tape_across_a_contact,
 }
 import ./rows { Contact, Picture }
 
@@ -193,6 +193,22 @@ pub spec fn Plan.has_marks_of(self, i: Int, turn: Turn) -> Bool {
     and turn.last_mark.units == turn.first_mark.units + turn.picture.size.units
 }
 
+// How much of a picture one contact sends. `mark` is where the tape is when that contact starts.
+pub fn Plan.amount_sent(self, turn: Turn, contact: Contact, mark: Gigabytes) -> Gigabytes {
+  proved require mark.units == tape(@contacts, contact.starts)
+  claim every i in 0..@pictures.size {
+    if @is_sound() and @contacts.has(contact) and @has_marks_of(i, turn) {
+      result.units == sent_in(@pictures, @contacts, i, contact)
+    }
+  } by {
+    tape_across_a_contact(@contacts, contact)
+    marks_give_levels(@pictures, @contacts, i, contact.starts)
+    marks_give_levels(@pictures, @contacts, i, contact.starts + contact.minutes)
+  }
+
+  turn.sent_between(mark, mark + contact.can_send())
+}
+
 // The turns of the pictures that are on board at some time from `start` until `end`.
 pub fn Plan.turns_during(self, start: Minute, end: Minute) -> List<Turn> {
   claim every turn in result {
@@ -242,7 +258,7 @@ pub fn Plan.on_board(self, minute: Minute) -> Gigabytes {
   var last_mark: Gigabytes = 0
   for i, picture in @pictures {
     invariant level(@pictures[..i], @contacts, minute)
-      == max(0, last_mark.units - recorder_model.tape(@contacts, minute))
+      == max(0, last_mark.units - tape(@contacts, minute))
     invariant if i == 0 or @pictures[i - 1].taken <= minute {
       last_mark.units == end_mark(@pictures[..i], @contacts)
     }

@@ -92,11 +92,18 @@ pub fn small_plan(
   Plan(pictures, contacts, capacity)
 }
 
-// Returns what's on board in each minute, and each picture's arrival. The recorder is a queue with
-// an entry for each tenth of a gigabyte, which says whose it is.
-fn play_out(plan: Plan) -> (List<Gigabytes>, Map<Text, Arrival>) {
+// `sent` is how much of each picture each contact sends, by those two ids.
+pub data Playback {
+  levels: List<Gigabytes>,
+  arrived: Map<Text, Arrival>,
+  sent: Map<(Text, Text), Gigabytes>,
+}
+
+// The recorder is a queue with an entry for each tenth of a gigabyte, which says whose it is.
+pub fn play_out(plan: Plan) -> Playback {
   var recorder = Deque<Text>(), levels = List<Gigabytes>(), arrived = Map<Text, Arrival>()
   var unsent = Map.of(plan.pictures, it => (it.id, it.size.units))
+  var sent = Map<(Text, Text), Gigabytes>()
   for minute in 0..=max(plan.pictures.last()?.taken else 0, plan.contacts.last()?.ends() else 0) {
     for shot in plan.pictures.filter(it => it.taken == minute) {
       for _ in 0..shot.size.units { recorder.push_back(shot.id) }
@@ -108,11 +115,12 @@ fn play_out(plan: Plan) -> (List<Gigabytes>, Map<Text, Arrival>) {
     for _ in 0..link.rate.units {
       id = recorder.pop_front() else break
       unsent[id] -= 1
+      sent.get_or_insert((id, link.id), 0) += 0.1
       if unsent[id] == 0 { arrived[id] = Arrival { minute: minute + 1, contact: link } }
     }
   }
 
-  (levels, arrived)
+  Playback { levels, arrived, sent }
 }
 
 test "the plan agrees with the recorder" (
@@ -120,7 +128,7 @@ test "the plan agrees with the recorder" (
   passes: List<(Gap, FewMinutes, SmallRate)>,
 ) {
   plan = small_plan(shots, passes)
-  (levels, arrived) = play_out(plan)
+  Playback { levels, arrived, .. } = play_out(plan)
   for turn in plan.queue() { expect turn.arrival == arrived.get(turn.picture.id) }
   for minute, level in levels {
     expect plan.on_board(minute) == level
@@ -135,7 +143,7 @@ test "bumping makes a plan fit, and takes out only what has to go" (
 ) {
   plan = small_plan(shots, passes, capacity: 10)
   fitted = plan.without_overflow(-1)
-  expect play_out(fitted).0.all(level => level <= 10)
+  expect play_out(fitted).levels.all(level => level <= 10)
   for bumped in plan.pictures.filter(it => not fitted.pictures.has(it)) {
     expect not fitted.with_picture(bumped).fits_from(0)
   }

@@ -11,8 +11,8 @@ pub spec fn level(pictures: [Picture], contacts: [Contact], minute: Minute) -> I
   decreases if pictures.is_empty() { 0 } else { minute + 1 - pictures[0].taken }
 
   if pictures.is_empty() or minute < pictures[0].taken { return 0 }
-  unsent = max(0, level(pictures, contacts, minute - 1) - rate_during(contacts, minute - 1))
-  unsent + taken_in(pictures, minute)
+  left = max(0, level(pictures, contacts, minute - 1) - rate_during(contacts, minute - 1))
+  left + taken_in(pictures, minute)
 }
 
 pub spec fn rate_during(contacts: [Contact], minute: Minute) -> Int {
@@ -21,6 +21,22 @@ pub spec fn rate_during(contacts: [Contact], minute: Minute) -> Int {
 
 pub spec fn taken_in(pictures: [Picture], minute: Minute) -> Int {
   pictures.sum(it => if it.taken == minute { it.size.units } else { 0 })
+}
+
+// How much of the picture at `i` is still to be sent. Data goes down oldest first, so that's what
+// it adds to what would be on board of the older ones alone.
+pub spec fn unsent(pictures: [Picture], contacts: [Contact], i: Int, minute: Minute) -> Int {
+  require 0 <= i < pictures.size
+
+  if minute < pictures[i].taken { return pictures[i].size.units }
+  level(pictures[..i + 1], contacts, minute) - level(pictures[..i], contacts, minute)
+}
+
+pub spec fn sent_in(pictures: [Picture], contacts: [Contact], i: Int, contact: Contact) -> Int {
+  require 0 <= i < pictures.size
+
+  unsent(pictures, contacts, i, contact.starts)
+    - unsent(pictures, contacts, i, contact.starts + contact.minutes)
 }
 
 pub spec fn stays_within(
@@ -226,4 +242,21 @@ pub proof fn tape_within_a_contact(contacts: [Contact], i: Int, amount: Int, min
   tape_has_ends(contacts[..i], minute)
   tape_has_ends(contacts[i + 1..], minute)
   prove tape(contacts, minute) == tape(contacts[..i + 1], minute) + tape(contacts[i + 1..], minute)
+}
+
+// While a contact lasts, no other one moves the tape.
+pub proof fn tape_across_a_contact(contacts: [Contact], contact: Contact) {
+  require are_one_at_a_time(contacts) and contacts.has(contact)
+
+  spec ends = contact.starts + contact.minutes
+  claim tape(contacts, ends)
+    == tape(contacts, contact.starts) + contact.rate.units * contact.minutes
+
+  earlier = contacts[..contacts.size - 1]
+  if earlier.has(contact) {
+    tape_across_a_contact(earlier, contact)
+  } else {
+    tape_has_ends(earlier, contact.starts)
+    tape_has_ends(earlier, ends)
+  }
 }

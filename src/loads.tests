@@ -1,0 +1,17 @@
+import ./plan { FewMinutes, Gap, Playback, SmallRate, SmallSize, play_out, small_plan }
+
+test "a contact's shares are what the recorder sends in it, in order" (
+  shots: List<(Gap, SmallSize)>,
+  passes: List<(Gap, FewMinutes, SmallRate)>,
+) {
+  current = small_plan(shots, passes)
+  Playback { arrived, sent, .. } = play_out(current)
+  for contact in current.contacts {
+    shares = shares_of(contact, current, current.queue())
+    expect shares.map(it => (it.id, contact.id)) == sent.keys().filter(ids => ids.1 == contact.id)
+    for share in shares {
+      expect share.amount == sent[(share.id, contact.id)]
+      expect share.is_last == (arrived.get(share.id)?.contact == contact)
+    }
+  }
+}
