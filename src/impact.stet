@@ -4,7 +4,7 @@ import calls
 import ../share/desks { Desk }
 import ../share/utc { Minute }
 import ./account
-import ./slips { Fate, Slip }
+import ./slips { Fate, Slip, misses }
 import ./state { State }
 
 pub data Delay {
@@ -21,6 +21,12 @@ pub data Delay {
 pub data Impact { broken: List<Delay>, still_on_time: List<Delay> }
 
 pub fn Impact.new(db: State, all_slips: [Slip]) -> Impact {
+  claim lists_just(result.broken, all_slips.filter(it => misses(it.becomes, it.picture.promised)))
+  claim lists_just(
+    result.still_on_time,
+    all_slips.filter(it => not misses(it.becomes, it.picture.promised)),
+  )
+
   var impact = Impact { broken: [], still_on_time: [] }
   for slip in all_slips {
     edit delays = if slip.breaks_promise() { impact.broken } else { impact.still_on_time }
@@ -28,6 +34,20 @@ pub fn Impact.new(db: State, all_slips: [Slip]) -> Impact {
   }
 
   impact
+}
+
+spec fn lists_just(delays: [Delay], chosen: [Slip]) -> Bool {
+  delays.size == chosen.size and every i, slip in chosen { delays[i].shows(slip) }
+}
+
+pub spec fn Delay.shows(self, slip: Slip) -> Bool {
+  picture = slip.picture
+  @id == picture.id
+    and @title == picture.title
+    and @desk == picture.desk
+    and @promised == picture.promised
+    and @was == slip.was
+    and @becomes == slip.becomes
 }
 
 fn describe(db: State, slip: Slip) -> Delay {
@@ -45,6 +65,8 @@ fn describe(db: State, slip: Slip) -> Delay {
 
 // `accepted` is what the person was shown and agreed to. The plan may have changed since then.
 pub fn Impact.check_accepted(self, accepted: [Delay]) {
+  claim succeeds == every delay in @broken { accepted.has(delay) }
+
   unseen = @broken.first_where(delay => not accepted.has(delay)) else return
   fail calls.invalid(
     "“{unseen.title}” would miss its promise, in a way that you haven't accepted. Look at the forecast again."

@@ -24,7 +24,15 @@ fn Fate.is_worse_than(self, other: Fate) -> Bool {
 
 pub data Slip { picture: Picture, was: Fate, becomes: Fate }
 
-pub fn Slip.breaks_promise(self) -> Bool { not @becomes.meets(@picture.promised) }
+pub fn Slip.breaks_promise(self) -> Bool {
+  claim result == misses(@becomes, @picture.promised)
+
+  not @becomes.meets(@picture.promised)
+}
+
+pub spec fn misses(fate: Fate, promised: Minute) -> Bool {
+  if fate is :arrives(minute) { minute > promised } else { true }
+}
 
 // Every picture that's worse off after the change, apart from the one that's being changed.
 pub fn between(before: [Turn], after: [Turn], changed_id: Str = "") -> List<Slip> {
@@ -35,6 +43,23 @@ pub fn between(before: [Turn], after: [Turn], changed_id: Str = "") -> List<Slip
         or result.any(slip => slip.picture == turn.picture and slip.breaks_promise())
     }
   }
+
+  // Each picture that's worse off is listed, even if it was late already.
+  claim if after.all_distinct(it => it.picture.id) {
+    every turn in before {
+      if turn.picture.id != changed_id and is_worse_off(turn, after) {
+        result.any(slip => is_slip_of(turn, after, slip))
+      }
+    }
+  }
+
+  // No other is, and none is listed twice.
+  claim every slip in result {
+    slip.picture.id != changed_id
+      and before.any(turn => is_worse_off(turn, after) and is_slip_of(turn, after, slip))
+  }
+
+  claim if before.all_distinct(it => it.picture.id) { result.all_distinct(it => it.picture.id) }
 
   fates = Map.of(after, turn => (turn.picture.id, fate_of(turn)))
   changes = before.map(turn => Slip {
@@ -48,4 +73,32 @@ pub fn between(before: [Turn], after: [Turn], changed_id: Str = "") -> List<Slip
 
 spec fn arrives_by(turn: Turn, minute: Minute) -> Bool {
   turn.arrival is some(arrival) and arrival.minute <= minute
+}
+
+// It has left the plan, or it's no longer down by when it used to be.
+spec fn is_worse_off(turn: Turn, after: [Turn]) -> Bool {
+  after.all(it => it.picture.id != turn.picture.id)
+    or after.any(
+      it => it.picture.id == turn.picture.id
+        and turn.arrival is some(was)
+        and not arrives_by(it, was.minute)
+    )
+}
+
+spec fn is_slip_of(turn: Turn, after: [Turn], slip: Slip) -> Bool {
+  is_what_it_becomes = if slip.becomes is :bumped {
+    after.all(it => it.picture.id != turn.picture.id)
+  } else {
+    after.any(it => it.picture.id == turn.picture.id and ends_as(it, slip.becomes))
+  }
+
+  slip.picture == turn.picture and ends_as(turn, slip.was) and is_what_it_becomes
+}
+
+spec fn ends_as(turn: Turn, fate: Fate) -> Bool {
+  match fate {
+    :arrives(minute) => turn.arrival?.minute == minute
+    :stranded => turn.arrival is none
+    :bumped => false
+  }
 }

@@ -1,4 +1,5 @@
 import ./plan { Plan, contact, picture }
+import ./rows { Contact }
 
 // Wheat arrives at 105, which leaves 50 GB of the first contact, and all 100 of the second.
 fn slips_from(added: Picture, promised: Minute) -> List<(Fate, Bool)> {
@@ -28,4 +29,24 @@ test "a picture that's pushed past the last contact misses its promise" {
 
 test "the picture that's being changed isn't listed" {
   expect slips_from(picture("wheat", 150, 50), 105).is_empty()
+}
+
+// Wheat is promised for 60, so it's late whatever these contacts are.
+fn wheat_by(contacts: [Contact]) -> List<Turn> {
+  Plan([picture("wheat", 50, 50, promised: 60)], contacts, 500).queue()
+}
+
+fn changes(before: [Turn], after: [Turn]) -> List<(Fate, Fate)> {
+  between(before, after).map(slip => (slip.was, slip.becomes))
+}
+
+test "a picture that's late or stranded already is listed when it's bumped" {
+  expect changes(wheat_by([contact("x", 100)]), []) == [(:arrives(105), :bumped)]
+  expect changes(wheat_by([]), []) == [(:stranded, :bumped)]
+}
+
+test "a picture that's no worse off isn't listed, though it's still late" {
+  expect changes(wheat_by([contact("x", 100)]), wheat_by([contact("x", 99)])).is_empty()
+  expect changes(wheat_by([]), wheat_by([contact("x", 100)])).is_empty()
+  expect changes(wheat_by([]), wheat_by([])).is_empty()
 }
