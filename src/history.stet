@@ -6,15 +6,82 @@ part of state
 // A plan that gives the same answers as the whole history would, from `first` to `last`, for every
 // picture and contact that reaches into that time. With no `last`, it has all of the future too.
 fn State.plan_covering(self, first: Minute, last: Minute?) -> Plan {
-  earlier = @empty_minutes.all().through(first - max_contact_minutes).reversed().limit(1).keys()
+  claim if @is_valid() { result.is_sound() }
+  claim @is_source_of(result)
+  claim if last is none { @is_all_in(result, first) }
+
   later =
     last.map(it => @empty_minutes.all().from(it + max_contact_minutes).limit(1).keys()) else []
-  (start, end) = (earlier.first() else 0, later.first())
+  (start, end) = (@empty_minute_before(first), later.first())
+  Plan(@pictures_from(start, end), @contacts_from(start, end), @capacity)
+}
 
-  pictures = @pictures.all_by(it => it.taken).from(start).before(end)
-  contacts =
-    @contacts.all_by(it => it.ends).from(start).before(end.map(it => it + max_contact_minutes))
-  Plan(pictures.values(), contacts.values(), @capacity)
+fn State.empty_minute_before(self, first: Minute) -> Minute {
+  claim result <= max(first, 0)
+
+  @empty_minutes.all().through(first - max_contact_minutes).reversed().limit(1).keys().first()
+    else 0
+}
+
+fn State.pictures_from(self, start: Minute, end: Minute?) -> List<Picture> {
+  claim result.all_distinct(it => it.id)
+  claim every it in result {
+    not it.is_bumped and any id: Text { @pictures.row(id) == it }
+  }
+
+  claim every id: Text {
+    if end is none and @pictures.row(id) is some(it) and not it.is_bumped and it.taken >= start {
+      result.has(it)
+    }
+  }
+
+  pictures = @pictures.all_by(it => it.taken).from(start).before(end).values()
+  if Map.of(pictures, it => (it.id, true)).size < pictures.size { found_twice() }
+  pictures
+}
+
+fn State.contacts_from(self, start: Minute, end: Minute?) -> List<Contact> {
+  claim result.all_distinct(it => it.id)
+  claim every it in result {
+    any id: Text { @contacts.row(id) == it }
+  }
+
+  claim every id: Text {
+    if end is none and @contacts.row(id) is some(it) and it.starts + it.minutes >= start {
+      result.has(it)
+    }
+  }
+
+  latest = end.map(it => it + max_contact_minutes)
+  contacts = @contacts.all_by(it => it.ends).from(start).before(latest).values()
+  if Map.of(contacts, it => (it.id, true)).size < contacts.size { found_twice() }
+  contacts
+}
+
+// A proof isn't told that an index lists each row only once, so that's checked.
+fn found_twice() -> never { panic("an index gave the same id twice") }
+
+// All that the plan has is saved, and none of its pictures is bumped.
+pub spec fn State.is_source_of(self, plan: Plan) -> Bool {
+  plan.capacity == @capacity
+    and (every contact in plan.contacts {
+      any id: Text { @contacts.row(id) == contact }
+    })
+    and (every picture in plan.pictures {
+      not picture.is_bumped and any id: Text { @pictures.row(id) == picture }
+    })
+}
+
+// The plan leaves out nothing from this minute on, apart from bumped pictures.
+pub spec fn State.is_all_in(self, plan: Plan, first: Minute) -> Bool {
+  every id: Text {
+    (if @contacts.row(id) is some(it) and it.starts + it.minutes >= max(first, 0) {
+      plan.contacts.has(it)
+    })
+      and (if @pictures.row(id) is some(it) and it.taken >= max(first, 0) and not it.is_bumped {
+        plan.pictures.has(it)
+      })
+  }
 }
 
 fn State.note_empty_minutes(edit self, now: Minute) {

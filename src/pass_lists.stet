@@ -15,6 +15,8 @@ export mutation add(user: User, edit db: State, edit tx: Tx, pasted: Text) -> In
   viewer.check_runs_the_ground()
   pasted_rows = rows_in(pasted)
   for i, cells in pasted_rows {
+    invariant db.has_time_for_changes(old db)
+
     contact = contacts.checked(db, viewer, tx.new_id(), entry_in(cells)) catch refusal {
       fail calls.invalid("Row {i + 1}: {refusal.message}", field: "pasted")
     }

@@ -21,7 +21,6 @@ pub State is saved_state.Stored {
 
     has_room = is_unchanged or after.plan_covering(now, none).fits_from(now)
     tx.guard_rule("the recorder is never overfilled", has_room)
-    tx.guard_rule("contacts never overlap", keeps_contacts_apart(before, after))
 
     is_own_name = names.all_changes(before.names, (id, _, _) => id == tx.user_id)
     tx.guard_rule("only a lead can set someone else's name", is_own_name or role is :lead)
@@ -46,6 +45,27 @@ pub State is saved_state.Stored {
     kept_log = tx.keeps_rule("the log only grows, in the name of whoever acted", is_honest)
     proved require kept_log
   }
+
+  // These run after every change too, and on all of the rows when a new release starts.
+  fn invariants(before: State, after: State, edit checks: saved_state.Checks) {
+    checks.guard_rule("a row is saved under its own id", keeps_ids(before, after))
+
+    kept_apart = checks.keeps_rule("contacts never overlap", keeps_contacts_apart(before, after))
+    proved require kept_apart
+
+    // At a start `before` is empty, and a proof only follows a plain walk over the rows.
+    has_rows = before.contacts.size() > 0 or before.pictures.size() > 0
+    checks.guard_rule("the saved rows are valid", has_rows or after.has_valid_rows())
+
+    // The proof of a start needs the first of these as a step toward the second.
+    proved require if before.is_valid() and checks.have_passed() {
+      every id: Text {
+        if after.contacts.row(id) is some(contact) { contact.id == id }
+      }
+    }
+
+    proved require if before.is_valid() and checks.have_passed() { after.is_valid() }
+  }
 }
 
 fn is_same_plan(before: State, after: State) -> Bool {
@@ -55,6 +75,11 @@ fn is_same_plan(before: State, after: State) -> Bool {
 fn is_same_ground(before: State, after: State) -> Bool {
   after.capacity == before.capacity
     and after.contacts.all_changes(before.contacts, (_, _, _) => false)
+}
+
+fn keeps_ids(before: State, after: State) -> Bool {
+  after.contacts.all_changes(before.contacts, (id, _, row) => (row?.id else id) == id)
+    and after.pictures.all_changes(before.pictures, (id, _, row) => (row?.id else id) == id)
 }
 
 fn keeps_contacts_apart(before: State, after: State) -> Bool {

@@ -3,6 +3,7 @@
 part access
 part history
 part rules
+part validity
 
 import calls
 import server/backend { Now, User }
@@ -12,6 +13,7 @@ import server/store
 import ../share/desks { Desk }
 import ../share/utc { Minute }
 import ./plan { Plan }
+import ./recorder_model { share_no_minute }
 import ./roles { Role }
 import ./rows { Contact, LogEntry, Picture, UserName, Volume, max_contact_minutes }
 
@@ -54,6 +56,8 @@ pub const store_options: saved_state.Options = saved_state.Options {
 }
 
 fn State.clash_with(self, contact: Contact) -> Contact? {
+  claim (result is none) == @has_time_for(contact)
+
   nearby = @contacts
     .all_by(it => it.ends)
     .from(contact.starts)

@@ -59,6 +59,22 @@ test "contacts never overlap" {
   expect not is_allowed(:lead, db => db.put_contact(contact("new", each(109, 191, 200, 209))))
 }
 
+test "the longest contact can't swallow a short one, from either side" {
+  expect not is_allowed(:lead, db => db.put_contact(contact("new", 150, minutes: 180)))
+
+  var db = State {}
+  db.put_contact(contact("long", 1000, minutes: 180))
+  clashing = [999, 1000, 1179, 1180].filter(
+    it => db.clash_with(contact("short", it, minutes: 1)) is not none
+  )
+  expect clashing == [1000, 1179]
+}
+
+test "a row is saved under its own id" {
+  expect not is_allowed(:lead, db => db.contacts.put("other", contact("new", 300)))
+  expect not is_allowed(:lead, db => db.pictures.put("other", picture("new", 300, 1)))
+}
+
 test "only its desk or a lead changes a picture" (role: Role) {
   may = role is :farming | :lead
   expect is_allowed(role, db => db.put_picture(picture("new", 300, 1))) == may
