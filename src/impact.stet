@@ -4,7 +4,8 @@ import calls
 import ../share/desks { Desk }
 import ../share/utc { Minute }
 import ./account
-import ./slips { Fate, Slip, misses }
+import ./plan { Plan }
+import ./slips { Fate, Slip, is_unharmed, misses }
 import ./state { State }
 
 pub data Delay {
@@ -71,4 +72,26 @@ pub fn Impact.check_accepted(self, accepted: [Delay]) {
   fail calls.invalid(
     "“{unseen.title}” would miss its promise, in a way that you haven't accepted. Look at the forecast again."
   )
+}
+
+// Returns the promises that these slips break, if all of them have been accepted.
+pub fn accepted_harm(db: State, found: [Slip], accepted: [Delay]) -> List<Delay> {
+  claim every slip in found {
+    if succeeds and misses(slip.becomes, slip.picture.promised) {
+      result.any(delay => delay.shows(slip) and accepted.has(delay))
+    }
+  }
+
+  cost = Impact(db, found)
+  cost.check_accepted(accepted)
+  cost.broken
+}
+
+// Rule 4, from the side of whoever planned one of the other pictures.
+pub spec fn harms_only(delays: [Delay], before: Plan, after: Plan, changed_id: Str) -> Bool {
+  every picture in before.pictures {
+    picture.id == changed_id
+      or is_unharmed(picture, before, after)
+      or delays.any(delay => delay.id == picture.id)
+  }
 }

@@ -9,7 +9,8 @@ import ./activity { picture_text }
 import ./admission
 import ./charts { Chart }
 import ./horizon
-import ./impact { Delay, Impact }
+import ./impact { Delay, Impact, harms_only }
+import ./recorder_model { stays_within }
 import ./rows { Picture, Title, Volume }
 import ./slips
 import ./state { State, Viewer }
@@ -107,6 +108,8 @@ export mutation add(
   accepted: List<Delay>,
   entry: PictureEntry,
 ) -> Text {
+  claim before State.add_picture(_, added) { admit(picture: added, accepted: accepted) returned _ }
+
   viewer = Viewer(user, tx.now)
   picture = checked(viewer, tx.new_id(), entry)
   broken = admit(db, viewer, picture, accepted)
@@ -123,6 +126,8 @@ export mutation change(
   accepted: List<Delay>,
   typed: Edit<PictureEntry>,
 ) -> PictureEntry {
+  claim before State.put_picture(_, put) { admit(picture: put, accepted: accepted) returned _ }
+
   viewer = Viewer(user, tx.now)
   saved = db.picture_to_change(viewer, id)
   entry = typed.over(PictureEntry(saved))
@@ -153,13 +158,22 @@ export mutation withdraw(
 // those. Mutations take effect one at a time, so the second of two planners is checked against a
 // plan that has the first one's picture in it.
 fn admit(db: State, viewer: Viewer, picture: Picture, accepted: [Delay]) -> List<Delay> {
+  claim if succeeds and db.is_valid() {
+    harms_only(accepted, db.plan(viewer), db.plan(viewer).with_picture(picture), picture.id)
+  }
+
+  // It refuses just what the forecast warns of.
+  claim if Forecast(db, viewer, picture) returns shown {
+    after = db.plan(viewer).with_picture(picture)
+    fits = stays_within(after.pictures, after.contacts, viewer.now, after.capacity.units)
+    fits == (shown.no_room is none)
+      and succeeds == (fits and shown.impact.broken.all(it => accepted.has(it)))
+  }
+
   current = db.plan(viewer)
   proposed = current.with_picture(picture)
   admission.check_room(proposed, picture, viewer.now)
-  found = slips.between(current.queue(), proposed.queue(), changed_id: picture.id)
-  cost = Impact(db, found)
-  cost.check_accepted(accepted)
-  cost.broken
+  impact.accepted_harm(db, slips.between_plans(current, proposed, picture.id), accepted)
 }
 
 // Returns the picture that this entry describes, if the viewer may plan it.

@@ -185,6 +185,23 @@ pub spec fn Plan.is_turn_of(self, i: Int, turn: Turn) -> Bool {
   turn.picture == @pictures[i] and is_by_a_contact and (is_timed_right or not are_apart(@contacts))
 }
 
+pub spec fn Plan.delivers_by(self, id: Str, minute: Minute) -> Bool {
+  any i, picture in @pictures {
+    picture.id == id
+      and picture.taken <= minute
+      and level(@pictures[..i + 1], @contacts, minute) == 0
+  }
+}
+
+pub proof fn arrival_is_delivery(plan: Plan, i: Int, turn: Turn) {
+  require 0 <= i < plan.pictures.size and plan.is_turn_of(i, turn) and plan.is_sound()
+  claim every minute: Int {
+    plan.delivers_by(turn.picture.id, minute) == downlink.is_down_by(turn.arrival, minute)
+  }
+
+  marks_give_levels(plan.pictures, plan.contacts, i, turn.picture.taken)
+}
+
 pub spec fn Plan.has_marks_of(self, i: Int, turn: Turn) -> Bool {
   require 0 <= i < @pictures.size
 

@@ -1,6 +1,6 @@
 // What a change to the plan does to the pictures that were already in it.
 import ../share/utc { Minute }
-import ./plan { Turn }
+import ./plan { Plan, Turn, arrival_is_delivery }
 import ./rows { Picture }
 
 // A stranded picture stays on board, since no contact finishes it. A bumped one isn't taken at all.
@@ -69,6 +69,58 @@ pub fn between(before: [Turn], after: [Turn], changed_id: Str = "") -> List<Slip
   })
 
   changes.filter(slip => slip.picture.id != changed_id and slip.becomes.is_worse_than(slip.was))
+}
+
+pub fn between_plans(before: Plan, after: Plan, changed_id: Str) -> List<Slip> {
+  claim if before.is_sound() and after.is_sound() {
+    every picture in before.pictures {
+      picture.id == changed_id
+        or is_unharmed(picture, before, after)
+        or result.any(slip => slip.picture == picture and misses(slip.becomes, picture.promised))
+    }
+  }
+
+  (old_queue, new_queue) = (before.queue(), after.queue())
+  prove if before.is_sound() { are_deliveries_of(before, old_queue) } by {
+    queue_gives_deliveries(before, old_queue)
+  }
+
+  prove if after.is_sound() { are_deliveries_of(after, new_queue) } by {
+    queue_gives_deliveries(after, new_queue)
+  }
+
+  between(old_queue, new_queue, changed_id: changed_id)
+}
+
+// It's still in the plan, and comes by its promise or else no later than it would have.
+pub spec fn is_unharmed(picture: Picture, before: Plan, after: Plan) -> Bool {
+  after.pictures.any(it => it.id == picture.id) and every minute: Int {
+    if minute >= picture.promised and before.delivers_by(picture.id, minute) {
+      after.delivers_by(picture.id, minute)
+    }
+  }
+}
+
+spec fn are_deliveries_of(plan: Plan, turns: [Turn]) -> Bool {
+  turns.all_distinct(it => it.picture.id) and every turn in turns {
+    every minute: Int {
+      plan.delivers_by(turn.picture.id, minute) == arrives_by(turn, minute)
+    }
+  }
+}
+
+proof fn queue_gives_deliveries(plan: Plan, turns: [Turn]) {
+  require plan.is_sound() and turns.size == plan.pictures.size
+  require every i, turn in turns { plan.is_turn_of(i, turn) }
+  claim are_deliveries_of(plan, turns)
+
+  prove every i, turn in turns {
+    every minute: Int {
+      plan.delivers_by(turn.picture.id, minute) == arrives_by(turn, minute)
+    }
+  } by {
+    arrival_is_delivery(plan, i, turn)
+  }
 }
 
 spec fn arrives_by(turn: Turn, minute: Minute) -> Bool {

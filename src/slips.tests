@@ -1,4 +1,4 @@
-import ./plan { Plan, contact, picture }
+import ./plan { contact, picture }
 import ./rows { Contact }
 
 // Wheat arrives at 105, which leaves 50 GB of the first contact, and all 100 of the second.
