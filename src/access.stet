@@ -39,6 +39,8 @@ pub fn State.picture(self, _viewer: Viewer, id: Str) -> Picture {
     else fail calls.not_found("That picture isn't in the plan. It may have been withdrawn.")
 }
 
+pub spec fn State.saved_picture(self, id: Str) -> Picture? { @pictures.row(id) }
+
 pub fn State.bumped_pictures(self, _viewer: Viewer) -> List<Picture> {
   @pictures.all_by(it => it.bumped).values()
 }

@@ -6,10 +6,11 @@ import ../share/sizes { gb }
 import ./activity { contact_text }
 import ./charts { Chart }
 import ./contacts { ContactEntry }
-import ./impact { Delay, Impact }
+import ./impact { Delay, Impact, harms_only }
 import ./plan { Plan }
+import ./recorder_model { level, stays_within }
 import ./rows { Picture, Volume }
-import ./slips
+import ./slips { Slip }
 import ./state { State, Viewer }
 
 export query contact(user: User, db: State, now: Now, id: Text) -> ContactEntry {
@@ -54,6 +55,12 @@ export mutation change_contact(
   accepted: List<Delay>,
   typed: Edit<ContactEntry>,
 ) -> ContactEntry {
+  claim before State.put_contact(_, put) {
+    any Plan.with_contact(_, added) returned proposed {
+      added == put and make_way(proposed: proposed, accepted: accepted) returned _
+    }
+  }
+
   viewer = Viewer(user, tx.now)
   saved = db.contact_to_change(viewer, id)
   entry = typed.over(ContactEntry(saved))
@@ -75,6 +82,12 @@ export mutation cancel_contact(
   accepted: List<Delay>,
   seen: Seen<ContactEntry>,
 ) {
+  claim before State.remove_contact(_, removed) {
+    any Plan.without_contact(_, lost) returned proposed {
+      lost == removed and make_way(proposed: proposed, accepted: accepted) returned _
+    }
+  }
+
   viewer = Viewer(user, tx.now)
   saved = db.contact_to_change(viewer, id)
   seen.check_unchanged(ContactEntry(saved))
@@ -90,6 +103,12 @@ export mutation resize(
   accepted: List<Delay>,
   typed: Edit<Volume>,
 ) -> Volume {
+  claim before State.set_capacity(_, saved) {
+    any Plan.with_capacity(_, tried) returned proposed {
+      tried == saved and make_way(proposed: proposed, accepted: accepted) returned _
+    }
+  }
+
   viewer = Viewer(user, tx.now)
   size = typed.over(db.capacity_to_change(viewer))
   broken = make_way(edit db, viewer, db.plan(viewer).with_capacity(size), accepted)
@@ -101,14 +120,47 @@ export mutation resize(
 // Bumps the pictures that `proposed` has no room for, if the viewer has accepted all that it would
 // do. Returns the promises that it breaks.
 fn make_way(edit db: State, viewer: Viewer, proposed: Plan, accepted: [Delay]) -> List<Delay> {
-  found = slips.between(db.plan(viewer).queue(), made_to_fit(proposed, viewer).queue())
-  cost = Impact(db, found)
-  cost.check_accepted(accepted)
-  for slip in found.filter(it => it.becomes is :bumped) { db.bump(viewer, slip.picture.id) }
-  cost.broken
+  claim if succeeds and (old db).is_valid() and proposed.is_sound() {
+    (current, fitted) = ((old db).plan(viewer), proposed.without_overflow(viewer.now))
+    harms_only(accepted, current, fitted, none) and bumps_the_rest(old db, db, current, fitted)
+  }
+
+  found = slips.between_plans(db.plan(viewer), made_to_fit(proposed, viewer), none)
+  broken = impact.accepted_harm(db, found, accepted)
+  bump_all(edit db, viewer, found)
+  broken
+}
+
+// The saved pictures that `fitted` has lost are marked as bumped, and no other is touched.
+spec fn bumps_the_rest(before: State, after: State, current: Plan, fitted: Plan) -> Bool {
+  every id: Text {
+    is_lost = current.has_picture(id) and not fitted.has_picture(id)
+    after.saved_picture(id) == bumped_if(is_lost, before.saved_picture(id))
+  }
+}
+
+spec fn bumped_if(is_lost: Bool, saved: Picture?) -> Picture? {
+  if is_lost and saved is some(picture) { Picture { ..picture, is_bumped: true } } else { saved }
+}
+
+fn bump_all(edit db: State, viewer: Viewer, found: [Slip]) {
+  for i, slip in found {
+    invariant every id: Text {
+      is_lost = found[..i].any(it => it.picture.id == id and it.becomes is :bumped)
+      db.saved_picture(id) == bumped_if(is_lost, (old db).saved_picture(id))
+    }
+
+    if slip.becomes is :bumped { db.bump(viewer, slip.picture.id) }
+  }
 }
 
 fn made_to_fit(proposed: Plan, viewer: Viewer) -> Plan {
+  claim succeeds
+    == (level(proposed.pictures, proposed.contacts, viewer.now) <= proposed.capacity.units)
+  claim if succeeds {
+    stays_within(result.pictures, proposed.contacts, viewer.now, proposed.capacity.units)
+  }
+
   on_board = proposed.on_board(viewer.now)
   if on_board > proposed.capacity {
     fail calls.invalid("The recorder holds {gb(on_board)} now, so it can't be smaller than that.")

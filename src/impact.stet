@@ -88,7 +88,7 @@ pub fn accepted_harm(db: State, found: [Slip], accepted: [Delay]) -> List<Delay>
 }
 
 // Rule 4, from the side of whoever planned one of the other pictures.
-pub spec fn harms_only(delays: [Delay], before: Plan, after: Plan, changed_id: Str) -> Bool {
+pub spec fn harms_only(delays: [Delay], before: Plan, after: Plan, changed_id: Str?) -> Bool {
   every picture in before.pictures {
     picture.id == changed_id
       or is_unharmed(picture, before, after)

@@ -185,6 +185,8 @@ pub spec fn Plan.is_turn_of(self, i: Int, turn: Turn) -> Bool {
   turn.picture == @pictures[i] and is_by_a_contact and (is_timed_right or not are_apart(@contacts))
 }
 
+pub spec fn Plan.has_picture(self, id: Str) -> Bool { @pictures.any(it => it.id == id) }
+
 pub spec fn Plan.delivers_by(self, id: Str, minute: Minute) -> Bool {
   any i, picture in @pictures {
     picture.id == id

@@ -35,7 +35,7 @@ pub spec fn misses(fate: Fate, promised: Minute) -> Bool {
 }
 
 // Every picture that's worse off after the change, apart from the one that's being changed.
-pub fn between(before: [Turn], after: [Turn], changed_id: Str = "") -> List<Slip> {
+pub fn between(before: [Turn], after: [Turn], changed_id: Str? = none) -> List<Slip> {
   // No picture goes from on time to late without being listed as a broken promise.
   claim every turn in before {
     if turn.picture.id != changed_id and arrives_by(turn, turn.picture.promised) {
@@ -71,12 +71,19 @@ pub fn between(before: [Turn], after: [Turn], changed_id: Str = "") -> List<Slip
   changes.filter(slip => slip.picture.id != changed_id and slip.becomes.is_worse_than(slip.was))
 }
 
-pub fn between_plans(before: Plan, after: Plan, changed_id: Str) -> List<Slip> {
+pub fn between_plans(before: Plan, after: Plan, changed_id: Str?) -> List<Slip> {
   claim if before.is_sound() and after.is_sound() {
     every picture in before.pictures {
       picture.id == changed_id
         or is_unharmed(picture, before, after)
         or result.any(slip => slip.picture == picture and misses(slip.becomes, picture.promised))
+    }
+  }
+
+  claim every id: Text {
+    if after.is_sound() and id != changed_id {
+      result.any(it => it.picture.id == id and it.becomes is :bumped)
+        == (before.has_picture(id) and not after.has_picture(id))
     }
   }
 
@@ -94,7 +101,7 @@ pub fn between_plans(before: Plan, after: Plan, changed_id: Str) -> List<Slip> {
 
 // It's still in the plan, and comes by its promise or else no later than it would have.
 pub spec fn is_unharmed(picture: Picture, before: Plan, after: Plan) -> Bool {
-  after.pictures.any(it => it.id == picture.id) and every minute: Int {
+  after.has_picture(picture.id) and every minute: Int {
     if minute >= picture.promised and before.delivers_by(picture.id, minute) {
       after.delivers_by(picture.id, minute)
     }
