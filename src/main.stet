@@ -11,9 +11,20 @@ import server/config
 import server/earlier_pages
 import server/http
 import server/saved_state
+import ./ground
 import ./people
+import ./pictures
 import ./routes
-import ./state { database }
+import ./state { State, database }
+
+// These edits can make a picture late, so only the mutations that are proved to ask first make
+// them.
+claim never uses State.add_picture except [pictures.add]
+claim never uses State.put_picture except [pictures.change]
+claim never uses State.put_contact except [ground.change_contact]
+claim never uses State.remove_contact except [ground.cancel_contact]
+claim never uses State.set_capacity except [ground.resize]
+claim never uses State.bump except [ground.make_way]
 
 fn main() {
   system.private_file_modes()  // so that this machine's other users can't read what it saves

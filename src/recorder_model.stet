@@ -260,3 +260,46 @@ pub proof fn tape_across_a_contact(contacts: [Contact], contact: Contact) {
     tape_has_ends(earlier, ends)
   }
 }
+
+// ## Changes that nobody has to accept
+// A picture has arrived when the level of it and the older ones is 0. So a change that raises no
+// level delays nobody, and can't overfill the recorder.
+
+pub proof fn withdrawing_harms_nobody(
+  pictures: [Picture],
+  contacts: [Contact],
+  id: Str,
+  minute: Minute,
+) {
+  require is_oldest_first(pictures)
+
+  spec rest = pictures.filter(it => it.id != id)
+  claim 0 <= level(rest, contacts, minute) <= level(pictures, contacts, minute)
+
+  decreases if pictures.is_empty() { 0 } else { minute + 1 - pictures[0].taken }
+
+  prove 0 <= taken_in(rest, minute) <= taken_in(pictures, minute)
+  if pictures.size > 0 and minute >= pictures[0].taken {
+    withdrawing_harms_nobody(pictures, contacts, id, minute - 1)
+  }
+}
+
+pub proof fn more_contacts_harm_nobody(
+  pictures: [Picture],
+  contacts: [Contact],
+  added: [Contact],
+  all: [Contact],
+  minute: Minute,
+) {
+  require is_permutation(all, contacts + added)
+  claim 0 <= level(pictures, all, minute) <= level(pictures, contacts, minute)
+  decreases if pictures.is_empty() { 0 } else { minute + 1 - pictures[0].taken }
+
+  prove rate_during(all, minute - 1)
+    == rate_during(contacts, minute - 1) + rate_during(added, minute - 1)
+
+  tape_runs_at_the_rate(added, minute)
+  if pictures.size > 0 and minute >= pictures[0].taken {
+    more_contacts_harm_nobody(pictures, contacts, added, all, minute - 1)
+  }
+}
