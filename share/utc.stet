@@ -6,7 +6,12 @@ pub const minutes_per_day = 1440
 // Minutes since the start of 1970.
 pub type Minute = Int
 
-pub fn minute_of(moment: Moment) -> Minute { moment.seconds().floor_div(60) }
+pub fn minute_of(moment: Moment) -> Minute {
+  claim result * 60 <= moment.seconds() < (result + 1) * 60
+
+  moment.seconds().floor_div(60)
+}
+
 pub fn start_of(day: time.Date) -> Minute { day.day_number() * minutes_per_day }
 pub fn day_of(minute: Minute) -> time.Date { time.date(Moment.from_seconds(minute * 60)) }
 

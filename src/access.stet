@@ -7,6 +7,8 @@ part of state
 pub check Viewer { pub readonly id: Text, role: Role, pub readonly now: Minute }
 
 pub fn Viewer.new(user: User, now: Now) -> Viewer {
+  claim succeeds == any role: Role { role is not :waiting and role.rank == user.role }
+
   role = roles.with_rank(user.role)
   if role is :waiting {
     fail calls.forbidden("You've joined. The mission lead now has to give you a role.")

@@ -1,13 +1,15 @@
+import calls { Edit, Seen }
 import server/access_test { Customer }
-import server/scenarios { anonymous }
+import server/scenarios { TestClient, anonymous }
 import server/two_worlds
 import ./account { joined, signed_in }
 import ./crew { pass, shot }
-import ./ground { Proposal }
+import ./ground { Proposal, contact_id }
 import ./main { play }
 import ./people { invited }
-import ./pictures { adding }
+import ./pictures { Sketch, adding }
 import ./contacts
+import ./days
 import ./pass_lists
 
 // This finds each export by itself, and fails if someone with no role can see or change anything.
@@ -27,10 +29,12 @@ test "only a lead can tell what a member's email address is" with scenarios {
     (admin, (bo, _)) = (signed_in("admin"), invited("bo"))
     _ = worlds.secretly_either(
       owner: admin,
-      outsiders: [bo, anonymous()],
+      outsiders: [copy bo, anonymous()],
       () => admin.post_call(Server.people.invite("Ann", "ann@example.com", :observer)),
       () => admin.post_call(Server.people.invite("Ann", "amy@example.com", :observer)),
     )
+
+    probe(bo, "ann@example.com")
   })
 }
 
@@ -45,9 +49,43 @@ test "someone with no role can't tell what's planned" with scenarios {
       () => ann.post_call(adding(shot("Levee", :flood, "11:00", 300))),
     )
 
-    _ = mal.post_call(adding(shot("Probe", :flood, "12:00", 10)))
-    _ = mal.post_call(Server.ground.forecast(Proposal.resize(20)))
+    probe(mal, ann.send(Server.days.one(none)).pictures[0].id)
   })
+}
+
+test "someone with no role can't tell when a contact is" with scenarios {
+  set_time_limit(5m)
+  two_worlds.run(play, worlds => {
+    ((gus, _), mal) = (invited("gus", :coordinator), joined("mal"))
+    _ = worlds.secretly_either(
+      owner: gus,
+      outsiders: [copy mal, anonymous()],
+      () => gus.post_call(Server.contacts.add(pass("Kiruna", "12:00"))),
+      () => gus.post_call(Server.contacts.add(pass("Troll", "15:00"))),
+    )
+
+    probe(mal, gus.send(Server.contacts.coming()).contacts[0].id)
+  })
+}
+
+// Has this outsider and a visitor make the calls whose arguments two_worlds can't make up. A
+// refusal could tell them what's planned around noon, or what the row with this id is.
+fn probe(outsider: TestClient, id: Str) {
+  (picture, contact) = (shot("Probe", :flood, "12:00", 10), pass("Probe", "12:05"))
+  sketch = Sketch { desk: picture.desk, taken: picture.taken, size: picture.size }
+  for caller in [copy outsider, anonymous()] {
+    _ = caller.post_call(Server.pictures.forecast(none, sketch))
+    _ = caller.post_call(Server.pictures.forecast(id, sketch))
+    _ = caller.post_call(adding(picture))
+    _ = caller.post_call(Server.pictures.change(id, [], Edit.of(picture, picture)))
+    _ = caller.post_call(Server.pictures.withdraw(id, Seen.of(picture)))
+    _ = caller.post_call(Server.contacts.add(contact))
+    _ = caller.post_call(Server.pass_lists.add("Probe, 2027-03-01 12:05, 8, 4"))
+    _ = caller.post_call(Server.ground.forecast(Proposal.resize(20)))
+    _ = caller.post_call(Server.ground.change_contact(id, [], Edit.of(contact, contact)))
+    _ = caller.post_call(Server.ground.cancel_contact(id, [], Seen.of(contact)))
+    _ = caller.post_call(Server.ground.resize([], Edit.of(300, 20)))
+  }
 }
 
 // What an observer may use comes after `except`, so that an export that's added later is refused
@@ -71,6 +109,8 @@ fn set_up_users(name: Str) -> Customer {
   lead.send(Server.contacts.add(pass("Kiruna", clock)))
   _ = lead.send(Server.pass_lists.add("Troll, 2027-03-02 {clock}, 8, 4"))
   _ = lead.send(Server.ground.forecast(Proposal.resize(200)))
+  _ = lead.send(Server.ground.forecast(Proposal.put(none, pass("Inuvik", "15:00"))))
+  _ = lead.send(Server.ground.forecast(Proposal.cancel(contact_id(lead, "Kiruna"))))
   _ = lead.send(adding(shot("Wheat", :farming, "10:00", 1)))
   Customer {
     people: [user],

@@ -150,6 +150,13 @@ fn bump_all(edit db: State, viewer: Viewer, found: [Slip]) {
       db.saved_picture(id) == bumped_if(is_lost, (old db).saved_picture(id))
     }
 
+    // This is for the proof that the past stays as it was.
+    invariant every id: Text {
+      if (old db).saved_picture(id) is some(saved) and saved.taken <= viewer.now {
+        db.saved_picture(id) == saved
+      }
+    }
+
     if slip.becomes is :bumped { db.bump(viewer, slip.picture.id) }
   }
 }

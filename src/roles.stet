@@ -16,6 +16,12 @@ pub table Role | rank: Int | label: Str {
 }
 
 pub fn with_rank(rank: Int) -> Role {
+  claim every role: Role {
+    if role.rank == rank { result == role }
+  }
+
+  claim result.rank == rank or result is :waiting  // An unknown rank gives no rights.
+
   Role.all.first_where(role => role.rank == rank) else :waiting
 }
 
