@@ -100,18 +100,17 @@ pub data Playback {
 }
 
 // The recorder is a queue with an entry for each tenth of a gigabyte, which says whose it is.
-pub fn play_out(plan: Plan) -> Playback {
+pub fn play_until(last: Minute, pictures: [Picture], contacts: [Contact]) -> Playback {
   var recorder = Deque<Text>(), levels = List<Gigabytes>(), arrived = Map<Text, Arrival>()
-  var unsent = Map.of(plan.pictures, it => (it.id, it.size.units))
+  var unsent = Map.of(pictures, it => (it.id, it.size.units))
   var sent = Map<(Text, Text), Gigabytes>()
-  for minute in 0..=max(plan.pictures.last()?.taken else 0, plan.contacts.last()?.ends() else 0) {
-    for shot in plan.pictures.filter(it => it.taken == minute) {
+  for minute in 0..=last {
+    for shot in pictures.filter(it => it.taken == minute) {
       for _ in 0..shot.size.units { recorder.push_back(shot.id) }
     }
 
     levels.push(Gigabytes.units(recorder.size))
-    link =
-      plan.contacts.first_where(it => it.starts <= minute < it.starts + it.minutes) else continue
+    link = contacts.first_where(it => it.starts <= minute < it.starts + it.minutes) else continue
     for _ in 0..link.rate.units {
       id = recorder.pop_front() else break
       unsent[id] -= 1
@@ -121,6 +120,11 @@ pub fn play_out(plan: Plan) -> Playback {
   }
 
   Playback { levels, arrived, sent }
+}
+
+pub fn play_out(plan: Plan) -> Playback {
+  last = max(plan.pictures.last()?.taken else 0, plan.contacts.last()?.ends() else 0)
+  play_until(last, plan.pictures, plan.contacts)
 }
 
 test "the plan agrees with the recorder" (

@@ -1,0 +1,287 @@
+// A lead makes random changes over several days, on both the server and plain_mission.tests. They
+// have to agree on what's refused, on whom a change harms, and on all that the screens are sent.
+import calls { Edit, ExportCall, Seen }
+import random
+import server/scenarios { TestClient, kill, start, wait }
+import ../share/sizes { Gigabytes }
+import ../share/utc { Minute, UtcTime, minutes_per_day }
+import ./account { signed_in }
+import ./contacts { ContactEntry }
+import ./crew { at }
+import ./days
+import ./deliveries { Delivery, Stage, Standing }
+import ./ground { Proposal, broken_by, contact_id }
+import ./impact { Delay }
+import ./journeys
+import ./main { play }
+import ./pictures { PictureEntry, Sketch }
+import ./plain_mission { Mission }
+import ./plan { Playback, contact, picture }
+import ./rows { Contact, Picture, Volume }
+import ./slips { Fate }
+
+with scenarios
+
+// The model names each row, and `ids` has the server's id for each name.
+type Trial { lead: TestClient, model: Mission, ids: Map<Text, Text> = Map(), dice: random.Rng }
+
+test "the server agrees with a plain mission" (seed: u32) {
+  set_time_limit(10m)
+  play(() => {
+    var trial = Trial {
+      lead: signed_in("admin"),
+      model: Mission { now: 9 * 60, capacity: 12 },
+      dice: random.new(seed),
+    }
+
+    _ = trial.lead.send(Server.ground.resize([], Edit.of(300, 12)))
+    for step in 1..=60 {
+      trial.pass_time()
+      trial.take_step("{step}")
+      if step % 10 == 0 { trial.compare_screens() }
+    }
+  })
+}
+
+// ## Choosing a step
+
+fn Trial.pass_time(edit self) {
+  @model.now += if @dice.below(8) == 0 { @dice.below(minutes_per_day) + 1 } else { 1 }
+  wait(Moment.from_seconds(real(@model.now) * 60) - Clock.now())
+}
+
+fn Trial.take_step(edit self, name: Str) {
+  (minute, size) = (@some_minute(), Gigabytes.units(5 + 5 * @dice.below(10)))
+  shot = picture(name, minute, size, promised: max(@some_minute(), minute) + 1)
+  link = contact(
+    name,
+    minute,
+    minutes: [2, 6, 180][@dice.below(3)],
+    rate: Gigabytes.units(1 + @dice.below(15)),
+  )
+  old_shot = copy @model.pictures.reversed().get(@dice.below(4))
+  old_link = copy @model.contacts.reversed().get(@dice.below(3))
+  match @dice.below(16) {
+    0..=5 => @put_picture(none, shot)
+    6..=7 => if old_shot is some(it) {
+      @put_picture(it, Picture { ..shot, id: it.id, title: it.title })
+    }
+    8 => if old_shot is some(it) { @withdraw(it) }
+    9..=11 => @put_contact(none, link)
+    12 => if old_link is some(it) { @put_contact(it, Contact { ..link, id: it.id }) }
+    13 => if old_link is some(it) { @cancel(it) }
+    14 => @resize(size * 3 + 3)
+    else => {
+      kill()
+      start([])
+    }
+  }
+}
+
+// Often at or beside something that's planned already, so that there are ties and near misses.
+fn Trial.some_minute(edit self) -> Minute {
+  now = @model.now
+  midnight = now + minutes_per_day - now % minutes_per_day
+  planned =
+    @model.pictures.map(it => it.taken) + @model.contacts.flat_map(it => [it.starts, it.ends()])
+  choices = planned.filter(it => it >= now) + [now, midnight, now + @dice.below(minutes_per_day)]
+  choices[@dice.below(choices.size)] + [-60, -1, 0, 0, 1][@dice.below(5)]
+}
+
+// ## Taking it on both
+
+fn Trial.put_picture(edit self, saved: Picture?, shot: Picture) {
+  var next = copy @model
+  if next.pictures.find_where(it => it == saved) is some(i) {
+    next.pictures[i] = shot
+  } else {
+    next.pictures.push(shot)
+  }
+
+  is_too_late = shot.taken <= next.now or (saved is some(it) and @has_taken(it))
+  if is_too_late or next.first_overflow() is not none {
+    expect @save_picture(saved, shot, []) fails e
+      and e.kind is :invalid | :forbidden
+      and e.message.contains("overfill") != is_too_late
+    return
+  }
+
+  sketch = Sketch { desk: shot.desk, taken: picture_entry(shot).taken, size: shot.size }
+  forecast =
+    @lead.send(Server.pictures.forecast(@ids.get(shot.id), sketch)) else panic("one was asked for")
+  broken = forecast.impact.broken
+  expect forecast.no_room is none and harm_in(broken) == @model.harm_from(next, shot.id)
+  expect forecast.arrives == next.playback().arrived.get(shot.id).map(it => real(it.minute))
+  for delay in broken {
+    expect @save_picture(saved, shot, broken.filter(it => it != delay)) fails e
+      and e.message.contains("haven't accepted")
+  }
+
+  @ids[shot.id] = @save_picture(saved, shot, broken)
+  @model = next
+}
+
+fn Trial.save_picture(self, saved: Picture?, shot: Picture, accepted: [Delay]) -> Text {
+  was = saved else return @lead.send(Server.pictures.add(accepted, picture_entry(shot)))
+  typed = Edit.of(picture_entry(was), picture_entry(shot))
+  _ = @lead.send(Server.pictures.change(@ids[shot.id], accepted, typed))
+  @ids[shot.id]
+}
+
+fn Trial.has_taken(self, shot: Picture) -> Bool { shot.taken <= @model.now and not shot.is_bumped }
+
+fn Trial.withdraw(edit self, shot: Picture) {
+  call = Server.pictures.withdraw(@ids[shot.id], Seen.of(picture_entry(shot)))
+  if @has_taken(shot) { return @expect_refusal(call, "already been taken") }
+  @lead.send(call)
+  @model.pictures.retain(it => it != shot)
+}
+
+fn Trial.put_contact(edit self, saved: Contact?, link: Contact) {
+  (others, entry) = (@model.contacts.filter(it => it != saved), contact_entry(link))
+  next = Mission { ..@model, contacts: others + [link] }
+  refusal: Str? = if saved is some(it) and it.starts <= next.now {
+    "already begun"
+  } else if link.starts <= next.now {
+    "has passed"
+  } else if others.any(it => max(it.starts, link.starts) < min(it.ends(), link.ends())) {
+    "overlaps"
+  } else {
+    none
+  }
+
+  if saved is some(was) {
+    (id, typed) = (@ids[link.id], Edit.of(contact_entry(was), entry))
+    if refusal is some(why) {
+      return @expect_refusal(Server.ground.change_contact(id, [], typed), why)
+    }
+
+    @change_ground(
+      next,
+      :put(id, entry),
+      accepted => Server.ground.change_contact(id, accepted, typed),
+    )
+  } else {
+    if refusal is some(why) { return @expect_refusal(Server.contacts.add(entry), why) }
+    @lead.send(Server.contacts.add(entry))
+    @ids[link.id] = contact_id(@lead, link.id)
+    @model = next
+  }
+}
+
+fn Trial.cancel(edit self, link: Contact) {
+  (id, seen) = (@ids[link.id], Seen.of(contact_entry(link)))
+  if link.starts <= @model.now {
+    return @expect_refusal(Server.ground.cancel_contact(id, [], seen), "already begun")
+  }
+
+  next = Mission { ..@model, contacts: @model.contacts.filter(it => it != link) }
+  @change_ground(next, :cancel(id), accepted => Server.ground.cancel_contact(id, accepted, seen))
+}
+
+fn Trial.resize(edit self, capacity: Volume) {
+  (next, typed) = (Mission { ..@model, capacity }, Edit.of(@model.capacity, capacity))
+  if next.first_overflow() == next.now {
+    return @expect_refusal(Server.ground.resize([], typed), "can't be smaller")
+  }
+
+  @change_ground(next, :resize(capacity), accepted => Server.ground.resize(accepted, typed))
+}
+
+fn Trial.change_ground<T: Owned>(
+  edit self,
+  wanted: Mission,
+  proposal: Proposal,
+  saving: fn([Delay]) -> ExportCall<T>,
+) {
+  (next, broken) = (wanted.after_bumping(), broken_by(@lead, proposal))
+  expect harm_in(broken) == @model.harm_from(next, none)
+  for delay in broken {
+    @expect_refusal(saving(broken.filter(it => it != delay)), "haven't accepted")
+  }
+
+  _ = @lead.send(saving(broken))
+  @model = next
+}
+
+fn Trial.expect_refusal<T: Owned>(self, call: ExportCall<T>, why: Str) {
+  reply = @lead.post_call(call)
+  expect 400 <= reply.status() < 500 and reply.contains(why)
+}
+
+// ## Comparing them
+
+fn Trial.compare_screens(self) {
+  played = @model.playback()
+  for day in 0..@model.now / minutes_per_day + 2 { @compare_day(day * minutes_per_day, played) }
+
+  var at_risk = List<Text>()
+  for shot in @model.pictures {
+    journey = @lead.send(Server.journeys.one(@ids[shot.id]))
+    @compare_delivery(journey.picture, shot, played)
+    expect journey.legs.map(leg => (leg.station, leg.amount))
+      == played.sent.keys().filter(it => it.0 == shot.id).map(it => (it.1, played.sent[it]))
+    arrives = played.arrived.get(shot.id)?.minute else Int.max_value()
+    if arrives > max(shot.promised, @model.now) { at_risk.push(shot.id) }
+  }
+
+  expect @lead.send(Server.deliveries.at_risk()).map(it => it.title).sorted() == at_risk.sorted()
+}
+
+fn Trial.compare_day(self, first: Minute, played: Playback) {
+  (day, end) = (@lead.send(Server.days.one(utc.day_of(real(first)))), first + minutes_per_day)
+  shots = @model.planned()
+    .filter(it => it.taken < end and (played.arrived.get(it.id)?.minute else end) > first)
+  expect day.pictures.map(it => it.title) == shots.map(it => it.id)
+  expect day.chart.bands.map(it => it.title) == shots.map(it => it.id)
+  for i, shot in shots { @compare_delivery(day.pictures[i], shot, played) }
+
+  expect day.capacity == @model.capacity and day.peak.on_board == played.levels[first..end].max()
+  expect day.taken == shots.filter(it => it.taken >= first).sum(it => it.size)
+  expect day.left_at_midnight == @carried_into(end, played)
+  expect day.sent == @carried_into(first, played) + day.taken - day.left_at_midnight
+
+  links = @model.contacts.filter(it => it.starts < end and it.ends() > first)
+  expect day.contacts.map(it => it.station) == links.sorted_by(it => it.starts).map(it => it.id)
+  for load in day.contacts {
+    expect load.shares.map(it => (it.title, it.amount))
+      == played.sent.keys().filter(it => it.1 == load.station).map(it => (it.0, played.sent[it]))
+  }
+}
+
+fn Trial.carried_into(self, minute: Minute, played: Playback) -> Gigabytes {
+  played.levels[minute] - @model.planned().filter(it => it.taken == minute).sum(it => it.size)
+}
+
+fn Trial.compare_delivery(self, shown: Delivery, shot: Picture, played: Playback) {
+  arrival = played.arrived.get(shot.id)
+  expect shown.arrives == arrival.map(it => real(it.minute))
+    and shown.station == arrival?.contact.id
+
+  arrives = arrival?.minute else Int.max_value()
+  expect (shown.standing is :bumped) == shot.is_bumped
+  expect (shown.standing is :on_time) == (arrives <= shot.promised)
+  expect (shown.stage is :delivered) == (arrives <= @model.now)
+  expect (shown.stage is :on_board) == (@has_taken(shot) and arrives > @model.now)
+}
+
+// ## From the model's terms to the server's
+
+// The model's minute 0 is the midnight before the scene starts.
+fn real(minute: Minute) -> Minute { at("00:00").minute + minute }
+
+fn picture_entry(shot: Picture) -> PictureEntry {
+  PictureEntry(Picture { ..shot, taken: real(shot.taken), promised: real(shot.promised) })
+}
+
+fn contact_entry(link: Contact) -> ContactEntry {
+  ContactEntry(Contact { ..link, station: link.id, starts: real(link.starts) })
+}
+
+fn harm_in(broken: [Delay]) -> List<(Text, Fate, Fate)> {
+  broken.map(delay => (delay.title, modeled(delay.was), modeled(delay.becomes)))
+}
+
+fn modeled(fate: Fate) -> Fate {
+  if fate is :arrives(minute) { :arrives(minute - real(0)) } else { fate }
+}

@@ -1,0 +1,60 @@
+// The whole mission as plain lists, written from SPEC.md and NOTES.md. It forgets no history, and
+// gets each answer by playing the recorder from minute 0. mission.tests holds the server to it.
+import ../share/sizes { Gigabytes }
+import ../share/utc { Minute, minutes_per_day }
+import ./plan { Playback, play_until }
+import ./rows { Contact, Picture, Volume }
+import ./slips { Fate }
+
+// The pictures are in the order that they were first added.
+pub data Mission {
+  now: Minute,
+  capacity: Volume,
+  pictures: List<Picture> = [],
+  contacts: List<Contact> = [],
+}
+
+pub fn Mission.planned(self) -> List<Picture> {
+  @pictures.filter(it => not it.is_bumped).sorted_by(it => it.taken)
+}
+
+// No test plans as far as three days ahead.
+pub fn Mission.playback(self) -> Playback {
+  play_until(@now + 3 * minutes_per_day, @planned(), @contacts)
+}
+
+pub fn Mission.first_overflow(self) -> Minute? {
+  @playback().levels[@now..].find_where(level => level > @capacity).map(it => @now + it)
+}
+
+// Takes each picture in turn, and bumps it if it overfills the recorder.
+pub fn Mission.after_bumping(self) -> Mission {
+  var so_far = Mission { ..self, pictures: [] }
+  for picture in @planned() {
+    so_far.pictures.push(picture)
+    if picture.taken > @now and so_far.first_overflow() is not none { _ = so_far.pictures.pop() }
+  }
+
+  pictures = @pictures.map(it => Picture { ..it, is_bumped: not so_far.pictures.has(it) })
+  Mission { ..self, pictures }
+}
+
+// Each other picture that would be both worse off and not on time, with what it was and becomes.
+pub fn Mission.harm_from(self, next: Mission, changed_id: Str?) -> List<(Text, Fate, Fate)> {
+  (before, after) = (@playback().arrived, next.playback().arrived)
+  var harm = List<(Text, Fate, Fate)>()
+  for picture in @planned().filter(it => it.id != changed_id) {
+    (old_time, new_time) = (before.get(picture.id)?.minute, after.get(picture.id)?.minute)
+    if next.pictures.any(it => it.id == picture.id and it.is_bumped) {
+      harm.push((picture.id, fate_at(old_time), :bumped))
+    } else if (new_time else Int.max_value()) > max(old_time else Int.max_value(), picture.promised) {
+      harm.push((picture.id, fate_at(old_time), fate_at(new_time)))
+    }
+  }
+
+  harm
+}
+
+fn fate_at(arrives: Minute?) -> Fate {
+  if arrives is some(minute) { :arrives(minute) } else { :stranded }
+}
