@@ -1,0 +1,92 @@
+// Two people save at the same moment, each having seen the plan without the other's
+// change. pictures.tests has the race for the last room.
+import calls { Edit, Seen }
+import tasks
+import server/scenarios { Call }
+import ./contacts
+import ./crew { member, pass, shot }
+import ./days
+import ./deliveries
+import ./ground { contact_id }
+import ./main { play }
+import ./pictures { adding }
+
+with scenarios
+
+// Either call would be accepted alone. Whichever comes second has to be refused, for its reason.
+fn expect_one_to_win(saves: [Call; 2], reasons: [Str; 2]) {
+  replies = tasks.map_index(2, i => saves[i].send())
+  expect replies.count(reply => reply.status() < 300) == 1
+  for i, reply in replies { expect reply.status() < 300 or reply.contains(reasons[i]) }
+}
+
+test "two planners can't make a colleague late between them" {
+  play(() => {
+    (ann, bo, cy) = (member("ann", :farming), member("bo", :flood), member("cy", :mapping))
+    member("gus", :coordinator).send(Server.contacts.add(pass("Kiruna", "11:00")))
+    _ = ann.send(adding(shot("Wheat", :farming, "10:30", 50, promised: "11:07")))
+    saves = [
+      bo.new_call(adding(shot("Delta", :flood, "10:00", 20))),
+      cy.new_call(adding(shot("Coast", :mapping, "10:10", 20))),
+    ]
+
+    simulate(only: [], () => expect_one_to_win(saves, [
+      "would miss its promise",
+      "would miss its promise",
+    ]))
+    expect ann.send(Server.deliveries.at_risk()).is_empty()
+  })
+}
+
+test "a picture that's added as the recorder shrinks is never bumped unseen" {
+  play(() => {
+    (ann, gus) = (member("ann", :farming), member("gus", :coordinator))
+    saves = [
+      ann.new_call(adding(shot("Wheat", :farming, "10:00", 200))),
+      gus.new_call(Server.ground.resize([], Edit.of(300, 100))),
+    ]
+
+    simulate(only: [], () => expect_one_to_win(saves, ["overfill", "haven't accepted"]))
+    day = ann.send(Server.days.one(none))
+    expect (day.taken, day.capacity) == (200, 300) or (day.taken, day.capacity) == (0, 100)
+  })
+}
+
+test "a picture that's added as its contact is canceled never strands a colleague's" {
+  play(() => {
+    (ann, bo, gus) = (member("ann", :farming), member("bo", :flood), member("gus", :coordinator))
+    for entry in [pass("Kiruna", "11:00"), pass("Troll", "13:00")] {
+      gus.send(Server.contacts.add(entry))
+    }
+
+    _ = ann.send(adding(shot("Wheat", :farming, "10:30", 100)))
+    saves = [
+      bo.new_call(adding(shot("Delta", :flood, "10:00", 100))),
+      gus.new_call(
+        Server.ground.cancel_contact(contact_id(gus, "Troll"), [], Seen.of(pass("Troll", "13:00")))
+      ),
+    ]
+
+    simulate(only: [], () => expect_one_to_win(saves, [
+      "would miss its promise",
+      "would miss its promise",
+    ]))
+    expect ann.send(Server.deliveries.at_risk()).is_empty()
+  })
+}
+
+test "two coordinators can't both have the same minute" {
+  play(() => {
+    (gus, hal) = (member("gus", :coordinator), member("hal", :coordinator))
+    saves = [
+      gus.new_call(Server.contacts.add(pass("Kiruna", "11:00"))),
+      hal.new_call(Server.contacts.add(pass("Troll", "11:09"))),
+    ]
+
+    simulate(only: [], () => expect_one_to_win(saves, [
+      "overlaps the Troll",
+      "overlaps the Kiruna",
+    ]))
+    expect gus.send(Server.contacts.coming()).contacts.size == 1
+  })
+}
