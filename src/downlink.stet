@@ -36,6 +36,7 @@ pub fn arrival_at(contacts: [Contact], mark: Gigabytes) -> Arrival? {
 
   var left = mark
   for i, contact in contacts {
+    // `left` is how far the mark is past all that the earlier contacts can send.
     invariant left > 0 and left.units == mark.units - whole_tape(contacts[..i])
 
     if left <= contact.can_send() {
@@ -54,6 +55,7 @@ pub fn arrival_at(contacts: [Contact], mark: Gigabytes) -> Arrival? {
     left -= contact.can_send()
   }
 
+  // The tape ends before the mark.
   prove every minute: Int { tape(contacts, minute) < mark.units } by {
     tape_has_ends(contacts, minute)
   }

@@ -125,6 +125,4 @@ proof fn finishes_in_its_own_contact(plan: Plan, i: Int, turn: Turn, contact: Co
   }
 
   marks_give_levels(plan.pictures, plan.contacts, i, turn.picture.taken)
-  marks_give_levels(plan.pictures, plan.contacts, i, contact.starts)
-  marks_give_levels(plan.pictures, plan.contacts, i, ends)
 }

@@ -1,6 +1,5 @@
 // The whole mission as plain lists, written from SPEC.md and NOTES.md. It forgets no history, and
 // gets each answer by playing the recorder from minute 0. mission.tests holds the server to it.
-import ../share/sizes { Gigabytes }
 import ../share/utc { Minute, minutes_per_day }
 import ./plan { Playback, play_until }
 import ./rows { Contact, Picture, Volume }
@@ -47,7 +46,8 @@ pub fn Mission.harm_from(self, next: Mission, changed_id: Str?) -> List<(Text, F
     (old_time, new_time) = (before.get(picture.id)?.minute, after.get(picture.id)?.minute)
     if next.pictures.any(it => it.id == picture.id and it.is_bumped) {
       harm.push((picture.id, fate_at(old_time), :bumped))
-    } else if (new_time else Int.max_value()) > max(old_time else Int.max_value(), picture.promised) {
+    } else if (new_time else Int.max_value())
+        > max(old_time else Int.max_value(), picture.promised) {
       harm.push((picture.id, fate_at(old_time), fate_at(new_time)))
     }
   }

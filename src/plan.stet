@@ -42,12 +42,6 @@ pub fn Plan.new(pictures: [Picture], contacts: [Contact], capacity: Gigabytes) -
   claim result.capacity == capacity
   claim if are_apart(contacts) and have_own_ids(pictures, contacts) { result.is_sound() }
 
-  proof permutation_all_pairs(
-    contacts.sorted_by(contact => contact.starts),
-    contacts,
-    share_no_minute,
-  )
-
   Plan {
     pictures: pictures.sorted_by(picture => (picture.taken, picture.id[..])),
     contacts: contacts.sorted_by(contact => contact.starts),
@@ -222,7 +216,6 @@ pub fn Plan.amount_sent(self, turn: Turn, contact: Contact, mark: Gigabytes) -> 
   } by {
     tape_across_a_contact(@contacts, contact)
     marks_give_levels(@pictures, @contacts, i, contact.starts)
-    marks_give_levels(@pictures, @contacts, i, contact.starts + contact.minutes)
   }
 
   turn.sent_between(mark, mark + contact.can_send())
@@ -245,14 +238,6 @@ pub fn Plan.turns_during(self, start: Minute, end: Minute) -> List<Turn> {
   prove every i, turn in turns { @is_turn_of(i, turn) and @has_marks_of(i, turn) } by {
     prove earlier.pictures[..i] == @pictures[..i]
       and earlier.pictures[..i + 1] == @pictures[..i + 1]
-  }
-
-  prove every i, picture in @pictures {
-    if @is_sound() and @is_on_board_during(i, start, end) {
-      i < turns.size and not downlink.is_down_by(turns[i].arrival, start)
-    }
-  } by {
-    marks_give_levels(@pictures, @contacts, i, picture.taken)
   }
 
   turns.filter(turn => not downlink.is_down_by(turn.arrival, start))

@@ -121,7 +121,6 @@ pub proof fn newest_adds_its_size(pictures: [Picture], contacts: [Contact], minu
 
   decreases minute + 1 - pictures[0].taken
 
-  tape_runs_at_the_rate(contacts, minute)
   if minute >= pictures[0].taken { newest_adds_its_size(pictures, contacts, minute - 1) }
 }
 
@@ -135,7 +134,7 @@ pub proof fn level_is_tape_left(pictures: [Picture], contacts: [Contact], minute
   tape_runs_at_the_rate(contacts, minute)
   newest = pictures.last() else return
   if newest.taken == minute {
-    newest_adds_its_size(pictures, contacts, minute)
+    newest_adds_its_size(pictures, contacts, minute)  // It lands on what's left of the others.
     level_is_tape_left(pictures[..pictures.size - 1], contacts, minute)
   } else {
     level_is_tape_left(pictures, contacts, minute - 1)
@@ -159,7 +158,6 @@ pub proof fn next_picture(pictures: [Picture], contacts: [Contact], i: Int) {
       newest_adds_its_size(pictures[..i + 1], contacts, minute)
     } else {
       level_is_tape_left(pictures[..i], contacts, minute)
-      level_is_tape_left(pictures[..i + 1], contacts, minute)
     }
   }
 }
@@ -183,12 +181,9 @@ pub proof fn marks_give_levels(pictures: [Picture], contacts: [Contact], i: Int,
   }
 
   level_is_tape_left(pictures[..i], contacts, pictures[i].taken)
-  if minute < pictures[i].taken {
-    tape_runs_forward(contacts, minute, pictures[i].taken)
-  } else {
+  if minute >= pictures[i].taken {
     tape_runs_forward(contacts, pictures[i].taken, minute)
     level_is_tape_left(pictures[..i], contacts, minute)
-    level_is_tape_left(pictures[..i + 1], contacts, minute)
   }
 }
 
@@ -213,8 +208,6 @@ pub proof fn newest_fits_from_then_on(
   first = max(newest.taken, since)
   prove every later: Int {
     if later >= first { tape(contacts, first) <= tape(contacts, later) }
-  } by {
-    tape_runs_forward(contacts, first, later)
   }
 }
 
@@ -240,8 +233,6 @@ pub proof fn tape_within_a_contact(contacts: [Contact], i: Int, amount: Int, min
     == (contacts[i].rate.units * (minute - contacts[i].starts) >= amount)
 
   tape_has_ends(contacts[..i], minute)
-  tape_has_ends(contacts[i + 1..], minute)
-  prove tape(contacts, minute) == tape(contacts[..i + 1], minute) + tape(contacts[i + 1..], minute)
 }
 
 // While a contact lasts, no other one moves the tape.
@@ -253,12 +244,7 @@ pub proof fn tape_across_a_contact(contacts: [Contact], contact: Contact) {
     == tape(contacts, contact.starts) + contact.rate.units * contact.minutes
 
   earlier = contacts[..contacts.size - 1]
-  if earlier.has(contact) {
-    tape_across_a_contact(earlier, contact)
-  } else {
-    tape_has_ends(earlier, contact.starts)
-    tape_has_ends(earlier, ends)
-  }
+  if earlier.has(contact) { tape_across_a_contact(earlier, contact) }
 }
 
 // ## Changes that nobody has to accept
@@ -278,7 +264,6 @@ pub proof fn withdrawing_harms_nobody(
 
   decreases if pictures.is_empty() { 0 } else { minute + 1 - pictures[0].taken }
 
-  prove 0 <= taken_in(rest, minute) <= taken_in(pictures, minute)
   if pictures.size > 0 and minute >= pictures[0].taken {
     withdrawing_harms_nobody(pictures, contacts, id, minute - 1)
   }
@@ -295,10 +280,6 @@ pub proof fn more_contacts_harm_nobody(
   claim 0 <= level(pictures, all, minute) <= level(pictures, contacts, minute)
   decreases if pictures.is_empty() { 0 } else { minute + 1 - pictures[0].taken }
 
-  prove rate_during(all, minute - 1)
-    == rate_during(contacts, minute - 1) + rate_during(added, minute - 1)
-
-  tape_runs_at_the_rate(added, minute)
   if pictures.size > 0 and minute >= pictures[0].taken {
     more_contacts_harm_nobody(pictures, contacts, added, all, minute - 1)
   }

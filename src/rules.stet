@@ -53,7 +53,7 @@ pub State is saved_state.Stored {
     kept_apart = checks.keeps_rule("contacts never overlap", keeps_contacts_apart(before, after))
     proved require kept_apart
 
-    // At a start `before` is empty, and a proof only follows a plain walk over the rows.
+    // At a start `before` is empty. This then tests the same things, in a way that a proof follows.
     has_rows = before.contacts.size() > 0 or before.pictures.size() > 0
     checks.guard_rule("the saved rows are valid", has_rows or after.has_valid_rows())
 
