@@ -19,6 +19,9 @@ pub fn Viewer.new(user: User, now: Now) -> Viewer {
 
 // All of the future, and enough of the past for a chart that starts earlier today.
 pub fn State.plan(self, viewer: Viewer) -> Plan {
+  claim @is_source_of(result) and @is_all_in(result, viewer.now)
+  claim if @is_valid() { result.is_sound() }
+
   @plan_covering(utc.start_of(utc.day_of(viewer.now)), none)
 }
 

@@ -50,6 +50,8 @@ export mutation add(user: User, edit db: State, edit tx: Tx, entry: ContactEntry
 
 // Returns the contact that this entry describes, if the viewer may put it in the plan.
 pub fn checked(db: State, viewer: Viewer, id: Str, entry: ContactEntry) -> Contact {
+  claim if succeeds { db.has_time_for(result) }
+
   viewer.check_runs_the_ground()
   ContactEntry { station, starts, minutes, rate } = entry
   horizon.check_within(starts.minute, viewer.now, "starts")

@@ -56,8 +56,10 @@ export mutation change_contact(
   typed: Edit<ContactEntry>,
 ) -> ContactEntry {
   claim before State.put_contact(_, put) {
-    any Plan.with_contact(_, added) returned proposed {
-      added == put and make_way(proposed: proposed, accepted: accepted) returned _
+    any Plan.with_contact(current, added) returned proposed {
+      added == put
+        and State.plan returned current
+        and make_way(proposed: proposed, accepted: accepted) returned _
     }
   }
 
@@ -83,8 +85,10 @@ export mutation cancel_contact(
   seen: Seen<ContactEntry>,
 ) {
   claim before State.remove_contact(_, removed) {
-    any Plan.without_contact(_, lost) returned proposed {
-      lost == removed and make_way(proposed: proposed, accepted: accepted) returned _
+    any Plan.without_contact(current, lost) returned proposed {
+      lost == removed
+        and State.plan returned current
+        and make_way(proposed: proposed, accepted: accepted) returned _
     }
   }
 
@@ -104,8 +108,10 @@ export mutation resize(
   typed: Edit<Volume>,
 ) -> Volume {
   claim before State.set_capacity(_, saved) {
-    any Plan.with_capacity(_, tried) returned proposed {
-      tried == saved and make_way(proposed: proposed, accepted: accepted) returned _
+    any Plan.with_capacity(current, tried) returned proposed {
+      tried == saved
+        and State.plan returned current
+        and make_way(proposed: proposed, accepted: accepted) returned _
     }
   }
 
@@ -120,7 +126,8 @@ export mutation resize(
 // Bumps the pictures that `proposed` has no room for, if the viewer has accepted all that it would
 // do. Returns the promises that it breaks.
 fn make_way(edit db: State, viewer: Viewer, proposed: Plan, accepted: [Delay]) -> List<Delay> {
-  claim if succeeds and (old db).is_valid() and proposed.is_sound() {
+  proved require if db.is_valid() { proposed.is_sound() }
+  claim if succeeds and (old db).is_valid() {
     (current, fitted) = ((old db).plan(viewer), proposed.without_overflow(viewer.now))
     harms_only(accepted, current, fitted, none) and bumps_the_rest(old db, db, current, fitted)
   }

@@ -17,8 +17,7 @@ import ./pictures
 import ./routes
 import ./state { State, database }
 
-// These edits can make a picture late, so only the mutations that are proved to ask first make
-// them.
+// These edits can make a picture late, so they're left to the mutations that are proved to ask.
 claim never uses State.add_picture except [pictures.add]
 claim never uses State.put_picture except [pictures.change]
 claim never uses State.put_contact except [ground.change_contact]

@@ -317,6 +317,12 @@ pub fn Plan.fits_from(self, since: Minute) -> Bool {
 
 // The minutes in which a picture is taken with nothing on board.
 pub fn Plan.empty_minutes(self) -> List<Minute> {
+  claim every minute in result {
+    any i, picture in @pictures {
+      picture.taken == minute and level(@pictures[..i], @contacts, minute) == 0
+    }
+  }
+
   unhindered = @queue().filter(turn => turn.first_mark == mark_at(@contacts, turn.picture.taken))
   unhindered.map(turn => turn.picture.taken)
 }
