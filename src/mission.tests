@@ -1,5 +1,5 @@
 // A lead makes random changes over several days, on both the server and plain_mission.tests. They
-// have to agree on what's refused, on whom a change harms, and on all that the screens are sent.
+// have to agree on what's refused, on whom a change harms, and on each day and each picture.
 import calls { Edit, ExportCall, Seen }
 import random
 import server/scenarios { TestClient, kill, start, wait }
