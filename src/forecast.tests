@@ -83,6 +83,28 @@ test "of two planners who both see room, the second is told why there's none" {
   })
 }
 
+test "a colleague's save can't make a planner's own picture late unseen" {
+  play(() => {
+    day = small_day()
+    tab = filled_in(day.bo, "12:30", "10")
+    tab.type("Promised by (UTC)", "2027-03-01T14:00")
+    expect tab.is_visible("On the ground 1 Mar 13:05, via Troll")
+
+    // Oats takes the rest of Troll while Bo's save is on its way.
+    tab.set_network(:late_request(2s))
+    tab.click("Add to the plan")
+    _ = day.ann.send(adding(shot("Oats", :farming, "12:00", 60)))
+    wait(10s)
+    expect day.bo.send(Server.days.one(none)).pictures.all(it => it.title != "Levee")
+    expect tab.has_text(css(".form-error"), "This picture would miss its promise")
+    expect tab.is_visible("That's 9 h 56 min later than you're promising.")
+
+    tab.set_network(:ok)
+    tab.click("Add to the plan")
+    expect rows_of(tab, ".pictures")[3].ends_with("23:56 via Inuvik 14:00 9 h 56 min late")
+  })
+}
+
 test "a picture is added once, whatever the network does" {
   play(() => {
     bo = member("bo", :flood)
