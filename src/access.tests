@@ -77,7 +77,7 @@ fn probe(outsider: TestClient, id: Str) {
     _ = caller.post_call(Server.pictures.forecast(none, sketch))
     _ = caller.post_call(Server.pictures.forecast(id, sketch))
     _ = caller.post_call(adding(picture))
-    _ = caller.post_call(Server.pictures.change(id, [], Edit.of(picture, picture)))
+    _ = caller.post_call(Server.pictures.change(id, [], none, Edit.of(picture, picture)))
     _ = caller.post_call(Server.pictures.withdraw(id, Seen.of(picture)))
     _ = caller.post_call(Server.contacts.add(contact))
     _ = caller.post_call(Server.pass_lists.add("Probe, 2027-03-01 12:05, 8, 4"))

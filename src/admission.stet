@@ -5,6 +5,7 @@ import ../share/utc { Minute }
 import ./plan { Plan }
 import ./recorder_model { level }
 import ./rows { Picture }
+import ./slips { Fate }
 
 // `plan` already has the picture in it.
 pub fn check_room(plan: Plan, picture: Picture, now: Minute) {
@@ -27,4 +28,11 @@ pub fn why_no_room(plan: Plan, picture: Picture, now: Minute) -> Text? {
   advice = if room > 0 { "Up to {gb(room)} would fit" } else { "Nothing more fits" }
   problem = "That would overfill the recorder by {gb(excess)} on {utc.day_and_clock(peak.minute)}"
   "{problem}. {advice} at {utc.clock(picture.taken)}."
+}
+
+// The picture is down by its promise, or else does no worse than its planner was shown.
+pub spec fn comes_as_expected(plan: Plan, picture: Picture, shown: Fate?) -> Bool {
+  plan.delivers_by(picture.id, picture.promised)
+    or (shown is some(:arrives(minute)) and plan.delivers_by(picture.id, minute))
+    or shown is some(:stranded | :bumped)
 }

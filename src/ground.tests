@@ -39,10 +39,11 @@ test "losing contacts bumps a picture, which its desk can plan again even after 
 
     wait(14h)
     saved = day.ann.send(Server.journeys.one(day.rice)).entry
-    expect day.ann.send(Server.pictures.change(day.rice, [], Edit.of(saved, saved))) fails e
-      and e.message.starts_with("That time has passed.")
+    expect day.ann.send(
+      Server.pictures.change(day.rice, [], :stranded, Edit.of(saved, saved))
+    ) fails e and e.message.starts_with("That time has passed.")
     moved = PictureEntry { ..saved, taken: at("01:00", day: 2), promised: at("09:00", day: 2) }
-    _ = day.ann.send(Server.pictures.change(day.rice, [], Edit.of(saved, moved)))
+    _ = day.ann.send(Server.pictures.change(day.rice, [], :stranded, Edit.of(saved, moved)))
     expect day.ann.send(Server.journeys.one(day.rice)).picture.standing is :no_contact
   })
 }

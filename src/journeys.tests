@@ -46,9 +46,9 @@ test "a change is held to the same limits as a new picture" {
     day = small_day()
     saved = day.ann.send(Server.journeys.one(day.wheat)).entry
     (huge, larger) = (PictureEntry { ..saved, size: 220.1 }, PictureEntry { ..saved, size: 61 })
-    expect day.ann.send(Server.pictures.change(day.wheat, [], Edit.of(saved, huge))) fails e
+    expect day.ann.send(Server.pictures.change(day.wheat, [], none, Edit.of(saved, huge))) fails e
       and e.message.contains("overfill the recorder by 0.1 GB")
-    expect day.ann.send(Server.pictures.change(day.wheat, [], Edit.of(saved, larger))) fails e
+    expect day.ann.send(Server.pictures.change(day.wheat, [], none, Edit.of(saved, larger))) fails e
       and e.message.starts_with("“Delta” would miss its promise")
   })
 }
@@ -78,7 +78,7 @@ test "a picture can't be changed by another desk, or once it has been taken" {
     expect not tab.is_visible("Change") and not tab.is_visible("Withdraw")
     saved = planner.send(Server.journeys.one(day.wheat)).entry
     moved = Edit.of(saved, PictureEntry { ..saved, desk: :flood, taken: at("11:45") })
-    expect planner.send(Server.pictures.change(day.wheat, [], moved)) fails e
+    expect planner.send(Server.pictures.change(day.wheat, [], none, moved)) fails e
       and e.message.contains(reason)
     expect planner.send(Server.pictures.withdraw(day.wheat, Seen.of(saved))) fails e
       and e.message.contains(reason)
@@ -91,8 +91,8 @@ test "a screen that's out of date can't undo a change, or withdraw what it hasn'
     seen = day.ann.send(Server.journeys.one(day.wheat)).entry
     (barley, oats) =
       (PictureEntry { ..seen, title: "Barley" }, PictureEntry { ..seen, title: "Oats" })
-    _ = day.ann.send(Server.pictures.change(day.wheat, [], Edit.of(seen, barley)))
-    expect day.ann.send(Server.pictures.change(day.wheat, [], Edit.of(seen, oats))) fails e
+    _ = day.ann.send(Server.pictures.change(day.wheat, [], none, Edit.of(seen, barley)))
+    expect day.ann.send(Server.pictures.change(day.wheat, [], none, Edit.of(seen, oats))) fails e
       and e.code == "changed_elsewhere"
     expect day.ann.send(Server.pictures.withdraw(day.wheat, Seen.of(seen))) fails e
       and e.code == "changed_elsewhere"

@@ -15,7 +15,7 @@ import ./impact { Delay }
 import ./journeys
 import ./main { play }
 import ./pictures { PictureEntry, Sketch }
-import ./plain_mission { Mission }
+import ./plain_mission { Mission, fate_at }
 import ./plan { Playback, contact, picture }
 import ./rows { Contact, Picture, Volume }
 import ./slips { Fate }
@@ -100,7 +100,7 @@ fn Trial.put_picture(edit self, saved: Picture?, shot: Picture) {
 
   is_too_late = shot.taken <= next.now or (saved is some(it) and @has_taken(it))
   if is_too_late or next.first_overflow() is not none {
-    expect @save_picture(saved, shot, []) fails e
+    expect @save_picture(saved, shot, [], none) fails e
       and e.kind is :invalid | :forbidden
       and e.message.contains("overfill") != is_too_late
     return
@@ -111,20 +111,37 @@ fn Trial.put_picture(edit self, saved: Picture?, shot: Picture) {
     @lead.send(Server.pictures.forecast(@ids.get(shot.id), sketch)) else panic("one was asked for")
   broken = forecast.impact.broken
   expect forecast.no_room is none and harm_in(broken) == @model.harm_from(next, shot.id)
-  expect forecast.arrives == next.playback().arrived.get(shot.id).map(it => real(it.minute))
+  arrives = next.playback().arrived.get(shot.id).map(it => real(it.minute))
+  expect forecast.fate == fate_at(arrives)
   for delay in broken {
-    expect @save_picture(saved, shot, broken.filter(it => it != delay)) fails e
+    expect @save_picture(saved, shot, broken.filter(it => it != delay), forecast.fate) fails e
       and e.message.contains("haven't accepted")
   }
 
-  @ids[shot.id] = @save_picture(saved, shot, broken)
+  // A picture that's on time needs no forecast, and a late one needs one that's no better than it.
+  is_on_time = arrives is some(minute) and minute <= real(shot.promised)
+  if not is_on_time {
+    too_hopeful = Fate.arrives((arrives else Int.max_value()) - 1)
+    for shown in [none, some(too_hopeful)] {
+      expect @save_picture(saved, shot, broken, shown) fails e
+        and e.message.starts_with("This picture would miss its promise")
+    }
+  }
+
+  @ids[shot.id] = @save_picture(saved, shot, broken, if is_on_time { none } else { forecast.fate })
   @model = next
 }
 
-fn Trial.save_picture(self, saved: Picture?, shot: Picture, accepted: [Delay]) -> Text {
-  was = saved else return @lead.send(Server.pictures.add(accepted, picture_entry(shot)))
+fn Trial.save_picture(
+  self,
+  saved: Picture?,
+  shot: Picture,
+  accepted: [Delay],
+  shown: Fate?,
+) -> Text {
+  was = saved else return @lead.send(Server.pictures.add(accepted, shown, picture_entry(shot)))
   typed = Edit.of(picture_entry(was), picture_entry(shot))
-  _ = @lead.send(Server.pictures.change(@ids[shot.id], accepted, typed))
+  _ = @lead.send(Server.pictures.change(@ids[shot.id], accepted, shown, typed))
   @ids[shot.id]
 }
 

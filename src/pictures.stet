@@ -6,13 +6,13 @@ import ../share/desks { Desk }
 import ../share/sizes { Gigabytes }
 import ../share/utc { Minute, UtcTime }
 import ./activity { picture_text }
-import ./admission
+import ./admission { comes_as_expected }
 import ./charts { Chart }
 import ./horizon
 import ./impact { Delay, Impact, harms_only }
 import ./recorder_model { stays_within }
 import ./rows { Picture, Title, Volume }
-import ./slips
+import ./slips { Fate }
 import ./state { State, Viewer }
 
 // A picture as it's typed.
@@ -50,7 +50,7 @@ pub data Forecast {
   chart: Chart,
   no_room: Text?,  // why it would be refused
   least_free: Gigabytes,
-  arrives: Minute?,
+  fate: Fate,
   station: Text?,
   impact: Impact,
 }
@@ -89,30 +89,35 @@ fn Forecast.new(db: State, viewer: Viewer, picture: Picture) -> Forecast {
   current = db.plan(viewer)
   proposed = current.with_picture(picture)
   queue = proposed.queue()
-  arrival = queue.first_where(turn => turn.picture.id == picture.id)?.arrival
+  turn = queue.first_where(it => it.picture.id == picture.id) else panic("it was just put in")
+  arrival = turn.arrival
   Forecast {
     id: picture.id,
     chart: Chart.around(proposed, picture.taken, arrival?.minute, viewer.now),
     no_room: admission.why_no_room(proposed, picture, viewer.now),
     least_free: proposed.capacity - proposed.peak_from(picture.taken).on_board,
-    arrives: arrival?.minute,
+    fate: slips.fate_of(turn),
     station: arrival.map(it => Text(it.contact.station)),
     impact: Impact(db, slips.between(current.queue(), queue, changed_id: picture.id)),
   }
 }
 
+// `shown` is what the form said would become of the picture itself, if it had a forecast.
 export mutation add(
   user: User,
   edit db: State,
   edit tx: Tx,
   accepted: List<Delay>,
+  shown: Fate?,
   entry: PictureEntry,
 ) -> Text {
-  claim before State.add_picture(_, added) { admit(picture: added, accepted: accepted) returned _ }
+  claim before State.add_picture(_, added) {
+    admit(picture: added, accepted: accepted, shown: shown) returned _
+  }
 
   viewer = Viewer(user, tx.now)
   picture = checked(viewer, tx.new_id(), entry)
-  broken = admit(db, viewer, picture, accepted)
+  broken = admit(db, viewer, picture, accepted, shown)
   db.add_picture(picture)
   activity.record(edit db, edit tx, "added {picture_text(picture)}", broken: broken)
   picture.id
@@ -124,9 +129,12 @@ export mutation change(
   edit tx: Tx,
   id: Text,
   accepted: List<Delay>,
+  shown: Fate?,
   typed: Edit<PictureEntry>,
 ) -> PictureEntry {
-  claim before State.put_picture(_, put) { admit(picture: put, accepted: accepted) returned _ }
+  claim before State.put_picture(_, put) {
+    admit(picture: put, accepted: accepted, shown: shown) returned _
+  }
 
   viewer = Viewer(user, tx.now)
   saved = db.picture_to_change(viewer, id)
@@ -134,7 +142,7 @@ export mutation change(
   picture = Picture { ..checked(viewer, id, entry), planner_id: saved.planner_id }
   if picture == saved { return entry }
 
-  broken = admit(db, viewer, picture, accepted)
+  broken = admit(db, viewer, picture, accepted, shown)
   db.put_picture(picture)
   summary = "changed {picture_text(saved)} to {picture_text(picture)}"
   activity.record(edit db, edit tx, summary, broken: broken)
@@ -157,17 +165,24 @@ export mutation withdraw(
 // Fails unless the picture fits, and its planner has accepted each promise that it breaks. Returns
 // those. Mutations take effect one at a time, so the second of two planners is checked against a
 // plan that has the first one's picture in it.
-fn admit(db: State, viewer: Viewer, picture: Picture, accepted: [Delay]) -> List<Delay> {
+fn admit(
+  db: State,
+  viewer: Viewer,
+  picture: Picture,
+  accepted: [Delay],
+  shown: Fate?,
+) -> List<Delay> {
   claim if succeeds and db.is_valid() {
     harms_only(accepted, db.plan(viewer), db.plan(viewer).with_picture(picture), picture.id)
+      and comes_as_expected(db.plan(viewer).with_picture(picture), picture, shown)
   }
 
   // It refuses just what the forecast warns of.
-  claim if Forecast(db, viewer, picture) returns shown {
+  claim if Forecast(db, viewer, picture) returns foreseen {
     after = db.plan(viewer).with_picture(picture)
     fits = stays_within(after.pictures, after.contacts, viewer.now, after.capacity.units)
-    fits == (shown.no_room is none)
-      and succeeds == (fits and shown.impact.broken.all(it => accepted.has(it)))
+    fits == (foreseen.no_room is none)
+      and succeeds == (fits and foreseen.impact.broken.all(it => accepted.has(it)))
   }
 
   current = db.plan(viewer)

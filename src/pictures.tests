@@ -7,7 +7,8 @@ import ./main { play }
 
 with scenarios
 
-pub fn adding(entry: PictureEntry) -> ExportCall<Text> { Server.pictures.add([], entry) }
+// The planner accepts no harm to another picture, but knows that their own may never arrive.
+pub fn adding(entry: PictureEntry) -> ExportCall<Text> { Server.pictures.add([], :stranded, entry) }
 
 test "only its desk or a lead adds a picture" {
   play(() => {
@@ -90,8 +91,8 @@ test "a colleague's picture is only made late by someone who has accepted just h
       becomes: :arrives(at("11:07").minute),
     }
 
-    expect bo.send(Server.pictures.add([delay], PictureEntry { ..delta, size: 30 })) fails e
+    expect bo.send(Server.pictures.add([delay], none, PictureEntry { ..delta, size: 30 })) fails e
       and e.kind is :invalid
-    _ = bo.send(Server.pictures.add([delay], delta))
+    _ = bo.send(Server.pictures.add([delay], none, delta))
   })
 }

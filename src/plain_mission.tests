@@ -55,6 +55,6 @@ pub fn Mission.harm_from(self, next: Mission, changed_id: Str?) -> List<(Text, F
   harm
 }
 
-fn fate_at(arrives: Minute?) -> Fate {
+pub fn fate_at(arrives: Minute?) -> Fate {
   if arrives is some(minute) { :arrives(minute) } else { :stranded }
 }

@@ -48,7 +48,7 @@ def add_picture(minutes, size):
     """Returns whether there was room."""
     entry = dict(title="Fields", desk="farming", taken=at(minutes), size=size, promised=at(minutes + 300))
     try:
-        call("pictures/add", accepted=[], entry=entry)
+        call("pictures/add", accepted=[], shown="stranded", entry=entry)
         return True
     except urllib.error.HTTPError as refusal:
         reason = refusal.read().decode()

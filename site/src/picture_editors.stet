@@ -8,7 +8,7 @@ import ../../src/impact { Delay }
 import ../../src/journeys
 import ../../src/pictures { PictureEntry }
 import ./layout { Shell }
-import ./picture_form { PicturePlanner }
+import ./picture_form { PicturePlanner, forecasting }
 
 view NewPicture(date: time.Date? = none) at "/pictures/new" in Shell {
   live choices = await Server.pictures.choices(date)
@@ -18,8 +18,10 @@ view NewPicture(date: time.Date? = none) at "/pictures/new" in Shell {
     new.taken.set(@choices.suggested_time)
   })
 
+  live outlook = forecasting(none, @draft)
+
   fn add(entry: PictureEntry) {
-    _ = await Server.pictures.add(@accepted, entry)
+    _ = await Server.pictures.add(@accepted, @outlook.shown_fate, entry)
     toasts.show("“{entry.title}” is in the plan.", kind: :success)
     router.push("/?date={utc.day_of(entry.taken.minute)}")
   }
@@ -28,7 +30,7 @@ view NewPicture(date: time.Date? = none) at "/pictures/new" in Shell {
   <h1>"Add a picture"</h1>
   <form class="planner" edits={edit @draft} key={1} on.submit={await add(form)}>
     <PicturePlanner
-      saved_id={none}
+      outlook={@outlook}
       desks={@choices.desks}
       draft={edit @draft}
       accepted={edit @accepted}
@@ -43,6 +45,7 @@ view ChangePicture(id: Text) at "/pictures/{id}/change" in Shell {
   live journey = await Server.journeys.one(id)
   var accepted = List<Delay>()
   var draft = Draft.of(@journey.entry)
+  live outlook = forecasting(id, @draft)
 
   <title>"Change a picture"</title>
   <h1>"Change “{@journey.picture.title}”"</h1>
@@ -51,12 +54,12 @@ view ChangePicture(id: Text) at "/pictures/{id}/change" in Shell {
     edits={edit @draft}
     key={id}
     on.submit={
-      await Server.pictures.change(id, @accepted, form)
+      await Server.pictures.change(id, @accepted, @outlook.shown_fate, form)
       router.push("/pictures/{id}")
     }
   >
     <PicturePlanner
-      saved_id={id}
+      outlook={@outlook}
       desks={@choices.desks}
       draft={edit @draft}
       accepted={edit @accepted}

@@ -4,35 +4,45 @@ import editing { Draft }
 import icons { Icon }
 import ../../share/desks { Desk }
 import ../../share/sizes { gb }
-import ../../share/utc { Minute, UtcTime }
+import ../../share/utc { UtcTime }
 import ../../src/impact { Delay }
 import ../../src/pictures { Forecast, PictureEntry, Sketch }
+import ../../src/slips { Fate }
 import ./impact_view { ImpactView }
 import ./layout { Field }
 import ./recorder_chart { RecorderChart }
 
+// The forecast that's on the screen. While a new one is on its way, that's still the last one.
+pub helper forecasting(saved_id: Text?, draft: Draft<PictureEntry>) {
+  live latest = Server.pictures.forecast(saved_id, sketch_of(draft))
+  live kept = calls.keep_previous(@latest)
+
+  pub live refusal = @latest.failure
+  pub live forecast = if @refusal is none { @kept.value else none } else { none }
+  pub live is_stale = @kept.is_stale and @refusal is none
+  pub live shown_fate = if @forecast?.no_room is none { @forecast?.fate } else { none }
+}
+
 // This goes inside a form.
 pub view PicturePlanner(
-  saved_id: Text?,
+  outlook: forecasting,
   desks: [Desk],
   edit draft: Draft<PictureEntry>,
   edit accepted: List<Delay>,
   save_label: Str,
   on.cancel,
 ) {
-  live latest = Server.pictures.forecast(saved_id, sketch_of(@draft))
-  live kept = calls.keep_previous(@latest)
-  live forecast = if @latest.failure is none { @kept.value else none } else { none }
+  live forecast = outlook.forecast
 
-  <PictureFields desks={desks} draft={edit @draft} arrives={@forecast?.arrives}/>
-  <div class="forecast stack" aria-busy={@kept.is_stale and @latest.failure is none}>
+  <PictureFields desks={desks} draft={edit @draft} fate={@forecast?.fate}/>
+  <div class="forecast stack" aria-busy={outlook.is_stale}>
     if @forecast is some(forecast) {
       <ForecastView
         forecast={forecast}
         promised={@draft.promised.value()}
         accepted={edit @accepted}
       />
-    } else if @latest.failure is some(refusal) {
+    } else if outlook.refusal is some(refusal) {
       <p class="alert warning">{refusal.message}</p>
     } else {
       <div class="empty">
@@ -57,7 +67,7 @@ fn sketch_of(draft: Draft<PictureEntry>) -> Sketch? {
   }
 }
 
-view PictureFields(desks: [Desk], edit draft: Draft<PictureEntry>, arrives: Minute?) {
+view PictureFields(desks: [Desk], edit draft: Draft<PictureEntry>, fate: Fate?) {
   <div class="card stack">
     <Field label="Name" value={edit @draft.title} required autofocus autocomplete="off"/>
     if desks.size > 1 {
@@ -71,7 +81,7 @@ view PictureFields(desks: [Desk], edit draft: Draft<PictureEntry>, arrives: Minu
     <Field label="Taken at (UTC)" type="datetime-local" value={edit @draft.taken} required/>
     <Field label="Size (GB)" inputmode="decimal" value={edit @draft.size} required/>
     <Field label="Promised by (UTC)" type="datetime-local" value={edit @draft.promised} required/>
-    if arrives is some(minute) {
+    if fate is some(:arrives(minute)) {
       <button
         type="button"
         class="small"
@@ -99,7 +109,7 @@ view ForecastView(forecast: Forecast, promised: UtcTime?, edit accepted: List<De
 
 view Verdict(forecast: Forecast, promised: UtcTime?) {
   <div class="verdict" role="status">
-    if forecast.arrives is some(minute) and forecast.station is some(station) {
+    if forecast.fate is :arrives(minute) and forecast.station is some(station) {
       <h2>"On the ground {utc.day_and_clock(minute)}, via {station}"</h2>
       if promised is some(due) and due.minute < minute {
         <p class="danger">"That's {utc.span(minute - due.minute)} later than you're promising."</p>
