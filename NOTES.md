@@ -53,6 +53,8 @@ The brief leaves these open. Each has the answer that the app gives today.
 - A picture has to be promised for later than it's taken.
 - The warning covers the planner's own desk too, a late picture that would get later, and one that
   would be pushed past the last contact.
-- A planner may add a picture that will itself be late. The form says so first.
+- A planner may add a picture that will itself be late, or have no contact, once the form has said
+  so. If it would miss its promise by more than the form showed, the save is refused until they look
+  again. The same goes for a change.
 - The count beside "At risk" is of a planner's own desk, and for anyone else of every desk.
 - A pasted list of contacts is added whole, or not at all.

@@ -1,4 +1,4 @@
-// Whether the recorder has room for a picture.
+// Whether the recorder has room for a picture, and whether it will come when its planner expects.
 import calls
 import ../share/sizes { gb }
 import ../share/utc { Minute }
@@ -28,6 +28,17 @@ pub fn why_no_room(plan: Plan, picture: Picture, now: Minute) -> Text? {
   advice = if room > 0 { "Up to {gb(room)} would fit" } else { "Nothing more fits" }
   problem = "That would overfill the recorder by {gb(excess)} on {utc.day_and_clock(peak.minute)}"
   "{problem}. {advice} at {utc.clock(picture.taken)}."
+}
+
+// A colleague may have saved since the form's forecast. `plan` already has the picture in it.
+pub fn check_own_promise(plan: Plan, picture: Picture, shown: Fate?) {
+  claim if plan.is_sound() { succeeds == comes_as_expected(plan, picture, shown) }
+
+  if slips.fate_of(plan.turn_of(picture.id)).is_unseen_miss(picture.promised, shown) {
+    fail calls.invalid(
+      "This picture would miss its promise, in a way that you haven't seen. Look at the forecast again."
+    )
+  }
 }
 
 // The picture is down by its promise, or else does no worse than its planner was shown.

@@ -88,8 +88,7 @@ export query forecast(
 fn Forecast.new(db: State, viewer: Viewer, picture: Picture) -> Forecast {
   current = db.plan(viewer)
   proposed = current.with_picture(picture)
-  queue = proposed.queue()
-  turn = queue.first_where(it => it.picture.id == picture.id) else panic("it was just put in")
+  turn = proposed.turn_of(picture.id)
   arrival = turn.arrival
   Forecast {
     id: picture.id,
@@ -98,7 +97,7 @@ fn Forecast.new(db: State, viewer: Viewer, picture: Picture) -> Forecast {
     least_free: proposed.capacity - proposed.peak_from(picture.taken).on_board,
     fate: slips.fate_of(turn),
     station: arrival.map(it => Text(it.contact.station)),
-    impact: Impact(db, slips.between(current.queue(), queue, changed_id: picture.id)),
+    impact: Impact(db, slips.between(current.queue(), proposed.queue(), changed_id: picture.id)),
   }
 }
 
@@ -162,9 +161,9 @@ export mutation withdraw(
   activity.record(edit db, edit tx, "withdrew {picture_text(saved)}")
 }
 
-// Fails unless the picture fits, and its planner has accepted each promise that it breaks. Returns
-// those. Mutations take effect one at a time, so the second of two planners is checked against a
-// plan that has the first one's picture in it.
+// Fails unless the picture fits, and its planner has seen how late it would be and accepted each
+// other promise that it breaks. Returns those. Mutations take effect one at a time, so the second
+// of two planners is checked against a plan that has the first one's picture in it.
 fn admit(
   db: State,
   viewer: Viewer,
@@ -182,13 +181,18 @@ fn admit(
     after = db.plan(viewer).with_picture(picture)
     fits = stays_within(after.pictures, after.contacts, viewer.now, after.capacity.units)
     fits == (foreseen.no_room is none)
-      and succeeds == (fits and foreseen.impact.broken.all(it => accepted.has(it)))
+      and succeeds
+        == (fits
+          and foreseen.impact.broken.all(it => accepted.has(it))
+          and not foreseen.fate.is_unseen_miss(picture.promised, shown))
   }
 
   current = db.plan(viewer)
   proposed = current.with_picture(picture)
   admission.check_room(proposed, picture, viewer.now)
-  impact.accepted_harm(db, slips.between_plans(current, proposed, picture.id), accepted)
+  broken = impact.accepted_harm(db, slips.between_plans(current, proposed, picture.id), accepted)
+  admission.check_own_promise(proposed, picture, shown)
+  broken
 }
 
 // Returns the picture that this entry describes, if the viewer may plan it.

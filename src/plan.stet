@@ -198,6 +198,20 @@ pub proof fn arrival_is_delivery(plan: Plan, i: Int, turn: Turn) {
   marks_give_levels(plan.pictures, plan.contacts, i, turn.picture.taken)
 }
 
+// The turn of a picture that's in the plan.
+pub fn Plan.turn_of(self, id: Str) -> Turn {
+  claim every minute: Int {
+    if @is_sound() {
+      @delivers_by(id, minute) == downlink.is_down_by(result.arrival, minute)
+    }
+  }
+
+  i = @pictures.find_where(it => it.id == id) else panic("the picture is in the plan")
+  turns = @queue()
+  proof if @is_sound() { arrival_is_delivery(self, i, turns[i]) }
+  turns[i]
+}
+
 pub spec fn Plan.has_marks_of(self, i: Int, turn: Turn) -> Bool {
   require 0 <= i < @pictures.size
 

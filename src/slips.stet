@@ -14,6 +14,13 @@ pub fn Fate.meets(self, promised: Minute) -> Bool {
   self is :arrives(minute) and minute <= promised
 }
 
+// Whether it misses the promise, and is worse than anything that its planner was shown.
+pub fn Fate.is_unseen_miss(self, promised: Minute, shown: Fate?) -> Bool {
+  claim if shown == self or not misses(self, promised) { not result }
+
+  not @meets(promised) and (shown.map(seen => @is_worse_than(seen)) else true)
+}
+
 fn Fate.is_worse_than(self, other: Fate) -> Bool {
   match self {
     :arrives(minute) => other is :arrives(earlier) and earlier < minute
