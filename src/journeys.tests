@@ -85,6 +85,17 @@ test "a picture can't be changed by another desk, or once it has been taken" {
   })
 }
 
+test "a picture that's taken while its form is open gets no forecast of being moved" {
+  play(() => {
+    day = small_day()
+    wait(59m)
+    tab = day.ann.open_tab("/pictures/{day.wheat}/change")
+    wait(1m)
+    tab.type("Taken at (UTC)", "2027-03-01T11:30")
+    expect tab.texts(css(".forecast p")) == ["That picture has already been taken."]
+  })
+}
+
 test "a screen that's out of date can't undo a change, or withdraw what it hasn't seen" {
   play(() => {
     day = small_day()
