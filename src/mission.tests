@@ -98,17 +98,18 @@ fn Trial.put_picture(edit self, saved: Picture?, shot: Picture) {
     next.pictures.push(shot)
   }
 
+  sketch = Sketch { desk: shot.desk, taken: picture_entry(shot).taken, size: shot.size }
+  asking = Server.pictures.forecast(@ids.get(shot.id), sketch)
   is_too_late = shot.taken <= next.now or (saved is some(it) and @has_taken(it))
   if is_too_late or next.first_overflow() is not none {
     expect @save_picture(saved, shot, [], none) fails e
       and e.kind is :invalid | :forbidden
       and e.message.contains("overfill") != is_too_late
+      and @lead.post_call(asking).contains(e.message)
     return
   }
 
-  sketch = Sketch { desk: shot.desk, taken: picture_entry(shot).taken, size: shot.size }
-  forecast =
-    @lead.send(Server.pictures.forecast(@ids.get(shot.id), sketch)) else panic("one was asked for")
+  forecast = @lead.send(asking) else panic("one was asked for")
   broken = forecast.impact.broken
   expect forecast.no_room is none and harm_in(broken) == @model.harm_from(next, shot.id)
   arrives = next.playback().arrived.get(shot.id).map(it => real(it.minute))
@@ -167,6 +168,10 @@ fn Trial.put_contact(edit self, saved: Contact?, link: Contact) {
     none
   }
 
+  if refusal is some(why) {
+    @expect_refusal(Server.ground.forecast(Proposal.put(@ids.get(link.id), entry)), why)
+  }
+
   if saved is some(was) {
     (id, typed) = (@ids[link.id], Edit.of(contact_entry(was), entry))
     if refusal is some(why) {
@@ -189,6 +194,7 @@ fn Trial.put_contact(edit self, saved: Contact?, link: Contact) {
 fn Trial.cancel(edit self, link: Contact) {
   (id, seen) = (@ids[link.id], Seen.of(contact_entry(link)))
   if link.starts <= @model.now {
+    @expect_refusal(Server.ground.forecast(Proposal.cancel(id)), "already begun")
     return @expect_refusal(Server.ground.cancel_contact(id, [], seen), "already begun")
   }
 
@@ -199,6 +205,7 @@ fn Trial.cancel(edit self, link: Contact) {
 fn Trial.resize(edit self, capacity: Volume) {
   (next, typed) = (Mission { ..@model, capacity }, Edit.of(@model.capacity, capacity))
   if next.first_overflow() == next.now {
+    @expect_refusal(Server.ground.forecast(Proposal.resize(capacity)), "can't be smaller")
     return @expect_refusal(Server.ground.resize([], typed), "can't be smaller")
   }
 
