@@ -34,8 +34,10 @@ export query forecast(user: User, db: State, now: Now, proposal: Proposal?) -> G
   viewer.check_runs_the_ground()
   current = db.plan(viewer)
   (proposed, minute) = match try proposal {
-    :put(id, entry) =>
-      (current.with_contact(contacts.checked(db, viewer, id else "", entry)), entry.starts.minute)
+    :put(saved_id, entry) => {
+      id = saved_id.map(it => db.contact_to_change(viewer, it).id) else ""
+      (current.with_contact(contacts.checked(db, viewer, id, entry)), entry.starts.minute)
+    }
     :cancel(id) => (current.without_contact(id), db.contact_to_change(viewer, id).starts)
     :resize(size) => (current.with_capacity(size), viewer.now)
   }

@@ -68,10 +68,11 @@ export query forecast(
 ) -> Forecast? {
   viewer = Viewer(user, now)
   Sketch { desk, taken, size } = try sketch
+  id = saved_id.map(it => db.picture_to_change(viewer, it).id) else unsaved_id
   viewer.check_plans_for(desk)
   horizon.check_within(taken.minute, viewer.now, "taken")
 
-  (id, title, minute) = (saved_id else unsaved_id, "This picture", taken.minute)
+  (title, minute) = ("This picture", taken.minute)
   picture = Picture {
     id,
     title,
