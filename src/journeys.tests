@@ -1,7 +1,9 @@
 import calls { Edit, Seen }
 import test_tabs { css }
 import server/scenarios { wait }
-import ./crew { at, rows_of, small_day }
+import ./contacts
+import ./crew { at, member, pass, rows_of, small_day }
+import ./ground { lose_two_stations }
 import ./main { play }
 import ./plan { FewMinutes, Gap, SmallRate, SmallSize, play_out, small_plan }
 
@@ -107,6 +109,26 @@ test "a screen that's out of date can't undo a change, or withdraw what it hasn'
       and e.code == "changed_elsewhere"
     expect day.ann.send(Server.pictures.withdraw(day.wheat, Seen.of(seen))) fails e
       and e.code == "changed_elsewhere"
+  })
+}
+
+test "clearing away a bumped picture doesn't withdraw it once a colleague has planned it again" {
+  play(() => {
+    (day, cy) = (small_day(), member("cy", :farming))
+    lose_two_stations(day.gus)
+    day.gus.send(Server.contacts.add(pass("Kiruna", "11:00")))
+    tab = day.ann.open_tab("/pictures/{day.rice}")
+    tab.click("Withdraw")
+
+    rice = cy.send(Server.journeys.one(day.rice)).entry
+    _ = cy.send(Server.pictures.change(day.rice, [], :stranded, Edit.of(rice, rice)))
+    wait(1s)
+    tab.click("Withdraw it")
+    expect cy.send(Server.journeys.one(day.rice)).picture.stage is :planned
+
+    tab.click("Withdraw")
+    tab.click("Withdraw it")
+    expect cy.send(Server.journeys.one(day.rice)) fails e and e.kind is :not_found
   })
 }
 
