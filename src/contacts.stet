@@ -17,6 +17,11 @@ pub fn ContactEntry.new(contact: Contact) -> ContactEntry {
   ContactEntry { station, starts: UtcTime { minute: starts }, minutes, rate }
 }
 
+// A screen that's out of date can always be told from what it saw.
+pub proof fn seeing_misses_no_change(was: Contact, now: Contact) {
+  claim if ContactEntry(was) == ContactEntry(now) { now == Contact { ..was, id: now.id } }
+}
+
 pub data Schedule {
   contacts: List<Load>,
   capacity: Gigabytes,

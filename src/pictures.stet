@@ -149,6 +149,14 @@ export mutation change(
   entry
 }
 
+// A screen that's out of date can always be told from what it saw. An id and a planner never
+// change.
+pub proof fn seeing_misses_no_change(was: Picture, now: Picture) {
+  claim if PictureEntry(was) == PictureEntry(now) {
+    now == Picture { ..was, id: now.id, planner_id: now.planner_id }
+  }
+}
+
 export mutation withdraw(
   user: User,
   edit db: State,
