@@ -7,7 +7,7 @@ import ./crew { pass, shot }
 import ./ground { Proposal, contact_id }
 import ./main { play }
 import ./people { invited }
-import ./pictures { Sketch, adding }
+import ./pictures { Sketch, adding, withdrawing }
 import ./contacts
 import ./days
 import ./pass_lists
@@ -78,7 +78,7 @@ fn probe(outsider: TestClient, id: Str) {
     _ = caller.post_call(Server.pictures.forecast(id, sketch))
     _ = caller.post_call(adding(picture))
     _ = caller.post_call(Server.pictures.change(id, [], none, Edit.of(picture, picture)))
-    _ = caller.post_call(Server.pictures.withdraw(id, Seen.of(picture)))
+    _ = caller.post_call(withdrawing(id, picture))
     _ = caller.post_call(Server.contacts.add(contact))
     _ = caller.post_call(Server.pass_lists.add("Probe, 2027-03-01 12:05, 8, 4"))
     _ = caller.post_call(Server.ground.forecast(Proposal.resize(20)))

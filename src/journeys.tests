@@ -1,10 +1,11 @@
-import calls { Edit, Seen }
+import calls { Edit }
 import test_tabs { css }
 import server/scenarios { wait }
 import ./contacts
 import ./crew { at, member, pass, rows_of, small_day }
 import ./ground { lose_two_stations }
 import ./main { play }
+import ./pictures { withdrawing }
 import ./plan { FewMinutes, Gap, SmallRate, SmallSize, play_out, small_plan }
 
 with scenarios, test_tabs
@@ -82,8 +83,7 @@ test "a picture can't be changed by another desk, or once it has been taken" {
     moved = Edit.of(saved, PictureEntry { ..saved, desk: :flood, taken: at("11:45") })
     expect planner.send(Server.pictures.change(day.wheat, [], none, moved)) fails e
       and e.message.contains(reason)
-    expect planner.send(Server.pictures.withdraw(day.wheat, Seen.of(saved))) fails e
-      and e.message.contains(reason)
+    expect planner.send(withdrawing(day.wheat, saved)) fails e and e.message.contains(reason)
   })
 }
 
@@ -107,8 +107,7 @@ test "a screen that's out of date can't undo a change, or withdraw what it hasn'
     _ = day.ann.send(Server.pictures.change(day.wheat, [], none, Edit.of(seen, barley)))
     expect day.ann.send(Server.pictures.change(day.wheat, [], none, Edit.of(seen, oats))) fails e
       and e.code == "changed_elsewhere"
-    expect day.ann.send(Server.pictures.withdraw(day.wheat, Seen.of(seen))) fails e
-      and e.code == "changed_elsewhere"
+    expect day.ann.send(withdrawing(day.wheat, seen)) fails e and e.code == "changed_elsewhere"
   })
 }
 

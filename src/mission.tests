@@ -14,7 +14,7 @@ import ./ground { Proposal, broken_by, contact_id }
 import ./impact { Delay }
 import ./journeys
 import ./main { play }
-import ./pictures { PictureEntry, Sketch }
+import ./pictures { PictureEntry, Sketch, withdrawing }
 import ./plain_mission { Mission, fate_at }
 import ./plan { Playback, contact, picture }
 import ./rows { Contact, Picture, Volume }
@@ -149,7 +149,7 @@ fn Trial.save_picture(
 fn Trial.has_taken(self, shot: Picture) -> Bool { shot.taken <= @model.now and not shot.is_bumped }
 
 fn Trial.withdraw(edit self, shot: Picture) {
-  call = Server.pictures.withdraw(@ids[shot.id], Seen.of(picture_entry(shot)))
+  call = withdrawing(@ids[shot.id], picture_entry(shot), is_bumped: shot.is_bumped)
   if @has_taken(shot) { return @expect_refusal(call, "already been taken") }
   @lead.send(call)
   @model.pictures.retain(it => it != shot)

@@ -149,10 +149,16 @@ export mutation change(
   entry
 }
 
-// A screen that's out of date can always be told from what it saw. An id and a planner never
-// change.
+// What someone has seen of a picture when they withdraw it.
+pub data SeenPicture { entry: PictureEntry, is_bumped: Bool }
+
+fn SeenPicture.new(picture: Picture) -> SeenPicture {
+  SeenPicture { entry: PictureEntry(picture), is_bumped: picture.is_bumped }
+}
+
+// A stale screen can always be told from what it saw. A picture's id and planner never change.
 pub proof fn seeing_misses_no_change(was: Picture, now: Picture) {
-  claim if PictureEntry(was) == PictureEntry(now) {
+  claim if SeenPicture(was) == SeenPicture(now) {
     now == Picture { ..was, id: now.id, planner_id: now.planner_id }
   }
 }
@@ -162,10 +168,10 @@ export mutation withdraw(
   edit db: State,
   edit tx: Tx,
   id: Text,
-  seen: Seen<PictureEntry>,
+  seen: Seen<SeenPicture>,
 ) {
   saved = db.picture_to_change(Viewer(user, tx.now), id)
-  seen.check_unchanged(PictureEntry(saved))
+  seen.check_unchanged(SeenPicture(saved))
   db.remove_picture(id)
   activity.record(edit db, edit tx, "withdrew {picture_text(saved)}")
 }

@@ -10,6 +10,10 @@ with scenarios
 // The planner accepts no harm to another picture, but knows that their own may never arrive.
 pub fn adding(entry: PictureEntry) -> ExportCall<Text> { Server.pictures.add([], :stranded, entry) }
 
+pub fn withdrawing(id: Str, entry: PictureEntry, is_bumped: Bool = false) -> ExportCall<()> {
+  Server.pictures.withdraw(id, Seen.of(SeenPicture { entry, is_bumped }))
+}
+
 test "only its desk or a lead adds a picture" {
   play(() => {
     add_wheat = adding(shot("Wheat", :farming, "10:00", 10))

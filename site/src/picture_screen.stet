@@ -8,7 +8,7 @@ import ../../share/sizes { gb }
 import ../../share/utc { day_and_clock }
 import ../../src/deliveries { Delivery }
 import ../../src/journeys { Journey }
-import ../../src/pictures
+import ../../src/pictures { SeenPicture }
 import ./layout { Shell }
 import ./picture_table { DeskName, Outlook }
 import ./recorder_chart { RecorderChart }
@@ -17,7 +17,8 @@ view PictureScreen(id: Text) at "/pictures/{id}" in Shell {
   live journey = await Server.journeys.one(id)
   live picture = @journey.picture
   live day = utc.day_of(@picture.taken)
-  live decision = calls.deciding_on(@journey.entry)
+  live is_bumped = @picture.standing is :bumped
+  live decision = calls.deciding_on(SeenPicture { entry: @journey.entry, is_bumped: @is_bumped })
 
   fn withdraw() {
     (title, date) = (@picture.title, @day)
@@ -46,15 +47,11 @@ view PictureScreen(id: Text) at "/pictures/{id}" in Shell {
         <Icon name={icons.trash_2}/>"Withdraw"
       </button>
       <a class="button primary" href="/pictures/{id}/change">
-        <Icon name={icons.pencil}/> if @picture.standing is :bumped {
-          "Plan it again"
-        } else {
-          "Change"
-        }
+        <Icon name={icons.pencil}/> if @is_bumped { "Plan it again" } else { "Change" }
       </a>
     }
   </header>
-  if @picture.standing is :bumped {
+  if @is_bumped {
     <p class="alert danger">
       <Icon name={icons.ban}/>
       "This picture lost its room when a contact or the recorder changed. It won't be taken unless its desk plans it again."
@@ -62,7 +59,7 @@ view PictureScreen(id: Text) at "/pictures/{id}" in Shell {
   }
   <Facts picture={@picture}/>
   <RecorderChart chart={@journey.chart} featured={id}/>
-  if @picture.standing is not :bumped { <Steps journey={@journey}/> }
+  if not @is_bumped { <Steps journey={@journey}/> }
 }
 
 view Facts(picture: Delivery) {
