@@ -112,6 +112,8 @@ fn set_up_users(name: Str) -> Customer {
   _ = lead.send(Server.ground.forecast(Proposal.put(none, pass("Inuvik", "15:00"))))
   _ = lead.send(Server.ground.forecast(Proposal.cancel(contact_id(lead, "Kiruna"))))
   _ = lead.send(adding(shot("Wheat", :farming, "10:00", 1)))
+  oats = shot("Oats", :farming, "10:00", 1)
+  lead.send(withdrawing(lead.send(adding(oats)), oats))
   Customer {
     people: [user],
     staff: [copy lead],
