@@ -1,4 +1,4 @@
-import test_tabs { css }
+import test_tabs { BrowserTab, css }
 import server/scenarios { becomes_true, wait }
 import ./crew { at, member, pass, rows_of, shot, small_day }
 import ./main { play }
@@ -46,6 +46,20 @@ test "a picture that's partly sent isn't shown as delivered" {
       and shown[1].contains("On board")
       and shown[2].contains("Planned")
   })
+}
+
+test "searching for a number doesn't find the rows that don't show it" {
+  play(() => {
+    ann = small_day().ann
+    _ = ann.send(adding(shot("Field 300", :farming, "14:00", 1)))
+    expect found_by(ann.open_tab("/"), "300").map(row => Text(row.cut(' ').0)) == ["Field"]
+  })
+}
+
+fn found_by(tab: BrowserTab, search: Str) -> List<Text> {
+  tab.type("Search", search)
+  wait(1s)
+  tab.texts(css(".pictures tbody tr:has(.row-link)"))
 }
 
 test "a day with no pictures says so, however far off it is" {
