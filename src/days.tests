@@ -56,6 +56,20 @@ test "searching for a number doesn't find the rows that don't show it" {
   })
 }
 
+test "a search finds only rows that show it, and every row that shows a name" {
+  play(() => {
+    tab = small_day().ann.open_tab(each("/", "/at-risk"))
+    all_rows = found_by(tab, "")
+    for number in 0..100 {
+      expect found_by(tab, "{number}").all(row => row.contains("{number}"))
+    }
+
+    for name in ["Wheat", "Rice", "ann", "bo", "Farming", "Flood", "Kiruna", "Troll"] {
+      expect found_by(tab, name) == all_rows.filter(row => row.contains(name))
+    }
+  })
+}
+
 fn found_by(tab: BrowserTab, search: Str) -> List<Text> {
   tab.type("Search", search)
   wait(1s)
