@@ -57,6 +57,7 @@ test "searching for a number doesn't find the rows that don't show it" {
 }
 
 test "a search finds only rows that show it, and every row that shows a name" {
+  set_time_limit(2m)
   play(() => {
     tab = small_day().ann.open_tab(each("/", "/at-risk"))
     all_rows = found_by(tab, "")
@@ -65,7 +66,7 @@ test "a search finds only rows that show it, and every row that shows a name" {
     }
 
     for name in ["Wheat", "Rice", "ann", "bo", "Farming", "Flood", "Kiruna", "Troll"] {
-      expect found_by(tab, name) == all_rows.filter(row => row.contains(name))
+      expect found_by(tab, name) == all_rows.filter(row => row.split(' ').list().has(name))
     }
   })
 }

@@ -15,7 +15,7 @@ pub view PictureTable(pictures: List<Delivery>, day: time.Date?, empty: Str) {
     data_table.column("desk", "Desk", options: @desks),
     data_table.column("taken", "Taken", searchable: false),
     data_table.column("size", "Size"),
-    data_table.column("arrives", "On the ground", also_shows: ["station"]),
+    data_table.column("arrives", "On the ground", searchable: false, also_shows: ["station"]),
     data_table.column("promised", "Promised", searchable: false),
     data_table.column("standing", "Outlook", options: @standings),
   ]
