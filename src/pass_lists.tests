@@ -42,6 +42,14 @@ test "one bad row is named, and nothing is added" {
   })
 }
 
+test "a blank line between two days counts toward a bad row's number" {
+  play(() => {
+    pasted = "Kiruna, 2027-03-01 10:00, 8, 4\n\nKiruna, 2027-03-02 10:00, 8, 4\nTroll, noon, 8, 4"
+    expect member("gus", :coordinator).send(Server.pass_lists.add(pasted)) fails e
+      and e.message == "Row 4: Write the start like 2027-03-01 14:05."
+  })
+}
+
 test "a planner can't paste contacts" {
   play(() => {
     pasting = Server.pass_lists.add("Kiruna, 2027-03-01 10:00, 8, 4")
