@@ -57,4 +57,5 @@ The brief leaves these open. Each has the answer that the app gives today.
   so. If it would miss its promise by more than the form showed, the save is refused until they look
   again. The same goes for a change.
 - The count beside "At risk" is of a planner's own desk, and for anyone else of every desk.
-- A pasted list of contacts is added whole, or not at all.
+- A pasted list of contacts is added whole, or not at all. Blank rows are skipped, but count toward
+  the number of a row that's refused.

@@ -14,11 +14,11 @@ export mutation add(user: User, edit db: State, edit tx: Tx, pasted: Text) -> In
   viewer = Viewer(user, tx.now)
   viewer.check_runs_the_ground()
   pasted_rows = rows_in(pasted)
-  for i, cells in pasted_rows {
+  for (number, cells) in pasted_rows {
     invariant db.has_time_for_changes(old db)
 
     contact = contacts.checked(db, viewer, tx.new_id(), entry_in(cells)) catch refusal {
-      fail calls.invalid("Row {i + 1}: {refusal.message}", field: "pasted")
+      fail calls.invalid("Row {number}: {refusal.message}", field: "pasted")
     }
 
     db.add_contact(contact)
@@ -32,8 +32,15 @@ export mutation add(user: User, edit db: State, edit tx: Tx, pasted: Text) -> In
   pasted_rows.size
 }
 
-fn rows_in(pasted: Str) -> List<List<Text>> {
-  found = csv.rows(pasted.trim(), if pasted.has('\t') { '\t' } else { ',' }) catch problem {
+// Each row comes with the number that a spreadsheet gives it, which counts blank lines.
+fn rows_in(pasted: Str) -> List<(Int, List<Text>)> {
+  var reader = csv.reader(pasted.trim_end(), if pasted.has('\t') { '\t' } else { ',' })
+  var found = List<(Int, List<Text>)>()
+  {
+    while reader.next() {
+      if reader.row.any(cell => not cell.is_blank()) { found.push((reader.row_number, reader.row)) }
+    }
+  } catch problem {
     fail calls.invalid("Line {problem.line} can't be read. Check its quotes.", field: "pasted")
   }
 

@@ -50,6 +50,12 @@ test "a blank line between two days counts toward a bad row's number" {
   })
 }
 
+test "rows with nothing in them are skipped, but counted" {
+  expect rows_in("\n \na,b\n,\nc\n  ") == [(3, ["a", "b"]), (5, ["c"])]
+  expect rows_in("\t\r\n\ta,b\r\n") == [(2, ["", "a,b"])]
+  expect rows_in("\n\n\"a") fails e and e.message.starts_with("Line 3 ")
+}
+
 test "a planner can't paste contacts" {
   play(() => {
     pasting = Server.pass_lists.add("Kiruna, 2027-03-01 10:00, 8, 4")
