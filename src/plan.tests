@@ -152,3 +152,25 @@ test "bumping makes a plan fit, and takes out only what has to go" (
     expect not fitted.with_picture(bumped).fits_from(0)
   }
 }
+
+// ## A long history
+// A plan is read from when the recorder was last empty, which may be years ago. These tests run out
+// of time if the work grows as the pictures times the contacts.
+
+const orbit_minutes = 96
+const orbits_in_five_years = 5 * 365 * 15
+
+// Each orbit takes five pictures and sends just as much, so one is always left on board.
+pub fn never_empty() -> Plan {
+  shots = orbits_in_five_years * 5 + 1
+  Plan(
+    List.filled_by(shots, i => picture(i.zero_pad(6), max(i - 1, 0) / 5 * orbit_minutes, 20)),
+    List.filled_by(orbits_in_five_years, i => contact("{i}", i * orbit_minutes + 50)),
+    300,
+  )
+}
+
+test "a save can still be checked after five years in which the recorder was never empty" {
+  plan = never_empty()
+  expect plan.empty_minutes() == [0] and plan.fits_from(0)
+}
