@@ -6,7 +6,7 @@ import ./crew { at, member, pass, rows_of, small_day }
 import ./ground { lose_two_stations }
 import ./main { play }
 import ./pictures { withdrawing }
-import ./plan { FewMinutes, Gap, SmallRate, SmallSize, play_out, small_plan }
+import ./plan { FewMinutes, Gap, SmallRate, SmallSize, never_empty, play_out, small_plan }
 
 with scenarios, test_tabs
 
@@ -140,4 +140,9 @@ test "a picture's legs are what the recorder sends of it, in order" (
   legs = current.queue()
     .flat_map(turn => legs_of(turn, current).map(leg => ((turn.picture.id, leg.id), leg.amount)))
   expect legs == sent.keys().map(ids => (ids, sent[ids]))
+}
+
+test "legs can be worked out after five years in which the recorder was never empty" {
+  current = never_empty()
+  expect legs_of(current.turn_of("100000"), current).map(leg => leg.id) == ["20000"]
 }

@@ -1,4 +1,4 @@
-import ./plan { FewMinutes, Gap, Playback, SmallRate, SmallSize, play_out, small_plan }
+import ./plan { FewMinutes, Gap, Playback, SmallRate, SmallSize, never_empty, play_out, small_plan }
 
 test "a contact's shares are what the recorder sends in it, in order" (
   shots: List<(Gap, SmallSize)>,
@@ -14,4 +14,10 @@ test "a contact's shares are what the recorder sends in it, in order" (
       expect share.is_last == (arrived.get(share.id)?.contact == contact)
     }
   }
+}
+
+test "every load can be worked out after five years in which the recorder was never empty" {
+  current = never_empty()
+  queue = current.queue()
+  expect current.contacts.all(contact => shares_of(contact, current, queue).size == 5)
 }

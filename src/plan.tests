@@ -1,4 +1,6 @@
+import ./charts { Chart }
 import ./rows { ContactMinutes, Rate, Title, Volume }
+import ./slips
 
 pub fn picture(id: Title, taken: Minute, size: Volume, promised: Minute = 1000) -> Picture {
   Picture { id, title: id, desk: :farming, planner_id: "ann", taken, size, promised }
@@ -154,8 +156,8 @@ test "bumping makes a plan fit, and takes out only what has to go" (
 }
 
 // ## A long history
-// A plan is read from when the recorder was last empty, which may be years ago. These tests run out
-// of time if the work grows as the pictures times the contacts.
+// A plan is read from when the recorder was last empty, which may be years ago. These tests don't
+// finish if the work grows as the pictures times the contacts.
 
 const orbit_minutes = 96
 const orbits_in_five_years = 5 * 365 * 15
@@ -173,4 +175,18 @@ pub fn never_empty() -> Plan {
 test "a save can still be checked after five years in which the recorder was never empty" {
   plan = never_empty()
   expect plan.empty_minutes() == [0] and plan.fits_from(0)
+}
+
+test "a change can still be forecast, and the plan made to fit it" {
+  plan = never_empty()
+  fitted = plan.without_contact("0").with_capacity(200).without_overflow(0)
+  expect fitted.pictures.size == plan.pictures.size - 1
+
+  // Each is worse off, apart from the last, which had no contact anyway.
+  expect slips.between_plans(plan, fitted, none).size == plan.pictures.size - 1
+}
+
+test "a day can still be charted" {
+  (plan, end) = (never_empty(), orbits_in_five_years * orbit_minutes)
+  expect plan.on_board(end) == 20 and Chart(plan, end - 15 * orbit_minutes, end, 0).bands.size == 76
 }
