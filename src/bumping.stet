@@ -48,7 +48,7 @@ pub fn Plan.without_overflow(self, now: Minute) -> Plan {
     proof newest_fits_from_then_on(kept, picture, @contacts, now, @capacity.units)
 
     mark = @last_mark_of(picture, last_mark)
-    if picture.taken > now and mark - mark_at(@contacts, picture.taken) > @capacity { continue }
+    if picture.taken > now and mark - @mark_at(picture.taken) > @capacity { continue }
     kept.push(picture)
     last_mark = mark
   }

@@ -3,7 +3,6 @@
 import ../share/desks { Desk }
 import ../share/sizes { Gigabytes }
 import ../share/utc { Minute, minutes_per_day }
-import ./downlink { mark_at }
 import ./plan { Plan, Turn }
 import ./recorder_model { level, marks_give_levels }
 import ./rows { Contact, Picture }
@@ -35,9 +34,10 @@ pub fn Chart.new(plan: Plan, start: Minute, end: Minute, now: Minute) -> Chart {
     }
   }
 
-  bands = plan.turns_during(start, end).map(turn => band_of(turn, plan, start, end))
-  passes = plan.contacts_during(start, end)
-    .map(it => Pass { id: it.id, station: it.station, starts: it.starts, ends: it.ends() })
+  passing = plan.contacts_during(start, end)
+  bands = plan.turns_during(start, end).map(turn => band_of(turn, plan, passing, start, end))
+  passes =
+    passing.map(it => Pass { id: it.id, station: it.station, starts: it.starts, ends: it.ends() })
   Chart { start, end, now, capacity: plan.capacity, bands, passes }
 }
 
@@ -62,13 +62,13 @@ spec fn are_edges_of(plan: Plan, i: Int, edges: Edges) -> Bool {
     and edges.top.units == level(plan.pictures[..i + 1], plan.contacts, edges.minute)
 }
 
-fn band_of(turn: Turn, plan: Plan, start: Minute, end: Minute) -> Band {
+fn band_of(turn: Turn, plan: Plan, passing: [Contact], start: Minute, end: Minute) -> Band {
   claim every i in 0..plan.pictures.size {
     if plan.has_marks_of(i, turn) { is_band_of(plan, i, result) }
   }
 
   Picture { id, title, desk, size, .. } = turn.picture
-  edges = bends(turn, plan.contacts, start, end).map(minute => edges_at(turn, plan, minute))
+  edges = bends(turn, plan, passing, start, end).map(minute => edges_at(turn, plan, minute))
   Band { id, title, desk, size, edges }
 }
 
@@ -79,24 +79,24 @@ fn edges_at(turn: Turn, plan: Plan, minute: Minute) -> Edges {
     marks_give_levels(plan.pictures, plan.contacts, i, minute)
   }
 
-  mark = mark_at(plan.contacts, minute)
+  mark = plan.mark_at(minute)
   Edges { minute, bottom: max(turn.first_mark - mark, 0), top: max(turn.last_mark - mark, 0) }
 }
 
-// The minutes at which a band begins, bends or ends, in order.
-fn bends(turn: Turn, contacts: [Contact], start: Minute, end: Minute) -> List<Minute> {
+// The minutes at which a band begins, bends or ends, in order. `passing` has the chart's contacts.
+fn bends(turn: Turn, plan: Plan, passing: [Contact], start: Minute, end: Minute) -> List<Minute> {
   claim every minute in result { minute >= turn.picture.taken and start <= minute <= end }
 
   (first, last) = (max(turn.picture.taken, start), min(turn.arrival?.minute else end, end))
   var minutes = Set.of([first, last])
-  for contact in contacts.filter(it => it.starts < last and it.ends() > first) {
+  for contact in passing.filter(it => it.starts < last and it.ends() > first) {
     minutes.add(contact.starts)
     minutes.add(contact.ends())
   }
 
   // An edge may reach the floor partway through a minute, so it bends at both ends of that minute.
   for mark in [turn.first_mark, turn.last_mark].filter(it => it > 0) {
-    landing = downlink.arrival_at(contacts, mark) else continue
+    landing = plan.arrival_at(mark) else continue
     minutes.add(landing.minute - 1)
     minutes.add(landing.minute)
   }

@@ -5,7 +5,6 @@ import ../share/sizes { Gigabytes }
 import ../share/utc { Minute, minutes_per_day }
 import ./charts { Chart }
 import ./deliveries { Delivery }
-import ./downlink { mark_at }
 import ./loads { Load }
 import ./plan { Peak }
 import ./state { State, Viewer }
@@ -34,7 +33,7 @@ export query one(user: User, db: State, now: Now, chosen: time.Date?) -> Day {
   whole = db.plan_between(viewer, start, end)
   current = whole.taken_before(end)
   turns = current.turns_during(start, end)
-  (start_mark, end_mark) = (mark_at(current.contacts, start), mark_at(current.contacts, end))
+  (start_mark, end_mark) = (current.mark_at(start), current.mark_at(end))
   Day {
     date,
     now: viewer.now,

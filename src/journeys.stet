@@ -4,7 +4,6 @@ import ../share/sizes { Gigabytes }
 import ../share/utc { Minute, minutes_per_day }
 import ./charts { Chart }
 import ./deliveries { Delivery }
-import ./downlink { mark_at }
 import ./pictures { PictureEntry }
 import ./plan { Plan, Turn }
 import ./recorder_model { sent_in }
@@ -35,7 +34,7 @@ export query one(user: User, db: State, now: Now, id: Text) -> Journey {
     picture: Delivery(db, viewer, picture, turn?.arrival),
     entry: PictureEntry(picture),
     may_change: viewer.why_not_change(picture) is none,
-    queued_behind: turn.map(it => it.first_mark - mark_at(current.contacts, picture.taken)) else 0,
+    queued_behind: turn.map(it => it.first_mark - current.mark_at(picture.taken)) else 0,
     legs: turn.map(it => legs_of(it, current)) else [],
     chart: Chart.around(current, picture.taken, turn?.arrival?.minute, viewer.now),
   }
@@ -46,18 +45,19 @@ fn legs_of(turn: Turn, current: Plan) -> List<Leg> {
     if current.is_sound() and current.has_marks_of(i, turn) { are_legs_of(current, i, result) }
   }
 
-  legs = current.contacts.map(contact => {
-    amount = current.amount_sent(turn, contact, mark_at(current.contacts, contact.starts))
-    Leg {
-      id: contact.id,
-      station: contact.station,
-      starts: contact.starts,
-      ends: contact.ends(),
-      amount,
-    }
-  })
+  current.contacts.map(contact => leg_in(contact, turn, current)).filter(leg => leg.amount > 0)
+}
 
-  legs.filter(leg => leg.amount > 0)
+fn leg_in(contact: Contact, turn: Turn, current: Plan) -> Leg {
+  claim every i in 0..current.pictures.size {
+    if current.is_sound() and current.contacts.has(contact) and current.has_marks_of(i, turn) {
+      is_leg_of(current, i, contact, result)
+    }
+  }
+
+  Contact { id, station, starts, .. } = contact
+  amount = current.amount_sent(turn, contact, current.mark_at(starts))
+  Leg { id, station, starts, ends: contact.ends(), amount }
 }
 
 // There's one leg for each contact that sends some of the picture, and it says how much.

@@ -3,9 +3,8 @@ import fields
 import ../share/desks { Desk }
 import ../share/sizes { Gigabytes }
 import ../share/utc { Minute }
-import ./downlink { mark_at }
 import ./plan { Plan, Turn }
-import ./recorder_model { marks_give_levels, sent_in, unsent }
+import ./recorder_model { marks_give_levels, sent_in, tape, tape_across_a_contact, unsent }
 import ./rows { Contact }
 import ./state { Viewer }
 
@@ -57,17 +56,40 @@ fn shares_of(contact: Contact, plan: Plan, queue: [Turn]) -> List<Share> {
   require contact.starts <= Int.max_value() - contact.minutes  // Its end is a Minute too.
   proved require queue.size == plan.pictures.size
   proved require every i, turn in queue { plan.is_turn_of(i, turn) and plan.has_marks_of(i, turn) }
+  proved require every j in 0..queue.size {
+    every i in 0..j { queue[i].last_mark <= queue[j].first_mark }
+  }
+
   claim if plan.is_sound() and plan.contacts.has(contact) {
     are_shares_of(plan, plan.pictures.size, contact, result)
   }
 
-  mark = mark_at(plan.contacts, contact.starts)
+  mark = plan.mark_at(contact.starts)
+  end_mark = mark + contact.can_send()
+  first = queue.partition_point(it => it.last_mark <= mark)
+  end = queue.partition_point(it => it.first_mark < end_mark)
+  prove every i in end..queue.size { queue[i].first_mark >= queue[end].first_mark }
+  prove every i in 0..first { queue[i].last_mark <= queue[first - 1].last_mark }
+  prove every i in end..queue.size {
+    queue[i].first_mark.units >= mark.units + contact.rate.units * contact.minutes
+  }
+
+  prove every i in 0..first { queue[i].last_mark <= mark }
+  prove every i, turn in queue {
+    if plan.is_sound() and plan.contacts.has(contact) and not (first <= i < end) {
+      sent_in(plan.pictures, plan.contacts, i, contact) == 0
+    }
+  } by {
+    sends_only_its_own_stretch(plan, i, turn, contact)
+  }
+
   var shares = List<Share>()
-  for at, turn in queue {
+  for at in first..end {
     invariant if plan.is_sound() and plan.contacts.has(contact) {
       are_shares_of(plan, at, contact, shares)
     }
 
+    turn = queue[at]
     amount = plan.amount_sent(turn, contact, mark)
     if amount == 0 { continue }
     picture = turn.picture
@@ -110,6 +132,22 @@ spec fn is_share_of(plan: Plan, i: Int, contact: Contact, share: Share) -> Bool 
     and share.amount > 0
     and share.amount.units == sent_in(plan.pictures, plan.contacts, i, contact)
     and share.is_last == (left == 0)
+}
+
+// A contact sends nothing of a picture whose turn is all before it, or all after it.
+proof fn sends_only_its_own_stretch(plan: Plan, i: Int, turn: Turn, contact: Contact) {
+  require 0 <= i < plan.pictures.size and plan.has_marks_of(i, turn)
+  require plan.is_sound() and plan.contacts.has(contact)
+
+  spec mark = tape(plan.contacts, contact.starts)
+  claim if turn.last_mark.units <= mark
+      or turn.first_mark.units >= mark + contact.rate.units * contact.minutes {
+    sent_in(plan.pictures, plan.contacts, i, contact) == 0
+  }
+
+  tape_across_a_contact(plan.contacts, contact)
+  marks_give_levels(plan.pictures, plan.contacts, i, contact.starts)
+  marks_give_levels(plan.pictures, plan.contacts, i, contact.starts + contact.minutes)
 }
 
 // Of the contacts that send some of a picture, its arrival names the one that leaves none.

@@ -3,7 +3,7 @@ part bumping
 
 import ../share/sizes { Gigabytes }
 import ../share/utc { Minute }
-import ./downlink { Arrival, mark_at }
+import ./downlink { Arrival, are_start_marks }
 import ./recorder_model {
   are_apart, are_one_at_a_time, end_mark, is_earliest_first, is_oldest_first, level,
   marks_give_levels, newest_fits_from_then_on, next_picture, sent_in, share_no_minute, start_mark,
@@ -16,8 +16,10 @@ pub type Plan {
   pub readonly pictures: List<Picture>,
   pub readonly contacts: List<Contact>,
   pub readonly capacity: Gigabytes,
+  start_marks: List<Gigabytes>,
 }
   claim is_in_turn(@pictures) and is_earliest_first(@contacts)
+  claim are_start_marks(@start_marks, @contacts)
 
 // Ids sort in the order that they were made, so they settle a tie between two pictures.
 pub spec fn is_in_turn(pictures: [Picture]) -> Bool {
@@ -42,9 +44,11 @@ pub fn Plan.new(pictures: [Picture], contacts: [Contact], capacity: Gigabytes) -
   claim result.capacity == capacity
   claim if are_apart(contacts) and have_own_ids(pictures, contacts) { result.is_sound() }
 
+  in_order = contacts.sorted_by(contact => contact.starts)
   Plan {
+    start_marks: downlink.start_marks(in_order),
     pictures: pictures.sorted_by(picture => (picture.taken, picture.id[..])),
-    contacts: contacts.sorted_by(contact => contact.starts),
+    contacts: in_order,
     capacity,
   }
 }
@@ -88,7 +92,8 @@ pub fn Plan.without_contact(self, id: Str) -> Plan {
   claim result.pictures == @pictures and result.capacity == @capacity
   claim if @is_sound() { result.is_sound() }
 
-  Plan { ..self, contacts: @contacts.filter(contact => contact.id != id) }
+  others = @contacts.filter(contact => contact.id != id)
+  Plan { ..self, start_marks: downlink.start_marks(others), contacts: others }
 }
 
 pub fn Plan.with_capacity(self, capacity: Gigabytes) -> Plan {
@@ -111,6 +116,16 @@ pub fn Plan.taken_before(self, minute: Minute) -> Plan {
 
 pub fn Plan.contacts_during(self, start: Minute, end: Minute) -> List<Contact> {
   @contacts.filter(contact => contact.starts < end and contact.ends() > start)
+}
+
+pub fn Plan.mark_at(self, minute: Minute) -> Gigabytes {
+  claim result.units == tape(@contacts, minute)
+
+  downlink.mark_at(@contacts, @start_marks, minute)
+}
+
+pub fn Plan.arrival_at(self, mark: Gigabytes) -> Arrival? {
+  downlink.arrival_at(@contacts, @start_marks, mark)
 }
 
 // A picture's turn on the downlink, which is the stretch of tape between two marks.
@@ -151,7 +166,7 @@ pub fn Plan.queue(self) -> List<Turn> {
     proof next_picture(@pictures, @contacts, i)
 
     last_mark = @last_mark_of(picture, last_mark)
-    arrival = downlink.arrival_at(@contacts, last_mark)
+    arrival = @arrival_at(last_mark)
     turns.push(Turn { picture, first_mark: last_mark - picture.size, last_mark, arrival })
   }
 
@@ -266,7 +281,7 @@ pub spec fn Plan.is_on_board_during(self, i: Int, start: Minute, end: Minute) ->
 
 // A picture starts down once it has been taken, and the one ahead of it has all gone.
 fn Plan.last_mark_of(self, picture: Picture, mark_ahead: Gigabytes) -> Gigabytes {
-  max(mark_ahead, mark_at(@contacts, picture.taken)) + picture.size
+  max(mark_ahead, @mark_at(picture.taken)) + picture.size
 }
 
 // What the recorder holds in this minute, including any picture that's taken in it.
@@ -286,7 +301,7 @@ pub fn Plan.on_board(self, minute: Minute) -> Gigabytes {
     if picture.taken <= minute { last_mark = @last_mark_of(picture, last_mark) }
   }
 
-  max(last_mark - mark_at(@contacts, minute), 0)
+  max(last_mark - @mark_at(minute), 0)
 }
 
 pub data Peak { minute: Minute, on_board: Gigabytes }
@@ -314,7 +329,7 @@ pub fn Plan.peak_from(self, since: Minute) -> Peak {
 
     last_mark = @last_mark_of(picture, last_mark)
     minute = max(picture.taken, since)
-    on_board = last_mark - mark_at(@contacts, minute)
+    on_board = last_mark - @mark_at(minute)
     if on_board > peak.on_board { peak = Peak { minute, on_board } }
   }
 
@@ -337,6 +352,6 @@ pub fn Plan.empty_minutes(self) -> List<Minute> {
     }
   }
 
-  unhindered = @queue().filter(turn => turn.first_mark == mark_at(@contacts, turn.picture.taken))
+  unhindered = @queue().filter(turn => turn.first_mark == @mark_at(turn.picture.taken))
   unhindered.map(turn => turn.picture.taken)
 }

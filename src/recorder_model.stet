@@ -225,6 +225,18 @@ pub proof fn tape_has_ends(contacts: [Contact], minute: Minute) {
   if contacts.size > 0 { tape_has_ends(contacts[..contacts.size - 1], minute) }
 }
 
+// Contacts that are over count in full, and those that haven't begun don't count.
+pub proof fn tape_in_three_parts(contacts: [Contact], over: Int, begun: Int, minute: Minute) {
+  require 0 <= over <= begun <= contacts.size
+  require contacts[..over].all(it => it.starts + it.minutes <= minute)
+  require contacts[begun..].all(it => minute <= it.starts)
+  claim tape(contacts, minute) == whole_tape(contacts[..over]) + tape(contacts[over..begun], minute)
+
+  tape_has_ends(contacts[..over], minute)
+  tape_has_ends(contacts[begun..], minute)
+  prove contacts == contacts[..over] + contacts[over..begun] + contacts[begun..]
+}
+
 // The tape passes a mark in the contact at `i` just when that contact has sent as much.
 pub proof fn tape_within_a_contact(contacts: [Contact], i: Int, amount: Int, minute: Minute) {
   require are_one_at_a_time(contacts) and 0 <= i < contacts.size
