@@ -5,7 +5,7 @@ import ../share/desks { Desk }
 import ../share/utc { Minute }
 import ./account
 import ./plan { Plan }
-import ./slips { Fate, Slip, is_unharmed, misses }
+import ./slips { Fate, Slip, is_fate_in, is_unharmed, misses }
 import ./state { State }
 
 pub data Delay {
@@ -87,11 +87,16 @@ pub fn accepted_harm(db: State, found: [Slip], accepted: [Delay]) -> List<Delay>
   cost.broken
 }
 
-// Rule 4, from the side of whoever planned one of the other pictures.
+// Rule 4, from the side of whoever planned one of the other pictures. Accepting that it's a few
+// minutes late doesn't let it be later, or be bumped.
 pub spec fn harms_only(delays: [Delay], before: Plan, after: Plan, changed_id: Str?) -> Bool {
   every picture in before.pictures {
     picture.id == changed_id
       or is_unharmed(picture, before, after)
-      or delays.any(delay => delay.id == picture.id)
+      or delays.any(
+        delay => delay.id == picture.id
+          and delay.promised == picture.promised
+          and is_fate_in(after, picture.id, delay.becomes)
+      )
   }
 }

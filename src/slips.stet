@@ -94,6 +94,10 @@ pub fn between_plans(before: Plan, after: Plan, changed_id: Str?) -> List<Slip> 
     }
   }
 
+  claim every slip in result {
+    if after.is_sound() { is_fate_in(after, slip.picture.id, slip.becomes) }
+  }
+
   (old_queue, new_queue) = (before.queue(), after.queue())
   prove if before.is_sound() { are_deliveries_of(before, old_queue) } by {
     queue_gives_deliveries(before, old_queue)
@@ -112,6 +116,12 @@ pub spec fn is_unharmed(picture: Picture, before: Plan, after: Plan) -> Bool {
     if minute >= picture.promised and before.delivers_by(picture.id, minute) {
       after.delivers_by(picture.id, minute)
     }
+  }
+}
+
+pub spec fn is_fate_in(plan: Plan, id: Str, fate: Fate) -> Bool {
+  plan.has_picture(id) == (fate is not :bumped) and every minute: Int {
+    plan.delivers_by(id, minute) == (fate is :arrives(first) and first <= minute)
   }
 }
 
