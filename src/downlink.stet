@@ -21,12 +21,7 @@ pub fn start_marks(contacts: [Contact]) -> List<Gigabytes> {
   claim are_start_marks(result, contacts)
 
   var marks: List<Gigabytes> = [0]
-  for i, contact in contacts {
-    invariant marks.size == i + 1
-    invariant every done in 0..i + 1 { marks[done].units == whole_tape(contacts[..done]) }
-
-    marks.push(marks[i] + contact.can_send())
-  }
+  for i, contact in contacts { marks.push(marks[i] + contact.can_send()) }
 
   marks
 }

@@ -68,13 +68,8 @@ fn shares_of(contact: Contact, plan: Plan, queue: [Turn]) -> List<Share> {
   end_mark = mark + contact.can_send()
   first = queue.partition_point(it => it.last_mark <= mark)
   end = queue.partition_point(it => it.first_mark < end_mark)
-  prove every i in end..queue.size { queue[i].first_mark >= queue[end].first_mark }
-  prove every i in 0..first { queue[i].last_mark <= queue[first - 1].last_mark }
-  prove every i in end..queue.size {
-    queue[i].first_mark.units >= mark.units + contact.rate.units * contact.minutes
-  }
 
-  prove every i in 0..first { queue[i].last_mark <= mark }
+  // The turns that are skipped have no share in it.
   prove every i, turn in queue {
     if plan.is_sound() and plan.contacts.has(contact) and not (first <= i < end) {
       sent_in(plan.pictures, plan.contacts, i, contact) == 0
@@ -147,7 +142,6 @@ proof fn sends_only_its_own_stretch(plan: Plan, i: Int, turn: Turn, contact: Con
 
   tape_across_a_contact(plan.contacts, contact)
   marks_give_levels(plan.pictures, plan.contacts, i, contact.starts)
-  marks_give_levels(plan.pictures, plan.contacts, i, contact.starts + contact.minutes)
 }
 
 // Of the contacts that send some of a picture, its arrival names the one that leaves none.

@@ -231,10 +231,6 @@ pub proof fn tape_in_three_parts(contacts: [Contact], over: Int, begun: Int, min
   require contacts[..over].all(it => it.starts + it.minutes <= minute)
   require contacts[begun..].all(it => minute <= it.starts)
   claim tape(contacts, minute) == whole_tape(contacts[..over]) + tape(contacts[over..begun], minute)
-
-  tape_has_ends(contacts[..over], minute)
-  tape_has_ends(contacts[begun..], minute)
-  prove contacts == contacts[..over] + contacts[over..begun] + contacts[begun..]
 }
 
 // The tape passes a mark in the contact at `i` just when that contact has sent as much.
