@@ -120,8 +120,10 @@ fn Trial.put_picture(edit self, saved: Picture?, shot: Picture) {
   }
 
   // A picture that's on time needs no forecast, and a late one needs one that's no better than it.
+  // Saving a picture just as it was changes nothing, so that needs none either.
   is_on_time = arrives is some(minute) and minute <= real(shot.promised)
-  if not is_on_time {
+  needs_forecast = not is_on_time and saved != shot
+  if needs_forecast {
     too_hopeful = Fate.arrives((arrives else Int.max_value()) - 1)
     for shown in [none, some(too_hopeful)] {
       expect @save_picture(saved, shot, broken, shown) fails e
@@ -129,7 +131,8 @@ fn Trial.put_picture(edit self, saved: Picture?, shot: Picture) {
     }
   }
 
-  @ids[shot.id] = @save_picture(saved, shot, broken, if is_on_time { none } else { forecast.fate })
+  seen: Fate? = if needs_forecast { forecast.fate } else { none }
+  @ids[shot.id] = @save_picture(saved, shot, broken, seen)
   @model = next
 }
 
