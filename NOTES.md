@@ -11,7 +11,21 @@ The brief leaves these open. Each has the answer that the app gives today.
   says, so the coordinator isn't refused. Each picture that would find no room at its time is
   *bumped*: it leaves the plan, and waits for its desk to plan it again. No desk has priority.
 - **What if a past contact failed?** The app has no telemetry, and takes the past to have gone as
-  planned. There's no way to say otherwise yet.
+  planned. There's no way to say otherwise yet, even of a contact that's under way. The real recorder
+  then holds more than the app shows, so a picture that would overfill it can be accepted.
+- **Should a planner be warned about a colleague's picture that has no contact yet?** They aren't. Bo
+  can put 100 GB ahead of Ann's waiting picture, and is told that nothing would be made late. When
+  the contacts are entered, hers may be late because of his, and nobody has accepted that. A warning
+  would come for every picture that's planned beyond the last contact.
+- **Should a past day keep the capacity that it had?** It's charted against today's. After the
+  recorder shrinks, a day that fitted is drawn as overfilled, with "0 GB free". Mending that means
+  saving each capacity with its time.
+- **Should changing a colleague's own picture count as harming it?** Anyone on its desk, or a lead,
+  can move it or its promise. The form shows if it would be late, but there's no box to tick, and the
+  log has the change and not the broken promise.
+- **Will one change ever harm more than about 10,000 pictures?** Each is sent back to be accepted, and
+  a request can't be over 2 MB, so that change is refused as too large, even for the coordinator.
+  Raising `max_body` in src/routes.stet would let visitors send more too.
 
 ## Rules that always hold
 
@@ -43,19 +57,22 @@ The brief leaves these open. Each has the answer that the app gives today.
 - Sizes are in gigabytes, to one decimal place.
 - A picture takes up all of its room in the minute that it's taken. If a contact is under way, it can
   start down at once.
-- Pictures in the same minute go down in the order that they were first added.
+- Pictures in the same minute go down in the order that they were first added, even if one was moved
+  there later.
 - A contact frees room steadily as it sends, even for a picture that it doesn't finish.
 - A picture that arrives in the very minute that it was promised for is on time.
 - A picture that no contact finishes is accepted if it fits, and is shown as having no contact yet.
 - Nothing is planned or promised more than 90 days ahead, and a contact lasts at most 180 minutes.
 - The recorder holds 300 GB until the coordinator says otherwise. It can't be set below what's on
-  board at that moment. Past days are charted against today's capacity.
+  board at that moment.
 - A picture has to be promised for later than it's taken.
 - The warning covers the planner's own desk too, a late picture that would get later, and one that
   would be pushed past the last contact.
 - A planner may add a picture that will itself be late, or have no contact, once the form has said
   so. If it would miss its promise by more than the form showed, the save is refused until they look
   again. The same goes for a change.
+- A withdrawal is stopped if the picture has been changed, bumped or planned again since it was shown.
+- A search of the pictures doesn't look at their times.
 - The count beside "At risk" is of a planner's own desk, and for anyone else of every desk.
 - A pasted list of contacts is added whole, or not at all. Blank rows are skipped, but count toward
   the number of a row that's refused.
