@@ -3,13 +3,6 @@
 ## Open questions
 The brief leaves these open. Each has the answer that the app gives today.
 
-- **What is "promised"?** A time that the planner enters with the picture, by which they've told
-  their customer it will be on the ground. It isn't the arrival that the app first worked out.
-- **May a planner make a colleague late?** Yes, since the brief only refuses an overfill. They have
-  to accept each late picture first, and the activity log says that they did.
-- **What if a contact is lost, and the plan no longer fits?** A station can fail whatever the plan
-  says, so the coordinator isn't refused. Each picture that would find no room at its time is
-  *bumped*: it leaves the plan, and waits for its desk to plan it again. No desk has priority.
 - **What if a past contact failed?** The app has no telemetry, and takes the past to have gone as
   planned. There's no way to say otherwise yet, even of a contact that's under way. The real recorder
   then holds more than the app shows, so a picture that would overfill it can be accepted.
@@ -23,9 +16,6 @@ The brief leaves these open. Each has the answer that the app gives today.
 - **Should changing a colleague's own picture count as harming it?** Anyone on its desk, or a lead,
   can move it or its promise. The form shows if it would be late, but there's no box to tick, and the
   log has the change and not the broken promise.
-- **Will one change ever harm more than about 10,000 pictures?** Each is sent back to be accepted, and
-  a request can't be over 2 MB, so that change is refused as too large, even for the coordinator.
-  Raising `max_body` in src/routes.stet would let visitors send more too.
 
 ## Rules that always hold
 
@@ -65,7 +55,12 @@ The brief leaves these open. Each has the answer that the app gives today.
 - Nothing is planned or promised more than 90 days ahead, and a contact lasts at most 180 minutes.
 - The recorder holds 300 GB until the coordinator says otherwise. It can't be set below what's on
   board at that moment.
-- A picture has to be promised for later than it's taken.
+- A promise is the time that the planner enters with the picture, and not the arrival that the app
+  first worked out. It has to be later than the picture is taken.
+- A planner may make a colleague late, after accepting each late picture. The log says that they did.
+- The coordinator isn't refused when a lost contact leaves too little room. Each picture that would
+  find no room at its time is *bumped*: it leaves the plan, and waits for its desk to plan it again.
+  No desk has priority.
 - The warning covers the planner's own desk too, a late picture that would get later, and one that
   would be pushed past the last contact.
 - A planner may add a picture that will itself be late, or have no contact, once the form has said
