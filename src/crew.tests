@@ -37,6 +37,10 @@ pub fn shot(
   PictureEntry { title, desk, taken: at(clock), size, promised: at(promised) }
 }
 
+pub fn wheat_of(size: Volume) -> PictureEntry {
+  shot("Wheat", :farming, "10:00", size, promised: "12:00")
+}
+
 // Ann plans for farming and Bo for flood, and Gus is the coordinator. The rest are pictures' ids.
 pub data SmallDay {
   ann: TestClient,
@@ -57,7 +61,7 @@ pub fn small_day() -> SmallDay {
     gus.send(Server.contacts.add(entry))
   }
 
-  wheat = ann.send(adding(shot("Wheat", :farming, "10:00", 60, promised: "12:00")))
+  wheat = ann.send(adding(wheat_of(60)))
   delta = bo.send(adding(shot("Delta", :flood, "10:30", 80, promised: "11:30")))
   rice = ann.send(adding(shot("Rice", :farming, "22:00", 170.5)))
   SmallDay { ann, bo, gus, wheat, delta, rice }

@@ -1,7 +1,8 @@
 // A planner at the form for a new picture. crew.tests describes the day that they're adding to.
 import test_tabs { BrowserTab, css }
 import server/scenarios { TestClient, becomes_true, wait }
-import ./crew { member, rows_of, shot, small_day }
+import ./contacts
+import ./crew { member, pass, rows_of, shot, small_day, wheat_of }
 import ./days
 import ./main { play }
 import ./pictures { adding }
@@ -141,5 +142,58 @@ test "someone with no desk isn't offered the form" {
     expect not tab.is_visible("Add a picture")
     tab.visit("/pictures/new")
     expect tab.is_visible("Only a desk's planners can plan pictures.")
+  })
+}
+
+// ## Pictures that have no contact yet
+
+const all_clear = "Nothing else in the plan would be made late."
+
+// Opens the list of them, which has to be of just one.
+fn the_one_waiting(tab: BrowserTab) -> List<Text> {
+  expect not tab.is_visible(all_clear)
+  tab.click("1 picture with no contact yet would wait longer, and may turn out late")
+  tab.texts(css(".waiting li"))
+}
+
+test "a planner is told of a waiting picture that theirs goes ahead of, and needs no tick" {
+  play(() => {
+    _ = member("ann", :farming).send(adding(wheat_of(60)))
+    tab = filled_in(member("bo", :flood), "10:30", "100")
+    expect tab.is_visible(all_clear) and tab.count(css(".waiting")) == 0
+
+    tab.type("Taken at (UTC)", "2027-03-01T09:30")
+    expect the_one_waiting(tab)
+      == ["Wheat Farming · ann Would wait for 100 GB more Promised by 12:00"]
+    tab.click("Add to the plan")
+    tab.click("Activity")
+    expect tab.texts(css(".activity p")).map(line => Text(line.cut('(').0))
+      == ["bo added “Levee” ", "ann added “Wheat” "]
+  })
+}
+
+test "a waiting picture is only held up by what no contact sends, whoever causes that" {
+  play(() => {
+    gus = member("gus", :coordinator)
+    gus.send(Server.contacts.add(pass("Kiruna", "09:40", rate: 7)))
+    _ = member("ann", :farming).send(adding(wheat_of(60)))
+    tab = filled_in(member("bo", :flood), "09:30", "100")
+    expect the_one_waiting(tab)
+      == ["Wheat Farming · ann Would wait for 30 GB more Promised by 12:00"]
+
+    tab.type("Size (GB)", "70")
+    expect tab.is_visible(all_clear) and tab.count(css(".waiting")) == 0
+    tab.click("Add to the plan")
+
+    ground_tab = gus.open_tab("/contacts")
+    ground_tab.click("Cancel Kiruna, 1 Mar 09:40")
+    expect the_one_waiting(ground_tab)
+      == ["Wheat Farming · ann Would wait for 70 GB more Promised by 12:00"]
+    expect ground_tab.texts(css(".broken li"))
+      == ["Levee Flood · bo 09:50 → No contact Promised by 11:01"]
+    ground_tab.click("I accept this, in my name")
+    ground_tab.click("Cancel the contact")
+    ground_tab.click("Activity")
+    expect ground_tab.texts(css(".activity .danger")) == ["“Levee” was left with no contact"]
   })
 }
