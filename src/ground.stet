@@ -45,7 +45,7 @@ export query forecast(user: User, db: State, now: Now, proposal: Proposal?) -> G
   fitted = made_to_fit(proposed, viewer)
   GroundForecast {
     chart: Chart.around(fitted, minute, none, viewer.now),
-    impact: Impact(db, slips.between(current.queue(), fitted.queue())),
+    impact: Impact.between(db, current, fitted, none),
   }
 }
 

@@ -5,6 +5,7 @@ import ../share/desks { Desk }
 import ../share/utc { Minute }
 import ./account
 import ./plan { Plan }
+import ./recorder_model { backlog }
 import ./slips { Fate, Slip, is_fate_in, is_unharmed, misses }
 import ./state { State }
 
@@ -21,7 +22,29 @@ pub data Delay {
 // Those in `still_on_time` would come later than they do now, but by when they were promised.
 pub data Impact { broken: List<Delay>, still_on_time: List<Delay> }
 
-pub fn Impact.new(db: State, all_slips: [Slip]) -> Impact {
+// The page then says that nothing would be made late.
+spec fn Impact.is_all_clear(self) -> Bool { @broken.is_empty() }
+
+// What every forecast says about the other pictures.
+pub fn Impact.between(db: State, before: Plan, after: Plan, changed_id: Str?) -> Impact {
+  claim if before.is_sound() and after.is_sound() and result.is_all_clear() {
+    adds_to_no_backlog(before, after, changed_id)
+  }
+
+  Impact(db, slips.between(before.queue(), after.queue(), changed_id: changed_id))
+}
+
+spec fn adds_to_no_backlog(before: Plan, after: Plan, changed_id: Str?) -> Bool {
+  every i, was in before.pictures {
+    every j, picture in after.pictures {
+      if picture.id == was.id and picture.id != changed_id {
+        backlog(after.pictures, after.contacts, j) <= backlog(before.pictures, before.contacts, i)
+      }
+    }
+  }
+}
+
+fn Impact.new(db: State, all_slips: [Slip]) -> Impact {
   claim lists_just(result.broken, all_slips.filter(it => misses(it.becomes, it.picture.promised)))
   claim lists_just(
     result.still_on_time,

@@ -98,7 +98,7 @@ fn Forecast.new(db: State, viewer: Viewer, picture: Picture) -> Forecast {
     least_free: proposed.capacity - proposed.peak_from(picture.taken).on_board,
     fate: slips.fate_of(turn),
     station: arrival.map(it => Text(it.contact.station)),
-    impact: Impact(db, slips.between(current.queue(), proposed.queue(), changed_id: picture.id)),
+    impact: Impact.between(db, current, proposed, picture.id),
   }
 }
 

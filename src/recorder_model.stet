@@ -39,6 +39,14 @@ pub spec fn sent_in(pictures: [Picture], contacts: [Contact], i: Int, contact: C
     - unsent(pictures, contacts, i, contact.starts + contact.minutes)
 }
 
+// How much of the picture at `i`, and of all older ones, no contact sends.
+pub spec fn backlog(pictures: [Picture], contacts: [Contact], i: Int) -> Int {
+  require 0 <= i < pictures.size
+
+  all_over = contacts.map(it => it.starts + it.minutes).max() else 0
+  level(pictures[..i + 1], contacts, max(pictures[i].taken, all_over))
+}
+
 pub spec fn stays_within(
   pictures: [Picture],
   contacts: [Contact],
