@@ -6,10 +6,6 @@ The brief leaves these open. Each has the answer that the app gives today.
 - **What if a past contact failed?** The app has no telemetry, and takes the past to have gone as
   planned. There's no way to say otherwise yet, even of a contact that's under way. The real recorder
   then holds more than the app shows, so a picture that would overfill it can be accepted.
-- **Should a planner be warned about a colleague's picture that has no contact yet?** They aren't. Bo
-  can put 100 GB ahead of Ann's waiting picture, and is told that nothing would be made late. When
-  the contacts are entered, hers may be late because of his, and nobody has accepted that. A warning
-  would come for every picture that's planned beyond the last contact.
 - **Should a past day keep the capacity that it had?** It's charted against today's. After the
   recorder shrinks, a day that fitted is drawn as overfilled, with "0 GB free". Mending that means
   saving each capacity with its time.
@@ -41,6 +37,9 @@ The brief leaves these open. Each has the answer that the app gives today.
 8. The satellite talks to one station at a time, so contacts never overlap.
 9. Every change to the plan is logged under the name of whoever made it, and the log is never
    rewritten.
+10. No forecast says that nothing would be made late while it adds to another picture's backlog, if
+    that picture has no contact. A *backlog* is how much of a picture, and of all older ones, no
+    entered contact sends.
 
 ## Other rules
 - All times are UTC, in whole minutes, and any seconds are dropped. The current minute counts as past.
@@ -63,6 +62,9 @@ The brief leaves these open. Each has the answer that the app gives today.
   No desk has priority.
 - The warning covers the planner's own desk too, a late picture that would get later, and one that
   would be pushed past the last contact.
+- Every forecast lists each other picture that has no contact both before and after the change, and
+  whose backlog grows, with how much more it would wait for. These need no tick, never stop a save,
+  and aren't logged. A picture that doesn't fit gets only its refusal, and no lists.
 - A planner may add a picture that will itself be late, or have no contact, once the form has said
   so. If it would miss its promise by more than the form showed, the save is refused until they look
   again. The same goes for a change.

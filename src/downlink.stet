@@ -52,6 +52,7 @@ pub fn arrival_at(contacts: [Contact], marks: [Gigabytes], mark: Gigabytes) -> A
     contacts.has(found.contact) and 0 < found.minute - found.contact.starts <= found.contact.minutes
   }
 
+  claim (result is none) == (mark.units > whole_tape(contacts))
   claim if are_one_at_a_time(contacts) {
     every minute: Int {
       is_down_by(result, minute) == (tape(contacts, minute) >= mark.units)

@@ -2,10 +2,13 @@
 // saved.
 import calls
 import ../share/desks { Desk }
+import ../share/sizes { Gigabytes }
 import ../share/utc { Minute }
 import ./account
+import ./backlogs { Growth }
 import ./plan { Plan }
 import ./recorder_model { backlog }
+import ./rows { Picture }
 import ./slips { Fate, Slip, is_fate_in, is_unharmed, misses }
 import ./state { State }
 
@@ -19,11 +22,22 @@ pub data Delay {
   becomes: Fate,
 }
 
-// Those in `still_on_time` would come later than they do now, but by when they were promised.
-pub data Impact { broken: List<Delay>, still_on_time: List<Delay> }
+// A picture that has no contact yet, and how much more it would wait for.
+pub data Wait {
+  key id: Text,
+  title: Text,
+  desk: Desk,
+  planner: Text,
+  promised: Minute,
+  more: Gigabytes,
+}
+
+// Those in `still_on_time` would come later than they do now, but by when they were promised. Only
+// those in `broken` have to be accepted.
+pub data Impact { broken: List<Delay>, still_on_time: List<Delay>, waiting: List<Wait> }
 
 // The page then says that nothing would be made late.
-spec fn Impact.is_all_clear(self) -> Bool { @broken.is_empty() }
+spec fn Impact.is_all_clear(self) -> Bool { @broken.is_empty() and @waiting.is_empty() }
 
 // What every forecast says about the other pictures.
 pub fn Impact.between(db: State, before: Plan, after: Plan, changed_id: Str?) -> Impact {
@@ -31,7 +45,14 @@ pub fn Impact.between(db: State, before: Plan, after: Plan, changed_id: Str?) ->
     adds_to_no_backlog(before, after, changed_id)
   }
 
-  Impact(db, slips.between(before.queue(), after.queue(), changed_id: changed_id))
+  claim if before.is_sound() and after.is_sound() {
+    lists_the_waits(result.waiting, before, after, changed_id)
+  }
+
+  (old_queue, new_queue) = (before.queue(), after.queue())
+  found = slips.between(old_queue, new_queue, changed_id: changed_id)
+  waiting = backlogs.growth(old_queue, new_queue, changed_id).map(it => describe_wait(db, it))
+  Impact { ..Impact(db, found), waiting }
 }
 
 spec fn adds_to_no_backlog(before: Plan, after: Plan, changed_id: Str?) -> Bool {
@@ -44,6 +65,45 @@ spec fn adds_to_no_backlog(before: Plan, after: Plan, changed_id: Str?) -> Bool 
   }
 }
 
+// There's one for each other picture that had a backlog and has a larger one, and it says by how
+// much.
+spec fn lists_the_waits(waits: [Wait], before: Plan, after: Plan, changed_id: Str?) -> Bool {
+  misses_none = every i in 0..before.pictures.size {
+    every j, picture in after.pictures {
+      if picture.id != changed_id and growth_of(before, i, after, j) > 0 {
+        waits.any(wait => wait.id == picture.id)
+      }
+    }
+  }
+
+  has_no_other = every wait in waits {
+    wait.id != changed_id and wait.more > 0 and any i in 0..before.pictures.size {
+      any j, picture in after.pictures {
+        wait.shows(picture) and wait.more.units == growth_of(before, i, after, j)
+      }
+    }
+  }
+
+  misses_none and has_no_other and waits.all_distinct(wait => wait.id)
+}
+
+// This is 0 unless `i` and `j` are the same picture, and it had a backlog before.
+spec fn growth_of(before: Plan, i: Int, after: Plan, j: Int) -> Int {
+  require 0 <= i < before.pictures.size and 0 <= j < after.pictures.size
+
+  was = backlog(before.pictures, before.contacts, i)
+  if before.pictures[i].id != after.pictures[j].id or was == 0 { return 0 }
+  backlog(after.pictures, after.contacts, j) - was
+}
+
+spec fn Wait.shows(self, picture: Picture) -> Bool {
+  @id == picture.id
+    and @title == picture.title
+    and @desk == picture.desk
+    and @promised == picture.promised
+}
+
+// This leaves `waiting` empty, since a save doesn't ask about that.
 fn Impact.new(db: State, all_slips: [Slip]) -> Impact {
   claim lists_just(result.broken, all_slips.filter(it => misses(it.becomes, it.picture.promised)))
   claim lists_just(
@@ -51,7 +111,7 @@ fn Impact.new(db: State, all_slips: [Slip]) -> Impact {
     all_slips.filter(it => not misses(it.becomes, it.picture.promised)),
   )
 
-  var impact = Impact { broken: [], still_on_time: [] }
+  var impact = Impact { broken: [], still_on_time: [], waiting: [] }
   for slip in all_slips {
     edit delays = if slip.breaks_promise() { impact.broken } else { impact.still_on_time }
     delays.push(describe(db, slip))
@@ -85,6 +145,11 @@ fn describe(db: State, slip: Slip) -> Delay {
     was,
     becomes,
   }
+}
+
+fn describe_wait(db: State, growth: Growth) -> Wait {
+  Picture { id, title, desk, planner_id, promised, .. } = growth.picture
+  Wait { id, title, desk, planner: account.name_of(db, planner_id), promised, more: growth.more }
 }
 
 // `accepted` is what the person was shown and agreed to. The plan may have changed since then.

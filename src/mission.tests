@@ -10,8 +10,8 @@ import ./contacts { ContactEntry }
 import ./crew { at }
 import ./days
 import ./deliveries { Delivery, Stage, Standing }
-import ./ground { Proposal, broken_by, contact_id }
-import ./impact { Delay }
+import ./ground { Proposal, contact_id }
+import ./impact { Delay, Impact }
 import ./journeys
 import ./main { play }
 import ./pictures { PictureEntry, Sketch, withdrawing }
@@ -112,6 +112,7 @@ fn Trial.put_picture(edit self, saved: Picture?, shot: Picture) {
   forecast = @lead.send(asking) else panic("one was asked for")
   broken = forecast.impact.broken
   expect forecast.no_room is none and harm_in(broken) == @model.harm_from(next, shot.id)
+  expect waits_in(forecast.impact) == @model.waits_from(next, shot.id)
   arrives = next.playback().arrived.get(shot.id).map(it => real(it.minute))
   expect forecast.fate == fate_at(arrives)
   for delay in broken {
@@ -221,8 +222,10 @@ fn Trial.change_ground<T: Owned>(
   proposal: Proposal,
   saving: fn([Delay]) -> ExportCall<T>,
 ) {
-  (next, broken) = (wanted.after_bumping(), broken_by(@lead, proposal))
+  forecast = @lead.send(Server.ground.forecast(proposal)) else panic("one was asked for")
+  (next, broken) = (wanted.after_bumping(), forecast.impact.broken)
   expect harm_in(broken) == @model.harm_from(next, none)
+  expect waits_in(forecast.impact) == @model.waits_from(next, none)
   for delay in broken {
     @expect_refusal(saving(broken.filter(it => it != delay)), "haven't accepted")
   }
@@ -307,6 +310,10 @@ fn contact_entry(link: Contact) -> ContactEntry {
 
 fn harm_in(broken: [Delay]) -> List<(Text, Fate, Fate)> {
   broken.map(delay => (delay.title, modeled(delay.was), modeled(delay.becomes)))
+}
+
+fn waits_in(impact: Impact) -> List<(Text, Gigabytes)> {
+  impact.waiting.map(it => (it.title, it.more))
 }
 
 fn modeled(fate: Fate) -> Fate {

@@ -1,5 +1,6 @@
 // The whole mission as plain lists, written from SPEC.md and NOTES.md. It forgets no history, and
 // gets each answer by playing the recorder from minute 0. mission.tests holds the server to it.
+import ../share/sizes { Gigabytes }
 import ../share/utc { Minute, minutes_per_day }
 import ./plan { Playback, play_until }
 import ./rows { Contact, Picture, Volume }
@@ -53,6 +54,26 @@ pub fn Mission.harm_from(self, next: Mission, changed_id: Str?) -> List<(Text, F
   }
 
   harm
+}
+
+// Each other picture that has no contact before or after, and how much its backlog grows.
+pub fn Mission.waits_from(self, next: Mission, changed_id: Str?) -> List<(Text, Gigabytes)> {
+  (before, after) = (@backlogs(), next.backlogs())
+  grown = after.keys().filter(id => id != changed_id and before.has(id) and after[id] > before[id])
+  grown.map(id => (id, after[id] - before[id]))
+}
+
+// For each picture that never arrives, what's never sent of it and of all older ones.
+fn Mission.backlogs(self) -> Map<Text, Gigabytes> {
+  played = @playback()
+  var backlogs = Map<Text, Gigabytes>(), unsent: Gigabytes = 0
+  for picture in @planned() {
+    legs = played.sent.keys().filter(it => it.0 == picture.id)
+    unsent += picture.size - legs.sum(it => played.sent[it])
+    if not played.arrived.has(picture.id) { backlogs[picture.id] = unsent }
+  }
+
+  backlogs
 }
 
 pub fn fate_at(arrives: Minute?) -> Fate {

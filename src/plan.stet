@@ -5,9 +5,9 @@ import ../share/sizes { Gigabytes }
 import ../share/utc { Minute }
 import ./downlink { Arrival, are_start_marks }
 import ./recorder_model {
-  are_apart, are_one_at_a_time, end_mark, is_earliest_first, is_oldest_first, level,
-  marks_give_levels, newest_fits_from_then_on, next_picture, sent_in, share_no_minute, start_mark,
-  stays_within, tape, tape_across_a_contact,
+  are_apart, are_one_at_a_time, backlog_is_past_the_tape, end_mark, is_earliest_first,
+  is_oldest_first, level, marks_give_levels, newest_fits_from_then_on, next_picture, sent_in,
+  share_no_minute, start_mark, stays_within, tape, tape_across_a_contact,
 }
 import ./rows { Contact, Picture }
 
@@ -129,7 +129,13 @@ pub fn Plan.arrival_at(self, mark: Gigabytes) -> Arrival? {
 }
 
 // A picture's turn on the downlink, which is the stretch of tape between two marks.
-pub data Turn { picture: Picture, first_mark: Gigabytes, last_mark: Gigabytes, arrival: Arrival? }
+pub data Turn {
+  picture: Picture,
+  first_mark: Gigabytes,
+  last_mark: Gigabytes,
+  arrival: Arrival?,
+  backlog: Gigabytes,  // how much of it, and of all older pictures, no contact sends
+}
 
 // How much of the picture is still on board when the tape is at this mark.
 pub fn Turn.unsent_at(self, mark: Gigabytes) -> Gigabytes {
@@ -145,6 +151,8 @@ pub fn Plan.queue(self) -> List<Turn> {
   claim result.size == @pictures.size
   claim every i in 0..result.size { @is_turn_of(i, result[i]) and @has_marks_of(i, result[i]) }
 
+  claim every i in 0..result.size { @has_backlog_of(i, result[i]) }
+
   // No part of a picture goes down until all of every older one has.
   claim every j in 0..result.size {
     every i in 0..j { result[i].last_mark <= result[j].first_mark }
@@ -158,16 +166,19 @@ pub fn Plan.queue(self) -> List<Turn> {
     invariant last_mark.units == end_mark(@pictures[..i], @contacts)
     invariant every done in 0..i { @is_turn_of(done, turns[done]) }
     invariant every done in 0..i { @has_marks_of(done, turns[done]) }
+    invariant every done in 0..i { @has_backlog_of(done, turns[done]) }
     invariant every j in 0..i {
       turns[j].last_mark <= last_mark
         and every k in 0..j { turns[k].last_mark <= turns[j].first_mark }
     }
 
     proof next_picture(@pictures, @contacts, i)
+    proof backlog_is_past_the_tape(@pictures, @contacts, i)
 
     last_mark = @last_mark_of(picture, last_mark)
     arrival = @arrival_at(last_mark)
-    turns.push(Turn { picture, first_mark: last_mark - picture.size, last_mark, arrival })
+    backlog = max(last_mark - @start_marks[@contacts.size], 0)
+    turns.push(Turn { picture, first_mark: last_mark - picture.size, last_mark, arrival, backlog })
   }
 
   turns
@@ -192,6 +203,15 @@ pub spec fn Plan.is_turn_of(self, i: Int, turn: Turn) -> Bool {
   }
 
   turn.picture == @pictures[i] and is_by_a_contact and (is_timed_right or not are_apart(@contacts))
+}
+
+// A picture has a backlog just when it has no contact.
+pub spec fn Plan.has_backlog_of(self, i: Int, turn: Turn) -> Bool {
+  require 0 <= i < @pictures.size
+
+  turn.backlog.units == recorder_model.backlog(@pictures, @contacts, i)
+    and turn.backlog >= 0
+    and (turn.backlog > 0) == (turn.arrival is none)
 }
 
 pub spec fn Plan.has_picture(self, id: Str) -> Bool { @pictures.any(it => it.id == id) }

@@ -43,8 +43,15 @@ pub spec fn sent_in(pictures: [Picture], contacts: [Contact], i: Int, contact: C
 pub spec fn backlog(pictures: [Picture], contacts: [Contact], i: Int) -> Int {
   require 0 <= i < pictures.size
 
-  all_over = contacts.map(it => it.starts + it.minutes).max() else 0
-  level(pictures[..i + 1], contacts, max(pictures[i].taken, all_over))
+  level(pictures[..i + 1], contacts, max(pictures[i].taken, all_over(contacts)))
+}
+
+// A minute by which every contact has ended.
+spec fn all_over(contacts: [Contact]) -> Int {
+  claim contacts.all(it => it.starts + it.minutes <= result)
+
+  last = contacts.last() else return 0
+  max(all_over(contacts[..contacts.size - 1]), last.starts + last.minutes)
 }
 
 pub spec fn stays_within(
@@ -231,6 +238,16 @@ pub proof fn tape_has_ends(contacts: [Contact], minute: Minute) {
   }
 
   if contacts.size > 0 { tape_has_ends(contacts[..contacts.size - 1], minute) }
+}
+
+pub proof fn backlog_is_past_the_tape(pictures: [Picture], contacts: [Contact], i: Int) {
+  require is_oldest_first(pictures) and 0 <= i < pictures.size
+  claim backlog(pictures, contacts, i)
+    == max(0, end_mark(pictures[..i + 1], contacts) - whole_tape(contacts))
+
+  minute = max(pictures[i].taken, all_over(contacts))
+  tape_has_ends(contacts, minute)
+  level_is_tape_left(pictures[..i + 1], contacts, minute)
 }
 
 // Contacts that are over count in full, and those that haven't begun don't count.

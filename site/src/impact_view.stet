@@ -1,18 +1,20 @@
 // What a change would do to other pictures, and the box to tick to accept that.
 import icons { Icon }
 import time
+import ../../share/sizes { gb }
 import ../../share/utc { seen_from }
-import ../../src/impact { Delay, Impact }
+import ../../src/impact { Delay, Impact, Wait }
 import ./picture_table { DeskName }
 
 // The tick stands for the delays that were on the screen when it was made. If a colleague's save
 // changes them, the box clears itself.
 pub view ImpactView(impact: Impact, day: time.Date, edit accepted: List<Delay>) {
-  if impact.broken.is_empty() {
+  if impact.broken.is_empty() and impact.waiting.is_empty() {
     <p class="alert success">
       <Icon name={icons.circle_check}/>"Nothing else in the plan would be made late."
     </p>
-  } else {
+  }
+  if not impact.broken.is_empty() {
     count = impact.broken.size
     <div class="broken stack">
       <h3 class="danger">
@@ -35,6 +37,7 @@ pub view ImpactView(impact: Impact, day: time.Date, edit accepted: List<Delay>) 
       </label>
     </div>
   }
+  if not impact.waiting.is_empty() { <WaitList waits={impact.waiting} day={day}/> }
   if not impact.still_on_time.is_empty() {
     <details class="harmless">
       <summary>
@@ -43,6 +46,25 @@ pub view ImpactView(impact: Impact, day: time.Date, edit accepted: List<Delay>) 
       <DelayList delays={impact.still_on_time} day={day}/>
     </details>
   }
+}
+
+view WaitList(waits: [Wait], day: time.Date) {
+  <details class="waiting">
+    <summary class="warning">
+      "{waits.size.with_noun("picture", "pictures")} with no contact yet would wait longer, and may turn out late"
+    </summary>
+    <ul class="list delays">
+      for wait in waits {
+        <li>
+          <div>{wait.title}<small><DeskName desk={wait.desk}/>" · {wait.planner}"</small></div>
+          <div class="change">
+            "Would wait for {gb(wait.more)} more"
+            <small>"Promised by {seen_from(day, wait.promised)}"</small>
+          </div>
+        </li>
+      }
+    </ul>
+  </details>
 }
 
 view DelayList(delays: [Delay], day: time.Date) {
