@@ -1,0 +1,72 @@
+// A capacity holds from the minute when it's set.
+import calls { Edit }
+import test_tabs { BrowserTab, css }
+import server/scenarios { TestClient, kill, start, wait }
+import ./contacts
+import ./crew { member, pass, shot, wheat_of }
+import ./ground
+import ./main { play }
+import ./pictures { adding }
+import ./rows { Volume }
+
+with scenarios, test_tabs
+
+// The recorder holds 250 GB from 10:00, and is empty by 11:25. Returns Wheat's id.
+fn plan_wheat(lead: TestClient) -> Text {
+  lead.send(Server.contacts.add(pass("Kiruna", "11:00", minutes: 25)))
+  lead.send(adding(wheat_of(250)))
+}
+
+fn set_capacity(gus: TestClient, capacity: Volume) {
+  _ = gus.send(Server.ground.resize([], Edit.of(gus.send(Server.ground.capacity()), capacity)))
+}
+
+fn full_lines(tab: BrowserTab) -> List<Text> { tab.texts(css(".chart .full")) }
+
+fn expect_300_all_day(gus: TestClient) {
+  tab = gus.open_tab("/?date=2027-03-01")
+  expect tab.is_visible("50 GB free at 10:00")
+  expect full_lines(tab) == ["300 GB Full"] and tab.count(css(".overfull")) == 0
+  tab.close()
+}
+
+test "a past day keeps the capacity that it had" {
+  play(() => {
+    gus = member("gus", :coordinator)
+    _ = plan_wheat(member("lee", :lead))
+    wait(24h)
+    for capacity in [Volume(200), 400] {
+      set_capacity(gus, capacity)
+      expect_300_all_day(gus)
+    }
+
+    kill()
+    start([])
+    expect_300_all_day(gus)
+  })
+}
+
+test "Full steps at the minute when the capacity was set" {
+  play(() => {
+    lee = member("lee", :lead)
+    wheat = plan_wheat(lee)
+    wait(3h)
+    set_capacity(member("gus", :coordinator), 200)
+    tab = lee.open_tab("/")
+    expect tab.is_visible("50 GB free at 10:00")
+
+    // The day's chart starts at midnight, and Wheat's at 06:00.
+    for (address, noon) in [("/", 50), ("/pictures/{wheat}", 25)] {
+      tab.visit(address)
+      expect full_lines(tab) == ["300 GB Full", "200 GB Full"] and tab.count(css(".overfull")) == 0
+      expect tab.attribute(css(".full", text: "300 GB Full"), "style")
+        == "left: 0%; width: {noon}%; bottom: 100%;"
+      expect tab.attribute(css(".full", text: "200 GB Full"), "style")
+        == "left: {noon}%; width: {100 - noon}%; bottom: 66.6667%;"
+    }
+
+    expect lee.send(adding(shot("Rice", :farming, "13:00", 200.1))) fails e
+      and e.message.contains("overfill the recorder by 0.1 GB")
+    _ = lee.send(adding(shot("Rice", :farming, "13:00", 200)))
+  })
+}
