@@ -6,6 +6,7 @@ import server/scenarios { TestClient, kill, start, wait }
 import ../share/sizes { Gigabytes }
 import ../share/utc { Minute, UtcTime, minutes_per_day }
 import ./account { signed_in }
+import ./charts { Chart }
 import ./contacts { ContactEntry }
 import ./crew { at }
 import ./days
@@ -30,7 +31,7 @@ test "the server agrees with a plain mission" (seed: u32) {
   play(() => {
     var trial = Trial {
       lead: signed_in("admin"),
-      model: Mission { now: 9 * 60, capacity: 12 },
+      model: Mission { now: 9 * 60, capacities: [(9 * 60, 12)] },
       dice: random.new(seed),
     }
 
@@ -70,7 +71,10 @@ fn Trial.take_step(edit self, name: Str) {
     9..=11 => @put_contact(none, link)
     12 => if old_link is some(it) { @put_contact(it, Contact { ..link, id: it.id }) }
     13 => if old_link is some(it) { @cancel(it) }
-    14 => @resize(size * 3 + 3)
+    14 => {
+      if @dice.below(3) == 0 { @resize(size + 12) }  // The next one, in the same minute, wins.
+      @resize(size * 3 + 3)
+    }
     else => {
       kill()
       start([])
@@ -113,6 +117,7 @@ fn Trial.put_picture(edit self, saved: Picture?, shot: Picture) {
   broken = forecast.impact.broken
   expect forecast.no_room is none and harm_in(broken) == @model.harm_from(next, shot.id)
   expect waits_in(forecast.impact) == @model.waits_from(next, shot.id)
+  compare_full_line(forecast.chart, next)
   arrives = next.playback().arrived.get(shot.id).map(it => real(it.minute))
   expect forecast.fate == fate_at(arrives)
   for delay in broken {
@@ -207,7 +212,8 @@ fn Trial.cancel(edit self, link: Contact) {
 }
 
 fn Trial.resize(edit self, capacity: Volume) {
-  (next, typed) = (Mission { ..@model, capacity }, Edit.of(@model.capacity, capacity))
+  next = Mission { ..@model, capacities: @model.capacities + [(@model.now, capacity)] }
+  typed = Edit.of(@model.capacity_in(@model.now), capacity)
   if next.first_overflow() == next.now {
     @expect_refusal(Server.ground.forecast(Proposal.resize(capacity)), "can't be smaller")
     return @expect_refusal(Server.ground.resize([], typed), "can't be smaller")
@@ -226,6 +232,7 @@ fn Trial.change_ground<T: Owned>(
   (next, broken) = (wanted.after_bumping(), forecast.impact.broken)
   expect harm_in(broken) == @model.harm_from(next, none)
   expect waits_in(forecast.impact) == @model.waits_from(next, none)
+  compare_full_line(forecast.chart, next)
   for delay in broken {
     @expect_refusal(saving(broken.filter(it => it != delay)), "haven't accepted")
   }
@@ -249,6 +256,7 @@ fn Trial.compare_screens(self) {
   for shot in @model.pictures {
     journey = @lead.send(Server.journeys.one(@ids[shot.id]))
     @compare_delivery(journey.picture, shot, played)
+    compare_full_line(journey.chart, @model)
     expect journey.legs.map(leg => (leg.station, leg.amount))
       == played.sent.keys().filter(it => it.0 == shot.id).map(it => (it.1, played.sent[it]))
     arrives = played.arrived.get(shot.id)?.minute else Int.max_value()
@@ -266,7 +274,12 @@ fn Trial.compare_day(self, first: Minute, played: Playback) {
   expect day.chart.bands.map(it => it.title) == shots.map(it => it.id)
   for i, shot in shots { @compare_delivery(day.pictures[i], shot, played) }
 
-  expect day.capacity == @model.capacity and day.peak.on_board == played.levels[first..end].max()
+  compare_full_line(day.chart, @model)
+
+  fullest = day.peak.minute - real(0)
+  expect day.peak.on_board == played.levels[first..end].max()
+  expect played.levels[first..end].find(day.peak.on_board) == fullest - first
+  expect day.capacity == @model.capacity_in(fullest)
   expect day.taken == shots.filter(it => it.taken >= first).sum(it => it.size)
   expect day.left_at_midnight == @carried_into(end, played)
   expect day.sent == @carried_into(first, played) + day.taken - day.left_at_midnight
@@ -276,6 +289,13 @@ fn Trial.compare_day(self, first: Minute, played: Playback) {
   for load in day.contacts {
     expect load.shares.map(it => (it.title, it.amount))
       == played.sent.keys().filter(it => it.1 == load.station).map(it => (it.0, played.sent[it]))
+  }
+}
+
+fn compare_full_line(chart: Chart, model: Mission) {
+  midnight = real(0)
+  for minute in chart.start..chart.end {
+    expect chart.capacity == model.capacity_in(minute - midnight)
   }
 }
 

@@ -6,12 +6,21 @@ import ./plan { Playback, play_until }
 import ./rows { Contact, Picture, Volume }
 import ./slips { Fate }
 
-// The pictures are in the order that they were first added.
+// The pictures are in the order that they were first added, and the capacities as they were set.
 pub data Mission {
   now: Minute,
-  capacity: Volume,
+  capacities: List<(Minute, Volume)>,
   pictures: List<Picture> = [],
   contacts: List<Contact> = [],
+}
+
+pub fn Mission.capacity_in(self, minute: Minute) -> Volume {
+  var capacity: Volume = 300
+  for (set_in, size) in @capacities {
+    if set_in <= minute { capacity = size }
+  }
+
+  capacity
 }
 
 pub fn Mission.planned(self) -> List<Picture> {
@@ -24,7 +33,8 @@ pub fn Mission.playback(self) -> Playback {
 }
 
 pub fn Mission.first_overflow(self) -> Minute? {
-  @playback().levels[@now..].find_where(level => level > @capacity).map(it => @now + it)
+  capacity = @capacity_in(@now)
+  @playback().levels[@now..].find_where(level => level > capacity).map(it => @now + it)
 }
 
 // Takes each picture in turn, and bumps it if it overfills the recorder.
