@@ -6,9 +6,6 @@ The brief leaves these open. Each has the answer that the app gives today.
 - **What if a past contact failed?** The app has no telemetry, and takes the past to have gone as
   planned. There's no way to say otherwise yet, even of a contact that's under way. The real recorder
   then holds more than the app shows, so a picture that would overfill it can be accepted.
-- **Should a past day keep the capacity that it had?** It's charted against today's. After the
-  recorder shrinks, a day that fitted is drawn as overfilled, with "0 GB free". Mending that means
-  saving each capacity with its time.
 - **Should changing a colleague's own picture count as harming it?** Anyone on its desk, or a lead,
   can move it or its promise. The form shows if it would be late, but there's no box to tick, and the
   log has the change and not the broken promise.
@@ -33,7 +30,7 @@ The brief leaves these open. Each has the answer that the app gives today.
    coordinator can do to one is bump it.
 6. Only the coordinator or the mission lead changes the contacts or the capacity.
 7. The past stays as it was. Nobody adds, changes or removes a picture that has been taken, or a
-   contact that has begun.
+   contact that has begun. Setting the capacity changes nothing that's shown for an earlier minute.
 8. The satellite talks to one station at a time, so contacts never overlap.
 9. Every change to the plan is logged under the name of whoever made it, and the log is never
    rewritten.
@@ -54,6 +51,10 @@ The brief leaves these open. Each has the answer that the app gives today.
 - Nothing is planned or promised more than 90 days ahead, and a contact lasts at most 180 minutes.
 - The recorder holds 300 GB until the coordinator says otherwise. It can't be set below what's on
   board at that moment.
+- A capacity holds from the minute when it's set, and the last one set in a minute wins. Every chart
+  draws "Full" at the capacity of each minute, and is scaled to the largest that it shows.
+- The room beside a day's "Fullest" uses the capacity of that minute. If the day is that full more
+  than once, the first such minute counts.
 - A promise is the time that the planner enters with the picture, and not the arrival that the app
   first worked out. It has to be later than the picture is taken.
 - A planner may make a colleague late, after accepting each late picture. The log says that they did.

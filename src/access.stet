@@ -102,10 +102,24 @@ pub fn State.contact_to_change(self, viewer: Viewer, id: Str) -> Contact {
 
 pub fn State.capacity_to_change(self, viewer: Viewer) -> Volume {
   viewer.check_runs_the_ground()
-  @capacity
+  @capacity()
 }
 
-pub fn State.set_capacity(edit self, capacity: Volume) { @capacity = capacity }
+// These are only right from `start` until `end`.
+pub fn State.capacities_between(self, _viewer: Viewer, start: Minute, end: Minute) -> Capacities {
+  earlier = @capacities.all().through(start).reversed().limit(1).values()
+  during = @capacities.all().after(start).before(end)
+  changes = during.map(row => (row.key(), Gigabytes(row.value())))
+  Capacities { first: earlier.first() else @first_capacity, changes }
+}
+
+pub fn State.set_capacity(edit self, now: Minute, capacity: Volume) {
+  // If the server's clock has been put back, this takes the place of any that seem to be later.
+  for minute in @capacities.all().after(now).keys() { @capacities.remove(minute) }
+
+  @capacities.put(now, capacity)
+}
+
 pub fn State.add_contact(edit self, contact: Contact) { @contacts.insert(contact.id, contact) }
 pub fn State.remove_contact(edit self, id: Str) { @contacts.remove(id) }
 pub fn State.put_contact(edit self, contact: Contact) { @contacts.put(contact.id, contact) }

@@ -63,10 +63,41 @@ test "Full steps at the minute when the capacity was set" {
         == "left: 0%; width: {noon}%; bottom: 100%;"
       expect tab.attribute(css(".full", text: "200 GB Full"), "style")
         == "left: {noon}%; width: {100 - noon}%; bottom: 66.6667%;"
+      expect tab.attribute(css(".riser"), "style")
+        == "left: {noon}%; bottom: 66.6667%; height: 33.3333%;"
     }
 
     expect lee.send(adding(shot("Rice", :farming, "13:00", 200.1))) fails e
       and e.message.contains("overfill the recorder by 0.1 GB")
     _ = lee.send(adding(shot("Rice", :farming, "13:00", 200)))
+  })
+}
+
+test "the coordinator's form shows a new capacity from now on, and not before" {
+  play(() => {
+    lee = member("lee", :lead)
+    _ = plan_wheat(lee)
+    wait(150m)
+    tab = lee.open_tab("/contacts/capacity")
+    tab.type("Capacity (GB)", "200")
+    expect full_lines(tab) == ["300 GB Full", "200 GB Full"] and tab.count(css(".overfull")) == 0
+  })
+}
+
+test "a picture that's too large is drawn as overfilling only the capacity of its own time" {
+  play(() => {
+    lee = member("lee", :lead)
+    _ = plan_wheat(lee)
+    wait(150m)
+    set_capacity(lee, 200)
+    tab = lee.open_tab("/pictures/new")
+    tab.type("Taken at (UTC)", "2027-03-01T11:45")
+    tab.type("Size (GB)", "200")
+    expect tab.count(css(".chart polygon")) == 2 and tab.count(css(".overfull")) == 0
+
+    // The chart starts at 06:00, and the capacity was set at 11:30.
+    tab.type("Size (GB)", "200.1")
+    expect tab.attribute(css(".overfull"), "style")
+      == "left: 22.9167%; width: 77.0833%; bottom: 66.6667%;"
   })
 }

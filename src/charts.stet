@@ -3,9 +3,11 @@
 import ../share/desks { Desk }
 import ../share/sizes { Gigabytes }
 import ../share/utc { Minute, minutes_per_day }
+import ./capacities { Capacities, Stretch }
 import ./plan { Plan, Turn }
 import ./recorder_model { level, marks_give_levels }
 import ./rows { Contact, Picture }
+import ./state { State, Viewer }
 
 // Where a band's edges are in one minute. They're straight from one such minute to the next.
 pub data Edges { minute: Minute, bottom: Gigabytes, top: Gigabytes }
@@ -17,12 +19,14 @@ pub data Chart {
   start: Minute,
   end: Minute,
   now: Minute,
-  capacity: Gigabytes,
+  capacities: List<Stretch>,
   bands: List<Band>,
   passes: List<Pass>,
 }
 
-pub fn Chart.new(plan: Plan, start: Minute, end: Minute, now: Minute) -> Chart {
+// From now on the capacity is the plan's, which may only be proposed.
+pub fn Chart.new(plan: Plan, saved: Capacities, start: Minute, end: Minute, now: Minute) -> Chart {
+  claim saved.then(now, plan.capacity).are_stretches(result.capacities, start, end)
   claim every band in result.bands {
     any i in 0..plan.pictures.size { is_band_of(plan, i, band) }
   }
@@ -38,14 +42,21 @@ pub fn Chart.new(plan: Plan, start: Minute, end: Minute, now: Minute) -> Chart {
   bands = plan.turns_during(start, end).map(turn => band_of(turn, plan, passing, start, end))
   passes =
     passing.map(it => Pass { id: it.id, station: it.station, starts: it.starts, ends: it.ends() })
-  Chart { start, end, now, capacity: plan.capacity, bands, passes }
+  capacities = saved.then(now, plan.capacity).stretches(start, end)
+  Chart { start, end, now, capacities, bands, passes }
 }
 
 // The 24 hours from a little before `first`, or 48 if that isn't enough to reach `last`.
-pub fn Chart.around(plan: Plan, first: Minute, last: Minute?, now: Minute) -> Chart {
+pub fn Chart.around(db: State, viewer: Viewer, plan: Plan, first: Minute, last: Minute?) -> Chart {
   start = first - first % (minutes_per_day / 4)
   days = if (last else first) > start + minutes_per_day { 2 } else { 1 }
-  Chart(plan, start, start + days * minutes_per_day, now)
+  end = start + days * minutes_per_day
+  Chart(plan, db.capacities_between(viewer, start, end), start, end, viewer.now)
+}
+
+pub fn Chart.capacity_at(self, minute: Minute) -> Gigabytes {
+  @capacities.first_where(it => it.starts <= minute < it.ends)?.capacity
+    else panic("that minute is on the chart")
 }
 
 spec fn is_band_of(plan: Plan, i: Int, band: Band) -> Bool {

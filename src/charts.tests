@@ -19,7 +19,7 @@ test "the bands add up to what's on board in every minute" (
   start: Gap,
 ) {
   current = small_plan(shots, passes)
-  chart = Chart(current, start, start + 60, 0)
+  chart = Chart(current, Capacities { first: 20 }, start, start + 60, 0)
   for minute in start..start + 60 {
     expect chart.bands.sum(band => thickness(band, minute)) == current.on_board(minute).units
   }

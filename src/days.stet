@@ -12,8 +12,8 @@ import ./state { State, Viewer }
 pub data Day {
   date: time.Date,
   now: Minute,
-  capacity: Gigabytes,
   peak: Peak,
+  capacity_at_peak: Gigabytes,
   taken: Gigabytes,
   sent: Gigabytes,
   left_at_midnight: Gigabytes,
@@ -34,17 +34,19 @@ export query one(user: User, db: State, now: Now, chosen: time.Date?) -> Day {
   current = whole.taken_before(end)
   turns = current.turns_during(start, end)
   (start_mark, end_mark) = (current.mark_at(start), current.mark_at(end))
+  peak = current.peak_from(start)
+  chart = Chart(current, db.capacities_between(viewer, start, end), start, end, viewer.now)
   Day {
     date,
     now: viewer.now,
-    capacity: current.capacity,
-    peak: current.peak_from(start),
+    peak,
+    capacity_at_peak: chart.capacity_at(peak.minute),
     taken: current.pictures.filter(picture => picture.taken >= start).sum(picture => picture.size),
     sent: turns.sum(turn => turn.sent_between(start_mark, end_mark)),
     left_at_midnight: current.on_board(end),
     pictures: turns.map(turn => Delivery(db, viewer, turn.picture, turn.arrival)),
     contacts: loads.of(whole.contacts_during(start, end), whole, viewer),
-    chart: Chart(current, start, end, viewer.now),
+    chart,
     may_add: not viewer.desks().is_empty() and viewer.now < end,
   }
 }

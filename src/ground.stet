@@ -44,7 +44,7 @@ export query forecast(user: User, db: State, now: Now, proposal: Proposal?) -> G
 
   fitted = made_to_fit(proposed, viewer)
   GroundForecast {
-    chart: Chart.around(fitted, minute, none, viewer.now),
+    chart: Chart.around(db, viewer, fitted, minute, none),
     impact: Impact.between(db, current, fitted, none),
   }
 }
@@ -109,7 +109,7 @@ export mutation resize(
   accepted: List<Delay>,
   typed: Edit<Volume>,
 ) -> Volume {
-  claim before State.set_capacity(_, saved) {
+  claim before State.set_capacity(_, _, saved) {
     any Plan.with_capacity(current, tried) returned proposed {
       tried == saved
         and State.plan returned current
@@ -120,7 +120,7 @@ export mutation resize(
   viewer = Viewer(user, tx.now)
   size = typed.over(db.capacity_to_change(viewer))
   broken = make_way(edit db, viewer, db.plan(viewer).with_capacity(size), accepted)
-  db.set_capacity(size)
+  db.set_capacity(viewer.now, size)
   activity.record(edit db, edit tx, "set the recorder's capacity to {gb(size)}", broken: broken)
   size
 }

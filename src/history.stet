@@ -13,7 +13,7 @@ fn State.plan_covering(self, first: Minute, last: Minute?) -> Plan {
   later =
     last.map(it => @empty_minutes.all().from(it + max_contact_minutes).limit(1).keys()) else []
   (start, end) = (@empty_minute_before(first), later.first())
-  Plan(@pictures_from(start, end), @contacts_from(start, end), @capacity)
+  Plan(@pictures_from(start, end), @contacts_from(start, end), @capacity())
 }
 
 fn State.empty_minute_before(self, first: Minute) -> Minute {
@@ -63,7 +63,7 @@ fn found_twice() -> never { panic("an index gave the same id twice") }
 
 // All that the plan has is saved, and none of its pictures is bumped.
 pub spec fn State.is_source_of(self, plan: Plan) -> Bool {
-  plan.capacity == @capacity
+  plan.capacity == @capacity()
     and (every contact in plan.contacts {
       any id: Text { @contacts.row(id) == contact }
     })

@@ -36,7 +36,7 @@ export query one(user: User, db: State, now: Now, id: Text) -> Journey {
     may_change: viewer.why_not_change(picture) is none,
     queued_behind: turn.map(it => it.first_mark - current.mark_at(picture.taken)) else 0,
     legs: turn.map(it => legs_of(it, current)) else [],
-    chart: Chart.around(current, picture.taken, turn?.arrival?.minute, viewer.now),
+    chart: Chart.around(db, viewer, current, picture.taken, turn?.arrival?.minute),
   }
 }
 

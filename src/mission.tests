@@ -279,7 +279,7 @@ fn Trial.compare_day(self, first: Minute, played: Playback) {
   fullest = day.peak.minute - real(0)
   expect day.peak.on_board == played.levels[first..end].max()
   expect played.levels[first..end].find(day.peak.on_board) == fullest - first
-  expect day.capacity == @model.capacity_in(fullest)
+  expect day.capacity_at_peak == @model.capacity_in(fullest)
   expect day.taken == shots.filter(it => it.taken >= first).sum(it => it.size)
   expect day.left_at_midnight == @carried_into(end, played)
   expect day.sent == @carried_into(first, played) + day.taken - day.left_at_midnight
@@ -295,7 +295,7 @@ fn Trial.compare_day(self, first: Minute, played: Playback) {
 fn compare_full_line(chart: Chart, model: Mission) {
   midnight = real(0)
   for minute in chart.start..chart.end {
-    expect chart.capacity == model.capacity_in(minute - midnight)
+    expect chart.capacity_at(minute) == model.capacity_in(minute - midnight)
   }
 }
 

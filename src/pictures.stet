@@ -93,7 +93,7 @@ fn Forecast.new(db: State, viewer: Viewer, picture: Picture) -> Forecast {
   arrival = turn.arrival
   Forecast {
     id: picture.id,
-    chart: Chart.around(proposed, picture.taken, arrival?.minute, viewer.now),
+    chart: Chart.around(db, viewer, proposed, picture.taken, arrival?.minute),
     no_room: admission.why_no_room(proposed, picture, viewer.now),
     least_free: proposed.capacity - proposed.peak_from(picture.taken).on_board,
     fate: slips.fate_of(turn),

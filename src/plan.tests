@@ -1,3 +1,4 @@
+import ./capacities { Capacities }
 import ./charts { Chart }
 import ./rows { ContactMinutes, Rate, Title, Volume }
 import ./slips
@@ -188,5 +189,6 @@ test "a change can still be forecast, and the plan made to fit it" {
 
 test "a day can still be charted" {
   (plan, end) = (never_empty(), orbits_in_five_years * orbit_minutes)
-  expect plan.on_board(end) == 20 and Chart(plan, end - 15 * orbit_minutes, end, 0).bands.size == 76
+  chart = Chart(plan, Capacities { first: 300 }, end - 15 * orbit_minutes, end, 0)
+  expect plan.on_board(end) == 20 and chart.bands.size == 76
 }

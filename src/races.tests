@@ -47,8 +47,8 @@ test "a picture that's added as the recorder shrinks is never bumped unseen" {
     ]
 
     simulate(only: [], () => expect_one_to_win(saves, ["overfill", "haven't accepted"]))
-    day = ann.send(Server.days.one(none))
-    expect (day.taken, day.capacity) == (200, 300) or (day.taken, day.capacity) == (0, 100)
+    outcome = (ann.send(Server.days.one(none)).taken, gus.send(Server.ground.capacity()))
+    expect outcome == (200, 300) or outcome == (0, 100)
   })
 }
 

@@ -15,7 +15,16 @@ pub State is saved_state.Stored {
   // also has `stet prove` show that no mutation can break its rule.
   fn rules(before: State, after: State, edit tx: Tx) {
     // A new table won't compile until it's listed here, which is a reminder to give it rules.
-    State { names, log, contacts: _, pictures: _, capacity: _, empty_minutes: _ } = after
+    State {
+      names,
+      log,
+      contacts: _,
+      pictures: _,
+      first_capacity: _,
+      capacities: _,
+      empty_minutes: _,
+    } = after
+
     (role, now) = (roles.with_rank(tx.role), utc.minute_of(tx.now))
     is_unchanged = is_same_plan(before, after)
 
@@ -73,7 +82,8 @@ fn is_same_plan(before: State, after: State) -> Bool {
 }
 
 fn is_same_ground(before: State, after: State) -> Bool {
-  after.capacity == before.capacity
+  after.first_capacity == before.first_capacity
+    and after.capacities.all_changes(before.capacities, (_, _, _) => false)
     and after.contacts.all_changes(before.contacts, (_, _, _) => false)
 }
 
@@ -98,7 +108,8 @@ fn keeps_to_own_desk(before: State, after: State, role: Role) -> Bool {
   })
 }
 
-// A bumped picture was never taken, so it can be planned again after its time.
+// A bumped picture was never taken, so it can be planned again after its time. A capacity holds
+// from the very minute when it's set.
 fn keeps_the_past(before: State, after: State, now: Minute) -> Bool {
   after.contacts.all_changes(before.contacts, (_, old_row, new_row) => {
     both_pass(old_row, new_row, contact => contact.starts > now)
@@ -106,6 +117,8 @@ fn keeps_the_past(before: State, after: State, now: Minute) -> Bool {
     and after.pictures.all_changes(before.pictures, (_, old_row, new_row) => {
       both_pass(old_row, new_row, picture => picture.is_bumped or picture.taken > now)
     })
+    and after.first_capacity == before.first_capacity
+    and after.capacities.all_changes(before.capacities, (minute, _, _) => minute >= now)
 }
 
 // Tests a row as it was and as it is. It's none before it's added, and after it's removed.

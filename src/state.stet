@@ -11,7 +11,9 @@ import server/members
 import server/saved_state { Tx }
 import server/store
 import ../share/desks { Desk }
+import ../share/sizes { Gigabytes }
 import ../share/utc { Minute }
+import ./capacities { Capacities }
 import ./plan { Plan }
 import ./recorder_model { share_no_minute }
 import ./roles { Role }
@@ -23,12 +25,13 @@ pub type State {
   pub names: store.Table<Text, UserName> = store.Table(),
   contacts: store.Table<Text, Contact, store.InMemory, ContactIndexes> = store.Table(),
   pictures: store.Table<Text, Picture, store.InMemory, PictureIndexes> = store.Table(),
-  capacity: Volume = 300,
+  first_capacity: Volume = 300,  // It stands for all time before the first of `capacities`.
+  capacities: store.Table<Minute, Volume> = store.Table(),  // by the minute when each was set
   log: store.Table<Text, LogEntry> = store.Table(),
   empty_minutes: store.Table<Minute, Bool> = store.Table(),  // See history.stet.
 }
 
-pub State is store.Tables
+pub State is store.Tables { first_capacity as "capacity" }
 
 pub data ContactIndexes { ends: store.Index<Minute> }
 
@@ -53,6 +56,11 @@ pub const store_options: saved_state.Options = saved_state.Options {
     names: :confirmed_emails,
     top_role: Role.lead.rank,  // This lets a lead who has left be removed by another.
   },
+}
+
+// The one that was set last, which holds from now on.
+fn State.capacity(self) -> Volume {
+  @capacities.all().reversed().limit(1).values().first() else @first_capacity
 }
 
 fn State.clash_with(self, contact: Contact) -> Contact? {

@@ -11,6 +11,7 @@ fn sample_state() -> State {
   sample.put_contact(contact("coming", 200))
   sample.put_picture(picture("taken", 100, 250))
   sample.put_picture(picture("planned", 150, 100))
+  sample.set_capacity(50, 300)
   sample.add_to_log(entry("old", "bo"))
   sample
 }
@@ -105,13 +106,34 @@ test "a picture that has been taken stays as it was" {
 }
 
 test "only the coordinator or a lead changes the capacity" (role: Role) {
-  expect is_allowed(role, db => { db.capacity = 250 }) == (role is :coordinator | :lead)
+  expect is_allowed(role, db => db.set_capacity(100, 250)) == (role is :coordinator | :lead)
+}
+
+test "an earlier minute keeps its capacity" {
+  expect not is_allowed(:lead, db => db.set_capacity(each(49, 50, 99), 400))
+  expect not is_allowed(:lead, db => db.capacities.remove(50))
+  expect not is_allowed(:lead, db => { db.first_capacity = 400 })
+}
+
+test "a capacity that was saved with no time stands for all time before the next" {
+  var db = State { first_capacity: 200 }
+  expect db.capacity() == 200
+  db.set_capacity(100, 400)
+  shown = db.capacities_between(Viewer { id: "ann", role: :observer, now: 100 }, 0, 200)
+  expect [0, 99, 100].map(minute => shown.at(minute)) == [200, 200, 400]
+}
+
+test "the capacity that's set last holds, even if the clock has been put back" {
+  var db = State {}
+  db.set_capacity(200, 400)
+  db.set_capacity(each(100, 200), 250)
+  expect db.capacity() == 250 and db.capacities.size() == 1
 }
 
 test "the recorder is never overfilled" {
   expect is_allowed(:lead, db => db.put_picture(picture("new", 120, 50)))
   expect not is_allowed(:lead, db => db.put_picture(picture("new", 120, 50.1)))
-  expect not is_allowed(:lead, db => { db.capacity = 249.9 })
+  expect not is_allowed(:lead, db => db.set_capacity(100, 249.9))
   expect is_allowed(:lead, db => db.put_picture(picture("new", 300, 100)))
   expect not is_allowed(:lead, db => {
     db.put_picture(picture("new", 300, 100))
@@ -122,7 +144,7 @@ test "the recorder is never overfilled" {
 test "every change to the plan is logged" {
   expect not is_allowed_as_it_is(:lead, db => db.pictures.remove("planned"))
   expect not is_allowed_as_it_is(:lead, db => db.contacts.remove("coming"))
-  expect not is_allowed_as_it_is(:lead, db => db.set_capacity(400))
+  expect not is_allowed_as_it_is(:lead, db => db.set_capacity(100, 400))
 }
 
 test "the log only grows, in the name of whoever acted" {
@@ -154,7 +176,7 @@ test "part of the history gives the same answers as all of it" (
   passes: List<(Gap, FewMinutes, SmallRate)>,
 ) {
   db = lived_through(small_plan(shots, passes))
-  whole = Plan(db.pictures.all().values(), db.contacts.all().values(), db.capacity)
+  whole = Plan(db.pictures.all().values(), db.contacts.all().values(), db.capacity())
   for turn in whole.queue() {
     taken = turn.picture.taken
 

@@ -65,6 +65,8 @@ view DayPicker(date: time.Date) {
 }
 
 view DayTotals(day: Day) {
+  // A day from before capacities were saved with their times may seem to be overfilled.
+  live free = max(day.capacity_at_peak - day.peak.on_board, 0)
   live carried_over = day.pictures.count(picture => picture.taken < utc.start_of(day.date))
   live late = day.pictures.count(picture => picture.standing is :late)
   live stranded = day.pictures.count(picture => picture.standing is :no_contact)
@@ -73,7 +75,7 @@ view DayTotals(day: Day) {
     <div>
       <dt>"Fullest"</dt>
       <dd>{gb(day.peak.on_board)}</dd>
-      <dd>"{gb(max(day.capacity - day.peak.on_board, 0))} free at {utc.clock(day.peak.minute)}"</dd>
+      <dd>"{gb(@free)} free at {utc.clock(day.peak.minute)}"</dd>
     </div>
     <div>
       <dt>"Recorded"</dt>

@@ -43,7 +43,7 @@ polygon:hover { opacity: 1; filter: brightness(1.12) }
 }
 .crowded .station { display: none }
 
-.level, .overfull, .now { pointer-events: none }
+.level, .riser, .overfull, .now { pointer-events: none }
 .level {
   inset-inline: 0;
   border-top: 1px solid color-mix(in oklab, var(--foreground) 9%, transparent);
@@ -62,9 +62,19 @@ polygon:hover { opacity: 1; filter: brightness(1.12) }
   font-weight: 600;
 }
 .level.full div { position: absolute; top: 0.2rem; right: 0 }
+.riser { border-left: 1.5px dashed var(--destructive) }
+
+/* Where the capacity changes, each step has its amount beside "Full", if there's room for that. */
+.step { container-type: inline-size }
+.level.step span { top: 0.2rem; right: 2.5em; bottom: auto; padding: 0; line-height: inherit }
+.level.step div { right: 0.4em }
+.level.step.low > * { top: auto; bottom: 0.2rem }
+@container (width < 5.5rem) {
+  .step:has(~ .step) > * { display: none }
+}
+
 .overfull {
   top: 0;
-  inset-inline: 0;
   background: repeating-linear-gradient(135deg, transparent 0 5px, color-mix(in oklab, var(--destructive) 28%, transparent) 5px 7px);
 }
 

@@ -3,6 +3,7 @@
 import ../../share/desks { Desk }
 import ../../share/sizes { Gigabytes, gb }
 import ../../share/utc { Minute, minutes_per_day }
+import ../../src/capacities { Stretch }
 import ../../src/charts { Band, Chart }
 import ./picture_table { DeskName }
 
@@ -12,13 +13,15 @@ const most_named_passes = 20
 // `featured` is the id of a picture to pick out from the rest.
 pub view RecorderChart(chart: Chart, featured: Str? = none) {
   live highest = chart.bands.flat_map(band => band.edges.map(it => it.top)).max() else 0
-  live ceiling = max(chart.capacity, @highest)
+  live largest = chart.capacities.map(it => it.capacity).max() else 0
+  live ceiling = max(@largest, @highest)
 
   <figure class="chart">
     <div class="plot" class.crowded={chart.passes.size > most_named_passes}>
       <Passes chart={chart}/>
       <Bands chart={chart} ceiling={@ceiling} featured={featured}/>
-      <Levels capacity={chart.capacity} ceiling={@ceiling}/>
+      <Levels capacity={@largest} ceiling={@ceiling} is_stepped={chart.capacities.size > 1}/>
+      <FullLine chart={chart} ceiling={@ceiling}/>
       <Ticks chart={chart}/>
       if chart.start <= chart.now < chart.end {
         <div class="now" style.left="{across(chart, chart.now)}%"><span>"Now"</span></div>
@@ -67,20 +70,57 @@ view Passes(chart: Chart) {
   }
 }
 
-view Levels(capacity: Gigabytes, ceiling: Gigabytes) {
-  full = 100.0 * F64(capacity.units) / F64(ceiling.units)
-
-  if ceiling > capacity { <div class="overfull" style.bottom="{full}%"></div> }
-
+// The quarters of the largest capacity. If that's the only one, the Full line is the last of them.
+view Levels(capacity: Gigabytes, ceiling: Gigabytes, is_stepped: Bool) {
   // Under a far too large picture, there's only room to label the capacity itself.
   lowest = if ceiling > capacity * 2 { 4 } else { 0 }
 
-  for quarter in lowest..=4 {
-    <div class="level" class.full={quarter == 4} style.bottom="{full * F64(quarter) / 4.0}%">
+  for quarter in lowest..=4 if quarter < 4 or is_stepped {
+    <div class="level" style.bottom="{up(capacity, ceiling) * F64(quarter) / 4.0}%">
       <span>{gb(Gigabytes.units(capacity.units * quarter / 4))}</span>
-      if quarter == 4 { <div>"Full"</div> }
     </div>
   }
+}
+
+view FullLine(chart: Chart, ceiling: Gigabytes) {
+  for i, stretch in chart.capacities {
+    (left, right) = (across(chart, stretch.starts), across(chart, stretch.ends))
+    full = up(stretch.capacity, ceiling)
+    if is_overfilled(chart, stretch) {
+      <div
+        class="overfull"
+        style.left="{left}%"
+        style.width="{right - left}%"
+        style.bottom="{full}%"
+      ></div>
+    }
+    if i > 0 {
+      was = up(chart.capacities[i - 1].capacity, ceiling)
+      <div
+        class="riser"
+        style.left="{left}%"
+        style.bottom="{min(was, full)}%"
+        style.height="{(was - full).abs()}%"
+      ></div>
+    }
+    <div
+      class="level full"
+      class.step={chart.capacities.size > 1}
+      class.low={full < 15.0}
+      style.left="{left}%"
+      style.width="{right - left}%"
+      style.bottom="{full}%"
+    >
+      <span>{gb(stretch.capacity)}</span>
+      <div>"Full"</div>
+    </div>
+  }
+}
+
+fn is_overfilled(chart: Chart, stretch: Stretch) -> Bool {
+  chart.bands.any(band => {
+    band.edges.any(it => it.top > stretch.capacity and stretch.starts <= it.minute < stretch.ends)
+  })
 }
 
 view Ticks(chart: Chart) {
@@ -95,4 +135,9 @@ view Ticks(chart: Chart) {
 // How far across the chart a minute is, as a percentage.
 fn across(chart: Chart, minute: Minute) -> F64 {
   100.0 * F64(minute.clamp(chart.start, chart.end) - chart.start) / F64(chart.end - chart.start)
+}
+
+// How far up the chart an amount is, as a percentage.
+fn up(amount: Gigabytes, ceiling: Gigabytes) -> F64 {
+  100.0 * F64(amount.units) / F64(ceiling.units)
 }
