@@ -6,6 +6,7 @@ import server/scenarios { TestClient, kill, start, wait }
 import ../share/sizes { Gigabytes }
 import ../share/utc { Minute, UtcTime, minutes_per_day }
 import ./account { signed_in }
+import ./activity
 import ./charts { Chart }
 import ./contacts { ContactEntry }
 import ./crew { at }
@@ -139,6 +140,7 @@ fn Trial.put_picture(edit self, saved: Picture?, shot: Picture) {
 
   seen: Fate? = if needs_forecast { forecast.fate } else { none }
   @ids[shot.id] = @save_picture(saved, shot, broken, seen)
+  if saved != shot { expect @last_logged() == @model.logged_for(next, shot.id) }
   @model = next
 }
 
@@ -238,7 +240,12 @@ fn Trial.change_ground<T: Owned>(
   }
 
   _ = @lead.send(saving(broken))
+  if not broken.is_empty() { expect @last_logged() == @model.logged_for(next, none) }
   @model = next
+}
+
+fn Trial.last_logged(self) -> List<Text> {
+  @lead.send(Server.activity.list(none)).happenings[0].harms.map(it => it.text)
 }
 
 fn Trial.expect_refusal<T: Owned>(self, call: ExportCall<T>, why: Str) {

@@ -12,7 +12,7 @@ import ./horizon
 import ./impact { Delay, Impact, harms_only }
 import ./recorder_model { stays_within }
 import ./rows { Picture, Title, Volume }
-import ./slips { Fate }
+import ./slips { Fate, is_fate_in, misses_by_more }
 import ./state { State, Viewer }
 
 // A picture as it's typed.
@@ -136,6 +136,9 @@ export mutation change(
     admit(picture: put, accepted: accepted, shown: shown) returned _
   }
 
+  // The log gets every promise that it breaks.
+  claim before activity.record(_, _, _, logged) { admit returned logged }
+
   viewer = Viewer(user, tx.now)
   saved = db.picture_to_change(viewer, id)
   entry = typed.over(PictureEntry(saved))
@@ -189,6 +192,20 @@ fn admit(
   claim if succeeds and db.is_valid() {
     harms_only(accepted, db.plan(viewer), db.plan(viewer).with_picture(picture), picture.id)
       and comes_as_expected(db.plan(viewer).with_picture(picture), picture, shown)
+  }
+
+  // The picture itself is listed just if it now misses its promise, or misses it by more. It then
+  // comes first, with what becomes of it.
+  claim if succeeds and db.is_valid() {
+    (before, after) = (db.plan(viewer), db.plan(viewer).with_picture(picture))
+    if misses_by_more(picture, before, after) {
+      result.first() is some(own)
+        and own.id == picture.id
+        and own.promised == picture.promised
+        and is_fate_in(after, picture.id, own.becomes)
+    } else {
+      result.all(delay => delay.id != picture.id)
+    }
   }
 
   // It refuses just what the forecast warns of.

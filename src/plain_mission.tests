@@ -66,6 +66,31 @@ pub fn Mission.harm_from(self, next: Mission, changed_id: Str?) -> List<(Text, F
   harm
 }
 
+// What the log says of the promises that are broken on the way to `next`.
+pub fn Mission.logged_for(self, next: Mission, changed_id: Str?) -> List<Text> {
+  var broken = List<(Text, Fate)>()
+  if changed_id is some(id) and @planned().any(it => it.id == id) {
+    if next.lateness(id) > @lateness(id) {
+      broken.push((id, fate_at(next.playback().arrived.get(id)?.minute)))
+    }
+  }
+
+  for (id, _, becomes) in @harm_from(next, changed_id) { broken.push((id, becomes)) }
+
+  broken.map(((id, becomes)) => match becomes {
+    :arrives(_) => "“{id}” became {utc.span(next.lateness(id))} late"
+    :stranded => "“{id}” was left with no contact"
+    :bumped => "“{id}” was bumped"
+  })
+}
+
+// Having no contact is worse than any lateness.
+fn Mission.lateness(self, id: Str) -> Int {
+  arrives = @playback().arrived.get(id)?.minute else return Int.max_value()
+  picture = @pictures.first_where(it => it.id == id) else panic("it arrived")
+  max(arrives - picture.promised, 0)
+}
+
 // Each other picture that has no contact before or after, and how much its backlog grows.
 pub fn Mission.waits_from(self, next: Mission, changed_id: Str?) -> List<(Text, Gigabytes)> {
   (before, after) = (@backlogs(), next.backlogs())

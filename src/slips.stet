@@ -119,6 +119,18 @@ pub spec fn is_unharmed(picture: Picture, before: Plan, after: Plan) -> Bool {
   }
 }
 
+// It used to be down within some time of its promise, and no longer is. `picture` is what it has
+// been changed to.
+pub spec fn misses_by_more(picture: Picture, before: Plan, after: Plan) -> Bool {
+  any was in before.pictures {
+    was.id == picture.id and any grace: Int {
+      grace >= 0
+        and before.delivers_by(was.id, was.promised + grace)
+        and not after.delivers_by(picture.id, picture.promised + grace)
+    }
+  }
+}
+
 pub spec fn is_fate_in(plan: Plan, id: Str, fate: Fate) -> Bool {
   plan.has_picture(id) == (fate is not :bumped) and every minute: Int {
     plan.delivers_by(id, minute) == (fate is :arrives(first) and first <= minute)
