@@ -1,14 +1,11 @@
 # Notes
 
 ## Open questions
-The brief leaves these open. Each has the answer that the app gives today.
+The brief leaves this open. It has the answer that the app gives today.
 
 - **What if a past contact failed?** The app has no telemetry, and takes the past to have gone as
   planned. There's no way to say otherwise yet, even of a contact that's under way. The real recorder
   then holds more than the app shows, so a picture that would overfill it can be accepted.
-- **Should changing a colleague's own picture count as harming it?** Anyone on its desk, or a lead,
-  can move it or its promise. The form shows if it would be late, but there's no box to tick, and the
-  log has the change and not the broken promise.
 
 ## Rules that always hold
 
@@ -37,6 +34,7 @@ The brief leaves these open. Each has the answer that the app gives today.
 10. No forecast says that nothing would be made late while it adds to another picture's backlog, if
     that picture has no contact. A *backlog* is how much of a picture, and of all older ones, no
     entered contact sends.
+11. Whoever changes a picture so that it misses its promise is named for that in the log.
 
 ## Other rules
 - All times are UTC, in whole minutes, and any seconds are dropped. The current minute counts as past.
@@ -69,6 +67,10 @@ The brief leaves these open. Each has the answer that the app gives today.
 - A planner may add a picture that will itself be late, or have no contact, once the form has said
   so. If it would miss its promise by more than the form showed, the save is refused until they look
   again. The same goes for a change.
+- When a change to a picture makes that picture miss its promise, or miss it by more, the log lists
+  it first among the broken promises, and no tick is needed. Each lateness is from the promise that
+  it had at the time, and having no contact is worse than any. A new picture isn't listed, nor is a
+  bumped one that's planned again.
 - A withdrawal is stopped if the picture has been changed, bumped or planned again since it was shown.
 - A search of the pictures doesn't look at their times.
 - The count beside "At risk" is of a planner's own desk, and for anyone else of every desk.

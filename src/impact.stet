@@ -134,7 +134,7 @@ pub spec fn Delay.shows(self, slip: Slip) -> Bool {
     and @becomes == slip.becomes
 }
 
-fn describe(db: State, slip: Slip) -> Delay {
+pub fn describe(db: State, slip: Slip) -> Delay {
   Slip { picture, was, becomes } = slip
   Delay {
     id: picture.id,

@@ -180,8 +180,9 @@ export mutation withdraw(
 }
 
 // Fails unless the picture fits, and its planner has seen how late it would be and accepted each
-// other promise that it breaks. Returns those. Mutations take effect one at a time, so the second
-// of two planners is checked against a plan that has the first one's picture in it.
+// other promise that it breaks. Returns the promises to log as broken. Mutations take effect one at
+// a time, so the second of two planners is checked against a plan that has the first one's picture
+// in it.
 fn admit(
   db: State,
   viewer: Viewer,
@@ -224,7 +225,8 @@ fn admit(
   admission.check_room(proposed, picture, viewer.now)
   broken = impact.accepted_harm(db, slips.between_plans(current, proposed, picture.id), accepted)
   admission.check_own_promise(proposed, picture, shown)
-  broken
+  own = slips.of_changed(picture, current, proposed) else return broken
+  [impact.describe(db, own)] + broken
 }
 
 // Returns the picture that this entry describes, if the viewer may plan it.

@@ -110,6 +110,33 @@ pub fn between_plans(before: Plan, after: Plan, changed_id: Str?) -> List<Slip> 
   between(old_queue, new_queue, changed_id: changed_id)
 }
 
+// The slip of the picture that's being changed, if it would miss its promise, or miss it by more. A
+// new or a bumped picture has none, since it isn't in `before`.
+pub fn of_changed(picture: Picture, before: Plan, after: Plan) -> Slip? {
+  claim if before.is_sound() and after.is_sound() {
+    (result is not none) == misses_by_more(picture, before, after)
+  }
+
+  claim if after.is_sound() and result is some(slip) {
+    slip.picture == picture and is_fate_in(after, picture.id, slip.becomes)
+  }
+
+  saved = try before.pictures.first_where(it => it.id == picture.id)
+  arrived = (try before.turn_of(saved.id).arrival).minute  // Nothing is worse than no contact.
+
+  // It's no worse off if it's no further past its new promise than it was past the old one.
+  old_limit = max(arrived, saved.promised)
+  limit = picture.promised + (old_limit - saved.promised)
+  becomes = fate_of(after.turn_of(picture.id))
+  if becomes.meets(limit) { return none }
+
+  prove if before.is_sound() and after.is_sound() {
+    before.delivers_by(picture.id, old_limit) and not after.delivers_by(picture.id, limit)
+  }
+
+  Slip { picture, was: :arrives(arrived), becomes }
+}
+
 // It's still in the plan, and comes by its promise or else no later than it would have.
 pub spec fn is_unharmed(picture: Picture, before: Plan, after: Plan) -> Bool {
   after.has_picture(picture.id) and every minute: Int {
@@ -123,10 +150,13 @@ pub spec fn is_unharmed(picture: Picture, before: Plan, after: Plan) -> Bool {
 // been changed to.
 pub spec fn misses_by_more(picture: Picture, before: Plan, after: Plan) -> Bool {
   any was in before.pictures {
-    was.id == picture.id and any grace: Int {
-      grace >= 0
-        and before.delivers_by(was.id, was.promised + grace)
-        and not after.delivers_by(picture.id, picture.promised + grace)
+    was.id == picture.id and any old_limit: Minute {
+      any limit: Minute {
+        0 <= old_limit - was.promised
+          and old_limit - was.promised == limit - picture.promised
+          and before.delivers_by(picture.id, old_limit)
+          and not after.delivers_by(picture.id, limit)
+      }
     }
   }
 }
