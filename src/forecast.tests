@@ -4,6 +4,7 @@ import server/scenarios { TestClient, becomes_true, wait }
 import ./contacts
 import ./crew { member, pass, rows_of, shot, small_day, wheat_of }
 import ./days
+import ./journeys
 import ./main { play }
 import ./pictures { adding }
 
@@ -103,6 +104,33 @@ test "a colleague's save can't make a planner's own picture late unseen" {
     tab.set_network(:ok)
     tab.click("Add to the plan")
     expect rows_of(tab, ".pictures")[3].ends_with("23:56 via Inuvik 14:00 9 h 56 min late")
+  })
+}
+
+test "a colleague's save can't make a picture late unseen while it's being changed" {
+  play(() => {
+    (ann, bo, gus) = (member("ann", :farming), member("bo", :flood), member("gus", :coordinator))
+    for entry in [pass("Kiruna", "11:00"), pass("Troll", "13:00")] {
+      gus.send(Server.contacts.add(entry))
+    }
+
+    wheat = ann.send(adding(wheat_of(40)))
+    tab = ann.open_tab("/pictures/{wheat}/change")
+    tab.type("Size (GB)", "60")
+    expect tab.is_visible("On the ground 1 Mar 11:06, via Kiruna")
+
+    // Levee takes half of Kiruna while Ann's save is on its way.
+    tab.set_network(:late_request(2s))
+    tab.click("Save")
+    _ = bo.send(adding(shot("Levee", :flood, "09:30", 50)))
+    wait(10s)
+    expect ann.send(Server.journeys.one(wheat)).picture.size == 40
+    expect tab.has_text(css(".form-error"), "This picture would miss its promise")
+    expect tab.is_visible("On the ground 1 Mar 13:01, via Troll")
+
+    tab.set_network(:ok)
+    tab.click("Save")
+    expect tab.is_visible("60 GB") and tab.is_visible("1 h 1 min late")
   })
 }
 
