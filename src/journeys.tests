@@ -1,11 +1,11 @@
 import calls { Edit }
 import test_tabs { css }
-import server/scenarios { wait }
+import server/scenarios { TestClient, wait }
 import ./contacts
-import ./crew { at, member, pass, rows_of, small_day }
+import ./crew { at, member, pass, rows_of, shot, small_day, wheat_of }
 import ./ground { lose_two_stations }
 import ./main { play }
-import ./pictures { withdrawing }
+import ./pictures { adding, withdrawing }
 import ./plan { FewMinutes, Gap, SmallRate, SmallSize, never_empty, play_out, small_plan }
 
 with scenarios, test_tabs
@@ -145,4 +145,44 @@ test "a picture's legs are what the recorder sends of it, in order" (
 test "legs can be worked out after five years in which the recorder was never empty" {
   current = never_empty()
   expect legs_of(current.turn_of("100000"), current).map(leg => leg.id) == ["20000"]
+}
+
+// ## Skipping history
+
+// Whether the chart on this picture's page has a band for each of these, and no other.
+fn has_bands(viewer: TestClient, id: Str, titles: [Str]) -> Bool {
+  tab = viewer.open_tab("/pictures/{id}")
+  tab.count(css(".chart polygon")) == titles.size
+    and titles.all(title => tab.count(css(".chart polygon[data-tip^={title}]")) == 1)
+}
+
+test "a past picture's chart has one that was taken after the recorder had emptied" {
+  play(() => {
+    (ann, gus) = (member("ann", :farming), member("gus", :coordinator))
+    gus.send(Server.contacts.add(pass("Kiruna", "11:00")))
+    wheat = ann.send(adding(wheat_of(60)))
+    _ = ann.send(adding(shot("Rice", :farming, "15:00", 50)))
+    wait(24h)
+    gus.send(Server.contacts.add(pass("Troll", "13:00", day: 2)))
+    expect has_bands(ann, wheat, ["Wheat", "Rice"])
+  })
+}
+
+// Wheat's chart runs from 12:00 to 12:00 two days later, and each picture finds the recorder empty.
+test "a past picture's chart is whole from its first minute to its last" {
+  play(() => {
+    lee = member("lee", :lead)
+    for entry in [pass("Kiruna", "12:00"), pass("Troll", "13:00", day: 2)] {
+      lee.send(Server.contacts.add(entry))
+    }
+
+    (taken, promised) = (at("11:59", day: 3), at("23:00", day: 3))
+    _ = lee.send(adding(shot("Oats", :farming, "12:00", 1)))
+    _ = lee.send(adding(shot("Barley", :farming, "12:05", 1)))
+    wheat = lee.send(adding(shot("Wheat", :farming, "17:59", 60)))
+    _ = lee.send(adding(PictureEntry { ..wheat_of(1), title: "Rice", taken, promised }))
+    wait(72h)
+    lee.send(Server.contacts.add(pass("Troll", "13:00", day: 4)))
+    expect has_bands(lee, wheat, ["Oats", "Barley", "Wheat", "Rice"])
+  })
 }

@@ -263,7 +263,7 @@ fn Trial.compare_screens(self) {
   for shot in @model.pictures {
     journey = @lead.send(Server.journeys.one(@ids[shot.id]))
     @compare_delivery(journey.picture, shot, played)
-    compare_full_line(journey.chart, @model)
+    @compare_chart(journey.chart, played)
     expect journey.legs.map(leg => (leg.station, leg.amount))
       == played.sent.keys().filter(it => it.0 == shot.id).map(it => (it.1, played.sent[it]))
     arrives = played.arrived.get(shot.id)?.minute else Int.max_value()
@@ -275,13 +275,12 @@ fn Trial.compare_screens(self) {
 
 fn Trial.compare_day(self, first: Minute, played: Playback) {
   (day, end) = (@lead.send(Server.days.one(utc.day_of(real(first)))), first + minutes_per_day)
-  shots = @model.planned()
-    .filter(it => it.taken < end and (played.arrived.get(it.id)?.minute else end) > first)
+  shots = @on_board_during(first, end, played)
   expect day.pictures.map(it => it.title) == shots.map(it => it.id)
-  expect day.chart.bands.map(it => it.title) == shots.map(it => it.id)
+  expect day.chart.start == real(first) and day.chart.end == real(end)
   for i, shot in shots { @compare_delivery(day.pictures[i], shot, played) }
 
-  compare_full_line(day.chart, @model)
+  @compare_chart(day.chart, played)
 
   fullest = day.peak.minute - real(0)
   expect day.peak.on_board == played.levels[first..end].max()
@@ -291,12 +290,28 @@ fn Trial.compare_day(self, first: Minute, played: Playback) {
   expect day.left_at_midnight == @carried_into(end, played)
   expect day.sent == @carried_into(first, played) + day.taken - day.left_at_midnight
 
-  links = @model.contacts.filter(it => it.starts < end and it.ends() > first)
-  expect day.contacts.map(it => it.station) == links.sorted_by(it => it.starts).map(it => it.id)
+  expect day.contacts.map(it => it.station) == @stations_during(first, end)
   for load in day.contacts {
     expect load.shares.map(it => (it.title, it.amount))
       == played.sent.keys().filter(it => it.1 == load.station).map(it => (it.0, played.sent[it]))
   }
+}
+
+fn Trial.compare_chart(self, chart: Chart, played: Playback) {
+  (first, end) = (chart.start - real(0), chart.end - real(0))
+  expect chart.bands.map(it => it.title) == @on_board_during(first, end, played).map(it => it.id)
+  expect chart.passes.map(it => it.station) == @stations_during(first, end)
+  compare_full_line(chart, @model)
+}
+
+fn Trial.on_board_during(self, first: Minute, end: Minute, played: Playback) -> List<Picture> {
+  @model.planned()
+    .filter(it => it.taken < end and (played.arrived.get(it.id)?.minute else end) > first)
+}
+
+fn Trial.stations_during(self, first: Minute, end: Minute) -> List<Text> {
+  links = @model.contacts.filter(it => it.starts < end and it.ends() > first)
+  links.sorted_by(it => it.starts).map(it => it.id)
 }
 
 fn compare_full_line(chart: Chart, model: Mission) {
