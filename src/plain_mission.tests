@@ -91,7 +91,7 @@ fn Mission.lateness(self, id: Str) -> Int {
   max(arrives - picture.promised, 0)
 }
 
-// Each other picture that has no contact before or after, and how much its backlog grows.
+// Each other picture that has no contact both before and after, and how much its backlog grows.
 pub fn Mission.waits_from(self, next: Mission, changed_id: Str?) -> List<(Text, Gigabytes)> {
   (before, after) = (@backlogs(), next.backlogs())
   grown = after.keys().filter(id => id != changed_id and before.has(id) and after[id] > before[id])
