@@ -1,11 +1,7 @@
 # Notes
 
 ## Open questions
-The brief leaves this open. It has the answer that the app gives today.
-
-- **What if a past contact failed?** The app has no telemetry, and takes the past to have gone as
-  planned. There's no way to say otherwise yet, even of a contact that's under way. The real recorder
-  then holds more than the app shows, so a picture that would overfill it can be accepted.
+There are none.
 
 ## Rules that always hold
 
@@ -14,20 +10,23 @@ The brief leaves this open. It has the answer that the app gives today.
 | A visitor, or someone who has joined and is waiting | Nothing of the plan | Nothing |
 | An observer | The whole plan and its activity | Nothing |
 | A farming, mapping or flood planner | The same | Their own desk's pictures |
-| The ground coordinator | The same | Contacts, and the recorder's capacity |
+| The ground coordinator | The same | Contacts, their reports, and the recorder's capacity |
 | The mission lead | The same, and everyone's email address | All of those, and people's roles |
 
 1. The plan never overfills the recorder, now or at any later time. A picture that would overfill it
-   is refused, even when two planners save together. One that fills it exactly is accepted.
+   is refused, even when two planners save together. One that fills it exactly is accepted. That
+   holds after any report or correction too.
 2. Data goes down oldest first, and only during a contact.
 3. A picture is delivered only when all of it has been sent.
-4. Nobody makes another picture miss its promise, or bumps one, without having been shown that
-   picture and what would happen to it.
+4. Nobody makes another picture miss its promise, bumps one, or leaves one not recorded, without
+   having been shown that picture and what would happen to it.
 5. Only its own desk or the mission lead adds, changes or withdraws a picture. All that the
-   coordinator can do to one is bump it.
-6. Only the coordinator or the mission lead changes the contacts or the capacity.
-7. The past stays as it was. Nobody adds, changes or removes a picture that has been taken, or a
-   contact that has begun. Setting the capacity changes nothing that's shown for an earlier minute.
+   coordinator can do to one is bump it, or by a report leave it not recorded or put it back.
+6. Only the coordinator or the mission lead changes the contacts or the capacity, or reports.
+7. A report is the only way to alter the past. Otherwise nobody adds, changes or removes a picture
+   that has been taken, or a contact that has begun. A report leaves its contact's station, time,
+   length and rate as they were, and what was on board before it began. Setting the capacity changes
+   nothing that's shown for an earlier minute.
 8. The satellite talks to one station at a time, so contacts never overlap.
 9. Every change to the plan is logged under the name of whoever made it, and the log is never
    rewritten.
@@ -35,6 +34,8 @@ The brief leaves this open. It has the answer that the app gives today.
     that picture has no contact. A *backlog* is how much of a picture, and of all older ones, no
     entered contact sends.
 11. Whoever changes a picture so that it misses its promise is named for that in the log.
+12. No contact is shown as sending more than was reported, and no picture is delivered on data that
+    a report says never arrived.
 
 ## Other rules
 - All times are UTC, in whole minutes, and any seconds are dropped. The current minute counts as past.
@@ -71,8 +72,39 @@ The brief leaves this open. It has the answer that the app gives today.
   it first among the broken promises, and no tick is needed. Each lateness is from the promise that
   it had at the time, and having no contact is worse than any. A new picture isn't listed, nor is a
   bumped one that's planned again.
-- A withdrawal is stopped if the picture has been changed, bumped or planned again since it was shown.
+- A withdrawal is stopped if the picture has been changed, bumped, left not recorded or planned again
+  since it was shown.
 - A search of the pictures doesn't look at their times.
 - The count beside "At risk" is of a planner's own desk, and for anyone else of every desk.
 - A pasted list of contacts is added whole, or not at all. Blank rows are skipped, but count toward
   the number of a row that's refused.
+
+### Reports
+- A *report* is how much a contact's station received, from 0 up to its minutes times its rate. It
+  can be made or corrected from the minute when the contact ends until the same minute seven days
+  later, and the latest stands. A contact with no report went as planned.
+- Saving the same amount again does nothing. A first report is saved and logged even if it moves
+  nothing.
+- A reported contact sends oldest first and at its rate until it has sent that much, and then
+  nothing. Time when it had nothing to send doesn't count toward that. What it didn't send keeps its
+  place in the queue, and every arrival, chart, total and check for room follows, for past days too.
+- Each report goes afresh through the pictures whose time is after the contact's first minute, oldest
+  first. One still to be taken that finds no room is bumped, and no correction undoes that.
+- One whose time has passed, and that finds no room under the capacity of its own minute, is *not
+  recorded*. It's treated as a bumped picture, but reads "Not recorded", and its page says why.
+- One that was not recorded and now finds room is put back at its own time, even if that takes the
+  room of a newer one.
+- A report is refused if the recorder would still hold more now than it can, and the refusal says how
+  much. Once the capacity has been raised and the report saved, an earlier minute may be overfilled.
+- A report's tick covers each picture that would be late, later still, bumped or not recorded, even
+  one that was shown as delivered. A tick for a bump doesn't cover the picture once its time has passed.
+- The form names the pictures that would be put back, with when each arrives. They need no tick and
+  aren't logged as broken promises, even if they're late.
+- A report is stopped if someone else has reported on that contact since its form was opened, even if
+  the amount is back to what it was.
+- The log gives a report's contact, its amount, any amount that it replaces, the pictures put back
+  and the broken promises.
+- "Recent contacts" lists those that can still be reported, newest first. There and on its day, a
+  reported contact reads "Received 25 GB", or "Failed" for 0, even if it had less than that to send.
+- A chart marks a contact whose report *held data back*, which means that it would have sent more
+  without the report. So a failed contact that had nothing to send isn't marked.
