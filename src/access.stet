@@ -96,7 +96,12 @@ pub fn State.clashing_contact(self, _viewer: Viewer, contact: Contact) -> Contac
 pub fn State.contact_to_change(self, viewer: Viewer, id: Str) -> Contact {
   viewer.check_runs_the_ground()
   contact = @contacts.get(id) else fail calls.not_found("That contact has been canceled.")
-  if contact.starts <= viewer.now { fail calls.forbidden("That contact has already begun.") }
+
+  // One that has a report can seem to be still to come, if the server's clock has been put back.
+  if contact.starts <= viewer.now or contact.received is not none {
+    fail calls.forbidden("That contact has already begun.")
+  }
+
   contact
 }
 

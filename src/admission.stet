@@ -11,7 +11,7 @@ import ./slips { Fate }
 pub fn check_room(plan: Plan, picture: Picture, now: Minute) {
   claim succeeds == every later: Int {
     if later >= now {
-      level(plan.pictures, plan.contacts, later) <= plan.capacity.units
+      level(plan.pictures, plan.links, later) <= plan.capacity.units
     }
   }
 

@@ -3,13 +3,13 @@ part of plan
 
 // Leaves out each picture still to be taken that would find no room when its time came.
 pub fn Plan.without_overflow(self, now: Minute) -> Plan {
-  claim result.contacts == @contacts and result.capacity == @capacity
+  claim result.contacts == @contacts and result.links == @links and result.capacity == @capacity
   claim every picture in result.pictures { @pictures.has(picture) }
   claim if @is_sound() { result.is_sound() }
 
   // What's left fits, unless the recorder is overfilled already.
-  claim if level(@pictures, @contacts, now) <= @capacity.units {
-    stays_within(result.pictures, @contacts, now, @capacity.units)
+  claim if level(@pictures, @links, now) <= @capacity.units {
+    stays_within(result.pictures, @links, now, @capacity.units)
   }
 
   // A picture is only left out if it's still to be taken, and older ones have its room.
@@ -22,19 +22,19 @@ pub fn Plan.without_overflow(self, now: Minute) -> Plan {
   }
 
   // Nobody loses a picture from a plan that fits.
-  claim if stays_within(@pictures, @contacts, now, @capacity.units) { result.pictures == @pictures }
+  claim if stays_within(@pictures, @links, now, @capacity.units) { result.pictures == @pictures }
 
   var kept = List<Picture>(), last_mark: Gigabytes = 0
   for i, picture in @pictures {
     invariant is_in_turn(kept) and every it in kept { @pictures[..i].has(it) }
     invariant if @is_sound() { kept.all_distinct(it => it.id) }
-    invariant last_mark.units == end_mark(kept, @contacts)
+    invariant last_mark.units == end_mark(kept, @links)
     invariant if i == 0 or @pictures[i - 1].taken <= now { kept == @pictures[..i] }
-    invariant if level(@pictures[..i], @contacts, now) <= @capacity.units {
-      stays_within(kept, @contacts, now, @capacity.units)
+    invariant if level(@pictures[..i], @links, now) <= @capacity.units {
+      stays_within(kept, @links, now, @capacity.units)
     }
 
-    invariant if stays_within(@pictures[..i], @contacts, now, @capacity.units) {
+    invariant if stays_within(@pictures[..i], @links, now, @capacity.units) {
       kept == @pictures[..i]
     }
 
@@ -43,9 +43,9 @@ pub fn Plan.without_overflow(self, now: Minute) -> Plan {
     }
 
     prove is_in_turn(kept + [picture])
-    proof next_picture(@pictures, @contacts, i)
-    proof next_picture(kept + [picture], @contacts, kept.size)
-    proof newest_fits_from_then_on(kept, picture, @contacts, now, @capacity.units)
+    proof next_picture(@pictures, @links, i)
+    proof next_picture(kept + [picture], @links, kept.size)
+    proof newest_fits_from_then_on(kept, picture, @links, now, @capacity.units)
 
     mark = @last_mark_of(picture, last_mark)
     if picture.taken > now and mark - @mark_at(picture.taken) > @capacity { continue }
@@ -62,7 +62,7 @@ pub spec fn Plan.is_crowded_out(self, i: Int, kept: [Picture]) -> Bool {
 
   any count in 0..kept.size + 1 {
     kept[..count].all(it => @pictures[..i].has(it))
-      and level(kept[..count], @contacts, @pictures[i].taken) + @pictures[i].size.units
+      and level(kept[..count], @links, @pictures[i].taken) + @pictures[i].size.units
         > @capacity.units
   }
 }

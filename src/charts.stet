@@ -69,8 +69,8 @@ spec fn is_band_of(plan: Plan, i: Int, band: Band) -> Bool {
 spec fn are_edges_of(plan: Plan, i: Int, edges: Edges) -> Bool {
   require 0 <= i < plan.pictures.size
 
-  edges.bottom.units == level(plan.pictures[..i], plan.contacts, edges.minute)
-    and edges.top.units == level(plan.pictures[..i + 1], plan.contacts, edges.minute)
+  edges.bottom.units == level(plan.pictures[..i], plan.links, edges.minute)
+    and edges.top.units == level(plan.pictures[..i + 1], plan.links, edges.minute)
 }
 
 fn band_of(turn: Turn, plan: Plan, passing: [Contact], start: Minute, end: Minute) -> Band {
@@ -87,7 +87,7 @@ fn edges_at(turn: Turn, plan: Plan, minute: Minute) -> Edges {
   claim every i in 0..plan.pictures.size {
     if plan.has_marks_of(i, turn) and minute >= turn.picture.taken { are_edges_of(plan, i, result) }
   } by {
-    marks_give_levels(plan.pictures, plan.contacts, i, minute)
+    marks_give_levels(plan.pictures, plan.links, i, minute)
   }
 
   mark = plan.mark_at(minute)

@@ -17,9 +17,14 @@ pub fn ContactEntry.new(contact: Contact) -> ContactEntry {
   ContactEntry { station, starts: UtcTime { minute: starts }, minutes, rate }
 }
 
-// A screen that's out of date can always be told from what it saw.
+// A screen that's out of date can always be told from what it saw. A contact that has a report
+// can't be changed or canceled.
 pub proof fn seeing_misses_no_change(was: Contact, now: Contact) {
-  claim if ContactEntry(was) == ContactEntry(now) { now == Contact { ..was, id: now.id } }
+  claim if was.received is none
+      and now.received is none
+      and ContactEntry(was) == ContactEntry(now) {
+    now == Contact { ..was, id: now.id }
+  }
 }
 
 pub data Schedule {

@@ -172,9 +172,9 @@ fn bump_all(edit db: State, viewer: Viewer, found: [Slip]) {
 
 fn made_to_fit(proposed: Plan, viewer: Viewer) -> Plan {
   claim succeeds
-    == (level(proposed.pictures, proposed.contacts, viewer.now) <= proposed.capacity.units)
+    == (level(proposed.pictures, proposed.links, viewer.now) <= proposed.capacity.units)
   claim if succeeds {
-    stays_within(result.pictures, proposed.contacts, viewer.now, proposed.capacity.units)
+    stays_within(result.pictures, proposed.links, viewer.now, proposed.capacity.units)
   }
 
   on_board = proposed.on_board(viewer.now)

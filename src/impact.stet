@@ -59,7 +59,7 @@ spec fn adds_to_no_backlog(before: Plan, after: Plan, changed_id: Str?) -> Bool 
   every i, was in before.pictures {
     every j, picture in after.pictures {
       if picture.id == was.id and picture.id != changed_id {
-        backlog(after.pictures, after.contacts, j) <= backlog(before.pictures, before.contacts, i)
+        backlog(after.pictures, after.links, j) <= backlog(before.pictures, before.links, i)
       }
     }
   }
@@ -91,9 +91,9 @@ spec fn lists_the_waits(waits: [Wait], before: Plan, after: Plan, changed_id: St
 spec fn growth_of(before: Plan, i: Int, after: Plan, j: Int) -> Int {
   require 0 <= i < before.pictures.size and 0 <= j < after.pictures.size
 
-  was = backlog(before.pictures, before.contacts, i)
+  was = backlog(before.pictures, before.links, i)
   if before.pictures[i].id != after.pictures[j].id or was == 0 { return 0 }
-  backlog(after.pictures, after.contacts, j) - was
+  backlog(after.pictures, after.links, j) - was
 }
 
 spec fn Wait.shows(self, picture: Picture) -> Bool {

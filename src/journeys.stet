@@ -56,8 +56,9 @@ fn leg_in(contact: Contact, turn: Turn, current: Plan) -> Leg {
   }
 
   Contact { id, station, starts, .. } = contact
-  amount = current.amount_sent(turn, contact, current.mark_at(starts))
-  Leg { id, station, starts, ends: contact.ends(), amount }
+  ends = contact.ends()
+  amount = current.amount_sent(turn, contact, current.mark_at(starts), current.mark_at(ends))
+  Leg { id, station, starts, ends, amount }
 }
 
 // There's one leg for each contact that sends some of the picture, and it says how much.
@@ -69,9 +70,7 @@ spec fn are_legs_of(plan: Plan, i: Int, legs: [Leg]) -> Bool {
   }
 
   misses_none = every contact in plan.contacts {
-    if sent_in(plan.pictures, plan.contacts, i, contact) > 0 {
-      legs.any(leg => leg.id == contact.id)
-    }
+    if sent_in(plan.pictures, plan.links, i, contact) > 0 { legs.any(leg => leg.id == contact.id) }
   }
 
   has_no_other and misses_none and legs.all_distinct(leg => leg.id)
@@ -84,5 +83,5 @@ spec fn is_leg_of(plan: Plan, i: Int, contact: Contact, leg: Leg) -> Bool {
     and leg.station == contact.station
     and leg.starts == contact.starts
     and leg.ends == contact.starts + contact.minutes
-    and leg.amount.units == sent_in(plan.pictures, plan.contacts, i, contact)
+    and leg.amount.units == sent_in(plan.pictures, plan.links, i, contact)
 }

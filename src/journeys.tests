@@ -6,7 +6,9 @@ import ./crew { at, member, pass, rows_of, shot, small_day, wheat_of }
 import ./ground { lose_two_stations }
 import ./main { play }
 import ./pictures { adding, withdrawing }
-import ./plan { FewMinutes, Gap, SmallRate, SmallSize, never_empty, play_out, small_plan }
+import ./plan {
+  FewMinutes, Gap, SmallRate, SmallReport, SmallSize, never_empty, play_out, small_plan,
+}
 
 with scenarios, test_tabs
 
@@ -134,8 +136,9 @@ test "clearing away a bumped picture doesn't withdraw it once a colleague has pl
 test "a picture's legs are what the recorder sends of it, in order" (
   shots: List<(Gap, SmallSize)>,
   passes: List<(Gap, FewMinutes, SmallRate)>,
+  reports: List<SmallReport?>,
 ) {
-  current = small_plan(shots, passes)
+  current = small_plan(shots, passes, reports: reports)
   sent = play_out(current).sent
   legs = current.queue()
     .flat_map(turn => legs_of(turn, current).map(leg => ((turn.picture.id, leg.id), leg.amount)))

@@ -4,7 +4,7 @@ import ../share/desks { Desk }
 import ../share/sizes { Gigabytes }
 import ../share/utc { Minute }
 import ./plan { Plan, Turn }
-import ./recorder_model { marks_give_levels, sent_in, tape, tape_across_a_contact, unsent }
+import ./recorder_model { marks_give_levels, sent_in, tape, unsent }
 import ./rows { Contact }
 import ./state { Viewer }
 
@@ -34,7 +34,7 @@ pub fn of(contacts: [Contact], plan: Plan, viewer: Viewer) -> List<Load> {
 
   queue = plan.queue()
   contacts.map(contact => {
-    Contact { id, station, starts, minutes, rate } = contact
+    Contact { id, station, starts, minutes, rate, .. } = contact
     shares = shares_of(contact, plan, queue)
     sends = shares.sum(share => share.amount)
     may_change = viewer.runs_the_ground() and starts > viewer.now
@@ -64,15 +64,14 @@ fn shares_of(contact: Contact, plan: Plan, queue: [Turn]) -> List<Share> {
     are_shares_of(plan, plan.pictures.size, contact, result)
   }
 
-  mark = plan.mark_at(contact.starts)
-  end_mark = mark + contact.can_send()
+  (mark, end_mark) = (plan.mark_at(contact.starts), plan.mark_at(contact.ends()))
   first = queue.partition_point(it => it.last_mark <= mark)
   end = queue.partition_point(it => it.first_mark < end_mark)
 
   // The turns that are skipped have no share in it.
   prove every i, turn in queue {
     if plan.is_sound() and plan.contacts.has(contact) and not (first <= i < end) {
-      sent_in(plan.pictures, plan.contacts, i, contact) == 0
+      sent_in(plan.pictures, plan.links, i, contact) == 0
     }
   } by {
     sends_only_its_own_stretch(plan, i, turn, contact)
@@ -85,7 +84,7 @@ fn shares_of(contact: Contact, plan: Plan, queue: [Turn]) -> List<Share> {
     }
 
     turn = queue[at]
-    amount = plan.amount_sent(turn, contact, mark)
+    amount = plan.amount_sent(turn, contact, mark, end_mark)
     if amount == 0 { continue }
     picture = turn.picture
     is_last = turn.arrival?.contact.id == contact.id
@@ -111,7 +110,7 @@ spec fn are_shares_of(plan: Plan, count: Int, contact: Contact, shares: [Share])
   }
 
   misses_none = every i in 0..count {
-    if sent_in(plan.pictures, plan.contacts, i, contact) > 0 {
+    if sent_in(plan.pictures, plan.links, i, contact) > 0 {
       shares.any(share => share.id == plan.pictures[i].id)
     }
   }
@@ -122,10 +121,10 @@ spec fn are_shares_of(plan: Plan, count: Int, contact: Contact, shares: [Share])
 spec fn is_share_of(plan: Plan, i: Int, contact: Contact, share: Share) -> Bool {
   require 0 <= i < plan.pictures.size
 
-  left = unsent(plan.pictures, plan.contacts, i, contact.starts + contact.minutes)
+  left = unsent(plan.pictures, plan.links, i, contact.starts + contact.minutes)
   share.id == plan.pictures[i].id
     and share.amount > 0
-    and share.amount.units == sent_in(plan.pictures, plan.contacts, i, contact)
+    and share.amount.units == sent_in(plan.pictures, plan.links, i, contact)
     and share.is_last == (left == 0)
 }
 
@@ -134,14 +133,14 @@ proof fn sends_only_its_own_stretch(plan: Plan, i: Int, turn: Turn, contact: Con
   require 0 <= i < plan.pictures.size and plan.has_marks_of(i, turn)
   require plan.is_sound() and plan.contacts.has(contact)
 
-  spec mark = tape(plan.contacts, contact.starts)
-  claim if turn.last_mark.units <= mark
-      or turn.first_mark.units >= mark + contact.rate.units * contact.minutes {
-    sent_in(plan.pictures, plan.contacts, i, contact) == 0
+  spec ends = contact.starts + contact.minutes
+  claim if turn.last_mark.units <= tape(plan.links, contact.starts)
+      or turn.first_mark.units >= tape(plan.links, ends) {
+    sent_in(plan.pictures, plan.links, i, contact) == 0
   }
 
-  tape_across_a_contact(plan.contacts, contact)
-  marks_give_levels(plan.pictures, plan.contacts, i, contact.starts)
+  marks_give_levels(plan.pictures, plan.links, i, ends)
+  marks_give_levels(plan.pictures, plan.links, i, contact.starts)
 }
 
 // Of the contacts that send some of a picture, its arrival names the one that leaves none.
@@ -152,9 +151,9 @@ proof fn finishes_in_its_own_contact(plan: Plan, i: Int, turn: Turn, contact: Co
   spec ends = contact.starts + contact.minutes
   claim if plan.is_sound()
       and plan.contacts.has(contact)
-      and sent_in(plan.pictures, plan.contacts, i, contact) > 0 {
-    (turn.arrival?.contact.id == contact.id) == (unsent(plan.pictures, plan.contacts, i, ends) == 0)
+      and sent_in(plan.pictures, plan.links, i, contact) > 0 {
+    (turn.arrival?.contact.id == contact.id) == (unsent(plan.pictures, plan.links, i, ends) == 0)
   }
 
-  marks_give_levels(plan.pictures, plan.contacts, i, turn.picture.taken)
+  marks_give_levels(plan.pictures, plan.links, i, turn.picture.taken)
 }

@@ -1,10 +1,13 @@
-import ./plan { FewMinutes, Gap, Playback, SmallRate, SmallSize, never_empty, play_out, small_plan }
+import ./plan {
+  FewMinutes, Gap, Playback, SmallRate, SmallReport, SmallSize, never_empty, play_out, small_plan,
+}
 
 test "a contact's shares are what the recorder sends in it, in order" (
   shots: List<(Gap, SmallSize)>,
   passes: List<(Gap, FewMinutes, SmallRate)>,
+  reports: List<SmallReport?>,
 ) {
-  current = small_plan(shots, passes)
+  current = small_plan(shots, passes, reports: reports)
   Playback { arrived, sent, .. } = play_out(current)
   for contact in current.contacts {
     shares = shares_of(contact, current, current.queue())

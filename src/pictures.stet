@@ -212,7 +212,7 @@ fn admit(
   // It refuses just what the forecast warns of.
   claim if Forecast(db, viewer, picture) returns foreseen {
     after = db.plan(viewer).with_picture(picture)
-    fits = stays_within(after.pictures, after.contacts, viewer.now, after.capacity.units)
+    fits = stays_within(after.pictures, after.links, viewer.now, after.capacity.units)
     fits == (foreseen.no_room is none)
       and succeeds
         == (fits

@@ -4,10 +4,11 @@ part bumping
 import ../share/sizes { Gigabytes }
 import ../share/utc { Minute }
 import ./downlink { Arrival, are_start_marks }
+import ./links { Link, are_links_of }
 import ./recorder_model {
   are_apart, are_one_at_a_time, backlog_is_past_the_tape, end_mark, is_earliest_first,
   is_oldest_first, level, marks_give_levels, newest_fits_from_then_on, next_picture, sent_in,
-  share_no_minute, start_mark, stays_within, tape, tape_across_a_contact,
+  share_no_minute, start_mark, stays_within, tape,
 }
 import ./rows { Contact, Picture }
 
@@ -15,11 +16,12 @@ import ./rows { Contact, Picture }
 pub type Plan {
   pub readonly pictures: List<Picture>,
   pub readonly contacts: List<Contact>,
+  pub readonly links: List<Link>,  // one for each contact
   pub readonly capacity: Gigabytes,
   start_marks: List<Gigabytes>,
 }
   claim is_in_turn(@pictures) and is_earliest_first(@contacts)
-  claim are_start_marks(@start_marks, @contacts)
+  claim are_links_of(@links, @contacts) and are_start_marks(@start_marks, @links)
 
 // Ids sort in the order that they were made, so they settle a tie between two pictures.
 pub spec fn is_in_turn(pictures: [Picture]) -> Bool {
@@ -44,13 +46,22 @@ pub fn Plan.new(pictures: [Picture], contacts: [Contact], capacity: Gigabytes) -
   claim result.capacity == capacity
   claim if are_apart(contacts) and have_own_ids(pictures, contacts) { result.is_sound() }
 
-  in_order = contacts.sorted_by(contact => contact.starts)
-  Plan {
-    start_marks: downlink.start_marks(in_order),
-    pictures: pictures.sorted_by(picture => (picture.taken, picture.id[..])),
-    contacts: in_order,
+  Plan.in_order(
+    pictures.sorted_by(picture => (picture.taken, picture.id[..])),
+    contacts.sorted_by(contact => contact.starts),
     capacity,
-  }
+  )
+}
+
+fn Plan.in_order(
+  take pictures: List<Picture>,
+  take contacts: List<Contact>,
+  capacity: Gigabytes,
+) -> Plan {
+  proved require is_in_turn(pictures) and is_earliest_first(contacts)
+
+  as_run = links.of(pictures, contacts)
+  Plan { start_marks: downlink.start_marks(as_run), links: as_run, pictures, contacts, capacity }
 }
 
 // The plan with this picture added, or in place of the one that has its id.
@@ -92,13 +103,13 @@ pub fn Plan.without_contact(self, id: Str) -> Plan {
   claim result.pictures == @pictures and result.capacity == @capacity
   claim if @is_sound() { result.is_sound() }
 
-  others = @contacts.filter(contact => contact.id != id)
-  Plan { ..self, start_marks: downlink.start_marks(others), contacts: others }
+  Plan.in_order(@pictures, @contacts.filter(contact => contact.id != id), @capacity)
 }
 
 pub fn Plan.with_capacity(self, capacity: Gigabytes) -> Plan {
   claim result.pictures == @pictures
     and result.contacts == @contacts
+    and result.links == @links
     and result.capacity == capacity
 
   Plan { ..self, capacity }
@@ -108,7 +119,7 @@ pub fn Plan.with_capacity(self, capacity: Gigabytes) -> Plan {
 pub fn Plan.taken_before(self, minute: Minute) -> Plan {
   claim result.pictures == @pictures.filter(it => it.taken < minute)
   claim result.pictures.is_prefix_of(@pictures)
-  claim result.contacts == @contacts and result.capacity == @capacity
+  claim result.contacts == @contacts and result.links == @links and result.capacity == @capacity
   claim if @is_sound() { result.is_sound() }
 
   Plan { ..self, pictures: @pictures.filter(picture => picture.taken < minute) }
@@ -119,13 +130,13 @@ pub fn Plan.contacts_during(self, start: Minute, end: Minute) -> List<Contact> {
 }
 
 pub fn Plan.mark_at(self, minute: Minute) -> Gigabytes {
-  claim result.units == tape(@contacts, minute)
+  claim result.units == tape(@links, minute)
 
-  downlink.mark_at(@contacts, @start_marks, minute)
+  downlink.mark_at(@links, @start_marks, minute)
 }
 
 pub fn Plan.arrival_at(self, mark: Gigabytes) -> Arrival? {
-  downlink.arrival_at(@contacts, @start_marks, mark)
+  downlink.arrival_at(@contacts, @links, @start_marks, mark)
 }
 
 // A picture's turn on the downlink, which is the stretch of tape between two marks.
@@ -158,12 +169,12 @@ pub fn Plan.queue(self) -> List<Turn> {
     every i in 0..j { result[i].last_mark <= result[j].first_mark }
   }
 
-  prove if are_apart(@contacts) { are_one_at_a_time(@contacts) }
+  prove if are_apart(@contacts) { are_one_at_a_time(@links) }
 
   var turns = List<Turn>(), last_mark: Gigabytes = 0
   for i, picture in @pictures {
     invariant turns.size == i and last_mark >= 0
-    invariant last_mark.units == end_mark(@pictures[..i], @contacts)
+    invariant last_mark.units == end_mark(@pictures[..i], @links)
     invariant every done in 0..i { @is_turn_of(done, turns[done]) }
     invariant every done in 0..i { @has_marks_of(done, turns[done]) }
     invariant every done in 0..i { @has_backlog_of(done, turns[done]) }
@@ -172,8 +183,8 @@ pub fn Plan.queue(self) -> List<Turn> {
         and every k in 0..j { turns[k].last_mark <= turns[j].first_mark }
     }
 
-    proof next_picture(@pictures, @contacts, i)
-    proof backlog_is_past_the_tape(@pictures, @contacts, i)
+    proof next_picture(@pictures, @links, i)
+    proof backlog_is_past_the_tape(@pictures, @links, i)
 
     last_mark = @last_mark_of(picture, last_mark)
     arrival = @arrival_at(last_mark)
@@ -192,7 +203,7 @@ pub spec fn Plan.is_turn_of(self, i: Int, turn: Turn) -> Bool {
   is_timed_right = every minute: Int {
     if minute >= @pictures[i].taken {
       (turn.arrival is some(arrival) and arrival.minute <= minute)
-        == (level(@pictures[..i + 1], @contacts, minute) == 0)
+        == (level(@pictures[..i + 1], @links, minute) == 0)
     }
   }
 
@@ -209,7 +220,7 @@ pub spec fn Plan.is_turn_of(self, i: Int, turn: Turn) -> Bool {
 pub spec fn Plan.has_backlog_of(self, i: Int, turn: Turn) -> Bool {
   require 0 <= i < @pictures.size
 
-  turn.backlog.units == recorder_model.backlog(@pictures, @contacts, i)
+  turn.backlog.units == recorder_model.backlog(@pictures, @links, i)
     and turn.backlog >= 0
     and (turn.backlog > 0) == (turn.arrival is none)
 }
@@ -218,9 +229,7 @@ pub spec fn Plan.has_picture(self, id: Str) -> Bool { @pictures.any(it => it.id 
 
 pub spec fn Plan.delivers_by(self, id: Str, minute: Minute) -> Bool {
   any i, picture in @pictures {
-    picture.id == id
-      and picture.taken <= minute
-      and level(@pictures[..i + 1], @contacts, minute) == 0
+    picture.id == id and picture.taken <= minute and level(@pictures[..i + 1], @links, minute) == 0
   }
 }
 
@@ -230,7 +239,7 @@ pub proof fn arrival_is_delivery(plan: Plan, i: Int, turn: Turn) {
     plan.delivers_by(turn.picture.id, minute) == downlink.is_down_by(turn.arrival, minute)
   }
 
-  marks_give_levels(plan.pictures, plan.contacts, i, turn.picture.taken)
+  marks_give_levels(plan.pictures, plan.links, i, turn.picture.taken)
 }
 
 // The turn of a picture that's in the plan.
@@ -251,23 +260,30 @@ pub spec fn Plan.has_marks_of(self, i: Int, turn: Turn) -> Bool {
   require 0 <= i < @pictures.size
 
   turn.picture == @pictures[i]
-    and turn.first_mark.units == start_mark(@pictures, @contacts, i)
+    and turn.first_mark.units == start_mark(@pictures, @links, i)
     and turn.last_mark.units == turn.first_mark.units + turn.picture.size.units
 }
 
-// How much of a picture one contact sends. `mark` is where the tape is when that contact starts.
-pub fn Plan.amount_sent(self, turn: Turn, contact: Contact, mark: Gigabytes) -> Gigabytes {
-  proved require mark.units == tape(@contacts, contact.starts)
+// How much of a picture one contact sends. The marks are where the tape is as it starts and ends.
+pub fn Plan.amount_sent(
+  self,
+  turn: Turn,
+  contact: Contact,
+  mark: Gigabytes,
+  last_mark: Gigabytes,
+) -> Gigabytes {
+  proved require mark.units == tape(@links, contact.starts)
+  proved require last_mark.units == tape(@links, contact.starts + contact.minutes)
   claim every i in 0..@pictures.size {
     if @is_sound() and @contacts.has(contact) and @has_marks_of(i, turn) {
-      result.units == sent_in(@pictures, @contacts, i, contact)
+      result.units == sent_in(@pictures, @links, i, contact)
     }
   } by {
-    tape_across_a_contact(@contacts, contact)
-    marks_give_levels(@pictures, @contacts, i, contact.starts)
+    marks_give_levels(@pictures, @links, i, contact.starts)
+    marks_give_levels(@pictures, @links, i, contact.starts + contact.minutes)
   }
 
-  turn.sent_between(mark, mark + contact.can_send())
+  turn.sent_between(mark, last_mark)
 }
 
 // The turns of the pictures that are on board at some time from `start` until `end`.
@@ -296,7 +312,7 @@ pub spec fn Plan.is_on_board_during(self, i: Int, start: Minute, end: Minute) ->
   require 0 <= i < @pictures.size
 
   taken = @pictures[i].taken
-  taken < end and (taken >= start or level(@pictures[..i + 1], @contacts, start) > 0)
+  taken < end and (taken >= start or level(@pictures[..i + 1], @links, start) > 0)
 }
 
 // A picture starts down once it has been taken, and the one ahead of it has all gone.
@@ -306,17 +322,17 @@ fn Plan.last_mark_of(self, picture: Picture, mark_ahead: Gigabytes) -> Gigabytes
 
 // What the recorder holds in this minute, including any picture that's taken in it.
 pub fn Plan.on_board(self, minute: Minute) -> Gigabytes {
-  claim result.units == level(@pictures, @contacts, minute)
+  claim result.units == level(@pictures, @links, minute)
 
   var last_mark: Gigabytes = 0
   for i, picture in @pictures {
-    invariant level(@pictures[..i], @contacts, minute)
-      == max(0, last_mark.units - tape(@contacts, minute))
+    invariant level(@pictures[..i], @links, minute)
+      == max(0, last_mark.units - tape(@links, minute))
     invariant if i == 0 or @pictures[i - 1].taken <= minute {
-      last_mark.units == end_mark(@pictures[..i], @contacts)
+      last_mark.units == end_mark(@pictures[..i], @links)
     }
 
-    proof next_picture(@pictures, @contacts, i)
+    proof next_picture(@pictures, @links, i)
 
     if picture.taken <= minute { last_mark = @last_mark_of(picture, last_mark) }
   }
@@ -328,24 +344,21 @@ pub data Peak { minute: Minute, on_board: Gigabytes }
 
 // The fullest that the recorder gets, in this minute or any later one.
 pub fn Plan.peak_from(self, since: Minute) -> Peak {
-  claim result.minute >= since
-    and result.on_board.units == level(@pictures, @contacts, result.minute)
+  claim result.minute >= since and result.on_board.units == level(@pictures, @links, result.minute)
   claim every later: Int {
-    if later >= since { level(@pictures, @contacts, later) <= result.on_board.units }
+    if later >= since { level(@pictures, @links, later) <= result.on_board.units }
   }
 
   var peak = Peak { minute: since, on_board: 0 }, last_mark: Gigabytes = 0
   for i, picture in @pictures {
-    invariant last_mark.units == end_mark(@pictures[..i], @contacts)
+    invariant last_mark.units == end_mark(@pictures[..i], @links)
     invariant peak.minute >= since and peak.on_board >= 0
-    invariant peak.on_board.units == level(@pictures[..i], @contacts, peak.minute)
+    invariant peak.on_board.units == level(@pictures[..i], @links, peak.minute)
     invariant every later: Int {
-      if later >= since {
-        level(@pictures[..i], @contacts, later) <= peak.on_board.units
-      }
+      if later >= since { level(@pictures[..i], @links, later) <= peak.on_board.units }
     }
 
-    proof next_picture(@pictures, @contacts, i)
+    proof next_picture(@pictures, @links, i)
 
     last_mark = @last_mark_of(picture, last_mark)
     minute = max(picture.taken, since)
@@ -358,7 +371,7 @@ pub fn Plan.peak_from(self, since: Minute) -> Peak {
 
 pub fn Plan.fits_from(self, since: Minute) -> Bool {
   claim result == every later: Int {
-    if later >= since { level(@pictures, @contacts, later) <= @capacity.units }
+    if later >= since { level(@pictures, @links, later) <= @capacity.units }
   }
 
   @peak_from(since).on_board <= @capacity
@@ -368,7 +381,7 @@ pub fn Plan.fits_from(self, since: Minute) -> Bool {
 pub fn Plan.empty_minutes(self) -> List<Minute> {
   claim every minute in result {
     any i, picture in @pictures {
-      picture.taken == minute and level(@pictures[..i], @contacts, minute) == 0
+      picture.taken == minute and level(@pictures[..i], @links, minute) == 0
     }
   }
 

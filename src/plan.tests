@@ -1,6 +1,6 @@
 import ./capacities { Capacities }
 import ./charts { Chart }
-import ./rows { ContactMinutes, Rate, Title, Volume }
+import ./rows { ContactMinutes, Rate, Received, Title, Volume }
 import ./slips
 
 pub fn picture(id: Title, taken: Minute, size: Volume, promised: Minute = 1000) -> Picture {
@@ -10,6 +10,11 @@ pub fn picture(id: Title, taken: Minute, size: Volume, promised: Minute = 1000) 
 // By default, a contact that can send 100 GB.
 pub fn contact(id: Str, starts: Minute, minutes: ContactMinutes = 10, rate: Rate = 10) -> Contact {
   Contact { id, station: "Kiruna", starts, minutes, rate }
+}
+
+// A contact that could send 100 GB.
+pub fn reported(id: Str, starts: Minute, received: Received) -> Contact {
+  Contact { ..contact(id, starts), received }
 }
 
 fn arrivals(pictures: [Picture], contacts: [Contact]) -> List<Text> {
@@ -41,6 +46,20 @@ test "a picture that's taken during a contact gets only the rest of it" {
   expect arrivals([picture("a", 107, 30)], contacts) == ["a at 110 by x"]
   expect arrivals([picture("a", 108, 30)], contacts) == ["a at 201 by y"]
   expect arrivals([picture("a", 110, 0.1)], contacts) == ["a at 201 by y"]
+}
+
+test "a reported contact sends at its rate until it has sent that much" {
+  (wheat, later) = (picture("a", 10, 60), contact("y", 200))
+  expect arrivals([wheat], [reported("x", 100, 0), later]) == ["a at 206 by y"]
+  expect arrivals([wheat], [reported("x", 100, 25), later]) == ["a at 204 by y"]
+  expect arrivals([wheat], [reported("x", 100, 59.9), later]) == ["a at 201 by y"]
+  expect arrivals([wheat], [reported("x", 100, each(60, 100)), later]) == ["a at 106 by x"]
+}
+
+test "a contact uses up none of its report while it has nothing to send" {
+  plan = Plan([picture("a", 10, 5), picture("b", 104, 60)], [reported("x", 100, 30)], 500)
+  expect [100, 101, 104, 105, 106, 107, 110].map(it => plan.on_board(it))
+    == [5, 0, 60, 50, 40, 35, 35]
 }
 
 test "a plan fits if it fills the recorder exactly" {
@@ -75,11 +94,15 @@ pub type SmallSize = Gigabytes where 0 < it <= 9
 pub type SmallRate = Gigabytes where 0 < it <= 3
 pub type FewMinutes = Int where 1 <= it <= 6
 
-// Each picture or contact comes this long after the one before it.
+pub type SmallReport = Gigabytes where 0 <= it <= 6
+
+// Each picture or contact comes this long after the one before it. The reports are of the first
+// contacts, as far as those can send.
 pub fn small_plan(
   shots: [(Gap, SmallSize)],
   passes: [(Gap, FewMinutes, SmallRate)],
   capacity: Gigabytes = 20,
+  reports: [SmallReport?] = [],
 ) -> Plan {
   var pictures = List<Picture>(), contacts = List<Contact>()
   for i, (gap, size) in shots {
@@ -87,9 +110,12 @@ pub fn small_plan(
   }
 
   for i, (gap, minutes, rate) in passes {
-    contacts.push(
-      contact("{i}", (contacts.last()?.ends() else 0) + gap, minutes: minutes, rate: rate)
-    )
+    link = contact("{i}", (contacts.last()?.ends() else 0) + gap, minutes: minutes, rate: rate)
+    report = reports.get(i) else none
+    contacts.push(Contact {
+      ..link,
+      received: report.map(it => Received(min(it, link.can_send()))),
+    })
   }
 
   Plan(pictures, contacts, capacity)
@@ -106,7 +132,7 @@ pub data Playback {
 pub fn play_until(last: Minute, pictures: [Picture], contacts: [Contact]) -> Playback {
   var recorder = Deque<Text>(), levels = List<Gigabytes>(), arrived = Map<Text, Arrival>()
   var unsent = Map.of(pictures, it => (it.id, it.size.units))
-  var sent = Map<(Text, Text), Gigabytes>()
+  var sent = Map<(Text, Text), Gigabytes>(), totals = Map<Text, Gigabytes>()
   for minute in 0..=last {
     for shot in pictures.filter(it => it.taken == minute) {
       for _ in 0..shot.size.units { recorder.push_back(shot.id) }
@@ -115,7 +141,9 @@ pub fn play_until(last: Minute, pictures: [Picture], contacts: [Contact]) -> Pla
     levels.push(Gigabytes.units(recorder.size))
     link = contacts.first_where(it => it.starts <= minute < it.starts + it.minutes) else continue
     for _ in 0..link.rate.units {
+      if link.received == totals.get_or_insert(link.id, 0) { break }
       id = recorder.pop_front() else break
+      totals[link.id] += 0.1
       unsent[id] -= 1
       sent.get_or_insert((id, link.id), 0) += 0.1
       if unsent[id] == 0 { arrived[id] = Arrival { minute: minute + 1, contact: link } }
@@ -133,8 +161,9 @@ pub fn play_out(plan: Plan) -> Playback {
 test "the plan agrees with the recorder" (
   shots: List<(Gap, SmallSize)>,
   passes: List<(Gap, FewMinutes, SmallRate)>,
+  reports: List<SmallReport?>,
 ) {
-  plan = small_plan(shots, passes)
+  plan = small_plan(shots, passes, reports: reports)
   Playback { levels, arrived, .. } = play_out(plan)
   for turn in plan.queue() { expect turn.arrival == arrived.get(turn.picture.id) }
   for minute, level in levels {

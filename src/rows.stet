@@ -16,12 +16,27 @@ pub type ContactMinutes = Int where 1 <= it <= 180, "Enter from 1 to 180 minutes
 // What a contact can send in each minute.
 pub type Rate = Gigabytes where 0 < it <= 1000, "Enter from 0.1 to 1,000 GB a minute."
 
+pub type Received = Gigabytes where it >= 0, "Enter 0 GB or more."
+
 // A pass over a ground station, during which the recorder sends what it holds.
-pub data Contact { id: Text, station: Station, starts: Minute, minutes: ContactMinutes, rate: Rate }
+pub data Contact {
+  id: Text,
+  station: Station,
+  starts: Minute,
+  minutes: ContactMinutes,
+  rate: Rate,
+  received: Received? = none,  // the latest report, without which it went as planned
+}
 
 pub fn Contact.ends(self) -> Minute { @starts + @minutes }
 
 pub fn Contact.can_send(self) -> Gigabytes { @rate * @minutes }
+
+// `sent` is how much it has sent in its earlier minutes.
+pub fn Contact.sends_in_a_minute(self, on_board: Gigabytes, sent: Gigabytes) -> Gigabytes {
+  as_planned = min(on_board, @rate)
+  min(as_planned, (@received else return as_planned) - sent)
+}
 
 pub fn Contact.overlaps(self, other: Contact) -> Bool {
   @starts < other.ends() and other.starts < @ends()
