@@ -4,16 +4,17 @@ import ../share/desks { Desk }
 import ../share/sizes { Gigabytes }
 import ../share/utc { Minute, minutes_per_day }
 import ./capacities { Capacities, Stretch }
+import ./links { Link }
 import ./plan { Plan, Turn }
 import ./recorder_model { level, marks_give_levels }
-import ./rows { Contact, Picture }
+import ./rows { Picture }
 import ./state { State, Viewer }
 
 // Where a band's edges are in one minute. They're straight from one such minute to the next.
 pub data Edges { minute: Minute, bottom: Gigabytes, top: Gigabytes }
 
 pub data Band { key id: Text, title: Text, desk: Desk, size: Gigabytes, edges: List<Edges> }
-pub data Pass { key id: Text, station: Text, starts: Minute, ends: Minute }
+pub data Pass { key id: Text, station: Text, starts: Minute, ends: Minute, holds_data_back: Bool }
 
 pub data Chart {
   start: Minute,
@@ -38,10 +39,17 @@ pub fn Chart.new(plan: Plan, saved: Capacities, start: Minute, end: Minute, now:
     }
   }
 
-  passing = plan.contacts_during(start, end)
+  contacts = plan.contacts_during(start, end)
+  passing = contacts.map(contact => plan.link_of(contact))
   bands = plan.turns_during(start, end).map(turn => band_of(turn, plan, passing, start, end))
-  passes =
-    passing.map(it => Pass { id: it.id, station: it.station, starts: it.starts, ends: it.ends() })
+  passes = contacts.map(it => Pass {
+    id: it.id,
+    station: it.station,
+    starts: it.starts,
+    ends: it.ends(),
+    holds_data_back: plan.link_of(it).holds_data_back(),
+  })
+
   capacities = saved.then(now, plan.capacity).stretches(start, end)
   Chart { start, end, now, capacities, bands, passes }
 }
@@ -73,7 +81,7 @@ spec fn are_edges_of(plan: Plan, i: Int, edges: Edges) -> Bool {
     and edges.top.units == level(plan.pictures[..i + 1], plan.links, edges.minute)
 }
 
-fn band_of(turn: Turn, plan: Plan, passing: [Contact], start: Minute, end: Minute) -> Band {
+fn band_of(turn: Turn, plan: Plan, passing: [Link], start: Minute, end: Minute) -> Band {
   claim every i in 0..plan.pictures.size {
     if plan.has_marks_of(i, turn) { is_band_of(plan, i, result) }
   }
@@ -95,14 +103,13 @@ fn edges_at(turn: Turn, plan: Plan, minute: Minute) -> Edges {
 }
 
 // The minutes at which a band begins, bends or ends, in order. `passing` has the chart's contacts.
-fn bends(turn: Turn, plan: Plan, passing: [Contact], start: Minute, end: Minute) -> List<Minute> {
+fn bends(turn: Turn, plan: Plan, passing: [Link], start: Minute, end: Minute) -> List<Minute> {
   claim every minute in result { minute >= turn.picture.taken and start <= minute <= end }
 
   (first, last) = (max(turn.picture.taken, start), min(turn.arrival?.minute else end, end))
   var minutes = Set.of([first, last])
-  for contact in passing.filter(it => it.starts < last and it.ends() > first) {
-    minutes.add(contact.starts)
-    minutes.add(contact.ends())
+  for link in passing.filter(it => it.starts < last and it.ends() > first) {
+    for minute in link.bends() { minutes.add(minute) }
   }
 
   // An edge may reach the floor partway through a minute, so it bends at both ends of that minute.

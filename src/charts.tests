@@ -2,7 +2,8 @@ import test_tabs { css }
 import server/scenarios
 import ./crew { small_day }
 import ./main { play }
-import ./plan { FewMinutes, Gap, SmallRate, SmallSize, small_plan }
+import ./rows { Contact }
+import ./plan { FewMinutes, Gap, SmallRate, SmallReport, SmallSize, play_out, small_plan }
 
 // How thick a band is drawn in this minute, in tenths of a gigabyte.
 fn thickness(band: Band, minute: Minute) -> Int {
@@ -16,12 +17,30 @@ fn thickness(band: Band, minute: Minute) -> Int {
 test "the bands add up to what's on board in every minute" (
   shots: List<(Gap, SmallSize)>,
   passes: List<(Gap, FewMinutes, SmallRate)>,
+  reports: List<SmallReport?>,
   start: Gap,
 ) {
-  current = small_plan(shots, passes)
+  current = small_plan(shots, passes, reports: reports)
   chart = Chart(current, Capacities { first: 20 }, start, start + 60, 0)
   for minute in start..start + 60 {
     expect chart.bands.sum(band => thickness(band, minute)) == current.on_board(minute).units
+  }
+}
+
+fn total_sent(current: Plan, id: Str) -> Gigabytes {
+  sent = play_out(current).sent
+  sent.keys().filter(ids => ids.1 == id).sum(ids => sent[ids])
+}
+
+test "a contact is marked just if it would have sent more without its report" (
+  shots: List<(Gap, SmallSize)>,
+  passes: List<(Gap, FewMinutes, SmallRate)>,
+  reports: List<SmallReport?>,
+) {
+  current = small_plan(shots, passes, reports: reports)
+  for i, pass in Chart(current, Capacities { first: 20 }, 0, 60, 0).passes {
+    unreported = current.with_contact(Contact { ..current.contacts[i], received: none })
+    expect pass.holds_data_back == (total_sent(current, pass.id) < total_sent(unreported, pass.id))
   }
 }
 

@@ -13,6 +13,17 @@ fn Link.new(contact: Contact) -> Link {
   Link { starts, minutes, rate, length: contact.can_send() }
 }
 
+pub fn Link.ends(self) -> Minute { @starts + @minutes }
+
+// A link is only cut short if its contact would have sent more without its report.
+pub fn Link.holds_data_back(self) -> Bool { @length < @rate * @minutes }
+
+// The minutes when its speed changes. It may stop partway through one.
+pub fn Link.bends(self) -> [Minute; 3] {
+  (length, rate) = (@length.units, @rate.units)
+  [@starts, @starts + length / rate, @starts + length.ceil_div(rate)]
+}
+
 // The link of each contact. Both lists are in order of time.
 pub fn of(pictures: [Picture], contacts: [Contact]) -> List<Link> {
   claim are_links_of(result, contacts)

@@ -129,6 +129,11 @@ pub fn Plan.contacts_during(self, start: Minute, end: Minute) -> List<Contact> {
   @contacts.filter(contact => contact.starts < end and contact.ends() > start)
 }
 
+// The link of one of the plan's contacts.
+pub fn Plan.link_of(self, contact: Contact) -> Link {
+  @links[@links.partition_point(it => it.starts < contact.starts)]
+}
+
 pub fn Plan.mark_at(self, minute: Minute) -> Gigabytes {
   claim result.units == tape(@links, minute)
 
