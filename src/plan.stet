@@ -1,8 +1,10 @@
 // The recorder's arithmetic: how full it gets, and when each picture reaches the ground.
 part bumping
+part recording
 
 import ../share/sizes { Gigabytes }
 import ../share/utc { Minute }
+import ./capacities { Capacities }
 import ./downlink { Arrival, are_start_marks }
 import ./links { Link, are_links_of }
 import ./recorder_model {

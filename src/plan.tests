@@ -1,4 +1,3 @@
-import ./capacities { Capacities }
 import ./charts { Chart }
 import ./rows { ContactMinutes, Rate, Received, Title, Volume }
 import ./slips
@@ -85,6 +84,36 @@ test "a bumped picture leaves its room to a newer one" {
 test "a picture isn't bumped from the minute that it's taken" {
   expect kept_of([picture("a", 10, 101)]) == ["a"]
   expect kept_of([picture("a", 11, 101)]).is_empty()
+}
+
+// What a recorder of 100 GB has recorded by minute 300, if the first contact has been reported.
+fn recorded_of(
+  pictures: [Picture],
+  contacts: [Contact],
+  changes: [(Minute, Gigabytes)] = [],
+) -> List<Text> {
+  plan = Plan(pictures, contacts, 100)
+  plan.as_recorded(contacts[0], 300, Capacities { first: 100, changes }).pictures.map(it => it.id)
+}
+
+test "a picture that's not recorded leaves its room to a newer one" {
+  pictures = [picture("a", 20, 90), picture("b", 150, 35.1), picture("c", 160, 35)]
+  expect recorded_of(pictures, [reported("x", 100, 25)]) == ["a", "c"]
+}
+
+test "a picture needs room under the capacity of its own minute" {
+  pictures = [
+    picture("a", 20, 50), picture("b", 149, 10), picture("c", 150, 10), picture("d", 151, 99),
+  ]
+  expect recorded_of(pictures, [reported("x", 100, 0)], changes: [(150, 69.9), (151, 159)])
+    == ["a", "b", "d"]
+}
+
+test "only a picture from after the contact began until now can be not recorded" {
+  pictures = [
+    picture("a", 100, 101), picture("b", 101, 1), picture("c", 300, 1), picture("d", 301, 1),
+  ]
+  expect recorded_of(pictures, [reported("x", 100, 0)]) == ["a", "d"]
 }
 
 // ## Against a recorder that's played minute by minute
@@ -183,6 +212,23 @@ test "bumping makes a plan fit, and takes out only what has to go" (
   for bumped in plan.pictures.filter(it => not fitted.pictures.has(it)) {
     expect not fitted.with_picture(bumped).fits_from(0)
   }
+}
+
+test "a picture is recorded just if the older ones that were recorded leave it room" (
+  shots: List<(Gap, SmallSize)>,
+  passes: List<(Gap, FewMinutes, SmallRate)>,
+  reports: List<SmallReport?>,
+  now: u8,
+) {
+  plan = small_plan(shots, passes, reports: reports)
+  first = plan.contacts.first() else return
+  var kept = List<Picture>()
+  for shot in plan.pictures {
+    level = play_until(shot.taken, kept + [shot], plan.contacts).levels[shot.taken]
+    if level <= 10 or not (first.starts < shot.taken <= now) { kept.push(shot) }
+  }
+
+  expect plan.as_recorded(first, now, Capacities { first: 10 }) == Plan(kept, plan.contacts, 20)
 }
 
 // ## A long history
