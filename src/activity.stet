@@ -42,6 +42,7 @@ fn outcome(delay: Delay) -> Text {
     :arrives(minute) => "became {utc.span(minute - delay.promised)} late"
     :stranded => "was left with no contact"
     :bumped => "was bumped"
+    :not_recorded => "was not recorded"
   }
 }
 

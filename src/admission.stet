@@ -45,5 +45,5 @@ pub fn check_own_promise(plan: Plan, picture: Picture, shown: Fate?) {
 pub spec fn comes_as_expected(plan: Plan, picture: Picture, shown: Fate?) -> Bool {
   plan.delivers_by(picture.id, picture.promised)
     or (shown is some(:arrives(minute)) and plan.delivers_by(picture.id, minute))
-    or shown is some(:stranded | :bumped)
+    or shown is some(:stranded | :bumped | :not_recorded)
 }

@@ -18,6 +18,7 @@ pub table Stage | label: Str {
 
 // The worst comes first, so that sorting by this brings trouble to the top.
 pub table Standing | label: Str {
+  not_recorded     | "Not recorded"
   bumped           | "Bumped"
   late             | "Late"
   no_contact       | "No contact yet"
@@ -64,6 +65,7 @@ fn stage_of(picture: Picture, arrival: Arrival?, now: Minute) -> Stage {
 }
 
 fn standing_of(picture: Picture, arrival: Arrival?) -> Standing {
+  if picture.is_unrecorded { return :not_recorded }
   if picture.is_bumped { return :bumped }
   arrives = arrival?.minute else return :no_contact
   if arrives <= picture.promised { :on_time } else { :late }

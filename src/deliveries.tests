@@ -45,3 +45,8 @@ test "a picture's stage and standing turn at the very minute" {
     == [:planned, :on_board, :on_board, :delivered]
   expect standing_of(wheat, prompt) is :on_time and standing_of(wheat, slow) is :late
 }
+
+test "a picture that's not recorded is out of the plan, but isn't called bumped" {
+  wheat = Picture { ..picture("wheat", 10, 1), is_bumped: true, is_unrecorded: true }
+  expect stage_of(wheat, none, 100) is :unplanned and standing_of(wheat, none) is :not_recorded
+}

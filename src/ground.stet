@@ -45,7 +45,7 @@ export query forecast(user: User, db: State, now: Now, proposal: Proposal?) -> G
   fitted = made_to_fit(proposed, viewer)
   GroundForecast {
     chart: Chart.around(db, viewer, fitted, minute, none),
-    impact: Impact.between(db, current, fitted, none),
+    impact: Impact.between(db, current, fitted, viewer.now, none),
   }
 }
 
@@ -134,7 +134,7 @@ fn make_way(edit db: State, viewer: Viewer, proposed: Plan, accepted: [Delay]) -
     harms_only(accepted, current, fitted, none) and bumps_the_rest(old db, db, current, fitted)
   }
 
-  found = slips.between_plans(db.plan(viewer), made_to_fit(proposed, viewer), none)
+  found = slips.between_plans(db.plan(viewer), made_to_fit(proposed, viewer), viewer.now, none)
   broken = impact.accepted_harm(db, found, accepted)
   bump_all(edit db, viewer, found)
   broken

@@ -40,7 +40,13 @@ pub data Impact { broken: List<Delay>, still_on_time: List<Delay>, waiting: List
 spec fn Impact.is_all_clear(self) -> Bool { @broken.is_empty() and @waiting.is_empty() }
 
 // What every forecast says about the other pictures.
-pub fn Impact.between(db: State, before: Plan, after: Plan, changed_id: Str?) -> Impact {
+pub fn Impact.between(
+  db: State,
+  before: Plan,
+  after: Plan,
+  now: Minute,
+  changed_id: Str?,
+) -> Impact {
   claim if before.is_sound() and after.is_sound() and result.is_all_clear() {
     adds_to_no_backlog(before, after, changed_id)
   }
@@ -50,7 +56,7 @@ pub fn Impact.between(db: State, before: Plan, after: Plan, changed_id: Str?) ->
   }
 
   (old_queue, new_queue) = (before.queue(), after.queue())
-  found = slips.between(old_queue, new_queue, changed_id: changed_id)
+  found = slips.between(old_queue, new_queue, now, changed_id: changed_id)
   waiting = backlogs.growth(old_queue, new_queue, changed_id).map(it => describe_wait(db, it))
   Impact { ..Impact(db, found), waiting }
 }

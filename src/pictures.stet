@@ -98,7 +98,7 @@ fn Forecast.new(db: State, viewer: Viewer, picture: Picture) -> Forecast {
     least_free: proposed.capacity - proposed.peak_from(picture.taken).on_board,
     fate: slips.fate_of(turn),
     station: arrival.map(it => Text(it.contact.station)),
-    impact: Impact.between(db, current, proposed, picture.id),
+    impact: Impact.between(db, current, proposed, viewer.now, picture.id),
   }
 }
 
@@ -153,10 +153,14 @@ export mutation change(
 }
 
 // What someone has seen of a picture when they withdraw it.
-pub data SeenPicture { entry: PictureEntry, is_bumped: Bool }
+pub data SeenPicture { entry: PictureEntry, is_bumped: Bool, is_unrecorded: Bool = false }
 
 fn SeenPicture.new(picture: Picture) -> SeenPicture {
-  SeenPicture { entry: PictureEntry(picture), is_bumped: picture.is_bumped }
+  SeenPicture {
+    entry: PictureEntry(picture),
+    is_bumped: picture.is_bumped,
+    is_unrecorded: picture.is_unrecorded,
+  }
 }
 
 // A stale screen can always be told from what it saw. A picture's id and planner never change.
@@ -223,7 +227,11 @@ fn admit(
   current = db.plan(viewer)
   proposed = current.with_picture(picture)
   admission.check_room(proposed, picture, viewer.now)
-  broken = impact.accepted_harm(db, slips.between_plans(current, proposed, picture.id), accepted)
+  broken = impact.accepted_harm(
+    db,
+    slips.between_plans(current, proposed, viewer.now, picture.id),
+    accepted,
+  )
   admission.check_own_promise(proposed, picture, shown)
   own = slips.of_changed(picture, current, proposed) else return broken
   [impact.describe(db, own)] + broken

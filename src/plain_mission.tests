@@ -81,6 +81,7 @@ pub fn Mission.logged_for(self, next: Mission, changed_id: Str?) -> List<Text> {
     :arrives(_) => "“{id}” became {utc.span(next.lateness(id))} late"
     :stranded => "“{id}” was left with no contact"
     :bumped => "“{id}” was bumped"
+    :not_recorded => "“{id}” was not recorded"
   })
 }
 

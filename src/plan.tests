@@ -259,7 +259,7 @@ test "a change can still be forecast, and the plan made to fit it" {
   expect fitted.pictures.size == plan.pictures.size - 1
 
   // Each is worse off, apart from the last, which had no contact anyway.
-  expect slips.between_plans(plan, fitted, none).size == plan.pictures.size - 1
+  expect slips.between_plans(plan, fitted, 0, none).size == plan.pictures.size - 1
 }
 
 test "a day can still be charted" {

@@ -58,7 +58,9 @@ pub data Picture {
   promised: Minute,
   // It lost its room, and is out of the plan until its desk plans it again.
   is_bumped: Bool = false,
-}
+  // It was bumped after its time, by a report. Another report may put it back.
+  is_unrecorded: Bool = false,
+} where is_bumped or not is_unrecorded
 
 // One change to the plan. It's kept in words, so that it still reads true when its picture or its
 // contact has changed again, or gone.

@@ -3,8 +3,9 @@ import ../share/utc { Minute }
 import ./plan { Plan, Turn, arrival_is_delivery }
 import ./rows { Picture }
 
-// A stranded picture stays on board, since no contact finishes it. A bumped one isn't taken at all.
-pub type Fate = arrives(Minute) | stranded | bumped
+// A stranded picture stays on board, since no contact finishes it. A bumped one isn't taken at all,
+// and nor is one that's not recorded, whose time has passed.
+pub type Fate = arrives(Minute) | stranded | bumped | not_recorded
 
 pub fn fate_of(turn: Turn) -> Fate {
   if turn.arrival is some(arrival) { :arrives(arrival.minute) } else { :stranded }
@@ -25,7 +26,7 @@ fn Fate.is_worse_than(self, other: Fate) -> Bool {
   match self {
     :arrives(minute) => other is :arrives(earlier) and earlier < minute
     :stranded => other is :arrives(_)
-    :bumped => other is not :bumped
+    :bumped | :not_recorded => other is :arrives(_) | :stranded
   }
 }
 
@@ -42,7 +43,7 @@ pub spec fn misses(fate: Fate, promised: Minute) -> Bool {
 }
 
 // Every picture that's worse off after the change, apart from the one that's being changed.
-pub fn between(before: [Turn], after: [Turn], changed_id: Str? = none) -> List<Slip> {
+pub fn between(before: [Turn], after: [Turn], now: Minute, changed_id: Str? = none) -> List<Slip> {
   // No picture goes from on time to late without being listed as a broken promise.
   claim every turn in before {
     if turn.picture.id != changed_id and arrives_by(turn, turn.picture.promised) {
@@ -55,7 +56,7 @@ pub fn between(before: [Turn], after: [Turn], changed_id: Str? = none) -> List<S
   claim if after.all_distinct(it => it.picture.id) {
     every turn in before {
       if turn.picture.id != changed_id and is_worse_off(turn, after) {
-        result.any(slip => is_slip_of(turn, after, slip))
+        result.any(slip => is_slip_of(turn, after, now, slip))
       }
     }
   }
@@ -63,7 +64,7 @@ pub fn between(before: [Turn], after: [Turn], changed_id: Str? = none) -> List<S
   // No other is, and none is listed twice.
   claim every slip in result {
     slip.picture.id != changed_id
-      and before.any(turn => is_worse_off(turn, after) and is_slip_of(turn, after, slip))
+      and before.any(turn => is_worse_off(turn, after) and is_slip_of(turn, after, now, slip))
   }
 
   claim if before.all_distinct(it => it.picture.id) { result.all_distinct(it => it.picture.id) }
@@ -72,13 +73,14 @@ pub fn between(before: [Turn], after: [Turn], changed_id: Str? = none) -> List<S
   changes = before.map(turn => Slip {
     picture: turn.picture,
     was: fate_of(turn),
-    becomes: fates.get(turn.picture.id) else :bumped,
+    becomes: fates.get(turn.picture.id)
+      else (if turn.picture.taken > now { :bumped } else { :not_recorded }),
   })
 
   changes.filter(slip => slip.picture.id != changed_id and slip.becomes.is_worse_than(slip.was))
 }
 
-pub fn between_plans(before: Plan, after: Plan, changed_id: Str?) -> List<Slip> {
+pub fn between_plans(before: Plan, after: Plan, now: Minute, changed_id: Str?) -> List<Slip> {
   claim if before.is_sound() and after.is_sound() {
     every picture in before.pictures {
       picture.id == changed_id
@@ -89,9 +91,13 @@ pub fn between_plans(before: Plan, after: Plan, changed_id: Str?) -> List<Slip> 
 
   claim every id: Text {
     if after.is_sound() and id != changed_id {
-      result.any(it => it.picture.id == id and it.becomes is :bumped)
+      result.any(it => it.picture.id == id and it.becomes is :bumped | :not_recorded)
         == (before.has_picture(id) and not after.has_picture(id))
     }
+  }
+
+  claim every slip in result {
+    before.pictures.has(slip.picture) and is_lost_in_time(slip, now)
   }
 
   claim every slip in result {
@@ -107,7 +113,7 @@ pub fn between_plans(before: Plan, after: Plan, changed_id: Str?) -> List<Slip> 
     queue_gives_deliveries(after, new_queue)
   }
 
-  between(old_queue, new_queue, changed_id: changed_id)
+  between(old_queue, new_queue, now, changed_id: changed_id)
 }
 
 // The slip of the picture that's being changed, if it would miss its promise, or miss it by more. A
@@ -162,7 +168,7 @@ pub spec fn misses_by_more(picture: Picture, before: Plan, after: Plan) -> Bool 
 }
 
 pub spec fn is_fate_in(plan: Plan, id: Str, fate: Fate) -> Bool {
-  plan.has_picture(id) == (fate is not :bumped) and every minute: Int {
+  plan.has_picture(id) == (fate is :arrives(_) | :stranded) and every minute: Int {
     plan.delivers_by(id, minute) == (fate is :arrives(first) and first <= minute)
   }
 }
@@ -203,9 +209,18 @@ spec fn is_worse_off(turn: Turn, after: [Turn]) -> Bool {
     )
 }
 
-spec fn is_slip_of(turn: Turn, after: [Turn], slip: Slip) -> Bool {
-  is_what_it_becomes = if slip.becomes is :bumped {
-    after.all(it => it.picture.id != turn.picture.id)
+// Only a picture that's still to be taken is bumped, and only one that isn't is not recorded.
+pub spec fn is_lost_in_time(slip: Slip, now: Minute) -> Bool {
+  if slip.picture.taken > now {
+    slip.becomes is not :not_recorded
+  } else {
+    slip.becomes is not :bumped
+  }
+}
+
+spec fn is_slip_of(turn: Turn, after: [Turn], now: Minute, slip: Slip) -> Bool {
+  is_what_it_becomes = if slip.becomes is :bumped | :not_recorded {
+    is_lost_in_time(slip, now) and after.all(it => it.picture.id != turn.picture.id)
   } else {
     after.any(it => it.picture.id == turn.picture.id and ends_as(it, slip.becomes))
   }
@@ -217,6 +232,6 @@ spec fn ends_as(turn: Turn, fate: Fate) -> Bool {
   match fate {
     :arrives(minute) => turn.arrival?.minute == minute
     :stranded => turn.arrival is none
-    :bumped => false
+    :bumped | :not_recorded => false
   }
 }

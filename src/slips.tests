@@ -5,7 +5,7 @@ import ./rows { Contact }
 fn slips_from(added: Picture, promised: Minute) -> List<(Fate, Bool)> {
   wheat = picture("wheat", 50, 50, promised: promised)
   current = Plan([wheat], [contact("x", 100), contact("y", 200)], 500)
-  found = between(current.queue(), current.with_picture(added).queue(), changed_id: added.id)
+  found = between(current.queue(), current.with_picture(added).queue(), 0, changed_id: added.id)
   found.map(slip => (slip.becomes, slip.breaks_promise()))
 }
 
@@ -36,13 +36,18 @@ fn wheat_by(contacts: [Contact]) -> List<Turn> {
   Plan([picture("wheat", 50, 50, promised: 60)], contacts, 500).queue()
 }
 
-fn changes(before: [Turn], after: [Turn]) -> List<(Fate, Fate)> {
-  between(before, after).map(slip => (slip.was, slip.becomes))
+fn changes(before: [Turn], after: [Turn], now: Minute = 0) -> List<(Fate, Fate)> {
+  between(before, after, now).map(slip => (slip.was, slip.becomes))
 }
 
 test "a picture that's late or stranded already is listed when it's bumped" {
   expect changes(wheat_by([contact("x", 100)]), []) == [(:arrives(105), :bumped)]
   expect changes(wheat_by([]), []) == [(:stranded, :bumped)]
+}
+
+test "a picture that loses its room is not recorded from the minute when it's taken" {
+  expect changes(wheat_by([]), [], now: 49) == [(:stranded, :bumped)]
+  expect changes(wheat_by([]), [], now: 50) == [(:stranded, :not_recorded)]
 }
 
 test "a picture that's no worse off isn't listed, though it's still late" {

@@ -84,6 +84,7 @@ fn change(delay: Delay, day: time.Date) -> Text {
     :arrives(minute) => "{was}{seen_from(day, minute)}"
     :stranded => "{was}No contact"
     :bumped => "{was}Bumped"
+    :not_recorded => "{was}Not recorded"
   }
 }
 

@@ -17,8 +17,13 @@ view PictureScreen(id: Text) at "/pictures/{id}" in Shell {
   live journey = await Server.journeys.one(id)
   live picture = @journey.picture
   live day = utc.day_of(@picture.taken)
-  live is_bumped = @picture.standing is :bumped
-  live decision = calls.deciding_on(SeenPicture { entry: @journey.entry, is_bumped: @is_bumped })
+  live is_unrecorded = @picture.standing is :not_recorded
+  live is_bumped = @is_unrecorded or @picture.standing is :bumped
+  live decision = calls.deciding_on(SeenPicture {
+    entry: @journey.entry,
+    is_bumped: @is_bumped,
+    is_unrecorded: @is_unrecorded,
+  })
 
   fn withdraw() {
     (title, date) = (@picture.title, @day)
@@ -54,7 +59,11 @@ view PictureScreen(id: Text) at "/pictures/{id}" in Shell {
   if @is_bumped {
     <p class="alert danger">
       <Icon name={icons.ban}/>
-      "This picture lost its room when a contact or the recorder changed. It won't be taken unless its desk plans it again."
+      if @is_unrecorded {
+        "Not recorded: going by what the contacts were reported to have received, the recorder had no room for this picture at its time. Its desk can plan it again, but a corrected report then won't put it back."
+      } else {
+        "This picture lost its room when a contact or the recorder changed. It won't be taken unless its desk plans it again."
+      }
     </p>
   }
   <Facts picture={@picture}/>

@@ -54,7 +54,7 @@ pub view Outlook(picture: Delivery) {
   match picture.standing {
     :on_time => <span class="status success">"{margin} to spare"</span>
     :late => <span class="badge danger">"{margin} late"</span>
-    :bumped => <span class="badge danger">{picture.standing.label}</span>
+    :bumped | :not_recorded => <span class="badge danger">{picture.standing.label}</span>
     :no_contact => <span class="badge warning">{picture.standing.label}</span>
   }
 }

@@ -10,7 +10,7 @@ view RiskScreen() at "/at-risk" in Shell {
   <hgroup>
     <h1>"At risk"</h1>
     <p>
-      "Pictures that will be late, have no contact to finish them, or have been bumped from the plan."
+      "Pictures that will be late, have no contact to finish them, have been bumped from the plan, or were not recorded."
     </p>
   </hgroup>
   <PictureTable
