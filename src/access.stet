@@ -129,6 +129,27 @@ pub fn State.add_contact(edit self, contact: Contact) { @contacts.insert(contact
 pub fn State.remove_contact(edit self, id: Str) { @contacts.remove(id) }
 pub fn State.put_contact(edit self, contact: Contact) { @contacts.put(contact.id, contact) }
 
+// ## Reports
+
+pub fn State.contact_to_report(self, viewer: Viewer, id: Str) -> Contact {
+  viewer.check_runs_the_ground()
+  contact = @contacts.get(id) else fail calls.not_found("That contact has been canceled.")
+  if viewer.now < contact.ends() { fail calls.forbidden("That contact hasn't ended yet.") }
+  if not contact.can_be_reported(viewer.now) {
+    fail calls.forbidden(
+      "That contact ended more than seven days ago, so it can't be reported now."
+    )
+  }
+
+  contact
+}
+
+// Saves a report, which may mean that the recorder wasn't empty when it had seemed to be.
+pub fn State.put_report(edit self, reported: Contact) {
+  @contacts.put(reported.id, reported)
+  @forget_empty_minutes_after(reported.starts)
+}
+
 // ## The log
 
 pub fn State.newest_log_entries(

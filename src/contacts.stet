@@ -23,7 +23,7 @@ pub proof fn seeing_misses_no_change(was: Contact, now: Contact) {
   claim if was.received is none
       and now.received is none
       and ContactEntry(was) == ContactEntry(now) {
-    now == Contact { ..was, id: now.id }
+    now == Contact { ..was, id: now.id, report_count: now.report_count }
   }
 }
 

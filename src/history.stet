@@ -86,11 +86,17 @@ pub spec fn State.is_all_in(self, plan: Plan, first: Minute) -> Bool {
 
 fn State.note_empty_minutes(edit self, now: Minute) {
   // If the server's clock has been put back, these minutes are open to change again.
-  for minute in @empty_minutes.all().from(now + 1).keys() { @empty_minutes.remove(minute) }
+  @forget_empty_minutes_after(now)
 
   // Pictures before the latest note have been looked at already.
   latest = @empty_minutes.all().reversed().limit(1).keys().first() else 0
-  for minute in @plan_covering(now, none).empty_minutes() {
-    if latest < minute <= now { @empty_minutes.put(minute, true) }
+  current = @plan_covering(now, none)
+  for minute in current.empty_minutes().filter(it => latest < it <= now) {
+    // Where a reported contact stops depends on what it sent before the recorder emptied.
+    if current.contact_during(minute)?.received is none { @empty_minutes.put(minute, true) }
   }
+}
+
+fn State.forget_empty_minutes_after(edit self, last: Minute) {
+  for minute in @empty_minutes.all().after(last).keys() { @empty_minutes.remove(minute) }
 }

@@ -36,7 +36,7 @@ pub fn Plan.as_recorded(self, reported: Contact, now: Minute, capacities: Capaci
   Plan.in_order(kept, @contacts, @capacity)
 }
 
-fn Plan.contact_during(self, minute: Minute) -> read Contact? {
+pub fn Plan.contact_during(self, minute: Minute) -> read Contact? {
   latest = try @contacts[..@contacts.partition_point(it => it.starts <= minute)].last()
   if minute < latest.ends() { latest } else { none }
 }

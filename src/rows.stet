@@ -1,7 +1,7 @@
 // The rows that the server saves. A form shows the message that follows each `where`.
 import ../share/desks { Desk }
 import ../share/sizes { Gigabytes }
-import ../share/utc { Minute }
+import ../share/utc { Minute, minutes_per_day }
 
 pub type UserName = Text
   where not it.is_blank() and it.char_count() <= 100, "Enter a name of up to 100 characters."
@@ -26,11 +26,18 @@ pub data Contact {
   minutes: ContactMinutes,
   rate: Rate,
   received: Received? = none,  // the latest report, without which it went as planned
+  report_count: Int = 0,       // This tells a report from an earlier one of the same amount.
 }
 
 pub fn Contact.ends(self) -> Minute { @starts + @minutes }
 
 pub fn Contact.can_send(self) -> Gigabytes { @rate * @minutes }
+
+pub const minutes_to_report = 7 * minutes_per_day
+
+pub fn Contact.can_be_reported(self, now: Minute) -> Bool {
+  @ends() <= now <= @ends() + minutes_to_report
+}
 
 // `sent` is how much it has sent in its earlier minutes.
 pub fn Contact.sends_in_a_minute(self, on_board: Gigabytes, sent: Gigabytes) -> Gigabytes {

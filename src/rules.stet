@@ -42,7 +42,7 @@ pub State is saved_state.Stored {
     kept_ground = tx.keeps_rule("only the coordinator or a lead runs the ground", may_change)
     proved require kept_ground
 
-    kept_past = tx.keeps_rule("the past stays as it was", keeps_the_past(before, after, now))
+    kept_past = tx.keeps_rule("only a report alters the past", keeps_the_past(before, after, now))
     proved require kept_past
 
     is_logged = is_unchanged or not log.all_changes(before.log, (_, _, _) => false)
@@ -99,11 +99,11 @@ fn keeps_contacts_apart(before: State, after: State) -> Bool {
   })
 }
 
-// All that the coordinator may do to a picture is bump it.
+// All that the coordinator may do to a picture is bump it, leave it not recorded, or put it back.
 fn keeps_to_own_desk(before: State, after: State, role: Role) -> Bool {
   after.pictures.all_changes(before.pictures, (_, old_row, new_row) => {
     is_bump = old_row is some(picture) and new_row == Picture { ..picture, is_bumped: true }
-    (is_bump and role.runs_the_ground())
+    ((is_bump or turns_recorded(old_row, new_row)) and role.runs_the_ground())
       or both_pass(old_row, new_row, it => role.plans_for(it.desk))
   })
 }
@@ -112,13 +112,41 @@ fn keeps_to_own_desk(before: State, after: State, role: Role) -> Bool {
 // from the very minute when it's set.
 fn keeps_the_past(before: State, after: State, now: Minute) -> Bool {
   after.contacts.all_changes(before.contacts, (_, old_row, new_row) => {
-    both_pass(old_row, new_row, contact => contact.starts > now)
+    both_pass(old_row, new_row, contact => contact.starts > now and contact.received is none)
+      or is_report(old_row, new_row, now)
   })
     and after.pictures.all_changes(before.pictures, (_, old_row, new_row) => {
       both_pass(old_row, new_row, picture => picture.is_bumped or picture.taken > now)
+        or (turns_recorded(old_row, new_row)
+          and new_row is some(picture)
+          and has_report_before(before, after, picture.taken))
     })
     and after.first_capacity == before.first_capacity
     and after.capacities.all_changes(before.capacities, (minute, _, _) => minute >= now)
+}
+
+// Only the report has changed, to an amount that the contact could send, within seven days of its
+// end.
+fn is_report(old_row: Contact?, new_row: Contact?, now: Minute) -> Bool {
+  (some(was), some(contact)) = (old_row, new_row) else return false
+  contact == Contact { ..was, received: contact.received, report_count: contact.report_count }
+    and contact.received is some(amount)
+    and amount <= was.rate * was.minutes
+    and 0 <= now - was.ends() <= 7 * 24 * 60
+}
+
+// Whether this change reports on a contact that began before that minute.
+fn has_report_before(before: State, after: State, minute: Minute) -> Bool {
+  not after.contacts.all_changes(before.contacts, (_, _, row) => {
+    not (row is some(contact) and contact.received is not none and contact.starts < minute)
+  })
+}
+
+// The picture has gone from in the plan to not recorded, or back, and is otherwise as it was.
+fn turns_recorded(old_row: Picture?, new_row: Picture?) -> Bool {
+  was = old_row else return false
+  was.is_bumped == was.is_unrecorded
+    and new_row == Picture { ..was, is_bumped: not was.is_bumped, is_unrecorded: not was.is_bumped }
 }
 
 // Tests a row as it was and as it is. It's none before it's added, and after it's removed.

@@ -1,7 +1,10 @@
 // These tests break each rule on purpose. The mutations never do, so nothing else would notice if
 // one were weakened.
 
-import ./plan { FewMinutes, Gap, SmallRate, SmallSize, contact, picture, small_plan }
+import ./rows { Received }
+import ./plan {
+  FewMinutes, Gap, SmallRate, SmallReport, SmallSize, contact, picture, reported, small_plan,
+}
 
 // It's minute 100. One contact is under way, and one is to come. The farming desk has taken one
 // picture, and its next will bring the recorder to 250 of its 300 GB.
@@ -153,19 +156,95 @@ test "the log only grows, in the name of whoever acted" {
   expect not is_allowed(:lead, db => db.log.remove("old"))
 }
 
+// ## Reports
+
+fn unrecorded(shot: Picture) -> Picture { Picture { ..shot, is_bumped: true, is_unrecorded: true } }
+
+// A contact ran from minute 20 to 30. Of the pictures since, one was bumped and one not recorded.
+fn is_allowed_in(now: Minute, role: Role, make_edit: fn(edit State)) -> Bool {
+  var before = State {}
+  before.put_contact(contact("past", 20))
+  before.put_picture(picture("as it began", 20, 1))
+  before.put_picture(picture("after", 21, 1))
+  before.put_picture(unrecorded(picture("unrecorded", 22, 1)))
+  before.put_picture(Picture { ..picture("bumped", 23, 1), is_bumped: true })
+  var after = copy before, tx = saved_state.fake_tx("ann", Moment.from_seconds(now * 60), role.rank)
+  make_edit(edit after)
+  after.add_to_log(entry("new", "ann"))
+  saved_state.run_rules(before, after, edit tx)
+  tx.broken_rule is none
+}
+
+test "only the coordinator or a lead reports" (role: Role) {
+  expect is_allowed_in(30, role, db => db.put_report(reported("past", 20, 0)))
+    == (role is :coordinator | :lead)
+}
+
+test "a contact is reported from its end until seven days later" {
+  allowed = [19, 29, 30, 10_110, 10_111].filter(
+    now => is_allowed_in(now, :lead, db => db.put_report(reported("past", 20, 0)))
+  )
+  expect allowed == [30, 10_110]
+}
+
+test "a report leaves the rest of its contact as it was, and is of no more than it could send" {
+  report = reported("past", 20, 100)
+  expect is_allowed_in(40, :lead, db => db.put_report(report))
+  for wrong in [
+    Contact { ..report, station: "Troll" },
+    Contact { ..report, starts: 21 },
+    Contact { ..report, minutes: 11 },
+    Contact { ..report, rate: 11 },
+    reported("past", 20, 100.1),
+    reported("new", 5, 0),
+  ] {
+    expect not is_allowed_in(40, :lead, db => db.put_report(wrong))
+  }
+}
+
+fn may_follow_a_report(shot: Picture) -> Bool {
+  is_allowed_in(40, :coordinator, db => {
+    db.put_report(reported("past", 20, 0))
+    db.put_picture(shot)
+  })
+}
+
+test "only a report on an earlier contact leaves a picture not recorded, or puts it back" {
+  for shot in [unrecorded(picture("after", 21, 1)), picture("unrecorded", 22, 1)] {
+    expect may_follow_a_report(shot) and not may_follow_a_report(Picture { ..shot, size: 2 })
+    expect not is_allowed_in(40, :lead, db => db.put_picture(shot))
+  }
+
+  expect not may_follow_a_report(unrecorded(picture("as it began", 20, 1)))
+  expect not may_follow_a_report(picture("bumped", 23, 1))
+  expect not may_follow_a_report(Picture { ..picture("after", 21, 1), is_bumped: true })
+}
+
 // ## Reading part of the history
 
 // Stretches a small plan out over days, and notes its empty minutes as a save after each picture
-// would.
+// would. The reports come once that's over.
 fn lived_through(small: Plan) -> State {
   var db = State {}
   for it in small.contacts {
-    db.put_contact(Contact { ..it, starts: it.starts * 30, minutes: it.minutes * 30 })
+    db.put_contact(Contact {
+      ..it,
+      starts: it.starts * 30,
+      minutes: it.minutes * 30,
+      received: none,
+    })
   }
 
   for it in small.pictures {
     db.put_picture(Picture { ..it, taken: it.taken * 30, size: it.size * 20 })
     db.note_empty_minutes(it.taken * 30)
+  }
+
+  for it in small.contacts {
+    received = it.received else continue
+    saved = db.contacts.get(it.id) else panic("it was saved")
+    db.put_report(Contact { ..saved, received: Received(received * 30) })
+    db.note_empty_minutes((small.pictures.last()?.taken else 0) * 30)
   }
 
   db
@@ -174,8 +253,9 @@ fn lived_through(small: Plan) -> State {
 test "part of the history gives the same answers as all of it" (
   shots: List<(Gap, SmallSize)>,
   passes: List<(Gap, FewMinutes, SmallRate)>,
+  reports: List<SmallReport?>,
 ) {
-  db = lived_through(small_plan(shots, passes))
+  db = lived_through(small_plan(shots, passes, reports: reports))
   whole = Plan(db.pictures.all().values(), db.contacts.all().values(), db.capacity())
   for turn in whole.queue() {
     taken = turn.picture.taken
@@ -204,4 +284,12 @@ test "a plan leaves out pictures that are long gone, unless the clock is put bac
   db.put_picture(picture("between", 500, 7))
   db.note_empty_minutes(400)
   expect db.plan_covering(2000, none).on_board(2000) == 8
+}
+
+test "history isn't skipped up to the middle of a reported contact" {
+  var db = State {}
+  db.put_contact(reported("x", 200, 30))
+  for it in [picture("old", 100, 20), picture("new", 205, 25)] { db.put_picture(it) }
+  db.note_empty_minutes(2000)
+  expect db.plan_covering(2000, none).on_board(2000) == 15
 }
