@@ -25,6 +25,14 @@ pub fn State.plan(self, viewer: Viewer) -> Plan {
   @plan_covering(utc.start_of(utc.day_of(viewer.now)), none)
 }
 
+// The same, from an earlier day.
+pub fn State.plan_since(self, _viewer: Viewer, first: Minute) -> Plan {
+  claim @is_source_of(result) and @is_all_in(result, first)
+  claim if @is_valid() { result.is_sound() }
+
+  @plan_covering(utc.start_of(utc.day_of(first)), none)
+}
+
 pub fn State.plan_between(self, _viewer: Viewer, first: Minute, last: Minute) -> Plan {
   @plan_covering(first, last)
 }
@@ -142,6 +150,24 @@ pub fn State.contact_to_report(self, viewer: Viewer, id: Str) -> Contact {
   }
 
   contact
+}
+
+// The pictures that weren't recorded, from after this minute until now.
+pub fn State.unrecorded_since(self, viewer: Viewer, minute: Minute) -> List<Picture> {
+  bumped = @pictures.all_by(it => it.bumped).after(minute).through(viewer.now).values()
+  bumped.filter(picture => picture.is_unrecorded)
+}
+
+// Leaves a picture not recorded, or puts it back if it wasn't.
+pub fn State.turn_recorded(edit self, viewer: Viewer, reported: Contact, picture: Picture) {
+  if @picture(viewer, picture.id) != picture
+      or picture.is_bumped != picture.is_unrecorded
+      or picture.taken <= reported.starts {
+    panic("a report only turns a saved picture from after its contact began, and no bumped one")
+  }
+
+  is_out = not picture.is_unrecorded
+  @pictures.put(picture.id, Picture { ..picture, is_bumped: is_out, is_unrecorded: is_out })
 }
 
 // Saves a report, which may mean that the recorder wasn't empty when it had seemed to be.

@@ -1,14 +1,15 @@
 import calls { Edit, Seen }
 import server/access_test { Customer }
-import server/scenarios { TestClient, anonymous }
+import server/scenarios { TestClient, anonymous, wait }
 import server/two_worlds
+import ../share/utc { UtcTime }
 import ./account { joined, signed_in }
 import ./crew { pass, shot }
-import ./ground { Proposal, contact_id }
+import ./ground { Proposal, ReportEntry, contact_id }
 import ./main { play }
 import ./people { invited }
 import ./pictures { Sketch, adding, withdrawing }
-import ./contacts
+import ./contacts { ContactEntry }
 import ./days
 import ./pass_lists
 
@@ -73,6 +74,8 @@ test "someone with no role can't tell when a contact is" with scenarios {
 fn probe(outsider: TestClient, id: Str) {
   (picture, contact) = (shot("Probe", :flood, "12:00", 10), pass("Probe", "12:05"))
   sketch = Sketch { desk: picture.desk, taken: picture.taken, size: picture.size }
+  unreported = ReportEntry { received: none, count: 0 }
+  failed = ReportEntry { ..unreported, received: 0 }
   for caller in [copy outsider, anonymous()] {
     _ = caller.post_call(Server.pictures.forecast(none, sketch))
     _ = caller.post_call(Server.pictures.forecast(id, sketch))
@@ -85,6 +88,8 @@ fn probe(outsider: TestClient, id: Str) {
     _ = caller.post_call(Server.ground.change_contact(id, [], Edit.of(contact, contact)))
     _ = caller.post_call(Server.ground.cancel_contact(id, [], Seen.of(contact)))
     _ = caller.post_call(Server.ground.resize([], Edit.of(300, 20)))
+    _ = caller.post_call(Server.ground.forecast(Proposal.report(id, 20)))
+    _ = caller.post_call(Server.ground.report(id, [], Edit.of(unreported, failed)))
   }
 }
 
@@ -114,6 +119,23 @@ fn set_up_users(name: Str) -> Customer {
   _ = lead.send(adding(shot("Wheat", :farming, "10:00", 1)))
   oats = shot("Oats", :farming, "10:00", 1)
   lead.send(withdrawing(lead.send(adding(oats)), oats))
+  soon = UtcTime { minute: utc.minute_of(Clock.now()) + 2 }
+  lead.send(Server.contacts.add(ContactEntry {
+    station: "Brief",
+    starts: soon,
+    minutes: 1,
+    rate: 1,
+  }))
+
+  brief = contact_id(lead, "Brief")
+  wait(3m)
+  _ = lead.send(Server.ground.forecast(Proposal.report(brief, 0)))
+  saved = lead.send(Server.ground.reportable(brief)).entry
+  _ = lead.send(Server.ground.report(brief, [], Edit.of(saved, ReportEntry {
+    ..saved,
+    received: 0,
+  })))
+
   Customer {
     people: [user],
     staff: [copy lead],

@@ -1,6 +1,6 @@
 // The log of who changed the plan, and whom it cost.
 import server/backend { Now, Tx, User }
-import ../share/sizes { gb }
+import ../share/sizes { Gigabytes, gb }
 import ../share/utc { Minute, day_and_clock }
 import ./account
 import ./impact { Delay }
@@ -54,4 +54,12 @@ pub fn picture_text(picture: Picture) -> Text {
 
 pub fn contact_text(contact: Contact) -> Text {
   "{contact.station} ({day_and_clock(contact.starts)}, {contact.minutes} min at {gb(contact.rate)}/min)"
+}
+
+// `saved` is the contact as it was before this report.
+pub fn report_text(saved: Contact, received: Gigabytes, put_back: [Picture]) -> Text {
+  replaced = saved.received.map(it => ", in place of {gb(it)}") else ""
+  titles = put_back.map(picture => "“{picture.title}”").join(", ")
+  returned = if put_back.is_empty() { "" } else { ", which put back {titles}" }
+  "reported that {contact_text(saved)} received {gb(received)}{replaced}{returned}"
 }

@@ -1,5 +1,7 @@
 // The coordinator's changes that can take room away: to a contact, or to the recorder itself. A
 // station can fail whatever the plan says, so these bump the pictures that no longer fit.
+part reports
+
 import calls { Edit, Seen }
 import server/backend { Now, Tx, User }
 import ../share/sizes { gb }
@@ -9,7 +11,7 @@ import ./contacts { ContactEntry }
 import ./impact { Delay, Impact, harms_only }
 import ./plan { Plan }
 import ./recorder_model { level, stays_within }
-import ./rows { Picture, Volume }
+import ./rows { Contact, Picture, Received, Volume }
 import ./slips { Slip }
 import ./state { State, Viewer }
 
@@ -26,8 +28,10 @@ pub type Proposal =
   | put(id: Text?, entry: ContactEntry)
   | cancel(id: Text)
   | resize(capacity: Volume)
+  | report(id: Text, received: Received)
 
-pub data GroundForecast { chart: Chart, impact: Impact }
+// Only a report puts pictures back.
+pub data GroundForecast { chart: Chart, impact: Impact, put_back: List<Delay> = [] }
 
 export query forecast(user: User, db: State, now: Now, proposal: Proposal?) -> GroundForecast? {
   viewer = Viewer(user, now)
@@ -40,6 +44,7 @@ export query forecast(user: User, db: State, now: Now, proposal: Proposal?) -> G
     }
     :cancel(id) => (current.without_contact(id), db.contact_to_change(viewer, id).starts)
     :resize(size) => (current.with_capacity(size), viewer.now)
+    :report(id, received) => return forecast_report(db, viewer, id, received)
   }
 
   fitted = made_to_fit(proposed, viewer)

@@ -10,8 +10,13 @@ with scenarios
 // The planner accepts no harm to another picture, but knows that their own may never arrive.
 pub fn adding(entry: PictureEntry) -> ExportCall<Text> { Server.pictures.add([], :stranded, entry) }
 
-pub fn withdrawing(id: Str, entry: PictureEntry, is_bumped: Bool = false) -> ExportCall<()> {
-  Server.pictures.withdraw(id, Seen.of(SeenPicture { entry, is_bumped }))
+pub fn withdrawing(
+  id: Str,
+  entry: PictureEntry,
+  is_bumped: Bool = false,
+  is_unrecorded: Bool = false,
+) -> ExportCall<()> {
+  Server.pictures.withdraw(id, Seen.of(SeenPicture { entry, is_bumped, is_unrecorded }))
 }
 
 test "only its desk or a lead adds a picture" {

@@ -79,6 +79,14 @@ pub fn Plan.with_picture(self, picture: Picture) -> Plan {
   Plan(@pictures.filter(other => other.id != picture.id) + [picture], @contacts, @capacity)
 }
 
+pub fn Plan.with_pictures(self, added: [Picture]) -> Plan {
+  claim is_permutation(result.pictures, @pictures + added)
+  claim result.contacts == @contacts and result.capacity == @capacity
+  claim if @is_sound() and (@pictures + added).all_distinct(it => it.id) { result.is_sound() }
+
+  Plan(@pictures + added, @contacts, @capacity)
+}
+
 pub fn Plan.with_contact(self, contact: Contact) -> Plan {
   claim result.contacts.has(contact) and result.contacts.count(it => it.id == contact.id) == 1
   claim is_permutation(

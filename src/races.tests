@@ -7,9 +7,10 @@ import ./contacts
 import ./crew { member, pass, shot }
 import ./days
 import ./deliveries
-import ./ground { contact_id }
+import ./ground { broken_by, contact_id }
 import ./main { play }
 import ./pictures { adding }
+import ./report_scenes { one_picture, wait_until }
 
 with scenarios
 
@@ -88,5 +89,32 @@ test "two coordinators can't both have the same minute" {
       "overlaps the Kiruna",
     ]))
     expect gus.send(Server.contacts.coming()).contacts.size == 1
+  })
+}
+
+test "of two reports on one contact, only the first is saved" {
+  play(() => {
+    scene = one_picture()
+    wait_until("11:30")
+    saves = [
+      scene.gus.new_call(scene.reporting("Kiruna", 60)),
+      scene.lee.new_call(scene.reporting("Kiruna", 70)),
+    ]
+
+    simulate(only: [], () => expect_one_to_win(saves, ["Someone else", "Someone else"]))
+  })
+}
+
+test "a picture can't take room that a report is taking away" {
+  play(() => {
+    scene = one_picture()
+    wait_until("11:30")
+    broken = broken_by(scene.gus, :report(scene.ids["Kiruna"], 25))
+    saves = [
+      scene.lee.new_call(adding(shot("Delta", :flood, "12:00", 265.1))),
+      scene.gus.new_call(scene.reporting("Kiruna", 25, broken)),
+    ]
+
+    simulate(only: [], () => expect_one_to_win(saves, ["overfill", "haven't accepted"]))
   })
 }

@@ -1,0 +1,224 @@
+// The numbered cases are those of the ticket that added reports.
+import server/scenarios { kill, start }
+import ./crew { at, member, pass, shot, wheat_of }
+import ./days
+import ./main { play }
+import ./pictures { PictureEntry, adding, withdrawing }
+import ./report_scenes {
+  Scene, four_pictures, march, one_picture, smaller_recorder, told, wait_until, when,
+}
+
+with scenarios
+
+const kiruna = "reported that Kiruna (1 Mar 11:00, 10 min at 10 GB/min) received"
+
+test "case 1: what a contact didn't send stays on board" {
+  play(() => {
+    scene = one_picture()
+    wait_until("11:30")
+    expect scene.foresee("Kiruna", 25).impact.broken[0].was == :arrives(at("11:06").minute)
+    expect scene.report("Kiruna", 25) == ["Wheat 13:04"]
+    expect scene.on_board() == 35 and scene.status("Wheat") == "On board 13:04"
+    expect scene.at_risk() == ["Wheat"]
+    expect scene.legs("Wheat") == [("Kiruna", 25), ("Troll", 35)]
+    expect scene.logged() == ["{kiruna} 25 GB", "“Wheat” became 1 h 4 min late"]
+  })
+}
+
+test "case 1: a tenth of a gigabyte short is late, and all of it needs no tick" {
+  play(() => {
+    scene = one_picture()
+    wait_until("11:30")
+    if each(true, false) {
+      expect scene.report("Kiruna", 59.9) == ["Wheat 13:01"]
+    } else {
+      expect scene.report("Kiruna", 60) == [] and scene.status("Wheat") == "Delivered 11:06"
+      expect scene.logged() == ["{kiruna} 60 GB"]
+    }
+  })
+}
+
+test "case 2: a contact is reported from its end until exactly seven days later" {
+  play(() => {
+    scene = one_picture()
+    wait_until("11:09")
+    none_yet = ReportEntry { received: none, count: 0 }
+    whole = Edit.of(none_yet, ReportEntry { ..none_yet, received: 100 })
+    expect scene.gus.send(Server.ground.report(scene.ids["Kiruna"], [], whole)) fails e
+      and e.message == "That contact hasn't ended yet."
+    wait_until("11:10")
+    _ = scene.gus.send(Server.ground.report(scene.ids["Kiruna"], [], whole))
+
+    wait_until("11:10", day: 8)
+    _ = scene.lee.send(scene.reporting("Kiruna", 90))
+    expect scene.logged() == ["{kiruna} 90 GB, in place of 100 GB"]
+    too_late = scene.reporting("Kiruna", 80)
+    wait_until("11:11", day: 8)
+    expect scene.gus.send(too_late) fails e and e.message.contains("more than seven days ago")
+  })
+}
+
+test "case 2: a report is the coordinator's, of what could be sent, and unlocks nothing else" {
+  play(() => {
+    (scene, others) = (one_picture(), [member("ann", :farming), member("oz", :observer)])
+    wait_until("11:30")
+    id = scene.ids["Kiruna"]
+    expect scene.gus.send(scene.reporting("Kiruna", 100.1)) fails e
+      and e.message == "That contact could send no more than 100 GB."
+    expect scene.gus.send(scene.reporting("Kiruna", none)) fails e and e.kind is :invalid
+    for other in others {
+      expect other.send(scene.reporting("Kiruna", 60)) fails e and e.kind is :forbidden
+      expect other.send(Server.ground.reportable(id)) fails e and e.kind is :forbidden
+      expect other.send(Server.ground.forecast(Proposal.report(id, 60))) fails e
+        and e.kind is :forbidden
+    }
+
+    _ = scene.report("Kiruna", 60)
+    saved = pass("Kiruna", "11:00")
+    moved = Edit.of(saved, pass("Kiruna", "12:00"))
+    expect scene.gus.send(Server.ground.change_contact(id, [], moved)) fails e
+      and e.message.contains("already begun")
+    expect scene.gus.send(Server.ground.cancel_contact(id, [], Seen.of(saved))) fails e
+      and e.message.contains("already begun")
+  })
+}
+
+test "case 3: what finds no room is not recorded if its time has passed, or else bumped" {
+  play(() => {
+    scene = four_pictures()
+    expect scene.status("Coast") == "On board 13:25"
+    expect told(scene.foresee("Kiruna", 0).impact.still_on_time) == ["Coast 13:30"]
+    expect scene.report("Kiruna", 0) == ["Wheat 13:20", "Delta not_recorded", "Rice bumped"]
+    expect scene.on_board() == 300 and scene.at_risk() == ["Delta", "Rice", "Wheat"]
+    expect scene.status("Delta") == "Not recorded" and scene.status("Rice") == "Bumped"
+    expect scene.logged()[1..]
+      == ["“Wheat” became 1 h 20 min late", "“Delta” was not recorded", "“Rice” was bumped"]
+  })
+}
+
+test "case 4: a correction puts back what wasn't recorded, but not what was bumped" {
+  play(() => {
+    scene = four_pictures()
+    _ = scene.report("Kiruna", 0)
+    expect told(scene.foresee("Kiruna", 50).put_back) == ["Delta 13:30"]
+    expect scene.report("Kiruna", 50) == ["Coast not_recorded"]
+    expect scene.status("Wheat") == "On board 13:15" and scene.status("Delta") == "On board 13:30"
+    expect scene.logged()[0].ends_with("50 GB, in place of 0 GB, which put back “Delta”")
+
+    expect scene.report("Kiruna", 200) == []
+    expect ["Wheat", "Delta", "Coast", "Rice"].map(title => scene.status(title))
+      == ["Delivered 11:20", "On board 13:15", "On board 13:25", "Bumped"]
+  })
+}
+
+test "case 4: a picture that its desk has withdrawn or planned again isn't put back" {
+  play(() => {
+    (scene, coast) = (four_pictures(), shot("Coast", :mapping, "12:10", 100))
+    _ = scene.report("Kiruna", 0)
+    _ = scene.report("Kiruna", 50)
+    (id, mapper, is_withdrawn) = (scene.ids["Coast"], member("cy", :mapping), each(true, false))
+    if is_withdrawn {
+      mapper.send(withdrawing(id, coast, is_bumped: true, is_unrecorded: true))
+    } else {
+      moved = Edit.of(coast, shot("Coast", :mapping, "15:00", 100))
+      _ = mapper.send(Server.pictures.change(id, [], :stranded, moved))
+    }
+
+    expect scene.foresee("Kiruna", 200).put_back == [] and scene.report("Kiruna", 200) == []
+    expect scene.gus.send(Server.days.one(none)).pictures.map(it => when(it.taken))
+      == if is_withdrawn { ["10:00", "12:00"] } else { ["10:00", "12:00", "15:00"] }
+  })
+}
+
+test "case 5: a report reaches through later reports, and days when the recorder seemed empty" {
+  play(() => {
+    (taken, promised) = (at("10:00", day: 2), at("12:00", day: 2))
+    rice = PictureEntry { title: "Rice", desk: :farming, taken, size: 50, promised }
+    scene = Scene([pass("Kiruna", "11:00"), pass("Troll", "11:00", day: 2)], [wheat_of(60), rice])
+    wait_until("09:00", day: 4)
+    scene.gus.send(Server.contacts.add(pass("Inuvik", "13:00", day: 4)))
+    expect scene.report("Troll", 80) == [] and scene.status("Rice") == "Delivered 2 Mar 11:05"
+    expect scene.gus.send(Server.days.one(march(2))).contacts[0].sends == 50
+
+    expect scene.report("Kiruna", 0) == ["Wheat 2 Mar 11:06", "Rice 4 Mar 13:03"]
+    if each(true, false) {
+      kill()
+      start([])
+    }
+
+    expect scene.status("Wheat") == "Delivered 2 Mar 11:06"
+    expect scene.status("Rice") == "On board 4 Mar 13:03"
+    expect scene.gus.send(Server.days.one(march(2))).contacts[0].sends == 80
+    third = scene.gus.send(Server.days.one(march(3)))
+    expect third.chart.bands.map(band => band.edges.map(it => it.top)) == [[30, 30]]
+
+    oats = PictureEntry { ..rice, taken: at("10:00", day: 4), promised: at("23:00", day: 4) }
+    expect scene.lee.send(adding(PictureEntry { ..oats, size: 270.1 })) fails e
+      and e.message.contains("overfill the recorder by 0.1 GB")
+    _ = scene.lee.send(adding(PictureEntry { ..oats, size: 270 }))
+  })
+}
+
+test "case 6: a contact uses up none of its report while it has nothing to send" {
+  play(() => {
+    scene =
+      Scene([pass("Kiruna", "11:00")], [shot("Wheat", :farming, "11:04", 60, promised: "12:00")])
+    wait_until("11:30")
+    expect scene.report("Kiruna", 25) == ["Wheat stranded"]
+    expect scene.legs("Wheat") == [("Kiruna", 25)] and scene.on_board() == 35
+    edges = copy scene.gus.send(Server.days.one(none)).chart.bands[0].edges
+    expect edges.map(it => (when(it.minute), it.top))[..3]
+      == [("11:04", 60), ("11:06", 40), ("11:07", 35)]
+  })
+}
+
+test "case 7: a report is refused if the recorder would hold more now than it can" {
+  play(() => {
+    scene = smaller_recorder()
+    wait_until("12:30")
+    before = scene.gus.send(Server.days.one(none))
+    refusal = "The recorder would hold 200.1 GB now, which is more than its 200 GB. Raise its capacity first."
+    expect scene.foresee("Kiruna", 49.9) fails e and e.message == refusal
+    expect scene.gus.send(scene.reporting("Kiruna", 49.9)) fails e and e.message == refusal
+    expect scene.gus.send(Server.days.one(none)) == before
+    if each(true, false) {
+      expect scene.report("Kiruna", 50) == ["Wheat 13:20", "Delta not_recorded"]
+    } else {
+      _ = scene.gus.send(Server.ground.resize([], Edit.of(200, 400)))
+      expect scene.report("Kiruna", 49.9) == ["Wheat 13:21", "Delta not_recorded"]
+    }
+  })
+}
+
+test "saving the same amount again does nothing" {
+  play(() => {
+    scene = one_picture()
+    wait_until("11:30")
+    _ = scene.report("Kiruna", 25)
+    before = scene.gus.send(Server.activity.list(none))
+    expect scene.lee.send(scene.reporting("Kiruna", 25)) == ReportEntry { received: 25, count: 1 }
+    expect scene.gus.send(Server.activity.list(none)) == before
+  })
+}
+
+test "a report is stopped by anyone else's, even if the amount is back to what it was" {
+  play(() => {
+    scene = one_picture()
+    wait_until("11:30")
+    _ = scene.report("Kiruna", 60)
+    stale = scene.reporting("Kiruna", 70)
+    _ = scene.lee.send(scene.reporting("Kiruna", 80))
+    _ = scene.lee.send(scene.reporting("Kiruna", 60))
+    expect scene.gus.send(stale) fails e
+      and e.message == "Someone else has just reported on that contact."
+  })
+}
+
+test "a tick for a bump doesn't cover the picture once its time has passed" {
+  play(() => {
+    scene = four_pictures()
+    stale = scene.reporting("Kiruna", 0, scene.foresee("Kiruna", 0).impact.broken)
+    wait_until("12:50")
+    expect scene.gus.send(stale) fails e and e.message.starts_with("“Rice” would miss")
+  })
+}
