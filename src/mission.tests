@@ -12,14 +12,14 @@ import ./contacts { ContactEntry }
 import ./crew { at }
 import ./days
 import ./deliveries { Delivery, Stage, Standing }
-import ./ground { Proposal, contact_id }
+import ./ground { Proposal, ReportEntry, contact_id }
 import ./impact { Delay, Impact }
 import ./journeys
 import ./main { play }
 import ./pictures { PictureEntry, Sketch, withdrawing }
 import ./plain_mission { Mission, fate_at }
 import ./plan { Playback, contact, picture }
-import ./rows { Contact, Picture, Volume }
+import ./rows { Contact, Picture, Received, Volume }
 import ./slips { Fate }
 
 with scenarios
@@ -37,7 +37,7 @@ test "the server agrees with a plain mission" (seed: u32) {
     }
 
     _ = trial.lead.send(Server.ground.resize([], Edit.of(300, 12)))
-    for step in 1..=60 {
+    for step in 1..=80 {
       trial.pass_time()
       trial.take_step("{step}")
       if step % 10 == 0 { trial.compare_screens() }
@@ -63,7 +63,7 @@ fn Trial.take_step(edit self, name: Str) {
   )
   old_shot = copy @model.pictures.reversed().get(@dice.below(4))
   old_link = copy @model.contacts.reversed().get(@dice.below(3))
-  match @dice.below(16) {
+  match @dice.below(21) {
     0..=5 => @put_picture(none, shot)
     6..=7 => if old_shot is some(it) {
       @put_picture(it, Picture { ..shot, id: it.id, title: it.title })
@@ -76,6 +76,7 @@ fn Trial.take_step(edit self, name: Str) {
       if @dice.below(3) == 0 { @resize(size + 12) }  // The next one, in the same minute, wins.
       @resize(size * 3 + 3)
     }
+    15..=19 => @report_on_any()
     else => {
       kill()
       start([])
@@ -91,6 +92,16 @@ fn Trial.some_minute(edit self) -> Minute {
     @model.pictures.map(it => it.taken) + @model.contacts.flat_map(it => [it.starts, it.ends()])
   choices = planned.filter(it => it >= now) + [now, midnight, now + @dice.below(minutes_per_day)]
   choices[@dice.below(choices.size)] + [-60, -1, 0, 0, 1][@dice.below(5)]
+}
+
+// Mostly of a contact that's over, and often of nothing, or of a small part of what it could send.
+fn Trial.report_on_any(edit self) {
+  links = @model.contacts.filter(it => it.ends() <= @model.now or @dice.below(20) == 0)
+  if links.is_empty() { return }
+  link = links[@dice.below(links.size)]
+  most = link.can_send().units
+  amounts = [0, 0, @dice.below(min(most, 60)), @dice.below(most), most, most + 1]
+  @report(link, Gigabytes.units(amounts[@dice.below(amounts.size)]))
 }
 
 // ## Taking it on both
@@ -160,7 +171,12 @@ fn Trial.save_picture(
 fn Trial.has_taken(self, shot: Picture) -> Bool { shot.taken <= @model.now and not shot.is_bumped }
 
 fn Trial.withdraw(edit self, shot: Picture) {
-  call = withdrawing(@ids[shot.id], picture_entry(shot), is_bumped: shot.is_bumped)
+  call = withdrawing(
+    @ids[shot.id],
+    picture_entry(shot),
+    is_bumped: shot.is_bumped,
+    is_unrecorded: shot.is_unrecorded,
+  )
   if @has_taken(shot) { return @expect_refusal(call, "already been taken") }
   @lead.send(call)
   @model.pictures.retain(it => it != shot)
@@ -224,6 +240,39 @@ fn Trial.resize(edit self, capacity: Volume) {
   @change_ground(next, :resize(capacity), accepted => Server.ground.resize(accepted, typed))
 }
 
+fn Trial.report(edit self, link: Contact, received: Received) {
+  (id, saved) = (@ids[link.id], ReportEntry { received: link.received, count: link.report_count })
+  typed = Edit.of(saved, ReportEntry { ..saved, received })
+  var next = @model.after_reporting(link, received)
+  refusal: Str? = if @model.now < link.ends() {
+    "hasn't ended"
+  } else if @model.now > link.ends() + 7 * minutes_per_day {
+    "seven days"
+  } else if received > link.rate * link.minutes {
+    "no more than"
+  } else if received != link.received and next.first_overflow() == next.now {
+    "would hold"
+  } else {
+    none
+  }
+
+  if refusal is some(why) {
+    @expect_refusal(Server.ground.forecast(Proposal.report(id, received)), why)
+    return @expect_refusal(Server.ground.report(id, [], typed), why)
+  }
+
+  if received == link.received {
+    expect @lead.send(Server.ground.report(id, [], typed)) == saved
+    return
+  }
+
+  for edit it in next.contacts {
+    if it.id == link.id { it.report_count += 1 }
+  }
+
+  @change_ground(next, :report(id, received), accepted => Server.ground.report(id, accepted, typed))
+}
+
 fn Trial.change_ground<T: Owned>(
   edit self,
   wanted: Mission,
@@ -234,6 +283,7 @@ fn Trial.change_ground<T: Owned>(
   (next, broken) = (wanted.after_bumping(), forecast.impact.broken)
   expect harm_in(broken) == @model.harm_from(next, none)
   expect waits_in(forecast.impact) == @model.waits_from(next, none)
+  expect harm_in(forecast.put_back) == @model.put_back_in(next)
   compare_full_line(forecast.chart, next)
   for delay in broken {
     @expect_refusal(saving(broken.filter(it => it != delay)), "haven't accepted")
@@ -302,6 +352,11 @@ fn Trial.compare_chart(self, chart: Chart, played: Playback) {
   expect chart.bands.map(it => it.title) == @on_board_during(first, end, played).map(it => it.id)
   expect chart.passes.map(it => it.station) == @stations_during(first, end)
   compare_full_line(chart, @model)
+  for pass in chart.passes {
+    link = @model.contacts.first_where(it => it.id == pass.station) else panic("it's listed")
+    could_send = played.levels[link.starts..link.ends()].sum(level => min(level, link.rate))
+    expect pass.holds_data_back == (could_send > (link.received else could_send))
+  }
 }
 
 fn Trial.on_board_during(self, first: Minute, end: Minute, played: Playback) -> List<Picture> {
@@ -331,7 +386,8 @@ fn Trial.compare_delivery(self, shown: Delivery, shot: Picture, played: Playback
     and shown.station == arrival?.contact.id
 
   arrives = arrival?.minute else Int.max_value()
-  expect (shown.standing is :bumped) == shot.is_bumped
+  expect (shown.standing is :bumped | :not_recorded) == shot.is_bumped
+  expect (shown.standing is :not_recorded) == shot.is_unrecorded
   expect (shown.standing is :on_time) == (arrives <= shot.promised)
   expect (shown.stage is :delivered) == (arrives <= @model.now)
   expect (shown.stage is :on_board) == (@has_taken(shot) and arrives > @model.now)

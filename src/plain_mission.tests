@@ -3,7 +3,7 @@
 import ../share/sizes { Gigabytes }
 import ../share/utc { Minute, minutes_per_day }
 import ./plan { Playback, play_until }
-import ./rows { Contact, Picture, Volume }
+import ./rows { Contact, Picture, Received, Volume }
 import ./slips { Fate }
 
 // The pictures are in the order that they were first added, and the capacities as they were set.
@@ -49,13 +49,39 @@ pub fn Mission.after_bumping(self) -> Mission {
   Mission { ..self, pictures }
 }
 
+// Goes afresh through the pictures from after the contact began until now, oldest first, and
+// leaves each not recorded if it finds no room. What's still to be taken is left to `after_bumping`.
+pub fn Mission.after_reporting(self, link: Contact, received: Received) -> Mission {
+  contacts = @contacts.map(it => if it == link { Contact { ..it, received } } else { it })
+  var recorded = @planned().filter(it => it.taken <= link.starts), next = Mission { ..self, contacts }
+  for i in List.filled_by(@pictures.size, it => it).sorted_by(it => @pictures[it].taken) {
+    shot = @pictures[i]
+    if not (link.starts < shot.taken <= @now) or (shot.is_bumped and not shot.is_unrecorded) { continue }
+    level = play_until(shot.taken, recorded + [shot], contacts).levels[shot.taken]
+    is_out = level > @capacity_in(shot.taken)
+    if not is_out { recorded.push(shot) }
+    next.pictures[i] = Picture { ..shot, is_bumped: is_out, is_unrecorded: is_out }
+  }
+
+  next
+}
+
+// Each picture that's back in the plan in `next`, and what becomes of it.
+pub fn Mission.put_back_in(self, next: Mission) -> List<(Text, Fate, Fate)> {
+  arrived = next.playback().arrived
+  returned = next.planned().filter(it => not @pictures.has(it))
+  returned.map(it => (it.id, Fate.not_recorded, fate_at(arrived.get(it.id)?.minute)))
+}
+
 // Each other picture that would be both worse off and not on time, with what it was and becomes.
 pub fn Mission.harm_from(self, next: Mission, changed_id: Str?) -> List<(Text, Fate, Fate)> {
   (before, after) = (@playback().arrived, next.playback().arrived)
   var harm = List<(Text, Fate, Fate)>()
   for picture in @planned().filter(it => it.id != changed_id) {
     (old_time, new_time) = (before.get(picture.id)?.minute, after.get(picture.id)?.minute)
-    if next.pictures.any(it => it.id == picture.id and it.is_bumped) {
+    if next.pictures.any(it => it.id == picture.id and it.is_unrecorded) {
+      harm.push((picture.id, fate_at(old_time), :not_recorded))
+    } else if next.pictures.any(it => it.id == picture.id and it.is_bumped) {
       harm.push((picture.id, fate_at(old_time), :bumped))
     } else if (new_time else Int.max_value())
         > max(old_time else Int.max_value(), picture.promised) {
