@@ -19,7 +19,7 @@
 .empty h1 { font-size: 1.25rem }
 
 .aside { color: var(--muted-foreground); font-size: 0.85em; font-weight: 400 }
-@media (width >= 44rem) { .pictures td, .contacts td { padding-block: 0.5rem } }
+@media (width >= 44rem) { .pictures td, .contacts td, .recent td { padding-block: 0.5rem } }
 .day-picker { --gap: 0.25rem; flex-wrap: nowrap }
 .day-picker input { width: auto }
 

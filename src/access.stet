@@ -37,6 +37,12 @@ pub fn State.plan_between(self, _viewer: Viewer, first: Minute, last: Minute) ->
   @plan_covering(first, last)
 }
 
+// Enough for the loads of the contacts that have ended since `first`. It has no future.
+pub fn State.plan_until_now(self, viewer: Viewer, first: Minute) -> Plan {
+  (start, end) = (@empty_minute_before(first), viewer.now)
+  Plan(@pictures_from(start, end), @contacts_from(start, end), @capacity())
+}
+
 // ## Pictures
 
 pub fn Viewer.desks(self) -> List<Desk> { Desk.all.filter(desk => @role.plans_for(desk)) }

@@ -97,7 +97,7 @@ fn probe(outsider: TestClient, id: Str) {
 // too.
 const not_for_observers = """
   /_calls/contacts/* /_calls/ground/* /_calls/pass_lists/* /_calls/people/* /_calls/pictures/*
-  except /_calls/contacts/coming /_calls/pictures/forecast
+  except /_calls/contacts/coming /_calls/contacts/recent /_calls/pictures/forecast
   """
 
 // This is called for each of two users, on one server. They have joined and have no role, so they

@@ -6,7 +6,7 @@ import ../share/utc { Minute, UtcTime }
 import ./activity { contact_text }
 import ./horizon
 import ./loads { Load }
-import ./rows { Contact, ContactMinutes, Rate, Station }
+import ./rows { Contact, ContactMinutes, Rate, Station, minutes_to_report }
 import ./state { State, Viewer }
 
 // A contact as it's typed.
@@ -44,6 +44,13 @@ export query coming(user: User, db: State, now: Now) -> Schedule {
     on_board: current.on_board(viewer.now),
     may_change: viewer.runs_the_ground(),
   }
+}
+
+// Those that can still be reported, newest first.
+export query recent(user: User, db: State, now: Now) -> List<Load> {
+  viewer = Viewer(user, now)
+  past = db.plan_until_now(viewer, viewer.now - minutes_to_report)
+  loads.of(past.contacts.filter(it => it.can_be_reported(viewer.now)).reversed(), past, viewer)
 }
 
 export query suggested_time(user: User, now: Now) -> UtcTime {

@@ -20,7 +20,9 @@ pub data Load {
   can_send: Gigabytes,
   sends: Gigabytes,
   shares: List<Share>,
+  received: Gigabytes?,  // the latest report
   may_change: Bool,
+  may_report: Bool,
 }
 
 pub Load is fields.Fields
@@ -47,7 +49,9 @@ pub fn of(contacts: [Contact], plan: Plan, viewer: Viewer) -> List<Load> {
       can_send: contact.can_send(),
       sends,
       shares,
+      received: contact.received.map(it => Gigabytes(it)),
       may_change,
+      may_report: viewer.runs_the_ground() and contact.can_be_reported(viewer.now),
     }
   })
 }

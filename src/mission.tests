@@ -15,6 +15,7 @@ import ./deliveries { Delivery, Stage, Standing }
 import ./ground { Proposal, ReportEntry, contact_id }
 import ./impact { Delay, Impact }
 import ./journeys
+import ./loads { Load }
 import ./main { play }
 import ./pictures { PictureEntry, Sketch, withdrawing }
 import ./plain_mission { Mission, fate_at }
@@ -309,6 +310,11 @@ fn Trial.compare_screens(self) {
   played = @model.playback()
   for day in 0..@model.now / minutes_per_day + 2 { @compare_day(day * minutes_per_day, played) }
 
+  recent = @lead.send(Server.contacts.recent())
+  reportable = @model.contacts.filter(it => 0 <= @model.now - it.ends() <= 7 * minutes_per_day)
+  expect recent.map(it => it.station) == reportable.sorted_by(it => -it.starts).map(it => it.id)
+  for load in recent { compare_load(load, played) }
+
   var at_risk = List<Text>()
   for shot in @model.pictures {
     journey = @lead.send(Server.journeys.one(@ids[shot.id]))
@@ -341,10 +347,13 @@ fn Trial.compare_day(self, first: Minute, played: Playback) {
   expect day.sent == @carried_into(first, played) + day.taken - day.left_at_midnight
 
   expect day.contacts.map(it => it.station) == @stations_during(first, end)
-  for load in day.contacts {
-    expect load.shares.map(it => (it.title, it.amount))
-      == played.sent.keys().filter(it => it.1 == load.station).map(it => (it.0, played.sent[it]))
-  }
+  for load in day.contacts { compare_load(load, played) }
+}
+
+fn compare_load(load: Load, played: Playback) {
+  expect load.shares.map(it => (it.title, it.amount))
+    == played.sent.keys().filter(it => it.1 == load.station).map(it => (it.0, played.sent[it]))
+  expect load.sends <= (load.received else load.can_send)
 }
 
 fn Trial.compare_chart(self, chart: Chart, played: Playback) {

@@ -1,6 +1,7 @@
 // The numbered cases are those of the ticket that added reports.
-import server/scenarios { kill, start }
-import ./crew { at, member, pass, shot, wheat_of }
+import test_tabs { css }
+import server/scenarios { kill, start, wait }
+import ./crew { at, member, pass, rows_of, shot, wheat_of }
 import ./days
 import ./main { play }
 import ./pictures { PictureEntry, adding, withdrawing }
@@ -220,5 +221,120 @@ test "a tick for a bump doesn't cover the picture once its time has passed" {
     stale = scene.reporting("Kiruna", 0, scene.foresee("Kiruna", 0).impact.broken)
     wait_until("12:50")
     expect scene.gus.send(stale) fails e and e.message.starts_with("“Rice” would miss")
+  })
+}
+
+// ## Through the page
+
+test "case 1: the coordinator reports, having seen whom that makes late" with test_tabs {
+  play(() => {
+    scene = one_picture()
+    wait_until("11:30")
+    tab = scene.gus.open_tab("/contacts")
+    tab.click("Report on Kiruna, 1 Mar 11:00")
+    tab.type("Received (GB)", "25")
+    expect tab.texts(css(".broken li"))
+      == ["Wheat Farming · lee 11:06 → 13:04 1 h 4 min late for 12:00"]
+    tab.click("Save")
+    expect scene.on_board() == 0
+
+    tab.click("I accept this, in my name")
+    tab.click("Save")
+    expect tab.has_text(css("hgroup"), "now holds 35 GB of its 300 GB")
+    expect rows_of(tab, ".recent") == [
+      "Kiruna Received 25 GB 1 Mar 11:00 to 11:10 10 min at 10 GB/min 25 GB of 100 GB None Report",
+    ]
+    tab.visit("/")
+    expect rows_of(tab, ".contacts")[0].starts_with("Kiruna Received 25 GB")
+    tab.click("Report on Kiruna, 1 Mar 11:00")
+    expect tab.value("Received (GB)") == "25.0"
+  })
+}
+
+test "case 2: the form refuses an amount that the contact can't have received" with test_tabs {
+  play(() => {
+    scene = one_picture()
+    wait_until("11:30")
+    tab = scene.gus.open_tab("/contacts/{scene.ids["Kiruna"]}/report")
+    (typed, reason) =
+      each(("-1", "Enter 0 GB or more."), ("100.1", "could send no more than 100 GB."))
+    tab.type("Received (GB)", typed)
+    tab.click("Save")
+    expect tab.has_text(css(".card"), reason) and scene.logged()[0].starts_with("added")
+  })
+}
+
+test "case 2: everyone sees a week of contacts, newest first, but has no button" with test_tabs {
+  play(() => {
+    (scene, other) = (one_picture(), member("ann", each(:farming, :observer)))
+    wait_until("11:09")
+    expect other.send(Server.contacts.recent()).is_empty()
+    wait_until("11:10", day: 8)
+    _ = scene.report("Kiruna", 0)
+    tab = other.open_tab("/contacts")
+    expect rows_of(tab, ".recent").map(row => Text(row.cut_text(" 1 Mar").0))
+      == ["Troll", "Kiruna Failed"]
+    expect tab.count(css("main a")) == 0
+    tab.visit("/?date=2027-03-01")
+    expect tab.is_visible("Failed") and tab.count(css(".contacts a")) == 0
+    tab.close()
+
+    wait_until("11:11", day: 8)
+    expect scene.gus.send(Server.contacts.recent()).map(it => it.station) == ["Troll"]
+    expect scene.gus.send(Server.days.one(march(1))).contacts.map(it => it.may_report)
+      == [false, true]
+  })
+}
+
+test "case 4: the form names a picture that's put back, and the one that loses its room"
+    with test_tabs {
+  play(() => {
+    scene = four_pictures()
+    _ = scene.report("Kiruna", 0)
+    tab = scene.gus.open_tab("/contacts/{scene.ids["Kiruna"]}/report")
+    tab.type("Received (GB)", "50")
+    expect tab.texts(css(".put-back li"))
+      == ["Delta Flood · lee Not recorded → 13:30 Promised by 23:00"]
+    expect tab.texts(css(".broken li"))
+      == ["Coast Mapping · lee 13:30 → Not recorded Promised by 23:00"]
+    tab.click("I accept this, in my name")
+    tab.click("Save")
+
+    tab.visit("/at-risk")
+    expect tab.texts(css(".pictures .badge")) == ["Not recorded", "Bumped", "1 h 15 min late"]
+    tab.click("Coast")
+    expect tab.has_text(css(".alert"), "Not recorded: going by") and not tab.is_visible("Bumped")
+  })
+}
+
+test "case 8: a picture that's saved while a report is on its way stops the report" with test_tabs {
+  play(() => {
+    (scene, bo) = (one_picture(), member("bo", :flood))
+    wait_until("11:30")
+    tab = scene.gus.open_tab("/contacts/{scene.ids["Kiruna"]}/report")
+    tab.type("Received (GB)", "25")
+    tab.click("I accept this, in my name")
+    tab.set_network(:late_request(2s))
+    tab.click("Save")
+    _ = bo.send(adding(shot("Delta", :flood, "12:00", 70, promised: "14:00")))
+    wait(10s)
+    expect tab.has_text(css(".form-error"), "“Delta” would miss its promise")
+    expect tab.texts(css(".broken li"))[1]
+      == "Delta Flood · bo 13:07 → No contact Promised by 14:00"
+    expect not tab.is_checked("I accept this, in my name")
+    expect scene.on_board() == 0 and scene.logged()[0].starts_with("added “Delta”")
+  })
+}
+
+test "a form that's open when someone else reports is stopped" with test_tabs {
+  play(() => {
+    scene = one_picture()
+    wait_until("11:30")
+    tab = scene.gus.open_tab("/contacts/{scene.ids["Kiruna"]}/report")
+    tab.type("Received (GB)", "70")
+    _ = scene.lee.send(scene.reporting("Kiruna", 80))
+    wait(3s)
+    tab.click("Save")
+    expect scene.logged() == ["{kiruna} 80 GB"]
   })
 }

@@ -1,4 +1,4 @@
-// The contacts that are still to come.
+// The contacts that are still to come, and those that can still be reported.
 import icons { Icon }
 import ../../share/sizes { gb }
 import ../../src/contacts
@@ -7,6 +7,7 @@ import ./layout { Shell }
 
 view ContactsScreen() at "/contacts" in Shell {
   live schedule = await Server.contacts.coming()
+  live recent = await Server.contacts.recent()
 
   <title>"Contacts"</title>
   <header>
@@ -31,4 +32,14 @@ view ContactsScreen() at "/contacts" in Shell {
     day={none}
     empty="No contacts are planned, so nothing can reach the ground."
   />
+  <section>
+    <h2>"Recent contacts"</h2>
+    <ContactTable
+      contacts={@recent}
+      day={none}
+      empty="No contact has ended in the last seven days."
+      label="Recent contacts"
+      class="recent"
+    />
+  </section>
 }

@@ -88,6 +88,46 @@ view CancelContact(id: Text) at "/contacts/{id}/cancel" in Shell {
   </form>
 }
 
+view ReportContact(id: Text) at "/contacts/{id}/report" in Shell {
+  live saved = await Server.ground.reportable(id)
+  var accepted = List<Delay>()
+  var draft = Draft.of(@saved.entry)
+
+  <title>"Report on a contact"</title>
+  <h1>"Report on the {@saved.contact.station} contact"</h1>
+  <form
+    class="planner"
+    edits={edit @draft}
+    key={id}
+    on.submit={
+      await Server.ground.report(id, @accepted, form)
+      finish("The report has been saved.")
+    }
+  >
+    <div class="card stack">
+      ContactEntry { starts, minutes, rate, .. } = @saved.contact
+      <h2>"{utc.day_and_clock(starts.minute)} UTC"</h2>
+      <p>"It lasted {utc.span(minutes)}, and could send {gb(rate * minutes)}."</p>
+      <Field
+        label="Received (GB)"
+        inputmode="decimal"
+        value={edit @draft.received}
+        required
+        autofocus
+      />
+      <p class="muted">
+        "Enter 0 if it failed. What it didn't send stays on board. A later picture that then finds no room is bumped, or is not recorded if its time has passed."
+      </p>
+    </div>
+    <GroundForecast
+      proposal={@draft.value()?.received.map(amount => Proposal.report(id, amount))}
+      accepted={edit @accepted}
+    >
+      <button class="primary">"Save"</button>
+    </GroundForecast>
+  </form>
+}
+
 view ChangeCapacity() at "/contacts/capacity" in Shell {
   live saved = await Server.ground.capacity()
   var accepted = List<Delay>()

@@ -5,7 +5,7 @@ import router
 import ../../share/utc
 import ../../src/ground { Proposal }
 import ../../src/impact { Delay }
-import ./impact_view { ImpactView }
+import ./impact_view { ImpactView, PutBackList }
 import ./recorder_chart { RecorderChart }
 
 // This goes inside a form. `children` is the button that saves it.
@@ -18,11 +18,9 @@ pub view GroundForecast(proposal: Proposal?, edit accepted: List<Delay>, childre
       <p class="alert warning">{refusal.message}</p>
     } else if @kept.value is some(some(forecast)) {
       <RecorderChart chart={forecast.chart}/>
-      <ImpactView
-        impact={forecast.impact}
-        day={utc.day_of(forecast.chart.start)}
-        accepted={edit @accepted}
-      />
+      day = utc.day_of(forecast.chart.start)
+      <ImpactView impact={forecast.impact} day={day} accepted={edit @accepted}/>
+      if not forecast.put_back.is_empty() { <PutBackList delays={forecast.put_back} day={day}/> }
     } else {
       <div class="empty">
         <Icon name={icons.chart_area}/>

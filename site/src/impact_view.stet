@@ -48,6 +48,13 @@ pub view ImpactView(impact: Impact, day: time.Date, edit accepted: List<Delay>) 
   }
 }
 
+pub view PutBackList(delays: [Delay], day: time.Date) {
+  <div class="put-back">
+    <h3>"{delays.size.with_noun("picture", "pictures")} would be put back"</h3>
+    <DelayList delays={delays} day={day}/>
+  </div>
+}
+
 view WaitList(waits: [Wait], day: time.Date) {
   <details class="waiting">
     <summary class="warning">
@@ -79,7 +86,12 @@ view DelayList(delays: [Delay], day: time.Date) {
 }
 
 fn change(delay: Delay, day: time.Date) -> Text {
-  was = if delay.was is :arrives(before) { "{seen_from(day, before)} → " } else { "" }
+  was = match delay.was {
+    :arrives(before) => "{seen_from(day, before)} → "
+    :not_recorded => "Not recorded → "
+    else => ""
+  }
+
   match delay.becomes {
     :arrives(minute) => "{was}{seen_from(day, minute)}"
     :stranded => "{was}No contact"
