@@ -101,3 +101,17 @@ test "a picture that's too large is drawn as overfilling only the capacity of it
       == "left: 22.9167%; width: 77.0833%; bottom: 66.6667%;"
   })
 }
+
+test "Now covers no other label, just after the capacity is lowered" {
+  play(() => {
+    lee = member("lee", :lead)
+    _ = plan_wheat(lee)
+    wait(3h)
+    set_capacity(lee, 200)
+    tab = lee.open_tab("/")
+    tab.resize(each(1280, 390), 800)
+    expect full_lines(tab) == ["300 GB Full", "200 GB Full"]
+    now = tab.bounding_box(css(".now span"))
+    expect tab.bounding_boxes(css(".full > *, .tick")).all(label => not label.overlaps(now))
+  })
+}

@@ -50,3 +50,18 @@ test "a picture that's not recorded is out of the plan, but isn't called bumped"
   wheat = Picture { ..picture("wheat", 10, 1), is_bumped: true, is_unrecorded: true }
   expect stage_of(wheat, none, 100) is :unplanned and standing_of(wheat, none) is :not_recorded
 }
+
+test "the count is beside At risk on a phone too" {
+  play(() => {
+    small_day().bo.open_tab("/").close()
+    tab = test_tabs.open_blank_tab(browser: "bo")
+    tab.add_touch_screen()
+    tab.resize(390, 800)
+    tab.visit("/")
+    (count, link) =
+      (tab.bounding_box(css("nav .badge")), tab.bounding_box(css("nav [href='/at-risk']")))
+    expect tab.texts(css("nav .badge")) == ["1"]
+      and count.overlaps(link)
+      and count.y + count.height <= 800.0
+  })
+}

@@ -338,3 +338,29 @@ test "a form that's open when someone else reports is stopped" with test_tabs {
     expect scene.logged() == ["{kiruna} 80 GB"]
   })
 }
+
+test "a chart marks and explains a contact only if its report held data back" with test_tabs {
+  play(() => {
+    (scene, is_short) = (one_picture(), each(true, false))
+    wait_until("11:30")
+    _ = scene.report("Kiruna", if is_short { 59.9 } else { 60 })
+    tab = scene.gus.open_tab("/")
+    expect tab.texts(css(".pass.held")) == if is_short { ["Kiruna"] } else { [] }
+    expect tab.has_text(css("figcaption"), "Contact that held data back") == is_short
+  })
+}
+
+test "case 7: an earlier minute may be drawn overfilled" with test_tabs {
+  play(() => {
+    scene = smaller_recorder()
+    wait_until("12:30")
+    _ = scene.gus.send(Server.ground.resize([], Edit.of(200, 400)))
+    _ = scene.report("Kiruna", 50)
+    expect scene.gus.open_tab("/").count(css(".overfull")) == 0
+    _ = scene.report("Kiruna", 49.9)
+
+    // That's from 12:00 to 12:30, above 200 GB.
+    expect scene.lee.open_tab("/").attribute(css(".overfull"), "style")
+      == "left: 50%; width: 2.08333%; bottom: 50%;"
+  })
+}

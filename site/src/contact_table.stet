@@ -83,7 +83,7 @@ view ContactActions(contact: Load) {
   name = "{contact.station}, {utc.day_and_clock(contact.starts)}"
 
   if contact.may_report {
-    <a class="button ghost" href="/contacts/{contact.id}/report" aria-label="Report on {name}">
+    <a class="button" href="/contacts/{contact.id}/report" aria-label="Report on {name}">
       "Report"
     </a>
   } else if contact.may_change {

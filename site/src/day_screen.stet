@@ -65,7 +65,8 @@ view DayPicker(date: time.Date) {
 }
 
 view DayTotals(day: Day) {
-  // A day from before capacities were saved with their times may seem to be overfilled.
+  // A past minute may be overfilled after a report, or if it's from before capacities were saved
+  // with their times.
   live free = max(day.capacity_at_peak - day.peak.on_board, 0)
   live carried_over = day.pictures.count(picture => picture.taken < utc.start_of(day.date))
   live late = day.pictures.count(picture => picture.standing is :late)

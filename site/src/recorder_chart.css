@@ -10,6 +10,7 @@
 /* The margins hold the labels. */
 .plot {
   position: relative;
+  isolation: isolate;
   height: clamp(11rem, 20vw, var(--plot-height, 17rem));
   margin: 2.75rem 1.25rem 2.5rem 3.75rem;
 }
@@ -30,6 +31,11 @@ polygon:hover { opacity: 1; filter: brightness(1.12) }
 
 .pass { top: -0.3rem; bottom: 0; min-width: 2px; background: var(--contact) }
 .pass.raised { top: -1.3rem }
+
+/* One that held data back is striped, and shows through the bands that it failed to send. */
+.held { --contact: repeating-linear-gradient(var(--foreground) 0 2px, transparent 2px 4px) }
+.pass.held { z-index: 1; min-width: 3px; opacity: 0.6; pointer-events: none }
+.held .station { color: var(--foreground); font-weight: 600; pointer-events: auto }
 .station {
   position: absolute;
   bottom: 100%;
@@ -57,6 +63,8 @@ polygon:hover { opacity: 1; filter: brightness(1.12) }
   line-height: 1.2;
 }
 .level.full {
+  z-index: 1;
+  text-shadow: 0 0 2px var(--background), 0 0 2px var(--background), 0 0 2px var(--background);
   border-top: 1.5px dashed var(--destructive);
   color: var(--destructive);
   font-weight: 600;
@@ -79,10 +87,14 @@ polygon:hover { opacity: 1; filter: brightness(1.12) }
 }
 
 .tick { top: 100%; translate: -50% 0.4rem; white-space: nowrap }
+
+/* Its label has a row of its own under the floor, where it can't cover any other. */
 .now { inset-block: 0; border-left: 1.5px solid var(--foreground) }
+.plot:has(.now) { margin-bottom: 3.25rem }
+.plot:has(.now) .tick { margin-top: 0.85rem }
 .now span {
   position: absolute;
-  top: 0.4rem;
+  top: 100%;
   translate: -50%;
   padding: 0 0.4rem;
   border-radius: 1rem;

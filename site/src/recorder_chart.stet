@@ -30,6 +30,9 @@ pub view RecorderChart(chart: Chart, featured: Str? = none) {
     <figcaption class="row">
       for desk in Desk.all key desk { <DeskName desk={desk}/> }
       <span class="desk contact-key">"Contact"</span>
+      if chart.passes.any(pass => pass.holds_data_back) {
+        <span class="desk contact-key held">"Contact that held data back, as reported"</span>
+      }
       <span class="end wide-only">"Each band is a picture, with the oldest at the bottom."</span>
     </figcaption>
   </figure>
@@ -62,7 +65,7 @@ fn outline(band: Band, start: Minute) -> Text {
 view Passes(chart: Chart) {
   for i, pass in chart.passes {
     (left, right) = (across(chart, pass.starts), across(chart, pass.ends))
-    <div class="pass" class.raised={i % 2 == 1} style.left="{left}%" style.width="{right - left}%">
+    <div class="pass" class.raised={i % 2 == 1} class.held={pass.holds_data_back} style.left="{left}%" style.width="{right - left}%">
       <span class="station" data-tip="{utc.clock(pass.starts)} to {utc.clock(pass.ends)}">
         {pass.station}
       </span>
@@ -117,10 +120,19 @@ view FullLine(chart: Chart, ceiling: Gigabytes) {
   }
 }
 
+// A band may have no corner in a stretch, if a report left it on board as the capacity was lowered.
 fn is_overfilled(chart: Chart, stretch: Stretch) -> Bool {
   chart.bands.any(band => {
     band.edges.any(it => it.top > stretch.capacity and stretch.starts <= it.minute < stretch.ends)
+      or is_above(band, stretch.starts, stretch.capacity)
   })
+}
+
+// Whether the top of a band is above this amount in a minute between two of its corners.
+fn is_above(band: Band, minute: Minute, amount: Gigabytes) -> Bool {
+  left = band.edges.last_where(it => it.minute < minute) else return false
+  right = band.edges.first_where(it => it.minute >= minute) else return false
+  (left.top - amount) * (right.minute - minute) + (right.top - amount) * (minute - left.minute) > 0
 }
 
 view Ticks(chart: Chart) {
