@@ -262,6 +262,14 @@ test "a change can still be forecast, and the plan made to fit it" {
   expect slips.between_plans(plan, fitted, 0, none).size == plan.pictures.size - 1
 }
 
+test "a report can still be worked through, if every contact has one" {
+  (plan, now) = (never_empty(), orbits_in_five_years * orbit_minutes)
+  all_reported = Plan(plan.pictures, plan.contacts.map(it => Contact { ..it, received: 100 }), 120)
+  failed = Contact { ..plan.contacts[orbits_in_five_years - 7 * 15], received: 0 }
+  recorded = all_reported.with_contact(failed).as_recorded(failed, now, Capacities { first: 120 })
+  expect recorded.pictures.size == plan.pictures.size - 5 and recorded.on_board(now) == 20
+}
+
 test "a day can still be charted" {
   (plan, end) = (never_empty(), orbits_in_five_years * orbit_minutes)
   chart = Chart(plan, Capacities { first: 300 }, end - 15 * orbit_minutes, end, 0)

@@ -81,6 +81,7 @@ with server(ADMIN_EMAIL=LEAD["email"], ADMIN_PASSWORD=LEAD["password"]):
 with server():
     contacts = timed("contacts/coming")["contacts"]
     assert [contact["sends"] for contact in contacts] == [60] * len(orbits)
+    assert timed("contacts/recent") == []
     assert len(timed("deliveries/at_risk")) == 3
     assert timed("days/one", chosen=at(3000)[:10])["taken"] == 60 * ORBITS_A_DAY
     sketch = dict(desk="flood", taken=at(10), size=15)
