@@ -148,6 +148,10 @@ pub fn State.put_contact(edit self, contact: Contact) { @contacts.put(contact.id
 pub fn State.contact_to_report(self, viewer: Viewer, id: Str) -> Contact {
   viewer.check_runs_the_ground()
   contact = @contacts.get(id) else fail calls.not_found("That contact has been canceled.")
+
+  // A proof starts from any rows at all, and not only from those that the invariants allow.
+  if contact.id != id or @clash_with(contact) is not none { panic("a saved contact is valid") }
+
   if viewer.now < contact.ends() { fail calls.forbidden("That contact hasn't ended yet.") }
   if not contact.can_be_reported(viewer.now) {
     fail calls.forbidden(
@@ -160,25 +164,49 @@ pub fn State.contact_to_report(self, viewer: Viewer, id: Str) -> Contact {
 
 // The pictures that weren't recorded, from after this minute until now.
 pub fn State.unrecorded_since(self, viewer: Viewer, minute: Minute) -> List<Picture> {
+  claim result.all_distinct(it => it.id)
+  claim every it in result {
+    it.is_unrecorded and any id: Text { @pictures.row(id) == it }
+  }
+
   bumped = @pictures.all_by(it => it.bumped).after(minute).through(viewer.now).values()
+  if Map.of(bumped, it => (it.id, true)).size < bumped.size { found_twice() }
   bumped.filter(picture => picture.is_unrecorded)
 }
 
-// Leaves a picture not recorded, or puts it back if it wasn't.
-pub fn State.turn_recorded(edit self, viewer: Viewer, reported: Contact, picture: Picture) {
-  if @picture(viewer, picture.id) != picture
-      or picture.is_bumped != picture.is_unrecorded
-      or picture.taken <= reported.starts {
+// Each of `turned` goes from in the plan to not recorded, or back.
+pub fn State.put_report(edit self, reported: Contact, turned: [Picture] = []) {
+  claim every id: Text {
+    if turned.any(it => it.id == id) {
+      (old self).saved_picture(id) is some(was) and @saved_picture(id) == was.turned()
+    } else {
+      @saved_picture(id) == (old self).saved_picture(id)
+    }
+  }
+
+  if turned.any(
+    it => @pictures.get(it.id) != it
+      or it.is_bumped != it.is_unrecorded
+      or it.taken <= reported.starts
+  ) {
     panic("a report only turns a saved picture from after its contact began, and no bumped one")
   }
 
-  is_out = not picture.is_unrecorded
-  @pictures.put(picture.id, Picture { ..picture, is_bumped: is_out, is_unrecorded: is_out })
-}
+  for i, picture in turned {
+    invariant every id: Text {
+      if turned[..i].any(it => it.id == id) {
+        (old @pictures).row(id) is some(was) and @pictures.row(id) == was.turned()
+      } else {
+        @pictures.row(id) == (old @pictures).row(id)
+      }
+    }
 
-// Saves a report, which may mean that the recorder wasn't empty when it had seemed to be.
-pub fn State.put_report(edit self, reported: Contact) {
+    @pictures.put(picture.id, picture.turned())
+  }
+
   @contacts.put(reported.id, reported)
+
+  // The recorder may not have been empty when it had seemed to be.
   @forget_empty_minutes_after(reported.starts)
 }
 

@@ -5,6 +5,7 @@ part reports
 import calls { Edit, Seen }
 import server/backend { Now, Tx, User }
 import ../share/sizes { gb }
+import ../share/utc { Minute }
 import ./activity { contact_text }
 import ./charts { Chart }
 import ./contacts { ContactEntry }
@@ -134,13 +135,22 @@ export mutation resize(
 // do. Returns the promises that it breaks.
 fn make_way(edit db: State, viewer: Viewer, proposed: Plan, accepted: [Delay]) -> List<Delay> {
   proved require if db.is_valid() { proposed.is_sound() }
+  proved require proposed.pictures == db.plan(viewer).pictures
   claim if succeeds and (old db).is_valid() {
-    (current, fitted) = ((old db).plan(viewer), proposed.without_overflow(viewer.now))
-    harms_only(accepted, current, fitted, none) and bumps_the_rest(old db, db, current, fitted)
+    (before, after) = ((old db).plan(viewer), proposed.without_overflow(viewer.now))
+    harms_only(accepted, before, after, none) and bumps_the_rest(old db, db, before, after)
   }
 
-  found = slips.between_plans(db.plan(viewer), made_to_fit(proposed, viewer), viewer.now, none)
+  (current, fitted) = (db.plan(viewer), made_to_fit(proposed, viewer))
+  found = slips.between_plans(current, fitted, viewer.now, none)
   broken = impact.accepted_harm(db, found, accepted)
+  prove every id: Text {
+    if db.is_valid() {
+      found.any(it => it.picture.id == id and it.becomes is :bumped)
+        == (current.has_picture(id) and not fitted.has_picture(id))
+    }
+  }
+
   bump_all(edit db, viewer, found)
   broken
 }
@@ -158,6 +168,13 @@ spec fn bumped_if(is_lost: Bool, saved: Picture?) -> Picture? {
 }
 
 fn bump_all(edit db: State, viewer: Viewer, found: [Slip]) {
+  claim every id: Text {
+    is_lost = found.any(it => it.picture.id == id and it.becomes is :bumped)
+    if succeeds {
+      db.saved_picture(id) == bumped_if(is_lost, (old db).saved_picture(id))
+    }
+  }
+
   for i, slip in found {
     invariant every id: Text {
       is_lost = found[..i].any(it => it.picture.id == id and it.becomes is :bumped)

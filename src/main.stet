@@ -24,7 +24,6 @@ claim never uses State.put_contact except [ground.change_contact]
 claim never uses State.remove_contact except [ground.cancel_contact]
 claim never uses State.set_capacity except [ground.resize]
 claim never uses State.bump except [ground.make_way, ground.take_report]
-claim never uses State.turn_recorded except [ground.take_report]
 claim never uses State.put_report except [ground.take_report]
 
 fn main() {

@@ -13,7 +13,11 @@ pub fn Plan.as_recorded(self, reported: Contact, now: Minute, capacities: Capaci
 
   var kept = List<Picture>(), minute = reported.starts
   var on_board = @on_board(minute), sent: Gigabytes = 0
-  for picture in @pictures {
+  for i, picture in @pictures {
+    invariant is_in_turn(kept) and every it in kept { @pictures[..i].has(it) }
+    invariant if @is_sound() { kept.all_distinct(it => it.id) }
+    invariant every it in @pictures[..i] { kept.has(it) or reported.starts < it.taken <= now }
+
     if reported.starts < picture.taken <= now {
       while minute < picture.taken {
         if @contact_during(minute) is some(contact) {

@@ -41,6 +41,8 @@ export mutation report(
   accepted: List<Delay>,
   typed: Edit<ReportEntry>,
 ) -> ReportEntry {
+  claim before take_report(_, _, _, ticked) { ticked == accepted }
+
   viewer = Viewer(user, tx.now)
   saved = db.contact_to_report(viewer, id)
   entry = typed.over(ReportEntry(saved), message: "Someone else has just reported on that contact.")
@@ -72,24 +74,100 @@ fn take_report(
   reported: Contact,
   accepted: [Delay],
 ) -> (List<Delay>, List<Slip>) {
+  proved require db.has_time_for(reported)
+  claim if succeeds and (old db).is_valid() {
+    current = (old db).plan_since(viewer, reported.starts)
+    after_report(old db, viewer, current, reported) returns fitted
+      and harms_only(accepted, current, fitted, none)
+      and saves_the_same(old db, db, current, fitted, viewer.now)
+  }
+
   current = db.plan_since(viewer, reported.starts)
   fitted = after_report(db, viewer, current, reported)
   found = slips.between_plans(current, fitted, viewer.now, none)
   broken = impact.accepted_harm(db, found, accepted)
   put_back = returns_in(fitted)
-
-  bump_all(edit db, viewer, found)
-  for slip in found.filter(it => it.becomes is :not_recorded) + put_back {
-    db.turn_recorded(viewer, reported, slip.picture)
+  turned = (found.filter(it => it.becomes is :not_recorded) + put_back).map(slip => slip.picture)
+  prove every id: Text {
+    if db.is_valid() {
+      is_lost = current.has_picture(id) and not fitted.has_picture(id)
+      is_past = db.saved_picture(id) is some(it) and it.taken <= viewer.now
+      found.any(it => it.picture.id == id and it.becomes is :bumped) == (is_lost and not is_past)
+        and found.any(it => it.picture.id == id and it.becomes is :not_recorded)
+          == (is_lost and is_past)
+    }
   }
 
-  db.put_report(reported)
+  prove every id: Text {
+    if db.is_valid() {
+      put_back.any(it => it.picture.id == id)
+        == (fitted.has_picture(id) and not current.has_picture(id))
+    }
+  }
+
+  prove every id: Text {
+    turned.any(it => it.id == id)
+      == (found.any(it => it.picture.id == id and it.becomes is :not_recorded)
+        or put_back.any(it => it.picture.id == id))
+  }
+
+  bump_all(edit db, viewer, found)
+  db.put_report(reported, turned: turned)
   (broken, put_back)
+}
+
+// The saved pictures that `fitted` has lost are marked as bumped or as not recorded, those that it
+// has gained are put back, and no other is touched.
+spec fn saves_the_same(
+  before: State,
+  after: State,
+  current: Plan,
+  fitted: Plan,
+  now: Minute,
+) -> Bool {
+  every id: Text {
+    (was_in, is_in) = (current.has_picture(id), fitted.has_picture(id))
+    if was_in != is_in {
+      before.saved_picture(id) is some(was)
+        and after.saved_picture(id)
+          == Picture { ..was, is_bumped: was_in, is_unrecorded: was_in and was.taken <= now }
+    } else {
+      after.saved_picture(id) == before.saved_picture(id)
+    }
+  }
 }
 
 // Goes afresh through the pictures from after the contact began, including any that weren't
 // recorded, and keeps those that find room.
 fn after_report(db: State, viewer: Viewer, current: Plan, reported: Contact) -> Plan {
+  claim if succeeds {
+    result.contacts.has(reported)
+      and result.capacity == current.capacity
+      and stays_within(result.pictures, result.links, viewer.now, result.capacity.units)
+  }
+
+  claim if succeeds
+      and db.is_valid()
+      and db.has_time_for(reported)
+      and db.is_source_of(current)
+      and current.is_sound() {
+    result.is_sound()
+  }
+
+  claim if succeeds {
+    every picture in result.pictures {
+      current.pictures.has(picture)
+        or (picture.is_unrecorded and any id: Text { db.saved_picture(id) == picture })
+    }
+  }
+
+  // What was taken by the time that the contact began stays as it was.
+  claim every picture in current.pictures {
+    if succeeds and picture.taken <= min(reported.starts, viewer.now) {
+      result.pictures.has(picture)
+    }
+  }
+
   (since, now) = (reported.starts, viewer.now)
   proposed = current.with_contact(reported).with_pictures(db.unrecorded_since(viewer, since))
   recorded = proposed.as_recorded(reported, now, db.capacities_between(viewer, since, now + 1))
@@ -105,6 +183,11 @@ fn after_report(db: State, viewer: Viewer, current: Plan, reported: Contact) -> 
 
 // The pictures that are saved as not recorded, but have found room, and when each arrives.
 fn returns_in(fitted: Plan) -> List<Slip> {
+  claim every id: Text {
+    result.any(it => it.picture.id == id)
+      == fitted.pictures.any(it => it.id == id and it.is_unrecorded)
+  }
+
   fitted.queue()
     .filter(turn => turn.picture.is_unrecorded)
     .map(turn => Slip { picture: turn.picture, was: :not_recorded, becomes: slips.fate_of(turn) })

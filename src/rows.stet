@@ -69,6 +69,11 @@ pub data Picture {
   is_unrecorded: Bool = false,
 } where is_bumped or not is_unrecorded
 
+// A picture that's in the plan becomes not recorded, and one that's not recorded is put back.
+pub fn Picture.turned(self) -> Picture {
+  Picture { ..self, is_bumped: not @is_unrecorded, is_unrecorded: not @is_unrecorded }
+}
+
 // One change to the plan. It's kept in words, so that it still reads true when its picture or its
 // contact has changed again, or gone.
 pub data LogEntry { id: Text, minute: Minute, actor_id: Text, summary: Text, harms: List<Harm> }

@@ -65,7 +65,13 @@ fn outline(band: Band, start: Minute) -> Text {
 view Passes(chart: Chart) {
   for i, pass in chart.passes {
     (left, right) = (across(chart, pass.starts), across(chart, pass.ends))
-    <div class="pass" class.raised={i % 2 == 1} class.held={pass.holds_data_back} style.left="{left}%" style.width="{right - left}%">
+    <div
+      class="pass"
+      class.raised={i % 2 == 1}
+      class.held={pass.holds_data_back}
+      style.left="{left}%"
+      style.width="{right - left}%"
+    >
       <span class="station" data-tip="{utc.clock(pass.starts)} to {utc.clock(pass.ends)}">
         {pass.station}
       </span>
