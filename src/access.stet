@@ -39,6 +39,9 @@ pub fn State.plan_between(self, _viewer: Viewer, first: Minute, last: Minute) ->
 
 // Enough for the loads of the contacts that have ended since `first`. It has no future.
 pub fn State.plan_until_now(self, viewer: Viewer, first: Minute) -> Plan {
+  claim @is_source_of(result) and result.follows_reports()
+  claim if @is_valid() { result.is_sound() }
+
   (start, end) = (@empty_minute_before(first), viewer.now)
   Plan(@pictures_from(start, end), @contacts_from(start, end), @capacity())
 }

@@ -141,6 +141,8 @@ fn make_way(edit db: State, viewer: Viewer, proposed: Plan, accepted: [Delay]) -
     harms_only(accepted, before, after, none) and bumps_the_rest(old db, db, before, after)
   }
 
+  claim if succeeds { bumps_only_the_future(old db, db, viewer.now) }
+
   (current, fitted) = (db.plan(viewer), made_to_fit(proposed, viewer))
   found = slips.between_plans(current, fitted, viewer.now, none)
   broken = impact.accepted_harm(db, found, accepted)
@@ -167,6 +169,16 @@ spec fn bumped_if(is_lost: Bool, saved: Picture?) -> Picture? {
   if is_lost and saved is some(picture) { Picture { ..picture, is_bumped: true } } else { saved }
 }
 
+// This is for the proof that only a report alters the past.
+spec fn bumps_only_the_future(before: State, after: State, now: Minute) -> Bool {
+  every id: Text {
+    after.saved_picture(id) == before.saved_picture(id)
+      or (before.saved_picture(id) is some(saved)
+        and saved.taken > now
+        and after.saved_picture(id) == bumped_if(true, saved))
+  }
+}
+
 fn bump_all(edit db: State, viewer: Viewer, found: [Slip]) {
   claim every id: Text {
     is_lost = found.any(it => it.picture.id == id and it.becomes is :bumped)
@@ -175,18 +187,15 @@ fn bump_all(edit db: State, viewer: Viewer, found: [Slip]) {
     }
   }
 
+  claim if succeeds { bumps_only_the_future(old db, db, viewer.now) }
+
   for i, slip in found {
     invariant every id: Text {
       is_lost = found[..i].any(it => it.picture.id == id and it.becomes is :bumped)
       db.saved_picture(id) == bumped_if(is_lost, (old db).saved_picture(id))
     }
 
-    // This is for the proof that the past stays as it was.
-    invariant every id: Text {
-      if (old db).saved_picture(id) is some(saved) and saved.taken <= viewer.now {
-        db.saved_picture(id) == saved
-      }
-    }
+    invariant bumps_only_the_future(old db, db, viewer.now)
 
     if slip.becomes is :bumped { db.bump(viewer, slip.picture.id) }
   }

@@ -7,7 +7,7 @@ part of state
 // picture and contact that reaches into that time. With no `last`, it has all of the future too.
 fn State.plan_covering(self, first: Minute, last: Minute?) -> Plan {
   claim if @is_valid() { result.is_sound() }
-  claim @is_source_of(result)
+  claim @is_source_of(result) and result.follows_reports()
   claim if last is none { @is_all_in(result, first) }
 
   later =

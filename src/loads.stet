@@ -5,6 +5,10 @@ import ../share/sizes { Gigabytes }
 import ../share/utc { Minute }
 import ./plan { Plan, Turn }
 import ./recorder_model { marks_give_levels, sent_in, tape, unsent }
+import ./report_model {
+  each_adds_its_share, gone_between, most_received, older_ones_send_no_more,
+  sends_no_more_than_received,
+}
 import ./rows { Contact }
 import ./state { Viewer }
 
@@ -32,6 +36,13 @@ pub fn of(contacts: [Contact], plan: Plan, viewer: Viewer) -> List<Load> {
   claim result.size == contacts.size
   claim every i, contact in contacts {
     if plan.is_sound() and plan.contacts.has(contact) { is_load_of(plan, contact, result[i]) }
+  }
+
+  // No contact is shown as sending more than was reported.
+  claim every i, contact in contacts {
+    if plan.is_sound() and plan.follows_reports() and plan.contacts.has(contact) {
+      result[i].received == contact.received and result[i].sends.units <= most_received(contact)
+    }
   }
 
   queue = plan.queue()
@@ -68,6 +79,10 @@ fn shares_of(contact: Contact, plan: Plan, queue: [Turn]) -> List<Share> {
     are_shares_of(plan, plan.pictures.size, contact, result)
   }
 
+  claim if plan.is_sound() and plan.follows_reports() and plan.contacts.has(contact) {
+    result.sum(share => share.amount.units) <= most_received(contact)
+  }
+
   (mark, end_mark) = (plan.mark_at(contact.starts), plan.mark_at(contact.ends()))
   first = queue.partition_point(it => it.last_mark <= mark)
   end = queue.partition_point(it => it.first_mark < end_mark)
@@ -81,12 +96,25 @@ fn shares_of(contact: Contact, plan: Plan, queue: [Turn]) -> List<Share> {
     sends_only_its_own_stretch(plan, i, turn, contact)
   }
 
+  spec ends = contact.starts + contact.minutes
+  proof older_ones_send_no_more(plan.pictures, plan.links, first, contact.starts, ends)
+  proof older_ones_send_no_more(plan.pictures, plan.links, end, contact.starts, ends)
+  proof if plan.is_sound() and plan.contacts.find(contact) is some(i) {
+    sends_no_more_than_received(plan.pictures, plan.contacts, i, ends)
+  }
+
   var shares = List<Share>()
   for at in first..end {
+    invariant if plan.is_sound() and plan.contacts.has(contact) {
+      shares.sum(share => share.amount.units)
+        <= gone_between(plan.pictures[..at], plan.links, contact.starts, ends)
+    }
+
     invariant if plan.is_sound() and plan.contacts.has(contact) {
       are_shares_of(plan, at, contact, shares)
     }
 
+    proof each_adds_its_share(plan.pictures, plan.links, at, contact)
     turn = queue[at]
     amount = plan.amount_sent(turn, contact, mark, end_mark)
     if amount == 0 { continue }

@@ -12,6 +12,7 @@ import ./recorder_model {
   is_oldest_first, level, marks_give_levels, newest_fits_from_then_on, next_picture, sent_in,
   share_no_minute, start_mark, stays_within, tape,
 }
+import ./report_model
 import ./rows { Contact, Picture }
 
 // The recorder is empty before the first of these pictures.
@@ -43,9 +44,14 @@ pub spec fn have_own_ids(pictures: [Picture], contacts: [Contact]) -> Bool {
   pictures.all_distinct(it => it.id) and contacts.all_distinct(it => it.id)
 }
 
+// Each contact stops just where its report says.
+pub spec fn Plan.follows_reports(self) -> Bool {
+  report_model.follows_reports(@pictures, @contacts, @links) or not are_apart(@contacts)
+}
+
 pub fn Plan.new(pictures: [Picture], contacts: [Contact], capacity: Gigabytes) -> Plan {
   claim is_permutation(result.pictures, pictures) and is_permutation(result.contacts, contacts)
-  claim result.capacity == capacity
+  claim result.capacity == capacity and result.follows_reports()
   claim if are_apart(contacts) and have_own_ids(pictures, contacts) { result.is_sound() }
 
   Plan.in_order(
@@ -73,7 +79,7 @@ pub fn Plan.with_picture(self, picture: Picture) -> Plan {
     result.pictures.filter(it => it.id != picture.id),
     @pictures.filter(it => it.id != picture.id),
   )
-  claim result.contacts == @contacts and result.capacity == @capacity
+  claim result.contacts == @contacts and result.capacity == @capacity and result.follows_reports()
   claim if @is_sound() { result.is_sound() }
 
   Plan(@pictures.filter(other => other.id != picture.id) + [picture], @contacts, @capacity)
@@ -81,7 +87,7 @@ pub fn Plan.with_picture(self, picture: Picture) -> Plan {
 
 pub fn Plan.with_pictures(self, added: [Picture]) -> Plan {
   claim is_permutation(result.pictures, @pictures + added)
-  claim result.contacts == @contacts and result.capacity == @capacity
+  claim result.contacts == @contacts and result.capacity == @capacity and result.follows_reports()
   claim if @is_sound() and (@pictures + added).all_distinct(it => it.id) { result.is_sound() }
 
   Plan(@pictures + added, @contacts, @capacity)
@@ -93,7 +99,7 @@ pub fn Plan.with_contact(self, contact: Contact) -> Plan {
     result.contacts.filter(it => it.id != contact.id),
     @contacts.filter(it => it.id != contact.id),
   )
-  claim result.pictures == @pictures and result.capacity == @capacity
+  claim result.pictures == @pictures and result.capacity == @capacity and result.follows_reports()
   claim if @is_sound()
       and @contacts.all(it => it.id == contact.id or share_no_minute(it, contact)) {
     result.is_sound()
@@ -110,7 +116,7 @@ pub fn Plan.with_contact(self, contact: Contact) -> Plan {
 
 pub fn Plan.without_contact(self, id: Str) -> Plan {
   claim result.contacts == @contacts.filter(it => it.id != id)
-  claim result.pictures == @pictures and result.capacity == @capacity
+  claim result.pictures == @pictures and result.capacity == @capacity and result.follows_reports()
   claim if @is_sound() { result.is_sound() }
 
   Plan.in_order(@pictures, @contacts.filter(contact => contact.id != id), @capacity)

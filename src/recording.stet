@@ -4,7 +4,7 @@ part of plan
 // Leaves out each picture from after `reported` began until now that found no room at its time.
 // Leaving one out changes where a reported contact stops, so this can't use the marks.
 pub fn Plan.as_recorded(self, reported: Contact, now: Minute, capacities: Capacities) -> Plan {
-  claim result.contacts == @contacts and result.capacity == @capacity
+  claim result.contacts == @contacts and result.capacity == @capacity and result.follows_reports()
   claim every picture in result.pictures { @pictures.has(picture) }
   claim if @is_sound() { result.is_sound() }
   claim every picture in @pictures {
