@@ -1,7 +1,8 @@
 # Notes
 
 ## Open questions
-There are none.
+- Should a pasted row whose time has passed be let through if it's just the same as its contact? For
+  now it's refused, like any row in the past, so the passes that have begun have to be cut from a list.
 
 ## Rules that always hold
 
@@ -36,6 +37,8 @@ There are none.
 11. Whoever changes a picture so that it misses its promise is named for that in the log.
 12. No contact is shown as sending more than was reported, and no picture is delivered on data that
     a report says never arrived.
+13. A pasted list of contacts is saved whole, or not at all.
+14. Pasting the same list a second time changes nothing.
 
 ## Other rules
 - All times are UTC, in whole minutes, and any seconds are dropped. The current minute counts as past.
@@ -76,8 +79,25 @@ There are none.
   since it was shown.
 - A search of the pictures doesn't look at their times.
 - The count beside "At risk" is of a planner's own desk, and for anyone else of every desk.
-- A pasted list of contacts is added whole, or not at all. Blank rows are skipped, but count toward
-  the number of a row that's refused.
+
+### Pasted lists
+- A row *matches* a contact that was saved before the paste if their stations are the same and their
+  starts are at most 10 minutes apart. If two qualify, it's the nearer, or on a tie the earlier.
+  Stations are compared ignoring case, any spaces around them, and how an accent was typed.
+- A matched contact takes the row's start, minutes and rate, and keeps its own spelling of the
+  station. If all three are the same already, it's *unchanged*. A row with no match is added, and a
+  contact that no row matches stays as it is.
+- If two rows match the same contact, the list is refused at the second.
+- A row that matches a contact that has begun is refused, by rule 7, and isn't added beside it.
+- Overlaps are judged on the contacts as the whole list would leave them. The refusal names the row
+  that overlaps, or the second if two rows do, even if that one is unchanged.
+- Of several bad rows, the first is named. A bad row still matches its contact if its station and its
+  start can be read, so no earlier row is blamed for overlapping that contact's old time.
+- Blank rows are skipped, but count toward the number of a row that's refused.
+- A list has a forecast, as a change to one contact does. By rule 4, it needs a tick if the list as a
+  whole would make any picture late or later still, or bump one.
+- The message after a save gives how many were added, updated and unchanged. The log gets one entry
+  with those counts and the broken promises, or none if nothing was added or updated.
 
 ### Reports
 - A *report* is how much a contact's station received, from 0 up to its minutes times its rate. It
