@@ -110,6 +110,15 @@ pub fn State.clashing_contact(self, _viewer: Viewer, contact: Contact) -> Contac
   @clash_with(contact)
 }
 
+pub fn State.clashing_contact_except(
+  self,
+  _viewer: Viewer,
+  contact: Contact,
+  ids: Set<Text>,
+) -> Contact? {
+  @contacts_near(contact).first_where(other => other.overlaps(contact) and not ids.has(other.id))
+}
+
 pub fn State.contact_to_change(self, viewer: Viewer, id: Str) -> Contact {
   viewer.check_runs_the_ground()
   contact = @contacts.get(id) else fail calls.not_found("That contact has been canceled.")
@@ -145,6 +154,12 @@ pub fn State.set_capacity(edit self, now: Minute, capacity: Volume) {
 pub fn State.add_contact(edit self, contact: Contact) { @contacts.insert(contact.id, contact) }
 pub fn State.remove_contact(edit self, id: Str) { @contacts.remove(id) }
 pub fn State.put_contact(edit self, contact: Contact) { @contacts.put(contact.id, contact) }
+
+pub fn State.put_contacts(edit self, listed: [Contact]) {
+  for contact in listed {
+    if @contacts.get(contact.id) != contact { @contacts.put(contact.id, contact) }
+  }
+}
 
 // ## Reports
 

@@ -83,7 +83,7 @@ fn probe(outsider: TestClient, id: Str) {
     _ = caller.post_call(Server.pictures.change(id, [], none, Edit.of(picture, picture)))
     _ = caller.post_call(withdrawing(id, picture))
     _ = caller.post_call(Server.contacts.add(contact))
-    _ = caller.post_call(Server.pass_lists.add("Probe, 2027-03-01 12:05, 8, 4"))
+    _ = caller.post_call(Server.pass_lists.save([], "Probe, 2027-03-01 12:05, 8, 4"))
     _ = caller.post_call(Server.ground.forecast(Proposal.resize(20)))
     _ = caller.post_call(Server.ground.change_contact(id, [], Edit.of(contact, contact)))
     _ = caller.post_call(Server.ground.cancel_contact(id, [], Seen.of(contact)))
@@ -112,7 +112,7 @@ fn set_up_users(name: Str) -> Customer {
   // These calls show the test what each export accepts.
   clock = if name == "avocet" { "12:00" } else { "13:00" }
   lead.send(Server.contacts.add(pass("Kiruna", clock)))
-  _ = lead.send(Server.pass_lists.add("Troll, 2027-03-02 {clock}, 8, 4"))
+  _ = lead.send(Server.pass_lists.save([], "Troll, 2027-03-02 {clock}, 8, 4"))
   _ = lead.send(Server.ground.forecast(Proposal.resize(200)))
   _ = lead.send(Server.ground.forecast(Proposal.put(none, pass("Inuvik", "15:00"))))
   _ = lead.send(Server.ground.forecast(Proposal.cancel(contact_id(lead, "Kiruna"))))

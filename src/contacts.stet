@@ -74,10 +74,11 @@ pub fn checked(db: State, viewer: Viewer, id: Str, entry: ContactEntry) -> Conta
   horizon.check_within(starts.minute, viewer.now, "starts")
 
   contact = Contact { id, station, starts: starts.minute, minutes, rate }
-  if db.clashing_contact(viewer, contact) is some(other) {
-    times = "{utc.day_and_clock(other.starts)} to {utc.clock(other.ends())}"
-    fail calls.invalid("That overlaps the {other.station} contact, {times}.", field: "starts")
-  }
-
+  if db.clashing_contact(viewer, contact) is some(other) { fail overlap_with(other) }
   contact
+}
+
+pub fn overlap_with(other: Contact) -> calls.CallError {
+  times = "{utc.day_and_clock(other.starts)} to {utc.clock(other.ends())}"
+  calls.invalid("That overlaps the {other.station} contact, {times}.", field: "starts")
 }

@@ -133,7 +133,7 @@ export mutation resize(
 
 // Bumps the pictures that `proposed` has no room for, if the viewer has accepted all that it would
 // do. Returns the promises that it breaks.
-fn make_way(edit db: State, viewer: Viewer, proposed: Plan, accepted: [Delay]) -> List<Delay> {
+pub fn make_way(edit db: State, viewer: Viewer, proposed: Plan, accepted: [Delay]) -> List<Delay> {
   proved require if db.is_valid() { proposed.is_sound() }
   proved require proposed.pictures == db.plan(viewer).pictures
   claim if succeeds and (old db).is_valid() {

@@ -12,6 +12,7 @@ import server/earlier_pages
 import server/http
 import server/saved_state
 import ./ground
+import ./pass_lists
 import ./people
 import ./pictures
 import ./routes
@@ -21,6 +22,7 @@ import ./state { State, database }
 claim never uses State.add_picture except [pictures.add]
 claim never uses State.put_picture except [pictures.change]
 claim never uses State.put_contact except [ground.change_contact]
+claim never uses State.put_contacts except [pass_lists.save]
 claim never uses State.remove_contact except [ground.cancel_contact]
 claim never uses State.set_capacity except [ground.resize]
 claim never uses State.bump except [ground.make_way, ground.take_report]

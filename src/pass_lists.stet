@@ -1,35 +1,119 @@
-// Adding many contacts at once, from a list that's pasted from a spreadsheet or a pass predictor.
+// Adding and updating many contacts at once, from a list that's pasted from a spreadsheet or a pass
+// predictor.
 import calls
 import csv
 import server/backend { Tx, User }
 import ../share/sizes { Gigabytes }
-import ../share/utc { UtcTime }
+import ../share/utc { Minute, UtcTime }
 import ./activity
 import ./contacts { ContactEntry }
-import ./rows { ContactMinutes, Rate, Station }
+import ./ground
+import ./horizon
+import ./impact { Delay }
+import ./matching
+import ./plan { Plan }
+import ./rows { Contact, ContactMinutes, Rate, Station }
 import ./state { State, Viewer }
 
-// Returns how many were added. If any row is refused, none are.
-export mutation add(user: User, edit db: State, edit tx: Tx, pasted: Text) -> Int {
+// Returns the counts, as in "1 added, 2 updated, 0 unchanged". If any row is refused, none are
+// saved.
+export mutation save(
+  user: User,
+  edit db: State,
+  edit tx: Tx,
+  accepted: List<Delay>,
+  pasted: Text,
+) -> Text {
   viewer = Viewer(user, tx.now)
+  current = db.plan(viewer)
+  list = checked(db, viewer, current, pasted, _ => tx.new_id())
+  if list.added + list.updated == 0 { return list.counts() }
+
+  broken = ground.make_way(edit db, viewer, current.with_contacts(list.contacts), accepted)
+  db.put_contacts(list.contacts)
+  activity.record(edit db, edit tx, "pasted a list of contacts: {list.counts()}", broken: broken)
+  list.counts()
+}
+
+// The rows that have been checked so far.
+pub type PassList {
+  pub readonly contacts: List<Contact> = [],  // one for each row, as the list would leave it
+  row_numbers: Map<Text, Int> = Map(),        // by the id of the row's contact
+  busy: Map<Minute, Int> = Map(),             // which of `contacts` has each minute
+  added: Int = 0,
+  updated: Int = 0,
+}
+
+fn PassList.counts(self) -> Text {
+  unchanged = @contacts.size - @added - @updated
+  "{@added.with_commas()} added, {@updated.with_commas()} updated, {unchanged.with_commas()} unchanged"
+}
+
+// `saved` is the contact that it matches.
+data Row { number: Int, cells: List<Text>, saved: Contact? }
+
+// Returns the list, if the viewer may put all of it in the plan, and otherwise names its first bad
+// row. `new_id` is given the number of each row that has no match.
+pub fn checked(
+  db: State,
+  viewer: Viewer,
+  current: Plan,
+  pasted: Str,
+  new_id: fn(Int) -> Text,
+) -> PassList {
   viewer.check_runs_the_ground()
-  pasted_rows = rows_in(pasted)
-  for (number, cells) in pasted_rows {
-    invariant db.has_time_for_changes(old db)
 
-    contact = contacts.checked(db, viewer, tx.new_id(), entry_in(cells)) catch refusal {
-      fail calls.invalid("Row {number}: {refusal.message}", field: "pasted")
+  // A row may take the time that a later one frees, so they're all matched before any is checked.
+  pasted_rows =
+    rows_in(pasted).map(((number, cells)) => Row { number, cells, saved: match_of(cells, current) })
+  matched_ids = Set.of(pasted_rows.filter_map(row => row.saved?.id))
+  var list = PassList {}
+  for row in pasted_rows {
+    id = row.saved?.id else new_id(row.number)
+    list.add(db, viewer, row, id, matched_ids) catch refusal {
+      fail calls.invalid("Row {row.number}: {refusal.message}", field: "pasted")
     }
-
-    db.add_contact(contact)
   }
 
-  activity.record(
-    edit db,
-    edit tx,
-    "added a list of {pasted_rows.size.with_noun("contact", "contacts")}",
-  )
-  pasted_rows.size
+  list
+}
+
+fn PassList.add(edit self, db: State, viewer: Viewer, row: Row, id: Str, matched_ids: Set<Text>) {
+  ContactEntry { station, starts, minutes, rate } = entry_in(row.cells)
+  horizon.check_within(starts.minute, viewer.now, "starts")
+  if @row_numbers.get(id) is some(earlier) {
+    fail calls.invalid("That matches the same contact as row {earlier}.")
+  }
+
+  was = row.saved else Contact { id, station, starts: starts.minute, minutes, rate }
+  contact = Contact { ..was, starts: starts.minute, minutes, rate }
+  if contact != was { _ = db.contact_to_change(viewer, id) }
+
+  clashes = [@clash_with(contact), db.clashing_contact_except(viewer, contact, matched_ids)]
+  if clashes.filter_map(it => it).min_by(it => it.starts) is some(other) {
+    fail contacts.overlap_with(other)
+  }
+
+  for minute in contact.starts..contact.ends() { @busy[minute] = @contacts.size }
+
+  @row_numbers[id] = row.number
+  if row.saved is none { @added += 1 } else if contact != was { @updated += 1 }
+  @contacts.push(contact)
+}
+
+// The earliest that overlaps it.
+fn PassList.clash_with(self, contact: Contact) -> Contact? {
+  for minute in contact.starts..contact.ends() {
+    if @busy.get(minute) is some(i) { return @contacts[i] }
+  }
+
+  none
+}
+
+// Only the station and the start count, so a row that's refused for the rest still has its match.
+fn match_of(cells: [Text], current: Plan) -> Contact? {
+  [station, starts, ..] = cells else return none
+  matching.contact_for(current.contacts, station, (try read_start(starts)).minute)
 }
 
 // Each row comes with the number that a spreadsheet gives it, which counts blank lines.
@@ -57,13 +141,13 @@ fn entry_in(cells: [Text]) -> ContactEntry {
   ContactEntry {
     station: Station.of(station.trim())
       else fail calls.invalid("Name the station in up to 40 characters."),
-    starts: UtcTime.read(starts.trim().replace(" ", "T"))
-      else fail calls.invalid("Write the start like 2027-03-01 14:05."),
+    starts: read_start(starts) else fail calls.invalid("Write the start like 2027-03-01 14:05."),
     minutes: read_minutes(minutes) else fail calls.invalid("Enter from 1 to 180 minutes."),
     rate: read_rate(rate)
       else fail calls.invalid("Enter from 0.1 to 1,000 GB a minute, to one decimal place."),
   }
 }
 
+fn read_start(cell: Str) -> UtcTime? { UtcTime.read(cell.trim().replace(" ", "T")) }
 fn read_minutes(cell: Str) -> ContactMinutes? { ContactMinutes.of(try cell.trim().to_int()) }
 fn read_rate(cell: Str) -> Rate? { Rate.of(try Gigabytes.read(cell.trim())) }

@@ -1,9 +1,37 @@
 import test_tabs { css }
-import server/scenarios
-import ./crew { member, rows_of }
+import server/scenarios { kill, start, wait }
+import ./crew { member, pass, rows_of, wheat_of }
 import ./main { play }
+import ./report_scenes { Scene, wait_until, when }
 
 with scenarios, test_tabs
+
+pub fn list_of(entries: [ContactEntry]) -> Text {
+  entries.map(it => "{it.station}, {it.starts}, {it.minutes}, {it.rate}").join("\n")
+}
+
+fn paste(scene: Scene, entries: [ContactEntry]) -> Text {
+  scene.gus.send(Server.pass_lists.save([], list_of(entries)))
+}
+
+// Returns why the list is refused, which has to leave the contacts and the log as they were.
+fn refusal_of(scene: Scene, pasted: Str) -> Text {
+  before = (scene.gus.send(Server.contacts.coming()), log_of(scene))
+  _ = scene.gus.send(Server.pass_lists.save([], pasted)) catch refusal {
+    expect (scene.gus.send(Server.contacts.coming()), log_of(scene)) == before
+    return refusal.message
+  }
+
+  "It was saved."
+}
+
+fn schedule(scene: Scene) -> List<Text> {
+  scene.gus.send(Server.contacts.coming()).contacts.map(it => "{it.station} {when(it.starts)}")
+}
+
+fn log_of(scene: Scene) -> List<Text> {
+  scene.gus.send(Server.activity.list(none)).happenings.map(it => it.summary)
+}
 
 test "the coordinator pastes a list, with commas or from a spreadsheet" {
   play(() => {
@@ -11,7 +39,7 @@ test "the coordinator pastes a list, with commas or from a spreadsheet" {
     tab.click("Paste a list")
     pasted = "Troll, 2027-03-02 01:00, 12, 6\nKiruna, 2027-03-01T10:00, 8, 4.5\n"
     tab.type("Rows of contacts", pasted.replace(",", each(",", "\t")))
-    tab.click("Add them all")
+    tab.click("Save them all")
     expect rows_of(tab, ".contacts") == [
       "Kiruna 1 Mar 10:00 to 10:08 8 min at 4.5 GB/min 0 GB of 36 GB None",
       "Troll 2 Mar 01:00 to 01:12 12 min at 6 GB/min 0 GB of 72 GB None",
@@ -33,11 +61,11 @@ test "one bad row is named, and nothing is added" {
     ]
 
     for (row, reason) in mistakes {
-      expect gus.send(Server.pass_lists.add("Kiruna, 2027-03-01 10:00, 8, 4\n{row}")) fails e
+      expect gus.send(Server.pass_lists.save([], "Kiruna, 2027-03-01 10:00, 8, 4\n{row}")) fails e
         and e.message.starts_with("Row 2: {reason}")
     }
 
-    expect gus.send(Server.pass_lists.add(each(" ", "\"Troll"))) fails e and e.kind is :invalid
+    expect gus.send(Server.pass_lists.save([], each(" ", "\"Troll"))) fails e and e.kind is :invalid
     expect gus.send(Server.contacts.coming()).contacts.is_empty()
   })
 }
@@ -45,7 +73,7 @@ test "one bad row is named, and nothing is added" {
 test "a blank line between two days counts toward a bad row's number" {
   play(() => {
     pasted = "Kiruna, 2027-03-01 10:00, 8, 4\n\nKiruna, 2027-03-02 10:00, 8, 4\nTroll, noon, 8, 4"
-    expect member("gus", :coordinator).send(Server.pass_lists.add(pasted)) fails e
+    expect member("gus", :coordinator).send(Server.pass_lists.save([], pasted)) fails e
       and e.message == "Row 4: Write the start like 2027-03-01 14:05."
   })
 }
@@ -58,7 +86,173 @@ test "rows with nothing in them are skipped, but counted" {
 
 test "a planner can't paste contacts" {
   play(() => {
-    pasting = Server.pass_lists.add("Kiruna, 2027-03-01 10:00, 8, 4")
+    pasting = Server.pass_lists.save([], "Kiruna, 2027-03-01 10:00, 8, 4")
     expect member("ann", :farming).send(pasting) fails e and e.kind is :forbidden
+  })
+}
+
+// ## Updating the contacts that shifted
+
+test "a list adds, updates and leaves unchanged, and pasting it again changes nothing" {
+  play(() => {
+    saved = [pass("Kiruna", "11:00"), pass("Troll", "13:00"), pass("Inuvik", "15:00")]
+    scene = Scene(saved, [wheat_of(60)])
+    (tab, earlier) = (scene.gus.open_tab("/contacts"), log_of(scene))
+    pasted = """
+      KIRUNA, 2027-03-01 11:02, 12, 7.5
+      Troll, 2027-03-01 13:00, 10, 10
+      Svalbard, 2027-03-01 17:00, 10, 10
+      """
+
+    for message in ["1 added, 1 updated, 1 unchanged.", "0 added, 0 updated, 3 unchanged."] {
+      tab.click("Paste a list")
+      expect tab.has_text(css("form"), "same station and starts within 10 minutes")
+      tab.type("Rows of contacts", pasted)
+      tab.click("Save them all")
+      expect tab.is_visible(message)
+      expect rows_of(tab, ".contacts") == [
+        "Kiruna 1 Mar 11:02 to 11:14 12 min at 7.5 GB/min 60 GB of 90 GB Wheat",
+        "Troll 1 Mar 13:00 to 13:10 10 min at 10 GB/min 0 GB of 100 GB None",
+        "Inuvik 1 Mar 15:00 to 15:10 10 min at 10 GB/min 0 GB of 100 GB None",
+        "Svalbard 1 Mar 17:00 to 17:10 10 min at 10 GB/min 0 GB of 100 GB None",
+      ]
+
+      expect scene.status("Wheat") == "Planned 11:10"
+      expect log_of(scene)
+        == ["pasted a list of contacts: 1 added, 1 updated, 1 unchanged"] + earlier
+    }
+  })
+}
+
+test "a row within ten minutes moves its contact, and one further off adds another" {
+  play(() => {
+    scene = Scene([pass("Kiruna", "11:00")], [])
+    (clock, moves) = each(("10:50", true), ("11:10", true), ("10:49", false), ("11:11", false))
+    counts = paste(scene, [pass("Kiruna", clock)])
+    if moves {
+      expect counts == "0 added, 1 updated, 0 unchanged" and schedule(scene) == ["Kiruna {clock}"]
+      expect ground.contact_id(scene.gus, "Kiruna") == scene.ids["Kiruna"]
+    } else {
+      expect counts == "1 added, 0 updated, 0 unchanged"
+      expect schedule(scene) == ["Kiruna {clock}", "Kiruna 11:00"].sorted()
+    }
+  })
+}
+
+test "a row that differs only in its minutes, or only in its rate, updates its contact" {
+  play(() => {
+    scene = Scene([pass("Kiruna", "11:00")], [])
+    entry = each(pass("Kiruna", "11:00", minutes: 9), pass("Kiruna", "11:00", rate: 9.9))
+    expect paste(scene, [entry]) == "0 added, 1 updated, 0 unchanged"
+    expect scene.gus.send(Server.ground.contact(scene.ids["Kiruna"])) == entry
+  })
+}
+
+test "a row can't overlap a contact that no row matches" {
+  play(() => {
+    scene = Scene([pass("Kiruna", "11:00")], [])
+    entry = each(pass("Kiruna", "10:49", minutes: 12), pass("Troll", "11:02"))
+    expect refusal_of(scene, list_of([entry]))
+      == "Row 1: That overlaps the Kiruna contact, 1 Mar 11:00 to 11:10."
+  })
+}
+
+test "a row between two contacts moves the nearer, or on a tie the earlier" {
+  play(() => {
+    scene = Scene([pass("Kiruna", "11:00", minutes: 5), pass("Kiruna", "11:20", minutes: 5)], [])
+    (clock, other) = each(("11:10", "11:20"), ("11:11", "11:00"))
+    expect paste(scene, [pass("Kiruna", clock, minutes: 5)]) == "0 added, 1 updated, 0 unchanged"
+    expect schedule(scene) == ["Kiruna {clock}", "Kiruna {other}"].sorted()
+  })
+}
+
+fn back_to_back() -> Scene { Scene([pass("Kiruna", "11:00"), pass("Troll", "11:10")], []) }
+
+test "contacts that run back to back shift together, in either order" {
+  play(() => {
+    (scene, kiruna, troll) = (back_to_back(), pass("Kiruna", "11:03"), pass("Troll", "11:13"))
+    expect refusal_of(scene, list_of([kiruna]))
+      == "Row 1: That overlaps the Troll contact, 1 Mar 11:10 to 11:20."
+    expect paste(scene, each([kiruna, troll], [troll, kiruna])) == "0 added, 2 updated, 0 unchanged"
+    expect schedule(scene) == ["Kiruna 11:03", "Troll 11:13"]
+  })
+}
+
+test "of two rows that overlap the second is named, even if it's unchanged" {
+  play(() => {
+    expect refusal_of(back_to_back(), list_of([pass("KIRUNA", "11:03"), pass("Troll", "11:10")]))
+      == "Row 2: That overlaps the Kiruna contact, 1 Mar 11:03 to 11:13."
+  })
+}
+
+test "the first bad row is named, and not one that takes the time that a bad row would free" {
+  play(() => {
+    (scene, shifted) = (back_to_back(), "Kiruna, 2027-03-01 11:03, 10, 10")
+    expect refusal_of(scene, "{shifted}\nTroll, 2027-03-01 11:13, 181, 10")
+      == "Row 2: Enter from 1 to 180 minutes."
+    expect refusal_of(scene, "{shifted}\nInuvik, 2027-03-01 15:00, 181, 10")
+      == "Row 1: That overlaps the Troll contact, 1 Mar 11:10 to 11:20."
+  })
+}
+
+test "two rows can't match the same contact, and never match each other" {
+  play(() => {
+    entries = [pass("Kiruna", "10:55", minutes: 5), pass("Kiruna", "11:05", minutes: 5)]
+    if each(true, false) {
+      expect refusal_of(Scene([pass("Kiruna", "11:00")], []), list_of(entries))
+        == "Row 2: That matches the same contact as row 1."
+    } else {
+      scene = Scene([], [])
+      expect paste(scene, entries) == "2 added, 0 updated, 0 unchanged"
+      expect paste(scene, entries) == "0 added, 0 updated, 2 unchanged"
+      expect schedule(scene) == ["Kiruna 10:55", "Kiruna 11:05"]
+    }
+  })
+}
+
+test "a contact moves across midnight, unless a later row is refused" {
+  play(() => {
+    (scene, entry) = (Scene([pass("Troll", "23:58")], []), pass("Troll", "00:03", day: 2))
+    expect refusal_of(scene, "{list_of([entry])}\n\nKiruna, 2027-03-02 11:00, 181, 10")
+      == "Row 3: Enter from 1 to 180 minutes."
+    expect paste(scene, [entry]) == "0 added, 1 updated, 0 unchanged"
+    expect schedule(scene) == ["Troll 2 Mar 00:03"]
+  })
+}
+
+test "a list can't move a contact that has begun or ended, or move one into the past" {
+  play(() => {
+    scene = Scene([pass("Troll", "23:55", minutes: 3), pass("Kiruna", "00:05", day: 2)], [])
+    wait_until("23:55")
+    for delay in [0m, 6m] {
+      wait(delay)
+      expect refusal_of(scene, list_of([pass("Troll", "00:02", minutes: 3, day: 2)]))
+        == "Row 1: That contact has already begun."
+      for entry in [pass("Troll", "23:55", minutes: 3), pass("Kiruna", "23:55")] {
+        expect refusal_of(scene, list_of([entry])).starts_with("Row 1: That time has passed.")
+      }
+    }
+  })
+}
+
+fn orbits_from(clock: Str) -> List<ContactEntry> {
+  first = pass("Svalbard", clock)
+  List.filled_by(1335, i => ContactEntry {
+    ..first,
+    starts: UtcTime { minute: first.starts.minute + 96 * i },
+  })
+}
+
+test "a list shifts 89 days of contacts, which read the same after a restart" {
+  set_time_limit(2m)
+  play(() => {
+    scene = Scene([], [])
+    expect paste(scene, orbits_from("10:00")) == "1,335 added, 0 updated, 0 unchanged"
+    expect paste(scene, orbits_from("10:01")) == "0 added, 1,335 updated, 0 unchanged"
+    shifted = scene.gus.send(Server.contacts.coming()).contacts
+    expect shifted.map(it => it.starts) == orbits_from("10:01").map(it => it.starts.minute)
+    kill()
+    start([])
+    expect scene.gus.send(Server.contacts.coming()).contacts == shifted
   })
 }

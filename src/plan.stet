@@ -114,6 +114,12 @@ pub fn Plan.with_contact(self, contact: Contact) -> Plan {
   Plan(@pictures, others + [contact], @capacity)
 }
 
+// The plan with each of these added, or in place of the one that has its id.
+pub fn Plan.with_contacts(self, listed: [Contact]) -> Plan {
+  ids = Set.of(listed.map(it => it.id))
+  Plan(@pictures, @contacts.filter(it => not ids.has(it.id)) + listed, @capacity)
+}
+
 pub fn Plan.without_contact(self, id: Str) -> Plan {
   claim result.contacts == @contacts.filter(it => it.id != id)
   claim result.pictures == @pictures and result.capacity == @capacity and result.follows_reports()

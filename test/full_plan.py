@@ -71,7 +71,7 @@ with server():
 
 with server(ADMIN_EMAIL=LEAD["email"], ADMIN_PASSWORD=LEAD["password"]):
     call("account/sign_in", **LEAD)
-    timed("pass_lists/add", pasted="\n".join(f"Svalbard, {at(n + 50)}, 10, 7.5" for n in orbits))
+    timed("pass_lists/save", accepted=[], pasted="\n".join(f"Svalbard, {at(n + 50)}, 10, 7.5" for n in orbits))
     assert all(add_picture(n, 60) for n in orbits)
 
     # Nothing is sent after the last contact, so just three of these fit in 300 GB.

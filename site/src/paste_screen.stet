@@ -1,4 +1,4 @@
-// The screen on which the coordinator adds a list of contacts at once.
+// The screen on which the coordinator adds and updates a list of contacts at once.
 import router
 import widgets/toasts
 import ../../share/utc
@@ -18,8 +18,8 @@ view PasteContacts() at "/contacts/paste" in Shell {
   <form
     class="card pass-list"
     on.submit={
-      count = await Server.pass_lists.add(form)
-      toasts.show("Added {count.with_noun("contact", "contacts")}.", kind: :success)
+      counts = await Server.pass_lists.save([], form)
+      toasts.show("{counts}.", kind: :success)
       router.replace("/contacts")
     }
   >
@@ -34,10 +34,13 @@ view PasteContacts() at "/contacts/paste" in Shell {
       ></textarea>
     </label>
     <p class="muted">
-      "Use commas, or paste from a spreadsheet. If any row is refused, none are added."
+      "A row updates the nearest saved contact that has the same station and starts within 10 minutes of it, and is added if there's none."
+    </p>
+    <p class="muted">
+      "Use commas, or paste from a spreadsheet. If any row is refused, none are saved."
     </p>
     <footer>
-      <button class="primary">"Add them all"</button>
+      <button class="primary">"Save them all"</button>
       <button type="button" class="ghost" on.click={router.push("/contacts")}>"Go back"</button>
     </footer>
   </form>
