@@ -51,7 +51,6 @@
 .activity li { align-items: start }
 .activity p { max-width: none }
 
-.pass-list { max-width: 44rem }
 .pass-list textarea { min-height: 14rem; font-family: ui-monospace, monospace }
 
 /* A form with its forecast beside it */
@@ -84,6 +83,12 @@
 
 @media (width < 56rem) {
   .planner { grid-template-columns: minmax(0, 1fr) }
+}
+
+/* A pasted row needs a wider field than the other forms have. */
+.pass-list { grid-template-columns: 27rem minmax(0, 1fr) }
+@media (width < 72rem) {
+  .pass-list { grid-template-columns: minmax(0, 1fr) }
 }
 
 /* Signing in */

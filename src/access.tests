@@ -84,6 +84,7 @@ fn probe(outsider: TestClient, id: Str) {
     _ = caller.post_call(withdrawing(id, picture))
     _ = caller.post_call(Server.contacts.add(contact))
     _ = caller.post_call(Server.pass_lists.save([], "Probe, 2027-03-01 12:05, 8, 4"))
+    _ = caller.post_call(Server.ground.forecast(Proposal.paste("Probe, 2027-03-01 12:05, 8, 4")))
     _ = caller.post_call(Server.ground.forecast(Proposal.resize(20)))
     _ = caller.post_call(Server.ground.change_contact(id, [], Edit.of(contact, contact)))
     _ = caller.post_call(Server.ground.cancel_contact(id, [], Seen.of(contact)))

@@ -10,6 +10,7 @@ import ./activity { contact_text }
 import ./charts { Chart }
 import ./contacts { ContactEntry }
 import ./impact { Delay, Impact, harms_only }
+import ./pass_lists
 import ./plan { Plan }
 import ./recorder_model { level, stays_within }
 import ./rows { Contact, Picture, Received, Volume }
@@ -28,6 +29,7 @@ export query capacity(user: User, db: State, now: Now) -> Volume {
 pub type Proposal =
   | put(id: Text?, entry: ContactEntry)
   | cancel(id: Text)
+  | paste(pasted: Text)
   | resize(capacity: Volume)
   | report(id: Text, received: Received)
 
@@ -44,6 +46,10 @@ export query forecast(user: User, db: State, now: Now, proposal: Proposal?) -> G
       (current.with_contact(contacts.checked(db, viewer, id, entry)), entry.starts.minute)
     }
     :cancel(id) => (current.without_contact(id), db.contact_to_change(viewer, id).starts)
+    :paste(pasted) => {
+      listed = pass_lists.checked(db, viewer, current, pasted, number => "row {number}").contacts
+      (current.with_contacts(listed), listed[0].starts)
+    }
     :resize(size) => (current.with_capacity(size), viewer.now)
     :report(id, received) => return forecast_report(db, viewer, id, received)
   }

@@ -1,8 +1,9 @@
 import test_tabs { css }
 import server/scenarios { kill, start, wait }
-import ./crew { member, pass, rows_of, wheat_of }
+import ./crew { member, pass, rows_of, shot, small_day, wheat_of }
+import ./ground { Proposal, broken_by, contact_id }
 import ./main { play }
-import ./report_scenes { Scene, wait_until, when }
+import ./report_scenes { Scene, told, wait_until, when }
 
 with scenarios, test_tabs
 
@@ -87,7 +88,11 @@ test "rows with nothing in them are skipped, but counted" {
 test "a planner can't paste contacts" {
   play(() => {
     pasting = Server.pass_lists.save([], "Kiruna, 2027-03-01 10:00, 8, 4")
-    expect member("ann", :farming).send(pasting) fails e and e.kind is :forbidden
+    ann = member("ann", :farming)
+    expect ann.send(pasting) fails e and e.kind is :forbidden
+    expect ann.send(
+      Server.ground.forecast(Proposal.paste("Kiruna, 2027-03-01 10:00, 8, 4"))
+    ) fails e and e.kind is :forbidden
   })
 }
 
@@ -131,7 +136,7 @@ test "a row within ten minutes moves its contact, and one further off adds anoth
     counts = paste(scene, [pass("Kiruna", clock)])
     if moves {
       expect counts == "0 added, 1 updated, 0 unchanged" and schedule(scene) == ["Kiruna {clock}"]
-      expect ground.contact_id(scene.gus, "Kiruna") == scene.ids["Kiruna"]
+      expect contact_id(scene.gus, "Kiruna") == scene.ids["Kiruna"]
     } else {
       expect counts == "1 added, 0 updated, 0 unchanged"
       expect schedule(scene) == ["Kiruna {clock}", "Kiruna 11:00"].sorted()
@@ -254,5 +259,83 @@ test "a list shifts 89 days of contacts, which read the same after a restart" {
     kill()
     start([])
     expect scene.gus.send(Server.contacts.coming()).contacts == shifted
+  })
+}
+
+// ## What a list does to the pictures
+
+test "a list that makes a picture late is shown, needs the tick, and is logged" {
+  play(() => {
+    gus = small_day().gus
+    tab = gus.open_tab("/contacts/paste")
+    tab.type("Rows of contacts", list_of([pass("Troll", "13:02"), pass("Kiruna", "11:01")]))
+    if each(false, true) { tab.reload() }
+    expect tab.texts(css(".broken li"))
+      == ["Delta Flood · bo 13:04 → 13:06 1 h 36 min late for 11:30"]
+    expect tab.has_text(css(".harmless"), "1 picture would come later, but still on time")
+    tab.click("Save them all")
+    expect tab.address() == "/contacts/paste"
+
+    tab.click("I accept this, in my name")
+    tab.click("Save them all")
+    expect tab.is_visible("0 added, 2 updated, 0 unchanged.")
+    logged = gus.send(Server.activity.list(none)).happenings[0]
+    expect logged.actor == "gus"
+      and logged.harms.map(it => it.text) == ["“Delta” became 1 h 36 min late"]
+  })
+}
+
+test "the forecast names a bad row, and what was pasted stays to be mended" {
+  play(() => {
+    (tab, pasted) =
+      (back_to_back().gus.open_tab("/contacts/paste"), list_of([pass("Kiruna", "11:03")]))
+    tab.type("Rows of contacts", pasted)
+    refusal = "Row 1: That overlaps the Troll contact, 1 Mar 11:10 to 11:20."
+    expect tab.texts(css(".forecast .alert")) == [refusal]
+    tab.click("Save them all")
+    expect tab.texts(css(".field-error")) == [refusal] and tab.value("Rows of contacts") == pasted
+
+    tab.type("Rows of contacts", "{pasted}\n{list_of([pass("Troll", "11:13")])}")
+    expect tab.is_visible("Nothing else in the plan would be made late.")
+    tab.click("Save them all")
+    expect tab.is_visible("0 added, 2 updated, 0 unchanged.")
+  })
+}
+
+test "a shift that leaves a picture no room bumps it, once that has been accepted" {
+  play(() => {
+    shots = [wheat_of(250), shot("Delta", :flood, "11:10", 200)]
+    scene = Scene([pass("Kiruna", "11:00", rate: 50)], shots)
+    pasted = list_of([pass("Kiruna", "11:08", rate: 50)])
+    broken = broken_by(scene.gus, :paste(pasted))
+    expect told(broken) == ["Delta bumped"]
+    expect refusal_of(scene, pasted).starts_with("“Delta” would miss its promise")
+
+    expect scene.gus.send(Server.pass_lists.save(broken, pasted))
+      == "0 added, 1 updated, 0 unchanged"
+    expect scene.status("Wheat") == "Planned 11:13" and scene.status("Delta") == "Bumped"
+    expect scene.logged()[1..] == ["“Delta” was bumped"]
+  })
+}
+
+test "a list needs no tick if one row makes up for what another loses" {
+  play(() => {
+    scene = Scene([pass("Kiruna", "11:54")], [wheat_of(60)])
+    (later, extra) = (pass("Kiruna", "11:55"), pass("Troll", "11:00", minutes: 1))
+    expect told(broken_by(scene.gus, :paste(list_of([later])))) == ["Wheat 12:01"]
+    expect paste(scene, [later, extra]) == "1 added, 1 updated, 0 unchanged"
+    expect scene.status("Wheat") == "Planned 12:00"
+  })
+}
+
+test "a list's forecast says who would wait longer for a contact, which needs no tick" {
+  play(() => {
+    scene = Scene([pass("Kiruna", "11:00")], [wheat_of(150)])
+    tab = scene.gus.open_tab("/contacts/paste")
+    tab.type("Rows of contacts", list_of([pass("Kiruna", "11:00", minutes: 8)]))
+    expect tab.has_text(css(".waiting"), "1 picture with no contact yet would wait longer")
+    expect not tab.is_visible("Nothing else in the plan would be made late.")
+    tab.click("Save them all")
+    expect tab.is_visible("0 added, 1 updated, 0 unchanged.")
   })
 }
