@@ -17,9 +17,10 @@ import ./impact { Delay, Impact }
 import ./journeys
 import ./loads { Load }
 import ./main { play }
+import ./pass_lists { list_of }
 import ./pictures { PictureEntry, Sketch, withdrawing }
 import ./plain_mission { Mission, fate_at }
-import ./plan { Playback, contact, picture }
+import ./plan { Playback, picture }
 import ./rows { Contact, Picture, Received, Volume }
 import ./slips { Fate }
 
@@ -56,28 +57,33 @@ fn Trial.pass_time(edit self) {
 fn Trial.take_step(edit self, name: Str) {
   (minute, size) = (@some_minute(), Gigabytes.units(5 + 5 * @dice.below(10)))
   shot = picture(name, minute, size, promised: max(@some_minute(), minute) + 1)
-  link = contact(
-    name,
-    minute,
+  link = Contact {
+    id: name,
+    station: name,
+    starts: minute,
     minutes: [2, 6, 180][@dice.below(3)],
     rate: Gigabytes.units(1 + @dice.below(15)),
-  )
+  }
+
   old_shot = copy @model.pictures.reversed().get(@dice.below(4))
   old_link = copy @model.contacts.reversed().get(@dice.below(3))
-  match @dice.below(21) {
+  match @dice.below(24) {
     0..=5 => @put_picture(none, shot)
     6..=7 => if old_shot is some(it) {
       @put_picture(it, Picture { ..shot, id: it.id, title: it.title })
     }
     8 => if old_shot is some(it) { @withdraw(it) }
     9..=11 => @put_contact(none, link)
-    12 => if old_link is some(it) { @put_contact(it, Contact { ..link, id: it.id }) }
+    12 => if old_link is some(it) {
+      @put_contact(it, Contact { ..link, id: it.id, station: it.station })
+    }
     13 => if old_link is some(it) { @cancel(it) }
     14 => {
       if @dice.below(3) == 0 { @resize(size + 12) }  // The next one, in the same minute, wins.
       @resize(size * 3 + 3)
     }
     15..=19 => @report_on_any()
+    20..=22 => @paste_any(link)
     else => {
       kill()
       start([])
@@ -103,6 +109,20 @@ fn Trial.report_on_any(edit self) {
   most = link.can_send().units
   amounts = [0, 0, @dice.below(min(most, 60)), @dice.below(most), most, most + 1]
   @report(link, Gigabytes.units(amounts[@dice.below(amounts.size)]))
+}
+
+// The newest few contacts, each shifted or not, and sometimes a new one.
+fn Trial.paste_any(edit self, link: Contact) {
+  var listed = List<Contact>()
+  for saved in @model.contacts.reversed() {
+    if listed.size == 3 or (saved.starts <= @model.now and @dice.below(10) > 0) { continue }
+    like = if @dice.below(3) == 0 { link } else { saved }
+    starts = saved.starts + [-10, -1, 0, 2, 10][@dice.below(5)]
+    listed.push(Contact { ..saved, starts, minutes: like.minutes, rate: like.rate })
+  }
+
+  if listed.is_empty() or @dice.below(3) == 0 { listed.push(link) }
+  @paste(listed)
 }
 
 // ## Taking it on both
@@ -216,6 +236,20 @@ fn Trial.put_contact(edit self, saved: Contact?, link: Contact) {
     @lead.send(Server.contacts.add(entry))
     @ids[link.id] = contact_id(@lead, link.id)
     @model = next
+  }
+}
+
+fn Trial.paste(edit self, listed: [Contact]) {
+  pasted = list_of(listed.map(contact_entry))
+  if @model.refusal_of(listed) is some(why) {
+    @expect_refusal(Server.ground.forecast(Proposal.paste(pasted)), why)
+    return @expect_refusal(Server.pass_lists.save([], pasted), why)
+  }
+
+  next = @model.after_pasting(listed)
+  @change_ground(next, :paste(pasted), accepted => Server.pass_lists.save(accepted, pasted))
+  for link in listed.filter(it => not @ids.has(it.id)) {
+    @ids[link.id] = contact_id(@lead, link.id)
   }
 }
 
@@ -412,7 +446,7 @@ fn picture_entry(shot: Picture) -> PictureEntry {
 }
 
 fn contact_entry(link: Contact) -> ContactEntry {
-  ContactEntry(Contact { ..link, station: link.id, starts: real(link.starts) })
+  ContactEntry(Contact { ..link, starts: real(link.starts) })
 }
 
 fn harm_in(broken: [Delay]) -> List<(Text, Fate, Fate)> {

@@ -1,8 +1,10 @@
+import random
 import test_tabs { css }
 import server/scenarios { kill, start, wait }
-import ./crew { member, pass, rows_of, shot, small_day, wheat_of }
+import ./crew { at, member, pass, rows_of, shot, small_day, wheat_of }
 import ./ground { Proposal, broken_by, contact_id }
 import ./main { play }
+import ./plain_mission { Mission }
 import ./report_scenes { Scene, told, wait_until, when }
 
 with scenarios, test_tabs
@@ -259,6 +261,43 @@ test "a list shifts 89 days of contacts, which read the same after a restart" {
     kill()
     start([])
     expect scene.gus.send(Server.contacts.coming()).contacts == shifted
+  })
+}
+
+// mission.tests gives each contact a station of its own. Here a few stations share two hours.
+test "crowded lists are matched as in the plain mission, and are safe to paste twice" (seed: u32) {
+  set_time_limit(5m)
+  play(() => {
+    scene = Scene([], [])
+    var model = Mission { now: at("09:00").minute, capacities: [] }, dice = random.new(seed)
+    for step in 0..40 {
+      model.now += 1
+      wait(1m)
+      listed = List.filled_by(1 + dice.below(3), i => Contact {
+        id: "{step}.{i}",
+        station: ["Kiruna", "KIRUNA", "Troll"][dice.below(3)],
+        starts: model.now + dice.below(80),
+        minutes: [1, 2, 5][dice.below(3)],
+        rate: 10,
+      })
+
+      entries = listed.map(it => ContactEntry(it))
+      if model.refusal_of(listed) is some(why) {
+        expect refusal_of(scene, list_of(entries)).starts_with(why)
+        continue
+      }
+
+      expect paste(scene, entries) == model.counts_for(listed)
+      logged = log_of(scene)
+      expect paste(scene, entries) == "0 added, 0 updated, {listed.size} unchanged"
+      expect log_of(scene) == logged
+
+      model = model.after_pasting(listed)
+      shown = scene.gus.send(Server.contacts.coming()).contacts
+      coming = model.contacts.filter(it => it.ends() > model.now).sorted_by(it => it.starts)
+      expect shown.map(it => (it.station, it.starts, it.minutes))
+        == coming.map(it => (Text(it.station), it.starts, Int(it.minutes)))
+    }
   })
 }
 

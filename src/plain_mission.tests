@@ -71,6 +71,61 @@ pub fn Mission.after_reporting(self, link: Contact, received: Received) -> Missi
   next
 }
 
+// The contact that each row would be, whether or not the list may be saved.
+pub fn Mission.as_pasted(self, listed: [Contact]) -> List<Contact> {
+  listed.map(row => {
+    for distance in 0..=10 {
+      for starts in [row.starts - distance, row.starts + distance] {
+        for saved in @contacts {
+          if saved.starts == starts and saved.station.lower_ascii() == row.station.lower_ascii() {
+            return Contact { ..saved, starts: row.starts, minutes: row.minutes, rate: row.rate }
+          }
+        }
+      }
+    }
+
+    row
+  })
+}
+
+pub fn Mission.after_pasting(self, listed: [Contact]) -> Mission {
+  pasted = @as_pasted(listed)
+  Mission {
+    ..self,
+    contacts: @contacts.filter(saved => pasted.all(it => it.id != saved.id)) + pasted,
+  }
+}
+
+// The start of what a list is refused with, if it is.
+pub fn Mission.refusal_of(self, listed: [Contact]) -> Text? {
+  (pasted, left) = (@as_pasted(listed), @after_pasting(listed).contacts)
+  for i, row in pasted {
+    others = left[..left.size - pasted.size + i]  // those that no row matches, and earlier rows
+    why: Str = if row.starts <= @now {
+      "That time has passed"
+    } else if others.any(it => it.id == row.id) {
+      "That matches the same contact"
+    } else if @contacts.any(it => it.id == row.id and it.starts <= @now) {
+      "That contact has already begun"
+    } else if others.any(it => max(it.starts, row.starts) < min(it.ends(), row.ends())) {
+      "That overlaps"
+    } else {
+      continue
+    }
+
+    return "Row {i + 1}: {why}"
+  }
+
+  none
+}
+
+pub fn Mission.counts_for(self, listed: [Contact]) -> Text {
+  pasted = @as_pasted(listed)
+  added = pasted.count(row => @contacts.all(it => it.id != row.id))
+  unchanged = pasted.count(row => @contacts.has(row))
+  "{added} added, {pasted.size - added - unchanged} updated, {unchanged} unchanged"
+}
+
 // Each picture that's back in the plan in `next`, and what becomes of it.
 pub fn Mission.put_back_in(self, next: Mission) -> List<(Text, Fate, Fate)> {
   arrived = next.playback().arrived
