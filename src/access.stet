@@ -110,13 +110,13 @@ pub fn State.clashing_contact(self, _viewer: Viewer, contact: Contact) -> Contac
   @clash_with(contact)
 }
 
-pub fn State.clashing_contact_except(
-  self,
-  _viewer: Viewer,
-  contact: Contact,
-  ids: Set<Text>,
-) -> Contact? {
-  @contacts_near(contact).first_where(other => other.overlaps(contact) and not ids.has(other.id))
+// Those that end in this minute or later, earliest first.
+pub fn State.contacts_since(self, _viewer: Viewer, first: Minute) -> List<Contact> {
+  found = @contacts.all_by(it => it.ends).from(first).to_list()
+
+  // A proof starts from any rows at all, and not only from those that the invariants allow.
+  if found.any(((id, it)) => it.id != id) { panic("a saved contact is under its own id") }
+  found.map(((_, contact)) => contact).sorted_by(it => it.starts)
 }
 
 pub fn State.contact_to_change(self, viewer: Viewer, id: Str) -> Contact {

@@ -47,7 +47,7 @@ export query forecast(user: User, db: State, now: Now, proposal: Proposal?) -> G
     }
     :cancel(id) => (current.without_contact(id), db.contact_to_change(viewer, id).starts)
     :paste(pasted) => {
-      listed = pass_lists.checked(db, viewer, current, pasted, number => "row {number}").contacts
+      listed = pass_lists.checked(db, viewer, pasted, number => "row {number}").contacts
       (current.with_contacts(listed), listed[0].starts)
     }
     :resize(size) => (current.with_capacity(size), viewer.now)

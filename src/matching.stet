@@ -4,7 +4,7 @@ import ../share/utc { Minute }
 import ./recorder_model { is_earliest_first }
 import ./rows { Contact }
 
-const max_shift = 10
+pub const max_shift = 10
 
 // The station's contact that starts nearest to this minute, or the earlier of two, if it's near
 // enough to be the same pass.

@@ -4,16 +4,16 @@ import calls
 import csv
 import server/backend { Tx, User }
 import ../share/sizes { Gigabytes }
-import ../share/utc { Minute, UtcTime }
+import ../share/utc { UtcTime }
 import ./activity
 import ./contacts { ContactEntry }
 import ./ground
 import ./horizon
 import ./impact { Delay }
 import ./matching
-import ./plan { Plan }
 import ./rows { Contact, ContactMinutes, Rate, Station }
 import ./state { State, Viewer }
+import ./timetables { Timetable }
 
 // Returns the counts, as in "1 added, 2 updated, 0 unchanged". If any row is refused, none are
 // saved.
@@ -25,11 +25,10 @@ export mutation save(
   pasted: Text,
 ) -> Text {
   viewer = Viewer(user, tx.now)
-  current = db.plan(viewer)
-  list = checked(db, viewer, current, pasted, _ => tx.new_id())
+  list = checked(db, viewer, pasted, _ => tx.new_id())
   if list.added + list.updated == 0 { return list.counts() }
 
-  broken = ground.make_way(edit db, viewer, current.with_contacts(list.contacts), accepted)
+  broken = ground.make_way(edit db, viewer, db.plan(viewer).with_contacts(list.contacts), accepted)
   db.put_contacts(list.contacts)
   activity.record(edit db, edit tx, "pasted a list of contacts: {list.counts()}", broken: broken)
   list.counts()
@@ -39,7 +38,6 @@ export mutation save(
 pub type PassList {
   pub readonly contacts: List<Contact> = [],  // one for each row, as the list would leave it
   row_numbers: Map<Text, Int> = Map(),        // by the id of the row's contact
-  busy: Map<Minute, Int> = Map(),             // which of `contacts` has each minute
   added: Int = 0,
   updated: Int = 0,
 }
@@ -54,23 +52,18 @@ data Row { number: Int, cells: List<Text>, saved: Contact? }
 
 // Returns the list, if the viewer may put all of it in the plan, and otherwise names its first bad
 // row. `new_id` is given the number of each row that has no match.
-pub fn checked(
-  db: State,
-  viewer: Viewer,
-  current: Plan,
-  pasted: Str,
-  new_id: fn(Int) -> Text,
-) -> PassList {
+pub fn checked(db: State, viewer: Viewer, pasted: Str, new_id: fn(Int) -> Text) -> PassList {
   viewer.check_runs_the_ground()
+  saved = db.contacts_since(viewer, viewer.now - matching.max_shift)
 
   // A row may take the time that a later one frees, so they're all matched before any is checked.
   pasted_rows =
-    rows_in(pasted).map(((number, cells)) => Row { number, cells, saved: match_of(cells, current) })
+    rows_in(pasted).map(((number, cells)) => Row { number, cells, saved: match_of(cells, saved) })
   matched_ids = Set.of(pasted_rows.filter_map(row => row.saved?.id))
-  var list = PassList {}
+  var list = PassList {}, timetable = Timetable(saved.filter(it => not matched_ids.has(it.id)))
   for row in pasted_rows {
     id = row.saved?.id else new_id(row.number)
-    list.add(db, viewer, row, id, matched_ids) catch refusal {
+    list.add(db, viewer, row, id, edit timetable) catch refusal {
       fail calls.invalid("Row {row.number}: {refusal.message}", field: "pasted")
     }
   }
@@ -78,7 +71,14 @@ pub fn checked(
   list
 }
 
-fn PassList.add(edit self, db: State, viewer: Viewer, row: Row, id: Str, matched_ids: Set<Text>) {
+fn PassList.add(
+  edit self,
+  db: State,
+  viewer: Viewer,
+  row: Row,
+  id: Str,
+  edit timetable: Timetable,
+) {
   ContactEntry { station, starts, minutes, rate } = entry_in(row.cells)
   horizon.check_within(starts.minute, viewer.now, "starts")
   if @row_numbers.get(id) is some(earlier) {
@@ -88,32 +88,18 @@ fn PassList.add(edit self, db: State, viewer: Viewer, row: Row, id: Str, matched
   was = row.saved else Contact { id, station, starts: starts.minute, minutes, rate }
   contact = Contact { ..was, starts: starts.minute, minutes, rate }
   if contact != was { _ = db.contact_to_change(viewer, id) }
+  if timetable.clash_with(contact) is some(other) { fail contacts.overlap_with(other) }
 
-  clashes = [@clash_with(contact), db.clashing_contact_except(viewer, contact, matched_ids)]
-  if clashes.filter_map(it => it).min_by(it => it.starts) is some(other) {
-    fail contacts.overlap_with(other)
-  }
-
-  for minute in contact.starts..contact.ends() { @busy[minute] = @contacts.size }
-
+  timetable.add(contact)
   @row_numbers[id] = row.number
   if row.saved is none { @added += 1 } else if contact != was { @updated += 1 }
   @contacts.push(contact)
 }
 
-// The earliest that overlaps it.
-fn PassList.clash_with(self, contact: Contact) -> Contact? {
-  for minute in contact.starts..contact.ends() {
-    if @busy.get(minute) is some(i) { return @contacts[i] }
-  }
-
-  none
-}
-
 // Only the station and the start count, so a row that's refused for the rest still has its match.
-fn match_of(cells: [Text], current: Plan) -> Contact? {
+fn match_of(cells: [Text], saved: [Contact]) -> Contact? {
   [station, starts, ..] = cells else return none
-  matching.contact_for(current.contacts, station, (try read_start(starts)).minute)
+  matching.contact_for(saved, station, (try read_start(starts)).minute)
 }
 
 // Each row comes with the number that a spreadsheet gives it, which counts blank lines.

@@ -192,6 +192,15 @@ test "of two rows that overlap the second is named, even if it's unchanged" {
   })
 }
 
+test "a row that overlaps both a saved contact and an earlier row is told of whichever is first" {
+  play(() => {
+    scene = Scene([pass("Kiruna", "11:00")], [])
+    (clock, first) = each(("10:45", "Troll contact, 1 Mar 10:45"), ("11:15", "Kiruna contact"))
+    pasted = list_of([pass("Troll", clock), pass("Inuvik", "10:50", minutes: 30)])
+    expect refusal_of(scene, pasted).starts_with("Row 2: That overlaps the {first}")
+  })
+}
+
 test "the first bad row is named, and not one that takes the time that a bad row would free" {
   play(() => {
     (scene, shifted) = (back_to_back(), "Kiruna, 2027-03-01 11:03, 10, 10")
@@ -238,6 +247,23 @@ test "a list can't move a contact that has begun or ended, or move one into the 
       for entry in [pass("Troll", "23:55", minutes: 3), pass("Kiruna", "23:55")] {
         expect refusal_of(scene, list_of([entry])).starts_with("Row 1: That time has passed.")
       }
+    }
+  })
+}
+
+test "a crash leaves a list saved whole, with its log entry, or not at all" {
+  play(() => {
+    scene = back_to_back()
+    pasted = list_of([pass("Kiruna", "20:00"), pass("Kiruna", "11:03"), pass("Troll", "11:13")])
+    (before, entries) = (schedule(scene), log_of(scene).size)
+    reply = simulate(() => scene.gus.post_call(Server.pass_lists.save([], pasted)))
+    kill()
+    start([])
+    if reply.end is :status(200) or log_of(scene).size > entries {
+      expect schedule(scene) == ["Kiruna 11:03", "Troll 11:13", "Kiruna 20:00"]
+      expect log_of(scene).size == entries + 1
+    } else {
+      expect schedule(scene) == before
     }
   })
 }

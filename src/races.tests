@@ -9,8 +9,9 @@ import ./days
 import ./deliveries
 import ./ground { broken_by, contact_id }
 import ./main { play }
+import ./pass_lists { list_of }
 import ./pictures { adding }
-import ./report_scenes { one_picture, wait_until }
+import ./report_scenes { Scene, one_picture, wait_until }
 
 with scenarios
 
@@ -89,6 +90,36 @@ test "two coordinators can't both have the same minute" {
       "overlaps the Kiruna",
     ]))
     expect gus.send(Server.contacts.coming()).contacts.size == 1
+  })
+}
+
+test "a picture that's added as a list shifts its contact never makes a colleague late" {
+  play(() => {
+    scene =
+      Scene([pass("Kiruna", "11:00")], [shot("Wheat", :farming, "10:30", 50, promised: "11:07")])
+    saves = [
+      scene.lee.new_call(adding(shot("Delta", :flood, "10:00", 20))),
+      scene.gus.new_call(Server.pass_lists.save([], list_of([pass("Kiruna", "11:02")]))),
+    ]
+
+    simulate(only: [], () => expect_one_to_win(saves, [
+      "would miss its promise",
+      "would miss its promise",
+    ]))
+    expect scene.at_risk().is_empty()
+  })
+}
+
+test "a list that two people paste together is saved once" {
+  play(() => {
+    scene = Scene([pass("Kiruna", "11:00")], [])
+    pasting = Server.pass_lists.save([], list_of([pass("Kiruna", "11:02"), pass("Troll", "13:00")]))
+    saves = [scene.gus.new_call(pasting), scene.lee.new_call(pasting)]
+    simulate(only: [], () => {
+      replies = tasks.map_index(2, i => saves[i].send())
+      expect replies.count(reply => reply.contains("1 added, 1 updated, 0 unchanged")) == 1
+      expect replies.count(reply => reply.contains("0 added, 0 updated, 2 unchanged")) == 1
+    })
   })
 }
 

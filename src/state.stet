@@ -66,11 +66,9 @@ fn State.capacity(self) -> Volume {
 fn State.clash_with(self, contact: Contact) -> Contact? {
   claim (result is none) == @has_time_for(contact)
 
-  @contacts_near(contact).first_where(other => other.id != contact.id and other.overlaps(contact))
-}
-
-// All that could overlap it, earliest first.
-fn State.contacts_near(self, contact: Contact) -> List<Contact> {
-  latest = contact.ends() + max_contact_minutes
-  @contacts.all_by(it => it.ends).from(contact.starts).through(latest).values()
+  nearby = @contacts
+    .all_by(it => it.ends)
+    .from(contact.starts)
+    .through(contact.ends() + max_contact_minutes)
+  nearby.values().first_where(other => other.id != contact.id and other.overlaps(contact))
 }

@@ -1,5 +1,5 @@
 #!/usr/bin/env python3
-"""Fills the built server's plan for 89 days, races planners for the last room, and restarts it."""
+"""Fills the built server's plan for 89 days, races for the last room, shifts it, and restarts it."""
 import contextlib, datetime, json, os, subprocess, time, urllib.error, urllib.request, uuid
 from concurrent.futures import ThreadPoolExecutor
 
@@ -63,6 +63,12 @@ def timed(export, **arguments):
     return result
 
 
+def paste(minutes_into_orbit):
+    pasted = "\n".join(f"Svalbard, {at(n + minutes_into_orbit)}, 10, 7.5" for n in orbits)
+    assert timed("ground/forecast", proposal={"paste": pasted})["impact"]["broken"] == []
+    return timed("pass_lists/save", accepted=[], pasted=pasted)
+
+
 orbits = [n * ORBIT_MINUTES for n in range(DAYS * ORBITS_A_DAY)]
 
 # It has to start with no settings and no data.
@@ -71,14 +77,17 @@ with server():
 
 with server(ADMIN_EMAIL=LEAD["email"], ADMIN_PASSWORD=LEAD["password"]):
     call("account/sign_in", **LEAD)
-    timed("pass_lists/save", accepted=[], pasted="\n".join(f"Svalbard, {at(n + 50)}, 10, 7.5" for n in orbits))
+    assert paste(50) == "1,335 added, 0 updated, 0 unchanged"
     assert all(add_picture(n, 60) for n in orbits)
 
     # Nothing is sent after the last contact, so just three of these fit in 300 GB.
     with ThreadPoolExecutor(8) as planners:
         assert sum(planners.map(lambda _: add_picture(orbits[-1] + 90, 100), range(8))) == 3
 
+    assert paste(51) == "0 added, 1,335 updated, 0 unchanged"
+
 with server():
+    assert paste(51) == "0 added, 0 updated, 1,335 unchanged"
     contacts = timed("contacts/coming")["contacts"]
     assert [contact["sends"] for contact in contacts] == [60] * len(orbits)
     assert timed("contacts/recent") == []
