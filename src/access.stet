@@ -110,8 +110,19 @@ pub fn State.clashing_contact(self, _viewer: Viewer, contact: Contact) -> Contac
   @clash_with(contact)
 }
 
+pub spec fn State.saved_contact(self, id: Str) -> Contact? { @contacts.row(id) }
+
+pub fn State.has_contact(self, _viewer: Viewer, id: Str) -> Bool { @contacts.has(id) }
+
 // Those that end in this minute or later, earliest first.
 pub fn State.contacts_since(self, _viewer: Viewer, first: Minute) -> List<Contact> {
+  claim is_earliest_first(result) and every it in result { @saved_contact(it.id) == it }
+  claim every id: Text {
+    if @saved_contact(id) is some(it) and it.starts + it.minutes >= first {
+      it.id == id and result.has(it)
+    }
+  }
+
   found = @contacts.all_by(it => it.ends).from(first).to_list()
 
   // A proof starts from any rows at all, and not only from those that the invariants allow.
@@ -156,7 +167,18 @@ pub fn State.remove_contact(edit self, id: Str) { @contacts.remove(id) }
 pub fn State.put_contact(edit self, contact: Contact) { @contacts.put(contact.id, contact) }
 
 pub fn State.put_contacts(edit self, listed: [Contact]) {
-  for contact in listed {
+  proved require listed.all_distinct(it => it.id)
+  claim every contact in listed { @saved_contact(contact.id) == contact }
+  claim every id: Text {
+    listed.any(it => it.id == id) or @saved_contact(id) == (old self).saved_contact(id)
+  }
+
+  for i, contact in listed {
+    invariant every done in listed[..i] { @contacts.row(done.id) == done }
+    invariant every id: Text {
+      listed[..i].any(it => it.id == id) or @contacts.row(id) == (old @contacts).row(id)
+    }
+
     if @contacts.get(contact.id) != contact { @contacts.put(contact.id, contact) }
   }
 }

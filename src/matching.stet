@@ -1,7 +1,7 @@
 // Which saved contact a row of a pasted list stands for.
 import unicode
 import ../share/utc { Minute }
-import ./recorder_model { is_earliest_first }
+import ./recorder_model { are_apart, is_earliest_first }
 import ./rows { Contact }
 
 pub const max_shift = 10
@@ -10,11 +10,44 @@ pub const max_shift = 10
 // enough to be the same pass.
 pub fn contact_for(contacts: [Contact], station: Str, starts: Minute) -> Contact? {
   proved require is_earliest_first(contacts)
+  claim (result is none) == contacts.all(it => not qualifies(it, station, starts))
+  claim if result is some(found) {
+    contacts.has(found) and qualifies(found, station, starts) and every other in contacts {
+      if qualifies(other, station, starts) { is_no_worse(found, other, starts) }
+    }
+  }
+
+  // A row that has been saved finds its own contact again, and so can't move a neighbor.
+  claim every own in contacts {
+    if are_apart(contacts) and own.starts == starts and qualifies(own, station, starts) {
+      result == own
+    }
+  }
 
   first = contacts.partition_point(it => it.starts < starts - max_shift)
   end = contacts.partition_point(it => it.starts <= starts + max_shift)
+  prove every i, it in contacts {
+    (first <= i < end) == (starts - 10 <= it.starts <= starts + 10)
+  }
+
+  prove every it in contacts {
+    if qualifies(it, station, starts) { contacts[first..end].has(it) }
+  }
+
   name = unicode.name_key(station)
   contacts[first..end]
     .filter(it => unicode.name_key(it.station) == name)
     .min_by(it => ((it.starts - starts).abs(), it.starts))
+}
+
+spec fn qualifies(contact: Contact, station: Str, starts: Minute) -> Bool {
+  unicode.name_key(contact.station) == unicode.name_key(station)
+    and starts - 10 <= contact.starts <= starts + 10
+}
+
+spec fn is_no_worse(found: Contact, other: Contact, starts: Minute) -> Bool {
+  distance = max(found.starts - starts, starts - found.starts)
+  other.starts >= starts + distance
+    or other.starts < starts - distance
+    or other.starts == found.starts
 }

@@ -4,13 +4,15 @@ import calls
 import csv
 import server/backend { Tx, User }
 import ../share/sizes { Gigabytes }
-import ../share/utc { UtcTime }
+import ../share/utc { Minute, UtcTime }
 import ./activity
 import ./contacts { ContactEntry }
 import ./ground
 import ./horizon
 import ./impact { Delay }
 import ./matching
+import ./plan { Plan }
+import ./recorder_model { are_apart, share_no_minute }
 import ./rows { Contact, ContactMinutes, Rate, Station }
 import ./state { State, Viewer }
 import ./timetables { Timetable }
@@ -24,6 +26,14 @@ export mutation save(
   accepted: List<Delay>,
   pasted: Text,
 ) -> Text {
+  claim before State.put_contacts(_, put) {
+    any Plan.with_contacts(current, tried) returned proposed {
+      tried == put
+        and State.plan returned current
+        and ground.make_way(proposed: proposed, accepted: accepted) returned _
+    }
+  }
+
   viewer = Viewer(user, tx.now)
   list = checked(db, viewer, pasted, _ => tx.new_id())
   if list.added + list.updated == 0 { return list.counts() }
@@ -41,6 +51,7 @@ pub type PassList {
   added: Int = 0,
   updated: Int = 0,
 }
+  claim @contacts.all_distinct(it => it.id) and every it in @contacts { @row_numbers.has(it.id) }
 
 fn PassList.counts(self) -> Text {
   unchanged = @contacts.size - @added - @updated
@@ -53,6 +64,14 @@ data Row { number: Int, cells: List<Text>, saved: Contact? }
 // Returns the list, if the viewer may put all of it in the plan, and otherwise names its first bad
 // row. `new_id` is given the number of each row that has no match.
 pub fn checked(db: State, viewer: Viewer, pasted: Str, new_id: fn(Int) -> Text) -> PassList {
+  claim if succeeds {
+    are_apart(result.contacts) and db.has_time_for_all(result.contacts)
+  }
+
+  claim if succeeds {
+    result.contacts.all(it => spares_the_past(db, it, viewer.now))
+  }
+
   viewer.check_runs_the_ground()
   saved = db.contacts_since(viewer, viewer.now - matching.max_shift)
 
@@ -61,7 +80,18 @@ pub fn checked(db: State, viewer: Viewer, pasted: Str, new_id: fn(Int) -> Text) 
     rows_in(pasted).map(((number, cells)) => Row { number, cells, saved: match_of(cells, saved) })
   matched_ids = Set.of(pasted_rows.filter_map(row => row.saved?.id))
   var list = PassList {}, timetable = Timetable(saved.filter(it => not matched_ids.has(it.id)))
-  for row in pasted_rows {
+  spec unmatched = timetable.contacts
+  for i, row in pasted_rows {
+    invariant list.contacts.size == i and timetable.contacts == unmatched + list.contacts
+    invariant are_apart(list.contacts)
+    invariant every it in list.contacts {
+      spares_the_past(db, it, viewer.now) and unmatched.all(other => share_no_minute(other, it))
+    }
+
+    invariant every done in 0..i {
+      if pasted_rows[done].saved is some(it) { list.contacts[done].id == it.id }
+    }
+
     id = row.saved?.id else new_id(row.number)
     list.add(db, viewer, row, id, edit timetable) catch refusal {
       fail calls.invalid("Row {row.number}: {refusal.message}", field: "pasted")
@@ -79,6 +109,17 @@ fn PassList.add(
   id: Str,
   edit timetable: Timetable,
 ) {
+  proved require if row.saved is some(it) { it.id == id and db.saved_contact(id) == it }
+  claim if succeeds {
+    @contacts.last() is some(contact)
+      and contact.id == id
+      and @contacts == old @contacts + [contact]
+      and timetable.contacts == (old timetable).contacts + [contact]
+      and (old timetable).contacts.all(it => share_no_minute(it, contact))
+      and spares_the_past(db, contact, viewer.now)
+  }
+
+  if row.saved is none and db.has_contact(viewer, id) { panic("a new contact has a new id") }
   ContactEntry { station, starts, minutes, rate } = entry_in(row.cells)
   horizon.check_within(starts.minute, viewer.now, "starts")
   if @row_numbers.get(id) is some(earlier) {
@@ -96,8 +137,19 @@ fn PassList.add(
   @contacts.push(contact)
 }
 
+// It's still to come, and so is any contact that it would change, whose station it keeps.
+spec fn spares_the_past(db: State, contact: Contact, now: Minute) -> Bool {
+  saved = db.saved_contact(contact.id) else return contact.starts > now and contact.received is none
+  contact.starts > now
+    and contact
+      == Contact { ..saved, starts: contact.starts, minutes: contact.minutes, rate: contact.rate }
+    and (contact == saved or (saved.starts > now and saved.received is none))
+}
+
 // Only the station and the start count, so a row that's refused for the rest still has its match.
 fn match_of(cells: [Text], saved: [Contact]) -> Contact? {
+  proved require recorder_model.is_earliest_first(saved)
+
   [station, starts, ..] = cells else return none
   matching.contact_for(saved, station, (try read_start(starts)).minute)
 }

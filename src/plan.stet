@@ -116,8 +116,46 @@ pub fn Plan.with_contact(self, contact: Contact) -> Plan {
 
 // The plan with each of these added, or in place of the one that has its id.
 pub fn Plan.with_contacts(self, listed: [Contact]) -> Plan {
+  claim is_permutation(
+    result.contacts,
+    @contacts.filter(saved => listed.all(it => it.id != saved.id)) + listed,
+  )
+  claim result.pictures == @pictures and result.capacity == @capacity and result.follows_reports()
+  claim if @is_sound()
+      and are_apart(listed)
+      and listed.all_distinct(it => it.id)
+      and @contacts.all(saved => gives_way_to(listed, saved)) {
+    result.is_sound()
+  }
+
   ids = Set.of(listed.map(it => it.id))
-  Plan(@pictures, @contacts.filter(it => not ids.has(it.id)) + listed, @capacity)
+  others = @contacts.filter(it => not ids.has(it.id))
+  prove others == @contacts.filter(saved => listed.all(it => it.id != saved.id))
+  proof joining_keeps_apart(@contacts, listed)
+  Plan(@pictures, others + listed, @capacity)
+}
+
+proof fn joining_keeps_apart(contacts: [Contact], listed: [Contact]) {
+  spec others = contacts.filter(saved => listed.all(it => it.id != saved.id))
+  claim if are_apart(contacts)
+      and are_apart(listed)
+      and contacts.all(saved => gives_way_to(listed, saved)) {
+    are_apart(others + listed)
+  }
+
+  claim if contacts.all_distinct(it => it.id) and listed.all_distinct(it => it.id) {
+    (others + listed).all_distinct(it => it.id)
+  }
+
+  prove if are_apart(contacts) { are_apart(others) }
+  prove if contacts.all(saved => gives_way_to(listed, saved)) {
+    others.all(saved => listed.all(it => share_no_minute(saved, it)))
+  }
+}
+
+// One of the listed contacts takes its place, or else none of them overlaps it.
+pub spec fn gives_way_to(listed: [Contact], saved: Contact) -> Bool {
+  listed.any(it => it.id == saved.id) or listed.all(it => share_no_minute(saved, it))
 }
 
 pub fn Plan.without_contact(self, id: Str) -> Plan {

@@ -15,7 +15,7 @@ import ../share/sizes { Gigabytes }
 import ../share/utc { Minute }
 import ./capacities { Capacities }
 import ./plan { Plan }
-import ./recorder_model { share_no_minute }
+import ./recorder_model { is_earliest_first, share_no_minute }
 import ./roles { Role }
 import ./rows { Contact, LogEntry, Picture, UserName, Volume, max_contact_minutes }
 

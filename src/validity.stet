@@ -32,10 +32,12 @@ pub spec fn State.has_time_for(self, contact: Contact) -> Bool {
   }
 }
 
-pub spec fn State.has_time_for_changes(self, before: State) -> Bool {
+// Each saved contact is replaced by one of these, or overlaps none of them.
+pub spec fn State.has_time_for_all(self, listed: [Contact]) -> Bool {
   every id: Text {
-    if @contacts.row(id) is some(contact) {
-      before.contacts.row(id) == contact or @has_time_for(contact)
+    if @contacts.row(id) is some(saved) {
+      (saved.id == id and listed.any(it => it.id == id))
+        or listed.all(it => share_no_minute(saved, it))
     }
   }
 }
