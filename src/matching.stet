@@ -30,10 +30,6 @@ pub fn contact_for(contacts: [Contact], station: Str, starts: Minute) -> Contact
     (first <= i < end) == (starts - 10 <= it.starts <= starts + 10)
   }
 
-  prove every it in contacts {
-    if qualifies(it, station, starts) { contacts[first..end].has(it) }
-  }
-
   name = unicode.name_key(station)
   contacts[first..end]
     .filter(it => unicode.name_key(it.station) == name)

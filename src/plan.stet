@@ -146,11 +146,6 @@ proof fn joining_keeps_apart(contacts: [Contact], listed: [Contact]) {
   claim if contacts.all_distinct(it => it.id) and listed.all_distinct(it => it.id) {
     (others + listed).all_distinct(it => it.id)
   }
-
-  prove if are_apart(contacts) { are_apart(others) }
-  prove if contacts.all(saved => gives_way_to(listed, saved)) {
-    others.all(saved => listed.all(it => share_no_minute(saved, it)))
-  }
 }
 
 // One of the listed contacts takes its place, or else none of them overlaps it.

@@ -37,10 +37,6 @@ pub fn Timetable.clash_with(self, contact: Contact) -> Contact? {
   claim (result is none) == @contacts.all(it => share_no_minute(it, contact))
 
   for minute in contact.starts..contact.ends() {
-    invariant every earlier: Minute {
-      if contact.starts <= earlier < minute { not @by_minute.has(earlier) }
-    }
-
     if @by_minute.get(minute) is some(i) { return @contacts[i] }
   }
 
