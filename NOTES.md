@@ -95,7 +95,8 @@
   start can be read, so no earlier row is blamed for overlapping that contact's old time.
 - Blank rows are skipped, but count toward the number of a row that's refused.
 - A list has a forecast, as a change to one contact does. By rule 4, it needs a tick if the list as a
-  whole would make any picture late or later still, or bump one.
+  whole would make any picture late or later still, or bump one. Its chart is of the time around its
+  first row.
 - The message after a save gives how many were added, updated and unchanged. The log gets one entry
   with those counts and the broken promises, or none if nothing was added or updated.
 
