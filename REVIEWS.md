@@ -54,3 +54,43 @@ I planted three slips together in a copy, and every claim was still proved. READ
 - Reading a plan left out the pictures that are already on board. The store's own check for room reads it in the same way.
 - A pasted row was matched by a start that was 30 minutes off.
 - A report was checked at the typed amount, and saved as 0 GB.
+
+## 8 January 2027, a second review, of 89b4eef
+
+The code is the same as above, so those four bugs are still open. This review looked at what that one didn't: forms that are left and come back, a table from one day to the next, accounts, upgrades and phones. It found three more bugs, all in the page. Times and sizes are as above.
+
+### Bugs, worst first
+
+**1. A form comes back with a different time, and doesn't say so.**
+- Input: at 09:58 a planner opens "Add a picture", where "Taken at" is 11:00, and leaves that as it is. They enter Oats, 5 GB, promised by 23:00. They click Contacts to check something, press Back at 10:01, and click "Add to the plan".
+- Right: Oats is planned for 11:00, or the page says that the time has changed. Everything else comes back as they left it, so they have no reason to read it again.
+- Seen: "Taken at" is now 12:00, with no message, and Oats is saved for 12:00. A reload does the same, and so does "Add a contact", where Svalbard at 11:00 was saved for 12:00. A form that stays on the screen keeps its time. Seen in scenes.
+
+**2. Contacts are left out of a table, with no sign that there are more.**
+- Input: 1 March has 26 contacts, and 2 March has 15. On 1 March, set the contacts' "Rows per page" to 10, and click "Next day".
+- Right: all 15 are listed, or there's a way to the next page.
+- Seen: the first 10 are listed, with no count, no pages and no "Rows per page", so the list looks whole. A reload brings back the other five. "Contacts to come" does it by itself while it's open: when the first of 26 ends, it shows 10 of the 25. Seen in scenes, and the first case in Chromium too.
+
+**3. A long name with no spaces breaks the layout.**
+- Input: a picture named `S2A_MSIL1C_20270109T101031_N0511_R022_T32UQD_20270109T122250`, which is the 60 characters that are allowed.
+- Right: the name wraps, as it does in a forecast's list.
+- Seen: on a phone that's 390 pixels wide, the picture's page is 839 wide and its form is 862. Nothing is lost, so this is slight. Seen in Chromium.
+
+### For the owner to decide
+
+The rules allow each of these. I tried each, and each could hurt someone.
+
+1. **After an upgrade, a report that all went well can lose a delivered picture.** On the release of 2e20ed1, Wheat was 250 GB and was delivered, and the capacity was then lowered to 200 GB. After upgrading, I reported the full amount for an earlier contact that had nothing to send. With the tick, Wheat became "Not recorded". Raising the capacity didn't let a correction put it back. README.md says only that such a day "may be drawn overfilled".
+2. **A removed lead can come back by their own invitation.** Ann, a lead, invited a second address as a lead, and was then disabled. The link still worked, and gave a lead's account. Whoever disables a lead has to withdraw that lead's invitations too, and People doesn't say who sent each.
+3. **The log can't tell two people with one name apart.** Every lead that ADMIN_EMAIL adds is called "Admin", and no screen renames someone who has joined. With two of them, the entries of both read "Admin".
+4. **A day's totals leave out its worst failures.** A report left one of a day's four pictures not recorded, and bumped another. The day said "On time 1 of 2", and neither picture was on it. A picture that a report shows to have been delivered late isn't in "At risk", so nothing draws its desk's attention to it.
+5. **A station that looks the same can count twice.** "Punta Arenas" was saved. A row six minutes later, with a no-break space or two spaces in that name, was forecast as a second contact beside it.
+
+### What I tried, and found right
+
+- Accounts, on the built server: two leads demoting each other at once, 20 times, which always left one. Inviting a member again, the link of a disabled or withdrawn invitation, ADMIN_EMAIL set to a member's or an invited address, no mail settings, and DATA_THERE with no data.
+- Data from 2e20ed1 opens with its pictures, contacts and log. That release then refuses to start on the newer data, and leaves it whole.
+- In scenes: someone's role is changed, or they're disabled, with a form open. Two planners change one picture. A picture is bumped or withdrawn while its form is open. A reload with a pasted list or a report typed in. Bad dates, ids and cursors in the address, and "1,200" and "250,5" in English and German browsers.
+- In Chromium: typing a day key by key, a time that the device's zone skips, Back after signing out, and nine screens at a phone's width.
+- An 8,000 GB recorder with 8,925 pictures, about 1,000 of them on board at once. The day, a picture's page and its form each drew in under a second.
+- I couldn't try a backup, since `stet deploy docker` doesn't run with this copy of the toolchain.
