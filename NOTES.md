@@ -1,8 +1,7 @@
 # Notes
 
 ## Open questions
-- Should a pasted row whose time has passed be let through if it's just the same as its contact? For
-  now it's refused, like any row in the past, so the passes that have begun have to be cut from a list.
+None.
 
 ## Rules that always hold
 
@@ -88,6 +87,7 @@
   station. If all three are the same already, it's *unchanged*. A row with no match is added, and a
   contact that no row matches stays as it is.
 - If two rows match the same contact, the list is refused at the second.
+- A row whose time has passed is refused, even if it's the same as its contact.
 - A row that matches a contact that has begun is refused, by rule 7, and isn't added beside it.
 - Overlaps are judged on the contacts as the whole list would leave them. The refusal names the row
   that overlaps, or the second if two rows do, even if that one is unchanged.
