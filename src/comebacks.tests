@@ -1,6 +1,8 @@
 // A form that suggests a time is typed in, left, and come back to.
 import test_tabs { BrowserTab, css }
-import server/scenarios { TestClient }
+import server/scenarios { TestClient, wait }
+import ../share/utc { UtcTime }
+import ./account { signed_in }
 import ./contacts
 import ./crew { at, member }
 import ./days
@@ -66,4 +68,72 @@ test "a contact comes back from a reload with its time, whether that was suggest
     expect gus.send(Server.contacts.coming()).contacts.map(it => "{it.station} {when(it.starts)}")
       == ["Svalbard {clock}"]
   })
+}
+
+// ## Any way of leaving, at any time
+
+// Each form that suggests a time.
+table Form | address: Str    | name: Str        | time: Str        | cancel: Str {
+  picture  | "/pictures/new" | "Name"           | "Taken at (UTC)" | "Cancel"
+  contact  | "/contacts/new" | "Ground station" | "Starts (UTC)"   | "Go back"
+}
+
+type Typing = nothing | name | time_and_name
+type Trip = stay | back | reload | second_tab | new_visit | closed_tab | cancel
+type Round { typing: Typing, trip: Trip, is_next_hour: Bool }
+
+test "a form that has what was typed has the time that it showed, and an empty one suggests afresh" (
+  form: Form,
+  rounds: [Round; 5],
+) {
+  set_time_limit(5m)
+  play(() => {
+    lead = signed_in("admin")
+    wait_until("09:58")
+    var tab = lead.open_tab(form.address)
+    for round in rounds {
+      if round.typing is :time_and_name { tab.type(form.time, "2027-03-02T15:00") }
+      if round.typing is not :nothing { tab.type(form.name, "Oats") }
+      (name, time) = (tab.value(form.name), tab.value(form.time))
+      tab = after_trip(lead, tab, form, round)
+
+      if round.trip is :stay | :back | :reload | :second_tab { expect tab.value(form.name) == name }
+      if round.trip is :cancel { expect tab.value(form.name) == "" }
+      hour_after_next = UtcTime { minute: (Clock.now().seconds() / 3600 + 2) * 60 }
+      expect tab.value(form.time)
+        == if tab.value(form.name) == "" { "{hour_after_next}" } else { time }
+    }
+  })
+}
+
+// Returns the tab that has the form afterward.
+fn after_trip(user: TestClient, tab: BrowserTab, form: Form, round: Round) -> BrowserTab {
+  match round.trip {
+    :back | :new_visit => tab.click("Activity")
+    :cancel => tab.click(form.cancel)
+    :closed_tab => tab.close()
+    :stay | :reload | :second_tab => {}
+  }
+
+  // A hidden tab doesn't poll, which makes the hour quick to simulate.
+  if round.trip is not :closed_tab { tab.hide() }
+  wait(if round.is_next_hour { 1h } else { 5s })
+  if round.trip is not :closed_tab { tab.show() }
+
+  match round.trip {
+    :stay => {}
+    :back | :cancel => tab.back()
+    :reload => tab.reload()
+    :new_visit => tab.visit(form.address)
+    :closed_tab => return user.open_tab(form.address)
+    :second_tab => {
+      other = user.open_tab(form.address)
+      other.type(form.name, "Rye")
+      other.click(form.cancel)
+      other.close()
+      tab.reload()
+    }
+  }
+
+  tab
 }
