@@ -38,6 +38,7 @@ None.
     a report says never arrived.
 13. A pasted list of contacts is saved whole, or not at all.
 14. Pasting the same list a second time changes nothing.
+15. A suggested time never changes by itself once its form has been typed in.
 
 ## Other rules
 - All times are UTC, in whole minutes, and any seconds are dropped. The current minute counts as past.
@@ -76,6 +77,9 @@ None.
   bumped one that's planned again.
 - A withdrawal is stopped if the picture has been changed, bumped, left not recorded or planned again
   since it was shown.
+- An empty form for a picture or a contact suggests the hour after next, or noon if it's for a later
+  day. One that comes back with what was typed has the time that it showed, and if that has passed,
+  it's refused like any past time.
 - A search of the pictures doesn't look at their times.
 - The count beside "At risk" is of a planner's own desk, and for anyone else of every desk.
 

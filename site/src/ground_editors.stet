@@ -10,20 +10,25 @@ import ../../src/ground { Proposal }
 import ../../src/impact { Delay }
 import ./ground_forecast { GroundForecast }
 import ./layout { Field, Shell }
+import ./suggestions { suggesting }
 
 view NewContact() at "/contacts/new" in Shell {
   live suggested_time = await Server.contacts.suggested_time()
+  live suggestion = suggesting("new-contact", @suggested_time)
   var accepted = List<Delay>()
-  var draft = Draft<ContactEntry>.blank().preset((edit new) => new.starts.set(@suggested_time))
+  var draft = Draft<ContactEntry>.blank().preset((edit new) => new.starts.set(@suggestion.time))
 
   <title>"Add a contact"</title>
   <h1>"Add a contact"</h1>
   <form
+    id="new-contact"
     class="planner"
     edits={edit @draft}
-    key={1}
+    key={@suggestion.time.minute}
+    on.input={@suggestion.hold()}
     on.submit={
       await Server.contacts.add(form)
+      @suggestion.forget()
       finish("The contact has been added.")
     }
   >
@@ -31,6 +36,7 @@ view NewContact() at "/contacts/new" in Shell {
     <GroundForecast
       proposal={@draft.value().map(entry => Proposal.put(none, entry))}
       accepted={edit @accepted}
+      on.cancel={@suggestion.forget()}
     >
       <button class="primary">"Add to the plan"</button>
     </GroundForecast>

@@ -9,7 +9,12 @@ import ./impact_view { ImpactView, PutBackList }
 import ./recorder_chart { RecorderChart }
 
 // This goes inside a form. `children` is the button that saves it.
-pub view GroundForecast(proposal: Proposal?, edit accepted: List<Delay>, children: view()) {
+pub view GroundForecast(
+  proposal: Proposal?,
+  edit accepted: List<Delay>,
+  children: view(),
+  on.cancel,
+) {
   live latest = Server.ground.forecast(proposal)
   live kept = calls.keep_previous(@latest)
 
@@ -29,7 +34,16 @@ pub view GroundForecast(proposal: Proposal?, edit accepted: List<Delay>, childre
     }
     <footer class="row">
       children()
-      <button type="button" class="ghost" on.click={router.push("/contacts")}>"Go back"</button>
+      <button
+        type="button"
+        class="ghost"
+        on.click={
+          on.cancel()
+          router.push("/contacts")
+        }
+      >
+        "Go back"
+      </button>
     </footer>
   </div>
 }

@@ -9,33 +9,46 @@ import ../../src/journeys
 import ../../src/pictures { PictureEntry }
 import ./layout { Shell }
 import ./picture_form { PicturePlanner, forecasting }
+import ./suggestions { suggesting }
 
 view NewPicture(date: time.Date? = none) at "/pictures/new" in Shell {
   live choices = await Server.pictures.choices(date)
+  live suggestion = suggesting("new-picture", @choices.suggested_time)
   var accepted = List<Delay>()
   var draft = Draft<PictureEntry>.blank().preset((edit new) => {
     new.desk.set(@choices.desks[0])
-    new.taken.set(@choices.suggested_time)
+    new.taken.set(@suggestion.time)
   })
 
   live outlook = forecasting(none, @draft)
 
   fn add(entry: PictureEntry) {
     _ = await Server.pictures.add(@accepted, @outlook.shown_fate, entry)
+    @suggestion.forget()
     toasts.show("“{entry.title}” is in the plan.", kind: :success)
     router.push("/?date={utc.day_of(entry.taken.minute)}")
   }
 
   <title>"Add a picture"</title>
   <h1>"Add a picture"</h1>
-  <form class="planner" edits={edit @draft} key={1} on.submit={await add(form)}>
+  <form
+    id="new-picture"
+    class="planner"
+    edits={edit @draft}
+    key={@suggestion.time.minute}
+    on.input={@suggestion.hold()}
+    on.submit={await add(form)}
+  >
     <PicturePlanner
       outlook={@outlook}
       desks={@choices.desks}
       draft={edit @draft}
       accepted={edit @accepted}
       save_label="Add to the plan"
-      on.cancel={router.push("/")}
+      on.cancel={
+        @suggestion.forget()
+        router.push("/")
+      }
     />
   </form>
 }
