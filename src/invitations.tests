@@ -1,4 +1,6 @@
 // What becomes of a lead's invitations when they stop being a lead.
+import random
+import tasks
 import server/scenarios { TestClient, anonymous, checkpoint, kill, start }
 import ./account { mailed_code, signed_in }
 import ./main { play }
@@ -73,5 +75,79 @@ test "making a lead a lead, or enabling one, withdraws nothing" {
     first.send(Server.people.set_role(second_id, :lead))
     first.send(Server.people.set_disabled(second_id, false))
     expect accept(ann)
+  })
+}
+
+test "a lead who is removed as they invite someone leaves no invitation behind" {
+  play(() => {
+    (first, (second, second_id)) = (signed_in("admin"), invited("lee", :lead))
+    removal =
+      each(Server.people.set_disabled(second_id, true), Server.people.set_role(second_id, :flood))
+    inviting = Server.people.invite("ann", "ann@example.com", :lead)
+    simulate(only: [], () => {
+      replies = tasks.map_index(2, i => if i == 0 {
+        second.post_call(inviting)
+      } else {
+        first.post_call(removal)
+      })
+
+      expect replies[0].status() < 500 and replies[1].status() < 300
+    })
+
+    expect names_listed(first) == ["admin", "lee"]
+  })
+}
+
+// ## Any changes, in any order
+
+// Someone as a plain list has them. They have a `link` until they accept, and `sender` sent it.
+data Account { name: Text, role: Role, is_disabled: Bool = false, link: Text?, sender: Text = "" }
+
+fn Account.can_lead(self) -> Bool { @role is :lead and not @is_disabled and @link is none }
+
+test "a link works just while whoever sent it last has stayed a lead" (seed: u32) {
+  set_time_limit(5m)
+  play(() => {
+    var dice = random.new(seed), ended_links = List<Text>()
+    var accounts = ["admin", "ann", "bo"].map(name => Account { name, role: :lead, link: none })
+    for name in ["ann", "bo"] { _ = invited(name, :lead) }
+
+    for _ in 0..30 {
+      leads = accounts.filter(it => it.can_lead()).map(it => it.name)
+      (actor, name) =
+        (leads[dice.below(leads.size)], ["ann", "bo", "cy", "di", "ed"][dice.below(5)])
+      (lead, role) = (signed_in(actor), [Role.lead, Role.lead, Role.flood][dice.below(3)])
+      if name == actor { continue }
+
+      place = accounts.find_where(it => it.name == name) else {
+        accounts.push(Account { name, role, link: invite(lead, name, role), sender: actor })
+        continue
+      }
+
+      edit account = accounts[place]
+      match dice.below(6) {
+        0 | 1 => {
+          lead.send(Server.people.set_role(id_of(lead, name), role))
+          account.role = role
+        }
+        2 | 3 => if account.link is none {
+          account.is_disabled = not account.is_disabled
+          lead.send(Server.people.set_disabled(id_of(lead, name), account.is_disabled))
+        }
+        4 => if account.link is some(link) {
+          ended_links.push(link)
+          account = Account { name, role, link: invite(lead, name, role), sender: actor }
+        }
+        else => if account.link.take() is some(link) { expect accept(link) }
+      }
+
+      removed = accounts.filter(it => not it.can_lead()).map(it => it.name)
+      ended_links.extend(accounts.filter(it => removed.has(it.sender)).filter_map(it => it.link))
+      accounts.retain(it => it.link is none or not removed.has(it.sender))
+      expect names_listed(lead) == accounts.map(it => it.name).sorted()
+    }
+
+    for link in ended_links { expect not accept(link) }
+    for link in accounts.filter_map(it => it.link) { expect accept(link) }
   })
 }

@@ -17,6 +17,7 @@ pub State is saved_state.Stored {
     // A new table won't compile until it's listed here, which is a reminder to give it rules.
     State {
       names,
+      inviters,
       log,
       contacts: _,
       pictures: _,
@@ -33,6 +34,10 @@ pub State is saved_state.Stored {
 
     is_own_name = names.all_changes(before.names, (id, _, _) => id == tx.user_id)
     tx.guard_rule("only a lead can set someone else's name", is_own_name or role is :lead)
+
+    // This goes through them all, since `before` doesn't say whose account has changed.
+    is_from_leads = inviters.all().values().all(id => is_lead(tx.members.get(id)))
+    tx.guard_rule("an invitation ends when its sender stops being a lead", is_from_leads)
 
     is_own_desk = keeps_to_own_desk(before, after, role)
     kept_desks = tx.keeps_rule("only its desk or a lead changes a picture", is_own_desk)
@@ -75,6 +80,10 @@ pub State is saved_state.Stored {
 
     proved require if before.is_valid() and checks.have_passed() { after.is_valid() }
   }
+}
+
+fn is_lead(account: members.Member?) -> Bool {
+  account is some(member) and member.role == Role.lead.rank and not member.disabled
 }
 
 fn is_same_plan(before: State, after: State) -> Bool {

@@ -23,6 +23,9 @@ import ./rows { Contact, LogEntry, Picture, UserName, Volume, max_contact_minute
 pub type State {
   // By user id. Show these to others, and not email addresses.
   pub names: store.Table<Text, UserName> = store.Table(),
+  // The id of the lead who last sent each invitation that hasn't been accepted, by the invitee's
+  // id.
+  pub inviters: store.Table<Text, Text> = store.Table(),
   contacts: store.Table<Text, Contact, store.InMemory, ContactIndexes> = store.Table(),
   pictures: store.Table<Text, Picture, store.InMemory, PictureIndexes> = store.Table(),
   first_capacity: Volume = 300,  // It stands for all time before the first of `capacities`.

@@ -45,6 +45,13 @@ test "only a lead can set someone else's name" {
   expect is_allowed(:lead, db => db.names.put("bo", "Bo"))
 }
 
+test "no invitation is kept whose sender isn't a lead" (role: Role, is_disabled: Bool) {
+  expect not is_allowed(:lead, db => db.inviters.put("bo", "gone"))
+
+  sender = members.Member { id: "lee", name: "lee", role: role.rank, disabled: is_disabled }
+  expect is_lead(sender) == (role is :lead and not is_disabled)
+}
+
 test "only the coordinator or a lead changes a contact" (role: Role) {
   may = role is :coordinator | :lead
   expect is_allowed(role, db => db.put_contact(contact("new", 300))) == may
