@@ -39,6 +39,7 @@ None.
 13. A pasted list of contacts is saved whole, or not at all.
 14. Pasting the same list a second time changes nothing.
 15. A suggested time never changes by itself once its form has been typed in.
+16. An invitation stops working when its sender stops being a lead.
 
 ## Other rules
 - All times are UTC, in whole minutes, and any seconds are dropped. The current minute counts as past.
@@ -82,6 +83,12 @@ None.
   it's refused like any past time.
 - A search of the pictures doesn't look at their times.
 - The count beside "At risk" is of a planner's own desk, and for anyone else of every desk.
+
+### Invitations
+- An invitation is from whoever sent it last. Changing its role doesn't change whom it's from.
+- Disabling a lead, or giving them another role, withdraws every invitation of theirs that hasn't
+  been accepted, whatever its role. Restoring the lead doesn't bring it back, and its address can be
+  invited afresh.
 
 ### Pasted lists
 - A row *matches* a contact that was saved before the paste if their stations are the same and their

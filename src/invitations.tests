@@ -1,6 +1,7 @@
 // What becomes of a lead's invitations when they stop being a lead.
 import random
 import tasks
+import test_tabs { css }
 import server/scenarios { TestClient, anonymous, checkpoint, kill, start }
 import ./account { mailed_code, signed_in }
 import ./main { play }
@@ -75,6 +76,24 @@ test "making a lead a lead, or enabling one, withdraws nothing" {
     first.send(Server.people.set_role(second_id, :lead))
     first.send(Server.people.set_disabled(second_id, false))
     expect accept(ann)
+  })
+}
+
+test "People says what removing a lead does, and drops their invitations" with test_tabs {
+  play(() => {
+    (second, _) = invited("lee", :lead)
+    for name in ["ann", "bo"] { _ = invite(second, name, :lead) }
+
+    tab = signed_in("admin").open_tab("/people")
+    expect tab.has_text(
+      css("main"),
+      "withdraws every invitation of theirs that hasn't been accepted",
+    )
+    tab.click("Change bo@example.com")
+    tab.click("Disable account")  // That doesn't save it for later.
+    tab.click("Change lee@example.com")
+    tab.click(each("Disable account", "Observer"))
+    expect tab.texts(css(".people small")) == ["admin@example.com", "lee@example.com"]
   })
 }
 

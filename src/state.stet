@@ -23,8 +23,7 @@ import ./rows { Contact, LogEntry, Picture, UserName, Volume, max_contact_minute
 pub type State {
   // By user id. Show these to others, and not email addresses.
   pub names: store.Table<Text, UserName> = store.Table(),
-  // The id of the lead who last sent each invitation that hasn't been accepted, by the invitee's
-  // id.
+  // By invitee's id, until they accept: the id of the lead who last sent their invitation.
   pub inviters: store.Table<Text, Text> = store.Table(),
   contacts: store.Table<Text, Contact, store.InMemory, ContactIndexes> = store.Table(),
   pictures: store.Table<Text, Picture, store.InMemory, PictureIndexes> = store.Table(),

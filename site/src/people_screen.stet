@@ -84,6 +84,9 @@ view InviteForm() {
       </select>
     </label>
     <p class="muted">"A mission lead can demote or disable any other lead, including you."</p>
+    <p class="muted">
+      "Disabling a lead, or giving them another role, withdraws every invitation of theirs that hasn't been accepted."
+    </p>
     <button class="primary">"Invite"</button>
   </form>
 }
