@@ -1,9 +1,11 @@
 // Someone else reports on a contact while its form is open.
 import test_tabs { BrowserTab, css }
 import server/scenarios { wait }
+import ../share/sizes { Gigabytes }
 import ./main { play }
 import ./report_scenes { Scene, one_picture, wait_until }
 import ./rows { Received }
+import ./ground
 
 with scenarios, test_tabs
 
@@ -56,4 +58,94 @@ test "so do two that leave the amount as it was, but not on a form that's opened
     later.click("Save")
     expect scene.logged() == ["{kiruna} 70 GB, in place of 60 GB"]
   })
+}
+
+// ## Any steps, in any order
+
+// None of these makes Wheat late, so none needs a tick for that.
+type Amount = Int where 60 <= it <= 62
+
+type Step =
+  | enter(Amount)
+  | save
+  | tick
+  | report(Amount)
+  | report_and_undo
+  | report_unheard(Amount)  // It's made while a save is on its way.
+  | report_while_away(Amount)
+  | reload
+
+// `is_told` says that they've chosen to replace any report that's newer than the form.
+type Trial { scene: Scene, tab: BrowserTab, standing: Amount = 60, is_told: Bool = true }
+
+test "a save replaces a report just if that's older than the form, or was chosen to be replaced" (
+  steps: [Step; 8],
+) {
+  set_time_limit(5m)
+  play(() => {
+    scene = one_picture()
+    wait_until("11:30")
+    lead_reports(scene, 60)
+    var trial = Trial { scene, tab: open_form(scene) }
+    for step in steps { trial.take_step(step) }
+    trial.take_step(:enter(61))
+    trial.take_step(:save)
+  })
+}
+
+fn Trial.take_step(edit self, step: Step) {
+  wait(2s)
+  match step {
+    :enter(amount) => @tab.type("Received (GB)", "{amount}")
+    :save => @save(none)
+    :tick => if not @is_told {
+      expect @tab.has_text(css(".newer"), "There's a newer report, of {@standing} GB.")
+      @tab.click("Replace it")
+      @is_told = true
+    }
+    :report(amount) => @hear(amount)
+    :report_and_undo => for amount in [if @standing == 60 { 61 } else { 60 }, @standing] {
+      @hear(amount)
+    }
+    :report_unheard(amount) => @save(amount)
+    :report_while_away(amount) => {
+      @tab.click("Activity")
+      @hear(amount)
+      @tab.back()
+      @note_if_new()
+    }
+    :reload => {
+      @tab.reload()
+      @note_if_new()
+    }
+  }
+}
+
+fn Trial.hear(edit self, amount: Amount) {
+  lead_reports(@scene, Gigabytes.units(amount * 10))
+  if amount != @standing { (@standing, @is_told) = (amount, false) }
+}
+
+// A form that comes back with what was typed is the same form. One that shows the saved amount,
+// which is "60.0" and never "60", has been opened afresh.
+fn Trial.note_if_new(edit self) {
+  if @tab.value("Received (GB)") == "{@standing}.0" { @is_told = true }
+}
+
+fn Trial.save(edit self, overtaking: Amount?) {
+  typed = Gigabytes.read(@tab.value("Received (GB)")) else panic("it's never blank")
+  if overtaking is not none { @tab.set_network(:late_request(2s), optional: true) }
+  @tab.click("Save")
+  if overtaking is some(amount) { @hear(amount) }
+  wait(5s)
+  @tab.set_network(:ok)
+
+  if @is_told {
+    @standing = Amount.of(typed.units / 10) else panic("it's one of the amounts")
+  }
+
+  saved = @scene.gus.send(Server.ground.reportable(@scene.ids["Kiruna"])).entry
+  expect saved.received == Gigabytes.units(@standing * 10)
+  expect (@tab.address() == "/contacts") == @is_told
+  if @is_told { @tab.click("Report on Kiruna, 1 Mar 11:00") }
 }
