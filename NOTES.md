@@ -40,6 +40,7 @@ None.
 14. Pasting the same list a second time changes nothing.
 15. A suggested time never changes by itself once its form has been typed in.
 16. An invitation stops working when its sender stops being a lead.
+17. Nobody replaces a report that was made since they opened the form without having been told of it.
 
 ## Other rules
 - All times are UTC, in whole minutes, and any seconds are dropped. The current minute counts as past.
@@ -132,8 +133,11 @@ None.
   one that was shown as delivered. A tick for a bump doesn't cover the picture once its time has passed.
 - The form names the pictures that would be put back, with when each arrives. They need no tick and
   aren't logged as broken promises, even if they're late.
-- A report is stopped if someone else has reported on that contact since its form was opened, even if
-  the amount is back to what it was.
+- A report is stopped if someone else has reported on that contact since its form was opened, whether
+  or not anything had been typed, and even if the amount is back to what it was. The form says that
+  there's a newer report, gives its amount, and has a tick to replace it, which covers only that one.
+- A report's form that's reloaded, or come back to, after a newer report starts afresh from that
+  report. What had been typed is only quoted in a notice.
 - The log gives a report's contact, its amount, any amount that it replaces, the pictures put back
   and the broken promises.
 - "Recent contacts" lists those that can still be reported, newest first. There and on its day, a

@@ -36,6 +36,7 @@ test "a report that's made before anything is typed stops the save, until it's c
     tab.click("Save")
     expect scene.logged() == ["{kiruna} 60 GB, in place of 25 GB"]
     expect scene.status("Wheat") == "Delivered 11:06" and tab.address() == "/contacts"
+    expect not tab.is_visible(css("#notices"))
   })
 }
 
@@ -57,6 +58,39 @@ test "so do two that leave the amount as it was, but not on a form that's opened
     later.type("Received (GB)", "70")
     later.click("Save")
     expect scene.logged() == ["{kiruna} 70 GB, in place of 60 GB"]
+  })
+}
+
+test "the choice to replace a report doesn't cover the next one" {
+  play(() => {
+    scene = one_picture()
+    wait_until("11:30")
+    tab = open_form(scene)
+    tab.type("Received (GB)", "70")
+    for amount in [80, 90] {
+      lead_reports(scene, Gigabytes.units(amount * 10))
+      wait(5s)
+      tab.click("Save")
+      expect scene.logged()[0].starts_with("{kiruna} {amount} GB")
+      expect tab.has_text(css(".newer"), "of {amount} GB") and not tab.is_checked("Replace it")
+      tab.click("Replace it")
+    }
+
+    tab.click("Save")
+    expect scene.logged() == ["{kiruna} 70 GB, in place of 90 GB"]
+  })
+}
+
+test "someone's own report isn't called a newer one, while the next screen is on its way" {
+  play(() => {
+    scene = one_picture()
+    wait_until("11:30")
+    tab = open_form(scene)
+    tab.type("Received (GB)", "70")
+    tab.set_network(:late_reply(3s), only: "coming")
+    tab.click("Save")
+    expect tab.is_visible("Received (GB)") and scene.logged() == ["{kiruna} 70 GB"]
+    expect not tab.is_visible(css(".newer"))
   })
 }
 

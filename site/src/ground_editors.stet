@@ -1,12 +1,12 @@
 // The screens on which the coordinator changes the contacts and the recorder.
-import calls
+import calls { Edit }
 import editing { Draft }
 import router
 import widgets/toasts
 import ../../share/sizes { gb }
 import ../../share/utc
 import ../../src/contacts { ContactEntry }
-import ../../src/ground { Proposal }
+import ../../src/ground { Proposal, ReportEntry }
 import ../../src/impact { Delay }
 import ./ground_forecast { GroundForecast }
 import ./layout { Field, Shell }
@@ -97,18 +97,31 @@ view CancelContact(id: Text) at "/contacts/{id}/cancel" in Shell {
 view ReportContact(id: Text) at "/contacts/{id}/report" in Shell {
   live saved = await Server.ground.reportable(id)
   var accepted = List<Delay>()
-  var draft = Draft.of(@saved.entry)
+
+  // The form doesn't follow the saved report, or it would take in a colleague's unnoticed. A save
+  // names the report that it replaces, and the server refuses it if that's not the latest.
+  var opened = @saved.entry
+  var replaced = @saved.entry
+
+  // allow(unchecked-edit): `save` makes the Edit, from `replaced`
+  var draft = Draft.of(@opened)
+  var is_saved = false
+  live newer = if @saved.entry == @opened or @is_saved { none } else { @saved.entry.received }
+
+  fn save(entry: ReportEntry) {
+    await Server.ground.report(id, @accepted, Edit.of(@replaced, entry))
+    @is_saved = true
+    finish("The report has been saved.")
+  }
 
   <title>"Report on a contact"</title>
   <h1>"Report on the {@saved.contact.station} contact"</h1>
   <form
     class="planner"
     edits={edit @draft}
-    key={id}
-    on.submit={
-      await Server.ground.report(id, @accepted, form)
-      finish("The report has been saved.")
-    }
+    // Typing that comes back after a newer report is then quoted, and not put in the field.
+    key={"{id} {@opened.count}"}
+    on.submit={await save(form)}
   >
     <div class="card stack">
       ContactEntry { starts, minutes, rate, .. } = @saved.contact
@@ -121,6 +134,21 @@ view ReportContact(id: Text) at "/contacts/{id}/report" in Shell {
         required
         autofocus
       />
+      if @newer is some(amount) {
+        <div class="newer stack">
+          <p class="alert warning" role="alert">"There's a newer report, of {gb(amount)}."</p>
+          <label>
+            <input
+              type="checkbox"
+              required
+              data-never-store=""
+              checked={@replaced == @saved.entry}
+              on.change={@replaced = if checked { @saved.entry } else { @opened }}
+            />
+            "Replace it"
+          </label>
+        </div>
+      }
       <p class="muted">
         "Enter 0 if it failed. What it didn't send stays on board. A later picture that then finds no room is bumped, or is not recorded if its time has passed."
       </p>
