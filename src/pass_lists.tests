@@ -290,6 +290,34 @@ test "a list shifts 89 days of contacts, which read the same after a restart" {
   })
 }
 
+test "a row updates its contact whichever i it has, and whatever spaces" {
+  play(() => {
+    saved = [
+      pass("Şanlıurfa", "11:00", minutes: 5),
+      pass("İzmir", "12:00", minutes: 5),
+      pass("Punta Arenas", "13:00", minutes: 5),
+      pass("Punta Arenas", "15:00", minutes: 5),
+      pass("Tromsø", "19:00", minutes: 5),
+    ]
+    shifted = [
+      pass("ŞANLIURFA", "11:06", minutes: 5),
+      pass("izmir", "12:06", minutes: 5),
+      pass("Punta\u{a0}Arenas", "13:06", minutes: 5),
+      pass("Punta  Arenas", "15:06", minutes: 5),
+      pass("TROMSØ", "19:06", minutes: 5),
+    ]
+    scene = Scene(saved, [])
+    expect paste(scene, shifted) == "0 added, 5 updated, 0 unchanged"
+    expect schedule(scene) == [
+      "Şanlıurfa 11:06", "İzmir 12:06", "Punta Arenas 13:06", "Punta Arenas 15:06", "Tromsø 19:06",
+    ]
+    expect paste(scene, shifted) == "0 added, 0 updated, 5 unchanged"
+
+    others = [pass("PuntaArenas", "13:12", minutes: 5), pass("Tromso", "19:12", minutes: 5)]
+    expect paste(scene, others) == "2 added, 0 updated, 0 unchanged"
+  })
+}
+
 // mission.tests gives each contact a station of its own. Here a few stations share two hours.
 test "crowded lists are matched as in the plain mission, and are safe to paste twice" (seed: u32) {
   set_time_limit(5m)
