@@ -324,12 +324,13 @@ test "crowded lists are matched as in the plain mission, and are safe to paste t
   play(() => {
     scene = Scene([], [])
     var model = Mission { now: at("09:00").minute, capacities: [] }, dice = random.new(seed)
+    stations: List<Station> = ["Kiruna", "KIRUNA", "KİRUNA", "kıruna", "Troll 1", "Troll \u{a0}1"]
     for step in 0..40 {
       model.now += 1
       wait(1m)
       listed = List.filled_by(1 + dice.below(3), i => Contact {
         id: "{step}.{i}",
-        station: ["Kiruna", "KIRUNA", "Troll"][dice.below(3)],
+        station: stations[dice.below(stations.size)],
         starts: model.now + dice.below(80),
         minutes: [1, 2, 5][dice.below(3)],
         rate: 10,

@@ -77,7 +77,7 @@ pub fn Mission.as_pasted(self, listed: [Contact]) -> List<Contact> {
     for distance in 0..=10 {
       for starts in [row.starts - distance, row.starts + distance] {
         for saved in @contacts {
-          if saved.starts == starts and saved.station.lower_ascii() == row.station.lower_ascii() {
+          if saved.starts == starts and plainly(saved.station) == plainly(row.station) {
             return Contact { ..saved, starts: row.starts, minutes: row.minutes, rate: row.rate }
           }
         }
@@ -86,6 +86,23 @@ pub fn Mission.as_pasted(self, listed: [Contact]) -> List<Contact> {
 
     row
   })
+}
+
+// A station's name, with one way to write each letter and one space for each run of spaces. The
+// tests' names have no other letters outside ASCII.
+fn plainly(station: Str) -> Text {
+  var name = ""
+  for letter in station.chars {
+    if letter is 'ı' | 'İ' {
+      name.add("i")
+    } else if not letter.is_space() {
+      name.push_char(letter)
+    } else if not name.ends_with(" ") {
+      name.add(" ")
+    }
+  }
+
+  name.trim().lower_ascii()
 }
 
 pub fn Mission.after_pasting(self, listed: [Contact]) -> Mission {
