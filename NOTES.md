@@ -95,6 +95,7 @@ None.
 - A row *matches* a contact that was saved before the paste if their stations are the same and their
   starts are at most 10 minutes apart. If two qualify, it's the nearer, or on a tie the earlier.
   Stations are compared ignoring case, any spaces around them, and how an accent was typed.
+  The letters i, I, ı and İ are one letter, and any run of spaces, of any kind, is one space.
 - A matched contact takes the row's start, minutes and rate, and keeps its own spelling of the
   station. If all three are the same already, it's *unchanged*. A row with no match is added, and a
   contact that no row matches stays as it is.

@@ -30,14 +30,30 @@ pub fn contact_for(contacts: [Contact], station: Str, starts: Minute) -> Contact
     (first <= i < end) == (starts - 10 <= it.starts <= starts + 10)
   }
 
-  name = unicode.name_key(station)
+  name = station_key(station)
   contacts[first..end]
-    .filter(it => unicode.name_key(it.station) == name)
+    .filter(it => station_key(it.station) == name)
     .min_by(it => ((it.starts - starts).abs(), it.starts))
 }
 
+// Two names are of one station if they have the same key. Beyond what `name_key` ignores, any run
+// of spaces is one space, and Turkish's i, I, ı and İ are one letter.
+fn station_key(station: Str) -> Text {
+  // This has each accent after its letter, so İ is an i and then a dot.
+  decomposed = unicode.nfd(unicode.name_key(station))
+  var key = ""
+  for letter in unicode.words(decomposed).join(" ").chars {
+    if letter == dot_above and key.ends_with("i") { continue }
+    key.push_char(if letter == 'ı' { 'i' } else { letter })
+  }
+
+  key
+}
+
+const dot_above = '\u{307}'
+
 spec fn qualifies(contact: Contact, station: Str, starts: Minute) -> Bool {
-  unicode.name_key(contact.station) == unicode.name_key(station)
+  station_key(contact.station) == station_key(station)
     and starts - 10 <= contact.starts <= starts + 10
 }
 
