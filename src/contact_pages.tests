@@ -1,7 +1,8 @@
 // A table of contacts lists them all, or leads to the rest.
 import test_tabs { BrowserTab, css }
 import server/scenarios { TestClient }
-import ./crew { member, rows_of }
+import ../share/utc
+import ./crew { at, member, rows_of }
 import ./main { play }
 import ./pass_lists
 import ./report_scenes { wait_until }
@@ -55,4 +56,50 @@ test "the contacts to come can all be reached, once the first of 26 has ended" {
     wait_until("10:12")
     expect reachable(tab) == stations(1, 26)[1..]
   })
+}
+
+type Listing = day | coming | recent
+
+// Each look leaves the table on its last page, which the next size may not have.
+test "every table leads to all of its contacts as it shrinks, at any size of page" {
+  set_time_limit(5m)
+  play(() => {
+    (gus, listing) = (member("gus", :coordinator), each(Listing.day, :coming, :recent))
+    sizes: List<Size> = [26, 25, 20, 11, 10, 1]
+    add_contacts(gus, 1, 27)
+    if listing is :day {
+      for i, size in sizes { add_contacts(gus, 2 + i, size) }
+    }
+
+    if listing is :recent { wait_until("09:00", day: 8) }
+    tab = gus.open_tab(if listing is :day { "/" } else { "/contacts" })
+    tab.type("Rows per page", each("10", "25", "50"))
+
+    for i, size in sizes {
+      // By this time of day, all but that many of the first day's contacts have ended.
+      (clock, left) =
+        (utc.clock(at("10:12").minute + 30 * (26 - size)), stations(1, 27)[27 - size..])
+      match listing {
+        :day => {
+          tab.click("Next day")
+          expect reachable(tab) == stations(2 + i, size)
+        }
+        :coming => {
+          look_away_until(tab, clock, 1)
+          expect reachable(tab) == left
+        }
+        :recent => {
+          look_away_until(tab, clock, 8)
+          expect reachable(tab, selector: ".recent", label: "recent contacts") == left.reversed()
+        }
+      }
+    }
+  })
+}
+
+// A hidden tab doesn't poll, which makes a long wait quick to simulate.
+fn look_away_until(tab: BrowserTab, clock: Str, day: Int) {
+  tab.hide()
+  wait_until(clock, day: day)
+  tab.show()
 }
