@@ -82,6 +82,7 @@ None.
 - An empty form for a picture or a contact suggests the hour after next, or noon if it's for a later
   day. One that comes back with what was typed has the time that it showed, and if that has passed,
   it's refused like any past time.
+- Every table of contacts either lists them all, or shows how many there are and has pages.
 - A search of the pictures doesn't look at their times.
 - The count beside "At risk" is of a planner's own desk, and for anyone else of every desk.
 

@@ -31,7 +31,9 @@ pub view ContactTable(
       <ContactCell contact={contact} field={field} day={day}/>
     }
   </data_table.Table>
-  if contacts.size > 25 {
+
+  // A short list does without this, unless fewer rows a page were chosen while it was longer.
+  if contacts.size > 25 or @table.page_count > 1 {
     <data_table.Footer table={@table} label="Pages of {label.lower_ascii()}"/>
   }
 }
