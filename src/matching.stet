@@ -26,6 +26,8 @@ pub fn contact_for(contacts: [Contact], station: Str, starts: Minute) -> Contact
 
   first = contacts.partition_point(it => it.starts < starts - max_shift)
   end = contacts.partition_point(it => it.starts <= starts + max_shift)
+  prove if end < contacts.size { contacts[end].starts > starts + 10 }
+  prove every i in end..contacts.size { contacts[end].starts <= contacts[i].starts }
   prove every i, it in contacts {
     (first <= i < end) == (starts - 10 <= it.starts <= starts + 10)
   }
