@@ -97,6 +97,21 @@ test "People says what removing a lead does, and drops their invitations" with t
   })
 }
 
+test "a withdrawn invitation's link is dead, and its address can be invited afresh" with test_tabs {
+  play(() => {
+    lead = signed_in("admin")
+    (older, tab) = (invite(lead, "ann", :flood), lead.open_tab("/people"))
+    tab.click("Change ann@example.com")
+    tab.click("Withdraw invitation")
+    expect tab.texts(css(".people small")) == ["admin@example.com"]
+    expect anonymous().send(Server.reset.set_password(older, "a-password")) fails e
+      and e.message == "This link has been used or has expired."
+
+    expect accept(invite(lead, "ann", :observer))
+    expect signed_in("ann").send(Server.account.me()).role is :observer
+  })
+}
+
 test "a lead who is removed as they invite someone leaves no invitation behind" {
   play(() => {
     (first, (second, second_id)) = (signed_in("admin"), invited("lee", :lead))

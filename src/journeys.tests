@@ -46,6 +46,31 @@ test "a planner changes a picture, which doesn't compete with its own old self" 
   })
 }
 
+test "a picture that a lead moves keeps its planner and its place in a tie, but not its desk" {
+  play(() => {
+    (ann, bo, lee) = (member("ann", :farming), member("bo", :flood), member("lee", :lead))
+    lee.send(Server.contacts.add(pass("Kiruna", "11:00")))
+    wheat = ann.send(adding(shot("Wheat", :farming, "10:30", 60, promised: "12:00")))
+    _ = bo.send(adding(shot("Delta", :flood, "10:00", 30, promised: "12:00")))
+    expect rows_of(lee.open_tab("/"), ".pictures") == [
+      "Delta bo · Planned Flood 10:00 30 GB 11:03 via Kiruna 12:00 57 min to spare",
+      "Wheat ann · Planned Farming 10:30 60 GB 11:09 via Kiruna 12:00 51 min to spare",
+    ]
+
+    tab = lee.open_tab("/pictures/{wheat}/change")
+    tab.type("Desk", "Flood")
+    tab.type("Taken at (UTC)", "2027-03-01T10:00")
+    tab.click("Save")
+    tab.click("See its day")
+    expect rows_of(tab, ".pictures") == [
+      "Wheat ann · Planned Flood 10:00 60 GB 11:06 via Kiruna 12:00 54 min to spare",
+      "Delta bo · Planned Flood 10:00 30 GB 11:09 via Kiruna 12:00 51 min to spare",
+    ]
+    expect bo.open_tab("/pictures/{wheat}").is_visible("Change")
+    expect not ann.open_tab("/pictures/{wheat}").is_visible("Change")
+  })
+}
+
 test "a change is held to the same limits as a new picture" {
   play(() => {
     day = small_day()

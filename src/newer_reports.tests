@@ -2,6 +2,7 @@
 import test_tabs { BrowserTab, css }
 import server/scenarios { wait }
 import ../share/sizes { Gigabytes }
+import ./crew { pass, wheat_of }
 import ./main { play }
 import ./report_scenes { Scene, one_picture, wait_until }
 import ./rows { Received }
@@ -58,6 +59,23 @@ test "so do two that leave the amount as it was, but not on a form that's opened
     later.type("Received (GB)", "70")
     later.click("Save")
     expect scene.logged() == ["{kiruna} 70 GB, in place of 60 GB"]
+  })
+}
+
+test "the amount that the form opened with can replace a newer one, with nothing typed" {
+  play(() => {
+    scene = Scene([pass("Kiruna", "11:00")], [wheat_of(60)])
+    wait_until("11:30")
+    _ = scene.report("Kiruna", 60)
+    tab = open_form(scene)
+    lead_reports(scene, 80)
+    wait(5s)
+    expect tab.value("Received (GB)") == "60.0"
+    expect tab.has_text(css(".newer"), "There's a newer report, of 80 GB.")
+
+    tab.click("Replace it")
+    tab.click("Save")
+    expect scene.logged() == ["{kiruna} 60 GB, in place of 80 GB"]
   })
 }
 

@@ -50,6 +50,30 @@ test "the coordinator pastes a list, with commas or from a spreadsheet" {
   })
 }
 
+test "a station may have a comma, if it's quoted or the list has tabs, and seconds are dropped" {
+  play(() => {
+    scene = Scene([], [])
+    quoted = `"Kiruna, Sweden", 2027-03-01 11:00:45, 10, 10`
+    expect scene.gus.send(Server.pass_lists.save([], quoted)) == "1 added, 0 updated, 0 unchanged"
+    expect schedule(scene) == ["Kiruna, Sweden 11:00"]
+
+    tabbed = "Kiruna, Sweden\t2027-03-01 11:00:05\t10\t10"
+    expect scene.gus.send(Server.pass_lists.save([], tabbed)) == "0 added, 0 updated, 1 unchanged"
+  })
+}
+
+test "a row may have the longest station, the most minutes and the highest rate, but no more" {
+  play(() => {
+    (scene, station) = (Scene([], []), "a".repeat(40))
+    expect refusal_of(scene, "{station}a, 2027-03-01 13:00, 180, 1000")
+      == "Row 1: Name the station in up to 40 characters."
+    expect refusal_of(scene, "{station}, 2027-03-01 13:00, 180, 1000.1")
+      == "Row 1: Enter from 0.1 to 1,000 GB a minute, to one decimal place."
+    _ = scene.gus.send(Server.pass_lists.save([], "{station}, 2027-03-01 13:00, 180, 1000"))
+    expect schedule(scene) == ["{station} 13:00"]
+  })
+}
+
 test "one bad row is named, and nothing is added" {
   play(() => {
     gus = member("gus", :coordinator)

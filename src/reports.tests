@@ -307,6 +307,69 @@ test "case 4: the form names a picture that's put back, and the one that loses i
   })
 }
 
+// It's 12:30, and Kiruna has just been reported as failed, so Wheat still fills the recorder.
+fn full_recorder() -> Scene {
+  scene = Scene(
+    [pass("Kiruna", "11:00", minutes: 30), pass("Troll", "13:00", minutes: 30)],
+    [
+      wheat_of(300),
+      shot("Delta", :flood, "12:00", 100),
+      shot("Coast", :mapping, "12:10", 50),
+      shot("Rice", :farming, "12:50", 40),
+    ],
+  )
+  wait_until("12:30")
+  expect scene.report("Kiruna", 0)
+    == ["Wheat 13:30", "Delta not_recorded", "Coast not_recorded", "Rice bumped"]
+  scene
+}
+
+test "after a restart, a correction puts two pictures back with no tick" with test_tabs {
+  play(() => {
+    scene = full_recorder()
+    kill()
+    start([])
+    titles = ["Wheat", "Delta", "Coast", "Rice"]
+    expect titles.map(title => scene.status(title))
+      == ["On board 13:30", "Not recorded", "Not recorded", "Bumped"]
+
+    tab = scene.gus.open_tab("/contacts/{scene.ids["Kiruna"]}/report")
+    tab.type("Received (GB)", "150")
+    expect tab.is_visible("2 pictures would be put back")
+      and tab.texts(css(".put-back li")) == [
+        "Delta Flood · lee Not recorded → 13:25 Promised by 23:00",
+        "Coast Mapping · lee Not recorded → 13:30 Promised by 23:00",
+      ]
+    expect not tab.is_visible("I accept this, in my name")
+    tab.click("Save")
+    expect scene.logged()[0].ends_with("150 GB, in place of 0 GB, which put back “Delta”, “Coast”")
+    expect titles.map(title => scene.status(title))
+      == ["On board 13:15", "On board 13:25", "On board 13:30", "Bumped"]
+  })
+}
+
+test "a desk withdraws what wasn't recorded, or plans it again, from its page" with test_tabs {
+  play(() => {
+    scene = full_recorder()
+    coast = member("cy", :mapping).open_tab("/pictures/{scene.ids["Coast"]}")
+    coast.click("Withdraw")
+    coast.click("Withdraw it")
+    expect scene.status("Coast") fails e and e.kind is :not_found
+
+    delta = member("bo", :flood).open_tab("/pictures/{scene.ids["Delta"]}")
+    delta.click("Plan it again")
+    delta.click("Save")
+    expect delta.texts(css(".field-error")) == ["That time has passed. It's now 1 Mar 12:30 UTC."]
+    delta.type("Taken at (UTC)", "2027-03-01T13:10")
+    delta.click("Save")
+    expect scene.status("Delta") == "No contact yet"
+
+    expect scene.foresee("Kiruna", 300).put_back == [] and scene.report("Kiruna", 300) == []
+    expect scene.logged()[0].ends_with("300 GB, in place of 0 GB")
+    expect scene.status("Delta") == "Planned 13:20"
+  })
+}
+
 test "case 8: a picture that's saved while a report is on its way stops the report" with test_tabs {
   play(() => {
     (scene, bo) = (one_picture(), member("bo", :flood))
