@@ -63,8 +63,9 @@ pub fn State.picture(self, _viewer: Viewer, id: Str) -> Picture {
 
 pub spec fn State.saved_picture(self, id: Str) -> Picture? { @pictures.row(id) }
 
-pub fn State.bumped_pictures(self, _viewer: Viewer) -> List<Picture> {
-  @pictures.all_by(it => it.bumped).values()
+// Those that are bumped, and those that are not recorded.
+pub fn State.pictures_out_of_plan(self, _viewer: Viewer) -> List<Picture> {
+  @pictures.all_by(it => it.out_of_plan).values()
 }
 
 // The page asks this too, so that it offers only what the server would allow.
@@ -73,7 +74,7 @@ pub fn Viewer.why_not_change(self, picture: Picture) -> Text? {
     return "Only the {picture.desk.name} desk can change that picture."
   }
 
-  if picture.taken <= @now and not picture.is_bumped {
+  if picture.taken <= @now and picture.is_in_plan() {
     return "That picture has already been taken."
   }
 
@@ -92,8 +93,11 @@ pub fn State.put_picture(edit self, picture: Picture) { @pictures.put(picture.id
 
 pub fn State.bump(edit self, viewer: Viewer, id: Str) {
   picture = @picture(viewer, id)
-  if picture.taken <= viewer.now { panic("only a picture that's still to be taken is bumped") }
-  @pictures.put(id, Picture { ..picture, is_bumped: true })
+  if picture.taken <= viewer.now or not picture.is_in_plan() {
+    panic("only a picture that's in the plan and still to be taken is bumped")
+  }
+
+  @pictures.put(id, Picture { ..picture, placement: :bumped })
 }
 
 // ## Contacts and the recorder
@@ -206,48 +210,61 @@ pub fn State.contact_to_report(self, viewer: Viewer, id: Str) -> Contact {
 pub fn State.unrecorded_since(self, viewer: Viewer, minute: Minute) -> List<Picture> {
   claim result.all_distinct(it => it.id)
   claim every it in result {
-    it.is_unrecorded and any id: Text { @pictures.row(id) == it }
+    it.placement is :not_recorded and any id: Text { @pictures.row(id) == it }
   }
 
-  bumped = @pictures.all_by(it => it.bumped).after(minute).through(viewer.now).values()
-  if Map.of(bumped, it => (it.id, true)).size < bumped.size { found_twice() }
-  bumped.filter(picture => picture.is_unrecorded)
+  found = @pictures.all_by(it => it.out_of_plan).after(minute).through(viewer.now).values()
+  if Map.of(found, it => (it.id, true)).size < found.size { found_twice() }
+  found.filter(picture => picture.placement is :not_recorded)
 }
 
-// Each of `turned` goes from in the plan to not recorded, or back.
-pub fn State.put_report(edit self, reported: Contact, turned: [Picture] = []) {
+// Those in `lost` leave the plan as not recorded, and those in `put_back` return to it.
+pub fn State.put_report(
+  edit self,
+  reported: Contact,
+  lost: [Picture] = [],
+  put_back: [Picture] = [],
+) {
   claim every id: Text {
-    if turned.any(it => it.id == id) {
-      (old self).saved_picture(id) is some(was) and @saved_picture(id) == was.turned()
+    was = (old self).saved_picture(id)
+    if lost.any(it => it.id == id) {
+      was is some(it) and @saved_picture(id) == Picture { ..it, placement: :not_recorded }
+    } else if put_back.any(it => it.id == id) {
+      was is some(it) and @saved_picture(id) == Picture { ..it, placement: :in_plan }
     } else {
-      @saved_picture(id) == (old self).saved_picture(id)
+      @saved_picture(id) == was
     }
   }
 
-  if turned.any(
-    it => @pictures.get(it.id) != it
-      or it.is_bumped != it.is_unrecorded
-      or it.taken <= reported.starts
-  ) {
-    panic("a report only turns a saved picture from after its contact began, and no bumped one")
+  if not (@are_saved_after(reported.starts, lost, :in_plan)
+      and @are_saved_after(reported.starts, put_back, :not_recorded)) {
+    panic("a report only moves a saved picture from after its contact began, and no bumped one")
   }
 
-  for i, picture in turned {
+  @place_all(lost, :not_recorded)
+  @place_all(put_back, :in_plan)
+  @contacts.put(reported.id, reported)
+
+  // The recorder may not have been empty when it had seemed to be.
+  @forget_empty_minutes_after(reported.starts)
+}
+
+fn State.are_saved_after(self, minute: Minute, pictures: [Picture], placement: Placement) -> Bool {
+  pictures.all(it => @pictures.get(it.id) == it and it.placement == placement and it.taken > minute)
+}
+
+fn State.place_all(edit self, moved: [Picture], placement: Placement) {
+  for i, picture in moved {
     invariant every id: Text {
-      if turned[..i].any(it => it.id == id) {
-        (old @pictures).row(id) is some(was) and @pictures.row(id) == was.turned()
+      if moved[..i].any(it => it.id == id) {
+        (old @pictures).row(id) is some(was) and @pictures.row(id) == Picture { ..was, placement }
       } else {
         @pictures.row(id) == (old @pictures).row(id)
       }
     }
 
-    @pictures.put(picture.id, picture.turned())
+    @pictures.put(picture.id, Picture { ..picture, placement })
   }
-
-  @contacts.put(reported.id, reported)
-
-  // The recorder may not have been empty when it had seemed to be.
-  @forget_empty_minutes_after(reported.starts)
 }
 
 // ## The log

@@ -2,6 +2,7 @@
 import fields
 import server/backend { Now, User }
 import ../share/desks { Desk }
+import ../share/placements { Placement }
 import ../share/sizes { Gigabytes }
 import ../share/utc { Minute }
 import ./account
@@ -17,12 +18,12 @@ pub table Stage | label: Str {
 }
 
 // The worst comes first, so that sorting by this brings trouble to the top.
-pub table Standing | label: Str {
-  not_recorded     | "Not recorded"
-  bumped           | "Bumped"
-  late             | "Late"
-  no_contact       | "No contact yet"
-  on_time          | "On time"
+pub table Standing | label: Str       | placement: Placement {
+  not_recorded     | "Not recorded"   | :not_recorded
+  bumped           | "Bumped"         | :bumped
+  late             | "Late"           | :in_plan
+  no_contact       | "No contact yet" | :in_plan
+  on_time          | "On time"        | :in_plan
 }
 
 pub data Delivery {
@@ -59,14 +60,16 @@ pub fn Delivery.new(db: State, viewer: Viewer, picture: Picture, arrival: Arriva
 }
 
 fn stage_of(picture: Picture, arrival: Arrival?, now: Minute) -> Stage {
-  if picture.is_bumped { return :unplanned }
+  if not picture.is_in_plan() { return :unplanned }
   if now < picture.taken { return :planned }
   if downlink.is_down_by(arrival, now) { :delivered } else { :on_board }
 }
 
 fn standing_of(picture: Picture, arrival: Arrival?) -> Standing {
-  if picture.is_unrecorded { return :not_recorded }
-  if picture.is_bumped { return :bumped }
+  claim result.placement == picture.placement
+
+  if picture.placement is :not_recorded { return :not_recorded }
+  if picture.placement is :bumped { return :bumped }
   arrives = arrival?.minute else return :no_contact
   if arrives <= picture.promised { :on_time } else { :late }
 }
@@ -83,7 +86,7 @@ export query at_risk_count(user: User, db: State, now: Now) -> Int {
 }
 
 fn find_at_risk(db: State, viewer: Viewer) -> List<Delivery> {
-  bumped = db.bumped_pictures(viewer).map(picture => Delivery(db, viewer, picture, none))
+  out = db.pictures_out_of_plan(viewer).map(picture => Delivery(db, viewer, picture, none))
   queued = db.plan(viewer).queue().map(turn => Delivery(db, viewer, turn.picture, turn.arrival))
-  bumped + queued.filter(it => it.standing is not :on_time and it.stage is not :delivered)
+  out + queued.filter(it => it.standing is not :on_time and it.stage is not :delivered)
 }

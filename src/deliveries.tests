@@ -47,7 +47,7 @@ test "a picture's stage and standing turn at the very minute" {
 }
 
 test "a picture that's not recorded is out of the plan, but isn't called bumped" {
-  wheat = Picture { ..picture("wheat", 10, 1), is_bumped: true, is_unrecorded: true }
+  wheat = Picture { ..picture("wheat", 10, 1), placement: :not_recorded }
   expect stage_of(wheat, none, 100) is :unplanned and standing_of(wheat, none) is :not_recorded
 }
 

@@ -4,6 +4,7 @@ part reports
 
 import calls { Edit, Seen }
 import server/backend { Now, Tx, User }
+import ../share/placements { Placement }
 import ../share/sizes { gb }
 import ../share/utc { Minute }
 import ./activity { contact_text }
@@ -172,7 +173,7 @@ spec fn bumps_the_rest(before: State, after: State, current: Plan, fitted: Plan)
 }
 
 spec fn bumped_if(is_lost: Bool, saved: Picture?) -> Picture? {
-  if is_lost and saved is some(picture) { Picture { ..picture, is_bumped: true } } else { saved }
+  if is_lost and saved is some(picture) { Picture { ..picture, placement: :bumped } } else { saved }
 }
 
 // This is for the proof that only a report alters the past.
@@ -180,6 +181,7 @@ spec fn bumps_only_the_future(before: State, after: State, now: Minute) -> Bool 
   every id: Text {
     after.saved_picture(id) == before.saved_picture(id)
       or (before.saved_picture(id) is some(saved)
+        and saved.is_in_plan()
         and saved.taken > now
         and after.saved_picture(id) == bumped_if(true, saved))
   }

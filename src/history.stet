@@ -26,16 +26,16 @@ fn State.empty_minute_before(self, first: Minute) -> Minute {
 fn State.pictures_from(self, start: Minute, end: Minute?) -> List<Picture> {
   claim result.all_distinct(it => it.id)
   claim every it in result {
-    not it.is_bumped and any id: Text { @pictures.row(id) == it }
+    it.is_in_plan() and any id: Text { @pictures.row(id) == it }
   }
 
   claim every id: Text {
-    if end is none and @pictures.row(id) is some(it) and not it.is_bumped and it.taken >= start {
+    if end is none and @pictures.row(id) is some(it) and it.is_in_plan() and it.taken >= start {
       result.has(it)
     }
   }
 
-  pictures = @pictures.all_by(it => it.taken).from(start).before(end).values()
+  pictures = @pictures.all_by(it => it.in_plan).from(start).before(end).values()
   if Map.of(pictures, it => (it.id, true)).size < pictures.size { found_twice() }
   pictures
 }
@@ -61,24 +61,24 @@ fn State.contacts_from(self, start: Minute, end: Minute?) -> List<Contact> {
 // A proof isn't told that an index lists each row only once, so that's checked.
 fn found_twice() -> never { panic("an index gave the same id twice") }
 
-// All that the plan has is saved, and none of its pictures is bumped.
+// All that the plan has is saved, and none of its pictures is saved as out of the plan.
 pub spec fn State.is_source_of(self, plan: Plan) -> Bool {
   plan.capacity == @capacity()
     and (every contact in plan.contacts {
       any id: Text { @contacts.row(id) == contact }
     })
     and (every picture in plan.pictures {
-      not picture.is_bumped and any id: Text { @pictures.row(id) == picture }
+      picture.is_in_plan() and any id: Text { @pictures.row(id) == picture }
     })
 }
 
-// The plan leaves out nothing from this minute on, apart from bumped pictures.
+// The plan leaves out nothing from this minute on, apart from pictures that are saved as out of it.
 pub spec fn State.is_all_in(self, plan: Plan, first: Minute) -> Bool {
   every id: Text {
     (if @contacts.row(id) is some(it) and it.starts + it.minutes >= max(first, 0) {
       plan.contacts.has(it)
     })
-      and (if @pictures.row(id) is some(it) and it.taken >= max(first, 0) and not it.is_bumped {
+      and (if @pictures.row(id) is some(it) and it.taken >= max(first, 0) and it.is_in_plan() {
         plan.pictures.has(it)
       })
   }

@@ -28,7 +28,7 @@ export query one(user: User, db: State, now: Now, id: Text) -> Journey {
   current =
     db.plan_between(viewer, picture.taken - minutes_per_day, picture.taken + 2 * minutes_per_day)
 
-  // A bumped picture has no turn.
+  // A picture that's out of the plan has no turn.
   turn = current.queue().first_where(it => it.picture.id == id)
   Journey {
     picture: Delivery(db, viewer, picture, turn?.arrival),

@@ -189,15 +189,12 @@ fn Trial.save_picture(
   @ids[shot.id]
 }
 
-fn Trial.has_taken(self, shot: Picture) -> Bool { shot.taken <= @model.now and not shot.is_bumped }
+fn Trial.has_taken(self, shot: Picture) -> Bool {
+  shot.taken <= @model.now and shot.placement is :in_plan
+}
 
 fn Trial.withdraw(edit self, shot: Picture) {
-  call = withdrawing(
-    @ids[shot.id],
-    picture_entry(shot),
-    is_bumped: shot.is_bumped,
-    is_unrecorded: shot.is_unrecorded,
-  )
+  call = withdrawing(@ids[shot.id], picture_entry(shot), placement: shot.placement)
   if @has_taken(shot) { return @expect_refusal(call, "already been taken") }
   @lead.send(call)
   @model.pictures.retain(it => it != shot)
@@ -429,8 +426,8 @@ fn Trial.compare_delivery(self, shown: Delivery, shot: Picture, played: Playback
     and shown.station == arrival?.contact.id
 
   arrives = arrival?.minute else Int.max_value()
-  expect (shown.standing is :bumped | :not_recorded) == shot.is_bumped
-  expect (shown.standing is :not_recorded) == shot.is_unrecorded
+  expect (shown.standing is :bumped) == (shot.placement is :bumped)
+  expect (shown.standing is :not_recorded) == (shot.placement is :not_recorded)
   expect (shown.standing is :on_time) == (arrives <= shot.promised)
   expect (shown.stage is :delivered) == (arrives <= @model.now)
   expect (shown.stage is :on_board) == (@has_taken(shot) and arrives > @model.now)

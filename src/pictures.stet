@@ -3,6 +3,7 @@ import calls { Edit, Seen }
 import time
 import server/backend { Now, Tx, User }
 import ../share/desks { Desk }
+import ../share/placements { Placed }
 import ../share/sizes { Gigabytes }
 import ../share/utc { Minute, UtcTime }
 import ./activity { picture_text }
@@ -153,19 +154,15 @@ export mutation change(
 }
 
 // What someone has seen of a picture when they withdraw it.
-pub data SeenPicture { entry: PictureEntry, is_bumped: Bool, is_unrecorded: Bool = false }
+pub type SeenPicture = Placed<PictureEntry>
 
-fn SeenPicture.new(picture: Picture) -> SeenPicture {
-  SeenPicture {
-    entry: PictureEntry(picture),
-    is_bumped: picture.is_bumped,
-    is_unrecorded: picture.is_unrecorded,
-  }
+fn as_seen(picture: Picture) -> SeenPicture {
+  SeenPicture { entry: PictureEntry(picture), placement: picture.placement }
 }
 
 // A stale screen can always be told from what it saw. A picture's id and planner never change.
 pub proof fn seeing_misses_no_change(was: Picture, now: Picture) {
-  claim if SeenPicture(was) == SeenPicture(now) {
+  claim if as_seen(was) == as_seen(now) {
     now == Picture { ..was, id: now.id, planner_id: now.planner_id }
   }
 }
@@ -178,7 +175,7 @@ export mutation withdraw(
   seen: Seen<SeenPicture>,
 ) {
   saved = db.picture_to_change(Viewer(user, tx.now), id)
-  seen.check_unchanged(SeenPicture(saved))
+  seen.check_unchanged(as_seen(saved))
   db.remove_picture(id)
   activity.record(edit db, edit tx, "withdrew {picture_text(saved)}")
 }

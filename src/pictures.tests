@@ -1,6 +1,7 @@
 import calls { ExportCall }
 import tasks
 import server/scenarios { anonymous, kill, start }
+import ../share/placements { Placement }
 import ./contacts
 import ./crew { at, member, pass, shot }
 import ./main { play }
@@ -13,10 +14,9 @@ pub fn adding(entry: PictureEntry) -> ExportCall<Text> { Server.pictures.add([],
 pub fn withdrawing(
   id: Str,
   entry: PictureEntry,
-  is_bumped: Bool = false,
-  is_unrecorded: Bool = false,
+  placement: Placement = :in_plan,
 ) -> ExportCall<()> {
-  Server.pictures.withdraw(id, Seen.of(SeenPicture { entry, is_bumped, is_unrecorded }))
+  Server.pictures.withdraw(id, Seen.of(SeenPicture { entry, placement }))
 }
 
 test "only its desk or a lead adds a picture" {

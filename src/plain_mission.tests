@@ -24,7 +24,7 @@ pub fn Mission.capacity_in(self, minute: Minute) -> Volume {
 }
 
 pub fn Mission.planned(self) -> List<Picture> {
-  @pictures.filter(it => not it.is_bumped).sorted_by(it => it.taken)
+  @pictures.filter(it => it.placement is :in_plan).sorted_by(it => it.taken)
 }
 
 // No test plans as far as three days ahead.
@@ -45,7 +45,11 @@ pub fn Mission.after_bumping(self) -> Mission {
     if picture.taken > @now and so_far.first_overflow() is not none { _ = so_far.pictures.pop() }
   }
 
-  pictures = @pictures.map(it => Picture { ..it, is_bumped: not so_far.pictures.has(it) })
+  pictures = @pictures.map(it => {
+    is_left_out = it.placement is :in_plan and not so_far.pictures.has(it)
+    if is_left_out { Picture { ..it, placement: :bumped } } else { it }
+  })
+
   Mission { ..self, pictures }
 }
 
@@ -58,14 +62,12 @@ pub fn Mission.after_reporting(self, link: Contact, received: Received) -> Missi
   var next = Mission { ..self, contacts }
   for i in List.filled_by(@pictures.size, it => it).sorted_by(it => @pictures[it].taken) {
     shot = @pictures[i]
-    if not (link.starts < shot.taken <= @now) or (shot.is_bumped and not shot.is_unrecorded) {
-      continue
-    }
+    if not (link.starts < shot.taken <= @now) or shot.placement is :bumped { continue }
 
     level = play_until(shot.taken, recorded + [shot], contacts).levels[shot.taken]
     is_out = level > @capacity_in(shot.taken)
     if not is_out { recorded.push(shot) }
-    next.pictures[i] = Picture { ..shot, is_bumped: is_out, is_unrecorded: is_out }
+    next.pictures[i] = Picture { ..shot, placement: if is_out { :not_recorded } else { :in_plan } }
   }
 
   next
@@ -156,9 +158,9 @@ pub fn Mission.harm_from(self, next: Mission, changed_id: Str?) -> List<(Text, F
   var harm = List<(Text, Fate, Fate)>()
   for picture in @planned().filter(it => it.id != changed_id) {
     (old_time, new_time) = (before.get(picture.id)?.minute, after.get(picture.id)?.minute)
-    if next.pictures.any(it => it.id == picture.id and it.is_unrecorded) {
+    if next.pictures.any(it => it.id == picture.id and it.placement is :not_recorded) {
       harm.push((picture.id, fate_at(old_time), :not_recorded))
-    } else if next.pictures.any(it => it.id == picture.id and it.is_bumped) {
+    } else if next.pictures.any(it => it.id == picture.id and it.placement is :bumped) {
       harm.push((picture.id, fate_at(old_time), :bumped))
     } else if (new_time else Int.max_value())
         > max(old_time else Int.max_value(), picture.promised) {

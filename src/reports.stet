@@ -87,7 +87,7 @@ fn take_report(
   found = slips.between_plans(current, fitted, viewer.now, none)
   broken = impact.accepted_harm(db, found, accepted)
   put_back = returns_in(fitted)
-  turned = (found.filter(it => it.becomes is :not_recorded) + put_back).map(slip => slip.picture)
+  lost = found.filter(it => it.becomes is :not_recorded).map(slip => slip.picture)
   prove every id: Text {
     if db.is_valid() {
       is_lost = current.has_picture(id) and not fitted.has_picture(id)
@@ -105,14 +105,8 @@ fn take_report(
     }
   }
 
-  prove every id: Text {
-    turned.any(it => it.id == id)
-      == (found.any(it => it.picture.id == id and it.becomes is :not_recorded)
-        or put_back.any(it => it.picture.id == id))
-  }
-
   bump_all(edit db, viewer, found)
-  db.put_report(reported, turned: turned)
+  db.put_report(reported, lost: lost, put_back: put_back.map(slip => slip.picture))
   (broken, put_back)
 }
 
@@ -129,12 +123,15 @@ spec fn saves_the_same(
     (was_in, is_in) = (current.has_picture(id), fitted.has_picture(id))
     if was_in != is_in {
       before.saved_picture(id) is some(was)
-        and after.saved_picture(id)
-          == Picture { ..was, is_bumped: was_in, is_unrecorded: was_in and was.taken <= now }
+        and after.saved_picture(id) == Picture { ..was, placement: placement_of(was, is_in, now) }
     } else {
       after.saved_picture(id) == before.saved_picture(id)
     }
   }
+}
+
+spec fn placement_of(picture: Picture, is_in: Bool, now: Minute) -> Placement {
+  if is_in { :in_plan } else if picture.taken <= now { :not_recorded } else { :bumped }
 }
 
 // Goes afresh through the pictures from after the contact began, including any that weren't
@@ -157,7 +154,7 @@ fn after_report(db: State, viewer: Viewer, current: Plan, reported: Contact) -> 
   claim if succeeds {
     every picture in result.pictures {
       current.pictures.has(picture)
-        or (picture.is_unrecorded and any id: Text { db.saved_picture(id) == picture })
+        or (picture.placement is :not_recorded and any id: Text { db.saved_picture(id) == picture })
     }
   }
 
@@ -185,10 +182,10 @@ fn after_report(db: State, viewer: Viewer, current: Plan, reported: Contact) -> 
 fn returns_in(fitted: Plan) -> List<Slip> {
   claim every id: Text {
     result.any(it => it.picture.id == id)
-      == fitted.pictures.any(it => it.id == id and it.is_unrecorded)
+      == fitted.pictures.any(it => it.id == id and it.placement is :not_recorded)
   }
 
   fitted.queue()
-    .filter(turn => turn.picture.is_unrecorded)
+    .filter(turn => turn.picture.placement is :not_recorded)
     .map(turn => Slip { picture: turn.picture, was: :not_recorded, becomes: slips.fate_of(turn) })
 }

@@ -8,6 +8,7 @@ import ./pictures { PictureEntry, adding, withdrawing }
 import ./report_scenes {
   Scene, four_pictures, march, one_picture, smaller_recorder, told, wait_until, when,
 }
+import ./journeys
 
 with scenarios
 
@@ -119,7 +120,7 @@ test "case 4: a picture that its desk has withdrawn or planned again isn't put b
     _ = scene.report("Kiruna", 50)
     (id, mapper, is_withdrawn) = (scene.ids["Coast"], member("cy", :mapping), each(true, false))
     if is_withdrawn {
-      mapper.send(withdrawing(id, coast, is_bumped: true, is_unrecorded: true))
+      mapper.send(withdrawing(id, coast, placement: :not_recorded))
     } else {
       moved = Edit.of(coast, shot("Coast", :mapping, "15:00", 100))
       _ = mapper.send(Server.pictures.change(id, [], :stranded, moved))
@@ -128,6 +129,31 @@ test "case 4: a picture that its desk has withdrawn or planned again isn't put b
     expect scene.foresee("Kiruna", 200).put_back == [] and scene.report("Kiruna", 200) == []
     expect scene.gus.send(Server.days.one(none)).pictures.map(it => when(it.taken))
       == if is_withdrawn { ["10:00", "12:00"] } else { ["10:00", "12:00", "15:00"] }
+  })
+}
+
+test "a withdrawal is sent with two flags, which have to be those of the picture's placement" {
+  play(() => {
+    scene = four_pictures()
+    _ = scene.report("Kiruna", 0)
+    oats = scene.lee.send(adding(shot("Oats", :farming, "15:00", 1)))
+    (id, own_flags) = each(
+      (oats, (false, false)),
+      (scene.ids["Rice"], (true, false)),
+      (scene.ids["Delta"], (true, true)),
+    )
+    entry = scene.lee.post_call(Server.journeys.one(id)).json_at("entry")
+    all_flags = [(false, false), (false, true), (true, false), (true, true)]
+    for (is_bumped, is_unrecorded) in all_flags.sorted_by(it => it == own_flags) {
+      seen = "\{\"entry\":{entry},\"is_bumped\":{is_bumped},\"is_unrecorded\":{is_unrecorded}}"
+      reply = scene.lee.with_header("idempotency-key", "{is_bumped}-{is_unrecorded}")
+        .post("/_calls/pictures/withdraw", "\{\"id\":\"{id}\",\"seen\":{seen}}")
+      expect if (is_bumped, is_unrecorded) == own_flags {
+        reply.status() < 300
+      } else {
+        reply.contains("changed_elsewhere")
+      }
+    }
   })
 }
 

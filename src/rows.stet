@@ -1,5 +1,7 @@
 // The rows that the server saves. A form shows the message that follows each `where`.
+import server/store
 import ../share/desks { Desk }
+import ../share/placements { Placement }
 import ../share/sizes { Gigabytes }
 import ../share/utc { Minute, minutes_per_day }
 
@@ -63,16 +65,42 @@ pub data Picture {
   taken: Minute,
   size: Volume,
   promised: Minute,
-  // It lost its room, and is out of the plan until its desk plans it again.
+  placement: Placement = :in_plan,
+}
+
+pub fn Picture.is_in_plan(self) -> Bool { @placement is :in_plan }
+
+pub Picture is store.Row {
+  version = 2
+
+  fn upgrade(take old: PictureV1) -> Picture {
+    placement: Placement = if old.is_unrecorded {
+      :not_recorded
+    } else if old.is_bumped {
+      :bumped
+    } else {
+      :in_plan
+    }
+
+    PictureV1 { id, title, desk, planner_id, taken, size, promised, .. } = take old
+    Picture { id, title, desk, planner_id, taken, size, promised, placement }
+  }
+}
+
+// A picture as earlier releases saved it. Keep this as it is, so that their data still opens.
+data PictureV1 {
+  id: Text,
+  title: Title,
+  desk: Desk,
+  planner_id: Text,
+  taken: Minute,
+  size: Volume,
+  promised: Minute,
   is_bumped: Bool = false,
-  // It was bumped after its time, by a report. Another report may put it back.
   is_unrecorded: Bool = false,
 } where is_bumped or not is_unrecorded
 
-// A picture that's in the plan becomes not recorded, and one that's not recorded is put back.
-pub fn Picture.turned(self) -> Picture {
-  Picture { ..self, is_bumped: not @is_unrecorded, is_unrecorded: not @is_unrecorded }
-}
+pub PictureV1 is store.Row
 
 // One change to the plan. It's kept in words, so that it still reads true when its picture or its
 // contact has changed again, or gone.

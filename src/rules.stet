@@ -111,22 +111,22 @@ fn keeps_contacts_apart(before: State, after: State) -> Bool {
 // All that the coordinator may do to a picture is bump it, leave it not recorded, or put it back.
 fn keeps_to_own_desk(before: State, after: State, role: Role) -> Bool {
   after.pictures.all_changes(before.pictures, (_, old_row, new_row) => {
-    is_bump = old_row is some(picture) and new_row == Picture { ..picture, is_bumped: true }
-    ((is_bump or turns_recorded(old_row, new_row)) and role.runs_the_ground())
+    is_bump = is_move(old_row, new_row, :in_plan, :bumped)
+    ((is_bump or is_move_by_report(old_row, new_row)) and role.runs_the_ground())
       or both_pass(old_row, new_row, it => role.plans_for(it.desk))
   })
 }
 
-// A bumped picture was never taken, so it can be planned again after its time. A capacity holds
-// from the very minute when it's set.
+// A picture that's out of the plan was never taken, so it can be planned again after its time. A
+// capacity holds from the very minute when it's set.
 fn keeps_the_past(before: State, after: State, now: Minute) -> Bool {
   after.contacts.all_changes(before.contacts, (_, old_row, new_row) => {
     both_pass(old_row, new_row, contact => contact.starts > now and contact.received is none)
       or is_report(old_row, new_row, now)
   })
     and after.pictures.all_changes(before.pictures, (_, old_row, new_row) => {
-      both_pass(old_row, new_row, picture => picture.is_bumped or picture.taken > now)
-        or (turns_recorded(old_row, new_row)
+      both_pass(old_row, new_row, picture => not picture.is_in_plan() or picture.taken > now)
+        or (is_move_by_report(old_row, new_row)
           and new_row is some(picture)
           and has_report_before(before, after, picture.taken))
     })
@@ -151,11 +151,16 @@ fn has_report_before(before: State, after: State, minute: Minute) -> Bool {
   })
 }
 
-// The picture has gone from in the plan to not recorded, or back, and is otherwise as it was.
-fn turns_recorded(old_row: Picture?, new_row: Picture?) -> Bool {
+// A report can leave a picture not recorded, or put it back.
+fn is_move_by_report(old_row: Picture?, new_row: Picture?) -> Bool {
+  is_move(old_row, new_row, :in_plan, :not_recorded)
+    or is_move(old_row, new_row, :not_recorded, :in_plan)
+}
+
+// The picture has gone from one placement to the other, and is otherwise as it was.
+fn is_move(old_row: Picture?, new_row: Picture?, from: Placement, to: Placement) -> Bool {
   was = old_row else return false
-  was.is_bumped == was.is_unrecorded
-    and new_row == Picture { ..was, is_bumped: not was.is_bumped, is_unrecorded: not was.is_bumped }
+  was.placement == from and new_row == Picture { ..was, placement: to }
 }
 
 // Tests a row as it was and as it is. It's none before it's added, and after it's removed.

@@ -116,8 +116,8 @@ pub fn between_plans(before: Plan, after: Plan, now: Minute, changed_id: Str?) -
   between(old_queue, new_queue, now, changed_id: changed_id)
 }
 
-// The slip of the picture that's being changed, if it would miss its promise, or miss it by more. A
-// new or a bumped picture has none, since it isn't in `before`.
+// The slip of the picture that's being changed, if it would miss its promise, or miss it by more.
+// One that's new, or was out of the plan, has none, since it isn't in `before`.
 pub fn of_changed(picture: Picture, before: Plan, after: Plan) -> Slip? {
   claim if before.is_sound() and after.is_sound() {
     (result is not none) == misses_by_more(picture, before, after)

@@ -11,6 +11,7 @@ import server/members
 import server/saved_state { Tx }
 import server/store
 import ../share/desks { Desk }
+import ../share/placements { Placement }
 import ../share/sizes { Gigabytes }
 import ../share/utc { Minute }
 import ./capacities { Capacities }
@@ -41,11 +42,12 @@ pub ContactIndexes is store.Indexes<Text, Contact> {
   fn add_keys(edit self, _id: Text, contact: Contact) { @ends.add(contact.ends()) }
 }
 
-pub data PictureIndexes { taken: store.Index<Minute>, bumped: store.Index<Minute> }
+// Each picture is in one of these, by the minute when it's taken.
+pub data PictureIndexes { in_plan: store.Index<Minute>, out_of_plan: store.Index<Minute> }
 
 pub PictureIndexes is store.Indexes<Text, Picture> {
   fn add_keys(edit self, _id: Text, picture: Picture) {
-    if picture.is_bumped { @bumped.add(picture.taken) } else { @taken.add(picture.taken) }
+    if picture.is_in_plan() { @in_plan.add(picture.taken) } else { @out_of_plan.add(picture.taken) }
   }
 }
 

@@ -97,12 +97,12 @@ test "only its desk or a lead changes a picture" (role: Role) {
 }
 
 test "the coordinator can bump a picture that's still to be taken, and no more" {
-  bumped = Picture { ..picture("planned", 150, 100), is_bumped: true }
+  bumped = Picture { ..picture("planned", 150, 100), placement: :bumped }
   expect is_allowed(:coordinator, db => db.put_picture(bumped))
   expect not is_allowed(:flood, db => db.put_picture(bumped))
   expect not is_allowed(:coordinator, db => db.put_picture(Picture { ..bumped, size: 1 }))
 
-  too_late = Picture { ..picture("taken", 100, 250), is_bumped: true }
+  too_late = Picture { ..picture("taken", 100, 250), placement: :bumped }
   expect not is_allowed(:coordinator, db => db.put_picture(too_late))
 }
 
@@ -165,7 +165,7 @@ test "the log only grows, in the name of whoever acted" {
 
 // ## Reports
 
-fn unrecorded(shot: Picture) -> Picture { Picture { ..shot, is_bumped: true, is_unrecorded: true } }
+fn unrecorded(shot: Picture) -> Picture { Picture { ..shot, placement: :not_recorded } }
 
 // A contact ran from minute 20 to 30. Of the pictures since, one was bumped and one not recorded.
 fn is_allowed_in(now: Minute, role: Role, make_edit: fn(edit State)) -> Bool {
@@ -174,7 +174,7 @@ fn is_allowed_in(now: Minute, role: Role, make_edit: fn(edit State)) -> Bool {
   before.put_picture(picture("as it began", 20, 1))
   before.put_picture(picture("after", 21, 1))
   before.put_picture(unrecorded(picture("unrecorded", 22, 1)))
-  before.put_picture(Picture { ..picture("bumped", 23, 1), is_bumped: true })
+  before.put_picture(Picture { ..picture("bumped", 23, 1), placement: :bumped })
   var after = copy before, tx = saved_state.fake_tx("ann", Moment.from_seconds(now * 60), role.rank)
   make_edit(edit after)
   after.add_to_log(entry("new", "ann"))
@@ -224,7 +224,7 @@ test "only a report on an earlier contact leaves a picture not recorded, or puts
 
   expect not may_follow_a_report(unrecorded(picture("as it began", 20, 1)))
   expect not may_follow_a_report(picture("bumped", 23, 1))
-  expect not may_follow_a_report(Picture { ..picture("after", 21, 1), is_bumped: true })
+  expect not may_follow_a_report(Picture { ..picture("after", 21, 1), placement: :bumped })
 }
 
 // ## Reading part of the history

@@ -17,13 +17,8 @@ view PictureScreen(id: Text) at "/pictures/{id}" in Shell {
   live journey = await Server.journeys.one(id)
   live picture = @journey.picture
   live day = utc.day_of(@picture.taken)
-  live is_unrecorded = @picture.standing is :not_recorded
-  live is_bumped = @is_unrecorded or @picture.standing is :bumped
-  live decision = calls.deciding_on(SeenPicture {
-    entry: @journey.entry,
-    is_bumped: @is_bumped,
-    is_unrecorded: @is_unrecorded,
-  })
+  live placement = @picture.standing.placement
+  live decision = calls.deciding_on(SeenPicture { entry: @journey.entry, placement: @placement })
 
   fn withdraw() {
     (title, date) = (@picture.title, @day)
@@ -52,14 +47,14 @@ view PictureScreen(id: Text) at "/pictures/{id}" in Shell {
         <Icon name={icons.trash_2}/>"Withdraw"
       </button>
       <a class="button primary" href="/pictures/{id}/change">
-        <Icon name={icons.pencil}/> if @is_bumped { "Plan it again" } else { "Change" }
+        <Icon name={icons.pencil}/> if @placement is :in_plan { "Change" } else { "Plan it again" }
       </a>
     }
   </header>
-  if @is_bumped {
+  if @placement is not :in_plan {
     <p class="alert danger">
       <Icon name={icons.ban}/>
-      if @is_unrecorded {
+      if @placement is :not_recorded {
         "Not recorded: going by what the contacts were reported to have received, the recorder had no room for this picture at its time. Its desk can plan it again, but a corrected report then won't put it back."
       } else {
         "This picture lost its room when a contact or the recorder changed. It won't be taken unless its desk plans it again."
@@ -68,7 +63,7 @@ view PictureScreen(id: Text) at "/pictures/{id}" in Shell {
   }
   <Facts picture={@picture}/>
   <RecorderChart chart={@journey.chart} featured={id}/>
-  if not @is_bumped { <Steps journey={@journey}/> }
+  if @placement is :in_plan { <Steps journey={@journey}/> }
 }
 
 view Facts(picture: Delivery) {
