@@ -12,7 +12,7 @@ import ./charts { Chart }
 import ./contacts { ContactEntry }
 import ./impact { Delay, Impact, harms_only }
 import ./pass_lists
-import ./plan { Plan }
+import ./plan { Plan, Turn }
 import ./recorder_model { level, stays_within }
 import ./rows { Contact, Picture, Received, Volume }
 import ./slips { Slip }

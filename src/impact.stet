@@ -6,12 +6,13 @@ import ../share/sizes { Gigabytes }
 import ../share/utc { Minute }
 import ./account
 import ./backlogs { Growth }
-import ./plan { Plan }
+import ./plan { Plan, Turn }
 import ./recorder_model { backlog }
 import ./rows { Picture }
 import ./slips { Fate, Slip, is_fate_in, is_unharmed, misses }
 import ./state { State }
 
+// What would become of a picture. It's for the worse, except in a report's list of those put back.
 pub data Delay {
   key id: Text,
   title: Text,
@@ -141,7 +142,15 @@ pub spec fn Delay.shows(self, slip: Slip) -> Bool {
 }
 
 pub fn describe(db: State, slip: Slip) -> Delay {
-  Slip { picture, was, becomes } = slip
+  describe_change(db, slip.picture, slip.was, slip.becomes)
+}
+
+// `turn` is the one that the picture has once it's back in the plan.
+pub fn describe_put_back(db: State, turn: Turn) -> Delay {
+  describe_change(db, turn.picture, :not_recorded, slips.fate_of(turn))
+}
+
+fn describe_change(db: State, picture: Picture, was: Fate, becomes: Fate) -> Delay {
   Delay {
     id: picture.id,
     title: picture.title,

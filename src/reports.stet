@@ -29,7 +29,7 @@ fn forecast_report(db: State, viewer: Viewer, id: Str, received: Received) -> Gr
   GroundForecast {
     chart: Chart.around(db, viewer, fitted, saved.starts, none),
     impact: Impact.between(db, current, fitted, viewer.now, none),
-    put_back: returns_in(fitted).map(slip => impact.describe(db, slip)),
+    put_back: put_back_in(fitted).map(turn => impact.describe_put_back(db, turn)),
   }
 }
 
@@ -52,7 +52,7 @@ export mutation report(
 
   reported = with_report(saved, received)
   (broken, put_back) = take_report(edit db, viewer, reported, accepted)
-  summary = activity.report_text(saved, received, put_back.map(slip => slip.picture))
+  summary = activity.report_text(saved, received, put_back)
   activity.record(edit db, edit tx, summary, broken: broken)
   ReportEntry(reported)
 }
@@ -73,7 +73,7 @@ fn take_report(
   viewer: Viewer,
   reported: Contact,
   accepted: [Delay],
-) -> (List<Delay>, List<Slip>) {
+) -> (List<Delay>, List<Picture>) {
   proved require db.has_time_for(reported)
   claim if succeeds and (old db).is_valid() {
     current = (old db).plan_since(viewer, reported.starts)
@@ -86,7 +86,7 @@ fn take_report(
   fitted = after_report(db, viewer, current, reported)
   found = slips.between_plans(current, fitted, viewer.now, none)
   broken = impact.accepted_harm(db, found, accepted)
-  put_back = returns_in(fitted)
+  put_back = put_back_in(fitted).map(turn => turn.picture)
   lost = found.filter(it => it.becomes is :not_recorded).map(slip => slip.picture)
   prove every id: Text {
     if db.is_valid() {
@@ -100,13 +100,12 @@ fn take_report(
 
   prove every id: Text {
     if db.is_valid() {
-      put_back.any(it => it.picture.id == id)
-        == (fitted.has_picture(id) and not current.has_picture(id))
+      put_back.any(it => it.id == id) == (fitted.has_picture(id) and not current.has_picture(id))
     }
   }
 
   bump_all(edit db, viewer, found)
-  db.put_report(reported, lost: lost, put_back: put_back.map(slip => slip.picture))
+  db.put_report(reported, lost: lost, put_back: put_back)
   (broken, put_back)
 }
 
@@ -178,14 +177,12 @@ fn after_report(db: State, viewer: Viewer, current: Plan, reported: Contact) -> 
   recorded.without_overflow(now)
 }
 
-// The pictures that are saved as not recorded, but have found room, and when each arrives.
-fn returns_in(fitted: Plan) -> List<Slip> {
+// The turns of the pictures that are saved as not recorded, but have found room.
+fn put_back_in(fitted: Plan) -> List<Turn> {
   claim every id: Text {
     result.any(it => it.picture.id == id)
       == fitted.pictures.any(it => it.id == id and it.placement is :not_recorded)
   }
 
-  fitted.queue()
-    .filter(turn => turn.picture.placement is :not_recorded)
-    .map(turn => Slip { picture: turn.picture, was: :not_recorded, becomes: slips.fate_of(turn) })
+  fitted.queue().filter(turn => turn.picture.placement is :not_recorded)
 }

@@ -30,6 +30,7 @@ fn Fate.is_worse_than(self, other: Fate) -> Bool {
   }
 }
 
+// A picture that a change leaves worse off.
 pub data Slip { picture: Picture, was: Fate, becomes: Fate }
 
 pub fn Slip.breaks_promise(self) -> Bool {
