@@ -3,15 +3,16 @@ import server/access_test { Customer }
 import server/scenarios { TestClient, anonymous, wait }
 import server/two_worlds
 import ../share/utc { UtcTime }
-import ./account { joined, signed_in }
-import ./crew { pass, shot }
-import ./ground { Proposal, ReportEntry, contact_id }
+import ./crew { invited, joined, signed_in }
+import ./entries { adding, pass, shot, withdrawing }
+import ./ground { Proposal, ReportEntry }
 import ./main { play }
-import ./people { invited }
-import ./pictures { Sketch, adding, withdrawing }
+import ./people
+import ./pictures { Sketch }
 import ./contacts { ContactEntry }
 import ./days
 import ./pass_lists
+import ./scenes { contact_id }
 
 // This finds each export by itself, and fails if someone with no role can see or change anything.
 test "each route keeps users apart" with scenarios {

@@ -1,10 +1,10 @@
 import test_tabs { css }
 import server/scenarios { TestClient }
-import ./crew { member, pass, shot, small_day, wheat_of }
-import ./ground { lose_two_stations }
 import ./contacts
+import ./crew { member }
+import ./entries { adding, pass, shot, wheat_of }
 import ./main { play }
-import ./pictures { adding }
+import ./scenes { lose_two_stations, small_day }
 
 with scenarios, test_tabs
 

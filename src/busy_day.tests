@@ -3,9 +3,10 @@
 import test_tabs
 import server/scenarios { TestClient, wait }
 import ./contacts
-import ./crew { at, member, pass, shot }
+import ./crew { member }
+import ./entries { adding, at, pass, shot }
 import ./main { play }
-import ./pictures { PictureEntry, adding }
+import ./pictures { PictureEntry }
 
 pub data Team { farming: TestClient, mapping: TestClient, flood: TestClient, ground: TestClient }
 

@@ -3,10 +3,10 @@ import calls { Edit }
 import test_tabs { BrowserTab, css }
 import server/scenarios { TestClient, kill, start, wait }
 import ./contacts
-import ./crew { member, pass, shot, wheat_of }
+import ./crew { member }
+import ./entries { adding, pass, shot, wheat_of }
 import ./ground
 import ./main { play }
-import ./pictures { adding }
 import ./rows { Volume }
 
 with scenarios, test_tabs

@@ -1,9 +1,9 @@
 import test_tabs { css }
 import server/scenarios
-import ./crew { small_day }
 import ./main { play }
 import ./rows { Contact }
 import ./plan { FewMinutes, Gap, SmallRate, SmallReport, SmallSize, play_out, small_plan }
+import ./scenes { small_day }
 
 // How thick a band is drawn in this minute, in tenths of a gigabyte.
 fn thickness(band: Band, minute: Minute) -> Int {

@@ -2,12 +2,11 @@
 import test_tabs { BrowserTab, css }
 import server/scenarios { TestClient, wait }
 import ../share/utc { UtcTime }
-import ./account { signed_in }
 import ./contacts
-import ./crew { at, member }
+import ./crew { member, signed_in }
 import ./days
+import ./entries { at, wait_until, when }
 import ./main { play }
-import ./report_scenes { wait_until, when }
 
 with scenarios, test_tabs
 

@@ -2,10 +2,11 @@
 import test_tabs { BrowserTab, css }
 import server/scenarios { TestClient }
 import ../share/utc
-import ./crew { at, member, rows_of }
+import ./crew { member }
+import ./entries { at, wait_until }
 import ./main { play }
 import ./pass_lists
-import ./report_scenes { wait_until }
+import ./scenes { rows_of }
 
 with scenarios, test_tabs
 

@@ -1,7 +1,9 @@
 import test_tabs { css }
 import server/scenarios { anonymous, wait }
-import ./crew { at, member, pass, rows_of, small_day }
+import ./crew { member }
+import ./entries { pass }
 import ./main { play }
+import ./scenes { rows_of, small_day }
 
 with scenarios
 

@@ -1,73 +1,75 @@
-// What the scenes share. A scene starts on Monday 2027-03-01, just after 09:00 UTC.
-import test_tabs { BrowserTab, css }
-import server/scenarios { TestClient }
-import ../share/desks { Desk }
-import ../share/utc { UtcTime }
-import ./contacts { ContactEntry }
-import ./people { invited }
-import ./pictures { PictureEntry, adding }
+// The people in a scene. Each is a client that has signed in.
+import test_tabs { BrowserTab }
+import server/scenarios {
+  Checkpoint, Reply, TestClient, anonymous, as_user, becomes_true, checkpoint, last_as_reply,
+}
+import ../share/joining { anyone_may_join }
+import ./account
+import ./people
+import ./reset
 import ./roles { Role }
-import ./rows { ContactMinutes, Rate, Station, Title, Volume }
 
 pub fn member(name: Str, role: Role) -> TestClient { invited(name, role).0 }
 
-// A time such as "10:30", on a day in March 2027.
-pub fn at(clock: Str, day: Int = 1) -> UtcTime {
-  UtcTime.read("2027-03-{day.zero_pad(2)}T{clock}") else panic("that isn't a time")
+// Returns someone whom the lead has invited, and their account's id.
+pub fn invited(name: Str, role: Role = :observer) -> (TestClient, Text) {
+  (admin, since, login) = (signed_in("admin"), checkpoint(), name.lower_ascii())
+  admin.send(Server.people.invite(name, "{login}@example.com", role))
+  anonymous().send(Server.reset.set_password(mailed_code(name, since), "a-password"))
+  (signed_in(login), id_of(admin, login))
 }
 
-// By default, a contact that can send 100 GB.
-pub fn pass(
-  station: Station,
-  clock: Str,
-  minutes: ContactMinutes = 10,
-  rate: Rate = 10,
-  day: Int = 1,
-) -> ContactEntry {
-  ContactEntry { station, starts: at(clock, day: day), minutes, rate }
+pub fn id_of(staff: TestClient, name: Str) -> Text {
+  everyone = staff.send(Server.people.list())
+  copy (everyone.first_where(it => it.email == "{name}@example.com") else panic("not listed")).id
 }
 
-pub fn shot(
-  title: Title,
-  desk: Desk,
-  clock: Str,
-  size: Volume,
-  promised: Str = "23:00",
-) -> PictureEntry {
-  PictureEntry { title, desk, taken: at(clock), size, promised: at(promised) }
+// `Server.FILE.NAME(…)` makes the call that the page would. A client's `send` sends it and returns
+// the result, or fails as it would on the page. `post_call` returns the whole reply.
+pub fn joined(name: Str) -> TestClient {
+  if not anyone_may_join { return invited(name).0 }
+  since = checkpoint()
+  _ = post_join(name, none)
+  as_user(name).with_login(post_join(name, mailed_code(name, since)))
 }
 
-pub fn wheat_of(size: Volume) -> PictureEntry {
-  shot("Wheat", :farming, "10:00", size, promised: "12:00")
+pub fn post_join(name: Str, code: Text?) -> Reply {
+  anonymous().post_call(Server.account.join(name, "{name}@example.com", "a-password", code))
 }
 
-// Ann plans for farming and Bo for flood, and Gus is the coordinator. The rest are pictures' ids.
-pub data SmallDay {
-  ann: TestClient,
-  bo: TestClient,
-  gus: TestClient,
-  wheat: Text,
-  delta: Text,
-  rice: Text,
+// Returns the code in the newest mail to them, which starts with that or with a link that ends in
+// it.
+pub fn mailed_code(name: Str, since: Checkpoint) -> Text {
+  to_them: Text = "MAIL {name.lower_ascii()}@example.com"
+  expect becomes_true(20s, () => not since.outgoing_calls(to_them).is_empty())
+  line = copy last_as_reply(since.outgoing_calls(to_them)).body.lines()[0]
+  Text(line.cut('#').1 else line)
 }
 
-// A day that's small enough to work out by hand:
-// - Kiruna, at 11:00, sends all 60 GB of Wheat by 11:06, and then 40 GB of Delta.
-// - Troll, at 13:00, sends Delta's other 40 GB by 13:04, which is late.
-// - Inuvik, at 23:55, sends 100 GB of Rice, half of it before midnight. That leaves 70.5 GB.
-pub fn small_day() -> SmallDay {
-  (ann, bo, gus) = (member("ann", :farming), member("bo", :flood), member("gus", :coordinator))
-  for entry in [pass("Troll", "13:00"), pass("Kiruna", "11:00"), pass("Inuvik", "23:55")] {
-    gus.send(Server.contacts.add(entry))
+// The settings in `play` add an admin, who is `signed_in("admin")`.
+pub fn signed_in(name: Str) -> TestClient {
+  signing_in = Server.account.sign_in("{name}@example.com", "a-password")
+  as_user(name).with_login(anonymous().post_call(signing_in))
+}
+
+pub fn join_by_form(tab: BrowserTab, name: Str) {
+  if not anyone_may_join {
+    _ = invited(name)
+    return sign_in_by_form(tab, name, "a-password")
   }
 
-  wheat = ann.send(adding(wheat_of(60)))
-  delta = bo.send(adding(shot("Delta", :flood, "10:30", 80, promised: "11:30")))
-  rice = ann.send(adding(shot("Rice", :farming, "22:00", 170.5)))
-  SmallDay { ann, bo, gus, wheat, delta, rice }
+  tab.click("Create an account")
+  tab.type("Email", "{name}@example.com")
+  tab.type("Name", name)
+  tab.type("Password", "a-password")
+  since = checkpoint()
+  tab.click("Join")
+  tab.type("Code", mailed_code(name, since))
+  tab.click("Join")
 }
 
-// The text of each row of the table that has this selector.
-pub fn rows_of(tab: BrowserTab, selector: Str) -> List<Text> {
-  tab.texts(css("{selector} tbody tr"))
+pub fn sign_in_by_form(tab: BrowserTab, name: Str, password: Str) {
+  tab.type("Email", "{name}@example.com")
+  tab.type("Password", password)
+  tab.click("Sign in")
 }

@@ -1,9 +1,11 @@
 import test_tabs { BrowserTab, css }
 import server/scenarios { becomes_true, wait }
-import ./crew { at, member, pass, rows_of, shot, small_day }
+import ./crew { member }
+import ./entries { adding, at, pass, shot }
 import ./main { play }
-import ./pictures { PictureEntry, adding }
+import ./pictures { PictureEntry }
 import ./contacts
+import ./scenes { rows_of, small_day }
 
 with scenarios, test_tabs
 

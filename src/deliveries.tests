@@ -1,9 +1,8 @@
 import test_tabs { css }
 import server/scenarios { wait }
-import ./crew { small_day }
-import ./ground { lose_two_stations }
 import ./main { play }
 import ./plan { contact, picture }
+import ./scenes { lose_two_stations, small_day }
 
 with scenarios, test_tabs
 

@@ -1,12 +1,13 @@
-// A planner at the form for a new picture. crew.tests describes the day that they're adding to.
+// A planner at the form for a new picture. scenes.tests describes the day that they're adding to.
 import test_tabs { BrowserTab, css }
 import server/scenarios { TestClient, becomes_true, wait }
 import ./contacts
-import ./crew { member, pass, rows_of, shot, small_day, wheat_of }
+import ./crew { member }
 import ./days
+import ./entries { adding, pass, shot, wheat_of }
 import ./journeys
 import ./main { play }
-import ./pictures { adding }
+import ./scenes { rows_of, small_day }
 
 with scenarios, test_tabs
 

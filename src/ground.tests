@@ -1,32 +1,12 @@
 import test_tabs { css }
-import server/scenarios { TestClient, wait }
-import ./crew { at, pass, rows_of, small_day }
+import server/scenarios { wait }
+import ./entries { at, pass }
 import ./journeys
 import ./main { play }
 import ./pictures { PictureEntry }
+import ./scenes { broken_by, contact_id, lose_two_stations, rows_of, small_day }
 
 with scenarios
-
-pub fn contact_id(coordinator: TestClient, station: Str) -> Text {
-  listed = coordinator.send(Server.contacts.coming()).contacts
-  copy (listed.first_where(it => it.station == station) else panic("it isn't listed")).id
-}
-
-pub fn broken_by(coordinator: TestClient, proposal: Proposal) -> List<Delay> {
-  copy (coordinator.send(Server.ground.forecast(proposal))
-    else panic("one was asked for")).impact.broken
-}
-
-// Without Kiruna and Troll, 140 GB is still on board at 22:00, so Rice doesn't fit.
-pub fn lose_two_stations(coordinator: TestClient) {
-  for station in ["Troll", "Kiruna"] {
-    id = contact_id(coordinator, station)
-    seen = Seen.of(coordinator.send(Server.ground.contact(id)))
-    expect coordinator.send(Server.ground.cancel_contact(id, [], seen)) fails e
-      and e.message.contains("haven't accepted")
-    coordinator.send(Server.ground.cancel_contact(id, broken_by(coordinator, :cancel(id)), seen))
-  }
-}
 
 test "losing contacts bumps a picture, which its desk can plan again even after its time" {
   play(() => {

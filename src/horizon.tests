@@ -1,9 +1,10 @@
 import test_tabs
 import server/scenarios
 import ./contacts { ContactEntry }
-import ./crew { member, pass, wheat_of }
+import ./crew { member }
+import ./entries { adding, pass, wheat_of }
 import ./main { play }
-import ./pictures { PictureEntry, adding }
+import ./pictures { PictureEntry }
 
 with scenarios
 

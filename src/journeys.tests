@@ -2,13 +2,14 @@ import calls { Edit }
 import test_tabs { css }
 import server/scenarios { TestClient, wait }
 import ./contacts
-import ./crew { at, member, pass, rows_of, shot, small_day, wheat_of }
-import ./ground { lose_two_stations }
+import ./crew { member }
+import ./entries { adding, at, pass, shot, wheat_of, withdrawing }
 import ./main { play }
-import ./pictures { adding, withdrawing }
+import ./pictures
 import ./plan {
   FewMinutes, Gap, SmallRate, SmallReport, SmallSize, never_empty, play_out, small_plan,
 }
+import ./scenes { lose_two_stations, rows_of, small_day }
 
 with scenarios, test_tabs
 

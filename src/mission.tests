@@ -5,23 +5,24 @@ import random
 import server/scenarios { TestClient, kill, start, wait }
 import ../share/sizes { Gigabytes }
 import ../share/utc { Minute, UtcTime, minutes_per_day }
-import ./account { signed_in }
 import ./activity
 import ./charts { Chart }
 import ./contacts { ContactEntry }
-import ./crew { at }
+import ./crew { signed_in }
 import ./days
 import ./deliveries { Delivery, Stage, Standing }
-import ./ground { Proposal, ReportEntry, contact_id }
+import ./entries { at, list_of, withdrawing }
+import ./ground { Proposal, ReportEntry }
 import ./impact { Delay, Impact }
 import ./journeys
 import ./loads { Load }
 import ./main { play }
-import ./pass_lists { list_of }
-import ./pictures { PictureEntry, Sketch, withdrawing }
+import ./pass_lists
+import ./pictures { PictureEntry, Sketch }
 import ./plain_mission { Mission, fate_at }
 import ./plan { Playback, picture }
 import ./rows { Contact, Picture, Received, Volume }
+import ./scenes { contact_id }
 import ./slips { Fate }
 
 with scenarios

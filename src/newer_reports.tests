@@ -2,11 +2,11 @@
 import test_tabs { BrowserTab, css }
 import server/scenarios { wait }
 import ../share/sizes { Gigabytes }
-import ./crew { pass, wheat_of }
+import ./entries { pass, wait_until, wheat_of }
 import ./main { play }
-import ./report_scenes { Scene, one_picture, wait_until }
 import ./rows { Received }
 import ./ground
+import ./scenes { Scene, one_picture }
 
 with scenarios, test_tabs
 

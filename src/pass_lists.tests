@@ -1,17 +1,14 @@
 import random
 import test_tabs { css }
 import server/scenarios { kill, start, wait }
-import ./crew { at, member, pass, rows_of, shot, small_day, wheat_of }
-import ./ground { Proposal, broken_by, contact_id }
+import ./crew { member }
+import ./entries { at, list_of, pass, shot, wait_until, wheat_of, when }
+import ./ground { Proposal }
 import ./main { play }
 import ./plain_mission { Mission }
-import ./report_scenes { Scene, told, wait_until, when }
+import ./scenes { Scene, broken_by, contact_id, rows_of, small_day, told }
 
 with scenarios, test_tabs
-
-pub fn list_of(entries: [ContactEntry]) -> Text {
-  entries.map(it => "{it.station}, {it.starts}, {it.minutes}, {it.rate}").join("\n")
-}
 
 fn paste(scene: Scene, entries: [ContactEntry]) -> Text {
   scene.gus.send(Server.pass_lists.save([], list_of(entries)))

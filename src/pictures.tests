@@ -1,23 +1,11 @@
-import calls { ExportCall }
 import tasks
 import server/scenarios { anonymous, kill, start }
-import ../share/placements { Placement }
 import ./contacts
-import ./crew { at, member, pass, shot }
+import ./crew { member }
+import ./entries { adding, at, pass, shot }
 import ./main { play }
 
 with scenarios
-
-// The planner accepts no harm to another picture, but knows that their own may never arrive.
-pub fn adding(entry: PictureEntry) -> ExportCall<Text> { Server.pictures.add([], :stranded, entry) }
-
-pub fn withdrawing(
-  id: Str,
-  entry: PictureEntry,
-  placement: Placement = :in_plan,
-) -> ExportCall<()> {
-  Server.pictures.withdraw(id, Seen.of(SeenPicture { entry, placement }))
-}
 
 test "only its desk or a lead adds a picture" {
   play(() => {

@@ -4,14 +4,14 @@ import calls { Edit, Seen }
 import tasks
 import server/scenarios { Call }
 import ./contacts
-import ./crew { member, pass, shot }
+import ./crew { member }
 import ./days
 import ./deliveries
-import ./ground { broken_by, contact_id }
+import ./entries { adding, list_of, pass, shot, wait_until }
+import ./ground
 import ./main { play }
-import ./pass_lists { list_of }
-import ./pictures { adding }
-import ./report_scenes { Scene, one_picture, wait_until }
+import ./pass_lists
+import ./scenes { Scene, broken_by, contact_id, one_picture }
 
 with scenarios
 

@@ -1,14 +1,13 @@
 // The numbered cases are those of the ticket that added reports.
 import test_tabs { css }
 import server/scenarios { kill, start, wait }
-import ./crew { at, member, pass, rows_of, shot, wheat_of }
+import ./crew { member }
 import ./days
+import ./entries { adding, at, march, pass, shot, wait_until, wheat_of, when, withdrawing }
 import ./main { play }
-import ./pictures { PictureEntry, adding, withdrawing }
-import ./report_scenes {
-  Scene, four_pictures, march, one_picture, smaller_recorder, told, wait_until, when,
-}
+import ./pictures { PictureEntry }
 import ./journeys
+import ./scenes { Scene, four_pictures, one_picture, rows_of, smaller_recorder, told }
 
 with scenarios
 

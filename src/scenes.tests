@@ -1,17 +1,17 @@
-// What the tests of reports share.
-import calls { Edit, ExportCall }
-import time
-import server/scenarios { TestClient, wait }
+// The plans that scenes start from, and the ways to read a plan back.
+import calls { Edit, ExportCall, Seen }
+import test_tabs { BrowserTab, css }
+import server/scenarios { TestClient }
 import ../share/sizes { Gigabytes }
-import ../share/utc { Minute }
 import ./activity
 import ./contacts { ContactEntry }
-import ./crew { at, member, pass, shot, wheat_of }
+import ./crew { member }
 import ./deliveries
-import ./ground { GroundForecast, Proposal, ReportEntry, contact_id }
+import ./entries { adding, pass, shot, wait_until, wheat_of, when }
+import ./ground { GroundForecast, Proposal, ReportEntry }
 import ./impact { Delay }
 import ./journeys
-import ./pictures { PictureEntry, adding }
+import ./pictures { PictureEntry }
 import ./rows { Received }
 
 // Gus is the coordinator, and Lee is a lead. `ids` has each contact by its station, and each
@@ -30,9 +30,7 @@ pub fn Scene.new(passes: [ContactEntry], shots: [PictureEntry]) -> Scene {
   scene
 }
 
-pub fn wait_until(clock: Str, day: Int = 1) {
-  wait(Moment.from_seconds(at(clock, day: day).minute * 60) - Clock.now())
-}
+// ## Reporting
 
 pub fn Scene.foresee(self, station: Str, received: Received) -> GroundForecast {
   @gus.send(Server.ground.forecast(Proposal.report(@ids[station], received)))
@@ -62,16 +60,7 @@ pub fn Scene.report(self, station: Str, received: Received) -> List<Text> {
   told(broken)
 }
 
-pub fn told(delays: [Delay]) -> List<Text> {
-  delays.map(delay => match delay.becomes {
-    :arrives(minute) => "{delay.title} {when(minute)}"
-    else => "{delay.title} {delay.becomes.name}"
-  })
-}
-
-pub fn when(minute: Minute) -> Text { utc.seen_from(march(1), minute) }
-
-pub fn march(day: Int) -> time.Date { utc.day_of(at("00:00", day: day).minute) }
+// ## Reading back
 
 pub fn Scene.status(self, title: Str) -> Text {
   picture = @gus.send(Server.journeys.one(@ids[title])).picture
@@ -94,6 +83,31 @@ pub fn Scene.logged(self) -> List<Text> {
   newest = copy @gus.send(Server.activity.list(none)).happenings[0]
   [newest.summary] + newest.harms.map(harm => harm.text)
 }
+
+pub fn contact_id(coordinator: TestClient, station: Str) -> Text {
+  listed = coordinator.send(Server.contacts.coming()).contacts
+  copy (listed.first_where(it => it.station == station) else panic("it isn't listed")).id
+}
+
+pub fn broken_by(coordinator: TestClient, proposal: Proposal) -> List<Delay> {
+  copy (coordinator.send(Server.ground.forecast(proposal))
+    else panic("one was asked for")).impact.broken
+}
+
+// As in "Wheat 13:04" or "Rice bumped".
+pub fn told(delays: [Delay]) -> List<Text> {
+  delays.map(delay => match delay.becomes {
+    :arrives(minute) => "{delay.title} {when(minute)}"
+    else => "{delay.title} {delay.becomes.name}"
+  })
+}
+
+// The text of each row of the table that has this selector.
+pub fn rows_of(tab: BrowserTab, selector: Str) -> List<Text> {
+  tab.texts(css("{selector} tbody tr"))
+}
+
+// ## Plans to start from
 
 pub fn one_picture() -> Scene {
   Scene([pass("Kiruna", "11:00"), pass("Troll", "13:00")], [wheat_of(60)])
@@ -126,4 +140,41 @@ pub fn smaller_recorder() -> Scene {
   wait_until("12:00")
   _ = scene.gus.send(Server.ground.resize([], Edit.of(300, 200)))
   scene
+}
+
+// Ann plans for farming and Bo for flood, and Gus is the coordinator. The rest are pictures' ids.
+pub data SmallDay {
+  ann: TestClient,
+  bo: TestClient,
+  gus: TestClient,
+  wheat: Text,
+  delta: Text,
+  rice: Text,
+}
+
+// A day that's small enough to work out by hand:
+// - Kiruna, at 11:00, sends all 60 GB of Wheat by 11:06, and then 40 GB of Delta.
+// - Troll, at 13:00, sends Delta's other 40 GB by 13:04, which is late.
+// - Inuvik, at 23:55, sends 100 GB of Rice, half of it before midnight. That leaves 70.5 GB.
+pub fn small_day() -> SmallDay {
+  (ann, bo, gus) = (member("ann", :farming), member("bo", :flood), member("gus", :coordinator))
+  for entry in [pass("Troll", "13:00"), pass("Kiruna", "11:00"), pass("Inuvik", "23:55")] {
+    gus.send(Server.contacts.add(entry))
+  }
+
+  wheat = ann.send(adding(wheat_of(60)))
+  delta = bo.send(adding(shot("Delta", :flood, "10:30", 80, promised: "11:30")))
+  rice = ann.send(adding(shot("Rice", :farming, "22:00", 170.5)))
+  SmallDay { ann, bo, gus, wheat, delta, rice }
+}
+
+// Without Kiruna and Troll, 140 GB is still on board at 22:00, so Rice doesn't fit.
+pub fn lose_two_stations(coordinator: TestClient) {
+  for station in ["Troll", "Kiruna"] {
+    id = contact_id(coordinator, station)
+    seen = Seen.of(coordinator.send(Server.ground.contact(id)))
+    expect coordinator.send(Server.ground.cancel_contact(id, [], seen)) fails e
+      and e.message.contains("haven't accepted")
+    coordinator.send(Server.ground.cancel_contact(id, broken_by(coordinator, :cancel(id)), seen))
+  }
 }
