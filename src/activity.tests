@@ -1,10 +1,10 @@
 import test_tabs { css }
 import server/scenarios { TestClient }
 import ./contacts
-import ./crew { member }
+import ./crew { member, signed_in }
 import ./entries { adding, pass, shot, wheat_of }
 import ./main { play }
-import ./scenes { lose_two_stations, small_day }
+import ./scenes { kiruna_and_troll, lose_two_stations, small_day }
 
 with scenarios, test_tabs
 
@@ -41,11 +41,7 @@ test "the log's second page starts where the first ends" {
 
 // Kiruna brings Wheat down at 11:06, and Troll has nothing to send. Returns Wheat's id.
 fn plan_wheat() -> Text {
-  gus = member("gus", :coordinator)
-  for entry in [pass("Kiruna", "11:00"), pass("Troll", "13:00")] {
-    gus.send(Server.contacts.add(entry))
-  }
-
+  _ = kiruna_and_troll()
   member("ann", :farming).send(adding(wheat_of(60)))
 }
 
@@ -73,7 +69,7 @@ test "whoever moves a picture so that it misses its promise, or by more, is name
 
 test "so is whoever changes only its promise" {
   play(() => {
-    (wheat, lee) = (plan_wheat(), member("lee", :lead))
+    (wheat, lee) = (plan_wheat(), signed_in("lee"))
     expect logged_for(lee, wheat, "10:00", "11:00") == ["lee", "“Wheat” became 6 min late"]
     expect logged_for(lee, wheat, "10:00", "11:03") == ["lee"]
     expect logged_for(lee, wheat, "10:00", "11:02") == ["lee", "“Wheat” became 4 min late"]

@@ -13,10 +13,26 @@ pub fn member(name: Str, role: Role) -> TestClient { invited(name, role).0 }
 
 // Returns someone whom the lead has invited, and their account's id.
 pub fn invited(name: Str, role: Role = :observer) -> (TestClient, Text) {
-  (admin, since, login) = (signed_in("admin"), checkpoint(), name.lower_ascii())
-  admin.send(Server.people.invite(name, "{login}@example.com", role))
-  anonymous().send(Server.reset.set_password(mailed_code(name, since), "a-password"))
+  (admin, login) = (signed_in("admin"), name.lower_ascii())
+  expect accept(invite(admin, name, role))
   (signed_in(login), id_of(admin, login))
+}
+
+// Returns the code in the link that they're mailed.
+pub fn invite(lead: TestClient, name: Str, role: Role) -> Text {
+  since = checkpoint()
+  lead.send(Server.people.invite(name, "{name.lower_ascii()}@example.com", role))
+  mailed_code(name, since)
+}
+
+// Returns whether the link worked.
+pub fn accept(code: Str) -> Bool {
+  anonymous().send(Server.reset.set_password(code, "a-password")) catch refusal {
+    expect refusal.code == "bad-link"
+    return false
+  }
+
+  true
 }
 
 pub fn id_of(staff: TestClient, name: Str) -> Text {

@@ -7,7 +7,7 @@ import ./days
 import ./entries { adding, pass, shot, wheat_of }
 import ./journeys
 import ./main { play }
-import ./scenes { rows_of, small_day }
+import ./scenes { kiruna_and_troll, rows_of, small_day }
 
 with scenarios, test_tabs
 
@@ -110,11 +110,8 @@ test "a colleague's save can't make a planner's own picture late unseen" {
 
 test "a colleague's save can't make a picture late unseen while it's being changed" {
   play(() => {
-    (ann, bo, gus) = (member("ann", :farming), member("bo", :flood), member("gus", :coordinator))
-    for entry in [pass("Kiruna", "11:00"), pass("Troll", "13:00")] {
-      gus.send(Server.contacts.add(entry))
-    }
-
+    _ = kiruna_and_troll()
+    (ann, bo) = (member("ann", :farming), member("bo", :flood))
     wheat = ann.send(adding(wheat_of(40)))
     tab = ann.open_tab("/pictures/{wheat}/change")
     tab.type("Size (GB)", "60")

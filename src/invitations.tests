@@ -2,32 +2,15 @@
 import random
 import tasks
 import test_tabs { css }
-import server/scenarios { TestClient, anonymous, checkpoint, kill, start }
+import server/scenarios { TestClient, anonymous, kill, start }
 import ./account
-import ./crew { id_of, invited, mailed_code, signed_in }
+import ./crew { accept, id_of, invite, invited, signed_in }
 import ./main { play }
 import ./people
 import ./reset
 import ./roles { Role }
 
 with scenarios
-
-// Returns the code in the link that they're mailed.
-fn invite(lead: TestClient, name: Str, role: Role) -> Text {
-  since = checkpoint()
-  lead.send(Server.people.invite(name, "{name}@example.com", role))
-  mailed_code(name, since)
-}
-
-// Returns whether the link worked.
-fn accept(code: Str) -> Bool {
-  anonymous().send(Server.reset.set_password(code, "a-password")) catch refusal {
-    expect refusal.code == "bad-link"
-    return false
-  }
-
-  true
-}
 
 fn names_listed(lead: TestClient) -> List<Text> {
   lead.send(Server.people.list()).map(it => Text(it.email.cut('@').0)).sorted()

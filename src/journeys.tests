@@ -9,7 +9,7 @@ import ./pictures
 import ./plan {
   FewMinutes, Gap, SmallRate, SmallReport, SmallSize, never_empty, play_out, small_plan,
 }
-import ./scenes { lose_two_stations, rows_of, small_day }
+import ./scenes { Scene, lose_two_stations, rows_of, small_day }
 
 with scenarios, test_tabs
 
@@ -200,11 +200,7 @@ test "a past picture's chart has one that was taken after the recorder had empti
 // Wheat's chart runs from 12:00 to 12:00 two days later, and each picture finds the recorder empty.
 test "a past picture's chart is whole from its first minute to its last" {
   play(() => {
-    lee = member("lee", :lead)
-    for entry in [pass("Kiruna", "12:00"), pass("Troll", "13:00", day: 2)] {
-      lee.send(Server.contacts.add(entry))
-    }
-
+    lee = Scene([pass("Kiruna", "12:00"), pass("Troll", "13:00", day: 2)], []).lee
     (taken, promised) = (at("11:59", day: 3), at("23:00", day: 3))
     _ = lee.send(adding(shot("Oats", :farming, "12:00", 1)))
     _ = lee.send(adding(shot("Barley", :farming, "12:05", 1)))

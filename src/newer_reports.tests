@@ -4,21 +4,13 @@ import server/scenarios { wait }
 import ../share/sizes { Gigabytes }
 import ./entries { pass, wait_until, wheat_of }
 import ./main { play }
-import ./rows { Received }
 import ./ground
-import ./scenes { Scene, one_picture }
+import ./scenes { Scene, kiruna_received, one_picture }
 
 with scenarios, test_tabs
 
-const kiruna = "reported that Kiruna (1 Mar 11:00, 10 min at 10 GB/min) received"
-
 fn open_form(scene: Scene) -> BrowserTab {
   scene.gus.open_tab("/contacts/{scene.ids["Kiruna"]}/report")
-}
-
-fn lead_reports(scene: Scene, received: Received) {
-  broken = scene.foresee("Kiruna", received).impact.broken
-  _ = scene.lee.send(scene.reporting("Kiruna", received, broken))
 }
 
 test "a report that's made before anything is typed stops the save, until it's chosen to be replaced" {
@@ -26,16 +18,17 @@ test "a report that's made before anything is typed stops the save, until it's c
     scene = one_picture()
     wait_until("11:30")
     tab = open_form(scene)
-    lead_reports(scene, 25)
+    _ = scene.report("Kiruna", 25, reporter: scene.lee)
     wait(5s)
     tab.type("Received (GB)", "60")
     tab.click("Save")
-    expect scene.logged()[0] == "{kiruna} 25 GB" and scene.status("Wheat") == "On board 13:04"
+    expect scene.logged()[0] == "{kiruna_received} 25 GB"
+      and scene.status("Wheat") == "On board 13:04"
     expect tab.has_text(css(".newer"), "There's a newer report, of 25 GB.")
 
     tab.click("Replace it")
     tab.click("Save")
-    expect scene.logged() == ["{kiruna} 60 GB, in place of 25 GB"]
+    expect scene.logged() == ["{kiruna_received} 60 GB, in place of 25 GB"]
     expect scene.status("Wheat") == "Delivered 11:06" and tab.address() == "/contacts"
     expect not tab.is_visible(css("#notices"))
   })
@@ -45,20 +38,20 @@ test "so do two that leave the amount as it was, but not on a form that's opened
   play(() => {
     scene = one_picture()
     wait_until("11:30")
-    lead_reports(scene, 60)
+    _ = scene.report("Kiruna", 60, reporter: scene.lee)
     tab = open_form(scene)
-    lead_reports(scene, 80)
-    lead_reports(scene, 60)
+    _ = scene.report("Kiruna", 80, reporter: scene.lee)
+    _ = scene.report("Kiruna", 60, reporter: scene.lee)
     wait(5s)
     tab.type("Received (GB)", "70")
     tab.click("Save")
-    expect scene.logged() == ["{kiruna} 60 GB, in place of 80 GB"]
+    expect scene.logged() == ["{kiruna_received} 60 GB, in place of 80 GB"]
     expect tab.has_text(css(".newer"), "There's a newer report, of 60 GB.")
 
     later = open_form(scene)
     later.type("Received (GB)", "70")
     later.click("Save")
-    expect scene.logged() == ["{kiruna} 70 GB, in place of 60 GB"]
+    expect scene.logged() == ["{kiruna_received} 70 GB, in place of 60 GB"]
   })
 }
 
@@ -68,14 +61,14 @@ test "the amount that the form opened with can replace a newer one, with nothing
     wait_until("11:30")
     _ = scene.report("Kiruna", 60)
     tab = open_form(scene)
-    lead_reports(scene, 80)
+    _ = scene.report("Kiruna", 80, reporter: scene.lee)
     wait(5s)
     expect tab.value("Received (GB)") == "60.0"
     expect tab.has_text(css(".newer"), "There's a newer report, of 80 GB.")
 
     tab.click("Replace it")
     tab.click("Save")
-    expect scene.logged() == ["{kiruna} 60 GB, in place of 80 GB"]
+    expect scene.logged() == ["{kiruna_received} 60 GB, in place of 80 GB"]
   })
 }
 
@@ -86,16 +79,16 @@ test "the choice to replace a report doesn't cover the next one" {
     tab = open_form(scene)
     tab.type("Received (GB)", "70")
     for amount in [80, 90] {
-      lead_reports(scene, Gigabytes.units(amount * 10))
+      _ = scene.report("Kiruna", Gigabytes.units(amount * 10), reporter: scene.lee)
       wait(5s)
       tab.click("Save")
-      expect scene.logged()[0].starts_with("{kiruna} {amount} GB")
+      expect scene.logged()[0].starts_with("{kiruna_received} {amount} GB")
       expect tab.has_text(css(".newer"), "of {amount} GB") and not tab.is_checked("Replace it")
       tab.click("Replace it")
     }
 
     tab.click("Save")
-    expect scene.logged() == ["{kiruna} 70 GB, in place of 90 GB"]
+    expect scene.logged() == ["{kiruna_received} 70 GB, in place of 90 GB"]
   })
 }
 
@@ -107,7 +100,7 @@ test "someone's own report isn't called a newer one, while the next screen is on
     tab.type("Received (GB)", "70")
     tab.set_network(:late_reply(3s), only: "coming")
     tab.click("Save")
-    expect tab.is_visible("Received (GB)") and scene.logged() == ["{kiruna} 70 GB"]
+    expect tab.is_visible("Received (GB)") and scene.logged() == ["{kiruna_received} 70 GB"]
     expect not tab.is_visible(css(".newer"))
   })
 }
@@ -137,7 +130,7 @@ test "a save replaces a report just if that's older than the form, or was chosen
   play(() => {
     scene = one_picture()
     wait_until("11:30")
-    lead_reports(scene, 60)
+    _ = scene.report("Kiruna", 60, reporter: scene.lee)
     var trial = Trial { scene, tab: open_form(scene) }
     for step in steps { trial.take_step(step) }
     trial.take_step(:enter(61))
@@ -174,7 +167,7 @@ fn Trial.take_step(edit self, step: Step) {
 }
 
 fn Trial.hear(edit self, amount: Amount) {
-  lead_reports(@scene, Gigabytes.units(amount * 10))
+  _ = @scene.report("Kiruna", Gigabytes.units(amount * 10), reporter: @scene.lee)
   if amount != @standing { (@standing, @is_told) = (amount, false) }
 }
 

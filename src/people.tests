@@ -1,9 +1,8 @@
 import test_tabs { open_tab }
-import server/scenarios { anonymous, becomes_true, checkpoint }
-import ./crew { id_of, invited, join_by_form, mailed_code, signed_in }
+import server/scenarios { becomes_true, checkpoint }
+import ./crew { accept, id_of, invited, join_by_form, mailed_code, signed_in }
 import ./main { play }
 import ./people
-import ./reset
 
 test "a lead invites someone as a lead, demotes them, and disables them" with scenarios, test_tabs {
   play(() => {
@@ -13,7 +12,7 @@ test "a lead invites someone as a lead, demotes them, and disables them" with sc
     office.type("Their email", "ann@example.com")
     office.type("Their role", "Mission lead")
     office.click("Invite")
-    anonymous().send(Server.reset.set_password(mailed_code("ann", since), "a-password"))
+    expect accept(mailed_code("ann", since))
 
     ann = signed_in("ann")
     expect ann.send(Server.people.list()).size == 2

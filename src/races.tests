@@ -11,7 +11,7 @@ import ./entries { adding, list_of, pass, shot, wait_until }
 import ./ground
 import ./main { play }
 import ./pass_lists
-import ./scenes { Scene, broken_by, contact_id, one_picture }
+import ./scenes { Scene, broken_by, contact_id, kiruna_and_troll, one_picture }
 
 with scenarios
 
@@ -56,11 +56,7 @@ test "a picture that's added as the recorder shrinks is never bumped unseen" {
 
 test "a picture that's added as its contact is canceled never strands a colleague's" {
   play(() => {
-    (ann, bo, gus) = (member("ann", :farming), member("bo", :flood), member("gus", :coordinator))
-    for entry in [pass("Kiruna", "11:00"), pass("Troll", "13:00")] {
-      gus.send(Server.contacts.add(entry))
-    }
-
+    (ann, bo, gus) = (member("ann", :farming), member("bo", :flood), kiruna_and_troll().gus)
     _ = ann.send(adding(shot("Wheat", :farming, "10:30", 100)))
     saves = [
       bo.new_call(adding(shot("Delta", :flood, "10:00", 100))),

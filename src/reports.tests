@@ -7,11 +7,11 @@ import ./entries { adding, at, march, pass, shot, wait_until, wheat_of, when, wi
 import ./main { play }
 import ./pictures { PictureEntry }
 import ./journeys
-import ./scenes { Scene, four_pictures, one_picture, rows_of, smaller_recorder, told }
+import ./scenes {
+  Scene, four_pictures, kiruna_received, one_picture, rows_of, smaller_recorder, told,
+}
 
 with scenarios
-
-const kiruna = "reported that Kiruna (1 Mar 11:00, 10 min at 10 GB/min) received"
 
 test "case 1: what a contact didn't send stays on board" {
   play(() => {
@@ -22,7 +22,7 @@ test "case 1: what a contact didn't send stays on board" {
     expect scene.on_board() == 35 and scene.status("Wheat") == "On board 13:04"
     expect scene.at_risk() == ["Wheat"]
     expect scene.legs("Wheat") == [("Kiruna", 25), ("Troll", 35)]
-    expect scene.logged() == ["{kiruna} 25 GB", "“Wheat” became 1 h 4 min late"]
+    expect scene.logged() == ["{kiruna_received} 25 GB", "“Wheat” became 1 h 4 min late"]
   })
 }
 
@@ -34,7 +34,7 @@ test "case 1: a tenth of a gigabyte short is late, and all of it needs no tick" 
       expect scene.report("Kiruna", 59.9) == ["Wheat 13:01"]
     } else {
       expect scene.report("Kiruna", 60) == [] and scene.status("Wheat") == "Delivered 11:06"
-      expect scene.logged() == ["{kiruna} 60 GB"]
+      expect scene.logged() == ["{kiruna_received} 60 GB"]
     }
   })
 }
@@ -52,7 +52,7 @@ test "case 2: a contact is reported from its end until exactly seven days later"
 
     wait_until("11:10", day: 8)
     _ = scene.lee.send(scene.reporting("Kiruna", 90))
-    expect scene.logged() == ["{kiruna} 90 GB, in place of 100 GB"]
+    expect scene.logged() == ["{kiruna_received} 90 GB, in place of 100 GB"]
     too_late = scene.reporting("Kiruna", 80)
     wait_until("11:11", day: 8)
     expect scene.gus.send(too_late) fails e and e.message.contains("more than seven days ago")
@@ -423,7 +423,7 @@ test "a form that's open when someone else reports is stopped" with test_tabs {
     _ = scene.lee.send(scene.reporting("Kiruna", 80))
     wait(3s)
     tab.click("Save")
-    expect scene.logged() == ["{kiruna} 80 GB"]
+    expect scene.logged() == ["{kiruna_received} 80 GB"]
   })
 }
 

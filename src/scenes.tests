@@ -32,6 +32,9 @@ pub fn Scene.new(passes: [ContactEntry], shots: [PictureEntry]) -> Scene {
 
 // ## Reporting
 
+// How the log begins a report on the usual Kiruna contact.
+pub const kiruna_received = "reported that Kiruna (1 Mar 11:00, 10 min at 10 GB/min) received"
+
 pub fn Scene.foresee(self, station: Str, received: Received) -> GroundForecast {
   @gus.send(Server.ground.forecast(Proposal.report(@ids[station], received)))
     else panic("one was asked for")
@@ -48,15 +51,21 @@ pub fn Scene.reporting(
   Server.ground.report(@ids[station], accepted, Edit.of(saved, ReportEntry { ..saved, received }))
 }
 
-// Saves a report, which has to need the tick for each picture that it lists. Returns those.
-pub fn Scene.report(self, station: Str, received: Received) -> List<Text> {
-  broken = @foresee(station, received).impact.broken
+// Saves a report, which has to need the tick for each picture that it lists. Returns those. It's
+// from Gus unless there's another `reporter`.
+pub fn Scene.report(
+  self,
+  station: Str,
+  received: Received,
+  reporter: TestClient? = none,
+) -> List<Text> {
+  (sender, broken) = (reporter else @gus, @foresee(station, received).impact.broken)
   for delay in broken {
-    expect @gus.send(@reporting(station, received, broken.filter(it => it != delay))) fails e
+    expect sender.send(@reporting(station, received, broken.filter(it => it != delay))) fails e
       and e.message.contains("haven't accepted")
   }
 
-  _ = @gus.send(@reporting(station, received, broken))
+  _ = sender.send(@reporting(station, received, broken))
   told(broken)
 }
 
@@ -109,9 +118,11 @@ pub fn rows_of(tab: BrowserTab, selector: Str) -> List<Text> {
 
 // ## Plans to start from
 
-pub fn one_picture() -> Scene {
-  Scene([pass("Kiruna", "11:00"), pass("Troll", "13:00")], [wheat_of(60)])
+pub fn kiruna_and_troll(shots: [PictureEntry] = []) -> Scene {
+  Scene([pass("Kiruna", "11:00"), pass("Troll", "13:00")], shots)
 }
+
+pub fn one_picture() -> Scene { kiruna_and_troll(shots: [wheat_of(60)]) }
 
 // It's 12:30, and nothing has been reported.
 pub fn four_pictures() -> Scene {
@@ -157,11 +168,8 @@ pub data SmallDay {
 // - Troll, at 13:00, sends Delta's other 40 GB by 13:04, which is late.
 // - Inuvik, at 23:55, sends 100 GB of Rice, half of it before midnight. That leaves 70.5 GB.
 pub fn small_day() -> SmallDay {
-  (ann, bo, gus) = (member("ann", :farming), member("bo", :flood), member("gus", :coordinator))
-  for entry in [pass("Troll", "13:00"), pass("Kiruna", "11:00"), pass("Inuvik", "23:55")] {
-    gus.send(Server.contacts.add(entry))
-  }
-
+  gus = Scene([pass("Troll", "13:00"), pass("Kiruna", "11:00"), pass("Inuvik", "23:55")], []).gus
+  (ann, bo) = (member("ann", :farming), member("bo", :flood))
   wheat = ann.send(adding(wheat_of(60)))
   delta = bo.send(adding(shot("Delta", :flood, "10:30", 80, promised: "11:30")))
   rice = ann.send(adding(shot("Rice", :farming, "22:00", 170.5)))

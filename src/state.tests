@@ -23,18 +23,17 @@ fn entry(id: Str, actor_id: Str) -> LogEntry {
   LogEntry { id, minute: 100, actor_id, summary: "did something", harms: [] }
 }
 
-// Returns whether the rules let Ann make this edit and log it, if she has this role.
-fn is_allowed(role: Role, make_edit: fn(edit State)) -> Bool {
-  is_allowed_as_it_is(role, db => {
-    make_edit(edit db)
-    db.add_to_log(entry("new", "ann"))
-  })
-}
-
-fn is_allowed_as_it_is(role: Role, make_edit: fn(edit State)) -> Bool {
-  before = sample_state()
-  var after = copy before, tx = saved_state.fake_tx("ann", Moment.epoch() + 100m, role.rank)
+// Returns whether the rules let Ann make this edit, if she has this role.
+fn is_allowed(
+  role: Role,
+  make_edit: fn(edit State),
+  before: State = sample_state(),
+  now: Minute = 100,
+  is_logged: Bool = true,
+) -> Bool {
+  var after = copy before, tx = saved_state.fake_tx("ann", Moment.from_seconds(now * 60), role.rank)
   make_edit(edit after)
+  if is_logged { after.add_to_log(entry("new", "ann")) }
   saved_state.run_rules(before, after, edit tx)
   tx.broken_rule is none
 }
@@ -152,9 +151,9 @@ test "the recorder is never overfilled" {
 }
 
 test "every change to the plan is logged" {
-  expect not is_allowed_as_it_is(:lead, db => db.pictures.remove("planned"))
-  expect not is_allowed_as_it_is(:lead, db => db.contacts.remove("coming"))
-  expect not is_allowed_as_it_is(:lead, db => db.set_capacity(100, 400))
+  expect not is_allowed(:lead, db => db.pictures.remove("planned"), is_logged: false)
+  expect not is_allowed(:lead, db => db.contacts.remove("coming"), is_logged: false)
+  expect not is_allowed(:lead, db => db.set_capacity(100, 400), is_logged: false)
 }
 
 test "the log only grows, in the name of whoever acted" {
@@ -168,35 +167,31 @@ test "the log only grows, in the name of whoever acted" {
 fn unrecorded(shot: Picture) -> Picture { Picture { ..shot, placement: :not_recorded } }
 
 // A contact ran from minute 20 to 30. Of the pictures since, one was bumped and one not recorded.
-fn is_allowed_in(now: Minute, role: Role, make_edit: fn(edit State)) -> Bool {
+fn is_allowed_after_a_contact(now: Minute, role: Role, make_edit: fn(edit State)) -> Bool {
   var before = State {}
   before.put_contact(contact("past", 20))
   before.put_picture(picture("as it began", 20, 1))
   before.put_picture(picture("after", 21, 1))
   before.put_picture(unrecorded(picture("unrecorded", 22, 1)))
   before.put_picture(Picture { ..picture("bumped", 23, 1), placement: :bumped })
-  var after = copy before, tx = saved_state.fake_tx("ann", Moment.from_seconds(now * 60), role.rank)
-  make_edit(edit after)
-  after.add_to_log(entry("new", "ann"))
-  saved_state.run_rules(before, after, edit tx)
-  tx.broken_rule is none
+  is_allowed(role, make_edit, before: before, now: now)
 }
 
 test "only the coordinator or a lead reports" (role: Role) {
-  expect is_allowed_in(30, role, db => db.put_report(reported("past", 20, 0)))
+  expect is_allowed_after_a_contact(30, role, db => db.put_report(reported("past", 20, 0)))
     == (role is :coordinator | :lead)
 }
 
 test "a contact is reported from its end until seven days later" {
   allowed = [19, 29, 30, 10_110, 10_111].filter(
-    now => is_allowed_in(now, :lead, db => db.put_report(reported("past", 20, 0)))
+    now => is_allowed_after_a_contact(now, :lead, db => db.put_report(reported("past", 20, 0)))
   )
   expect allowed == [30, 10_110]
 }
 
 test "a report leaves the rest of its contact as it was, and is of no more than it could send" {
   report = reported("past", 20, 100)
-  expect is_allowed_in(40, :lead, db => db.put_report(report))
+  expect is_allowed_after_a_contact(40, :lead, db => db.put_report(report))
   for wrong in [
     Contact { ..report, station: "Troll" },
     Contact { ..report, starts: 21 },
@@ -205,12 +200,12 @@ test "a report leaves the rest of its contact as it was, and is of no more than 
     reported("past", 20, 100.1),
     reported("new", 5, 0),
   ] {
-    expect not is_allowed_in(40, :lead, db => db.put_report(wrong))
+    expect not is_allowed_after_a_contact(40, :lead, db => db.put_report(wrong))
   }
 }
 
 fn may_follow_a_report(shot: Picture) -> Bool {
-  is_allowed_in(40, :coordinator, db => {
+  is_allowed_after_a_contact(40, :coordinator, db => {
     db.put_report(reported("past", 20, 0))
     db.put_picture(shot)
   })
@@ -219,7 +214,7 @@ fn may_follow_a_report(shot: Picture) -> Bool {
 test "only a report on an earlier contact leaves a picture not recorded, or puts it back" {
   for shot in [unrecorded(picture("after", 21, 1)), picture("unrecorded", 22, 1)] {
     expect may_follow_a_report(shot) and not may_follow_a_report(Picture { ..shot, size: 2 })
-    expect not is_allowed_in(40, :lead, db => db.put_picture(shot))
+    expect not is_allowed_after_a_contact(40, :lead, db => db.put_picture(shot))
   }
 
   expect not may_follow_a_report(unrecorded(picture("as it began", 20, 1)))
