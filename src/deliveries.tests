@@ -38,8 +38,9 @@ test "a desk finds its bumped picture, and plans it again at a size that fits" {
 }
 
 test "a picture's stage and standing turn at the very minute" {
-  (wheat, link) = (picture("wheat", 10, 1, promised: 101), contact("x", 100))
-  (prompt, slow) = (Arrival { minute: 101, contact: link }, Arrival { minute: 102, contact: link })
+  (wheat, kiruna) = (picture("wheat", 10, 1, promised: 101), contact("x", 100))
+  (prompt, slow) =
+    (Arrival { minute: 101, contact: kiruna }, Arrival { minute: 102, contact: kiruna })
   expect [9, 10, 100, 101].map(now => stage_of(wheat, prompt, now))
     == [:planned, :on_board, :on_board, :delivered]
   expect standing_of(wheat, prompt) is :on_time and standing_of(wheat, slow) is :late

@@ -58,7 +58,7 @@ fn Trial.pass_time(edit self) {
 fn Trial.take_step(edit self, name: Str) {
   (minute, size) = (@some_minute(), Gigabytes.units(5 + 5 * @dice.below(10)))
   shot = picture(name, minute, size, promised: max(@some_minute(), minute) + 1)
-  link = Contact {
+  contact = Contact {
     id: name,
     station: name,
     starts: minute,
@@ -67,24 +67,24 @@ fn Trial.take_step(edit self, name: Str) {
   }
 
   old_shot = copy @model.pictures.reversed().get(@dice.below(4))
-  old_link = copy @model.contacts.reversed().get(@dice.below(3))
+  old_contact = copy @model.contacts.reversed().get(@dice.below(3))
   match @dice.below(24) {
     0..=5 => @put_picture(none, shot)
     6..=7 => if old_shot is some(it) {
       @put_picture(it, Picture { ..shot, id: it.id, title: it.title })
     }
     8 => if old_shot is some(it) { @withdraw(it) }
-    9..=11 => @put_contact(none, link)
-    12 => if old_link is some(it) {
-      @put_contact(it, Contact { ..link, id: it.id, station: it.station })
+    9..=11 => @put_contact(none, contact)
+    12 => if old_contact is some(it) {
+      @put_contact(it, Contact { ..contact, id: it.id, station: it.station })
     }
-    13 => if old_link is some(it) { @cancel(it) }
+    13 => if old_contact is some(it) { @cancel(it) }
     14 => {
       if @dice.below(3) == 0 { @resize(size + 12) }  // The next one, in the same minute, wins.
       @resize(size * 3 + 3)
     }
     15..=19 => @report_on_any()
-    20..=22 => @paste_any(link)
+    20..=22 => @paste_any(contact)
     else => {
       kill()
       start([])
@@ -104,25 +104,25 @@ fn Trial.some_minute(edit self) -> Minute {
 
 // Mostly of a contact that's over, and often of nothing, or of a small part of what it could send.
 fn Trial.report_on_any(edit self) {
-  links = @model.contacts.filter(it => it.ends() <= @model.now or @dice.below(20) == 0)
-  if links.is_empty() { return }
-  link = links[@dice.below(links.size)]
-  most = link.can_send().units
+  choices = @model.contacts.filter(it => it.ends() <= @model.now or @dice.below(20) == 0)
+  if choices.is_empty() { return }
+  contact = choices[@dice.below(choices.size)]
+  most = contact.can_send().units
   amounts = [0, 0, @dice.below(min(most, 60)), @dice.below(most), most, most + 1]
-  @report(link, Gigabytes.units(amounts[@dice.below(amounts.size)]))
+  @report(contact, Gigabytes.units(amounts[@dice.below(amounts.size)]))
 }
 
 // The newest few contacts, each shifted or not, and sometimes a new one.
-fn Trial.paste_any(edit self, link: Contact) {
+fn Trial.paste_any(edit self, contact: Contact) {
   var listed = List<Contact>()
   for saved in @model.contacts.reversed() {
     if listed.size == 3 or (saved.starts <= @model.now and @dice.below(10) > 0) { continue }
-    like = if @dice.below(3) == 0 { link } else { saved }
+    like = if @dice.below(3) == 0 { contact } else { saved }
     starts = saved.starts + [-10, -1, 0, 2, 10][@dice.below(5)]
     listed.push(Contact { ..saved, starts, minutes: like.minutes, rate: like.rate })
   }
 
-  if listed.is_empty() or @dice.below(3) == 0 { listed.push(link) }
+  if listed.is_empty() or @dice.below(3) == 0 { listed.push(contact) }
   @paste(listed)
 }
 
@@ -201,25 +201,25 @@ fn Trial.withdraw(edit self, shot: Picture) {
   @model.pictures.retain(it => it != shot)
 }
 
-fn Trial.put_contact(edit self, saved: Contact?, link: Contact) {
-  (others, entry) = (@model.contacts.filter(it => it != saved), contact_entry(link))
-  next = Mission { ..@model, contacts: others + [link] }
+fn Trial.put_contact(edit self, saved: Contact?, contact: Contact) {
+  (others, entry) = (@model.contacts.filter(it => it != saved), contact_entry(contact))
+  next = Mission { ..@model, contacts: others + [contact] }
   refusal: Str? = if saved is some(it) and it.starts <= next.now {
     "already begun"
-  } else if link.starts <= next.now {
+  } else if contact.starts <= next.now {
     "has passed"
-  } else if others.any(it => max(it.starts, link.starts) < min(it.ends(), link.ends())) {
+  } else if others.any(it => max(it.starts, contact.starts) < min(it.ends(), contact.ends())) {
     "overlaps"
   } else {
     none
   }
 
   if refusal is some(why) {
-    @expect_refusal(Server.ground.forecast(Proposal.put(@ids.get(link.id), entry)), why)
+    @expect_refusal(Server.ground.forecast(Proposal.put(@ids.get(contact.id), entry)), why)
   }
 
   if saved is some(was) {
-    (id, typed) = (@ids[link.id], Edit.of(contact_entry(was), entry))
+    (id, typed) = (@ids[contact.id], Edit.of(contact_entry(was), entry))
     if refusal is some(why) {
       return @expect_refusal(Server.ground.change_contact(id, [], typed), why)
     }
@@ -232,7 +232,7 @@ fn Trial.put_contact(edit self, saved: Contact?, link: Contact) {
   } else {
     if refusal is some(why) { return @expect_refusal(Server.contacts.add(entry), why) }
     @lead.send(Server.contacts.add(entry))
-    @ids[link.id] = contact_id(@lead, link.id)
+    @ids[contact.id] = contact_id(@lead, contact.id)
     @model = next
   }
 }
@@ -246,19 +246,19 @@ fn Trial.paste(edit self, listed: [Contact]) {
 
   next = @model.after_pasting(listed)
   @change_ground(next, :paste(pasted), accepted => Server.pass_lists.save(accepted, pasted))
-  for link in listed.filter(it => not @ids.has(it.id)) {
-    @ids[link.id] = contact_id(@lead, link.id)
+  for contact in listed.filter(it => not @ids.has(it.id)) {
+    @ids[contact.id] = contact_id(@lead, contact.id)
   }
 }
 
-fn Trial.cancel(edit self, link: Contact) {
-  (id, seen) = (@ids[link.id], Seen.of(contact_entry(link)))
-  if link.starts <= @model.now {
+fn Trial.cancel(edit self, contact: Contact) {
+  (id, seen) = (@ids[contact.id], Seen.of(contact_entry(contact)))
+  if contact.starts <= @model.now {
     @expect_refusal(Server.ground.forecast(Proposal.cancel(id)), "already begun")
     return @expect_refusal(Server.ground.cancel_contact(id, [], seen), "already begun")
   }
 
-  next = Mission { ..@model, contacts: @model.contacts.filter(it => it != link) }
+  next = Mission { ..@model, contacts: @model.contacts.filter(it => it != contact) }
   @change_ground(next, :cancel(id), accepted => Server.ground.cancel_contact(id, accepted, seen))
 }
 
@@ -273,17 +273,18 @@ fn Trial.resize(edit self, capacity: Volume) {
   @change_ground(next, :resize(capacity), accepted => Server.ground.resize(accepted, typed))
 }
 
-fn Trial.report(edit self, link: Contact, received: Received) {
-  (id, saved) = (@ids[link.id], ReportEntry { received: link.received, count: link.report_count })
+fn Trial.report(edit self, contact: Contact, received: Received) {
+  (id, saved) =
+    (@ids[contact.id], ReportEntry { received: contact.received, count: contact.report_count })
   typed = Edit.of(saved, ReportEntry { ..saved, received })
-  var next = @model.after_reporting(link, received)
-  refusal: Str? = if @model.now < link.ends() {
+  var next = @model.after_reporting(contact, received)
+  refusal: Str? = if @model.now < contact.ends() {
     "hasn't ended"
-  } else if @model.now > link.ends() + 7 * minutes_per_day {
+  } else if @model.now > contact.ends() + 7 * minutes_per_day {
     "seven days"
-  } else if received > link.rate * link.minutes {
+  } else if received > contact.rate * contact.minutes {
     "no more than"
-  } else if received != link.received and next.first_overflow() == next.now {
+  } else if received != contact.received and next.first_overflow() == next.now {
     "would hold"
   } else {
     none
@@ -294,13 +295,13 @@ fn Trial.report(edit self, link: Contact, received: Received) {
     return @expect_refusal(Server.ground.report(id, [], typed), why)
   }
 
-  if received == link.received {
+  if received == contact.received {
     expect @lead.send(Server.ground.report(id, [], typed)) == saved
     return
   }
 
   for edit it in next.contacts {
-    if it.id == link.id { it.report_count += 1 }
+    if it.id == contact.id { it.report_count += 1 }
   }
 
   @change_ground(next, :report(id, received), accepted => Server.ground.report(id, accepted, typed))
@@ -394,9 +395,10 @@ fn Trial.compare_chart(self, chart: Chart, played: Playback) {
   expect chart.passes.map(it => it.station) == @stations_during(first, end)
   compare_full_line(chart, @model)
   for pass in chart.passes {
-    link = @model.contacts.first_where(it => it.id == pass.station) else panic("it's listed")
-    could_send = played.levels[link.starts..link.ends()].sum(level => min(level, link.rate))
-    expect pass.holds_data_back == (could_send > (link.received else could_send))
+    contact = @model.contacts.first_where(it => it.id == pass.station) else panic("it's listed")
+    could_send =
+      played.levels[contact.starts..contact.ends()].sum(level => min(level, contact.rate))
+    expect pass.holds_data_back == (could_send > (contact.received else could_send))
   }
 }
 
@@ -406,8 +408,8 @@ fn Trial.on_board_during(self, first: Minute, end: Minute, played: Playback) -> 
 }
 
 fn Trial.stations_during(self, first: Minute, end: Minute) -> List<Text> {
-  links = @model.contacts.filter(it => it.starts < end and it.ends() > first)
-  links.sorted_by(it => it.starts).map(it => it.id)
+  passing = @model.contacts.filter(it => it.starts < end and it.ends() > first)
+  passing.sorted_by(it => it.starts).map(it => it.id)
 }
 
 fn compare_full_line(chart: Chart, model: Mission) {
@@ -443,8 +445,8 @@ fn picture_entry(shot: Picture) -> PictureEntry {
   PictureEntry(Picture { ..shot, taken: real(shot.taken), promised: real(shot.promised) })
 }
 
-fn contact_entry(link: Contact) -> ContactEntry {
-  ContactEntry(Contact { ..link, starts: real(link.starts) })
+fn contact_entry(contact: Contact) -> ContactEntry {
+  ContactEntry(Contact { ..contact, starts: real(contact.starts) })
 }
 
 fn harm_in(broken: [Delay]) -> List<(Text, Fate, Fate)> {

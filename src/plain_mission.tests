@@ -56,13 +56,13 @@ pub fn Mission.after_bumping(self) -> Mission {
 // Goes afresh through the pictures from after the contact began until now, oldest first, and
 // leaves each not recorded if it finds no room. What's still to be taken is left to
 // `after_bumping`.
-pub fn Mission.after_reporting(self, link: Contact, received: Received) -> Mission {
-  contacts = @contacts.map(it => if it == link { Contact { ..it, received } } else { it })
-  var recorded = @planned().filter(it => it.taken <= link.starts)
+pub fn Mission.after_reporting(self, contact: Contact, received: Received) -> Mission {
+  contacts = @contacts.map(it => if it == contact { Contact { ..it, received } } else { it })
+  var recorded = @planned().filter(it => it.taken <= contact.starts)
   var next = Mission { ..self, contacts }
   for i in List.filled_by(@pictures.size, it => it).sorted_by(it => @pictures[it].taken) {
     shot = @pictures[i]
-    if not (link.starts < shot.taken <= @now) or shot.placement is :bumped { continue }
+    if not (contact.starts < shot.taken <= @now) or shot.placement is :bumped { continue }
 
     level = play_until(shot.taken, recorded + [shot], contacts).levels[shot.taken]
     is_out = level > @capacity_in(shot.taken)

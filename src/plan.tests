@@ -139,11 +139,11 @@ pub fn small_plan(
   }
 
   for i, (gap, minutes, rate) in passes {
-    link = contact("{i}", (contacts.last()?.ends() else 0) + gap, minutes: minutes, rate: rate)
+    planned = contact("{i}", (contacts.last()?.ends() else 0) + gap, minutes: minutes, rate: rate)
     report = reports.get(i) else none
     contacts.push(Contact {
-      ..link,
-      received: report.map(it => Received(min(it, link.can_send()))),
+      ..planned,
+      received: report.map(it => Received(min(it, planned.can_send()))),
     })
   }
 
@@ -168,14 +168,17 @@ pub fn play_until(last: Minute, pictures: [Picture], contacts: [Contact]) -> Pla
     }
 
     levels.push(Gigabytes.units(recorder.size))
-    link = contacts.first_where(it => it.starts <= minute < it.starts + it.minutes) else continue
-    for _ in 0..link.rate.units {
-      if link.received == totals.get_or_insert(link.id, 0) { break }
+    under_way =
+      contacts.first_where(it => it.starts <= minute < it.starts + it.minutes) else continue
+    for _ in 0..under_way.rate.units {
+      if under_way.received == totals.get_or_insert(under_way.id, 0) { break }
       id = recorder.pop_front() else break
-      totals[link.id] += 0.1
+      totals[under_way.id] += 0.1
       unsent[id] -= 1
-      sent.get_or_insert((id, link.id), 0) += 0.1
-      if unsent[id] == 0 { arrived[id] = Arrival { minute: minute + 1, contact: link } }
+      sent.get_or_insert((id, under_way.id), 0) += 0.1
+      if unsent[id] == 0 {
+        arrived[id] = Arrival { minute: minute + 1, contact: under_way }
+      }
     }
   }
 

@@ -1,4 +1,4 @@
-// The numbered cases are those of the ticket that added reports.
+// Reporting what a contact received. newer_reports.tests has the form that a colleague overtakes.
 import test_tabs { css }
 import server/scenarios { kill, start, wait }
 import ./crew { member }
@@ -13,7 +13,7 @@ import ./scenes {
 
 with scenarios
 
-test "case 1: what a contact didn't send stays on board" {
+test "what a contact didn't send stays on board" {
   play(() => {
     scene = one_picture()
     wait_until("11:30")
@@ -26,7 +26,7 @@ test "case 1: what a contact didn't send stays on board" {
   })
 }
 
-test "case 1: a tenth of a gigabyte short is late, and all of it needs no tick" {
+test "a report that's 0.1 GB short makes a picture late, and one of all of it needs no tick" {
   play(() => {
     scene = one_picture()
     wait_until("11:30")
@@ -39,7 +39,7 @@ test "case 1: a tenth of a gigabyte short is late, and all of it needs no tick" 
   })
 }
 
-test "case 2: a contact is reported from its end until exactly seven days later" {
+test "a contact is reported from its end until exactly seven days later" {
   play(() => {
     scene = one_picture()
     wait_until("11:09")
@@ -59,7 +59,7 @@ test "case 2: a contact is reported from its end until exactly seven days later"
   })
 }
 
-test "case 2: a report is the coordinator's, of what could be sent, and unlocks nothing else" {
+test "a report is the coordinator's, of what could be sent, and unlocks nothing else" {
   play(() => {
     (scene, others) = (one_picture(), [member("ann", :farming), member("oz", :observer)])
     wait_until("11:30")
@@ -84,7 +84,7 @@ test "case 2: a report is the coordinator's, of what could be sent, and unlocks 
   })
 }
 
-test "case 3: what finds no room is not recorded if its time has passed, or else bumped" {
+test "what finds no room is not recorded if its time has passed, or else bumped" {
   play(() => {
     scene = four_pictures()
     expect scene.status("Coast") == "On board 13:25"
@@ -97,7 +97,7 @@ test "case 3: what finds no room is not recorded if its time has passed, or else
   })
 }
 
-test "case 4: a correction puts back what wasn't recorded, but not what was bumped" {
+test "a correction puts back what wasn't recorded, but not what was bumped" {
   play(() => {
     scene = four_pictures()
     _ = scene.report("Kiruna", 0)
@@ -112,7 +112,7 @@ test "case 4: a correction puts back what wasn't recorded, but not what was bump
   })
 }
 
-test "case 4: a picture that its desk has withdrawn or planned again isn't put back" {
+test "a picture that its desk has withdrawn or planned again isn't put back" {
   play(() => {
     (scene, coast) = (four_pictures(), shot("Coast", :mapping, "12:10", 100))
     _ = scene.report("Kiruna", 0)
@@ -156,7 +156,7 @@ test "a withdrawal is sent with two flags, which have to be those of the picture
   })
 }
 
-test "case 5: a report reaches through later reports, and days when the recorder seemed empty" {
+test "a report reaches through later reports, and days when the recorder seemed empty" {
   play(() => {
     (taken, promised) = (at("10:00", day: 2), at("12:00", day: 2))
     rice = PictureEntry { title: "Rice", desk: :farming, taken, size: 50, promised }
@@ -185,7 +185,7 @@ test "case 5: a report reaches through later reports, and days when the recorder
   })
 }
 
-test "case 6: a contact uses up none of its report while it has nothing to send" {
+test "a contact uses up none of its report while it has nothing to send" {
   play(() => {
     scene =
       Scene([pass("Kiruna", "11:00")], [shot("Wheat", :farming, "11:04", 60, promised: "12:00")])
@@ -198,7 +198,7 @@ test "case 6: a contact uses up none of its report while it has nothing to send"
   })
 }
 
-test "case 7: a report is refused if the recorder would hold more now than it can" {
+test "a report is refused if the recorder would hold more now than it can" {
   play(() => {
     scene = smaller_recorder()
     wait_until("12:30")
@@ -251,7 +251,7 @@ test "a tick for a bump doesn't cover the picture once its time has passed" {
 
 // ## Through the page
 
-test "case 1: the coordinator reports, having seen whom that makes late" with test_tabs {
+test "the coordinator reports, having seen whom that makes late" with test_tabs {
   play(() => {
     scene = one_picture()
     wait_until("11:30")
@@ -276,7 +276,7 @@ test "case 1: the coordinator reports, having seen whom that makes late" with te
   })
 }
 
-test "case 2: the form refuses an amount that the contact can't have received" with test_tabs {
+test "the form refuses an amount that the contact can't have received" with test_tabs {
   play(() => {
     scene = one_picture()
     wait_until("11:30")
@@ -289,7 +289,8 @@ test "case 2: the form refuses an amount that the contact can't have received" w
   })
 }
 
-test "case 2: everyone sees a week of contacts, newest first, but has no button" with test_tabs {
+test "a planner or an observer sees a week of contacts, newest first, but can't report"
+    with test_tabs {
   play(() => {
     (scene, other) = (one_picture(), member("ann", each(:farming, :observer)))
     wait_until("11:09")
@@ -311,8 +312,7 @@ test "case 2: everyone sees a week of contacts, newest first, but has no button"
   })
 }
 
-test "case 4: the form names a picture that's put back, and the one that loses its room"
-    with test_tabs {
+test "the form names a picture that's put back, and the one that loses its room" with test_tabs {
   play(() => {
     scene = four_pictures()
     _ = scene.report("Kiruna", 0)
@@ -395,7 +395,7 @@ test "a desk withdraws what wasn't recorded, or plans it again, from its page" w
   })
 }
 
-test "case 8: a picture that's saved while a report is on its way stops the report" with test_tabs {
+test "a picture that's saved while a report is on its way stops the report" with test_tabs {
   play(() => {
     (scene, bo) = (one_picture(), member("bo", :flood))
     wait_until("11:30")
@@ -414,19 +414,6 @@ test "case 8: a picture that's saved while a report is on its way stops the repo
   })
 }
 
-test "a form that's open when someone else reports is stopped" with test_tabs {
-  play(() => {
-    scene = one_picture()
-    wait_until("11:30")
-    tab = scene.gus.open_tab("/contacts/{scene.ids["Kiruna"]}/report")
-    tab.type("Received (GB)", "70")
-    _ = scene.lee.send(scene.reporting("Kiruna", 80))
-    wait(3s)
-    tab.click("Save")
-    expect scene.logged() == ["{kiruna_received} 80 GB"]
-  })
-}
-
 test "a chart marks and explains a contact only if its report held data back" with test_tabs {
   play(() => {
     (scene, is_short) = (one_picture(), each(true, false))
@@ -438,7 +425,8 @@ test "a chart marks and explains a contact only if its report held data back" wi
   })
 }
 
-test "case 7: an earlier minute may be drawn overfilled" with test_tabs {
+test "a report that's saved by raising the capacity may leave an earlier minute overfilled"
+    with test_tabs {
   play(() => {
     scene = smaller_recorder()
     wait_until("12:30")
