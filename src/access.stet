@@ -1,5 +1,5 @@
 // Who may see and do what. The plan's tables are private, so queries and mutations get their rows
-// from these functions, and don't test the caller themselves.
+// from these functions, or a whole plan from history.stet, and don't test the caller themselves.
 part of state
 
 // A caller who has been given a role, and the minute of their call. Only this module can make one,
@@ -15,35 +15,6 @@ pub fn Viewer.new(user: User, now: Now) -> Viewer {
   }
 
   Viewer { id: user.id, role, now: utc.minute_of(now) }
-}
-
-// All of the future, and enough of the past for a chart that starts earlier today.
-pub fn State.plan(self, viewer: Viewer) -> Plan {
-  claim @is_source_of(result) and @is_all_in(result, viewer.now)
-  claim if @is_valid() { result.is_sound() }
-
-  @plan_covering(utc.start_of(utc.day_of(viewer.now)), none)
-}
-
-// The same, from an earlier day.
-pub fn State.plan_since(self, _viewer: Viewer, first: Minute) -> Plan {
-  claim @is_source_of(result) and @is_all_in(result, first)
-  claim if @is_valid() { result.is_sound() }
-
-  @plan_covering(utc.start_of(utc.day_of(first)), none)
-}
-
-pub fn State.plan_between(self, _viewer: Viewer, first: Minute, last: Minute) -> Plan {
-  @plan_covering(first, last)
-}
-
-// Enough for the loads of the contacts that have ended since `first`. It has no future.
-pub fn State.plan_until_now(self, viewer: Viewer, first: Minute) -> Plan {
-  claim @is_source_of(result) and result.follows_reports()
-  claim if @is_valid() { result.is_sound() }
-
-  (start, end) = (@empty_minute_before(first), viewer.now)
-  Plan(@pictures_from(start, end), @contacts_from(start, end), @capacity())
 }
 
 // ## Pictures

@@ -56,10 +56,20 @@ pub fn Chart.new(plan: Plan, saved: Capacities, start: Minute, end: Minute, now:
 
 // The 24 hours from a little before `first`, or 48 if that isn't enough to reach `last`.
 pub fn Chart.around(db: State, viewer: Viewer, plan: Plan, first: Minute, last: Minute?) -> Chart {
+  claim if first >= 0 {
+    reach_around(first).0 <= result.start and result.end <= reach_around(first).1
+  }
+
   start = first - first % (minutes_per_day / 4)
   days = if (last else first) > start + minutes_per_day { 2 } else { 1 }
   end = start + days * minutes_per_day
   Chart(plan, db.capacities_between(viewer, start, end), start, end, viewer.now)
+}
+
+// The time that a plan has to cover, for any chart around this minute. That chart starts up to six
+// hours earlier, and may be two days long.
+pub fn reach_around(minute: Minute) -> (Minute, Minute) {
+  (minute - minutes_per_day, minute + 2 * minutes_per_day)
 }
 
 pub fn Chart.capacity_at(self, minute: Minute) -> Gigabytes {

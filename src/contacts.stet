@@ -37,7 +37,7 @@ pub data Schedule {
 // This includes a contact that's under way.
 export query coming(user: User, db: State, now: Now) -> Schedule {
   viewer = Viewer(user, now)
-  current = db.plan(viewer)
+  current = db.plan_from_today(viewer)
   Schedule {
     contacts: loads.of(current.contacts.filter(it => it.ends() > viewer.now), current, viewer),
     capacity: current.capacity,
@@ -49,7 +49,7 @@ export query coming(user: User, db: State, now: Now) -> Schedule {
 // Those that can still be reported, newest first.
 export query recent(user: User, db: State, now: Now) -> List<Load> {
   viewer = Viewer(user, now)
-  past = db.plan_until_now(viewer, viewer.now - minutes_to_report)
+  past = db.plan_only_until_now(viewer, viewer.now - minutes_to_report)
   loads.of(past.contacts.filter(it => it.can_be_reported(viewer.now)).reversed(), past, viewer)
 }
 

@@ -30,7 +30,7 @@ export query one(user: User, db: State, now: Now, chosen: time.Date?) -> Day {
   start = utc.start_of(date)
   end = start + minutes_per_day
 
-  whole = db.plan_between(viewer, start, end)
+  whole = db.plan_only_between(viewer, start, end)
   current = whole.taken_before(end)
   turns = current.turns_during(start, end)
   (start_mark, end_mark) = (current.mark_at(start), current.mark_at(end))

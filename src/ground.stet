@@ -40,7 +40,7 @@ pub data GroundForecast { chart: Chart, impact: Impact, put_back: List<Delay> = 
 export query forecast(user: User, db: State, now: Now, proposal: Proposal?) -> GroundForecast? {
   viewer = Viewer(user, now)
   viewer.check_runs_the_ground()
-  current = db.plan(viewer)
+  current = db.plan_from_today(viewer)
   (proposed, minute) = match try proposal {
     :put(saved_id, entry) => {
       id = saved_id.map(it => db.contact_to_change(viewer, it).id) else ""
@@ -73,7 +73,7 @@ export mutation change_contact(
   claim before State.put_contact(_, put) {
     any Plan.with_contact(current, added) returned proposed {
       added == put
-        and State.plan returned current
+        and State.plan_from_today returned current
         and make_way(proposed: proposed, accepted: accepted) returned _
     }
   }
@@ -84,7 +84,7 @@ export mutation change_contact(
   changed = contacts.checked(db, viewer, id, entry)
   if changed == saved { return entry }
 
-  broken = make_way(edit db, viewer, db.plan(viewer).with_contact(changed), accepted)
+  broken = make_way(edit db, viewer, db.plan_from_today(viewer).with_contact(changed), accepted)
   db.put_contact(changed)
   summary = "changed {contact_text(saved)} to {contact_text(changed)}"
   activity.record(edit db, edit tx, summary, broken: broken)
@@ -102,7 +102,7 @@ export mutation cancel_contact(
   claim before State.remove_contact(_, removed) {
     any Plan.without_contact(current, lost) returned proposed {
       lost == removed
-        and State.plan returned current
+        and State.plan_from_today returned current
         and make_way(proposed: proposed, accepted: accepted) returned _
     }
   }
@@ -110,7 +110,7 @@ export mutation cancel_contact(
   viewer = Viewer(user, tx.now)
   saved = db.contact_to_change(viewer, id)
   seen.check_unchanged(ContactEntry(saved))
-  broken = make_way(edit db, viewer, db.plan(viewer).without_contact(id), accepted)
+  broken = make_way(edit db, viewer, db.plan_from_today(viewer).without_contact(id), accepted)
   db.remove_contact(id)
   activity.record(edit db, edit tx, "canceled {contact_text(saved)}", broken: broken)
 }
@@ -125,14 +125,14 @@ export mutation resize(
   claim before State.set_capacity(_, _, saved) {
     any Plan.with_capacity(current, tried) returned proposed {
       tried == saved
-        and State.plan returned current
+        and State.plan_from_today returned current
         and make_way(proposed: proposed, accepted: accepted) returned _
     }
   }
 
   viewer = Viewer(user, tx.now)
   size = typed.over(db.capacity_to_change(viewer))
-  broken = make_way(edit db, viewer, db.plan(viewer).with_capacity(size), accepted)
+  broken = make_way(edit db, viewer, db.plan_from_today(viewer).with_capacity(size), accepted)
   db.set_capacity(viewer.now, size)
   activity.record(edit db, edit tx, "set the recorder's capacity to {gb(size)}", broken: broken)
   size
@@ -142,15 +142,15 @@ export mutation resize(
 // do. Returns the promises that it breaks.
 pub fn make_way(edit db: State, viewer: Viewer, proposed: Plan, accepted: [Delay]) -> List<Delay> {
   proved require if db.is_valid() { proposed.is_sound() }
-  proved require proposed.pictures == db.plan(viewer).pictures
+  proved require proposed.pictures == db.plan_from_today(viewer).pictures
   claim if succeeds and (old db).is_valid() {
-    (before, after) = ((old db).plan(viewer), proposed.without_overflow(viewer.now))
+    (before, after) = ((old db).plan_from_today(viewer), proposed.without_overflow(viewer.now))
     harms_only(accepted, before, after, none) and bumps_the_rest(old db, db, before, after)
   }
 
   claim if succeeds { bumps_only_the_future(old db, db, viewer.now) }
 
-  (current, fitted) = (db.plan(viewer), made_to_fit(proposed, viewer))
+  (current, fitted) = (db.plan_from_today(viewer), made_to_fit(proposed, viewer))
   found = slips.between_plans(current, fitted, viewer.now, none)
   broken = impact.accepted_harm(db, found, accepted)
   prove every id: Text {

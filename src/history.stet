@@ -3,6 +3,38 @@
 // read from the nearest one, and not from the start of the mission.
 part of state
 
+// From midnight today, with all of the future. Any change but a report is checked against this. It
+// goes back to midnight since a forecast's chart may start earlier in the day.
+pub fn State.plan_from_today(self, viewer: Viewer) -> Plan {
+  claim @is_source_of(result) and @is_all_in(result, viewer.now)
+  claim if @is_valid() { result.is_sound() }
+
+  @plan_from_day_of(viewer, viewer.now)
+}
+
+// From the midnight before this minute, with all of the future.
+pub fn State.plan_from_day_of(self, _viewer: Viewer, minute: Minute) -> Plan {
+  claim @is_source_of(result) and @is_all_in(result, minute)
+  claim if @is_valid() { result.is_sound() }
+
+  @plan_covering(utc.start_of(utc.day_of(minute)), none)
+}
+
+// For a screen that shows just this time. Don't rely on it for anything earlier or later.
+pub fn State.plan_only_between(self, _viewer: Viewer, first: Minute, last: Minute) -> Plan {
+  @plan_covering(first, last)
+}
+
+// Enough for the loads of the contacts that have ended since `first`. It has no future.
+pub fn State.plan_only_until_now(self, viewer: Viewer, first: Minute) -> Plan {
+  claim @is_source_of(result) and result.follows_reports()
+  claim if @is_valid() { result.is_sound() }
+
+  @read_plan(@empty_minute_before(first), viewer.now)
+}
+
+// ## Where a plan starts and ends
+
 // A plan that gives the same answers as the whole history would, from `first` to `last`, for every
 // picture and contact that reaches into that time. With no `last`, it has all of the future too.
 fn State.plan_covering(self, first: Minute, last: Minute?) -> Plan {
@@ -10,17 +42,29 @@ fn State.plan_covering(self, first: Minute, last: Minute?) -> Plan {
   claim @is_source_of(result) and result.follows_reports()
   claim if last is none { @is_all_in(result, first) }
 
-  later =
-    last.map(it => @empty_minutes.all().from(it + max_contact_minutes).limit(1).keys()) else []
-  (start, end) = (@empty_minute_before(first), later.first())
-  Plan(@pictures_from(start, end), @contacts_from(start, end), @capacity())
+  end = if last is some(minute) { @empty_minute_after(minute) } else { none }
+  @read_plan(@empty_minute_before(first), end)
 }
 
+// A contact that's under way at `first` may have begun a contact's length earlier. The plan needs
+// every picture that it has sent since then, or its load would be wrong.
 fn State.empty_minute_before(self, first: Minute) -> Minute {
   claim result <= max(first, 0)
 
   @empty_minutes.all().through(first - max_contact_minutes).reversed().limit(1).keys().first()
     else 0
+}
+
+// In the same way, a contact that's under way at `last` may go on to send pictures from later.
+fn State.empty_minute_after(self, last: Minute) -> Minute? {
+  @empty_minutes.all().from(last + max_contact_minutes).limit(1).keys().first()
+}
+
+// ## Reading the rows
+
+// The recorder has to have been empty at `start`.
+fn State.read_plan(self, start: Minute, end: Minute?) -> Plan {
+  Plan(@pictures_from(start, end), @contacts_from(start, end), @capacity())
 }
 
 fn State.pictures_from(self, start: Minute, end: Minute?) -> List<Picture> {
@@ -52,6 +96,7 @@ fn State.contacts_from(self, start: Minute, end: Minute?) -> List<Contact> {
     }
   }
 
+  // The index is by when each ends, and one that begins just before `end` may be of the longest.
   latest = end.map(it => it + max_contact_minutes)
   contacts = @contacts.all_by(it => it.ends).from(start).before(latest).values()
   if Map.of(contacts, it => (it.id, true)).size < contacts.size { found_twice() }
@@ -83,6 +128,8 @@ pub spec fn State.is_all_in(self, plan: Plan, first: Minute) -> Bool {
       })
   }
 }
+
+// ## Noting when the recorder was empty
 
 fn State.note_empty_minutes(edit self, now: Minute) {
   // If the server's clock has been put back, these minutes are open to change again.

@@ -1,7 +1,7 @@
 // One picture's way to the ground, contact by contact.
 import server/backend { Now, User }
 import ../share/sizes { Gigabytes }
-import ../share/utc { Minute, minutes_per_day }
+import ../share/utc { Minute }
 import ./charts { Chart }
 import ./deliveries { Delivery }
 import ./pictures { PictureEntry }
@@ -25,8 +25,8 @@ pub data Journey {
 export query one(user: User, db: State, now: Now, id: Text) -> Journey {
   viewer = Viewer(user, now)
   picture = db.picture(viewer, id)
-  current =
-    db.plan_between(viewer, picture.taken - minutes_per_day, picture.taken + 2 * minutes_per_day)
+  (first, last) = charts.reach_around(picture.taken)
+  current = db.plan_only_between(viewer, first, last)
 
   // A picture that's out of the plan has no turn.
   turn = current.queue().first_where(it => it.picture.id == id)

@@ -88,7 +88,7 @@ export query forecast(
 }
 
 fn Forecast.new(db: State, viewer: Viewer, picture: Picture) -> Forecast {
-  current = db.plan(viewer)
+  current = db.plan_from_today(viewer)
   proposed = current.with_picture(picture)
   turn = proposed.turn_of(picture.id)
   arrival = turn.arrival
@@ -192,14 +192,16 @@ fn admit(
   shown: Fate?,
 ) -> List<Delay> {
   claim if succeeds and db.is_valid() {
-    harms_only(accepted, db.plan(viewer), db.plan(viewer).with_picture(picture), picture.id)
-      and comes_as_expected(db.plan(viewer).with_picture(picture), picture, shown)
+    before = db.plan_from_today(viewer)
+    after = before.with_picture(picture)
+    harms_only(accepted, before, after, picture.id) and comes_as_expected(after, picture, shown)
   }
 
   // The picture itself is listed just if it now misses its promise, or misses it by more. It then
   // comes first, with what becomes of it.
   claim if succeeds and db.is_valid() {
-    (before, after) = (db.plan(viewer), db.plan(viewer).with_picture(picture))
+    before = db.plan_from_today(viewer)
+    after = before.with_picture(picture)
     if misses_by_more(picture, before, after) {
       result.first() is some(own)
         and own.id == picture.id
@@ -212,7 +214,7 @@ fn admit(
 
   // It refuses just what the forecast warns of.
   claim if Forecast(db, viewer, picture) returns foreseen {
-    after = db.plan(viewer).with_picture(picture)
+    after = db.plan_from_today(viewer).with_picture(picture)
     fits = stays_within(after.pictures, after.links, viewer.now, after.capacity.units)
     fits == (foreseen.no_room is none)
       and succeeds
@@ -221,7 +223,7 @@ fn admit(
           and not foreseen.fate.is_unseen_miss(picture.promised, shown))
   }
 
-  current = db.plan(viewer)
+  current = db.plan_from_today(viewer)
   proposed = current.with_picture(picture)
   admission.check_room(proposed, picture, viewer.now)
   broken = impact.accepted_harm(

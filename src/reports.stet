@@ -19,7 +19,7 @@ export query reportable(user: User, db: State, now: Now, id: Text) -> Reportable
 
 fn forecast_report(db: State, viewer: Viewer, id: Str, received: Received) -> GroundForecast {
   saved = db.contact_to_report(viewer, id)
-  current = db.plan_since(viewer, saved.starts)
+  current = db.plan_from_day_of(viewer, saved.starts)
   fitted = if received == saved.received {
     copy current
   } else {
@@ -76,13 +76,13 @@ fn take_report(
 ) -> (List<Delay>, List<Picture>) {
   proved require db.has_time_for(reported)
   claim if succeeds and (old db).is_valid() {
-    current = (old db).plan_since(viewer, reported.starts)
+    current = (old db).plan_from_day_of(viewer, reported.starts)
     after_report(old db, viewer, current, reported) returns fitted
       and harms_only(accepted, current, fitted, none)
       and saves_the_same(old db, db, current, fitted, viewer.now)
   }
 
-  current = db.plan_since(viewer, reported.starts)
+  current = db.plan_from_day_of(viewer, reported.starts)
   fitted = after_report(db, viewer, current, reported)
   found = slips.between_plans(current, fitted, viewer.now, none)
   broken = impact.accepted_harm(db, found, accepted)
