@@ -7,6 +7,7 @@ import ./crew { member, signed_in }
 import ./days
 import ./entries { at, wait_until, when }
 import ./main { play }
+import ./scenes { one_picture }
 
 with scenarios, test_tabs
 
@@ -93,6 +94,23 @@ test "an empty form keeps the keyboard as the hour turns" {
     expect tab.value("Taken at (UTC)") == "2027-03-01T12:00" and tab.is_focused("Name")
     tab.press("o")
     expect tab.value("Name") == "o"
+  })
+}
+
+test "canceling a form leads to its own screen" {
+  play(() => {
+    scene = one_picture()
+    wheat = "/pictures/{scene.ids["Wheat"]}"
+    for (form, button, screen) in [
+      ("/pictures/new", "Cancel", "/"),
+      ("{wheat}/change", "Cancel", wheat),
+      ("/contacts/new", "Go back", "/contacts"),
+      ("/contacts/capacity", "Go back", "/contacts"),
+    ] {
+      tab = scene.lee.open_tab(form)
+      tab.click(button)
+      expect tab.address() == screen
+    }
   })
 }
 

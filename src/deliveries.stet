@@ -87,6 +87,7 @@ export query at_risk_count(user: User, db: State, now: Now) -> Int {
 
 fn find_at_risk(db: State, viewer: Viewer) -> List<Delivery> {
   out = db.pictures_out_of_plan(viewer).map(picture => Delivery(db, viewer, picture, none))
-  queued = db.plan_from_today(viewer).queue().map(turn => Delivery(db, viewer, turn.picture, turn.arrival))
+  queued =
+    db.plan_from_today(viewer).queue().map(turn => Delivery(db, viewer, turn.picture, turn.arrival))
   out + queued.filter(it => it.standing is not :on_time and it.stage is not :delivered)
 }

@@ -38,7 +38,12 @@ export mutation save(
   list = checked(db, viewer, pasted, _ => tx.new_id())
   if list.added + list.updated == 0 { return list.counts() }
 
-  broken = ground.make_way(edit db, viewer, db.plan_from_today(viewer).with_contacts(list.contacts), accepted)
+  broken = ground.make_way(
+    edit db,
+    viewer,
+    db.plan_from_today(viewer).with_contacts(list.contacts),
+    accepted,
+  )
   db.put_contacts(list.contacts)
   activity.record(edit db, edit tx, "pasted a list of contacts: {list.counts()}", broken: broken)
   list.counts()

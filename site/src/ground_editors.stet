@@ -10,7 +10,7 @@ import ../../src/ground { Proposal, ReportEntry }
 import ../../src/impact { Delay }
 import ./ground_forecast { GroundForecast }
 import ./layout { Field, Shell }
-import ./suggestions { suggesting }
+import ./suggestions { SuggestingForm, suggesting }
 
 view NewContact() at "/contacts/new" in Shell {
   live suggested_time = await Server.contacts.suggested_time()
@@ -20,12 +20,11 @@ view NewContact() at "/contacts/new" in Shell {
 
   <title>"Add a contact"</title>
   <h1>"Add a contact"</h1>
-  <form
-    id="new-contact"
+  <SuggestingForm
+    suggestion={@suggestion}
     class="planner"
     edits={edit @draft}
     key={@suggestion.time.minute}
-    on.input={@suggestion.hold()}
     on.submit={
       await Server.contacts.add(form)
       @suggestion.forget()
@@ -36,11 +35,10 @@ view NewContact() at "/contacts/new" in Shell {
     <GroundForecast
       proposal={@draft.value().map(entry => Proposal.put(none, entry))}
       accepted={edit @accepted}
-      on.cancel={@suggestion.forget()}
     >
       <button class="primary">"Add to the plan"</button>
     </GroundForecast>
-  </form>
+  </SuggestingForm>
 }
 
 view ChangeContact(id: Text) at "/contacts/{id}/change" in Shell {

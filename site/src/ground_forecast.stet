@@ -1,20 +1,15 @@
 // What one of the coordinator's changes would do to the plan.
 import calls
 import icons { Icon }
-import router
 import ../../share/utc
 import ../../src/ground { Proposal }
 import ../../src/impact { Delay }
 import ./impact_view { ImpactView, PutBackList }
+import ./layout { CancelButton }
 import ./recorder_chart { RecorderChart }
 
 // This goes inside a form. `children` is the button that saves it.
-pub view GroundForecast(
-  proposal: Proposal?,
-  edit accepted: List<Delay>,
-  children: view(),
-  on.cancel,
-) {
+pub view GroundForecast(proposal: Proposal?, edit accepted: List<Delay>, children: view()) {
   live latest = Server.ground.forecast(proposal)
   live kept = calls.keep_previous(@latest)
 
@@ -34,16 +29,7 @@ pub view GroundForecast(
     }
     <footer class="row">
       children()
-      <button
-        type="button"
-        class="ghost"
-        on.click={
-          on.cancel()
-          router.push("/contacts")
-        }
-      >
-        "Go back"
-      </button>
+      <CancelButton to="/contacts">"Go back"</CancelButton>
     </footer>
   </div>
 }

@@ -9,6 +9,7 @@ import widgets/tooltips
 import ../../src/account { Me }
 import ../../src/deliveries
 import ./sign_in { SignInAgain }
+import ./suggestions
 
 // Goes around every screen.
 pub view Layout(children: view()) {
@@ -87,3 +88,18 @@ view AccountMenu(me: Me) {
 // An input and its label. If what's typed is refused, Stet puts the reason after the label, inside
 // the div.
 pub view Field(label: Str, ...input) {<div><label>{label} <input .../></label></div>}
+
+// Leaves a form, and drops what was typed in it, with any time that it had suggested. After a link,
+// those would come back.
+pub view CancelButton(to: Href, children: view()) {
+  <button
+    type="button"
+    class="ghost"
+    on.click={
+      suggestions.forget_on_this_screen()
+      router.push(to)
+    }
+  >
+    children()
+  </button>
+}

@@ -9,7 +9,7 @@ import ../../src/journeys
 import ../../src/pictures { PictureEntry }
 import ./layout { Shell }
 import ./picture_form { PicturePlanner, forecasting }
-import ./suggestions { suggesting }
+import ./suggestions { SuggestingForm, suggesting }
 
 view NewPicture(date: time.Date? = none) at "/pictures/new" in Shell {
   live choices = await Server.pictures.choices(date)
@@ -31,12 +31,11 @@ view NewPicture(date: time.Date? = none) at "/pictures/new" in Shell {
 
   <title>"Add a picture"</title>
   <h1>"Add a picture"</h1>
-  <form
-    id="new-picture"
+  <SuggestingForm
+    suggestion={@suggestion}
     class="planner"
     edits={edit @draft}
     key={@suggestion.time.minute}
-    on.input={@suggestion.hold()}
     on.submit={await add(form)}
   >
     <PicturePlanner
@@ -45,12 +44,9 @@ view NewPicture(date: time.Date? = none) at "/pictures/new" in Shell {
       draft={edit @draft}
       accepted={edit @accepted}
       save_label="Add to the plan"
-      on.cancel={
-        @suggestion.forget()
-        router.push("/")
-      }
+      cancel_to="/"
     />
-  </form>
+  </SuggestingForm>
 }
 
 view ChangePicture(id: Text) at "/pictures/{id}/change" in Shell {
@@ -77,7 +73,7 @@ view ChangePicture(id: Text) at "/pictures/{id}/change" in Shell {
       draft={edit @draft}
       accepted={edit @accepted}
       save_label="Save"
-      on.cancel={router.push("/pictures/{id}")}
+      cancel_to="/pictures/{id}"
     />
   </form>
 }

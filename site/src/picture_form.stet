@@ -9,7 +9,7 @@ import ../../src/impact { Delay }
 import ../../src/pictures { Forecast, PictureEntry, Sketch }
 import ../../src/slips { Fate }
 import ./impact_view { ImpactView }
-import ./layout { Field }
+import ./layout { CancelButton, Field }
 import ./recorder_chart { RecorderChart }
 
 // The forecast that's on the screen. While a new one is on its way, that's still the last one.
@@ -30,7 +30,7 @@ pub view PicturePlanner(
   edit draft: Draft<PictureEntry>,
   edit accepted: List<Delay>,
   save_label: Str,
-  on.cancel,
+  cancel_to: Href,
 ) {
   live forecast = outlook.forecast
 
@@ -54,7 +54,7 @@ pub view PicturePlanner(
     }
     <footer class="row">
       <button class="primary" disabled={@forecast?.no_room is not none}>{save_label}</button>
-      <button type="button" class="ghost" on.click={on.cancel()}>"Cancel"</button>
+      <CancelButton to={cancel_to}>"Cancel"</CancelButton>
     </footer>
   </div>
 }

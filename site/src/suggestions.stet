@@ -7,22 +7,21 @@ import page { Storage, Window }
 import router
 import ../../share/utc { UtcTime }
 
-// The form presets its field to `time`, and has that as its `key` too. So if the stored time has
-// been lost, the typing is quoted in a notice, and never put back beside another time.
-pub helper suggesting(form_id: Str, fresh: UtcTime) {
-  var place = "suggested time at {router.url}"
+// The screen presets its draft's field to `time`, and draws its form as a SuggestingForm.
+pub helper suggesting(form_id: HtmlName, fresh: UtcTime) {
+  var place = current_place()
 
   // Each tab has its own in `:session`, and `:local` is for a tab that has been closed.
   var held = UtcTime.read(Storage.get(:session, @place) else Storage.get(:local, @place) else "")
   var is_typed_in = false
 
   live has_typing = form_state.is_dirty(form_id)
+  pub live id = form_id
   pub live time = @held else fresh
 
-  // Call this at each input, which includes typing that's put back.
   pub fn hold() { (@held, @is_typed_in) = (@time, true) }
 
-  // Call this on leaving a form that has been saved or canceled.
+  // Call this once the form has been saved. CancelButton sees to one that's canceled.
   pub fn forget() { store(@place, none) }
 
   // A form whose typing has all been erased comes back empty, so it needs no stored time.
@@ -45,6 +44,18 @@ pub helper suggesting(form_id: Str, fresh: UtcTime) {
     @held = none
   }
 }
+
+// Give this the suggestion's time as its `key`. Then if the stored time has been lost, the typing
+// is quoted in a notice, and never put back beside another time.
+pub view SuggestingForm(suggestion: suggesting, children: view(), ...form) {
+  // Typing that's put back counts as input too.
+  <form id={suggestion.id} on.input={suggestion.hold()} ...>children()</form>
+}
+
+// This does nothing on a screen that suggests no time.
+pub fn forget_on_this_screen() { store(current_place(), none) }
+
+fn current_place() -> Text { "suggested time at {router.url}" }
 
 fn store(place: Str, time: Str?) {
   _ = Storage.set(:session, place, time)
