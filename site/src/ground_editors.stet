@@ -1,15 +1,16 @@
 // The screens on which the coordinator changes the contacts and the recorder.
-import calls { Edit }
+import calls
 import editing { Draft }
 import router
 import widgets/toasts
 import ../../share/sizes { gb }
 import ../../share/utc
 import ../../src/contacts { ContactEntry }
-import ../../src/ground { Proposal, ReportEntry }
+import ../../src/ground { Proposal }
 import ../../src/impact { Delay }
 import ./ground_forecast { GroundForecast }
 import ./layout { Field, Shell }
+import ./newer_reports { NewerReport, guarding_report }
 import ./suggestions { SuggestingForm, suggesting }
 
 view NewContact() at "/contacts/new" in Shell {
@@ -94,23 +95,11 @@ view CancelContact(id: Text) at "/contacts/{id}/cancel" in Shell {
 
 view ReportContact(id: Text) at "/contacts/{id}/report" in Shell {
   live saved = await Server.ground.reportable(id)
+  live guard = guarding_report(id, @saved.entry)
   var accepted = List<Delay>()
 
-  // The form doesn't follow the saved report, or it would take in a colleague's unnoticed. A save
-  // names the report that it replaces, and the server refuses it if that's not the latest.
-  var opened = @saved.entry
-  var replaced = @saved.entry
-
-  // allow(unchecked-edit): `save` makes the Edit, from `replaced`
-  var draft = Draft.of(@opened)
-  var is_saved = false
-  live newer = if @saved.entry == @opened or @is_saved { none } else { @saved.entry.received }
-
-  fn save(entry: ReportEntry) {
-    await Server.ground.report(id, @accepted, Edit.of(@replaced, entry))
-    @is_saved = true
-    finish("The report has been saved.")
-  }
+  // allow(unchecked-edit): the guard makes the Edit
+  var draft = Draft.of(@guard.opened_on)
 
   <title>"Report on a contact"</title>
   <h1>"Report on the {@saved.contact.station} contact"</h1>
@@ -118,8 +107,11 @@ view ReportContact(id: Text) at "/contacts/{id}/report" in Shell {
     class="planner"
     edits={edit @draft}
     // Typing that comes back after a newer report is then quoted, and not put in the field.
-    key={"{id} {@opened.count}"}
-    on.submit={await save(form)}
+    key={"{id} {@guard.opened_on.count}"}
+    on.submit={
+      await @guard.save(@accepted, form)
+      finish("The report has been saved.")
+    }
   >
     <div class="card stack">
       ContactEntry { starts, minutes, rate, .. } = @saved.contact
@@ -132,21 +124,7 @@ view ReportContact(id: Text) at "/contacts/{id}/report" in Shell {
         required
         autofocus
       />
-      if @newer is some(amount) {
-        <div class="newer stack">
-          <p class="alert warning" role="alert">"There's a newer report, of {gb(amount)}."</p>
-          <label>
-            <input
-              type="checkbox"
-              required
-              data-never-store=""
-              checked={@replaced == @saved.entry}
-              on.change={@replaced = if checked { @saved.entry } else { @opened }}
-            />
-            "Replace it"
-          </label>
-        </div>
-      }
+      <NewerReport guard={@guard}/>
       <p class="muted">
         "Enter 0 if it failed. What it didn't send stays on board. A later picture that then finds no room is bumped, or is not recorded if its time has passed."
       </p>
