@@ -1,5 +1,7 @@
-// The coordinator's changes that can take room away: to a contact, or to the recorder itself. A
-// station can fail whatever the plan says, so these bump the pictures that no longer fit.
+// The coordinator's changes. This forecasts all of them: adding, changing or canceling a contact,
+// pasting a list, setting the capacity, and reporting. It saves those that can take room away,
+// apart from a list, which pass_lists.stet saves. A station can fail whatever the plan says, so
+// such a change bumps the pictures that no longer fit.
 part reports
 
 import calls { Edit, Seen }
@@ -40,25 +42,42 @@ pub data GroundForecast { chart: Chart, impact: Impact, put_back: List<Delay> = 
 export query forecast(user: User, db: State, now: Now, proposal: Proposal?) -> GroundForecast? {
   viewer = Viewer(user, now)
   viewer.check_runs_the_ground()
-  current = db.plan_from_today(viewer)
-  (proposed, minute) = match try proposal {
-    :put(saved_id, entry) => {
-      id = saved_id.map(it => db.contact_to_change(viewer, it).id) else ""
-      (current.with_contact(contacts.checked(db, viewer, id, entry)), entry.starts.minute)
-    }
-    :cancel(id) => (current.without_contact(id), db.contact_to_change(viewer, id).starts)
-    :paste(pasted) => {
-      listed = pass_lists.checked(db, viewer, pasted, number => "row {number}").contacts
-      (current.with_contacts(listed), listed[0].starts)
-    }
-    :resize(size) => (current.with_capacity(size), viewer.now)
-    :report(id, received) => return forecast_report(db, viewer, id, received)
-  }
-
-  fitted = made_to_fit(proposed, viewer)
+  change = try proposal
+  current = db.plan_from_day_of(viewer, first_minute_changed(db, viewer, change))
+  (fitted, minute) = tried_on(current, db, viewer, change)
   GroundForecast {
     chart: Chart.around(db, viewer, fitted, minute, none),
     impact: Impact.between(db, current, fitted, viewer.now, none),
+    put_back: put_back_in(fitted).map(turn => impact.describe_put_back(db, turn)),
+  }
+}
+
+// Only a report reaches into the past.
+fn first_minute_changed(db: State, viewer: Viewer, change: Proposal) -> Minute {
+  if change is :report(id, _) { db.contact_to_report(viewer, id).starts } else { viewer.now }
+}
+
+// Returns the plan as the change would leave it, and the minute to draw its chart around.
+fn tried_on(current: Plan, db: State, viewer: Viewer, change: Proposal) -> (Plan, Minute) {
+  match change {
+    :put(saved_id, entry) => {
+      id = saved_id.map(it => db.contact_to_change(viewer, it).id) else ""
+      put = contacts.checked(db, viewer, id, entry)
+      (made_to_fit(current.with_contact(put), viewer), put.starts)
+    }
+    :cancel(id) => {
+      saved = db.contact_to_change(viewer, id)
+      (made_to_fit(current.without_contact(id), viewer), saved.starts)
+    }
+    :paste(pasted) => {
+      listed = pass_lists.checked(db, viewer, pasted, number => "row {number}").contacts
+      (made_to_fit(current.with_contacts(listed), viewer), listed[0].starts)
+    }
+    :resize(size) => (made_to_fit(current.with_capacity(size), viewer), viewer.now)
+    :report(id, received) => {
+      saved = db.contact_to_report(viewer, id)
+      (tried_report(db, viewer, current, saved, received), saved.starts)
+    }
   }
 }
 
@@ -151,17 +170,43 @@ pub fn make_way(edit db: State, viewer: Viewer, proposed: Plan, accepted: [Delay
   claim if succeeds { bumps_only_the_future(old db, db, viewer.now) }
 
   (current, fitted) = (db.plan_from_today(viewer), made_to_fit(proposed, viewer))
-  found = slips.between_plans(current, fitted, viewer.now, none)
-  broken = impact.accepted_harm(db, found, accepted)
-  prove every id: Text {
-    if db.is_valid() {
-      found.any(it => it.picture.id == id and it.becomes is :bumped)
-        == (current.has_picture(id) and not fitted.has_picture(id))
+  accept_and_bump(edit db, viewer, current, fitted, accepted).broken
+}
+
+// What going from one plan to another costs. Only a report leaves a picture not recorded.
+data Cost { broken: List<Delay>, not_recorded: List<Picture> }
+
+// Fails unless the viewer has accepted all the harm of going from `current` to `fitted`. Then it
+// bumps each picture that has lost its room and is still to be taken.
+fn accept_and_bump(
+  edit db: State,
+  viewer: Viewer,
+  current: Plan,
+  fitted: Plan,
+  accepted: [Delay],
+) -> Cost {
+  spec is_sound = (old db).is_valid()
+    and (old db).is_source_of(current)
+    and current.is_sound()
+    and fitted.is_sound()
+  claim if succeeds and is_sound { harms_only(accepted, current, fitted, none) }
+  claim every id: Text {
+    saved = (old db).saved_picture(id)
+    is_lost = current.has_picture(id) and not fitted.has_picture(id)
+    is_past = saved is some(it) and it.taken <= viewer.now
+    if succeeds and is_sound {
+      db.saved_picture(id) == bumped_if(is_lost and not is_past, saved)
+        and result.not_recorded.any(it => it.id == id) == (is_lost and is_past)
     }
   }
 
+  claim if succeeds { bumps_only_the_future(old db, db, viewer.now) }
+
+  found = slips.between_plans(current, fitted, viewer.now, none)
+  broken = impact.accepted_harm(db, found, accepted)
   bump_all(edit db, viewer, found)
-  broken
+  not_recorded = found.filter(it => it.becomes is :not_recorded).map(slip => slip.picture)
+  Cost { broken, not_recorded }
 }
 
 // The saved pictures that `fitted` has lost are marked as bumped, and no other is touched.

@@ -17,20 +17,16 @@ export query reportable(user: User, db: State, now: Now, id: Text) -> Reportable
   Reportable { contact: ContactEntry(saved), entry: ReportEntry(saved) }
 }
 
-fn forecast_report(db: State, viewer: Viewer, id: Str, received: Received) -> GroundForecast {
-  saved = db.contact_to_report(viewer, id)
-  current = db.plan_from_day_of(viewer, saved.starts)
-  fitted = if received == saved.received {
-    copy current
-  } else {
-    after_report(db, viewer, current, with_report(saved, received))
-  }
-
-  GroundForecast {
-    chart: Chart.around(db, viewer, fitted, saved.starts, none),
-    impact: Impact.between(db, current, fitted, viewer.now, none),
-    put_back: put_back_in(fitted).map(turn => impact.describe_put_back(db, turn)),
-  }
+// The plan as this amount would leave it. Saving the same amount again does nothing.
+fn tried_report(
+  db: State,
+  viewer: Viewer,
+  current: Plan,
+  saved: Contact,
+  received: Received,
+) -> Plan {
+  if received == saved.received { return copy current }
+  after_report(db, viewer, current, with_report(saved, received))
 }
 
 export mutation report(
@@ -84,29 +80,10 @@ fn take_report(
 
   current = db.plan_from_day_of(viewer, reported.starts)
   fitted = after_report(db, viewer, current, reported)
-  found = slips.between_plans(current, fitted, viewer.now, none)
-  broken = impact.accepted_harm(db, found, accepted)
+  cost = accept_and_bump(edit db, viewer, current, fitted, accepted)
   put_back = put_back_in(fitted).map(turn => turn.picture)
-  lost = found.filter(it => it.becomes is :not_recorded).map(slip => slip.picture)
-  prove every id: Text {
-    if db.is_valid() {
-      is_lost = current.has_picture(id) and not fitted.has_picture(id)
-      is_past = db.saved_picture(id) is some(it) and it.taken <= viewer.now
-      found.any(it => it.picture.id == id and it.becomes is :bumped) == (is_lost and not is_past)
-        and found.any(it => it.picture.id == id and it.becomes is :not_recorded)
-          == (is_lost and is_past)
-    }
-  }
-
-  prove every id: Text {
-    if db.is_valid() {
-      put_back.any(it => it.id == id) == (fitted.has_picture(id) and not current.has_picture(id))
-    }
-  }
-
-  bump_all(edit db, viewer, found)
-  db.put_report(reported, lost: lost, put_back: put_back)
-  (broken, put_back)
+  db.put_report(reported, lost: cost.not_recorded, put_back: put_back)
+  (cost.broken, put_back)
 }
 
 // The saved pictures that `fitted` has lost are marked as bumped or as not recorded, those that it
@@ -184,5 +161,7 @@ fn put_back_in(fitted: Plan) -> List<Turn> {
       == fitted.pictures.any(it => it.id == id and it.placement is :not_recorded)
   }
 
+  // Every forecast asks, and few have any, so this saves working out the queue.
+  if fitted.pictures.all(it => it.is_in_plan()) { return [] }
   fitted.queue().filter(turn => turn.picture.placement is :not_recorded)
 }
