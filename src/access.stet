@@ -108,13 +108,15 @@ pub fn State.contacts_since(self, _viewer: Viewer, first: Minute) -> List<Contac
 pub fn State.contact_to_change(self, viewer: Viewer, id: Str) -> Contact {
   viewer.check_runs_the_ground()
   contact = @contacts.get(id) else fail calls.not_found("That contact has been canceled.")
+  viewer.check_not_begun(contact)
+  contact
+}
 
+pub fn Viewer.check_not_begun(self, contact: Contact) {
   // One that has a report can seem to be still to come, if the server's clock has been put back.
-  if contact.starts <= viewer.now or contact.received is not none {
+  if contact.starts <= @now or contact.received is not none {
     fail calls.forbidden("That contact has already begun.")
   }
-
-  contact
 }
 
 pub fn State.capacity_to_change(self, viewer: Viewer) -> Volume {

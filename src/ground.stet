@@ -13,7 +13,7 @@ import ./activity { contact_text }
 import ./charts { Chart }
 import ./contacts { ContactEntry }
 import ./impact { Delay, Impact, harms_only }
-import ./pass_lists
+import ./list_checks
 import ./plan { Plan, Turn }
 import ./recorder_model { level, stays_within }
 import ./rows { Contact, Picture, Received, Volume }
@@ -70,7 +70,7 @@ fn tried_on(current: Plan, db: State, viewer: Viewer, change: Proposal) -> (Plan
       (made_to_fit(current.without_contact(id), viewer), saved.starts)
     }
     :paste(pasted) => {
-      listed = pass_lists.checked(db, viewer, pasted, number => "row {number}").contacts
+      listed = list_checks.checked(db, viewer, pasted, number => "row {number}").contacts
       (made_to_fit(current.with_contacts(listed), viewer), listed[0].starts)
     }
     :resize(size) => (made_to_fit(current.with_capacity(size), viewer), viewer.now)

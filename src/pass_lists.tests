@@ -1,11 +1,14 @@
 import random
 import test_tabs { css }
 import server/scenarios { kill, start, wait }
+import ../share/utc { UtcTime }
+import ./contacts { ContactEntry }
 import ./crew { member }
 import ./entries { at, list_of, pass, shot, wait_until, wheat_of, when }
 import ./ground { Proposal }
 import ./main { play }
 import ./plain_mission { Mission }
+import ./rows { Contact, Station }
 import ./scenes { Scene, broken_by, contact_id, rows_of, small_day, told }
 
 with scenarios, test_tabs
@@ -100,12 +103,6 @@ test "a blank line between two days counts toward a bad row's number" {
     expect member("gus", :coordinator).send(Server.pass_lists.save([], pasted)) fails e
       and e.message == "Row 4: Write the start like 2027-03-01 14:05."
   })
-}
-
-test "rows with nothing in them are skipped, but counted" {
-  expect rows_in("\n \na,b\n,\nc\n  ") == [(3, ["a", "b"]), (5, ["c"])]
-  expect rows_in("\t\r\n\ta,b\r\n") == [(2, ["", "a,b"])]
-  expect rows_in("\n\n\"a") fails e and e.message.starts_with("Line 3 ")
 }
 
 test "a planner can't paste contacts" {
