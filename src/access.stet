@@ -227,6 +227,8 @@ fn State.are_saved_after(self, minute: Minute, pictures: [Picture], placement: P
 }
 
 fn State.place_all(edit self, moved: [Picture], placement: Placement) {
+  proved require every it in moved { @pictures.row(it.id) == it }
+
   for i, picture in moved {
     invariant every id: Text {
       if moved[..i].any(it => it.id == id) {

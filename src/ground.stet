@@ -226,7 +226,7 @@ spec fn bumps_only_the_future(before: State, after: State, now: Minute) -> Bool 
   every id: Text {
     after.saved_picture(id) == before.saved_picture(id)
       or (before.saved_picture(id) is some(saved)
-        and saved.is_in_plan()
+        and saved.placement is :in_plan
         and saved.taken > now
         and after.saved_picture(id) == bumped_if(true, saved))
   }

@@ -70,11 +70,14 @@ fn State.read_plan(self, start: Minute, end: Minute?) -> Plan {
 fn State.pictures_from(self, start: Minute, end: Minute?) -> List<Picture> {
   claim result.all_distinct(it => it.id)
   claim every it in result {
-    it.is_in_plan() and any id: Text { @pictures.row(id) == it }
+    it.placement is :in_plan and any id: Text { @pictures.row(id) == it }
   }
 
   claim every id: Text {
-    if end is none and @pictures.row(id) is some(it) and it.is_in_plan() and it.taken >= start {
+    if end is none
+        and @pictures.row(id) is some(it)
+        and it.placement is :in_plan
+        and it.taken >= start {
       result.has(it)
     }
   }
@@ -113,7 +116,7 @@ pub spec fn State.is_source_of(self, plan: Plan) -> Bool {
       any id: Text { @contacts.row(id) == contact }
     })
     and (every picture in plan.pictures {
-      picture.is_in_plan() and any id: Text { @pictures.row(id) == picture }
+      picture.placement is :in_plan and any id: Text { @pictures.row(id) == picture }
     })
 }
 
@@ -123,9 +126,11 @@ pub spec fn State.is_all_in(self, plan: Plan, first: Minute) -> Bool {
     (if @contacts.row(id) is some(it) and it.starts + it.minutes >= max(first, 0) {
       plan.contacts.has(it)
     })
-      and (if @pictures.row(id) is some(it) and it.taken >= max(first, 0) and it.is_in_plan() {
-        plan.pictures.has(it)
-      })
+      and (if @pictures.row(id) is some(it)
+          and it.taken >= max(first, 0)
+          and it.placement is :in_plan {
+            plan.pictures.has(it)
+          })
   }
 }
 

@@ -125,7 +125,11 @@ fn keeps_the_past(before: State, after: State, now: Minute) -> Bool {
       or is_report(old_row, new_row, now)
   })
     and after.pictures.all_changes(before.pictures, (_, old_row, new_row) => {
-      both_pass(old_row, new_row, picture => not picture.is_in_plan() or picture.taken > now)
+      both_pass(
+        old_row,
+        new_row,
+        picture => picture.placement is not :in_plan or picture.taken > now,
+      )
         or (is_move_by_report(old_row, new_row)
           and new_row is some(picture)
           and has_report_before(before, after, picture.taken))
