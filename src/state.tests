@@ -222,6 +222,11 @@ test "only a report on an earlier contact leaves a picture not recorded, or puts
   expect not may_follow_a_report(Picture { ..picture("after", 21, 1), placement: :bumped })
 }
 
+test "the coordinator can't move a picture between bumped and not recorded" {
+  expect not may_follow_a_report(Picture { ..picture("unrecorded", 22, 1), placement: :bumped })
+  expect not may_follow_a_report(unrecorded(picture("bumped", 23, 1)))
+}
+
 // ## Reading part of the history
 
 // Stretches a small plan out over days, and notes its empty minutes as a save after each picture
